@@ -1,6 +1,10 @@
+import calls { Edit }
 import server/access_test { Customer }
 import server/scenarios { anonymous }
 import server/two_worlds
+import ../share/bogota { day }
+import ../share/tariff { usual_tariff }
+import ./fares
 import ./account { joined, signed_in }
 import ./main { play }
 import ./people { invited }
@@ -33,7 +37,8 @@ test "only staff can tell what a member's email address is" with scenarios {
 
 // List what a lower role may use after `except`, so that a route that's added later is refused too.
 const only_for_admins = """
-  /_calls/people/* except /_calls/people/list /_calls/people/invite /_calls/people/withdraw
+  /_calls/fares/* /_calls/people/* except /_calls/fares/periods
+  /_calls/people/list /_calls/people/invite /_calls/people/withdraw
   /_calls/people/set_disabled
   """
 
@@ -44,10 +49,15 @@ fn set_up_users(name: Str) -> Customer {
   expect signed_out.post("/_calls/sign_out", "").status() == 204
   ((clerk, _), (leaver, leaver_id)) =
     (invited("clerk-{name}", :clerk), invited("left-{name}", :clerk))
+  first_day = day(if name == access_test.names[0] { "2027-01-01" } else { "2026-01-01" })
+  admin.send(Server.fares.add(first_day, usual_tariff))
+  _ = admin.send(Server.fares.correct(first_day, Edit.of(usual_tariff, usual_tariff)))
   Customer {
     people: [user],
     staff: [copy admin, copy clerk],  // They may see every user's data.
-    staff_only: ["/_calls/people/*"],
+    staff_only: [
+      "/_calls/people/*", "/_calls/fares/add", "/_calls/fares/correct", "/_calls/fares/remove",
+    ],
     refused: [(signed_out, "/_calls/account/me"), (clerk, only_for_admins)],
     leavers: [(leaver, admin.new_call(Server.people.set_disabled(leaver_id, true)))],
   }

@@ -1,8 +1,9 @@
 // The page. Each screen is a view with an address. To add one, write it in a file of its own and
 // import that file here.
 import calls { CallError }
+import router
 import site
-import ./layout { Layout }
+import ./layout { Layout, Shell }
 import ./account_screen
 import ./fares_screen
 import ./people_screen
@@ -11,6 +12,10 @@ import ./sign_in { SignInForm }
 
 // The page's settings, which an ordinary app leaves as they are.
 const config = site.Config {}
+
+view Start() at "/" in Shell {
+  task move_on { router.replace("/fares") }
+}
 
 // This takes a screen's place if there's no such address, or if a query that the screen awaits is
 // refused.
