@@ -1,0 +1,90 @@
+// Replays a day's taps under the transfer rules, and works out what the rider is owed.
+import ./money { Pesos }
+import ./taps { Minute, Tap }
+import ./tariff { Tariff }
+
+// A tap with its right charge, which is `due`. Its trip's window opened at `trip_began`.
+pub data Step { tap: Tap, trip_began: Minute, is_transfer: Bool, due: Pesos }
+
+// This is negative if the tap was charged too little.
+pub fn Step.overcharge(self) -> Int { Int(@tap.charged) - Int(@due) }
+
+pub fn replay(taps: [Tap], tariff: Tariff) -> List<Step> {
+  // Each tap is replayed once, in time order.
+  claim is_permutation(result.map(step => step.tap), taps)
+  claim every i in 1..result.size { result[i - 1].tap.minute() <= result[i].tap.minute() }
+
+  // A tap is a transfer just when it's inside the window that's open. A transfer leaves that
+  // window as it was, and any other tap opens its own.
+  claim every i in 0..result.size { follows_window(result, i, tariff) }
+  claim every step in result { has_listed_price(step, tariff) }
+
+  // Nobody owes two full fares within one window.
+  claim every later in 0..result.size {
+    every earlier in 0..later {
+      not are_charged_twice(result[earlier], result[later], tariff)
+    }
+  }
+
+  var steps = List<Step>()
+  in_order = taps.sorted_by(tap => tap.place_in_day())
+  for done, tap in in_order {
+    invariant steps.map(step => step.tap) == in_order[..done]
+    invariant every i in 0..done { steps[i].trip_began <= steps[done - 1].trip_began }
+
+    steps.push(next_step(steps.last()?.trip_began, tap, tariff))
+  }
+
+  steps
+}
+
+fn next_step(trip_began: Minute?, tap: Tap, tariff: Tariff) -> Step {
+  price = tariff.price(tap.service)
+  if trip_began is some(began) and tap.minute() - began <= tariff.window_minutes {
+    Step { tap, trip_began: began, is_transfer: true, due: price.transfer }
+  } else {
+    Step { tap, trip_began: tap.minute(), is_transfer: false, due: price.full }
+  }
+}
+
+pub fn total_charged(steps: [Step]) -> Int { steps.sum(step => Int(step.tap.charged)) }
+pub fn total_due(steps: [Step]) -> Int { steps.sum(step => Int(step.due)) }
+
+pub fn refund(steps: [Step]) -> Int {
+  // A rider is never billed, and never gets back more than they paid.
+  claim 0 <= result <= steps.sum(step => Int(step.tap.charged))
+
+  // Afterward they've paid just what was due, unless they had paid less to begin with.
+  claim total_charged(steps) - result == min(total_charged(steps), steps.sum(step => Int(step.due)))
+
+  max(0, total_charged(steps) - total_due(steps))
+}
+
+// ## What the claims mean
+
+spec fn follows_window(steps: [Step], i: Int, tariff: Tariff) -> Bool {
+  step = steps.get(i) else return false
+  if steps.get(i - 1) is some(previous)
+      and step.tap.minute() <= previous.trip_began + tariff.window_minutes {
+    step.is_transfer and step.trip_began == previous.trip_began
+  } else {
+    not step.is_transfer and step.trip_began == step.tap.minute()
+  }
+}
+
+spec fn has_listed_price(step: Step, tariff: Tariff) -> Bool {
+  price = match step.tap.service {
+    :trunk => tariff.trunk
+    :zonal => tariff.zonal
+    :feeder => tariff.feeder
+    :cable => tariff.cable
+  }
+
+  step.due == if step.is_transfer { price.transfer } else { price.full }
+}
+
+spec fn are_charged_twice(earlier: Step, later: Step, tariff: Tariff) -> Bool {
+  not earlier.is_transfer
+    and not later.is_transfer
+    and later.tap.minute() - earlier.tap.minute() <= tariff.window_minutes
+}

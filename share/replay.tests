@@ -1,0 +1,46 @@
+import ./taps { tap_at }
+import ./tariff { usual_tariff }
+
+fn dues(taps: [Tap]) -> List<Int> { replay(taps, usual_tariff).map(step => Int(step.due)) }
+fn refund_for(taps: [Tap]) -> Int { refund(replay(taps, usual_tariff)) }
+
+test "a transfer that was charged in full is refunded down to its transfer fare" {
+  taps = [tap_at("06:00", :zonal, 2900), tap_at("06:40", :trunk, 3200)]
+  expect dues(taps) == [2900, 200] and refund_for(taps) == 3000
+}
+
+test "the window includes its last minute, and no more" {
+  expect dues([tap_at("06:00", :trunk, 0), tap_at("07:50", :cable, 0)]) == [3200, 500]
+  expect dues([tap_at("06:00", :trunk, 0), tap_at("07:51", :cable, 0)]) == [3200, 3500]
+}
+
+test "a transfer doesn't restart the window, but the next full fare does" {
+  taps = ["06:00", "07:40", "08:00", "09:45"].map(clock => tap_at(clock, :feeder, 0))
+  expect dues(taps) == [1000, 50, 1000, 50]
+}
+
+test "a turnstile that charges twice in one minute owes the second fare back" {
+  expect refund_for([tap_at("06:00", :zonal, 2900), tap_at("06:00", :zonal, 2900)]) == 2900
+}
+
+test "of two taps in one minute, the one that was charged more began the trip" {
+  expect dues([tap_at("06:00", :trunk, 200), tap_at("06:00", :zonal, 2900)]) == [2900, 200]
+}
+
+test "a charge that was too low counts against the refund, but nobody is billed" {
+  expect refund_for([tap_at("06:00", :trunk, 2000), tap_at("06:30", :zonal, 2900)]) == 1700
+  expect refund_for([tap_at("06:00", :trunk, 2000)]) == 0
+}
+
+test "a day with no taps, or with taps at both its ends, is replayed" {
+  expect refund_for([]) == 0
+  expect dues([tap_at("23:59", :zonal, 0), tap_at("00:00", :trunk, 0)]) == [3200, 2900]
+}
+
+// The taps fall on a few minutes, so that many of them tie.
+test "the order in which taps were typed makes no difference" (
+  drawn: List<(u8, tariff.Service, Pesos)>,
+) {
+  taps = drawn.map(((slot, service, charged)) => tap_at("0{slot % 6}:00", service, charged))
+  expect replay(taps, usual_tariff) == replay(taps.reversed(), usual_tariff)
+}

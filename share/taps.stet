@@ -1,0 +1,22 @@
+// A tap of a card at a turnstile, and the order in which taps happened.
+import time
+import ./money { Pesos }
+import ./tariff { Service }
+
+pub type TapTime = time.TimeOfDay
+  where it.second == 0 and it.ms == 0, "Give the time to the minute."
+
+pub data Tap { time: TapTime, service: Service, charged: Pesos }
+
+// Minutes since midnight.
+pub type Minute = Int where 0 <= it < 1_440
+
+pub fn Tap.minute(self) -> Minute { @time.hour * 60 + @time.minute }
+
+// Of two taps in one minute, the one that was charged more is taken to have begun the trip. Ties
+// go by the taps alone, so the order that they were typed in can't change a refund.
+pub fn Tap.place_in_day(self) -> (Int, Int, Int) { (@minute(), -Int(@charged), Int(@service)) }
+
+pub fn clock_text(minute: Minute) -> Text {
+  "{(minute / 60).zero_pad(2)}:{(minute % 60).zero_pad(2)}"
+}
