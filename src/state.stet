@@ -2,9 +2,11 @@
 // synced to a log on disk before the reply is sent.
 import time
 import server/members
+import server/private_rows { Private }
 import server/saved_state
 import server/store
 import ../share/tariff { Tariff }
+import ./complaint { CardDay, Complaint, ComplaintIndexes, is_clerks_change, is_riders_change }
 import ./roles { Role }
 
 // A form shows the message that follows each `where`.
@@ -18,9 +20,19 @@ pub type State {
   pub names: store.Table<Text, UserName> = store.Table(),
   // By the first day that each is in force.
   pub tariffs: store.Table<time.Date, SavedTariff> = store.Table(),
+  // By id. Each is owned by the rider who filed it, and access.stet says who else may read it.
+  pub complaints: store.Table<Text, Private<Complaint>, store.InMemory, ComplaintIndexes> =
+    store.Table(),
+  // The id of the one complaint under which a card's day was refunded.
+  pub refunded_days: store.Table<CardDay, Text> = store.Table(),
 }
 
 pub State is store.Tables
+
+// Gives the fares that began most recently, on or before `day`.
+pub fn State.tariff_on(self, day: time.Date) -> Tariff? {
+  @tariffs.all().through(day).values().last()?.tariff
+}
 
 pub const database = saved_state.Database<State>.new()
 
@@ -41,17 +53,64 @@ pub State is saved_state.Stored {
 
   // This runs after every change. If a rule is broken, nothing is saved.
   fn rules(before: State, after: State, edit tx: saved_state.Tx) {
-    State { names, tariffs } = after
+    State { names, tariffs, complaints, refunded_days } = after
+    is_staff = tx.role >= Role.clerk.rank()
     is_supervisor = tx.role >= Role.supervisor.rank()
 
     only_own_name = names.all_changes(before.names, (member_id, _, _) => member_id == tx.user_id)
-    tx.guard_rule(
-      "only staff can set someone else's name",
-      only_own_name or tx.role >= Role.clerk.rank(),
-    )
+    tx.guard_rule("only staff can set someone else's name", only_own_name or is_staff)
 
     fares_are_kept = tariffs.all_changes(before.tariffs, (_, _, _) => is_supervisor)
     kept_fares = tx.keeps_rule("only a supervisor changes the fares", fares_are_kept)
     proved require kept_fares
+
+    has_its_rider = complaints.all_changes(before.complaints, (_, old_row, new_row) => {
+      new_row is some(row) and row.owner == (old_row?.owner else tx.user_id)
+    })
+
+    kept_rider = tx.keeps_rule("a complaint stays in the name of whoever filed it", has_its_rider)
+    proved require kept_rider
+
+    was_open = complaints.all_old_rows(before.complaints, row => contents(row).closing is none)
+    kept_closed = tx.keeps_rule("a closed complaint never changes", was_open)
+    proved require kept_closed
+
+    is_allowed = complaints.all_changes(before.complaints, (_, old_row, new_row) => {
+      row = new_row else return true
+      previous = old_row.map(it => contents(it))
+      if row.owner == tx.user_id { return is_riders_change(previous, contents(row)) }
+      is_staff and previous is some(was) and is_clerks_change(was, contents(row))
+    })
+
+    kept_parts = tx.keeps_rule("riders complain, and other people on the staff decide", is_allowed)
+    proved require kept_parts
+
+    is_right = complaints.all_changes(before.complaints, (_, _, new_row) => {
+      saved = contents(new_row else return true)
+      saved.has_right_refund(before.tariff_on(saved.day))
+    })
+
+    kept_amount = tx.keeps_rule("a refund is what the replay proposes", is_right)
+    proved require kept_amount
+
+    // With the invariant below, this means that a card's day is refunded only once.
+    stays_refunded = refunded_days.all_old_rows(before.refunded_days, _ => false)
+    kept_refunded = tx.keeps_rule("a refunded day stays refunded", stays_refunded)
+    proved require kept_refunded
   }
+
+  fn invariants(before: State, after: State, edit checks: saved_state.Checks) {
+    holds_its_day = after.complaints.all_changes(before.complaints, (id, _, new_row) => {
+      saved = contents(new_row else return true)
+      saved.refund() is none or after.refunded_days.get(saved.card_day()) == id
+    })
+
+    kept_once = checks.keeps_rule("a card's day is refunded under one complaint", holds_its_day)
+    proved require kept_once
+  }
+}
+
+// This is only for the rules, which have to look inside everyone's complaints.
+fn contents(stored: Private<Complaint>) -> Complaint {
+  stored.read(private_rows.read_as(stored.owner)) else panic("a row's owner can read it")
 }

@@ -1,6 +1,11 @@
 // These tests break each rule in `State.rules` on purpose. The mutations never do, so nothing else
 // would notice if a rule were weakened or removed.
 import ../share/bogota { day }
+import ../share/card { other_card, usual_card }
+import ../share/entries { Entry, Finding }
+import ../share/outcome { Outcome }
+import ../share/taps { tap_at }
+import ./complaint { Closing }
 import ../share/tariff { usual_tariff }
 
 const usual_fares = SavedTariff { tariff: usual_tariff, set_by: "sara", set_at: Moment.epoch() }
@@ -28,4 +33,134 @@ test "only a supervisor changes the fares" {
   expect refusal(before, "cata", role, db => db.tariffs.put(first_day, usual_fares)) == rule
   before.tariffs.put(first_day, usual_fares)
   expect refusal(before, "cata", role, db => db.tariffs.remove(first_day)) == rule
+}
+
+// ## Complaints
+
+// Under the usual fares, the second tap was charged $3,000 too much.
+fn with_findings(finding: Finding) -> Complaint {
+  entries: List<Entry> = [
+    Entry { id: 1, tap: tap_at("06:00", :zonal, 2900), finding },
+    Entry { id: 2, tap: tap_at("06:40", :trunk, 3200), finding },
+  ]
+
+  Complaint {
+    card: usual_card,
+    day: day("2027-02-26"),
+    story: "",
+    filed_at: Moment.epoch(),
+    entries,
+  }
+}
+
+fn closed_as(outcome: Outcome) -> Complaint {
+  closing = Closing {
+    outcome,
+    tariff: usual_tariff,
+    note: "",
+    closed_by: "cata",
+    closed_at: Moment.epoch(),
+  }
+
+  Complaint { ..with_findings(:confirmed), closing }
+}
+
+// Ana and Beto have each complained about one card's day. Each complaint's id is its rider's.
+fn two_complaints(finding: Finding) -> State {
+  var db = State {}
+  db.tariffs.put(day("2027-01-01"), usual_fares)
+  for rider in ["ana", "beto"] { force(edit db, rider, with_findings(finding)) }
+  db
+}
+
+fn force(edit db: State, rider: Str, saved: Complaint) {
+  if saved.refund() is not none and not db.refunded_days.has(saved.card_day()) {
+    db.refunded_days.put(saved.card_day(), rider)
+  }
+
+  db.complaints.put(rider, Private(rider, saved))
+}
+
+test "a complaint stays in the name of whoever filed it" {
+  (rule, before) = ("a complaint stays in the name of whoever filed it", two_complaints(:unchecked))
+  anas = Private("ana", with_findings(:unchecked))
+  expect refusal(before, "ana", :rider, db => db.complaints.put("new", anas)) == ""
+  expect refusal(before, "sara", :supervisor, db => db.complaints.put("new", anas)) == rule
+  expect refusal(before, "ana", :rider, db => db.complaints.put("beto", anas)) == rule
+  expect refusal(before, "ana", :rider, db => db.complaints.remove("ana")) == rule
+}
+
+test "a closed complaint never changes" {
+  var before = two_complaints(:confirmed)
+  force(edit before, "ana", closed_as(:declined))
+  expect refusal(
+    before,
+    "sara",
+    :supervisor,
+    db => force(edit db, "ana", with_findings(:confirmed)),
+  ) == "a closed complaint never changes"
+}
+
+const parts_rule = "riders complain, and other people on the staff decide"
+
+test "only staff check and decide, and never their own complaints" {
+  (before, changed) =
+    (two_complaints(:unchecked), each(with_findings(:confirmed), closed_as(:declined)))
+  expect refusal(before, "cata", :clerk, db => force(edit db, "ana", changed)) == ""
+  expect refusal(before, "beto", :rider, db => force(edit db, "ana", changed)) == parts_rule
+  expect refusal(before, "ana", :supervisor, db => force(edit db, "ana", changed)) == parts_rule
+  refunded = closed_as(:refunded(3000))
+  expect refusal(two_complaints(:confirmed), "ana", :clerk, db => force(edit db, "ana", refunded))
+    == parts_rule
+}
+
+test "only its rider rewrites or withdraws a complaint" {
+  before = two_complaints(:confirmed)
+  changed = each(closed_as(:withdrawn), Complaint { ..with_findings(:unchecked), card: other_card })
+  expect refusal(before, "ana", :rider, db => force(edit db, "ana", changed)) == ""
+  expect refusal(before, "cata", :clerk, db => force(edit db, "ana", changed)) == parts_rule
+}
+
+test "a rider can't move confirmed taps to another card or day" {
+  checked = with_findings(:confirmed)
+  moved =
+    each(Complaint { ..checked, card: other_card }, Complaint { ..checked, day: day("2027-02-25") })
+  expect refusal(two_complaints(:confirmed), "ana", :rider, db => force(edit db, "ana", moved))
+    == parts_rule
+}
+
+test "a refund is what the replay proposes" {
+  rule = "a refund is what the replay proposes"
+  var before = two_complaints(:confirmed)
+  right = closed_as(:refunded(3000))
+  expect refusal(before, "cata", :clerk, db => force(edit db, "ana", right)) == ""
+  expect refusal(
+    before,
+    "cata",
+    :clerk,
+    db => force(edit db, "ana", closed_as(:refunded(each(2999, 3001)))),
+  ) == rule
+
+  unchecked = Entry { id: 3, tap: tap_at("18:00", :trunk, 3200) }
+  too_soon = Complaint { ..right, entries: right.entries + [unchecked] }
+  expect refusal(before, "cata", :clerk, db => force(edit db, "ana", too_soon)) == rule
+
+  before.tariffs.put(right.day, SavedTariff {
+    ..usual_fares,
+    tariff: Tariff { ..usual_tariff, window_minutes: 20 },
+  })
+
+  expect refusal(before, "cata", :clerk, db => force(edit db, "ana", right)) == rule
+}
+
+test "a card's day is refunded only once" {
+  var before = two_complaints(:confirmed)
+  refunded = closed_as(:refunded(3000))
+  force(edit before, "ana", refunded)
+  expect refusal(before, "cata", :clerk, db => force(edit db, "beto", refunded))
+    == "a card's day is refunded under one complaint"
+  expect refusal(before, "cata", :clerk, db => db.refunded_days.put(refunded.card_day(), "beto"))
+    == "a refunded day stays refunded"
+  expect refusal(before, "cata", :clerk, db => db.refunded_days.remove(refunded.card_day()))
+    == "a refunded day stays refunded"
 }

@@ -1,0 +1,87 @@
+// A complaint as it's saved, and the ways in which one may change. `State.rules` applies those.
+import time
+import server/private_rows { Private }
+import server/store
+import ../share/card { CardNumber }
+import ../share/entries { Entry, confirmed_taps, count_unchecked }
+import ../share/outcome { Outcome }
+import ../share/replay
+import ../share/tariff { Tariff }
+
+pub type Note = Text where it.char_count() <= 1_000, "Keep this to 1,000 characters."
+
+// A closing keeps the fares that it was decided under, so a later correction can't rewrite it.
+pub data Closing {
+  outcome: Outcome,
+  tariff: Tariff?,
+  note: Note,
+  closed_by: Text,
+  closed_at: Moment,
+}
+
+pub data Complaint {
+  card: CardNumber,
+  day: time.Date,
+  story: Note,
+  filed_at: Moment,
+  entries: List<Entry>,
+  closing: Closing? = none,
+}
+
+// A card's digits, and a day on which it was used.
+pub type CardDay = (Text, time.Date)
+
+pub fn Complaint.card_day(self) -> CardDay { (Text(@card), @day) }
+
+pub fn Complaint.outcome(self) -> Outcome? { @closing?.outcome }
+
+pub fn Complaint.refund(self) -> Int? {
+  if @outcome() is some(:refunded(amount)) { amount } else { none }
+}
+
+pub data ComplaintIndexes {
+  rider: store.Index<Text>,
+  card_day: store.Index<CardDay>,
+  open_since: store.Index<Moment>,
+  closed_at: store.Index<Moment>,
+}
+
+pub ComplaintIndexes is store.Indexes<Text, Private<Complaint>> {
+  fn add_keys(edit self, _id: Text, stored: Private<Complaint>) {
+    complaint = stored.read_for_index(@card_day)
+    @rider.add(stored.owner)
+    @card_day.add(complaint.card_day())
+    match complaint.closing {
+      some(closing) => @closed_at.add(closing.closed_at)
+      none => @open_since.add(complaint.filed_at)
+    }
+  }
+}
+
+// ## How a complaint may change
+
+// A rider may rewrite or withdraw their complaint, but never check a tap or decide.
+pub fn is_riders_change(before: Complaint?, after: Complaint) -> Bool {
+  keeps_taps =
+    before is some(was) and was.card_day() == after.card_day() and was.entries == after.entries
+  checks_nothing = keeps_taps or after.entries.all(entry => entry.finding is :unchecked)
+  checks_nothing and after.outcome() is none | some(:withdrawn)
+}
+
+// A clerk may check taps and decide, but never speak for the rider.
+pub fn is_clerks_change(before: Complaint, after: Complaint) -> Bool {
+  before.card == after.card
+    and before.day == after.day
+    and before.story == after.story
+    and after.outcome() is not some(:withdrawn)
+}
+
+// `in_force` is the tariff on the complaint's day. This is true if there's no refund.
+pub fn Complaint.has_right_refund(self, in_force: Tariff?) -> Bool {
+  amount = @refund() else return true
+  tariff = in_force else return false
+  count_unchecked(@entries) == 0
+    and @closing?.tariff == tariff
+    and amount > 0
+    and amount == replay.refund(replay.replay(confirmed_taps(@entries), tariff))
+}
