@@ -4,8 +4,9 @@ import server/scenarios { anonymous }
 import server/two_worlds
 import ../share/bogota { day }
 import ../share/tariff { usual_tariff }
-import ./fares
 import ./account { joined, signed_in }
+import ./complaints { charged_twice, complain }
+import ./fares
 import ./main { play }
 import ./people { invited }
 
@@ -52,6 +53,7 @@ fn set_up_users(name: Str) -> Customer {
   first_day = day(if name == access_test.names[0] { "2027-01-01" } else { "2026-01-01" })
   admin.send(Server.fares.add(first_day, usual_tariff))
   _ = admin.send(Server.fares.correct(first_day, Edit.of(usual_tariff, usual_tariff)))
+  _ = complain(user, charged_twice())
   Customer {
     people: [user],
     staff: [copy admin, copy clerk],  // They may see every user's data.

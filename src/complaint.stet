@@ -4,9 +4,11 @@ import server/private_rows { Private }
 import server/store
 import ../share/card { CardNumber }
 import ../share/entries { Entry, confirmed_taps, count_unchecked }
-import ../share/outcome { Outcome }
+import ../share/outcome { Outcome, Status }
 import ../share/replay
 import ../share/tariff { Tariff }
+
+pub const max_taps = 30
 
 pub type Note = Text where it.char_count() <= 1_000, "Keep this to 1,000 characters."
 
@@ -34,6 +36,11 @@ pub type CardDay = (Text, time.Date)
 pub fn Complaint.card_day(self) -> CardDay { (Text(@card), @day) }
 
 pub fn Complaint.outcome(self) -> Outcome? { @closing?.outcome }
+
+pub fn Complaint.status(self) -> Status {
+  if @closing is some(closing) { return closing.outcome.status() }
+  if count_unchecked(@entries) == @entries.size { :waiting } else { :checking }
+}
 
 pub fn Complaint.refund(self) -> Int? {
   if @outcome() is some(:refunded(amount)) { amount } else { none }

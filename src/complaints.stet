@@ -1,0 +1,66 @@
+// A rider's own complaints. Nothing here depends on anyone else's, so no answer or refusal can
+// reveal that someone else has complained about a card.
+import calls
+import server/backend { After, Tx, User }
+import server/private_rows { Private }
+import ./access
+import ./details { Details, describe }
+import ./report { Report }
+import ./state { State }
+
+// This keeps one account from burying the desk.
+const max_open_complaints = 20
+
+// Gives the newest first.
+export query mine(user: User, db: State) -> List<Details> {
+  found = access.own_complaints(db, user).map(((id, saved)) => describe(db, id, saved))
+  found.sorted_by(it => it.filed_at).reversed()
+}
+
+export query one(user: User, db: State, id: Text) -> Details {
+  describe(db, id, access.own_complaint(db, user, id))
+}
+
+// Returns the new complaint's id. That's random, so it's drawn before the transaction.
+export mutation file(_: User, report: Report) -> After<Filing, Text> {
+  After(Filing { id: "{random_letters()}-{random_letters()}", report })
+}
+
+data Filing { id: Text, report: Report }
+
+Filing is backend.Change {
+  fn save(self, user: User, edit db: State, edit tx: Tx) -> Text {
+    @report.check(tx.now)
+    check_against_others(db, user, @id, @report)
+    if db.complaints.has(@id) {
+      fail calls.invalid("That wasn't saved. Please send it again.")
+    }
+
+    db.complaints.insert(@id, Private(tx.user_id, @report.to_complaint(tx.now)))
+    @id
+  }
+}
+
+// An id is read out over the phone, so it has no characters that look alike.
+fn random_letters() -> Text {
+  alphabet = "23456789CDFGHJKMNPQRTVWX"
+  List.filled_by(4, _ => alphabet[Random.below(alphabet.size)]).utf8_lossy()
+}
+
+// Compares a report with the rider's open complaints, apart from the one with this id.
+fn check_against_others(db: State, user: User, id: Str, report: Report) {
+  others = access.own_complaints(db, user)
+    .filter(((other_id, saved)) => other_id != id and saved.closing is none)
+  if others.any(((_, saved)) => saved.card == report.card and saved.day == report.day) {
+    fail calls.invalid(
+      "You already have an open complaint about this card on this day.",
+      field: "day",
+    )
+  }
+
+  if others.size >= max_open_complaints {
+    fail calls.invalid(
+      "You have {max_open_complaints} open complaints. Wait for an answer before you send more."
+    )
+  }
+}

@@ -1,0 +1,101 @@
+import server/scenarios { TestClient, anonymous, kill, start }
+import ../share/bogota { day }
+import ../share/card { CardNumber, usual_card }
+import ../share/taps { Tap, tap_at }
+import ../share/tariff { Tariff, usual_tariff }
+import ./account { joined }
+import ./fares { set_usual_fares }
+import ./main { play }
+import ./report { ReportedTap }
+
+// Under the usual fares, the second tap should have cost $200, so $3,000 is owed.
+pub fn charged_twice() -> List<Tap> {
+  [tap_at("06:00", :zonal, 2900), tap_at("06:40", :trunk, 3200)]
+}
+
+pub fn report_of(taps: [Tap], date: Str = "2027-02-26", card: CardNumber = usual_card) -> Report {
+  Report {
+    card,
+    day: day(date),
+    taps: List.filled_by(taps.size, id => ReportedTap { id, tap: taps[id] }),
+  }
+}
+
+// Files a complaint, and returns its id.
+pub fn complain(
+  rider: TestClient,
+  taps: [Tap],
+  date: Str = "2027-02-26",
+  card: CardNumber = usual_card,
+) -> Text {
+  rider.send(Server.complaints.file(report_of(taps, date, card)))
+}
+
+test "a rider sees only their own complaints, even about the same card" with scenarios {
+  play(() => {
+    (ana, beto) = (joined("ana"), joined("beto"))
+    (anas, betos) = (complain(ana, charged_twice()), complain(beto, charged_twice()))
+    expect beto.send(Server.complaints.mine()).map(it => it.id) == [betos]
+    expect beto.send(Server.complaints.one(anas)) fails e and e.kind is :not_found
+    expect anonymous().send(Server.complaints.one(anas)) fails e and e.kind is :signed_out
+  })
+}
+
+test "a complaint goes by the fares of its own day" with scenarios {
+  play(() => {
+    february = Tariff { ..usual_tariff, window_minutes: 20 }
+    set_usual_fares().send(Server.fares.add(day("2027-02-01"), february))
+    ana = joined("ana")
+    windows = ["2026-12-31", "2027-01-01", "2027-01-31", "2027-02-01"].map(date => {
+      ana.send(Server.complaints.one(complain(ana, charged_twice(), date))).tariff?.window_minutes
+        else 0
+    })
+
+    expect windows == [0, 110, 110, 20]
+  })
+}
+
+test "a tap that hasn't happened yet in Bogotá is refused" with scenarios {
+  play(() => {
+    ana = joined("ana")
+    expect complain(ana, charged_twice(), "2027-03-02") fails e
+      and e.message == "That day hasn't come yet."
+    expect complain(ana, [tap_at("04:30", :trunk, 3200)], "2027-03-01") fails e
+      and e.message == "That time hasn't come yet."
+    _ = complain(ana, [tap_at("04:00", :trunk, 3200)], "2027-03-01")
+  })
+}
+
+test "a complaint lists from 1 to 30 taps, each with its own id" with scenarios {
+  play(() => {
+    (ana, tap) = (joined("ana"), tap_at("06:00", :trunk, 3200))
+    expect complain(ana, []) fails e and e.message == "List at least one tap."
+    expect complain(ana, List.filled(31, tap)) fails e and e.message == "List at most 30 taps."
+    twins = Report { ..report_of([]), taps: List.filled(2, ReportedTap { id: 1, tap }) }
+    expect ana.send(Server.complaints.file(twins)) fails e
+      and e.message == "Two taps have the same id."
+    _ = complain(ana, List.filled(30, tap))
+  })
+}
+
+test "a rider has one open complaint for a card's day, and 20 in all" with scenarios {
+  play(() => {
+    ana = joined("ana")
+    for number in 10..30 { _ = complain(ana, charged_twice(), "2027-01-{number}") }
+    expect complain(ana, charged_twice(), "2027-01-10") fails e
+      and e.message.contains("already have")
+    expect complain(ana, charged_twice()) fails e and e.message.contains("20 open complaints")
+  })
+}
+
+test "a complaint is filed once, even if it's sent again after a restart" with scenarios {
+  play(() => {
+    ana = joined("ana")
+    same_call = ana.with_header("idempotency-key", "first-complaint")
+    id = complain(same_call, charged_twice())
+    kill()
+    start([])
+    expect complain(same_call, charged_twice()) == id
+    expect ana.send(Server.complaints.mine()).size == 1
+  })
+}

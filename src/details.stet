@@ -1,0 +1,41 @@
+// A complaint as the page gets it. Its rider may see all of this.
+import time
+import ../share/card { CardNumber }
+import ../share/entries { Entry }
+import ../share/outcome { Outcome, Status }
+import ../share/tariff { Tariff }
+import ./complaint { Complaint }
+import ./state { State }
+
+pub data Answer { outcome: Outcome, note: Text, closed_at: Moment }
+
+// `tariff` is the one in force on the day, or the one that the complaint was closed under.
+pub data Details {
+  key id: Text,
+  card: CardNumber,
+  day: time.Date,
+  story: Text,
+  filed_at: Moment,
+  status: Status,
+  entries: List<Entry>,
+  tariff: Tariff?,
+  answer: Answer?,
+}
+
+pub fn describe(db: State, id: Str, saved: Complaint) -> Details {
+  Details {
+    id,
+    card: saved.card,
+    day: saved.day,
+    story: saved.story,
+    filed_at: saved.filed_at,
+    status: saved.status(),
+    entries: saved.entries.sorted_by(entry => entry.tap.place_in_day()),
+    tariff: if saved.closing is some(closing) { closing.tariff } else { db.tariff_on(saved.day) },
+    answer: saved.closing.map(it => Answer {
+      outcome: it.outcome,
+      note: it.note,
+      closed_at: it.closed_at,
+    }),
+  }
+}

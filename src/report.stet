@@ -1,0 +1,35 @@
+// What a rider types into a complaint, and the mistakes that are pointed out to them.
+import calls
+import time
+import ../share/bogota
+import ../share/card { CardNumber }
+import ../share/entries { Entry }
+import ../share/taps { Tap }
+import ./complaint { Complaint, Note, max_taps }
+
+pub data ReportedTap { key id: SafeInt, tap: Tap }
+
+pub data Report { card: CardNumber, day: time.Date, taps: List<ReportedTap>, story: Note = "" }
+
+pub fn Report.check(self, now: Moment) {
+  if @taps.is_empty() { fail calls.invalid("List at least one tap.") }
+  if @taps.size > max_taps { fail calls.invalid("List at most {max_taps} taps.") }
+  if Set.of(@taps.map(it => it.id)).size < @taps.size {
+    fail calls.invalid("Two taps have the same id.")
+  }
+
+  if @day > bogota.date(now) {
+    fail calls.invalid("That day hasn't come yet.", field: "day")
+  }
+
+  for i, reported in @taps {
+    if bogota.moment(@day, reported.tap.time) > now {
+      fail calls.invalid("That time hasn't come yet.", field: "taps[{i}].tap.time")
+    }
+  }
+}
+
+pub fn Report.to_complaint(self, filed_at: Moment) -> Complaint {
+  entries = @taps.map(it => Entry { id: it.id, tap: it.tap })
+  Complaint { card: @card, day: @day, story: @story, filed_at, entries }
+}
