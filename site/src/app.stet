@@ -6,7 +6,9 @@ import site
 import ./layout { Layout, Shell }
 import ./account_screen
 import ./fares_screen
+import ./my_complaints_screen
 import ./people_screen
+import ./report_screens
 import ./reset_screens
 import ./sign_in { SignInForm }
 
@@ -14,7 +16,7 @@ import ./sign_in { SignInForm }
 const config = site.Config {}
 
 view Start() at "/" in Shell {
-  task move_on { router.replace("/fares") }
+  task move_on { router.replace("/complaints") }
 }
 
 // This takes a screen's place if there's no such address, or if a query that the screen awaits is

@@ -32,6 +32,7 @@ pub view Shell(children: view()) in Layout {
     <header>
       <a class="brand" href="/"><Icon name={icons.bus_front}/> "Charged Twice"</a>
       <nav>
+        <NavLink section="complaints"><Icon name={icons.receipt_text}/> "My complaints"</NavLink>
         <NavLink section="fares"><Icon name={icons.ticket}/> "Fares"</NavLink>
         if @me.role is :supervisor {
           <NavLink section="people"><Icon name={icons.users}/> "People"</NavLink>

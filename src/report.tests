@@ -1,0 +1,73 @@
+// A rider fills in the complaint form.
+import test_tabs { BrowserTab, css }
+import server/scenarios { wait }
+import ../share/card { other_card }
+import ./account { joined }
+import ./complaints { charged_twice, complain }
+import ./main { play }
+
+pub fn type_tap(tab: BrowserTab, name: Str, clock: Str, service: Str, amount: Str) {
+  tab.type("{name} time", clock)
+  tab.type("{name} service", service)
+  tab.type("{name} amount", amount)
+}
+
+// These are the taps of `charged_twice`, with the later one first.
+fn fill_in(tab: BrowserTab) {
+  tab.type("Card number", "1010-0001-2345-6789")
+  tab.type("Day of travel", "2027-02-26")
+  type_tap(tab, "Tap 1", "06:40", "trunk", "3.200")
+  type_tap(tab, "Tap 2", "06:00", "zonal", "2900")
+}
+
+test "a complaint is saved once, as it was typed, whatever the network does"
+    with scenarios, test_tabs {
+  play(() => {
+    ana = joined("ana")
+    tab = ana.open_tab("/")
+    expect tab.is_visible("Did a trip cost more than it should?")
+    tab.click("New complaint")
+    fill_in(tab)
+    tab.click("Add a tap")
+    tab.click("Remove tap 3")
+    tab.set_network(each(:ok, :lost_request(1), :lost_reply(1)))
+    tab.click("Send complaint")
+    wait(45s)
+    mine = ana.send(Server.complaints.mine())
+    expect mine.size == 1 and mine[0].entries.map(it => it.tap) == charged_twice()
+  })
+}
+
+test "each mistake is explained, and what was typed stays" with scenarios, test_tabs {
+  play(() => {
+    tab = joined("ana").open_tab("/complaints/new")
+    fill_in(tab)
+    (field, typed, message) = each(
+      ("Card number", "1010 0001", "the 16 digits on the card"),
+      ("Tap 1 amount", "3.2", "whole pesos"),
+      ("Day of travel", "2027-03-02", "That day hasn't come yet."),
+      ("Day of travel", "2027-03-01", "That time hasn't come yet."),
+    )
+    tab.type(field, typed)
+    tab.click("Send complaint")
+    expect tab.has_text(css(".field-error"), message) and tab.value(field) == typed
+  })
+}
+
+test "a rider's list has their newest complaint first, and the form recalls its card"
+    with scenarios, test_tabs {
+  play(() => {
+    ana = joined("ana")
+    first = complain(ana, charged_twice())
+    wait(1m)
+    second = complain(ana, charged_twice()[..1], "2027-02-20", other_card)
+    tab = ana.open_tab("/complaints")
+    expect tab.texts(css(".about strong"))
+      == ["Saturday, February 20, 2027", "Friday, February 26, 2027"]
+    expect tab.texts(css(".about small"))
+      == ["Card ending 0042 · 1 tap · {second}", "Card ending 6789 · 2 taps · {first}"]
+    expect tab.texts(css(".badge")) == ["Waiting", "Waiting"]
+    tab.click("New complaint")
+    expect tab.value("Card number") == "1010 0001 5555 0042"
+  })
+}
