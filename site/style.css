@@ -21,3 +21,8 @@
 .sign-in-again > .row { order: -1 }
 .sign-in-again::backdrop { background: var(--background) }
 fieldset[name=code] { display: contents }
+
+/* A complaint */
+.card-number { color: var(--foreground); font-variant-numeric: tabular-nums; white-space: nowrap }
+.tap-name { display: inline-flex; align-items: center; gap: 0.6rem; font-variant-numeric: tabular-nums; vertical-align: middle }
+tr:has(.overcharged) { --row-background: color-mix(in oklab, var(--destructive) 8%, var(--card)) }

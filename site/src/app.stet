@@ -5,6 +5,7 @@ import router
 import site
 import ./layout { Layout, Shell }
 import ./account_screen
+import ./complaint_screen
 import ./fares_screen
 import ./my_complaints_screen
 import ./people_screen

@@ -32,7 +32,7 @@ view NewComplaint() at "/complaints/new" in Shell {
       id = await Server.complaints.file(form)
       form.reset()
       toasts.show("Complaint {id} is with the desk.", kind: :success)
-      router.push("/complaints")
+      router.push("/complaints/{id}")
     }
   >
     <ReportFields report={edit @draft}/>

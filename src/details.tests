@@ -1,0 +1,66 @@
+// These read a replay back from the page, and compare it with one that was worked out by hand.
+import test_tabs { BrowserTab, css }
+import server/scenarios
+import ../share/taps { Tap, tap_at }
+import ./account { joined }
+import ./complaints { charged_twice, complain }
+import ./fares { set_usual_fares }
+import ./main { play }
+
+fn page_for(taps: [Tap], date: Str = "2027-02-26") -> BrowserTab {
+  _ = set_usual_fares()
+  ana = joined("ana")
+  ana.open_tab("/complaints/{complain(ana, taps, date)}")
+}
+
+test "the replay points to each wrong charge, and adds up the day" with scenarios, test_tabs {
+  play(() => {
+    tab = page_for([
+      tap_at("08:00", :cable, 3600),
+      tap_at("06:00", :zonal, 2900),
+      tap_at("08:30", :feeder, 0),
+      tap_at("06:55", :trunk, 3200),
+    ])
+    expect tab.texts(css(".charges tbody td")).chunks(5).map(cells => cells.join(" | ")) == [
+      "06:00 Zonal bus | Full fare | $2,900 | $2,900 | None",
+      "06:55 Trunk bus | Transfer | $3,200 | $200 | $3,000 over",
+      "08:00 Cable car | Full fare | $3,600 | $3,500 | $100 over",
+      "08:30 Feeder bus | Transfer | $0 | $50 | $50 under",
+    ]
+    expect tab.texts(css(".totals dd")) == ["$9,700", "$6,650", "$3,050"]
+    expect tab.texts(css(".reason")) == [
+      "The 06:55 tap on the trunk bus was a transfer, 55 minutes into the 110-minute window. It should have cost $200, not $3,200.",
+      "The 08:00 tap on the cable car was charged more than the full fare. It should have cost $3,500, not $3,600.",
+    ]
+  })
+}
+
+test "each trip is drawn as its window, with its taps where they fell" with scenarios, test_tabs {
+  play(() => {
+    tab = page_for([
+      tap_at("06:00", :zonal, 2900),
+      tap_at("06:54", :trunk, 200),
+      tap_at("06:55", :trunk, 3200),
+      tap_at("22:30", :trunk, 3200),
+    ])
+    expect tab.texts(css(".window"))
+      == ["Transfer window 06:00 to 07:50", "Transfer window 22:30 to midnight"]
+    expect tab.texts(css(".trip:first-child .clock")) == ["06:00", "06:54", "06:55"]
+    expect tab.texts(css(".wrong .excess")) == ["+$3,000"]
+    style = tab.attribute(css(".stop.wrong"), "style") else ""
+    expect style.contains("margin-left: 50%") and style.contains("grid-row: 2")
+  })
+}
+
+test "the longest complaint shows every tap" with scenarios, test_tabs {
+  play(() => {
+    expect page_for(List.filled(30, tap_at("06:00", :zonal, 2900))).count(css(".overcharged")) == 29
+  })
+}
+
+test "a day before the earliest fares isn't replayed" with scenarios, test_tabs {
+  play(() => {
+    expect page_for(charged_twice(), "2026-12-31")
+      .is_visible("The desk hasn't entered that day's fares yet.")
+  })
+}
