@@ -1,13 +1,15 @@
 // Who may see and do what. A complaint is a private row, so queries and mutations can only look
 // inside one through these functions.
 import calls
-import server/backend { User }
+import server/backend { Staff, Tx, User }
 import server/private_rows { Private }
 import ./complaint { Complaint }
 import ./state { State }
 
 // A stranger is told the same as someone who mistyped, so they can't tell what exists.
 const no_such_complaint = "There's no such complaint."
+
+// ## Riders
 
 pub fn read_as_rider(user: User, stored: Private<Complaint>) -> Complaint? {
   claim (result is not none) == (stored.owner == user.id)
@@ -24,4 +26,34 @@ pub fn own_complaints(db: State, user: User) -> List<(Text, Complaint)> {
 pub fn own_complaint(db: State, user: User, id: Str) -> Complaint {
   stored = db.complaints.get(id) else fail calls.not_found(no_such_complaint)
   read_as_rider(user, stored) else fail calls.not_found(no_such_complaint)
+}
+
+// ## The desk
+
+// The server only gives a Staff to a clerk or a supervisor, who may read every complaint.
+pub fn read_as_staff(_: Staff, stored: Private<Complaint>) -> Complaint {
+  stored.read(private_rows.read_as(stored.owner)) else panic("a row's owner can read it")
+}
+
+// Gives the complaint after its rider's id.
+pub fn any_complaint(db: State, staff: Staff, id: Str) -> (Text, Complaint) {
+  stored = db.complaints.get(id) else fail calls.not_found(no_such_complaint)
+  (stored.owner, read_as_staff(staff, stored))
+}
+
+// The same, for someone who is about to check or decide it.
+pub fn complaint_to_handle(db: State, staff: Staff, tx: Tx, id: Str) -> (Text, Complaint) {
+  (rider_id, saved) = any_complaint(db, staff, id)
+  if rider_id == tx.user_id {
+    fail calls.forbidden("This complaint is your own, so a colleague has to handle it.")
+  }
+
+  check_is_open(saved)
+  (rider_id, saved)
+}
+
+fn check_is_open(saved: Complaint) {
+  if saved.closing is not none {
+    fail calls.invalid("This complaint is closed. It was marked “{saved.status().label}”.")
+  }
 }

@@ -8,7 +8,9 @@ import ../share/outcome { Outcome, Status }
 import ../share/replay
 import ../share/tariff { Tariff }
 
+// A rider may list this many taps, which leaves room for those that a clerk adds.
 pub const max_taps = 30
+pub const max_entries = 50
 
 pub type Note = Text where it.char_count() <= 1_000, "Keep this to 1,000 characters."
 
@@ -21,12 +23,16 @@ pub data Closing {
   closed_at: Moment,
 }
 
+// An entry as a clerk left it.
+pub data Check { entry: Entry, checked_by: Text, checked_at: Moment }
+
 pub data Complaint {
   card: CardNumber,
   day: time.Date,
   story: Note,
   filed_at: Moment,
   entries: List<Entry>,
+  history: List<Check> = [],
   closing: Closing? = none,
 }
 
@@ -39,7 +45,7 @@ pub fn Complaint.outcome(self) -> Outcome? { @closing?.outcome }
 
 pub fn Complaint.status(self) -> Status {
   if @closing is some(closing) { return closing.outcome.status() }
-  if count_unchecked(@entries) == @entries.size { :waiting } else { :checking }
+  if @history.is_empty() { :waiting } else { :checking }
 }
 
 pub fn Complaint.refund(self) -> Int? {

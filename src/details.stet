@@ -30,7 +30,7 @@ pub fn describe(db: State, id: Str, saved: Complaint) -> Details {
     story: saved.story,
     filed_at: saved.filed_at,
     status: saved.status(),
-    entries: saved.entries.sorted_by(entry => entry.tap.place_in_day()),
+    entries: saved.entries.sorted_by(entry => (entry.tap.place_in_day(), entry.id)),
     tariff: if saved.closing is some(closing) { closing.tariff } else { db.tariff_on(saved.day) },
     answer: saved.closing.map(it => Answer {
       outcome: it.outcome,

@@ -20,6 +20,7 @@ import ./state { database }
 // Only these can look inside a saved complaint.
 claim never uses private_rows.read_as except [
   access.read_as_rider,
+  access.read_as_staff,
   state.State.rules,
   state.State.invariants,
 ]

@@ -23,9 +23,13 @@ pub fn Report.check(self, now: Moment) {
   }
 
   for i, reported in @taps {
-    if bogota.moment(@day, reported.tap.time) > now {
-      fail calls.invalid("That time hasn't come yet.", field: "taps[{i}].tap.time")
-    }
+    check_has_happened(@day, reported.tap, now, field: "taps[{i}].tap.time")
+  }
+}
+
+pub fn check_has_happened(day: time.Date, tap: Tap, now: Moment, field: Str? = none) {
+  if bogota.moment(day, tap.time) > now {
+    fail calls.invalid("That time hasn't come yet.", field: field)
   }
 }
 

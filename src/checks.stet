@@ -1,0 +1,89 @@
+// A clerk compares a complaint's taps with the operator's records.
+import calls { Seen }
+import time
+import server/backend { Staff, Tx }
+import server/private_rows { Private }
+import ../share/card { CardNumber }
+import ../share/entries { Entry, Finding, confirmed_taps }
+import ../share/taps { Tap }
+import ./access
+import ./complaint { Check, Complaint, max_entries }
+import ./details { Details, describe }
+import ./report { check_has_happened }
+import ./state { State }
+
+// What a clerk looked up. It has the card and the day, since the rider may change those meanwhile.
+pub data Lookup { complaint_id: Text, card: CardNumber, day: time.Date, entry: Entry }
+
+export mutation mark(
+  staff: Staff,
+  edit db: State,
+  edit tx: Tx,
+  seen: Seen<Lookup>,
+  finding: Finding,
+) {
+  id = seen.value.complaint_id
+  var (rider_id, saved) = access.complaint_to_handle(db, staff, tx, id)
+  entry = copy saved.entries.first_where(it => it.id == seen.value.entry.id)
+    else fail calls.invalid("That tap has been taken off the complaint.")
+  seen.check_unchanged(Lookup { complaint_id: id, card: saved.card, day: saved.day, entry })
+  if finding is :corrected(tap) {
+    if tap == entry.tap {
+      fail calls.invalid("That's just what the rider reported, so confirm it instead.")
+    }
+
+    check_has_happened(saved.day, tap, tx.now)
+  }
+
+  record(edit saved, tx, Entry { ..entry, finding })
+  db.complaints.put(id, Private(rider_id, saved))
+}
+
+export mutation confirm_unchecked(staff: Staff, edit db: State, edit tx: Tx, seen: Seen<Details>) {
+  id = seen.value.id
+  var (rider_id, saved) = access.complaint_to_handle(db, staff, tx, id)
+  seen.check_unchanged(describe(db, id, saved))
+  for entry in saved.entries.filter(it => it.finding is :unchecked) {
+    record(edit saved, tx, Entry { ..entry, finding: :confirmed })
+  }
+
+  db.complaints.put(id, Private(rider_id, saved))
+}
+
+// Without `seen`, two clerks could each add the same tap, which would look like a double charge.
+export mutation add_tap(staff: Staff, edit db: State, edit tx: Tx, seen: Seen<Details>, tap: Tap) {
+  id = seen.value.id
+  var (rider_id, saved) = access.complaint_to_handle(db, staff, tx, id)
+  seen.check_unchanged(describe(db, id, saved))
+  check_has_happened(saved.day, tap, tx.now)
+  if saved.entries.size >= max_entries {
+    fail calls.invalid("A complaint holds at most {max_entries} taps.")
+  }
+
+  // The rider will see this tap, and someone who only knows the card's number mustn't.
+  if confirmed_taps(saved.entries.filter(it => not it.is_added)).is_empty() {
+    fail calls.invalid("Confirm one of the rider's own taps first.")
+  }
+
+  record(edit saved, tx, Entry {
+    id: unused_id(saved.entries),
+    tap,
+    finding: :confirmed,
+    is_added: true,
+  })
+
+  db.complaints.put(id, Private(rider_id, saved))
+}
+
+// Saves an entry, and who checked it. A tap that a clerk added goes once it's no longer confirmed.
+fn record(edit saved: Complaint, tx: Tx, entry: Entry) {
+  saved.entries.retain(it => it.id != entry.id)
+  if not entry.is_added or entry.confirmed_tap() is not none { saved.entries.push(entry) }
+  saved.history.push(Check { entry, checked_by: tx.user_id, checked_at: tx.now })
+}
+
+fn unused_id(entries: [Entry]) -> SafeInt {
+  var id = 0
+  while entries.any(it => it.id == id) { id += 1 }
+  id
+}

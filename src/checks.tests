@@ -1,0 +1,86 @@
+import tasks
+import server/scenarios { TestClient }
+import ../share/taps { tap_at }
+import ./account { joined, signed_in }
+import ./complaints { charged_twice, complain }
+import ./main { play }
+import ./people { invited }
+import ./review
+
+pub fn details_of(clerk: TestClient, id: Str) -> Details {
+  clerk.send(Server.review.one(id)).details
+}
+
+// `position` counts the complaint's taps in time order, from 0.
+pub fn look_up(clerk: TestClient, id: Str, position: Int) -> Seen<Lookup> {
+  Details { card, day, entries, .. } = details_of(clerk, id)
+  Seen.of(Lookup { complaint_id: id, card, day, entry: entries[position] })
+}
+
+pub fn confirm_all(clerk: TestClient, id: Str) {
+  clerk.send(Server.checks.confirm_unchecked(Seen.of(details_of(clerk, id))))
+}
+
+test "confirming the rest leaves earlier findings as they were" with scenarios {
+  play(() => {
+    (clerk, id) = (invited("cata", :clerk).0, complain(joined("ana"), charged_twice()))
+    clerk.send(Server.checks.mark(look_up(clerk, id, 0), :not_found))
+    confirm_all(clerk, id)
+    expect details_of(clerk, id).entries.map(it => it.finding) == [:not_found, :confirmed]
+  })
+}
+
+test "nobody checks their own taps, whatever their role" with scenarios {
+  play(() => {
+    (ana, other) = (invited("ana", each(:rider, :clerk, :supervisor)).0, signed_in("admin"))
+    id = complain(ana, charged_twice())
+    seen = Seen.of(details_of(other, id))
+    expect ana.send(Server.checks.mark(look_up(other, id, 0), :confirmed)) fails e
+      and e.kind is :forbidden
+    expect ana.send(Server.checks.confirm_unchecked(seen)) fails e and e.kind is :forbidden
+    expect ana.send(Server.checks.add_tap(seen, tap_at("07:00", :trunk, 3200))) fails e
+      and e.kind is :forbidden
+  })
+}
+
+test "a clerk whose screen is out of date doesn't undo another's finding" with scenarios {
+  play(() => {
+    (cata, sara) = (invited("cata", :clerk).0, signed_in("admin"))
+    id = complain(joined("ana"), charged_twice())
+    (first_tap, whole) = (look_up(cata, id, 0), Seen.of(details_of(cata, id)))
+    sara.send(Server.checks.mark(first_tap, :not_found))
+    expect cata.send(Server.checks.mark(first_tap, :confirmed)) fails e
+      and e.code == "changed_elsewhere"
+    expect cata.send(Server.checks.confirm_unchecked(whole)) fails e
+      and e.code == "changed_elsewhere"
+  })
+}
+
+test "two clerks who add the same tap at once add it once" with scenarios {
+  play(() => {
+    clerks = [invited("cata", :clerk).0, signed_in("admin")]
+    id = complain(joined("ana"), charged_twice())
+    confirm_all(clerks[0], id)
+    adding =
+      Server.checks.add_tap(Seen.of(details_of(clerks[0], id)), tap_at("18:00", :trunk, 3200))
+    _ = tasks.map_index(2, i => clerks[i].post_call(adding))
+    expect details_of(clerks[0], id).entries.size == 3
+  })
+}
+
+test "a tap is only added beside a confirmed one, and never in the future" with scenarios {
+  play(() => {
+    (clerk, id) =
+      (signed_in("admin"), complain(joined("ana"), [tap_at("03:50", :zonal, 2900)], "2027-03-01"))
+    (past, future) = (tap_at("03:55", :trunk, 3200), tap_at("05:00", :trunk, 3200))
+    expect clerk.send(Server.checks.add_tap(Seen.of(details_of(clerk, id)), past)) fails e
+      and e.message == "Confirm one of the rider's own taps first."
+    confirm_all(clerk, id)
+    for call in [
+      Server.checks.add_tap(Seen.of(details_of(clerk, id)), future),
+      Server.checks.mark(look_up(clerk, id, 0), :corrected(future)),
+    ] {
+      expect clerk.send(call) fails e and e.message == "That time hasn't come yet."
+    }
+  })
+}
