@@ -12,6 +12,9 @@
 .account-link small { display: block; color: var(--muted-foreground); text-transform: capitalize }
 .small-form { max-width: 28rem }
 .figure { font-size: 1.4rem; font-weight: 650; font-variant-numeric: tabular-nums }
+.with-aside { display: grid; grid-template-columns: minmax(0, 1fr); gap: 1rem; align-items: start }
+.with-aside > .stack { gap: 1rem }
+@media (width >= 62rem) { .with-aside { grid-template-columns: minmax(0, 1fr) 20rem } }
 
 /* Signing in */
 .sign-in { width: 100%; max-width: 24rem; margin-inline: auto }
@@ -26,3 +29,4 @@ fieldset[name=code] { display: contents }
 .card-number { color: var(--foreground); font-variant-numeric: tabular-nums; white-space: nowrap }
 .tap-name { display: inline-flex; align-items: center; gap: 0.6rem; font-variant-numeric: tabular-nums; vertical-align: middle }
 tr:has(.overcharged) { --row-background: color-mix(in oklab, var(--destructive) 8%, var(--card)) }
+.written { overflow-wrap: anywhere; white-space: pre-line }

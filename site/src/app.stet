@@ -11,6 +11,7 @@ import ./my_complaints_screen
 import ./people_screen
 import ./report_screens
 import ./reset_screens
+import ./review_screen
 import ./sign_in { SignInForm }
 
 // The page's settings, which an ordinary app leaves as they are.

@@ -1,6 +1,12 @@
 // The parts of a complaint that both its rider and the desk see.
+import avatar { Avatar }
 import locale
+import widgets/relative_time { RelativeTime }
+import ../../share/entries { Entry }
+import ../../share/money { pesos_text }
+import ../../share/taps { Tap, clock_text }
 import ../../src/details { Details }
+import ./service_tag { TapTag }
 import ./status_badge { StatusBadge }
 
 // The children are the screen's buttons.
@@ -17,4 +23,47 @@ pub view ComplaintHeader(complaint: Details, children: view()) {
     </hgroup>
     children()
   </header>
+}
+
+pub view Story(complaint: Details, rider: Text) {
+  <div class="card stack">
+    <div class="row">
+      <Avatar name={rider}/>
+      <div>
+        <strong>{rider}</strong>
+        <div class="muted">"Sent " <RelativeTime at={complaint.filed_at} is_past={true}/></div>
+      </div>
+    </div>
+    if not complaint.story.is_blank() { <blockquote class="written">{complaint.story}</blockquote> }
+  </div>
+}
+
+pub fn tap_name(tap: Tap) -> Text {
+  "the {clock_text(tap.minute())} {tap.service.label.lower_ascii()}"
+}
+
+// A tap and what was found about it. The children are its buttons.
+pub view EntryLine(entry: Entry, children: view()) {
+  <li class="entry">
+    <div class="entry-taps">
+      <ChargedTap tap={entry.tap} is_struck={entry.finding is :not_found | :corrected(_)}/>
+      if entry.finding is :corrected(recorded) { <ChargedTap tap={recorded} is_struck={false}/> }
+    </div>
+    match entry.finding {
+      :unchecked => <span class="status finding">"Not checked"</span>
+      :confirmed if entry.is_added => <span class="status success finding">
+        "Added from the records"
+      </span>
+      :confirmed => <span class="status success finding">"Confirmed"</span>
+      :corrected(_) => <span class="status warning finding">"Corrected"</span>
+      :not_found => <span class="status danger finding">"Not in the records"</span>
+    }
+    children()
+  </li>
+}
+
+view ChargedTap(tap: Tap, is_struck: Bool) {
+  <p class="charged-tap" class.struck={is_struck}>
+    <TapTag tap={tap}/> " " <span class="number">{pesos_text(Int(tap.charged))}</span>
+  </p>
 }

@@ -3,7 +3,7 @@ import ../../src/complaints
 import ../../src/details { Details }
 import ./complaint_parts { ComplaintHeader }
 import ./layout { Shell }
-import ./replay_view { Replay }
+import ./replay_view { ReplayCard }
 
 view ComplaintScreen(id: Text) at "/complaints/{id}" in Shell {
   live complaint = await Server.complaints.one(id)
@@ -20,15 +20,7 @@ view Estimate(complaint: Details) {
     it.confirmed_tap()
   })
 
-  <div class="card stack">
-    <hgroup>
-      <h2>"If the records agree with you"</h2>
-      <p>"This is an estimate until a clerk has checked each tap."</p>
-    </hgroup>
-    if complaint.tariff is some(tariff) {
-      <Replay taps={@taps} tariff={tariff}/>
-    } else {
-      <p class="empty">"The desk hasn't entered that day's fares yet."</p>
-    }
-  </div>
+  <ReplayCard title="If the records agree with you" taps={@taps} tariff={complaint.tariff}>
+    "This is an estimate until a clerk has checked each tap."
+  </ReplayCard>
 }

@@ -5,10 +5,24 @@ import ../../share/money { pesos_text }
 import ../../share/replay { Step }
 import ../../share/taps { Tap, clock_text }
 import ../../share/tariff { Tariff }
-import ./service_tag { ServiceTag }
+import ./service_tag { TapTag }
 import ./trip_lines { TripLines }
 
-pub view Replay(taps: List<Tap>, tariff: Tariff) {
+// The children say which taps these are.
+pub view ReplayCard(title: Str, taps: List<Tap>, tariff: Tariff?, children: view()) {
+  <div class="card stack replay">
+    <hgroup><h2>{title}</h2><p>children()</p></hgroup>
+    if taps.is_empty() {
+      <p class="empty">"There are no taps to replay."</p>
+    } else if tariff is some(in_force) {
+      <Replay taps={taps} tariff={in_force}/>
+    } else {
+      <p class="empty">"The desk hasn't entered that day's fares yet."</p>
+    }
+  </div>
+}
+
+view Replay(taps: List<Tap>, tariff: Tariff) {
   live steps = replay.replay(taps, tariff)
 
   for i, step in @steps key i {
@@ -55,10 +69,7 @@ view ChargesTable(steps: List<Step>) {
     view cell(row, field) {
       step = row.step
       match field {
-        "tap" => <span class="tap-name">
-          <strong>{clock_text(step.tap.minute())}</strong> " "
-          <ServiceTag service={step.tap.service}/>
-        </span>
+        "tap" => <TapTag tap={step.tap}/>
         "kind" => if step.is_transfer { "Transfer" } else { "Full fare" }
         "charged" => "{pesos_text(Int(step.tap.charged))}"
         "due" => "{pesos_text(Int(step.due))}"

@@ -1,0 +1,66 @@
+// One complaint, as a clerk works on it.
+import widgets/relative_time { RelativeTime }
+import ../../share/entries { Entry, confirmed_taps, count_unchecked }
+import ../../src/details { Details }
+import ../../src/review { Review }
+import ./checklist { Checklist }
+import ./complaint_parts { ComplaintHeader, Story, tap_name }
+import ./layout { Shell }
+import ./replay_view { ReplayCard }
+
+view ReviewScreen(id: Text) at "/desk/{id}" in Shell {
+  live review = await Server.review.one(id)
+  live complaint = @review.details
+
+  <ComplaintHeader complaint={@complaint}/>
+  <div class="with-aside">
+    <div class="stack">
+      <Checklist
+        complaint={@complaint}
+        may_check={@complaint.answer is none and not @review.is_own}
+      />
+      <ConfirmedReplay complaint={@complaint}/>
+    </div>
+    <aside class="stack">
+      <Story complaint={@complaint} rider={@review.rider}/>
+      if not @review.history.is_empty() { <History review={@review}/> }
+    </aside>
+  </div>
+}
+
+view ConfirmedReplay(complaint: Details) {
+  <ReplayCard title="Replay" taps={confirmed_taps(complaint.entries)} tariff={complaint.tariff}>
+    if count_unchecked(complaint.entries) > 0 {
+      "Only confirmed taps are replayed, so this isn't the whole day."
+    } else {
+      "The confirmed taps, in time order, under that day's fares."
+    }
+  </ReplayCard>
+}
+
+view History(review: Review) {
+  <div class="card stack">
+    <h2>"History"</h2>
+    <ol class="history">
+      for i, check in review.history key i {
+        <li>
+          <p>"{check.clerk} {past_tense(check.entry)} {tap_name(check.entry.tap)}"</p>
+          <small class="muted"><RelativeTime at={check.checked_at} is_past={true}/></small>
+        </li>
+      }
+    </ol>
+  </div>
+}
+
+fn past_tense(entry: Entry) -> Literal {
+  if entry.is_added {
+    return if entry.confirmed_tap() is none { "removed" } else { "added" }
+  }
+
+  match entry.finding {
+    :unchecked => "undid the check of"
+    :confirmed => "confirmed"
+    :corrected(_) => "corrected"
+    :not_found => "couldn't find"
+  }
+}
