@@ -8,7 +8,7 @@ import ./people { invited }
 import ./review
 
 pub fn details_of(clerk: TestClient, id: Str) -> Details {
-  clerk.send(Server.review.one(id)).details
+  clerk.send(Server.review.one(id)).case.details
 }
 
 // `position` counts the complaint's taps in time order, from 0.

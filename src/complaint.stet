@@ -1,5 +1,6 @@
 // A complaint as it's saved, and the ways in which one may change. `State.rules` applies those.
 import time
+import server/backend { Tx }
 import server/private_rows { Private }
 import server/store
 import ../share/card { CardNumber }
@@ -50,6 +51,10 @@ pub fn Complaint.status(self) -> Status {
 
 pub fn Complaint.refund(self) -> Int? {
   if @outcome() is some(:refunded(amount)) { amount } else { none }
+}
+
+pub fn Complaint.close(edit self, tx: Tx, outcome: Outcome, tariff: Tariff?, note: Note) {
+  @closing = Closing { outcome, tariff, note, closed_by: tx.user_id, closed_at: tx.now }
 }
 
 pub data ComplaintIndexes {

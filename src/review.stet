@@ -3,17 +3,17 @@ import server/backend { Staff }
 import ../share/entries { Entry }
 import ./access
 import ./account { name_of }
-import ./details { Details, describe }
+import ./decisions { Case, case_for }
 import ./state { State }
 
 pub data PastCheck { entry: Entry, clerk: Text, checked_at: Moment }
 
-pub data Review { details: Details, rider: Text, is_own: Bool, history: List<PastCheck> }
+pub data Review { case: Case, rider: Text, is_own: Bool, history: List<PastCheck> }
 
 export query one(staff: Staff, db: State, id: Text) -> Review {
   (rider_id, saved) = access.any_complaint(db, staff, id)
   Review {
-    details: describe(db, id, saved),
+    case: case_for(db, id, saved),
     rider: name_of(db, rider_id),
     is_own: rider_id == staff.id,
     history: saved.history.map(it => PastCheck {

@@ -5,6 +5,7 @@ import ./account
 import ./account_mail
 import ./checks
 import ./complaints
+import ./decisions
 import ./fares
 import ./people
 import ./reset
@@ -23,6 +24,7 @@ pub fn add(edit router: backend.Router) {
   account.add_routes(edit router)
   checks.add_routes(edit router)
   complaints.add_routes(edit router)
+  decisions.add_routes(edit router)
   fares.add_routes(edit router)
   people.add_routes(edit router)
   reset.add_routes(edit router)

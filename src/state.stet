@@ -29,9 +29,18 @@ pub type State {
 
 pub State is store.Tables
 
-// Gives the fares that began most recently, on or before `day`.
 pub fn State.tariff_on(self, day: time.Date) -> Tariff? {
-  @tariffs.all().through(day).values().last()?.tariff
+  @tariffs.get(try @start_of_fares_on(day))?.tariff
+}
+
+fn State.start_of_fares_on(self, day: time.Date) -> time.Date? {
+  // The fares in force are those that began most recently, on or before the day.
+  claim if result is some(start) { @tariffs.has(start) and start <= day }
+  claim every other: time.Date {
+    if @tariffs.has(other) and other <= day { result is some(start) and other <= start }
+  }
+
+  @tariffs.all().keys().filter(start => start <= day).max()
 }
 
 pub const database = saved_state.Database<State>.new()

@@ -10,7 +10,7 @@ import ./replay_view { ReplayCard }
 
 view ReviewScreen(id: Text) at "/desk/{id}" in Shell {
   live review = await Server.review.one(id)
-  live complaint = @review.details
+  live complaint = @review.case.details
 
   <ComplaintHeader complaint={@complaint}/>
   <div class="with-aside">

@@ -1,0 +1,67 @@
+// The app proposes how a complaint should end, and a clerk accepts that or declines the complaint.
+import calls { Seen }
+import server/backend { Staff, Tx }
+import server/private_rows { Private }
+import ../share/entries { confirmed_taps, count_unchecked }
+import ../share/outcome { Outcome }
+import ../share/replay
+import ./access
+import ./complaint { Complaint, Note }
+import ./details { Details, describe }
+import ./state { State }
+
+pub type Proposal = check_taps | enter_fares | close(Outcome)
+
+// Everything that a clerk's decision depends on.
+pub data Case { details: Details, proposal: Proposal }
+
+pub type Reason = Note where not it.is_blank(), "Tell the rider why."
+
+pub fn case_for(db: State, id: Str, saved: Complaint) -> Case {
+  Case { details: describe(db, id, saved), proposal: propose(db, saved) }
+}
+
+fn propose(db: State, saved: Complaint) -> Proposal {
+  if db.refunded_days.has(saved.card_day()) { return :close(:already_refunded) }
+  if count_unchecked(saved.entries) > 0 { return :check_taps }
+  taps = confirmed_taps(saved.entries)
+  if taps.is_empty() { return :close(:not_in_records) }
+  tariff = db.tariff_on(saved.day) else return :enter_fares
+  amount = replay.refund(replay.replay(taps, tariff))
+  :close(if amount > 0 { :refunded(amount) } else { :nothing_owed })
+}
+
+export mutation accept(staff: Staff, edit db: State, edit tx: Tx, seen: Seen<Case>, note: Note) {
+  id = seen.value.details.id
+  var (rider_id, saved) = access.complaint_to_handle(db, staff, tx, id)
+  current = case_for(db, id, saved)
+  outcome = match current.proposal {
+    :check_taps => fail calls.invalid("Check every tap first.")
+    :enter_fares => fail calls.invalid("A supervisor has to enter that day's fares first.")
+    :close(proposed) => proposed
+  }
+
+  seen.check_unchanged(current, message: what_changed(outcome))
+  if outcome is :refunded(_) { db.refunded_days.insert(saved.card_day(), id) }
+  saved.close(tx, outcome, current.details.tariff, note)
+  db.complaints.put(id, Private(rider_id, saved))
+}
+
+table what_changed(outcome: Outcome) -> Str {
+  :already_refunded => "This card's day has been refunded under another complaint."
+  else              => "The taps or the fares have changed since you looked. Check the replay again."
+}
+
+export mutation decline(
+  staff: Staff,
+  edit db: State,
+  edit tx: Tx,
+  seen: Seen<Case>,
+  reason: Reason,
+) {
+  id = seen.value.details.id
+  var (rider_id, saved) = access.complaint_to_handle(db, staff, tx, id)
+  seen.check_unchanged(case_for(db, id, saved))
+  saved.close(tx, :declined, db.tariff_on(saved.day), reason)
+  db.complaints.put(id, Private(rider_id, saved))
+}

@@ -1,0 +1,139 @@
+import calls { Edit, ExportCall }
+import tasks
+import server/scenarios { TestClient, kill, start }
+import ../share/bogota { day }
+import ../share/card { other_card }
+import ../share/taps { tap_at }
+import ../share/tariff { Price, Tariff, usual_tariff }
+import ./account { joined, signed_in }
+import ./checks { confirm_all, details_of, look_up }
+import ./complaints { charged_twice, complain }
+import ./fares { set_usual_fares }
+import ./main { play }
+import ./people { invited }
+import ./review
+
+fn seen_case(clerk: TestClient, id: Str) -> Seen<Case> {
+  Seen.of(clerk.send(Server.review.one(id)).case)
+}
+
+// Confirms every tap, and gives the call that would accept what's then proposed.
+fn ready_to_accept(clerk: TestClient, id: Str) -> ExportCall<()> {
+  confirm_all(clerk, id)
+  Server.decisions.accept(seen_case(clerk, id), "")
+}
+
+fn outcome_of(clerk: TestClient, id: Str) -> Outcome? { details_of(clerk, id).answer?.outcome }
+
+// Confirms every tap, and accepts what's proposed.
+pub fn settle(clerk: TestClient, id: Str) -> Outcome {
+  clerk.send(ready_to_accept(clerk, id))
+  outcome_of(clerk, id) else panic("it has just been closed")
+}
+
+fn make_trunk_transfers_free(supervisor: TestClient) {
+  corrected = Tariff { ..usual_tariff, trunk: Price { full: 3200, transfer: 0 } }
+  _ = supervisor.send(Server.fares.correct(day("2027-01-01"), Edit.of(usual_tariff, corrected)))
+}
+
+test "a card's day is refunded once, whoever asks, and even after a restart" with scenarios {
+  play(() => {
+    (clerk, ana, beto) = (set_usual_fares(), joined("ana"), joined("beto"))
+    expect settle(clerk, complain(ana, charged_twice())) == :refunded(3000)
+    kill()
+    start([])
+    expect settle(clerk, complain(ana, charged_twice())) == :already_refunded
+    expect settle(clerk, complain(beto, [tap_at("18:00", :trunk, 9000)])) == :already_refunded
+    expect settle(clerk, complain(ana, charged_twice(), "2027-02-25")) == :refunded(3000)
+    expect settle(clerk, complain(ana, charged_twice(), card: other_card)) == :refunded(3000)
+  })
+}
+
+test "a complaint that's owed nothing doesn't use up the day's refund" with scenarios {
+  play(() => {
+    (clerk, ana) = (set_usual_fares(), joined("ana"))
+    expect settle(clerk, complain(ana, charged_twice()[..1])) == :nothing_owed
+    expect settle(clerk, complain(ana, charged_twice())) == :refunded(3000)
+  })
+}
+
+test "two clerks race to grant two complaints about one day, and one grant succeeds"
+    with scenarios {
+  play(() => {
+    clerks = [set_usual_fares(), invited("cata", :clerk).0]
+    ids = ["ana", "beto"].map(name => complain(joined(name), charged_twice()))
+    grants = ids.map(id => ready_to_accept(clerks[0], id))
+    simulate(only: [], () => {
+      replies = tasks.map_index(4, i => clerks[i / 2].post_call(grants[i % 2]))
+      expect replies.count(reply => reply.status() == 200) == 1
+      expect replies.all(reply => reply.status() < 500)
+    })
+
+    expect ids.filter_map(id => outcome_of(clerks[0], id)) == [:refunded(3000)]
+  })
+}
+
+test "a refund is granted once, even if the server crashes or its disk fails" with scenarios {
+  play(() => {
+    (clerk, ana) = (set_usual_fares(), joined("ana"))
+    id = complain(ana, charged_twice())
+    (grant, same_call) = (ready_to_accept(clerk, id), clerk.with_header("idempotency-key", "grant"))
+    _ = simulate(() => same_call.post_call(grant))
+    same_call.send(grant)
+    expect outcome_of(clerk, id) == some(:refunded(3000))
+    expect settle(clerk, complain(ana, charged_twice())) == :already_refunded
+  })
+}
+
+test "nothing is granted until every tap is checked and the day has fares" with scenarios {
+  play(() => {
+    (clerk, id) = (signed_in("admin"), complain(joined("ana"), charged_twice()))
+    clerk.send(Server.checks.mark(look_up(clerk, id, 0), :confirmed))
+    expect clerk.send(Server.decisions.accept(seen_case(clerk, id), "")) fails e
+      and e.message == "Check every tap first."
+    expect settle(clerk, id) fails e and e.message.contains("enter that day's fares")
+  })
+}
+
+test "a clerk can't choose the amount, or grant one that has changed since they looked"
+    with scenarios {
+  play(() => {
+    (clerk, id) = (set_usual_fares(), complain(joined("ana"), charged_twice()))
+    grant = ready_to_accept(clerk, id)
+    forged = Case { details: details_of(clerk, id), proposal: :close(:refunded(90_000)) }
+    expect clerk.send(Server.decisions.accept(Seen.of(forged), "")) fails e
+      and e.code == "changed_elsewhere"
+    make_trunk_transfers_free(clerk)
+    expect clerk.send(grant) fails e and e.message.contains("the fares have changed")
+    expect settle(clerk, id) == :refunded(3200)
+  })
+}
+
+test "a closed complaint stays as it was decided" with scenarios {
+  play(() => {
+    (clerk, id) = (set_usual_fares(), complain(joined("ana"), charged_twice()))
+    _ = settle(clerk, id)
+    decided = details_of(clerk, id)
+    make_trunk_transfers_free(clerk)
+    for call in [
+      Server.checks.mark(look_up(clerk, id, 0), :not_found),
+      Server.decisions.decline(seen_case(clerk, id), "No."),
+      Server.decisions.accept(seen_case(clerk, id), ""),
+    ] {
+      expect clerk.send(call) fails e
+        and e.message == "This complaint is closed. It was marked “Refunded”."
+    }
+
+    expect details_of(clerk, id) == decided
+  })
+}
+
+test "nobody decides their own complaint, whatever their role" with scenarios {
+  play(() => {
+    (other, ana) = (set_usual_fares(), invited("ana", each(:rider, :clerk, :supervisor)).0)
+    id = complain(ana, charged_twice())
+    expect ana.send(ready_to_accept(other, id)) fails e and e.kind is :forbidden
+    expect ana.send(Server.decisions.decline(seen_case(other, id), "No.")) fails e
+      and e.kind is :forbidden
+  })
+}
