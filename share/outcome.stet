@@ -27,3 +27,12 @@ pub table Outcome.status(self) -> Status {
   :declined         => :declined
   :withdrawn        => :withdrawn
 }
+
+pub table Outcome.explanation(self) -> Str {
+  :refunded(_)      => "The desk has granted this refund, for the operator to credit to the card."
+  :nothing_owed     => "In all, the confirmed taps weren't charged more than they should have been."
+  :not_in_records   => "The operator's records have none of these taps for this card on this day."
+  :already_refunded => "This card's day was refunded under another complaint, and a day is only refunded once."
+  :declined         => "The desk has closed this complaint with no refund."
+  :withdrawn        => "This complaint was taken back before it was decided."
+}

@@ -14,7 +14,10 @@
 .figure { font-size: 1.4rem; font-weight: 650; font-variant-numeric: tabular-nums }
 .with-aside { display: grid; grid-template-columns: minmax(0, 1fr); gap: 1rem; align-items: start }
 .with-aside > .stack { gap: 1rem }
-@media (width >= 62rem) { .with-aside { grid-template-columns: minmax(0, 1fr) 20rem } }
+@media (width >= 62rem) {
+  .with-aside { grid-template-columns: minmax(0, 1fr) 20rem }
+  .aside-first > aside { order: 1 }
+}
 
 /* Signing in */
 .sign-in { width: 100%; max-width: 24rem; margin-inline: auto }
@@ -30,3 +33,6 @@ fieldset[name=code] { display: contents }
 .tap-name { display: inline-flex; align-items: center; gap: 0.6rem; font-variant-numeric: tabular-nums; vertical-align: middle }
 tr:has(.overcharged) { --row-background: color-mix(in oklab, var(--destructive) 8%, var(--card)) }
 .written { overflow-wrap: anywhere; white-space: pre-line }
+.verdict { border-top: 4px solid var(--bus-yellow) }
+.verdict.refund { border-top-color: var(--success) }
+.verdict .amount { color: var(--success); font-size: 2.5rem; font-weight: 700; line-height: 1 }

@@ -1,25 +1,51 @@
 // One complaint, as the desk sees it.
-import server/backend { Staff }
+import server/backend { Now, Staff }
+import ../share/bogota
 import ../share/entries { Entry }
+import ../share/outcome { Status }
 import ./access
 import ./account { name_of }
+import ./complaint { CardDay }
 import ./decisions { Case, case_for }
 import ./state { State }
 
 pub data PastCheck { entry: Entry, clerk: Text, checked_at: Moment }
 
-pub data Review { case: Case, rider: Text, is_own: Bool, history: List<PastCheck> }
+// Another complaint about the same card's day.
+pub data Related { key id: Text, rider: Text, status: Status }
 
-export query one(staff: Staff, db: State, id: Text) -> Review {
+pub data Review {
+  case: Case,
+  rider: Text,
+  is_own: Bool,
+  is_today: Bool,
+  related: List<Related>,
+  history: List<PastCheck>,
+  closed_by: Text?,
+}
+
+export query one(staff: Staff, db: State, now: Now, id: Text) -> Review {
   (rider_id, saved) = access.any_complaint(db, staff, id)
   Review {
     case: case_for(db, id, saved),
     rider: name_of(db, rider_id),
     is_own: rider_id == staff.id,
+    is_today: saved.day == bogota.date(now),
+    related: complaints_about(db, staff, saved.card_day()).filter(other => other.id != id),
+    closed_by: saved.closing.map(it => name_of(db, it.closed_by)),
     history: saved.history.map(it => PastCheck {
       entry: it.entry,
       clerk: name_of(db, it.checked_by),
       checked_at: it.checked_at,
     }),
   }
+}
+
+fn complaints_about(db: State, staff: Staff, card_day: CardDay) -> List<Related> {
+  rows = db.complaints.all_with_key(it => it.card_day, card_day).to_list()
+  rows.map(((id, stored)) => Related {
+    id,
+    rider: name_of(db, stored.owner),
+    status: access.read_as_staff(staff, stored).status(),
+  })
 }

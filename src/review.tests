@@ -1,8 +1,10 @@
-// A clerk checks a complaint on the page.
+// A clerk checks and decides a complaint on the page.
 import test_tabs { css }
-import server/scenarios
+import server/scenarios { becomes_true, wait }
 import ../share/taps { tap_at }
 import ./account { joined }
+import ./checks { confirm_all }
+import ./decisions { settle }
 import ./complaints { charged_twice, complain }
 import ./fares { set_usual_fares }
 import ./main { play }
@@ -63,5 +65,84 @@ test "a clerk gets no buttons on their own complaint, and a rider gets no desk"
     expect tab.count(css(".entry")) == 2 and tab.count(css("main button")) == 0
     expect ana.send(Server.review.one(complain(ana, charged_twice()))) fails e
       and e.kind is :forbidden
+  })
+}
+
+test "a clerk grants the proposed refund while the rider watches" with scenarios, test_tabs {
+  play(() => {
+    (_, ana) = (set_usual_fares(), joined("ana"))
+    id = complain(ana, charged_twice() + [tap_at("07:00", :cable, 3500)])
+    (desk, phone) =
+      (invited("cata", :clerk).0.open_tab("/desk/{id}"), ana.open_tab("/complaints/{id}"))
+    desk.click("Not found: the 07:00 cable car")
+    expect desk.is_visible("2 taps to check")
+    expect becomes_true(15s, () => phone.is_visible("1 of 3 taps checked"))
+    expect phone.texts(css(".totals dd")) == ["$6,100", "$3,100", "$3,000"]
+
+    desk.click("Confirm all 2")
+    expect desk.texts(css(".amount")) == ["$3,000"] and desk.count(css(".verdict .alert")) == 0
+    desk.type("Note to the rider (optional)", "Sorry about that.")
+    desk.set_network(each(:ok, :lost_reply(1)))
+    desk.click("Grant $3,000")
+    wait(45s)
+    expect desk.is_visible("Closed on Mar 1, 2027 by cata")
+      and desk.count(css(".entry button")) == 0
+    expect phone.texts(css(".amount")) == ["$3,000"] and phone.is_visible("Sorry about that.")
+    expect phone.texts(css(".wrong .clock")) == ["06:40"]
+    phone.click("My complaints")
+    expect phone.texts(css(".ticket .figure")) == ["$3,000"]
+  })
+}
+
+test "a clerk whose grant is overtaken is told that the day has been refunded"
+    with scenarios, test_tabs {
+  play(() => {
+    sara = set_usual_fares()
+    (anas, betos) =
+      (complain(joined("ana"), charged_twice()), complain(joined("beto"), charged_twice()))
+    confirm_all(sara, betos)
+    tab = invited("cata", :clerk).0.open_tab("/desk/{betos}")
+    expect tab.has_text(css(".verdict"), "Another open complaint")
+    expect tab.texts(css(".related a")) == [anas]
+
+    tab.set_network(:late_request(2s))
+    tab.click("Grant $3,000")
+    _ = settle(sara, anas)
+    expect becomes_true(
+      10s,
+      () => tab.has_text(css("body"), "has been refunded under another complaint"),
+    )
+    tab.set_network(:ok)
+    wait(10s)
+    tab.click("Close with no refund")
+    expect tab.texts(css(".badge")) == ["Already refunded", "Refunded"]
+  })
+}
+
+test "a clerk is warned before refunding a day that isn't over" with scenarios, test_tabs {
+  play(() => {
+    id = complain(joined("ana"), [tap_at("04:00", :trunk, 6400)], "2027-03-01")
+    tab = set_usual_fares().open_tab("/desk/{id}")
+    tab.click("Confirm the 04:00 trunk bus")
+    expect tab.has_text(css(".verdict"), "This day isn't over.")
+    tab.click("Undo the 04:00 trunk bus")
+    tab.click("Not found: the 04:00 trunk bus")
+    tab.click("Close with no refund")
+    expect tab.texts(css(".badge")) == ["Not in the records"]
+  })
+}
+
+test "declining takes a reason, which the rider reads" with scenarios, test_tabs {
+  play(() => {
+    ana = joined("ana")
+    id = complain(ana, charged_twice())
+    desk = set_usual_fares().open_tab("/desk/{id}")
+    desk.click("Decline…")
+    desk.click("Decline complaint")
+    expect desk.is_visible("Tell the rider why.")
+    desk.type("Reason", "That card was reported stolen.")
+    desk.click("Decline complaint")
+    phone = ana.open_tab("/complaints/{id}")
+    expect phone.is_visible("That card was reported stolen.") and phone.count(css(".replay")) == 0
   })
 }

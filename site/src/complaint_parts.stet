@@ -2,10 +2,11 @@
 import avatar { Avatar }
 import locale
 import widgets/relative_time { RelativeTime }
+import ../../share/bogota
 import ../../share/entries { Entry }
 import ../../share/money { pesos_text }
 import ../../share/taps { Tap, clock_text }
-import ../../src/details { Details }
+import ../../src/details { Answer, Details }
 import ./service_tag { TapTag }
 import ./status_badge { StatusBadge }
 
@@ -23,6 +24,19 @@ pub view ComplaintHeader(complaint: Details, children: view()) {
     </hgroup>
     children()
   </header>
+}
+
+pub view AnswerCard(answer: Answer, closed_by: Text? = none) {
+  <div class="card stack verdict" class.refund={answer.outcome is :refunded(_)}>
+    <h2>{answer.outcome.status().label}</h2>
+    if answer.outcome is :refunded(amount) { <p class="amount">{pesos_text(amount)}</p> }
+    <p>{answer.outcome.explanation()}</p>
+    if not answer.note.is_blank() { <blockquote class="written">{answer.note}</blockquote> }
+    <small class="muted">
+      "Closed on {locale.date(bogota.date(answer.closed_at))}"
+      if closed_by is some(name) { " by {name}" }
+    </small>
+  </div>
 }
 
 pub view Story(complaint: Details, rider: Text) {

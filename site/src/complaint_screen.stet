@@ -1,15 +1,60 @@
 // One complaint, as its rider sees it.
+import ../../share/entries { confirmed_taps, count_unchecked }
+import ../../src/account
 import ../../src/complaints
 import ../../src/details { Details }
-import ./complaint_parts { ComplaintHeader }
+import ./complaint_parts { AnswerCard, ComplaintHeader, EntryLine, Story }
 import ./layout { Shell }
 import ./replay_view { ReplayCard }
 
 view ComplaintScreen(id: Text) at "/complaints/{id}" in Shell {
   live complaint = await Server.complaints.one(id)
+  live me = await Server.account.me()
 
   <ComplaintHeader complaint={@complaint}/>
-  <Estimate complaint={@complaint}/>
+  <div class="with-aside aside-first">
+    <aside class="stack">
+      if @complaint.answer is some(answer) {
+        <AnswerCard answer={answer}/>
+      } else {
+        <Progress complaint={@complaint}/>
+      }
+      <Story complaint={@complaint} rider={@me.name}/>
+    </aside>
+    <div class="stack">
+      // After any other outcome, a replay would suggest money that isn't coming.
+      if @complaint.answer is none {
+        <Estimate complaint={@complaint}/>
+      } else if @complaint.status is :refunded | :nothing_owed {
+        <ReplayCard
+          title="How we worked it out"
+          taps={confirmed_taps(@complaint.entries)}
+          tariff={@complaint.tariff}
+        >
+          "Your confirmed taps, in time order, under that day's fares."
+        </ReplayCard>
+      }
+      <div class="card stack">
+        <h2>"Your taps"</h2>
+        <ul class="list">
+          for entry in @complaint.entries { <EntryLine entry={entry}/> }
+        </ul>
+      </div>
+    </div>
+  </div>
+}
+
+view Progress(complaint: Details) {
+  live total = complaint.entries.size
+  live done = @total - count_unchecked(complaint.entries)
+
+  <div class="card stack verdict">
+    <h2>
+      if complaint.status is :waiting { "Waiting for a clerk" } else { "A clerk is checking it" }
+    </h2>
+    <progress aria-label="Taps checked" value={@done} max={@total}></progress>
+    <p class="muted">"{@done} of {@total.with_noun("tap", "taps")} checked"</p>
+  </div>
 }
 
 // Until a tap is checked, the rider's own account of it stands in for the records.

@@ -2,11 +2,13 @@
 import widgets/relative_time { RelativeTime }
 import ../../share/entries { Entry, confirmed_taps, count_unchecked }
 import ../../src/details { Details }
-import ../../src/review { Review }
+import ../../src/review { Related, Review }
 import ./checklist { Checklist }
-import ./complaint_parts { ComplaintHeader, Story, tap_name }
+import ./complaint_parts { AnswerCard, ComplaintHeader, Story, tap_name }
+import ./decision_card { DecisionCard }
 import ./layout { Shell }
 import ./replay_view { ReplayCard }
+import ./status_badge { StatusBadge }
 
 view ReviewScreen(id: Text) at "/desk/{id}" in Shell {
   live review = await Server.review.one(id)
@@ -22,6 +24,12 @@ view ReviewScreen(id: Text) at "/desk/{id}" in Shell {
       <ConfirmedReplay complaint={@complaint}/>
     </div>
     <aside class="stack">
+      if @complaint.answer is some(answer) {
+        <AnswerCard answer={answer} closed_by={@review.closed_by}/>
+      } else {
+        <DecisionCard review={@review}/>
+      }
+      if not @review.related.is_empty() { <RelatedComplaints related={@review.related}/> }
       <Story complaint={@complaint} rider={@review.rider}/>
       if not @review.history.is_empty() { <History review={@review}/> }
     </aside>
@@ -36,6 +44,20 @@ view ConfirmedReplay(complaint: Details) {
       "The confirmed taps, in time order, under that day's fares."
     }
   </ReplayCard>
+}
+
+view RelatedComplaints(related: List<Related>) {
+  <div class="card stack">
+    <h2>"Same card, same day"</h2>
+    <ul class="list related">
+      for other in related {
+        <li>
+          <div><a href="/desk/{other.id}">{other.id}</a> <small>{other.rider}</small></div>
+          <StatusBadge status={other.status}/>
+        </li>
+      }
+    </ul>
+  </div>
 }
 
 view History(review: Review) {
