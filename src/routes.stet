@@ -6,6 +6,7 @@ import ./account_mail
 import ./checks
 import ./complaints
 import ./decisions
+import ./desk
 import ./fares
 import ./people
 import ./reset
@@ -25,6 +26,7 @@ pub fn add(edit router: backend.Router) {
   checks.add_routes(edit router)
   complaints.add_routes(edit router)
   decisions.add_routes(edit router)
+  desk.add_routes(edit router)
   fares.add_routes(edit router)
   people.add_routes(edit router)
   reset.add_routes(edit router)

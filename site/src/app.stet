@@ -3,9 +3,11 @@
 import calls { CallError }
 import router
 import site
+import ../../src/account
 import ./layout { Layout, Shell }
 import ./account_screen
 import ./complaint_screen
+import ./desk_screen
 import ./fares_screen
 import ./my_complaints_screen
 import ./people_screen
@@ -18,7 +20,11 @@ import ./sign_in { SignInForm }
 const config = site.Config {}
 
 view Start() at "/" in Shell {
-  task move_on { router.replace("/complaints") }
+  live me = await Server.account.me()
+
+  task move_on {
+    router.replace(if @me.role is :rider { "/complaints" } else { "/desk" })
+  }
 }
 
 // This takes a screen's place if there's no such address, or if a query that the screen awaits is

@@ -32,6 +32,9 @@ pub view Shell(children: view()) in Layout {
     <header>
       <a class="brand" href="/"><Icon name={icons.bus_front}/> "Charged Twice"</a>
       <nav>
+        if @me.role is not :rider {
+          <NavLink section="desk"><Icon name={icons.inbox}/> "Desk"</NavLink>
+        }
         <NavLink section="complaints"><Icon name={icons.receipt_text}/> "My complaints"</NavLink>
         <NavLink section="fares"><Icon name={icons.ticket}/> "Fares"</NavLink>
         if @me.role is :supervisor {

@@ -1,0 +1,64 @@
+import test_tabs { BrowserTab, css }
+import server/scenarios { wait }
+import ../share/card { other_card }
+import ./account { joined, signed_in }
+import ./checks { look_up }
+import ./complaints { charged_twice, complain }
+import ./decisions { settle }
+import ./fares { set_usual_fares }
+import ./main { play }
+
+// Columns count from 1.
+pub fn column_texts(tab: BrowserTab, number: Int) -> List<Text> {
+  tab.texts(css("tbody td:nth-child({number})"))
+}
+
+test "staff start at the desk, which says what a new one lacks" with scenarios, test_tabs {
+  play(() => {
+    tab = signed_in("admin").open_tab("/")
+    expect tab.is_visible("There are no open complaints.")
+    expect tab.has_text(css(".alert"), "No fares are in force.")
+    expect joined("ana").send(Server.desk.list(:open, Query {})) fails e and e.kind is :forbidden
+  })
+}
+
+test "the queue has the longest wait first, and the closed tray the latest answer"
+    with scenarios, test_tabs {
+  play(() => {
+    (clerk, ana, beto) = (set_usual_fares(), joined("ana"), joined("beto"))
+    _ = settle(clerk, complain(ana, charged_twice(), "2027-02-01"))
+    oldest = complain(beto, charged_twice(), card: other_card)
+    clerk.send(Server.checks.mark(look_up(clerk, oldest, 0), :confirmed))
+    wait(21h)
+    newest = complain(ana, charged_twice(), "2027-02-20")
+    _ = settle(clerk, complain(ana, charged_twice()[..1], "2027-02-02"))
+
+    tab = clerk.open_tab("/desk")
+    expect tab.texts(css(".stats dd")) == ["2", "21 hours ago", "1"]
+    expect tab.texts(css("tbody tr:first-child td")) == [
+      oldest,
+      "beto",
+      "1010 0001 5555 0042",
+      "Feb 26, 2027",
+      "Being checked",
+      "1 of 2",
+      "21 hours ago",
+    ]
+    tab.click("Day of travel")
+    expect column_texts(tab, 1) == [newest, oldest] and column_texts(tab, 6) == ["0 of 2", "1 of 2"]
+    tab.click("Closed")
+    expect column_texts(tab, 5) == ["Nothing owed", "Refunded"]
+      and column_texts(tab, 6) == ["–", "$3,000"]
+  })
+}
+
+test "a complaint is found by its card, its rider or its id" with scenarios, test_tabs {
+  play(() => {
+    _ = complain(joined("ana"), charged_twice())
+    wanted = complain(joined("beto"), charged_twice(), card: other_card)
+    tab = signed_in("admin").open_tab("/desk")
+    tab.type(css("[type=search]"), each("1010 0001 5555 0042", "Béto", wanted.lower_ascii()))
+    wait(2s)
+    expect column_texts(tab, 1) == [wanted]
+  })
+}
