@@ -36,3 +36,13 @@ tr:has(.overcharged) { --row-background: color-mix(in oklab, var(--destructive) 
 .verdict { border-top: 4px solid var(--bus-yellow) }
 .verdict.refund { border-top-color: var(--success) }
 .verdict .amount { color: var(--success); font-size: 2.5rem; font-weight: 700; line-height: 1 }
+.verdict > button, .verdict > form > button { width: 100% }
+.alert { max-width: none }
+.totals { grid-template-columns: repeat(3, 1fr) }
+
+/* On a phone, each charge still has to fit beside the right one. */
+@media (width < 40rem) {
+  .charges :is(th, td):nth-child(2), .charges .service-label { display: none }
+  .charges :is(th, td) { padding-inline: 0.3rem; font-size: 0.8rem }
+  .totals dd { font-size: 1.2rem }
+}

@@ -63,7 +63,7 @@ view DecisionForms(case: Case) {
       <div>
         <label>"Note to the rider (optional)" <textarea name="note" rows="2"></textarea></label>
       </div>
-      <button class="primary" style.width="100%">{accept_label(outcome)}</button>
+      <button class="primary">{accept_label(outcome)}</button>
     </form>
   }
   <button class="ghost" on.click={@is_declining = true}>"Decline…"</button>

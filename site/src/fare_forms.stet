@@ -84,7 +84,7 @@ view PriceFields(service: Service, edit price: Draft<Price>) {
   <div class="service-name"><ServiceTag service={service}/></div>
   <div>
     <label class="input">
-      "$"
+      <span>"$"</span>
       <input
         aria-label="{service.label} full fare"
         inputmode="numeric"
@@ -95,7 +95,7 @@ view PriceFields(service: Service, edit price: Draft<Price>) {
   </div>
   <div>
     <label class="input">
-      "$"
+      <span>"$"</span>
       <input
         aria-label="{service.label} transfer"
         inputmode="numeric"

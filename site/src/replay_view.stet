@@ -58,14 +58,14 @@ view ChargesTable(steps: List<Step>) {
     column("tap", "Tap", has_data: false),
     column("kind", "Counts as", has_data: false),
     column("charged", "Charged", numeric: true, has_data: false),
-    column("due", "Right charge", numeric: true, has_data: false),
+    column("due", "Should be", numeric: true, has_data: false),
     column("difference", "Difference", numeric: true, has_data: false),
   ]
   live rows = List.filled_by(steps.size, position => ChargeRow { position, step: steps[position] })
   live table =
     data_table.table(@rows, row => "{row.position}", @columns, data_table.Query { page_size: 50 })
 
-  <data_table.Table table={@table} label="Charges" class="charges">
+  <data_table.Table table={@table} label="Charges" class="charges" cards={false}>
     view cell(row, field) {
       step = row.step
       match field {

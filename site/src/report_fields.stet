@@ -72,7 +72,7 @@ pub view TapFields(name: Str, edit tap: Draft<Tap>) {
       <label>
         "Amount"
         <span class="input">
-          "$"
+          <span>"$"</span>
           <input aria-label="{name} amount" inputmode="numeric" value={edit @tap.charged} required/>
         </span>
       </label>

@@ -4,7 +4,9 @@ import ../../share/tariff { Service }
 
 // A service's name, in the color that its vehicles are painted.
 pub view ServiceTag(service: Service) {
-  <span class="service"><ServiceIcon service={service}/> {service.label}</span>
+  <span class="service">
+    <ServiceIcon service={service}/> <span class="service-label">{service.label}</span>
+  </span>
 }
 
 pub view ServiceIcon(service: Service) {

@@ -4,7 +4,7 @@ pub view StatusBadge(status: Status) { <span class="badge {tone(status)}">{statu
 
 table tone(status: Status) -> Literal {
   :waiting                     => "warning"
-  :checking                    => "hue-2"
+  :checking                    => "hue-1"
   :refunded                    => "success"
   :declined or :not_in_records => "danger"
   else                         => ""

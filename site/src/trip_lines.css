@@ -1,6 +1,6 @@
 .trips { display: grid; gap: 0.75rem; padding: 0; list-style: none }
 .trip { padding: 0.75rem 1rem; border-radius: var(--radius); background: var(--muted) }
-.trip > p { display: flex; flex-wrap: wrap; justify-content: space-between; gap: 0 1rem; margin: 0 0 0.75rem; font-size: 0.9rem }
+.trip > p { display: flex; max-width: none; flex-wrap: wrap; justify-content: space-between; gap: 0 1rem; margin: 0 0 0.75rem; font-size: 0.9rem }
 .line { position: relative; display: grid; grid-template-columns: 100%; align-items: start; gap: 0.4rem; margin-inline: 1.25rem }
 .line::before, .line::after { content: ""; position: absolute; border-radius: 4px; background: var(--bus-yellow) }
 .line::before { inset: calc(1rem - 4px) 0 auto; height: 8px }
