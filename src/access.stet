@@ -28,6 +28,23 @@ pub fn own_complaint(db: State, user: User, id: Str) -> Complaint {
   read_as_rider(user, stored) else fail calls.not_found(no_such_complaint)
 }
 
+pub fn own_open_complaint(db: State, user: User, id: Str) -> Complaint {
+  saved = own_complaint(db, user, id)
+  check_is_open(saved)
+  saved
+}
+
+pub fn complaint_to_amend(db: State, user: User, id: Str) -> Complaint {
+  saved = own_open_complaint(db, user, id)
+  if not saved.history.is_empty() {
+    fail calls.invalid(
+      "A clerk has begun checking this complaint. To change it, withdraw it and send another."
+    )
+  }
+
+  saved
+}
+
 // ## The desk
 
 // The server only gives a Staff to a clerk or a supervisor, who may read every complaint.

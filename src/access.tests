@@ -18,6 +18,7 @@ test "each route keeps users apart" with scenarios {
     :shared("/_calls/account/join"),
     :shared("/_calls/reset/*"),
     :shared("/_calls/fares/periods"),
+    :shared("/_calls/fares/on_day"),
   ])
 }
 
@@ -38,7 +39,7 @@ test "only staff can tell what a member's email address is" with scenarios {
 
 // List what a lower role may use after `except`, so that a route that's added later is refused too.
 const only_for_admins = """
-  /_calls/fares/* /_calls/people/* except /_calls/fares/periods
+  /_calls/fares/* /_calls/people/* except /_calls/fares/periods /_calls/fares/on_day
   /_calls/people/list /_calls/people/invite /_calls/people/withdraw
   /_calls/people/set_disabled
   """

@@ -1,6 +1,6 @@
 // A rider's own complaints. Nothing here depends on anyone else's, so no answer or refusal can
 // reveal that someone else has complained about a card.
-import calls
+import calls { Edit }
 import server/backend { After, Tx, User }
 import server/private_rows { Private }
 import ./access
@@ -45,6 +45,32 @@ Filing is backend.Change {
 fn random_letters() -> Text {
   alphabet = "23456789CDFGHJKMNPQRTVWX"
   List.filled_by(4, _ => alphabet[Random.below(alphabet.size)]).utf8_lossy()
+}
+
+export query report_to_amend(user: User, db: State, id: Text) -> Report {
+  Report.from_complaint(access.complaint_to_amend(db, user, id))
+}
+
+export mutation amend(
+  user: User,
+  edit db: State,
+  edit tx: Tx,
+  id: Text,
+  change: Edit<Report>,
+) -> Report {
+  saved = access.complaint_to_amend(db, user, id)
+  amended = change.over(Report.from_complaint(saved))
+  amended.check(tx.now)
+  check_against_others(db, user, id, amended)
+  db.complaints.put(id, Private(user.id, amended.to_complaint(saved.filed_at)))
+  amended
+}
+
+// This takes no Seen, since a clerk's progress is no reason to ask the rider again.
+export mutation withdraw(user: User, edit db: State, edit tx: Tx, id: Text) {
+  var saved = access.own_open_complaint(db, user, id)
+  saved.close(tx, :withdrawn, db.tariff_on(saved.day), "")
+  db.complaints.put(id, Private(user.id, saved))
 }
 
 // Compares a report with the rider's open complaints, apart from the one with this id.

@@ -4,6 +4,8 @@ import ../share/card { CardNumber, usual_card }
 import ../share/taps { Tap, tap_at }
 import ../share/tariff { Tariff, usual_tariff }
 import ./account { joined }
+import ./checks { look_up }
+import ./decisions { settle }
 import ./fares { set_usual_fares }
 import ./main { play }
 import ./report { ReportedTap }
@@ -97,5 +99,45 @@ test "a complaint is filed once, even if it's sent again after a restart" with s
     start([])
     expect complain(same_call, charged_twice()) == id
     expect ana.send(Server.complaints.mine()).size == 1
+  })
+}
+
+// Moves the usual complaint to the day before.
+pub fn change_of_day() -> Edit<Report> {
+  Edit.of(report_of(charged_twice()), report_of(charged_twice(), "2027-02-25"))
+}
+
+test "nobody else can change or withdraw a rider's complaint" with scenarios {
+  play(() => {
+    id = complain(joined("ana"), charged_twice())
+    for other in [joined("beto"), set_usual_fares()] {
+      expect other.send(Server.complaints.amend(id, change_of_day())) fails e
+        and e.kind is :not_found
+      expect other.send(Server.complaints.withdraw(id)) fails e and e.kind is :not_found
+    }
+  })
+}
+
+test "a complaint can't be changed once checking begins, or withdrawn once it's decided"
+    with scenarios {
+  play(() => {
+    (clerk, ana) = (set_usual_fares(), joined("ana"))
+    id = complain(ana, charged_twice())
+    clerk.send(Server.checks.mark(look_up(clerk, id, 0), :confirmed))
+    expect ana.send(Server.complaints.amend(id, change_of_day())) fails e
+      and e.message.contains("A clerk has begun")
+    _ = settle(clerk, id)
+    expect ana.send(Server.complaints.withdraw(id)) fails e and e.message.contains("is closed")
+  })
+}
+
+test "a tap isn't confirmed if the rider has swapped the day under the clerk" with scenarios {
+  play(() => {
+    (clerk, ana) = (set_usual_fares(), joined("ana"))
+    id = complain(ana, charged_twice())
+    seen = look_up(clerk, id, 0)
+    _ = ana.send(Server.complaints.amend(id, change_of_day()))
+    expect clerk.send(Server.checks.mark(seen, :confirmed)) fails e
+      and e.code == "changed_elsewhere"
   })
 }

@@ -19,6 +19,8 @@ pub data Period {
 
 export query periods(db: State, now: Now) -> List<Period> by anyone { latest_first(db, now) }
 
+export query on_day(db: State, day: time.Date?) -> Tariff? by anyone { db.tariff_on(try day) }
+
 export mutation add(
   staff: Staff,
   edit db: State,

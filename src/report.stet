@@ -37,3 +37,8 @@ pub fn Report.to_complaint(self, filed_at: Moment) -> Complaint {
   entries = @taps.map(it => Entry { id: it.id, tap: it.tap })
   Complaint { card: @card, day: @day, story: @story, filed_at, entries }
 }
+
+pub fn Report.from_complaint(saved: Complaint) -> Report {
+  taps = saved.entries.map(it => ReportedTap { id: it.id, tap: it.tap })
+  Report { card: saved.card, day: saved.day, taps, story: saved.story }
+}

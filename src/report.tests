@@ -4,6 +4,7 @@ import server/scenarios { wait }
 import ../share/card { other_card }
 import ./account { joined }
 import ./complaints { charged_twice, complain }
+import ./fares { set_usual_fares }
 import ./main { play }
 
 pub fn type_tap(tab: BrowserTab, name: Str, clock: Str, service: Str, amount: Str) {
@@ -69,5 +70,34 @@ test "a rider's list has their newest complaint first, and the form recalls its 
     expect tab.texts(css(".badge")) == ["Waiting", "Waiting"]
     tab.click("New complaint")
     expect tab.value("Card number") == "1010 0001 5555 0042"
+  })
+}
+
+test "the form replays the taps as they're typed" with scenarios, test_tabs {
+  play(() => {
+    (_, tab) = (set_usual_fares(), joined("ana").open_tab("/complaints/new"))
+    fill_in(tab)
+    expect tab.texts(css(".totals dd")) == ["$6,100", "$3,100", "$3,000"]
+    tab.type("Tap 1 time", "07:51")
+    expect tab.texts(css(".totals dd")) == ["$6,100", "$6,100", "$0"]
+    tab.type("Day of travel", "2026-12-31")
+    expect tab.is_visible("The desk hasn't entered that day's fares yet.")
+  })
+}
+
+test "a rider changes a complaint, and then withdraws it" with scenarios, test_tabs {
+  play(() => {
+    ana = joined("ana")
+    tab = ana.open_tab("/complaints/{complain(ana, charged_twice())}")
+    tab.click("Change")
+    tab.click("Remove tap 1")
+    tab.click("Add a tap")
+    type_tap(tab, "Tap 2", "07:10", "cable", "3500")
+    tab.click("Save changes")
+    expect tab.texts(css(".charged-tap")) == ["06:40 Trunk bus $3,200", "07:10 Cable car $3,500"]
+    tab.click("Withdraw…")
+    tab.click("Withdraw")
+    expect tab.texts(css(".badge")) == ["Withdrawn"] and not tab.is_visible("Change")
+    _ = complain(ana, charged_twice())
   })
 }

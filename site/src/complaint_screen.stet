@@ -1,4 +1,5 @@
 // One complaint, as its rider sees it.
+import widgets/dialog
 import ../../share/entries { confirmed_taps, count_unchecked }
 import ../../src/account
 import ../../src/complaints
@@ -11,7 +12,14 @@ view ComplaintScreen(id: Text) at "/complaints/{id}" in Shell {
   live complaint = await Server.complaints.one(id)
   live me = await Server.account.me()
 
-  <ComplaintHeader complaint={@complaint}/>
+  <ComplaintHeader complaint={@complaint}>
+    if @complaint.status is :waiting {
+      <a class="button" href="/complaints/{id}/change">"Change"</a>
+    }
+    if @complaint.answer is none {
+      <button class="ghost" on.click={await withdraw(id)}>"Withdraw…"</button>
+    }
+  </ComplaintHeader>
   <div class="with-aside aside-first">
     <aside class="stack">
       if @complaint.answer is some(answer) {
@@ -42,6 +50,18 @@ view ComplaintScreen(id: Text) at "/complaints/{id}" in Shell {
       </div>
     </div>
   </div>
+}
+
+fn withdraw(id: Text) {
+  detail = "The desk will stop working on it. You can still send another about the same day."
+  if await dialog.confirm(
+    "Withdraw this complaint?",
+    detail: detail,
+    accept: "Withdraw",
+    is_destructive: true,
+  ) {
+    await Server.complaints.withdraw(id)
+  }
 }
 
 view Progress(complaint: Details) {
