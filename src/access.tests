@@ -59,8 +59,9 @@ fn set_up_users(name: Str) -> Customer {
     people: [user],
     staff: [copy admin, copy clerk],  // They may see every user's data.
     staff_only: [
-      "/_calls/checks/*", "/_calls/decisions/*", "/_calls/desk/*", "/_calls/review/*",
-      "/_calls/people/*", "/_calls/fares/add", "/_calls/fares/correct", "/_calls/fares/remove",
+      "/_calls/checks/*", "/_calls/decisions/*", "/_calls/desk/*", "/_calls/refunds/*",
+      "/downloads/*", "/_calls/review/*", "/_calls/people/*", "/_calls/fares/add",
+      "/_calls/fares/correct", "/_calls/fares/remove",
     ],
     refused: [(signed_out, "/_calls/account/me"), (clerk, only_for_admins)],
     leavers: [(leaver, admin.new_call(Server.people.set_disabled(leaver_id, true)))],

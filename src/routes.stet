@@ -9,6 +9,7 @@ import ./decisions
 import ./desk
 import ./fares
 import ./people
+import ./refunds
 import ./reset
 import ./review
 import ./state { database }
@@ -29,6 +30,8 @@ pub fn add(edit router: backend.Router) {
   desk.add_routes(edit router)
   fares.add_routes(edit router)
   people.add_routes(edit router)
+  refunds.add_routes(edit router)
+  refunds.add_download(edit router)
   reset.add_routes(edit router)
   review.add_routes(edit router)
   backend.add_sign_out(edit router, database)

@@ -34,6 +34,7 @@ pub view Shell(children: view()) in Layout {
       <nav>
         if @me.role is not :rider {
           <NavLink section="desk"><Icon name={icons.inbox}/> "Desk"</NavLink>
+          <NavLink section="refunds"><Icon name={icons.hand_coins}/> "Refunds"</NavLink>
         }
         <NavLink section="complaints"><Icon name={icons.receipt_text}/> "My complaints"</NavLink>
         <NavLink section="fares"><Icon name={icons.ticket}/> "Fares"</NavLink>
