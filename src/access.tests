@@ -38,11 +38,8 @@ test "only staff can tell what a member's email address is" with scenarios {
 }
 
 // List what a lower role may use after `except`, so that a route that's added later is refused too.
-const only_for_admins = """
-  /_calls/fares/* /_calls/people/* except /_calls/fares/periods /_calls/fares/on_day
-  /_calls/people/list /_calls/people/invite /_calls/people/withdraw
-  /_calls/people/set_disabled
-  """
+const only_for_supervisors =
+  "/_calls/fares/* /_calls/people/* except /_calls/fares/periods /_calls/fares/on_day"
 
 // This is called for each of two users, on one server. If the test can't make an export work, it
 // prints a line to add here, and a release waits for that.
@@ -63,7 +60,7 @@ fn set_up_users(name: Str) -> Customer {
       "/downloads/*", "/_calls/review/*", "/_calls/people/*", "/_calls/fares/add",
       "/_calls/fares/correct", "/_calls/fares/remove",
     ],
-    refused: [(signed_out, "/_calls/account/me"), (clerk, only_for_admins)],
+    refused: [(signed_out, "/_calls/account/me"), (clerk, only_for_supervisors)],
     leavers: [(leaver, admin.new_call(Server.people.set_disabled(leaver_id, true)))],
   }
 }

@@ -1,9 +1,9 @@
-// What staff and admins do to other people's accounts. Each can change those of a lower rank, and
-// admins can also demote or disable each other. Nobody can change their own, so an admin is always
-// left.
+// What a supervisor does to other people's accounts. Nobody can change their own, so a supervisor
+// is always left.
 //
 // Nothing here sets a password or an address, since whoever can do that can sign in as anyone, and
 // read what's private to them. People choose their own passwords, by a link that's mailed to them.
+import fields
 import server/backend { After, Staff, Tx }
 import server/members
 import server/password_reset
@@ -14,9 +14,9 @@ import ./roles
 import ./roles { Role }
 import ./state { database, State }
 
-// If the role went to whoever joined first, a stranger could take over a new server. If no admin
-// can sign in, a new ADMIN_EMAIL adds another, who can then disable the old ones.
-pub fn add_first_admin() {
+// If the role went to whoever joined first, a stranger could take over a new server. If no
+// supervisor can sign in, a new ADMIN_EMAIL adds another, who can then disable the old ones.
+pub fn add_first_supervisor() {
   members.add_admin_from_env_with(
     "ADMIN_EMAIL",
     "ADMIN_PASSWORD",
@@ -36,7 +36,10 @@ pub data Person {
   may_change: Bool,
 }
 
+pub Person is fields.Fields
+
 export query list(staff: Staff) -> List<Person> {
+  roles.check_at_least(staff.role, :supervisor)
   database.members().list().items.map(member => Person {
     id: member.id,
     name: account.name_of(database.state(), member.id),
@@ -44,17 +47,20 @@ export query list(staff: Staff) -> List<Person> {
     role: roles.with_rank(member.role),
     is_invited: member.invited,
     is_disabled: member.disabled,
-    may_change: member.role < staff.role
-      or (member.role == staff.role
-        and staff.role >= Role.supervisor.rank()
-        and member.id != staff.id),
+    may_change: member.id != staff.id,
   })
 }
 
 // Adds a member, and mails them a link. Until they've used it, inviting them again sends a new one.
 // Checking the mail settings needs a port, which a transaction can't use. So this returns `After`,
 // and Invitation's `save` is the transaction.
-export mutation invite(_: Staff, name: UserName, email: Text, role: Role) -> After<Invitation, ()> {
+export mutation invite(
+  staff: Staff,
+  name: UserName,
+  email: Text,
+  role: Role,
+) -> After<Invitation, ()> {
+  roles.check_at_least(staff.role, :supervisor)
   account_mail.check_can_send()
   After(Invitation { name, email, role })
 }
@@ -63,7 +69,7 @@ data Invitation { name: UserName, email: Text, role: Role }
 
 Invitation is backend.Change {
   fn save(self, staff: Staff, edit db: State, edit tx: Tx) {
-    if @role is not :rider { roles.check_at_least(staff.role, :supervisor) }
+    roles.check_at_least(staff.role, :supervisor)  // They may have been demoted meanwhile.
     member = password_reset.invite(edit tx, @email, members.as_staff(staff), database)
     members.set_role(edit tx, member.id, @role.rank(), members.as_staff(staff), database)
     db.names.put(member.id, @name)
@@ -72,6 +78,7 @@ Invitation is backend.Change {
 
 // Removes someone who hasn't accepted, which ends their link and frees their address.
 export mutation withdraw(staff: Staff, edit db: State, edit tx: Tx, id: Text) {
+  roles.check_at_least(staff.role, :supervisor)
   members.withdraw_invitation(edit tx, id, members.as_staff(staff), database)
   db.names.remove(id)
 }
@@ -89,6 +96,7 @@ export mutation set_disabled(
   id: Text,
   is_disabled: Bool,
 ) {
+  roles.check_at_least(staff.role, :supervisor)
   if is_disabled {
     members.disable(edit tx, id, members.as_staff(staff), database)
   } else {

@@ -1,12 +1,13 @@
 import test_tabs { open_tab }
 import server/scenarios { TestClient, anonymous, checkpoint }
 import ./account { mailed_code, signed_in }
+import ./desk { column_texts }
 import ./main { play }
 import ./people
 import ./reset
 import ./roles { Role }
 
-// Returns someone whom the admin has invited, and their account's id.
+// Returns someone whom the first supervisor has invited, and their account's id.
 pub fn invited(name: Str, role: Role = :rider) -> (TestClient, Text) {
   (admin, since) = (signed_in("admin"), checkpoint())
   admin.send(Server.people.invite(name, "{name}@example.com", role))
@@ -19,11 +20,11 @@ fn id_of(staff: TestClient, name: Str) -> Text {
   copy (everyone.first_where(it => it.email == "{name}@example.com") else panic("not listed")).id
 }
 
-test "an admin invites someone as staff, demotes them, and disables them"
-    with scenarios, test_tabs {
+test "a supervisor invites a clerk, demotes them, and disables them" with scenarios, test_tabs {
   play(() => {
     (office, since) = (signed_in("admin").open_tab("/"), checkpoint())
     office.click("People")
+    office.click("Invite someone")
     office.type("Their name", "ann")
     office.type("Their email", "ann@example.com")
     office.type("Their role", "clerk")
@@ -31,26 +32,30 @@ test "an admin invites someone as staff, demotes them, and disables them"
     anonymous().send(Server.reset.set_password(mailed_code("ann", since), "a-password"))
 
     ann = signed_in("ann")
-    expect ann.send(Server.people.list()).size == 2
-    office.click("Make ann@example.com rider")
-    expect ann.send(Server.people.list()) fails e and e.kind is :forbidden
-    office.click("Disable ann@example.com")
-    expect ann.send(Server.people.list()) fails e and e.kind is :signed_out
+    expect ann.send(Server.account.me()).role is :clerk
+    expect column_texts(office, 2) == ["admin@example.com", "ann@example.com"]
+    office.click("Change ann@example.com")
+    office.click("Make rider")
+    expect ann.send(Server.desk.overview()) fails e and e.kind is :forbidden
+    office.click("Change ann@example.com")
+    office.click("Disable")
+    expect ann.send(Server.account.me()) fails e and e.kind is :signed_out
   })
 }
 
-test "staff can't give a role, or change their equals or an admin" with scenarios {
+test "a clerk can't list, invite, promote or disable anyone" with scenarios {
   play(() => {
-    ((ann, _), _) = (invited("ann", :clerk), invited("bo", :clerk))
-    inviting = Server.people.invite("cy", "cy@example.com", :clerk)
-    expect ann.send(inviting) fails e and e.kind is :forbidden
-    for person in ann.send(Server.people.list()) {
-      expect ann.send(Server.people.set_disabled(person.id, true)) fails e and e.kind is :forbidden
-    }
+    role = each(Role.rider, Role.clerk, Role.supervisor)
+    ((ann, _), (_, other_id)) = (invited("ann", :clerk), invited("bo", role))
+    expect ann.send(Server.people.list()) fails e and e.message == "Only a supervisor can do that."
+    expect ann.send(Server.people.invite("cy", "cy@example.com", role)) fails e
+      and e.kind is :forbidden
+    expect ann.send(Server.people.set_role(other_id, :clerk)) fails e and e.kind is :forbidden
+    expect ann.send(Server.people.set_disabled(other_id, true)) fails e and e.kind is :forbidden
   })
 }
 
-test "an admin can disable another, even the first, but not themselves" with scenarios {
+test "a supervisor can disable another, even the first, but not themselves" with scenarios {
   play(() => {
     ((ann, ann_id), first) = (invited("ann", :supervisor), signed_in("admin"))
     ann.send(Server.people.set_disabled(id_of(ann, "admin"), true))

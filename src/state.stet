@@ -67,7 +67,7 @@ pub State is saved_state.Stored {
     is_supervisor = tx.role >= Role.supervisor.rank()
 
     only_own_name = names.all_changes(before.names, (member_id, _, _) => member_id == tx.user_id)
-    tx.guard_rule("only staff can set someone else's name", only_own_name or is_staff)
+    tx.guard_rule("only a supervisor names someone else", only_own_name or is_supervisor)
 
     fares_are_kept = tariffs.all_changes(before.tariffs, (_, _, _) => is_supervisor)
     kept_fares = tx.keeps_rule("only a supervisor changes the fares", fares_are_kept)

@@ -18,11 +18,11 @@ fn refusal(before: State, user_id: Str, role: Role, make_edit: fn(edit State)) -
   if tx.broken_rule is some(rule) { "{rule.text()}" } else { "" }
 }
 
-test "only staff can set someone else's name" {
+test "only a supervisor names someone else" {
   expect refusal(State {}, "ana", :rider, db => db.names.put("ana", "Ana")) == ""
-  expect refusal(State {}, "cata", :clerk, db => db.names.put("ana", "Ana")) == ""
-  expect refusal(State {}, "beto", :rider, db => db.names.put("ana", "Ana"))
-    == "only staff can set someone else's name"
+  expect refusal(State {}, "sara", :supervisor, db => db.names.put("ana", "Ana")) == ""
+  expect refusal(State {}, "beto", each(:rider, :clerk), db => db.names.put("ana", "Ana"))
+    == "only a supervisor names someone else"
 }
 
 test "only a supervisor changes the fares" {
