@@ -6,6 +6,7 @@ import ../share/entries { confirmed_taps, count_unchecked }
 import ../share/outcome { Outcome }
 import ../share/replay
 import ./access
+import ./answer_mail
 import ./complaint { Complaint, Note }
 import ./details { Details, describe }
 import ./state { State }
@@ -45,6 +46,7 @@ export mutation accept(staff: Staff, edit db: State, edit tx: Tx, seen: Seen<Cas
   if outcome is :refunded(_) { db.refunded_days.insert(saved.card_day(), id) }
   saved.close(tx, outcome, current.details.tariff, note)
   db.complaints.put(id, Private(rider_id, saved))
+  answer_mail.queue(edit tx, rider_id, id)
 }
 
 table what_changed(outcome: Outcome) -> Str {
@@ -64,4 +66,5 @@ export mutation decline(
   seen.check_unchanged(case_for(db, id, saved))
   saved.close(tx, :declined, db.tariff_on(saved.day), reason)
   db.complaints.put(id, Private(rider_id, saved))
+  answer_mail.queue(edit tx, rider_id, id)
 }

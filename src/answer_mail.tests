@@ -1,0 +1,24 @@
+import calls { Seen }
+import server/scenarios { checkpoint, last_as_reply, wait }
+import ./account { joined }
+import ./complaints { charged_twice, complain }
+import ./decisions { settle }
+import ./fares { set_usual_fares }
+import ./main { play }
+import ./review
+
+test "a rider is mailed one link when their complaint is granted or declined" with scenarios {
+  play(() => {
+    (clerk, id) = (set_usual_fares(), complain(joined("ana"), charged_twice()))
+    since = checkpoint()
+    if each(true, false) {
+      _ = settle(clerk, id)
+    } else {
+      clerk.send(Server.decisions.decline(Seen.of(clerk.send(Server.review.one(id)).case), "No."))
+    }
+
+    wait(1m)
+    mails = since.outgoing_calls("MAIL ana@example.com")
+    expect mails.size == 1 and last_as_reply(mails).contains("https://app.example/complaints/{id}")
+  })
+}
