@@ -1,4 +1,4 @@
-import test_tabs { BrowserTab, css }
+import test_tabs { BrowserTab, css, open_tab }
 import server/scenarios { TestClient, anonymous, wait }
 import ../share/bogota { day }
 import ../share/tariff { usual_tariff }
@@ -111,5 +111,13 @@ test "neither a rider nor a clerk can change the fares" with scenarios {
       expect caller.send(correction) fails e and e.kind is :forbidden
       expect caller.send(Server.fares.remove(Seen.of(seen))) fails e and e.kind is :forbidden
     }
+  })
+}
+
+test "a visitor is shown today's fares, and not next month's" with scenarios, test_tabs {
+  play(() => {
+    set_usual_fares().send(Server.fares.add(day("2027-04-01"), short_window))
+    tab = open_tab("/")
+    expect tab.is_visible("110 min") and tab.texts(css(".excess")) == ["+$3,000"]
   })
 }

@@ -87,7 +87,7 @@ view PeriodButtons(period: Period) {
   }
 }
 
-view Prices(tariff: Tariff) {
+pub view Prices(tariff: Tariff) {
   <dl class="prices">
     for service in Service.all {
       price = tariff.price(service)
