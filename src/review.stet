@@ -22,6 +22,7 @@ pub data Review {
   related: List<Related>,
   history: List<PastCheck>,
   closed_by: Text?,
+  next_id: Text?,
 }
 
 export query one(staff: Staff, db: State, now: Now, id: Text) -> Review {
@@ -30,6 +31,7 @@ export query one(staff: Staff, db: State, now: Now, id: Text) -> Review {
     case: case_for(db, id, saved),
     rider: name_of(db, rider_id),
     is_own: rider_id == staff.id,
+    next_id: next_in_queue(db, staff, id),
     is_today: saved.day == bogota.date(now),
     related: complaints_about(db, staff, saved.card_day()).filter(other => other.id != id),
     closed_by: saved.closing.map(it => name_of(db, it.closed_by)),
@@ -48,4 +50,13 @@ fn complaints_about(db: State, staff: Staff, card_day: CardDay) -> List<Related>
     rider: name_of(db, stored.owner),
     status: access.read_as_staff(staff, stored).status(),
   })
+}
+
+// Gives the oldest other complaint that this clerk may work on.
+fn next_in_queue(db: State, staff: Staff, current_id: Str) -> Text? {
+  for row in db.complaints.all_by(it => it.open_since) {
+    if row.key() != current_id and row.value().owner != staff.id { return row.key() }
+  }
+
+  none
 }

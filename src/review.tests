@@ -146,3 +146,16 @@ test "declining takes a reason, which the rider reads" with scenarios, test_tabs
     expect phone.is_visible("That card was reported stolen.") and phone.count(css(".replay")) == 0
   })
 }
+
+test "after a decision, a clerk goes on to the oldest complaint that isn't theirs"
+    with scenarios, test_tabs {
+  play(() => {
+    clerk = set_usual_fares()
+    _ = complain(clerk, charged_twice())
+    ids = ["ana", "beto", "ciro"].map(name => complain(joined(name), charged_twice()))
+    _ = settle(clerk, ids[0])
+    tab = clerk.open_tab("/desk/{ids[0]}")
+    tab.click("Next complaint")
+    expect tab.address() == "/desk/{ids[1]}"
+  })
+}

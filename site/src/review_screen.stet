@@ -1,4 +1,5 @@
 // One complaint, as a clerk works on it.
+import icons { Icon }
 import widgets/relative_time { RelativeTime }
 import ../../share/entries { Entry, confirmed_taps, count_unchecked }
 import ../../src/details { Details }
@@ -14,7 +15,13 @@ view ReviewScreen(id: Text) at "/desk/{id}" in Shell {
   live review = await Server.review.one(id)
   live complaint = @review.case.details
 
-  <ComplaintHeader complaint={@complaint}/>
+  <ComplaintHeader complaint={@complaint}>
+    if @complaint.answer is not none and @review.next_id is some(next_id) {
+      <a class="button primary" href="/desk/{next_id}">
+        "Next complaint" <Icon name={icons.arrow_right}/>
+      </a>
+    }
+  </ComplaintHeader>
   <div class="with-aside">
     <div class="stack">
       <Checklist
