@@ -1,12 +1,17 @@
-import calls { Edit }
+import calls { Edit, Seen }
 import server/access_test { Customer }
+import server/request_search
 import server/scenarios { anonymous }
 import server/two_worlds
 import ../share/bogota { day }
-import ../share/tariff { usual_tariff }
+import ../share/tariff { Service, usual_tariff }
+import ../share/entries { Finding }
 import ./account { joined, signed_in }
-import ./complaints { charged_twice, complain }
-import ./fares
+import ../share/taps { tap_at }
+import ./checks { look_up }
+import ./complaints { change_of_day, charged_twice, complain }
+import ./decisions { settle }
+import ./fares { set_usual_fares }
 import ./main { play }
 import ./people { invited }
 
@@ -24,7 +29,7 @@ test "each route keeps users apart" with scenarios {
 
 // The test above lets a `:shared` route send anything. This one plays a scene twice, changing only
 // a secret, and fails if any route then sends an outsider something different.
-test "only staff can tell what a member's email address is" with scenarios {
+test "a rider can't tell what anyone else's email address is" with scenarios {
   set_time_limit(5m)
   two_worlds.run(play, worlds => {
     (admin, (bo, _)) = (signed_in("admin"), invited("bo"))
@@ -35,6 +40,27 @@ test "only staff can tell what a member's email address is" with scenarios {
       () => admin.post_call(Server.people.invite("Ann", "amy@example.com", :rider)),
     )
   })
+}
+
+test "a rider can't tell that someone else has complained about a card" with scenarios {
+  set_time_limit(5m)
+  is_refunded = each(false, true)
+  two_worlds.run(play, worlds => {
+    (clerk, ana, beto) = (set_usual_fares(), joined("ana"), joined("beto"))
+    _ = worlds.secretly(owner: ana, outsiders: [beto, anonymous()], () => {
+      id = complain(ana, charged_twice())
+      if is_refunded { _ = settle(clerk, id) }
+      ana.post_call(Server.complaints.one(id))
+    })
+
+    _ = beto.send(Server.complaints.amend(complain(beto, charged_twice()), change_of_day()))
+    _ = complain(beto, charged_twice())
+  })
+}
+
+test "no request breaks a rule or crashes" (seed: request_search.Seed) with scenarios {
+  set_time_limit(10m)
+  request_search.run(play, seed, set_up_users)
 }
 
 // List what a lower role may use after `except`, so that a route that's added later is refused too.
@@ -51,7 +77,14 @@ fn set_up_users(name: Str) -> Customer {
   first_day = day(if name == access_test.names[0] { "2027-01-01" } else { "2026-01-01" })
   admin.send(Server.fares.add(first_day, usual_tariff))
   _ = admin.send(Server.fares.correct(first_day, Edit.of(usual_tariff, usual_tariff)))
-  _ = complain(user, charged_twice())
+  _ = complain(user, Service.all.map(service => tap_at("06:00", service, 3200)))
+  id = complain(user, charged_twice(), "{first_day}")
+  findings: List<Finding> = [:not_found, :corrected(tap_at("06:05", :zonal, 2900)), :confirmed]
+  for finding in findings {
+    clerk.send(Server.checks.mark(look_up(clerk, id, 0), finding))
+  }
+
+  _ = settle(clerk, id)
   Customer {
     people: [user],
     staff: [copy admin, copy clerk],  // They may see every user's data.
