@@ -23,9 +23,14 @@ pub fn confirmed_taps(entries: [Entry]) -> List<Tap> {
     }
   }
 
+  // No confirmed tap is dropped or counted twice.
+  claim result.size == entries.count(entry => entry.finding is :confirmed | :corrected(_))
+
   entries.filter_map(entry => entry.confirmed_tap())
 }
 
 pub fn count_unchecked(entries: [Entry]) -> Int {
+  claim (result == 0) == (every entry in entries { entry.finding is not :unchecked })
+
   entries.count(entry => entry.finding is :unchecked)
 }

@@ -11,7 +11,11 @@ pub data Tap { time: TapTime, service: Service, charged: Pesos }
 // Minutes since midnight.
 pub type Minute = Int where 0 <= it < 1_440
 
-pub fn Tap.minute(self) -> Minute { @time.hour * 60 + @time.minute }
+pub fn Tap.minute(self) -> Minute {
+  claim result * 60_000 == @time.ms_since_midnight()
+
+  @time.hour * 60 + @time.minute
+}
 
 // Of two taps in one minute, the one that was charged more is taken to have begun the trip. Ties
 // go by the taps alone, so the order that they were typed in can't change a refund.

@@ -58,7 +58,7 @@ test "a rider can't tell that someone else has complained about a card" with sce
   })
 }
 
-// A seed takes half a minute, so this tries two and not all 128.
+// A seed takes about a minute, so this tries two and not all 128.
 test "no request breaks a rule or crashes" with scenarios {
   set_time_limit(10m)
   request_search.run(play, each(1, 2), set_up_users)

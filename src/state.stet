@@ -102,10 +102,13 @@ pub State is saved_state.Stored {
     kept_amount = tx.keeps_rule("a refund is what the replay proposes", is_right)
     proved require kept_amount
 
-    // With the invariant below, this means that a card's day is refunded only once.
     stays_refunded = refunded_days.all_old_rows(before.refunded_days, _ => false)
     kept_refunded = tx.keeps_rule("a refunded day stays refunded", stays_refunded)
     proved require kept_refunded
+
+    if not tx.skips_proof {
+      proved require if before.refunds_hold_their_days() { after.refunds_hold_their_days() }
+    }
   }
 
   fn invariants(before: State, after: State, edit checks: saved_state.Checks) {
@@ -122,4 +125,25 @@ pub State is saved_state.Stored {
 // This is only for the rules, which have to look inside everyone's complaints.
 fn contents(stored: Private<Complaint>) -> Complaint {
   stored.read(private_rows.read_as(stored.owner)) else panic("a row's owner can read it")
+}
+
+// ## A card's day is refunded only once
+
+spec fn State.day_refunded_by(self, id: Text) -> CardDay? {
+  saved = contents(try @complaints.row(id))
+  if saved.closing?.outcome is some(:refunded(_)) { (Text(saved.card), saved.day) } else { none }
+}
+
+// A new desk starts out like this, and `State.rules` shows that every change keeps it so.
+spec fn State.refunds_hold_their_days(self) -> Bool {
+  every id: Text {
+    if @day_refunded_by(id) is some(card_day) { @refunded_days.row(card_day) == id }
+  }
+}
+
+pub proof fn no_day_is_refunded_twice(db: State, first: Text, second: Text) {
+  claim State {}.refunds_hold_their_days()
+  claim if db.refunds_hold_their_days() and first != second {
+    db.day_refunded_by(first) is none or db.day_refunded_by(first) != db.day_refunded_by(second)
+  }
 }
