@@ -1,6 +1,7 @@
 // A rider's own complaints. Nothing here depends on anyone else's, so no answer or refusal can
 // reveal that someone else has complained about a card.
 import calls { Edit }
+import clock { random_id }
 import server/backend { After, Tx, User }
 import server/private_rows { Private }
 import ./access
@@ -21,30 +22,33 @@ export query one(user: User, db: State, id: Text) -> Details {
   describe(db, id, access.own_complaint(db, user, id))
 }
 
-// Returns the new complaint's id. That's random, so it's drawn before the transaction.
+// Returns the new complaint's id. Ids are short and random, so spares are drawn in case the first
+// is taken. A transaction can't draw them itself.
 export mutation file(_: User, report: Report) -> After<Filing, Text> {
-  After(Filing { id: "{random_letters()}-{random_letters()}", report })
+  After(Filing { ids: List.filled_by(3, _ => "{random_letters()}-{random_letters()}"), report })
 }
 
-data Filing { id: Text, report: Report }
+data Filing { ids: List<Text>, report: Report }
 
 Filing is backend.Change {
   fn save(self, user: User, edit db: State, edit tx: Tx) -> Text {
+    id = first_unused(db, @ids)
     @report.check(tx.now)
-    check_against_others(db, user, @id, @report)
-    if db.complaints.has(@id) {
-      fail calls.invalid("That wasn't saved. Please send it again.")
-    }
-
-    db.complaints.insert(@id, Private(tx.user_id, @report.to_complaint(tx.now)))
-    @id
+    check_against_others(db, user, id, @report)
+    db.complaints.insert(id, Private(tx.user_id, @report.to_complaint(tx.now)))
+    id
   }
 }
 
 // An id is read out over the phone, so it has no characters that look alike.
 fn random_letters() -> Text {
   alphabet = "23456789CDFGHJKMNPQRTVWX"
-  List.filled_by(4, _ => alphabet[Random.below(alphabet.size)]).utf8_lossy()
+  List.filled_by(4, _ => alphabet[random_id(alphabet.size)]).utf8_lossy()
+}
+
+fn first_unused(db: State, ids: [Text]) -> Text {
+  ids.first_where(id => not db.complaints.has(id))
+    else fail calls.invalid("That wasn't saved. Please send it again.")
 }
 
 export query report_to_amend(user: User, db: State, id: Text) -> Report {

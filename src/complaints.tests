@@ -141,3 +141,10 @@ test "a tap isn't confirmed if the rider has swapped the day under the clerk" wi
       and e.code == "changed_elsewhere"
   })
 }
+
+test "a complaint whose id is taken gets a spare one" {
+  var db = State {}
+  db.complaints.insert("CCCC-CCCC", Private("ana", report_of([]).to_complaint(Moment.epoch())))
+  ids: List<Text> = ["CCCC-CCCC", "DDDD-DDDD"]
+  expect first_unused(db, ids) == "DDDD-DDDD"
+}
