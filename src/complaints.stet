@@ -9,8 +9,9 @@ import ./details { Details, describe }
 import ./report { Report }
 import ./state { State }
 
-// This keeps one account from burying the desk.
+// These keep one account from burying the desk.
 const max_open_complaints = 20
+const max_filed_in_a_day = 30
 
 // Gives the newest first.
 export query mine(user: User, db: State) -> List<Details> {
@@ -35,6 +36,7 @@ Filing is backend.Change {
     id = first_unused(db, @ids)
     @report.check(tx.now)
     check_against_others(db, user, id, @report)
+    check_daily_limit(db, user, tx.now)
     db.complaints.insert(id, Private(tx.user_id, @report.to_complaint(tx.now)))
     id
   }
@@ -92,5 +94,13 @@ fn check_against_others(db: State, user: User, id: Str, report: Report) {
     fail calls.invalid(
       "You have {max_open_complaints} open complaints. Wait for an answer before you send more."
     )
+  }
+}
+
+// Without this, someone could file and withdraw until the server was full.
+fn check_daily_limit(db: State, user: User, now: Moment) {
+  recent = access.own_complaints(db, user).count(((_, saved)) => now - saved.filed_at < 24h)
+  if recent >= max_filed_in_a_day {
+    fail calls.invalid("You've sent {recent} complaints in a day. Please try again tomorrow.")
   }
 }

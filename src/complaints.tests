@@ -1,4 +1,4 @@
-import server/scenarios { TestClient, anonymous, kill, start }
+import server/scenarios { TestClient, anonymous, kill, start, wait }
 import ../share/bogota { day }
 import ../share/card { CardNumber, usual_card }
 import ../share/taps { Tap, tap_at }
@@ -147,4 +147,17 @@ test "a complaint whose id is taken gets a spare one" {
   db.complaints.insert("CCCC-CCCC", Private("ana", report_of([]).to_complaint(Moment.epoch())))
   ids: List<Text> = ["CCCC-CCCC", "DDDD-DDDD"]
   expect first_unused(db, ids) == "DDDD-DDDD"
+}
+
+test "withdrawing complaints doesn't let a rider file without end" with scenarios {
+  play(() => {
+    ana = joined("ana")
+    for _ in 0..30 {
+      ana.send(Server.complaints.withdraw(complain(ana, charged_twice())))
+    }
+
+    expect complain(ana, charged_twice()) fails e and e.message.contains("try again tomorrow")
+    wait(24h)
+    _ = complain(ana, charged_twice())
+  })
 }
