@@ -101,3 +101,16 @@ test "a rider changes a complaint, and then withdraws it" with scenarios, test_t
     _ = complain(ana, charged_twice())
   })
 }
+
+test "a half-written complaint comes back after a reload" with scenarios, test_tabs {
+  play(() => {
+    tab = joined("ana").open_tab("/complaints/new")
+    fill_in(tab)
+    tab.click("Add a tap")
+    type_tap(tab, "Tap 3", "07:10", "cable", "3500")
+    tab.reload()
+    tab.click("Send complaint")
+    expect tab.texts(css(".charged-tap"))
+      == ["06:00 Zonal bus $2,900", "06:40 Trunk bus $3,200", "07:10 Cable car $3,500"]
+  })
+}

@@ -17,8 +17,8 @@ import ./reset_screens
 import ./review_screen
 import ./welcome { Welcome }
 
-// The page's settings, which an ordinary app leaves as they are.
-const config = site.Config {}
+// An unsent complaint says where someone went, so it doesn't stay behind on a shared device.
+const config = site.Config { erase_unsent_at_sign_out: true }
 
 view Start() at "/" in Shell {
   live me = await Server.account.me()

@@ -1,4 +1,5 @@
 // The screens on which a rider writes a complaint, or changes one.
+import drafts
 import editing { Draft }
 import router
 import widgets/toasts
@@ -38,6 +39,7 @@ view NewComplaint() at "/complaints/new" in Shell {
         router.push("/complaints/{id}")
       }
     >
+      <drafts.Autosave name="new complaint"/>
       <ReportFields report={edit @draft}/>
       <footer><button class="primary">"Send complaint"</button></footer>
     </form>
