@@ -1,6 +1,7 @@
 import test_tabs { BrowserTab, css }
 import server/scenarios { wait }
 import ../share/card { other_card }
+import ../share/taps { tap_at }
 import ./account { joined, signed_in }
 import ./checks { look_up }
 import ./complaints { charged_twice, complain }
@@ -49,6 +50,9 @@ test "the queue has the longest wait first, and the closed tray the latest answe
     tab.click("Closed")
     expect column_texts(tab, 5) == ["Nothing owed", "Refunded"]
       and column_texts(tab, 6) == ["–", "$3,000"]
+    _ = settle(clerk, complain(ana, [tap_at("06:00", :trunk, 9000)], "2027-02-03"))
+    tab.click("Refund")
+    expect column_texts(tab, 6) == ["–", "$3,000", "$5,800"]
   })
 }
 

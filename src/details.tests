@@ -4,6 +4,7 @@ import server/scenarios
 import ../share/taps { Tap, tap_at }
 import ./account { joined }
 import ./complaints { charged_twice, complain }
+import ./decisions { settle }
 import ./fares { set_usual_fares }
 import ./main { play }
 
@@ -62,5 +63,19 @@ test "a day before the earliest fares isn't replayed" with scenarios, test_tabs 
   play(() => {
     expect page_for(charged_twice(), "2026-12-31")
       .is_visible("The desk hasn't entered that day's fares yet.")
+  })
+}
+
+test "a rider is shown why nothing is owed, but no sum for a day that was already refunded"
+    with scenarios, test_tabs {
+  play(() => {
+    (clerk, ana) = (set_usual_fares(), joined("ana"))
+    totals = [1, 2, 2].map(tap_count => {
+      id = complain(ana, charged_twice()[..tap_count])
+      _ = settle(clerk, id)
+      ana.open_tab("/complaints/{id}").texts(css(".totals dd")).join(" ")
+    })
+
+    expect totals == ["$2,900 $2,900 $0", "$6,100 $3,100 $3,000", ""]
   })
 }
