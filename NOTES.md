@@ -2,12 +2,13 @@
 
 ## Open questions
 The brief leaves these open. Each has the answer that the desk uses today.
-- **Whose card is it?** The desk has no register of cards, so any rider can name any card. A refund is therefore owed to the card, and not to the person who complained.
+- **Whose card is it?** The desk has no register of cards, so any rider can name any card. A refund is therefore owed to the card, and not to the person who complained. Whoever complained sees the taps that a clerk corrects or adds, and is told if the day was already refunded, so a clerk who doubts them should decline.
 - **How is a refund paid?** The desk only records it. Staff download each month's refunds for the operator to credit.
 - **Does a charge that was too low count against one that was too high?** Yes, within the day. A rider who paid too little is never billed.
 - **Is there a limit on transfers?** No. Every boarding in the window is a transfer, even a second tap on the same bus. A clerk who finds that it paid for a companion can decline the complaint.
 - **Does a window run past midnight?** No. Each calendar day in Bogotá is replayed by itself.
 - **May past fares be corrected?** Yes, since a new desk has to enter them and a typing slip has to be mended. A day that was refunded under the wrong fares isn't refunded again.
+- **Should it be in Spanish?** It's in English, as the brief is.
 
 ## Rules that always hold
 Who may do what:
@@ -35,3 +36,13 @@ Refunds:
 - A transfer never costs more than the same service's full fare.
 - Fares are in force from their first day until the next fares begin. A day before the earliest fares can't be refunded until a supervisor enters fares for it.
 - A complaint can't list a tap that hasn't happened yet, by Bogotá's clock.
+- The services are trunk bus, zonal bus, feeder bus and cable car. A card number has 16 digits, however it's spaced. An amount is whole pesos up to 100,000, typed as 3200, 3.200 or 3,200.
+- A rider lists up to 30 taps, and a clerk can bring that to 50.
+- A rider has at most one open complaint about a card's day and 20 in all, and files at most 30 in 24 hours.
+- A rider can change a complaint until a clerk first checks a tap, and withdraw it until it's decided.
+- A clerk confirms a tap, corrects it to what the records say, or marks it not found, and can undo that while the complaint is open. They can add a tap that was left out only once one of the rider's own is confirmed or corrected.
+- Each complaint is replayed from its own taps. Before granting a refund, the clerk is warned if another open complaint is about the same card's day, or if the day isn't over.
+- Only a refund uses up a card's day. After any other outcome, a new complaint about it can still be refunded.
+- Declining a complaint takes a reason, which the rider reads. Riders aren't shown which clerk handled their complaint.
+- A rider is mailed a link when their complaint is decided. The mail names no card, trip or amount.
+- The ledger lists a refund under the month in which it was granted. Its totals by service count only overcharges, so they can add up to more than was refunded.
