@@ -113,6 +113,7 @@ test "nobody else can change or withdraw a rider's complaint" with scenarios {
     for other in [joined("beto"), set_usual_fares()] {
       expect other.send(Server.complaints.amend(id, change_of_day())) fails e
         and e.kind is :not_found
+      expect other.send(Server.complaints.report_to_amend(id)) fails e and e.kind is :not_found
       expect other.send(Server.complaints.withdraw(id)) fails e and e.kind is :not_found
     }
   })
