@@ -4,7 +4,7 @@ import time
 import server/backend { Staff, Tx }
 import server/private_rows { Private }
 import ../share/card { CardNumber }
-import ../share/entries { Entry, Finding, confirmed_taps }
+import ../share/entries { Entry, Finding }
 import ../share/taps { Tap }
 import ./access
 import ./complaint { Check, Complaint, max_entries }
@@ -61,7 +61,7 @@ export mutation add_tap(staff: Staff, edit db: State, edit tx: Tx, seen: Seen<De
   }
 
   // The rider will see this tap, and someone who only knows the card's number mustn't.
-  if confirmed_taps(saved.entries.filter(it => not it.is_added)).is_empty() {
+  if not saved.is_borne_out() {
     fail calls.invalid("Confirm one of the rider's own taps first.")
   }
 

@@ -1,8 +1,11 @@
 import tasks
+import extra/data_table { Query }
 import server/scenarios { TestClient }
 import ../share/taps { tap_at }
 import ./account { joined, signed_in }
 import ./complaints { charged_twice, complain }
+import ./desk
+import ./fares { set_usual_fares }
 import ./main { play }
 import ./people { invited }
 import ./review
@@ -82,5 +85,44 @@ test "a tap is only added beside a confirmed one, and never in the future" with 
     ] {
       expect clerk.send(call) fails e and e.message == "That time hasn't come yet."
     }
+  })
+}
+
+// Confirms the rider's only tap, and adds two that were overcharged by $3,000.
+fn with_added_taps(rider: TestClient, clerk: TestClient) -> Text {
+  id = complain(rider, [tap_at("03:00", :trunk, 3200)])
+  confirm_all(clerk, id)
+  for tap in charged_twice() {
+    clerk.send(Server.checks.add_tap(Seen.of(details_of(clerk, id)), tap))
+  }
+
+  id
+}
+
+test "added taps aren't sent or counted while none of the rider's own is confirmed" with scenarios {
+  play(() => {
+    (clerk, ana) = (set_usual_fares(), joined("ana"))
+    id = with_added_taps(ana, clerk)
+    finding = each(Finding.not_found, Finding.unchecked)
+    clerk.send(Server.checks.mark(look_up(clerk, id, 0), finding))
+    expect ana.send(Server.complaints.one(id)).entries.map(it => it.finding) == [finding]
+    expect ana.send(Server.complaints.mine())[0].entries.size == 1
+    expect clerk.send(Server.desk.list(:open, Query {})).rows[0].taps == 1
+    expect clerk.send(Server.review.one(id)).case.proposal
+      == if finding is :unchecked { :check_taps } else { :close(:not_in_records) }
+
+    ana.send(Server.complaints.withdraw(id))
+    expect ana.send(Server.complaints.one(id)).entries.size == 1
+  })
+}
+
+test "a clerk who undoes a tap to correct it doesn't lose those that were added" with scenarios {
+  play(() => {
+    (clerk, ana) = (set_usual_fares(), joined("ana"))
+    id = with_added_taps(ana, clerk)
+    clerk.send(Server.checks.mark(look_up(clerk, id, 0), :unchecked))
+    clerk.send(Server.checks.mark(look_up(clerk, id, 0), :corrected(tap_at("03:05", :trunk, 3200))))
+    expect ana.send(Server.complaints.one(id)).entries.size == 3
+    expect clerk.send(Server.review.one(id)).case.proposal == :close(:refunded(3000))
   })
 }

@@ -53,6 +53,20 @@ pub fn Complaint.refund(self) -> Int? {
   if @outcome() is some(:refunded(amount)) { amount } else { none }
 }
 
+// True if the records have a tap that the rider reported. That's the only sign that the card is
+// theirs.
+pub fn Complaint.is_borne_out(self) -> Bool {
+  claim result == any entry in @entries { not entry.is_added and entry.finding is :confirmed | :corrected(_) }
+
+  @entries.any(entry => not entry.is_added and entry.confirmed_tap() is not none)
+}
+
+// The entries to show. While a complaint isn't borne out, the taps that clerks added
+// are set aside. They aren't deleted, since a clerk has to undo a tap in order to correct it.
+pub fn Complaint.current_entries(self) -> List<Entry> {
+  if @is_borne_out() { @entries } else { @entries.filter(entry => not entry.is_added) }
+}
+
 pub fn Complaint.close(edit self, tx: Tx, outcome: Outcome, tariff: Tariff?, note: Note) {
   @closing = Closing { outcome, tariff, note, closed_by: tx.user_id, closed_at: tx.now }
 }

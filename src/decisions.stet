@@ -25,10 +25,9 @@ pub fn case_for(db: State, id: Str, saved: Complaint) -> Case {
 fn propose(db: State, saved: Complaint) -> Proposal {
   if db.refunded_days.has(saved.card_day()) { return :close(:already_refunded) }
   if count_unchecked(saved.entries) > 0 { return :check_taps }
-  taps = confirmed_taps(saved.entries)
-  if taps.is_empty() { return :close(:not_in_records) }
+  if not saved.is_borne_out() { return :close(:not_in_records) }
   tariff = db.tariff_on(saved.day) else return :enter_fares
-  amount = replay.refund(replay.replay(taps, tariff))
+  amount = replay.refund(replay.replay(confirmed_taps(saved.entries), tariff))
   :close(if amount > 0 { :refunded(amount) } else { :nothing_owed })
 }
 

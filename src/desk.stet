@@ -72,6 +72,7 @@ fn Summary.mentions(self, word: Str) -> Bool {
 
 fn summarize(db: State, staff: Staff, id: Str, stored: Private<Complaint>) -> Summary {
   saved = access.read_as_staff(staff, stored)
+  listed = saved.current_entries()
   Summary {
     id,
     rider: name_of(db, stored.owner),
@@ -80,8 +81,8 @@ fn summarize(db: State, staff: Staff, id: Str, stored: Private<Complaint>) -> Su
     filed_at: saved.filed_at,
     closed_at: saved.closing?.closed_at,
     status: saved.status(),
-    taps: saved.entries.size,
-    checked: saved.entries.size - count_unchecked(saved.entries),
+    taps: listed.size,
+    checked: listed.size - count_unchecked(listed),
     refund: saved.refund(),
   }
 }

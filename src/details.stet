@@ -23,6 +23,11 @@ pub data Details {
 }
 
 pub fn describe(db: State, id: Str, saved: Complaint) -> Details {
+  // Someone who only knows a card's number isn't sent any tap from its records.
+  claim if any entry in result.entries { entry.is_added } {
+    any entry in saved.entries { not entry.is_added and entry.finding is :confirmed | :corrected(_) }
+  }
+
   Details {
     id,
     card: saved.card,
@@ -30,7 +35,7 @@ pub fn describe(db: State, id: Str, saved: Complaint) -> Details {
     story: saved.story,
     filed_at: saved.filed_at,
     status: saved.status(),
-    entries: saved.entries.sorted_by(entry => (entry.tap.place_in_day(), entry.id)),
+    entries: saved.current_entries().sorted_by(entry => (entry.tap.place_in_day(), entry.id)),
     tariff: if saved.closing is some(closing) { closing.tariff } else { db.tariff_on(saved.day) },
     answer: saved.closing.map(it => Answer {
       outcome: it.outcome,
