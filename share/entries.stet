@@ -18,15 +18,20 @@ pub fn Entry.confirmed_tap(self) -> Tap? {
 pub fn confirmed_taps(entries: [Entry]) -> List<Tap> {
   // Nothing counts on the rider's word alone.
   claim every tap in result {
-    any entry in entries {
-      (entry.finding is :confirmed and entry.tap == tap) or entry.finding == :corrected(tap)
-    }
+    any entry in entries { is_recorded_as(entry, tap) }
   }
 
-  // No confirmed tap is dropped or counted twice.
+  // No confirmed tap is dropped or counted twice, which would look like a double charge.
   claim result.size == entries.count(entry => entry.finding is :confirmed | :corrected(_))
+  claim every tap: Tap {
+    result.count(it => it == tap) == entries.count(entry => is_recorded_as(entry, tap))
+  }
 
   entries.filter_map(entry => entry.confirmed_tap())
+}
+
+spec fn is_recorded_as(entry: Entry, tap: Tap) -> Bool {
+  (entry.finding is :confirmed and entry.tap == tap) or entry.finding == :corrected(tap)
 }
 
 pub fn count_unchecked(entries: [Entry]) -> Int {

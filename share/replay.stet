@@ -14,6 +14,13 @@ pub fn replay(taps: [Tap], tariff: Tariff) -> List<Step> {
   claim is_permutation(result.map(step => step.tap), taps)
   claim every i in 1..result.size { result[i - 1].tap.minute() <= result[i].tap.minute() }
 
+  // Of two taps in the same minute, the one that was charged more comes first.
+  claim every i in 1..result.size {
+    if result[i - 1].tap.minute() == result[i].tap.minute() {
+      result[i - 1].tap.charged >= result[i].tap.charged
+    }
+  }
+
   // A tap is a transfer just when it's inside the window that's open. A transfer leaves that
   // window as it was, and any other tap opens its own.
   claim every i in 0..result.size { follows_window(result, i, tariff) }
@@ -51,11 +58,13 @@ pub fn total_charged(steps: [Step]) -> Int { steps.sum(step => Int(step.tap.char
 pub fn total_due(steps: [Step]) -> Int { steps.sum(step => Int(step.due)) }
 
 pub fn refund(steps: [Step]) -> Int {
+  spec paid = steps.sum(step => Int(step.tap.charged))
+
   // A rider is never billed, and never gets back more than they paid.
-  claim 0 <= result <= steps.sum(step => Int(step.tap.charged))
+  claim 0 <= result <= paid
 
   // Afterward they've paid just what was due, unless they had paid less to begin with.
-  claim total_charged(steps) - result == min(total_charged(steps), steps.sum(step => Int(step.due)))
+  claim paid - result == min(paid, steps.sum(step => Int(step.due)))
 
   max(0, total_charged(steps) - total_due(steps))
 }

@@ -56,7 +56,9 @@ pub fn Complaint.refund(self) -> Int? {
 // True if the records have a tap that the rider reported. That's the only sign that the card is
 // theirs.
 pub fn Complaint.is_borne_out(self) -> Bool {
-  claim result == any entry in @entries { not entry.is_added and entry.finding is :confirmed | :corrected(_) }
+  claim result == any entry in @entries {
+    not entry.is_added and entry.finding is :confirmed | :corrected(_)
+  }
 
   @entries.any(entry => not entry.is_added and entry.confirmed_tap() is not none)
 }

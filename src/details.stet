@@ -25,7 +25,9 @@ pub data Details {
 pub fn describe(db: State, id: Str, saved: Complaint) -> Details {
   // Someone who only knows a card's number isn't sent any tap from its records.
   claim if any entry in result.entries { entry.is_added } {
-    any entry in saved.entries { not entry.is_added and entry.finding is :confirmed | :corrected(_) }
+    any entry in saved.entries {
+      not entry.is_added and entry.finding is :confirmed | :corrected(_)
+    }
   }
 
   Details {

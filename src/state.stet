@@ -30,7 +30,20 @@ pub type State {
 pub State is store.Tables
 
 pub fn State.tariff_on(self, day: time.Date) -> Tariff? {
+  // A day has no fares only if it comes before them all.
+  claim (result is none) == every start: time.Date { not @tariffs.has(start) or day < start }
+  claim every start: time.Date {
+    if @is_in_force(start, day) { result == @tariffs.row(start)?.tariff }
+  }
+
   @tariffs.get(try @start_of_fares_on(day))?.tariff
+}
+
+// Whether fares began on `start`, and no others had replaced them by `day`.
+spec fn State.is_in_force(self, start: time.Date, day: time.Date) -> Bool {
+  @tariffs.has(start)
+    and start <= day
+    and every later: time.Date { not (@tariffs.has(later) and start < later <= day) }
 }
 
 fn State.start_of_fares_on(self, day: time.Date) -> time.Date? {
