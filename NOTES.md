@@ -28,6 +28,9 @@ Refunds:
 - A card's day is refunded only once, however many complaints mention it.
 - A refund is exactly what the replay proposes, and is granted only when every tap has been checked.
 - A refund is never more than the card was charged.
+- Only a refund uses up a card's day. After any other outcome, a new complaint about it can still be refunded.
+- What a rider is told is true. "Nothing owed" means that every tap was checked and the replay owes nothing, "Not in the records" that none of their taps was found, and "Already refunded" that another complaint was refunded for that card's day. A declined complaint has a reason.
+- A tap that a clerk added is only sent to the rider, or counted, while one of the rider's own is confirmed or corrected.
 - A closed complaint never changes, even if the fares do, and no complaint is ever deleted.
 
 ## Other rules that a user would notice
@@ -43,7 +46,6 @@ Refunds:
 - A clerk confirms a tap, corrects it to what the records say, or marks it not found, and can undo that while the complaint is open. They can add a tap that was left out only once one of the rider's own is confirmed or corrected.
 - While none of the rider's own taps is confirmed or corrected, the added ones are set aside: they aren't listed or sent to the rider, and nothing is proposed from them. They come back once one is.
 - Each complaint is replayed from its own taps. Before granting a refund, the clerk is warned if another open complaint is about the same card's day, or if the day isn't over.
-- Only a refund uses up a card's day. After any other outcome, a new complaint about it can still be refunded.
 - Declining a complaint takes a reason, which the rider reads. Riders aren't shown which clerk handled their complaint.
 - A rider is mailed a link when their complaint is decided. The mail names no card, trip or amount.
 - The ledger lists a refund under the month in which it was granted. Its totals by service count only overcharges, so they can add up to more than was refunded.

@@ -110,12 +110,25 @@ pub fn is_clerks_change(before: Complaint, after: Complaint) -> Bool {
     and after.outcome() is not some(:withdrawn)
 }
 
-// `in_force` is the tariff on the complaint's day. This is true if there's no refund.
-pub fn Complaint.has_right_refund(self, in_force: Tariff?) -> Bool {
-  amount = @refund() else return true
-  tariff = in_force else return false
-  count_unchecked(@entries) == 0
-    and @closing?.tariff == tariff
-    and amount > 0
-    and amount == replay.refund(replay.replay(confirmed_taps(@entries), tariff))
+// ## How a complaint may end
+
+// Whether what the rider is told is so. `in_force` is the tariff on the complaint's day, and
+// `was_refunded` says that its card's day had been refunded. This is true of an open complaint.
+pub fn Complaint.has_true_outcome(self, in_force: Tariff?, was_refunded: Bool) -> Bool {
+  closing = @closing else return true
+  if closing.tariff != in_force { return false }
+  match closing.outcome {
+    :refunded(amount) => amount > 0 and @amount_owed(in_force) == amount
+    :nothing_owed => @amount_owed(in_force) == 0
+    :not_in_records => @entries.all(entry => entry.is_added or entry.finding is :not_found)
+    :already_refunded => was_refunded
+    :declined => not closing.note.is_blank()
+    :withdrawn => true
+  }
+}
+
+// Returns none while there's no telling. This checks decisions.propose, so that mustn't call it.
+fn Complaint.amount_owed(self, in_force: Tariff?) -> Int? {
+  if count_unchecked(@entries) > 0 or not @is_borne_out() { return none }
+  replay.refund(replay.replay(confirmed_taps(@entries), try in_force))
 }

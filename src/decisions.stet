@@ -60,6 +60,8 @@ export mutation decline(
   seen: Seen<Case>,
   reason: Reason,
 ) {
+  require not reason.is_blank()  // Its type says so too, but the rules' proof doesn't see that.
+
   id = seen.value.details.id
   var (rider_id, saved) = access.complaint_to_handle(db, staff, tx, id)
   seen.check_unchanged(case_for(db, id, saved))

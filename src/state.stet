@@ -107,13 +107,14 @@ pub State is saved_state.Stored {
     kept_parts = tx.keeps_rule("riders complain, and other people on the staff decide", is_allowed)
     proved require kept_parts
 
-    is_right = complaints.all_changes(before.complaints, (_, _, new_row) => {
+    is_true = complaints.all_changes(before.complaints, (_, _, new_row) => {
       saved = contents(new_row else return true)
-      saved.has_right_refund(before.tariff_on(saved.day))
+      was_refunded = before.refunded_days.has(saved.card_day())
+      saved.has_true_outcome(before.tariff_on(saved.day), was_refunded)
     })
 
-    kept_amount = tx.keeps_rule("a refund is what the replay proposes", is_right)
-    proved require kept_amount
+    kept_outcome = tx.keeps_rule("a complaint's outcome is true", is_true)
+    proved require kept_outcome
 
     stays_refunded = refunded_days.all_old_rows(before.refunded_days, _ => false)
     kept_refunded = tx.keeps_rule("a refunded day stays refunded", stays_refunded)
@@ -121,6 +122,7 @@ pub State is saved_state.Stored {
 
     if not tx.skips_proof {
       proved require if before.refunds_hold_their_days() { after.refunds_hold_their_days() }
+      proved require if before.held_days_have_refunds() { after.held_days_have_refunds() }
     }
   }
 
@@ -132,6 +134,18 @@ pub State is saved_state.Stored {
 
     kept_once = checks.keeps_rule("a card's day is refunded under one complaint", holds_its_day)
     proved require kept_once
+
+    has_its_refund = after.refunded_days.all_changes(
+      before.refunded_days,
+      (card_day, _, new_id) => {
+        id = new_id else return true
+        saved = contents(after.complaints.get(id) else return false)
+        saved.refund() is not none and saved.card_day() == card_day
+      },
+    )
+
+    kept_open = checks.keeps_rule("only a refund uses up a card's day", has_its_refund)
+    proved require kept_open
   }
 }
 
@@ -160,3 +174,14 @@ pub proof fn no_day_is_refunded_twice(db: State, first: Text, second: Text) {
     db.day_refunded_by(first) is none or db.day_refunded_by(first) != db.day_refunded_by(second)
   }
 }
+
+// ## Only a refund uses up a card's day
+
+// So nobody is told "Already refunded" about a day that wasn't. `State.rules` keeps this true too.
+spec fn State.held_days_have_refunds(self) -> Bool {
+  every card_day: CardDay {
+    if @refunded_days.row(card_day) is some(id) { @day_refunded_by(id) == card_day }
+  }
+}
+
+pub proof fn new_desk_holds_no_days() { claim State {}.held_days_have_refunds() }

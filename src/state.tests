@@ -5,7 +5,7 @@ import ../share/card { other_card, usual_card }
 import ../share/entries { Entry, Finding }
 import ../share/outcome { Outcome }
 import ../share/taps { tap_at }
-import ./complaint { Closing }
+import ./complaint { Closing, Note }
 import ../share/tariff { usual_tariff }
 
 const usual_fares = SavedTariff { tariff: usual_tariff, set_by: "sara", set_at: Moment.epoch() }
@@ -53,11 +53,11 @@ fn with_findings(finding: Finding) -> Complaint {
   }
 }
 
-fn closed_as(outcome: Outcome) -> Complaint {
+fn closed_as(outcome: Outcome, note: Note = "") -> Complaint {
   closing = Closing {
     outcome,
     tariff: usual_tariff,
-    note: "",
+    note,
     closed_by: "cata",
     closed_at: Moment.epoch(),
   }
@@ -105,7 +105,7 @@ const parts_rule = "riders complain, and other people on the staff decide"
 
 test "only staff check and decide, and never their own complaints" {
   (before, changed) =
-    (two_complaints(:unchecked), each(with_findings(:confirmed), closed_as(:declined)))
+    (two_complaints(:unchecked), each(with_findings(:confirmed), closed_as(:declined, note: "No.")))
   expect refusal(before, "cata", :clerk, db => force(edit db, "ana", changed)) == ""
   expect refusal(before, "beto", :rider, db => force(edit db, "ana", changed)) == parts_rule
   expect refusal(before, "ana", :supervisor, db => force(edit db, "ana", changed)) == parts_rule
@@ -129,8 +129,9 @@ test "a rider can't move confirmed taps to another card or day" {
     == parts_rule
 }
 
+const outcome_rule = "a complaint's outcome is true"
+
 test "a refund is what the replay proposes" {
-  rule = "a refund is what the replay proposes"
   var before = two_complaints(:confirmed)
   right = closed_as(:refunded(3000))
   expect refusal(before, "cata", :clerk, db => force(edit db, "ana", right)) == ""
@@ -139,18 +140,77 @@ test "a refund is what the replay proposes" {
     "cata",
     :clerk,
     db => force(edit db, "ana", closed_as(:refunded(each(2999, 3001)))),
-  ) == rule
+  ) == outcome_rule
 
   unchecked = Entry { id: 3, tap: tap_at("18:00", :trunk, 3200) }
   too_soon = Complaint { ..right, entries: right.entries + [unchecked] }
-  expect refusal(before, "cata", :clerk, db => force(edit db, "ana", too_soon)) == rule
+  expect refusal(before, "cata", :clerk, db => force(edit db, "ana", too_soon)) == outcome_rule
 
   before.tariffs.put(right.day, SavedTariff {
     ..usual_fares,
     tariff: Tariff { ..usual_tariff, window_minutes: 20 },
   })
 
-  expect refusal(before, "cata", :clerk, db => force(edit db, "ana", right)) == rule
+  expect refusal(before, "cata", :clerk, db => force(edit db, "ana", right)) == outcome_rule
+}
+
+// Returns the rule that stops a clerk from closing Ana's complaint like this.
+fn refusal_to_close(start: State, closed: Complaint) -> Text {
+  var before = copy start
+  force(edit before, "ana", Complaint { ..closed, closing: none })
+  refusal(before, "cata", :clerk, db => force(edit db, "ana", closed))
+}
+
+// Returns the outcomes that the rules allow for a complaint with these entries, and no note.
+fn allowed_outcomes(before: State, entries: [Entry]) -> List<Outcome> {
+  tried: List<Outcome> = [
+    :refunded(3000), :refunded(0), :nothing_owed, :not_in_records, :already_refunded, :declined,
+  ]
+
+  tried.filter(
+    outcome => refusal_to_close(before, Complaint { ..closed_as(outcome), entries }) == ""
+  )
+}
+
+test "a complaint is only closed with the outcome that's true of it" {
+  var before = two_complaints(:confirmed)
+  (confirmed, missing, unchecked) = (
+    with_findings(:confirmed).entries,
+    with_findings(:not_found).entries,
+    with_findings(:unchecked).entries,
+  )
+  expect allowed_outcomes(before, confirmed) == [:refunded(3000)]
+  expect allowed_outcomes(before, [confirmed[0], missing[1]]) == [:nothing_owed]
+  expect allowed_outcomes(before, missing) == [:not_in_records]
+  expect allowed_outcomes(before, [each(confirmed[0], missing[0]), unchecked[1]]).is_empty()
+
+  added = confirmed.map(entry => Entry { ..entry, id: entry.id + 2, is_added: true })
+  expect allowed_outcomes(before, missing + added) == [:not_in_records]
+
+  force(edit before, "beto", closed_as(:refunded(3000)))
+  expect allowed_outcomes(before, confirmed) == [:already_refunded]
+}
+
+test "a complaint is closed under the fares of its day" {
+  closed = closed_as(each(:refunded(3000), :declined), note: "No.")
+  expect refusal_to_close(two_complaints(:confirmed), closed) == ""
+  expect refusal_to_close(State {}, closed) == outcome_rule
+}
+
+test "only a refund uses up a card's day" {
+  rule = "only a refund uses up a card's day"
+  var before = two_complaints(:confirmed)
+  card_day = with_findings(:confirmed).card_day()
+  expect refusal(
+    before,
+    "cata",
+    :clerk,
+    db => db.refunded_days.put(card_day, each("ana", "nobody")),
+  ) == rule
+
+  force(edit before, "ana", closed_as(:refunded(3000)))
+  other_day = (card_day.0, day("2027-02-25"))
+  expect refusal(before, "cata", :clerk, db => db.refunded_days.put(other_day, "ana")) == rule
 }
 
 test "a card's day is refunded only once" {
