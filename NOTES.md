@@ -17,6 +17,9 @@ Who may do what:
 - A **clerk** sees every complaint and refund. Only clerks and supervisors check taps and decide complaints.
 - A **supervisor** can do a clerk's work too. Only a supervisor changes the fares and the transfer window, sees people's email addresses, and gives out roles.
 - Staff ride the buses too, but nobody checks or decides their own complaint.
+- A clerk never changes what a rider reported: the card, the day, the story or the taps. A correction is kept beside the rider's tap.
+- Once checking has begun, a rider can only withdraw a complaint, which keeps its findings and its history.
+- Every finding and decision is recorded in the name of the clerk who made it. A complaint's history only grows, and its time of filing never changes.
 
 The replay:
 - Taps are replayed in time order, under the fares in force on the day of the trip.

@@ -36,7 +36,7 @@ pub fn own_open_complaint(db: State, user: User, id: Str) -> Complaint {
 
 pub fn complaint_to_amend(db: State, user: User, id: Str) -> Complaint {
   saved = own_open_complaint(db, user, id)
-  if not saved.history.is_empty() {
+  if not saved.is_untouched() {
     fail calls.invalid(
       "A clerk has begun checking this complaint. To change it, withdraw it and send another."
     )

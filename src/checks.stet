@@ -7,7 +7,7 @@ import ../share/card { CardNumber }
 import ../share/entries { Entry, Finding }
 import ../share/taps { Tap }
 import ./access
-import ./complaint { Check, Complaint, max_entries }
+import ./complaint { Check, Complaint, is_clerks_change, is_signed, max_entries }
 import ./details { Details, describe }
 import ./report { check_has_happened }
 import ./state { State }
@@ -24,8 +24,9 @@ export mutation mark(
 ) {
   id = seen.value.complaint_id
   var (rider_id, saved) = access.complaint_to_handle(db, staff, tx, id)
-  entry = copy saved.entries.first_where(it => it.id == seen.value.entry.id)
+  at = saved.entries.find_where(it => it.id == seen.value.entry.id)
     else fail calls.invalid("That tap has been taken off the complaint.")
+  entry = copy saved.entries[at]
   seen.check_unchanged(Lookup { complaint_id: id, card: saved.card, day: saved.day, entry })
   if finding is :corrected(tap) {
     if tap == entry.tap {
@@ -35,7 +36,10 @@ export mutation mark(
     check_has_happened(saved.day, tap, tx.now)
   }
 
-  record(edit saved, tx, Entry { ..entry, finding })
+  record(edit saved, tx, at, finding)
+
+  // A tap that a clerk added goes once it's no longer confirmed.
+  if entry.is_added and finding is :unchecked | :not_found { saved.entries.remove(at) }
   db.complaints.put(id, Private(rider_id, saved))
 }
 
@@ -43,8 +47,13 @@ export mutation confirm_unchecked(staff: Staff, edit db: State, edit tx: Tx, see
   id = seen.value.id
   var (rider_id, saved) = access.complaint_to_handle(db, staff, tx, id)
   seen.check_unchanged(describe(db, id, saved))
-  for entry in saved.entries.filter(it => it.finding is :unchecked) {
-    record(edit saved, tx, Entry { ..entry, finding: :confirmed })
+  spec was = saved
+  for at in 0..saved.entries.size {
+    invariant saved.closing is none
+    invariant is_clerks_change(was, saved)
+    invariant is_signed(was, saved, tx.user_id)
+
+    if saved.entries[at].finding is :unchecked { record(edit saved, tx, at, :confirmed) }
   }
 
   db.complaints.put(id, Private(rider_id, saved))
@@ -65,21 +74,15 @@ export mutation add_tap(staff: Staff, edit db: State, edit tx: Tx, seen: Seen<De
     fail calls.invalid("Confirm one of the rider's own taps first.")
   }
 
-  record(edit saved, tx, Entry {
-    id: unused_id(saved.entries),
-    tap,
-    finding: :confirmed,
-    is_added: true,
-  })
-
+  saved.entries.push(Entry { id: unused_id(saved.entries), tap, is_added: true })
+  record(edit saved, tx, saved.entries.size - 1, :confirmed)
   db.complaints.put(id, Private(rider_id, saved))
 }
 
-// Saves an entry, and who checked it. A tap that a clerk added goes once it's no longer confirmed.
-fn record(edit saved: Complaint, tx: Tx, entry: Entry) {
-  saved.entries.retain(it => it.id != entry.id)
-  if not entry.is_added or entry.confirmed_tap() is not none { saved.entries.push(entry) }
-  saved.history.push(Check { entry, checked_by: tx.user_id, checked_at: tx.now })
+// Saves what was found for the entry at this position, and who checked it.
+fn record(edit saved: Complaint, tx: Tx, at: Int, finding: Finding) {
+  saved.entries[at].finding = finding
+  saved.history.push(Check { entry: saved.entries[at], checked_by: tx.user_id, checked_at: tx.now })
 }
 
 fn unused_id(entries: [Entry]) -> SafeInt {

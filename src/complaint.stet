@@ -7,6 +7,7 @@ import ../share/card { CardNumber }
 import ../share/entries { Entry, confirmed_taps, count_unchecked }
 import ../share/outcome { Outcome, Status }
 import ../share/replay
+import ../share/taps { Tap }
 import ../share/tariff { Tariff }
 
 // A rider may list this many taps, which leaves room for those that a clerk adds.
@@ -53,6 +54,13 @@ pub fn Complaint.refund(self) -> Int? {
   if @outcome() is some(:refunded(amount)) { amount } else { none }
 }
 
+// True if it holds nothing but its rider's own words.
+pub fn Complaint.is_untouched(self) -> Bool {
+  claim result == (@closing is none and @history.is_empty() and every entry in @entries { entry.finding is :unchecked and not entry.is_added })
+
+  @status() is :waiting and @entries.all(entry => entry.finding is :unchecked and not entry.is_added)
+}
+
 // True if the records have a tap that the rider reported. That's the only sign that the card is
 // theirs.
 pub fn Complaint.is_borne_out(self) -> Bool {
@@ -94,12 +102,11 @@ pub ComplaintIndexes is store.Indexes<Text, Private<Complaint>> {
 
 // ## How a complaint may change
 
-// A rider may rewrite or withdraw their complaint, but never check a tap or decide.
-pub fn is_riders_change(before: Complaint?, after: Complaint) -> Bool {
-  keeps_taps =
-    before is some(was) and was.card_day() == after.card_day() and was.entries == after.entries
-  checks_nothing = keeps_taps or after.entries.all(entry => entry.finding is :unchecked)
-  checks_nothing and after.outcome() is none | some(:withdrawn)
+// A rider may file a complaint, rewrite it until checking begins, and withdraw it just as it stands.
+pub fn is_riders_change(before: Complaint?, after: Complaint, now: Moment) -> Bool {
+  was = before else return after.is_untouched() and after.filed_at == now
+  if after.outcome() is some(:withdrawn) { return after == Complaint { ..was, closing: after.closing } }
+  was.is_untouched() and after.is_untouched() and after.filed_at == was.filed_at
 }
 
 // A clerk may check taps and decide, but never speak for the rider.
@@ -107,7 +114,24 @@ pub fn is_clerks_change(before: Complaint, after: Complaint) -> Bool {
   before.card == after.card
     and before.day == after.day
     and before.story == after.story
+    and before.filed_at == after.filed_at
+    and reported_taps(before.entries) == reported_taps(after.entries)
     and after.outcome() is not some(:withdrawn)
+}
+
+// Gives each tap as its rider reported it, after its id.
+fn reported_taps(entries: [Entry]) -> List<(SafeInt, Tap)> {
+  entries.filter(entry => not entry.is_added).map(entry => (entry.id, entry.tap))
+}
+
+// Whether a change says who made it. The history only grows, and it has every new finding.
+pub fn is_signed(before: Complaint, after: Complaint, clerk_id: Str) -> Bool {
+  kept = before.history.size
+  if after.history.size < kept or after.history[..kept] != before.history { return false }
+  new_checks = after.history[kept..]
+  new_checks.all(check => check.checked_by == clerk_id)
+    and after.entries.all(entry => before.entries.has(entry) or new_checks.any(check => check.entry == entry))
+    and (after.closing is none or after.closing?.closed_by == clerk_id)
 }
 
 // ## How a complaint may end

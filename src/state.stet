@@ -6,7 +6,9 @@ import server/private_rows { Private }
 import server/saved_state
 import server/store
 import ../share/tariff { Tariff }
-import ./complaint { CardDay, Complaint, ComplaintIndexes, is_clerks_change, is_riders_change }
+import ./complaint {
+  CardDay, Complaint, ComplaintIndexes, is_clerks_change, is_riders_change, is_signed,
+}
 import ./roles { Role }
 
 // A form shows the message that follows each `where`.
@@ -100,12 +102,20 @@ pub State is saved_state.Stored {
     is_allowed = complaints.all_changes(before.complaints, (_, old_row, new_row) => {
       row = new_row else return true
       previous = old_row.map(it => contents(it))
-      if row.owner == tx.user_id { return is_riders_change(previous, contents(row)) }
+      if row.owner == tx.user_id { return is_riders_change(previous, contents(row), tx.now) }
       is_staff and previous is some(was) and is_clerks_change(was, contents(row))
     })
 
     kept_parts = tx.keeps_rule("riders complain, and other people on the staff decide", is_allowed)
     proved require kept_parts
+
+    is_on_record = complaints.all_changes(before.complaints, (_, old_row, new_row) => {
+      (some(was), some(row)) = (old_row, new_row) else return true
+      row.owner == tx.user_id or is_signed(contents(was), contents(row), tx.user_id)
+    })
+
+    kept_history = tx.keeps_rule("a clerk's work is recorded in their name", is_on_record)
+    proved require kept_history
 
     is_true = complaints.all_changes(before.complaints, (_, _, new_row) => {
       saved = contents(new_row else return true)

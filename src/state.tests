@@ -5,7 +5,7 @@ import ../share/card { other_card, usual_card }
 import ../share/entries { Entry, Finding }
 import ../share/outcome { Outcome }
 import ../share/taps { tap_at }
-import ./complaint { Closing, Note }
+import ./complaint { Check, Closing, Note }
 import ../share/tariff { usual_tariff }
 
 const usual_fares = SavedTariff { tariff: usual_tariff, set_by: "sara", set_at: Moment.epoch() }
@@ -103,9 +103,22 @@ test "a closed complaint never changes" {
 
 const parts_rule = "riders complain, and other people on the staff decide"
 
+// Adds each entry to the history, as a clerk's check of it would.
+fn signed(saved: Complaint, checked_by: Str = "cata") -> Complaint {
+  checks = saved.entries.map(entry => Check { entry, checked_by, checked_at: Moment.epoch() })
+  Complaint { ..saved, history: saved.history + checks }
+}
+
+// Returns the rule that stops someone on the staff from changing Ana's complaint like this.
+fn refusal_to_change(user_id: Str, was: Complaint, changed: Complaint) -> Text {
+  var before = two_complaints(:unchecked)
+  force(edit before, "ana", was)
+  refusal(before, user_id, :supervisor, db => force(edit db, "ana", changed))
+}
+
 test "only staff check and decide, and never their own complaints" {
-  (before, changed) =
-    (two_complaints(:unchecked), each(with_findings(:confirmed), closed_as(:declined, note: "No.")))
+  before = two_complaints(:unchecked)
+  changed = signed(each(with_findings(:confirmed), closed_as(:declined, note: "No.")))
   expect refusal(before, "cata", :clerk, db => force(edit db, "ana", changed)) == ""
   expect refusal(before, "beto", :rider, db => force(edit db, "ana", changed)) == parts_rule
   expect refusal(before, "ana", :supervisor, db => force(edit db, "ana", changed)) == parts_rule
@@ -115,10 +128,62 @@ test "only staff check and decide, and never their own complaints" {
 }
 
 test "only its rider rewrites or withdraws a complaint" {
-  before = two_complaints(:confirmed)
-  changed = each(closed_as(:withdrawn), Complaint { ..with_findings(:unchecked), card: other_card })
-  expect refusal(before, "ana", :rider, db => force(edit db, "ana", changed)) == ""
-  expect refusal(before, "cata", :clerk, db => force(edit db, "ana", changed)) == parts_rule
+  was = with_findings(:unchecked)
+  (first, second) = (was.entries[0], was.entries[1])
+  changed = each(
+    Complaint { ..was, closing: closed_as(:withdrawn).closing },
+    Complaint { ..was, card: other_card },
+    Complaint { ..was, day: day("2027-02-25") },
+    Complaint { ..was, story: "It was my own fault." },
+    Complaint { ..was, entries: [first] },
+    Complaint { ..was, entries: [first, Entry { ..second, tap: first.tap }] },
+    Complaint { ..was, entries: [first, second, Entry { ..second, id: 3 }] },
+  )
+  expect refusal_to_change("ana", was, changed) == ""
+  expect refusal_to_change("cata", was, signed(changed)) == parts_rule
+}
+
+test "nobody passes off a rider's tap as added, or moves a complaint up the queue" {
+  was = with_findings(:unchecked)
+  changed = each(
+    Complaint { ..was, entries: was.entries.map(entry => Entry { ..entry, is_added: true }) },
+    Complaint { ..was, filed_at: was.filed_at - 1h },
+  )
+  expect refusal_to_change("ana", was, changed) == parts_rule
+  expect refusal_to_change("cata", was, signed(changed)) == parts_rule
+  expect refusal(State {}, "ana", :rider, db => force(edit db, "ana", changed)) == parts_rule
+}
+
+test "once checking has begun, a rider can only withdraw their complaint as it stands" {
+  (was, closing) = (signed(with_findings(:not_found)), closed_as(:withdrawn).closing)
+  expect refusal_to_change("ana", was, Complaint { ..was, closing }) == ""
+  changed = each(
+    with_findings(:unchecked),
+    Complaint { ..was, entries: with_findings(:unchecked).entries },
+    Complaint { ..was, history: [] },
+    Complaint { ..was, story: "It was another bus." },
+  )
+  expect refusal_to_change("ana", was, changed) == parts_rule
+  expect refusal_to_change("ana", was, Complaint { ..changed, closing }) == parts_rule
+}
+
+test "a rider can't make up a history" {
+  was = with_findings(:unchecked)
+  expect refusal_to_change("ana", was, signed(was)) == parts_rule
+}
+
+test "a clerk's work is recorded in their name" {
+  was = signed(with_findings(:not_found), checked_by: "sara")
+  confirmed = Complaint { ..was, entries: with_findings(:confirmed).entries }
+  declined = Complaint { ..was, closing: closed_as(:declined, note: "No.").closing }
+  expect refusal_to_change("cata", was, each(signed(confirmed), declined)) == ""
+
+  rule = "a clerk's work is recorded in their name"
+  expect refusal_to_change("sara", was, signed(confirmed)) == rule
+  expect refusal_to_change("sara", was, declined) == rule
+  expect refusal_to_change("cata", was, confirmed) == rule
+  expect refusal_to_change("cata", was, with_findings(:not_found)) == rule
+  expect refusal_to_change("cata", was, signed(with_findings(:not_found))) == rule
 }
 
 test "a rider can't move confirmed taps to another card or day" {
@@ -144,7 +209,7 @@ test "a refund is what the replay proposes" {
 
   unchecked = Entry { id: 3, tap: tap_at("18:00", :trunk, 3200) }
   too_soon = Complaint { ..right, entries: right.entries + [unchecked] }
-  expect refusal(before, "cata", :clerk, db => force(edit db, "ana", too_soon)) == outcome_rule
+  expect refusal_to_close(before, too_soon) == outcome_rule
 
   before.tariffs.put(right.day, SavedTariff {
     ..usual_fares,
