@@ -17,13 +17,18 @@ pub fn read_as_rider(user: User, stored: Private<Complaint>) -> Complaint? {
   stored.read(private_rows.read_as(user.id))
 }
 
-// Gives each with its id.
+// Gives each with its id, in the order of those.
 pub fn own_complaints(db: State, user: User) -> List<(Text, Complaint)> {
+  claim every i in 1..result.size { result[i - 1].0 < result[i].0 }
+
   rows = db.complaints.all_with_key(it => it.rider, user.id).to_list()
+  prove every i in 1..rows.size { rows[i - 1].0 < rows[i].0 }
   rows.filter_map(((id, stored)) => some((id, try read_as_rider(user, stored))))
 }
 
 pub fn own_complaint(db: State, user: User, id: Str) -> Complaint {
+  claim succeeds == (db.complaints.row(id)?.owner == user.id)
+
   stored = db.complaints.get(id) else fail calls.not_found(no_such_complaint)
   read_as_rider(user, stored) else fail calls.not_found(no_such_complaint)
 }

@@ -56,9 +56,13 @@ pub fn Complaint.refund(self) -> Int? {
 
 // True if it holds nothing but its rider's own words.
 pub fn Complaint.is_untouched(self) -> Bool {
-  claim result == (@closing is none and @history.is_empty() and every entry in @entries { entry.finding is :unchecked and not entry.is_added })
+  claim result
+    == (@closing is none
+      and @history.is_empty()
+      and every entry in @entries { entry.finding is :unchecked and not entry.is_added })
 
-  @status() is :waiting and @entries.all(entry => entry.finding is :unchecked and not entry.is_added)
+  @status() is :waiting
+    and @entries.all(entry => entry.finding is :unchecked and not entry.is_added)
 }
 
 // True if the records have a tap that the rider reported. That's the only sign that the card is
@@ -102,10 +106,14 @@ pub ComplaintIndexes is store.Indexes<Text, Private<Complaint>> {
 
 // ## How a complaint may change
 
-// A rider may file a complaint, rewrite it until checking begins, and withdraw it just as it stands.
+// A rider may file a complaint, rewrite it until checking begins, and withdraw it just as it
+// stands.
 pub fn is_riders_change(before: Complaint?, after: Complaint, now: Moment) -> Bool {
   was = before else return after.is_untouched() and after.filed_at == now
-  if after.outcome() is some(:withdrawn) { return after == Complaint { ..was, closing: after.closing } }
+  if after.outcome() is some(:withdrawn) {
+    return after == Complaint { ..was, closing: after.closing }
+  }
+
   was.is_untouched() and after.is_untouched() and after.filed_at == was.filed_at
 }
 
@@ -130,7 +138,9 @@ pub fn is_signed(before: Complaint, after: Complaint, clerk_id: Str) -> Bool {
   if after.history.size < kept or after.history[..kept] != before.history { return false }
   new_checks = after.history[kept..]
   new_checks.all(check => check.checked_by == clerk_id)
-    and after.entries.all(entry => before.entries.has(entry) or new_checks.any(check => check.entry == entry))
+    and after.entries.all(
+      entry => before.entries.has(entry) or new_checks.any(check => check.entry == entry)
+    )
     and (after.closing is none or after.closing?.closed_by == clerk_id)
 }
 

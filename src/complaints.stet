@@ -29,9 +29,9 @@ export mutation file(_: User, report: Report) -> After<Filing, Text> {
   After(Filing { ids: List.filled_by(3, _ => "{random_letters()}-{random_letters()}"), report })
 }
 
-data Filing { ids: List<Text>, report: Report }
+pub data Filing { ids: List<Text>, report: Report }
 
-Filing is backend.Change {
+pub Filing is backend.Change {
   fn save(self, user: User, edit db: State, edit tx: Tx) -> Text {
     id = first_unused(db, @ids)
     @report.check(tx.now)
