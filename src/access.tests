@@ -1,19 +1,20 @@
 import calls { Edit, Seen }
 import server/access_test { Customer }
 import server/request_search
-import server/scenarios { anonymous }
+import server/scenarios { TestClient, anonymous }
 import server/two_worlds
 import ../share/bogota { day }
 import ../share/tariff { Service, usual_tariff }
 import ../share/entries { Finding }
 import ./account { joined, signed_in }
 import ../share/taps { tap_at }
-import ./checks { details_of, look_up }
-import ./complaints { change_of_day, charged_twice, complain }
-import ./decisions { settle }
+import ./checks { confirm_all, details_of, look_up }
+import ./complaints { change_of_day, charged_twice, complain, report_of }
+import ./decisions { seen_case, settle }
 import ./fares { set_usual_fares }
 import ./main { play }
 import ./people { invited }
+import ./report { Report }
 
 // This finds each export by itself, and fails if a rider can see or change what's another's, or use
 // what's only for staff.
@@ -81,13 +82,11 @@ fn set_up_users(name: Str) -> Customer {
   id = complain(user, charged_twice())
   _ = user.send(Server.complaints.amend(id, change_of_day()))
   _ = complain(user, Service.all.map(service => tap_at("06:00", service, 3200)))
-  findings: List<Finding> = [:not_found, :corrected(tap_at("06:05", :zonal, 2900)), :confirmed]
-  for finding in findings {
-    clerk.send(Server.checks.mark(look_up(clerk, id, 0), finding))
-  }
-
-  clerk.send(Server.checks.add_tap(Seen.of(details_of(clerk, id)), tap_at("18:00", :cable, 3500)))
   _ = settle(clerk, id)
+  declined = complain(user, charged_twice(), "2027-02-20")
+  clerk.send(Server.decisions.decline(seen_case(clerk, declined), "No, {name}."))
+  amend_and_undo(user, name)
+  check_and_undo(user, clerk)
   Customer {
     people: [user],
     staff: [copy admin, copy clerk],  // They may see every user's data.
@@ -98,5 +97,34 @@ fn set_up_users(name: Str) -> Customer {
     ],
     refused: [(signed_out, "/_calls/account/me"), (clerk, only_for_supervisors)],
     leavers: [(leaver, admin.new_call(Server.people.set_disabled(leaver_id, true)))],
+  }
+}
+
+// A write says what its sender saw, so the search can only replay one on a complaint that still
+// looks like that. These two leave theirs open, and as they found it.
+fn amend_and_undo(rider: TestClient, name: Str) {
+  report = Report { ..report_of(charged_twice(), "2027-02-21"), story: "I'm {name}." }
+  moved = Report { ..report, day: day("2027-02-22") }
+  id = rider.send(Server.complaints.file(report))
+  _ = rider.send(Server.complaints.amend(id, Edit.of(report, moved)))
+  _ = rider.send(Server.complaints.amend(id, Edit.of(moved, report)))
+}
+
+fn check_and_undo(rider: TestClient, clerk: TestClient) {
+  id = complain(rider, charged_twice(), "2027-02-23")
+  clerk.send(Server.checks.mark(look_up(clerk, id, 0), :confirmed))
+  findings: List<Finding> = [:not_found, :corrected(tap_at("06:45", :zonal, 2900)), :confirmed]
+  for finding in findings {
+    clerk.send(Server.checks.mark(look_up(clerk, id, 1), finding))
+    clerk.send(Server.checks.mark(look_up(clerk, id, 1), :unchecked))
+  }
+
+  confirm_all(clerk, id)
+  clerk.send(Server.checks.mark(look_up(clerk, id, 1), :unchecked))
+  for service in Service.all {
+    clerk.send(
+      Server.checks.add_tap(Seen.of(details_of(clerk, id)), tap_at("18:00", service, 3500))
+    )
+    clerk.send(Server.checks.mark(look_up(clerk, id, 2), :unchecked))
   }
 }

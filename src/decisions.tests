@@ -13,7 +13,7 @@ import ./main { play }
 import ./people { invited }
 import ./review
 
-fn seen_case(clerk: TestClient, id: Str) -> Seen<Case> {
+pub fn seen_case(clerk: TestClient, id: Str) -> Seen<Case> {
   Seen.of(clerk.send(Server.review.one(id)).case)
 }
 
