@@ -1,0 +1,95 @@
+// A slow, plain desk, written from SPEC.md and NOTES.md. workday.tests compares the server with it,
+// so it mustn't call any of the server's functions.
+import time
+import ../share/card { CardNumber }
+import ../share/entries { Entry, Finding }
+import ../share/outcome { Outcome }
+import ../share/taps { Tap }
+import ../share/tariff { Tariff }
+import ./decisions { Proposal }
+
+pub data PlainComplaint {
+  id: Text,
+  rider: Text,
+  card: CardNumber,
+  day: time.Date,
+  entries: List<Entry>,
+  checked_by: List<Text> = [],
+  outcome: Outcome? = none,
+  closed_by: Text? = none,
+  closed_under: Tariff? = none,
+}
+
+pub fn PlainComplaint.has_own_tap_found(self) -> Bool {
+  @entries.any(it => not it.is_added and it.finding is :confirmed | :corrected(_))
+}
+
+// Gives them in the order of their ids.
+pub fn PlainComplaint.shown_entries(self) -> List<Entry> {
+  @entries.filter(it => not it.is_added or @has_own_tap_found()).sorted_by(it => it.id)
+}
+
+pub fn PlainComplaint.mark(edit self, entry: Entry, finding: Finding, clerk: Str) {
+  @entries = @entries.filter(it => it != entry) + [Entry { ..entry, finding }]
+  @entries.retain(it => not it.is_added or it.finding is :confirmed | :corrected(_))
+  @checked_by.push(clerk)
+}
+
+// An added tap gets the lowest id that's free.
+pub fn PlainComplaint.add(edit self, tap: Tap, clerk: Str) {
+  var id = 0
+  for taken in @entries.map(it => it.id).sorted() { if taken == id { id += 1 } }
+  @mark(Entry { id, tap, is_added: true }, :confirmed, clerk)
+}
+
+pub data PlainDesk { complaints: List<PlainComplaint> = [], fares: Map<time.Date, Tariff> = Map() }
+
+pub fn PlainDesk.fares_for(self, complaint: PlainComplaint) -> Tariff? {
+  if complaint.outcome is not none { return complaint.closed_under }
+  for first_day in @fares.keys().sorted().reversed() {
+    if first_day <= complaint.day { return @fares.get(first_day) }
+  }
+
+  none
+}
+
+pub fn PlainDesk.proposal(self, complaint: PlainComplaint) -> Proposal {
+  same_day = @complaints.filter(it => it.card == complaint.card and it.day == complaint.day)
+  if same_day.any(it => it.outcome is some(:refunded(_))) { return :close(:already_refunded) }
+  var recorded = List<Tap>()
+  for entry in complaint.shown_entries() {
+    match entry.finding {
+      :unchecked => return :check_taps
+      :confirmed => recorded.push(entry.tap)
+      :corrected(tap) => recorded.push(tap)
+      :not_found => {}
+    }
+  }
+
+  if recorded.is_empty() { return :close(:not_in_records) }
+  excess = overpaid(recorded, @fares_for(complaint) else return :enter_fares)
+  :close(if excess > 0 { :refunded(excess) } else { :nothing_owed })
+}
+
+pub fn PlainDesk.close(edit self, at: Int, outcome: Outcome, name: Str) {
+  @complaints[at].closed_under = @fares_for(@complaints[at])
+  @complaints[at].outcome = outcome
+  @complaints[at].closed_by = Text(name)
+}
+
+// Lives through the day a minute at a time, counting the window down as a turnstile would.
+fn overpaid(taps: [Tap], fares: Tariff) -> Int {
+  var excess = 0, minutes_left = -1
+  for minute in 0..1_440 {
+    boardings = taps.filter(tap => tap.time.ms_since_midnight() == minute * 60_000)
+    for tap in boardings.sorted_by(it => (-Int(it.charged), Int(it.service))) {
+      price = [fares.trunk, fares.zonal, fares.feeder, fares.cable][Int(tap.service)]
+      excess += Int(tap.charged) - Int(if minutes_left < 0 { price.full } else { price.transfer })
+      if minutes_left < 0 { minutes_left = fares.window_minutes }
+    }
+
+    minutes_left -= 1
+  }
+
+  excess
+}

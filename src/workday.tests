@@ -1,0 +1,294 @@
+// Riders and staff work at random on the real server and on a plain desk, which have to agree. The
+// request search can't make a clerk's writes, since each says what the clerk saw. This reads that
+// first. It also expects every valid request to be accepted, which `State.rules` can't say.
+import calls { Edit, ExportCall, Seen }
+import random
+import server/scenarios { TestClient, kill, start }
+import ../share/bogota { day }
+import ../share/card { other_card, usual_card }
+import ../share/entries { Entry, Finding }
+import ../share/money { Pesos }
+import ../share/taps { Tap, tap_at }
+import ../share/tariff { Service, Tariff, WindowMinutes, usual_tariff }
+import ./account { joined, signed_in }
+import ./checks { Lookup }
+import ./complaints { report_of }
+import ./decisions { Case }
+import ./details { Details }
+import ./fares
+import ./main { play }
+import ./people { invited }
+import ./plain_desk { PlainComplaint, PlainDesk }
+import ./refunds
+import ./report { Report, ReportedTap }
+import ./review
+
+test "the server agrees with a plain desk" (seed: u16) with scenarios {
+  set_time_limit(5m)
+  play(() => { _ = work(seed, 60) })
+}
+
+// This fails if the random steps stop reaching something.
+test "a long workday makes every write, and ends complaints in every way" with scenarios {
+  set_time_limit(5m)
+  play(() => {
+    office = work(1, 600)
+    expect Action.all.filter(action => not office.accepted.has(action)) == []
+    outcomes = office.desk.complaints.filter_map(it => it.outcome)
+    expect Set.of(outcomes.map(it => it.status())).size == 6
+  })
+}
+
+table Action  | weight: Int {
+  file        | 3
+  amend       | 2
+  withdraw    | 1
+  mark        | 12
+  confirm_all | 3
+  add_tap     | 5
+  accept      | 5
+  decline     | 1
+  add_fares   | 2
+  end_fares   | 1
+}
+
+data Person { name: Text, client: TestClient, is_staff: Bool = false }
+
+type Office {
+  rng: random.Rng,
+  people: List<Person>,
+  supervisor: TestClient,
+  desk: PlainDesk = PlainDesk {},
+  // What a clerk's screen has shown of each complaint, by its id. The last is how it looks now.
+  screens: Map<Text, List<Case>> = Map(),
+  accepted: Set<Action> = Set(),
+}
+
+fn work(seed: u16, steps: Int) -> Office {
+  supervisor = signed_in("admin")
+  everyone: List<Person> = [
+    Person { name: "ana", client: joined("ana") },
+    Person { name: "beto", client: joined("beto") },
+    Person { name: "cata", client: invited("cata", :clerk).0, is_staff: true },
+    Person { name: "Admin", client: supervisor, is_staff: true },
+  ]
+
+  var office = Office { rng: random.new(seed), people: everyone, supervisor }
+  actions = Action.all.flat_map(action => List.filled(action.weight, action))
+  for _ in 0..steps {
+    action = office.pick(actions)
+    if office.perform(action) { office.accepted.add(action) }
+  }
+
+  kill()
+  start([])
+  office.compare_everything()
+  office
+}
+
+// ## Random choices
+// There are few of each, so that they often meet, and the times fall on the ends of the windows.
+
+fn Office.pick<T: Copy + Owned>(edit self, choices: [T]) -> T { choices[@rng.below(choices.size)] }
+
+fn Office.rarely(edit self) -> Bool { @rng.below(8) == 0 }
+
+fn Office.any_date(edit self) -> Text { "2027-02-2{4 + @rng.below(3)}" }
+
+fn Office.any_tap(edit self) -> Tap {
+  clocks: List<Text> = ["06:00", "06:40", "07:50", "07:51"]
+  amounts: List<Pesos> = [200, 2900, 3200]
+  (clock, service, charged) = (@pick(clocks), @pick(Service.all), @pick(amounts))
+  tap_at(clock, service, charged)
+}
+
+fn Office.any_report(edit self) -> Report {
+  count = 1 + @rng.below(3)
+  (listed, date, number) =
+    (List.filled_by(count, _ => @any_tap()), @any_date(), @pick([usual_card, other_card]))
+  report_of(listed, date, number)
+}
+
+fn Office.usually(edit self, is_right: fn(Person) -> Bool) -> Person {
+  choices = if @rarely() { copy @people } else { @people.filter(is_right) }
+  @pick(choices)
+}
+
+// ## Steps
+// Each returns whether its request was accepted.
+
+fn Person.attempt<T: Owned>(self, call: ExportCall<T>, is_valid: Bool) -> Bool {
+  status = @client.post_call(call).status()
+  if is_valid { expect status == 200 } else { expect status is 400 | 403 | 404 | 409 }
+  is_valid
+}
+
+fn Office.perform(edit self, action: Action) -> Bool {
+  if action is :add_fares | :end_fares { return @change_fares(action) }
+  if action is :file { return @file() }
+  may_be_closed = @rarely()
+  positions = List
+    .filled_by(@desk.complaints.size, at => at)
+    .filter(at => may_be_closed or @desk.complaints[at].outcome is none)
+  if positions.is_empty() {
+    _ = @file()
+    return false
+  }
+
+  at = @pick(positions)
+  @compare(at)
+  is_accepted = if action is :amend | :withdraw {
+    @act_as_rider(action, at)
+  } else {
+    @act_as_clerk(action, at)
+  }
+
+  @compare(at)
+  is_accepted
+}
+
+fn Office.change_fares(edit self, action: Action) -> Bool {
+  person = @usually(it => it.name == "Admin")
+  first_day = day(@any_date())
+  if action is :end_fares {
+    periods = @supervisor.send(Server.fares.periods())
+    period = periods.first_where(it => it.first_day == first_day) else return false
+    if not person.attempt(Server.fares.remove(Seen.of(period)), person.name == "Admin") {
+      return false
+    }
+
+    _ = @desk.fares.swap_remove(first_day)
+  } else {
+    windows: List<WindowMinutes> = [39, 40, 110]
+    new_fares = Tariff { ..usual_tariff, window_minutes: @pick(windows) }
+    is_valid = person.name == "Admin" and not @desk.fares.has(first_day)
+    if not person.attempt(Server.fares.add(first_day, new_fares), is_valid) { return false }
+    @desk.fares[first_day] = new_fares
+  }
+
+  true
+}
+
+fn Office.is_repeat(self, person: Person, report: Report, own_id: Str = "") -> Bool {
+  others = @desk.complaints.filter(
+    it => it.id != own_id and it.rider == person.name and it.outcome is none
+  )
+  others.any(it => it.card == report.card and it.day == report.day)
+}
+
+fn as_filed(id: Str, person: Person, report: Report) -> PlainComplaint {
+  entries = report.taps.map(it => Entry { id: it.id, tap: it.tap })
+  PlainComplaint { id, rider: person.name, card: report.card, day: report.day, entries }
+}
+
+fn Office.file(edit self) -> Bool {
+  (person, report) = (@usually(_ => true), @any_report())
+  call = Server.complaints.file(report)
+  if @is_repeat(person, report) { return person.attempt(call, false) }
+  @desk.complaints.push(as_filed(person.client.send(call), person, report))
+  true
+}
+
+fn Office.act_as_rider(edit self, action: Action, at: Int) -> Bool {
+  was = copy @desk.complaints[at]
+  person = @usually(it => it.name == was.rider)
+  may_act = person.name == was.rider and was.outcome is none
+  if action is :withdraw {
+    if not person.attempt(Server.complaints.withdraw(was.id), may_act) { return false }
+    @desk.close(at, :withdrawn, person.name)
+  } else {
+    (report, listed) =
+      (@any_report(), was.entries.map(it => ReportedTap { id: it.id, tap: it.tap }))
+    change = Edit.of(Report { card: was.card, day: was.day, taps: listed }, report)
+    is_valid = may_act and was.checked_by.is_empty() and not @is_repeat(person, report, was.id)
+    if not person.attempt(Server.complaints.amend(was.id, change), is_valid) { return false }
+    @desk.complaints[at] = as_filed(was.id, person, report)
+  }
+
+  true
+}
+
+fn Office.act_as_clerk(edit self, action: Action, at: Int) -> Bool {
+  was = copy @desk.complaints[at]
+  person = @usually(it => it.is_staff and it.name != was.rider)
+  may_act = person.is_staff and person.name != was.rider and was.outcome is none
+  shown = copy @screens.get(was.id) else panic("it has just been compared")
+  current = shown[shown.size - 1]
+  seen = if @rarely() { @pick(shown) } else { copy current }
+  may_check = may_act and seen.details == current.details
+  match action {
+    :mark => {
+      Details { card, day: seen_day, entries: seen_entries, .. } = seen.details
+      entry = @pick(seen_entries)
+      findings: List<Finding> = [:confirmed, :corrected(@any_tap()), :not_found, :unchecked]
+      finding = @pick(findings)
+      lookup = Lookup { complaint_id: was.id, card, day: seen_day, entry }
+      is_fresh = card == was.card and seen_day == was.day and was.entries.has(entry)
+      is_valid = may_act and is_fresh and finding != :corrected(entry.tap)
+      if not person.attempt(Server.checks.mark(Seen.of(lookup), finding), is_valid) { return false }
+      @desk.complaints[at].mark(entry, finding, person.name)
+    }
+    :confirm_all => {
+      if not person.attempt(Server.checks.confirm_unchecked(Seen.of(seen.details)), may_check) {
+        return false
+      }
+
+      for entry in was.entries.filter(it => it.finding is :unchecked) {
+        @desk.complaints[at].mark(entry, :confirmed, person.name)
+      }
+    }
+    :add_tap => {
+      tap = @any_tap()
+      call = Server.checks.add_tap(Seen.of(seen.details), tap)
+      if not person.attempt(call, may_check and was.has_own_tap_found()) { return false }
+      @desk.complaints[at].add(tap, person.name)
+    }
+    :accept => {
+      call = Server.decisions.accept(Seen.of(seen), "")
+      :close(outcome) = @desk.proposal(was) else return person.attempt(call, false)
+      if not person.attempt(call, may_act and seen == current) { return false }
+      @desk.close(at, outcome, person.name)
+    }
+    :decline => {
+      call = Server.decisions.decline(Seen.of(seen), "No.")
+      if not person.attempt(call, may_act and seen == current) { return false }
+      @desk.close(at, :declined, person.name)
+    }
+    else => panic("that isn't a clerk's work")
+  }
+
+  true
+}
+
+// ## Comparing
+
+fn Office.compare(edit self, at: Int) {
+  plain = copy @desk.complaints[at]
+  real = @supervisor.send(Server.review.one(plain.id))
+  details = real.case.details
+  expect real.rider == plain.rider and details.card == plain.card and details.day == plain.day
+  expect details.entries.sorted_by(it => it.id) == plain.shown_entries()
+  expect details.tariff == @desk.fares_for(plain)
+  expect details.answer?.outcome == plain.outcome and real.closed_by == plain.closed_by
+  expect real.history.map(it => it.clerk) == plain.checked_by
+  if plain.outcome is none { expect real.case.proposal == @desk.proposal(plain) }
+  @screens.get_or_insert(plain.id, []).push(real.case)
+}
+
+fn Office.compare_everything(edit self) {
+  for at in 0..@desk.complaints.size { @compare(at) }
+  for person in @people {
+    own = @desk.complaints.filter(it => it.rider == person.name)
+    listed = person.client.send(Server.complaints.mine())
+    expect listed.map(it => it.id) == own.map(it => it.id).reversed()
+    expect listed.all(it => @screens.get(it.id)?.last()?.details == it)
+  }
+
+  paid = @supervisor.send(Server.refunds.in_month(none)).refunds
+  expect paid.size == @desk.complaints.count(it => it.outcome is some(:refunded(_)))
+  for plain in @desk.complaints {
+    some(:refunded(amount)) = plain.outcome else continue
+    lines = paid.filter(it => it.card == plain.card and it.day == plain.day)
+    expect lines.map(it => (it.complaint_id, it.amount)) == [(plain.id, amount)]
+  }
+}
