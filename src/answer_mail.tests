@@ -20,5 +20,9 @@ test "a rider is mailed one link when their complaint is granted or declined" wi
     wait(1m)
     mails = since.outgoing_calls("MAIL ana@example.com")
     expect mails.size == 1 and last_as_reply(mails).contains("https://app.example/complaints/{id}")
+
+    // It names no card, trip or amount.
+    expect last_as_reply(mails).body.lines().map(line => Text(line.trim())).join(" ").trim()
+      == "The desk has decided complaint {id}. Read the answer here:  https://app.example/complaints/{id}"
   })
 }

@@ -126,3 +126,17 @@ test "a clerk who undoes a tap to correct it doesn't lose those that were added"
     expect clerk.send(Server.review.one(id)).case.proposal == :close(:refunded(3000))
   })
 }
+
+test "a clerk can bring a complaint to 50 taps, and no further" with scenarios {
+  play(() => {
+    (clerk, tap) = (signed_in("admin"), tap_at("06:00", :trunk, 3200))
+    id = complain(joined("ana"), List.filled(30, tap))
+    confirm_all(clerk, id)
+    for _ in 30..50 {
+      clerk.send(Server.checks.add_tap(Seen.of(details_of(clerk, id)), tap))
+    }
+
+    expect clerk.send(Server.checks.add_tap(Seen.of(details_of(clerk, id)), tap)) fails e
+      and e.message == "A complaint holds at most 50 taps."
+  })
+}

@@ -107,6 +107,17 @@ pub fn change_of_day() -> Edit<Report> {
   Edit.of(report_of(charged_twice()), report_of(charged_twice(), "2027-02-25"))
 }
 
+test "changing a complaint doesn't give a rider two open ones about a card's day" with scenarios {
+  play(() => {
+    ana = joined("ana")
+    (id, other_id) = (complain(ana, charged_twice()), complain(ana, charged_twice(), "2027-02-25"))
+    expect ana.send(Server.complaints.amend(id, change_of_day())) fails e
+      and e.message.contains("already have")
+    ana.send(Server.complaints.withdraw(other_id))
+    expect ana.send(Server.complaints.amend(id, change_of_day())).day == day("2027-02-25")
+  })
+}
+
 test "nobody else can change or withdraw a rider's complaint" with scenarios {
   play(() => {
     id = complain(joined("ana"), charged_twice())

@@ -7,7 +7,7 @@ import ../share/taps { tap_at }
 import ../share/tariff { Price, Tariff, usual_tariff }
 import ./account { joined, signed_in }
 import ./checks { confirm_all, details_of, look_up }
-import ./complaints { charged_twice, complain }
+import ./complaints { change_of_day, charged_twice, complain }
 import ./fares { set_usual_fares }
 import ./main { play }
 import ./people { invited }
@@ -106,6 +106,41 @@ test "a clerk can't choose the amount, or grant one that has changed since they 
     make_trunk_transfers_free(clerk)
     expect clerk.send(grant) fails e and e.message.contains("the fares have changed")
     expect settle(clerk, id) == :refunded(3200)
+  })
+}
+
+test "a complaint isn't declined if it has changed since the clerk looked" with scenarios {
+  play(() => {
+    (clerk, ana) = (set_usual_fares(), joined("ana"))
+    id = complain(ana, charged_twice())
+    seen = seen_case(clerk, id)
+    _ = ana.send(Server.complaints.amend(id, change_of_day()))
+    expect clerk.send(Server.decisions.decline(seen, "That's the wrong day.")) fails e
+      and e.code == "changed_elsewhere"
+  })
+}
+
+test "a grant races a withdrawal or an undone tap, and just one of them is saved" with scenarios {
+  play(() => {
+    (sara, cata, ana) = (set_usual_fares(), invited("cata", :clerk).0, joined("ana"))
+    id = complain(ana, charged_twice())
+    grant = ready_to_accept(sara, id)
+    (rival, rival_call) = if each(true, false) {
+      (ana, Server.complaints.withdraw(id))
+    } else {
+      (cata, Server.checks.mark(look_up(sara, id, 1), :unchecked))
+    }
+
+    is_saved = simulate(only: [], () => tasks.map_index(2, i => {
+      reply = if i == 0 { sara.post_call(grant) } else { rival.post_call(rival_call) }
+      expect reply.status() < 500
+      reply.status() == 200
+    }))
+
+    expect is_saved[0] != is_saved[1]
+    expect (outcome_of(sara, id) == some(:refunded(3000))) == is_saved[0]
+    expect settle(sara, complain(joined("beto"), charged_twice()))
+      == if is_saved[0] { :already_refunded } else { :refunded(3000) }
   })
 }
 
