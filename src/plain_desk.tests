@@ -38,7 +38,10 @@ pub fn PlainComplaint.mark(edit self, entry: Entry, finding: Finding, clerk: Str
 // An added tap gets the lowest id that's free.
 pub fn PlainComplaint.add(edit self, tap: Tap, clerk: Str) {
   var id = 0
-  for taken in @entries.map(it => it.id).sorted() { if taken == id { id += 1 } }
+  for taken in @entries.map(it => it.id).sorted() {
+    if taken == id { id += 1 }
+  }
+
   @mark(Entry { id, tap, is_added: true }, :confirmed, clerk)
 }
 

@@ -6,7 +6,9 @@ import time
 import server/backend { Now, Tx, User }
 import ./access
 import ./account
+import ./complaint { Check, Closing, Complaint }
 import ./complaints { Filing }
+import ./details { describe }
 import ./fares
 import ./report { Report }
 import ./state { State }
@@ -156,6 +158,25 @@ pub fn withdrawing_reveals_nothing(
   first = reply(() => complaints.withdraw(user, edit here, edit tx, id))
   second = reply(() => complaints.withdraw(user, edit there, edit tx, id))
   proof_only(identical(first, second) and look_alike(user, here, there))
+}
+
+// ## Which clerk handled a complaint
+
+// A rider is sent the same, whoever made each check and whoever decided.
+pub proof fn clerks_stay_unnamed(
+  db: State,
+  id: Str,
+  saved: Complaint,
+  history: List<Check>,
+  closed_by: Text,
+) {
+  require history.size == saved.history.size
+
+  spec closing = saved.closing.map(it => Closing { ..it, closed_by })
+  claim identical(
+    describe(db, id, saved),
+    describe(db, id, Complaint { ..saved, history, closing }),
+  )
 }
 
 // ## A rider's list

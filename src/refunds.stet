@@ -37,6 +37,9 @@ export query in_month(staff: Staff, db: State, now: Now, month: time.YearMonth?)
 }
 
 fn ledger(db: State, staff: Staff, month: time.YearMonth) -> Ledger {
+  // The operator is only asked to pay what was granted, and to the card that it was granted for.
+  claim every line in result.refunds { was_granted(db, staff, line) }
+
   (start, end) = (bogota.midnight(month.first_day()), bogota.midnight(month.last_day()) + 24h)
   var refunds = List<Refund>(), steps = List<Step>()
   for row in db.complaints.all_by(it => it.closed_at).from(start).before(end).reversed() {
@@ -56,6 +59,14 @@ fn ledger(db: State, staff: Staff, month: time.YearMonth) -> Ledger {
   }
 
   Ledger { month, refunds, by_service: Service.all.map(service => overcharges(service, steps)) }
+}
+
+spec fn was_granted(db: State, staff: Staff, line: Refund) -> Bool {
+  stored = db.complaints.row(line.complaint_id) else return false
+  saved = access.read_as_staff(staff, stored)
+  saved.closing?.outcome == some(:refunded(line.amount))
+    and saved.card == line.card
+    and saved.day == line.day
 }
 
 fn overcharges(service: Service, steps: [Step]) -> Overcharges {
