@@ -38,7 +38,11 @@ pub data Person {
 
 pub Person is fields.Fields
 
+spec fn is_supervisor(staff: Staff) -> Bool { staff.role >= Role.supervisor.rank() }
+
 export query list(staff: Staff) -> List<Person> {
+  claim if succeeds { is_supervisor(staff) }
+
   roles.check_at_least(staff.role, :supervisor)
   database.members().list().items.map(member => Person {
     id: member.id,
@@ -60,6 +64,8 @@ export mutation invite(
   email: Text,
   role: Role,
 ) -> After<Invitation, ()> {
+  claim if succeeds { is_supervisor(staff) }
+
   roles.check_at_least(staff.role, :supervisor)
   account_mail.check_can_send()
   After(Invitation { name, email, role })
@@ -69,6 +75,8 @@ data Invitation { name: UserName, email: Text, role: Role }
 
 Invitation is backend.Change {
   fn save(self, staff: Staff, edit db: State, edit tx: Tx) {
+    claim if succeeds { is_supervisor(staff) }
+
     roles.check_at_least(staff.role, :supervisor)  // They may have been demoted meanwhile.
     member = password_reset.invite(edit tx, @email, members.as_staff(staff), database)
     members.set_role(edit tx, member.id, @role.rank(), members.as_staff(staff), database)
@@ -78,12 +86,16 @@ Invitation is backend.Change {
 
 // Removes someone who hasn't accepted, which ends their link and frees their address.
 export mutation withdraw(staff: Staff, edit db: State, edit tx: Tx, id: Text) {
+  claim if succeeds { is_supervisor(staff) }
+
   roles.check_at_least(staff.role, :supervisor)
   members.withdraw_invitation(edit tx, id, members.as_staff(staff), database)
   db.names.remove(id)
 }
 
 export mutation set_role(staff: Staff, edit _db: State, edit tx: Tx, id: Text, role: Role) {
+  claim if succeeds { is_supervisor(staff) }
+
   roles.check_at_least(staff.role, :supervisor)
   members.set_role(edit tx, id, role.rank(), members.as_staff(staff), database)
 }
@@ -96,6 +108,8 @@ export mutation set_disabled(
   id: Text,
   is_disabled: Bool,
 ) {
+  claim if succeeds { is_supervisor(staff) }
+
   roles.check_at_least(staff.role, :supervisor)
   if is_disabled {
     members.disable(edit tx, id, members.as_staff(staff), database)

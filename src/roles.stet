@@ -11,6 +11,9 @@ pub table Role.rank(self) -> Int {
   :supervisor => 5
 }
 
+// The rules compare ranks, so they'd let a rider do a clerk's work if two were equal.
+claim Role.rider.rank() < Role.clerk.rank() < Role.supervisor.rank()
+
 pub fn with_rank(rank: Int) -> Role {
   Role.all.filter(role => role.rank() <= rank).max_by(role => role.rank()) else :rider
 }
