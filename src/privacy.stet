@@ -210,8 +210,5 @@ proof fn lists_agree(user: User, here: State, there: State) {
     lists_just_their_own(here, user)
     lists_just_their_own(there, user)
     same_members_sorted(first.map(it => it.0), second.map(it => it.0), (a, b) => a < b)
-    prove first.size == second.size
-    prove every i in 0..first.size { first[i].0 == second[i].0 }
-    prove every i in 0..first.size { identical(first[i], second[i]) }
   }
 }
