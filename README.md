@@ -13,25 +13,44 @@ To check a change, run `stet prove --thorough` and `stet test --thorough --scrip
 [NOTES.md](NOTES.md) has the rules and the open questions. Start reading the code at share/replay.stet, which both the server and the page use, then src/state.stet for the saved data and its rules, and src/access.stet for who sees what. The screens are in site/src/.
 
 ## What's proved
-For any taps and any fares:
-- Each tap is replayed once, in time order. It gets its service's transfer fare just when it's inside the open window, and a transfer never restarts that window.
+These proofs trust Stet's store and its sign-in, and don't rule out a panic.
+
+**For any taps and any fares** (share/replay.stet, share/entries.stet):
+- Each tap is replayed once, in time order, and within a minute the higher charge comes first. It gets its service's transfer fare just when it's inside the open window, and a transfer never restarts that window.
 - Nobody owes two full fares within one window.
 - The refund leaves the rider having paid just what was due, or is zero if they paid less. It's never more than they were charged.
+- The taps that count are those that were confirmed or corrected, as the records have them, each just once.
 
-For every change that the server can make:
-- No two complaints are refunded for the same card's day.
-- A granted refund equals the replay of the confirmed taps under the fares in force that day, with no tap left unchecked.
-- Only staff confirm taps and decide complaints, and never those filed from their own account.
-- A complaint stays in the name of whoever filed it, is never deleted, and never changes once it's closed.
+**For every change that the server can make** (src/state.stet, src/complaint.stet):
+- No two complaints are refunded for the same card's day, and only a refund uses up that day.
+- A refund, or "Nothing owed", is what the replay of the confirmed taps gives, under the latest fares that began on or before that day. No tap is left unchecked, and the records have one of the rider's own.
+- "Not in the records" means that each of the rider's taps was marked not found, and "Already refunded" that another complaint was refunded for that card's day. A declined complaint has a reason.
+- Only staff confirm taps and decide complaints, and never those filed from their own account. They never change the card, day, story or taps that a rider reported.
+- Each new finding and each decision is recorded in the name of the clerk who made it, and a complaint's history only grows.
+- Once checking has begun, a rider can only withdraw a complaint, which keeps its findings and its history.
+- A complaint keeps its rider and its time of filing, is never deleted, and never changes once it's closed.
 - Only a supervisor changes the fares.
 
-These proofs trust Stet's store, and don't rule out a panic. Those about changes say what's never saved, so it's only tested that a refund that's owed can be granted.
+These say what's never saved, so it's only tested that a valid request is accepted. They're about this release's changes. Of rows that an earlier one saved, only the first rule is checked, when the server starts.
+
+**For replies** (src/privacy.stet, and claims beside the code):
+- Riders see only their own complaints. Listing, opening, filing, changing or withdrawing one, or reading their profile or the fares, gives the same reply or refusal whatever anyone else has complained of or been refunded. That leaves out timing, a clash between two random ids, and any export that isn't in src/privacy.stet. A clerk's "Already refunded" does tell a rider that another complaint exists, and is meant to.
+- A complaint's details are the same whichever clerks handled it. They have no added tap unless one of the rider's own is confirmed or corrected. That no other reply to a rider has either is only tested.
+- Each line of the ledger is a refund that was granted, with its card, day and amount. That each is listed once, in the right month, is only tested, as is the download.
+- The exports that list, invite, promote, disable and remove people refuse anyone but a supervisor.
+
+## What's checked at run time
+- Only a supervisor names someone else. That's checked at every change.
+- Card numbers, amounts, fares and notes are checked against their types as a request is read.
+- Stet refuses a rider at each export that takes `Staff`. That the desk's exports all do is tested.
 
 ## What's only tested
-- Riders see only their own complaints. Complaints are private rows, and the function that opens one for a rider is proved to open only theirs. That no reply gives another's away is tested, by comparing a rider's replies with and without it.
-- Reading a typed card number or amount, Bogotá's dates, ties within a minute, and the limits in NOTES.md.
-- Stale screens, clerks acting at once, lost replies, crashes and restarts.
-- Everything that the page shows, the ledger and its download, mail, and accounts.
+- Valid requests are accepted, and do what was asked. src/workday.tests has riders and staff work at random, from fresh and stale screens, and compares each complaint, each proposal and the ledger with a plain model.
+- No request gets a 500. Stet's request search tries every route, but can't get most writes about a complaint saved, since each has to repeat what its sender saw. It lists those as "Not tested", and the random workdays make them instead.
+- No other route gives away a rider's complaint or email address. That's tested by comparing replies with and without it.
+- Reading a typed card number or amount, Bogotá's dates, ties between equal charges in one minute, and the limits in NOTES.md.
+- People acting at once, lost replies, crashes and restarts.
+- Everything that the page shows, mail, and accounts.
 
 ## Parts
 The tables are extra/data_table, and the dialogs, menus, tabs and toasts are Stet's widgets. The clerk's checklist is a plain list, since its rows are controls that wrap on a phone. The services are a plain select, as there are only four. The trip drawing is written by hand, because Stet has no part for charts.
