@@ -3,7 +3,7 @@ import test_tabs { css }
 import server/scenarios { becomes_true, wait }
 import ../share/taps { tap_at }
 import ./account { joined }
-import ./checks { confirm_all }
+import ./checks { confirm_all, details_of }
 import ./decisions { settle }
 import ./complaints { charged_twice, complain }
 import ./fares { set_usual_fares }
@@ -54,6 +54,25 @@ test "an earlier tap that the rider left out moves the window" with scenarios, t
     expect tab.texts(css(".wrong .clock")) == ["06:40"] and tab.is_visible("2 of 2 checked")
     tab.click("Undo the 06:00 zonal bus")
     expect tab.texts(css(".finding")) == ["Not checked", "Confirmed"]
+  })
+}
+
+test "a tap isn't confirmed for a card that the rider swapped in while the clerk looked it up"
+    with scenarios, test_tabs {
+  play(() => {
+    (clerk, ana) = (set_usual_fares(), joined("ana"))
+    id = complain(ana, charged_twice())
+    (desk, phone) = (clerk.open_tab("/desk/{id}"), ana.open_tab("/complaints/{id}/change"))
+    phone.type("Card number", "1010 0001 5555 0042")
+    phone.click("Remove tap 1")
+    phone.click("Add a tap")
+    type_tap(phone, "Tap 2", "06:00", "zonal", "2900")
+    phone.click("Save changes")
+    expect becomes_true(15s, () => desk.is_visible("1010 0001 5555 0042"))
+
+    button = "Confirm the 06:00 zonal bus"
+    if desk.is_visible(button) { desk.click(button) }
+    expect details_of(clerk, id).entries.map(it => it.finding) == [:unchecked, :unchecked]
   })
 }
 
