@@ -1,11 +1,13 @@
 // A clerk checks and decides a complaint on the page.
+import calls { Edit }
 import test_tabs { css }
 import server/scenarios { becomes_true, wait }
+import ../share/card { other_card }
 import ../share/taps { tap_at }
 import ./account { joined }
 import ./checks { confirm_all, details_of }
 import ./decisions { settle }
-import ./complaints { charged_twice, complain }
+import ./complaints { charged_twice, complain, report_of }
 import ./fares { set_usual_fares }
 import ./main { play }
 import ./people { invited }
@@ -73,6 +75,40 @@ test "a tap isn't confirmed for a card that the rider swapped in while the clerk
     button = "Confirm the 06:00 zonal bus"
     if desk.is_visible(button) { desk.click(button) }
     expect details_of(clerk, id).entries.map(it => it.finding) == [:unchecked, :unchecked]
+  })
+}
+
+test "whatever a rider changes, the clerk is told before any finding is saved"
+    with scenarios, test_tabs {
+  set_time_limit(2m)
+  var changed = each(
+    report_of(charged_twice(), card: other_card),
+    report_of(charged_twice(), "2027-02-25"),
+    report_of([tap_at("06:00", :zonal, 29_000), tap_at("06:40", :trunk, 3200)]),
+    report_of([tap_at("05:59", :zonal, 2900), tap_at("06:40", :trunk, 3200)]),
+    report_of([tap_at("05:00", :cable, 3500)] + charged_twice()),
+  )
+
+  is_retyped = each(false, true)
+  for edit row in changed.taps {
+    if is_retyped { row.id += 10 }
+  }
+
+  button = each(
+    css(".entry:first-child button", text: "Confirm"),
+    css(".entry:first-child button", text: "Not found"),
+    css("button", text: "Confirm all {changed.taps.size}"),
+  )
+
+  play(() => {
+    (clerk, ana) = (set_usual_fares(), joined("ana"))
+    id = complain(ana, charged_twice())
+    desk = clerk.open_tab("/desk/{id}")
+    _ = ana.send(Server.complaints.amend(id, Edit.of(report_of(charged_twice()), changed)))
+    wait(15s)
+    if desk.is_visible(button) { desk.click(button) }
+    expect details_of(clerk, id).status is :waiting
+    expect desk.has_text(css("[role=alert]"), "changed")
   })
 }
 
