@@ -109,6 +109,10 @@ test "whatever a rider changes, the clerk is told before any finding is saved"
     if desk.is_visible(button) { desk.click(button) }
     expect details_of(clerk, id).status is :waiting
     expect desk.has_text(css("[role=alert]"), "changed")
+
+    desk.click("Check it as it is now")
+    desk.click(button)
+    expect details_of(clerk, id).status is :checking
   })
 }
 

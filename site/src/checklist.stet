@@ -2,7 +2,9 @@
 import calls
 import editing { Draft }
 import icons { Icon }
+import time
 import widgets/dialog
+import ../../share/card { CardNumber }
 import ../../share/entries { Entry, Finding, count_unchecked }
 import ../../share/taps { Tap }
 import ../../src/checks { Lookup }
@@ -10,7 +12,18 @@ import ../../src/details { Details }
 import ./complaint_parts { EntryLine, tap_name }
 import ./report_fields { TapFields }
 
+// The part of a complaint that a clerk looks up in the records, and that only its rider changes.
+fn reported(complaint: Details) -> (CardNumber, time.Date, List<Tap>) {
+  taps = complaint.entries.filter(entry => not entry.is_added).map(entry => entry.tap)
+  (complaint.card, complaint.day, taps)
+}
+
 pub view Checklist(complaint: Details, may_check: Bool) {
+  // A row's own decision isn't enough, since a tap that's typed in again is a new row.
+  var looked_up = reported(complaint)
+  live is_changed = reported(complaint) != @looked_up
+  live has_buttons = may_check and not @is_changed
+
   <div class="card stack">
     <hgroup>
       <h2>"Check against the operator's records"</h2>
@@ -18,10 +31,16 @@ pub view Checklist(complaint: Details, may_check: Bool) {
         "{complaint.entries.size - count_unchecked(complaint.entries)} of {complaint.entries.size} checked"
       </p>
     </hgroup>
+    if may_check and @is_changed {
+      <p class="alert warning" role="alert">
+        "The rider has changed the card, the day or the taps since you opened this. Look them up again."
+      </p>
+      <div><button on.click={@looked_up = reported(complaint)}>"Check it as it is now"</button></div>
+    }
     <ul class="list">
       for entry in complaint.entries {
         <EntryLine entry={entry}>
-          if may_check {
+          if @has_buttons {
             <FindingButtons
               lookup={Lookup {
                 complaint_id: complaint.id,
@@ -34,7 +53,7 @@ pub view Checklist(complaint: Details, may_check: Bool) {
         </EntryLine>
       }
     </ul>
-    if may_check { <ListButtons complaint={complaint}/> }
+    if @has_buttons { <ListButtons complaint={complaint}/> }
   </div>
 }
 

@@ -25,6 +25,7 @@ view ReviewScreen(id: Text) at "/desk/{id}" in Shell {
   <div class="with-aside">
     <div class="stack">
       <Checklist
+        key={id}
         complaint={@complaint}
         may_check={@complaint.answer is none and not @review.is_own}
       />
