@@ -49,6 +49,19 @@ test "a card's day is refunded once, whoever asks, and even after a restart" wit
   })
 }
 
+test "someone who only knows a card's number isn't told that its day was refunded" with scenarios {
+  play(() => {
+    (clerk, eva) = (set_usual_fares(), joined("eva"))
+    _ = settle(clerk, complain(joined("ana"), charged_twice()))
+    id = complain(eva, [tap_at("12:34", :cable, 1)])
+    expect clerk.send(Server.decisions.accept(seen_case(clerk, id), "")) fails e
+      and e.message == "Check every tap first."
+    clerk.send(Server.checks.mark(look_up(clerk, id, 0), :not_found))
+    clerk.send(Server.decisions.accept(seen_case(clerk, id), ""))
+    expect eva.send(Server.complaints.one(id)).status is :not_in_records
+  })
+}
+
 test "a complaint that's owed nothing doesn't use up the day's refund" with scenarios {
   play(() => {
     (clerk, ana) = (set_usual_fares(), joined("ana"))
