@@ -161,6 +161,11 @@ pub fn Complaint.has_true_outcome(self, in_force: Tariff?, was_refunded: Bool) -
   }
 }
 
+// Whether its outcome says anything of what the card was charged or refunded.
+pub fn Complaint.tells_about_card(self) -> Bool {
+  @outcome() is some(outcome) and outcome is not :not_in_records | :declined | :withdrawn
+}
+
 // Returns none while there's no telling. This checks decisions.propose, so that mustn't call it.
 fn Complaint.amount_owed(self, in_force: Tariff?) -> Int? {
   if count_unchecked(@entries) > 0 or not @is_borne_out() { return none }

@@ -126,6 +126,14 @@ pub State is saved_state.Stored {
     kept_outcome = tx.keeps_rule("a complaint's outcome is true", is_true)
     proved require kept_outcome
 
+    is_discreet = complaints.all_changes(before.complaints, (_, _, new_row) => {
+      saved = contents(new_row else return true)
+      saved.is_borne_out() or not saved.tells_about_card()
+    })
+
+    kept_quiet = tx.keeps_rule("an outcome tells a stranger nothing about a card", is_discreet)
+    proved require kept_quiet
+
     stays_refunded = refunded_days.all_old_rows(before.refunded_days, _ => false)
     kept_refunded = tx.keeps_rule("a refunded day stays refunded", stays_refunded)
     proved require kept_refunded

@@ -256,6 +256,15 @@ test "a complaint is only closed with the outcome that's true of it" {
   expect allowed_outcomes(before, confirmed) == [:already_refunded]
 }
 
+test "an outcome tells a stranger nothing about a card" {
+  var before = two_complaints(:confirmed)
+  force(edit before, "beto", closed_as(:refunded(3000)))
+  entries = with_findings(each(:unchecked, :not_found)).entries
+  expect refusal_to_close(before, Complaint { ..closed_as(:already_refunded), entries })
+    == "an outcome tells a stranger nothing about a card"
+  expect refusal_to_close(before, Complaint { ..closed_as(:declined, note: "No."), entries }) == ""
+}
+
 test "a complaint is closed under the fares of its day" {
   closed = closed_as(each(:refunded(3000), :declined), note: "No.")
   expect refusal_to_close(two_complaints(:confirmed), closed) == ""
