@@ -2,7 +2,7 @@
 
 ## Open questions
 The brief leaves these open. Each has the answer that the desk uses today.
-- **Whose card is it?** The desk has no register of cards, so any rider can name any card. A refund is therefore owed to the card, and not to the person who complained. Whoever complained sees the taps that a clerk corrects or adds, and is told if the day was already refunded, so a clerk who doubts them should decline.
+- **Whose card is it?** The desk has no register of cards, so any rider can name any card. A refund is therefore owed to the card, and not to the person who complained. Once one of their taps is confirmed or corrected, whoever complained sees the taps that a clerk corrects or adds, and is told if the day was already refunded, so a clerk who doubts them should decline.
 - **How is a refund paid?** The desk only records it. Staff download each month's refunds for the operator to credit.
 - **Does a charge that was too low count against one that was too high?** Yes, within the day. A rider who paid too little is never billed.
 - **Is there a limit on transfers?** No. Every boarding in the window is a transfer, even a second tap on the same bus. A clerk who finds that it paid for a companion can decline the complaint.
@@ -34,6 +34,7 @@ Refunds:
 - Only a refund uses up a card's day. After any other outcome, a new complaint about it can still be refunded.
 - What a rider is told is true. "Nothing owed" means that every tap was checked and the replay owes nothing, "Not in the records" that none of their taps was found, and "Already refunded" that another complaint was refunded for that card's day. A declined complaint has a reason.
 - A tap that a clerk added is only sent to the rider, or counted, while one of the rider's own is confirmed or corrected.
+- Nobody is told that a card's day was already refunded unless one of their own taps is confirmed or corrected.
 - A closed complaint never changes, even if the fares do, and no complaint is ever deleted.
 
 ## Other rules that a user would notice

@@ -25,6 +25,7 @@ These proofs trust Stet's store and its sign-in, and don't rule out a panic.
 - No two complaints are refunded for the same card's day, and only a refund uses up that day.
 - A refund, or "Nothing owed", is what the replay of the confirmed taps gives, under the latest fares that began on or before that day. No tap is left unchecked, and the records have one of the rider's own.
 - "Not in the records" means that each of the rider's taps was marked not found, and "Already refunded" that another complaint was refunded for that card's day. A declined complaint has a reason.
+- Until one of the rider's own taps is confirmed or corrected, a complaint can only end as not in the records, declined or withdrawn. So a card's number alone never gets "Already refunded".
 - Only staff confirm taps and decide complaints, and never those filed from their own account. They never change the card, day, story or taps that a rider reported.
 - Each new finding and each decision is recorded in the name of the clerk who made it, and a complaint's history only grows.
 - Once checking has begun, a rider can only withdraw a complaint, which keeps its findings and its history.
@@ -34,7 +35,7 @@ These proofs trust Stet's store and its sign-in, and don't rule out a panic.
 These say what's never saved, so it's only tested that a valid request is accepted. They're about this release's changes. Of rows that an earlier one saved, only the first rule is checked, when the server starts.
 
 **For replies** (src/privacy.stet, and claims beside the code):
-- Riders see only their own complaints. Listing, opening, filing, changing or withdrawing one, or reading their profile or the fares, gives the same reply or refusal whatever anyone else has complained of or been refunded. That leaves out timing, a clash between two random ids, and any export that isn't in src/privacy.stet. A clerk's "Already refunded" does tell a rider that another complaint exists, and is meant to.
+- Riders see only their own complaints. Listing, opening, filing, changing or withdrawing one, or reading their profile or the fares, gives the same reply or refusal whatever anyone else has complained of or been refunded. That leaves out timing, a clash between two random ids, and any export that isn't in src/privacy.stet. It also leaves out what a clerk sends: "Already refunded" does tell a rider that another complaint exists, and a note can say anything.
 - A complaint's details are the same whichever clerks handled it. They have no added tap unless one of the rider's own is confirmed or corrected. That no other reply to a rider has either is only tested.
 - Each line of the ledger is a refund that was granted, with its card, day and amount. That each is listed once, in the right month, is only tested, as is the download.
 - The exports that list, invite, promote, disable and remove people refuse anyone but a supervisor.

@@ -23,7 +23,11 @@ pub fn case_for(db: State, id: Str, saved: Complaint) -> Case {
 }
 
 fn propose(db: State, saved: Complaint) -> Proposal {
-  if db.refunded_days.has(saved.card_day()) { return :close(:already_refunded) }
+  // Someone who only knows a card's number mustn't learn that its owner has complained.
+  if saved.is_borne_out() and db.refunded_days.has(saved.card_day()) {
+    return :close(:already_refunded)
+  }
+
   if count_unchecked(saved.entries) > 0 { return :check_taps }
   if not saved.is_borne_out() { return :close(:not_in_records) }
   tariff = db.tariff_on(saved.day) else return :enter_fares

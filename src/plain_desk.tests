@@ -58,7 +58,8 @@ pub fn PlainDesk.fares_for(self, complaint: PlainComplaint) -> Tariff? {
 
 pub fn PlainDesk.proposal(self, complaint: PlainComplaint) -> Proposal {
   same_day = @complaints.filter(it => it.card == complaint.card and it.day == complaint.day)
-  if same_day.any(it => it.outcome is some(:refunded(_))) { return :close(:already_refunded) }
+  was_refunded = same_day.any(it => it.outcome is some(:refunded(_)))
+  if was_refunded and complaint.has_own_tap_found() { return :close(:already_refunded) }
   var recorded = List<Tap>()
   for entry in complaint.shown_entries() {
     match entry.finding {
