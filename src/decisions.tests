@@ -122,6 +122,17 @@ test "a clerk can't choose the amount, or grant one that has changed since they 
   })
 }
 
+test "a refund isn't granted by a clerk who hasn't been warned of another open complaint"
+    with scenarios {
+  play(() => {
+    (clerk, id) = (set_usual_fares(), complain(joined("ana"), charged_twice()))
+    grant = ready_to_accept(clerk, id)
+    fuller = complain(joined("beto"), charged_twice() + [tap_at("07:00", :cable, 3500)])
+    expect clerk.send(grant) fails e and e.message.contains("other open complaints")
+    expect settle(clerk, fuller) == :refunded(6000)
+  })
+}
+
 test "a complaint isn't declined if it has changed since the clerk looked" with scenarios {
   play(() => {
     (clerk, ana) = (set_usual_fares(), joined("ana"))
