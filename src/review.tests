@@ -11,7 +11,7 @@ import ./complaints { charged_twice, complain, report_of }
 import ./fares { set_usual_fares }
 import ./main { play }
 import ./people { invited }
-import ./report { type_tap }
+import ./report { Report, type_tap }
 
 test "the replay follows the records, and not the rider's account" with scenarios, test_tabs {
   play(() => {
@@ -175,6 +175,40 @@ test "a clerk whose grant is overtaken is told that the day has been refunded"
     wait(10s)
     tab.click("Close with no refund")
     expect tab.texts(css(".badge")) == ["Already refunded", "Refunded"]
+  })
+}
+
+test "a first press grants a refund just when no other complaint has come to wait for that day"
+    with scenarios, test_tabs {
+  set_time_limit(2m)
+  same = report_of(charged_twice())
+  reports = [same, report_of(charged_twice(), "2027-02-25"), Report { ..same, card: other_card }]
+  (filed, amended, is_withdrawn) = (each(reports), each(reports), each(false, true))
+  has_reached_page = each(false, true)
+  play(() => {
+    (sara, beto) = (set_usual_fares(), joined("beto"))
+    id = complain(joined("ana"), charged_twice())
+    confirm_all(sara, id)
+    desk = sara.open_tab("/desk/{id}")
+    if not has_reached_page {
+      desk.set_network(:late_request(2s))
+      desk.click("Grant $3,000")
+    }
+
+    other_id = beto.send(Server.complaints.file(filed))
+    _ = beto.send(Server.complaints.amend(other_id, Edit.of(filed, amended)))
+    if is_withdrawn { beto.send(Server.complaints.withdraw(other_id)) }
+    wait(15s)
+    if has_reached_page { desk.click("Grant $3,000") }
+
+    is_waiting = amended == same and not is_withdrawn
+    expect (details_of(sara, id).status is :refunded) == not is_waiting
+    if is_waiting {
+      expect desk.has_text(css(".verdict"), "Another open complaint")
+      desk.click("Grant $3,000")
+      wait(15s)
+      expect details_of(sara, id).status is :refunded
+    }
   })
 }
 
