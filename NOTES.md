@@ -50,7 +50,7 @@ Refunds:
 - If a rider changes the card, the day or the taps while a clerk has the complaint open, the clerk is told, and can mark nothing until they choose to check it as it is now.
 - A clerk confirms a tap, corrects it to what the records say, or marks it not found, and can undo that while the complaint is open. They can add a tap that was left out only once one of the rider's own is confirmed or corrected.
 - While none of the rider's own taps is confirmed or corrected, the added ones are set aside: they aren't listed or sent to the rider, and nothing is proposed from them. They come back once one is.
-- Each complaint is replayed from its own taps. Before granting a refund, the clerk is warned if another open complaint is about the same card's day, or if the day isn't over.
+- Each complaint is replayed from its own taps. Before granting a refund, the clerk is warned if another open complaint is about the same card's day, or if the day isn't over. If such a complaint has come in since they looked, the grant is stopped, and they can press again.
 - Declining a complaint takes a reason, which the rider reads. Riders aren't shown which clerk handled their complaint.
 - A rider is mailed a link when their complaint is decided. The mail names no card, trip or amount.
 - The ledger lists a refund under the month in which it was granted. Its totals by service count only overcharges, so they can add up to more than was refunded.

@@ -13,13 +13,24 @@ import ./state { State }
 
 pub type Proposal = check_taps | enter_fares | close(Outcome)
 
-// Everything that a clerk's decision depends on.
-pub data Case { details: Details, proposal: Proposal }
+// Everything that a clerk's decision depends on. `is_contested` says that the proposed refund would
+// shut out another open complaint about the card's day.
+pub data Case { details: Details, proposal: Proposal, is_contested: Bool }
 
 pub type Reason = Note where not it.is_blank(), "Tell the rider why."
 
-pub fn case_for(db: State, id: Str, saved: Complaint) -> Case {
-  Case { details: describe(db, id, saved), proposal: propose(db, saved) }
+pub fn case_for(db: State, staff: Staff, id: Str, saved: Complaint) -> Case {
+  proposal = propose(db, saved)
+  is_contested = proposal is :close(:refunded(_)) and is_another_open(db, staff, id, saved)
+  Case { details: describe(db, id, saved), proposal, is_contested }
+}
+
+fn is_another_open(db: State, staff: Staff, id: Str, saved: Complaint) -> Bool {
+  for row in db.complaints.all_with_key(it => it.card_day, saved.card_day()) {
+    if row.key() != id and access.read_as_staff(staff, row.value()).closing is none { return true }
+  }
+
+  false
 }
 
 fn propose(db: State, saved: Complaint) -> Proposal {
@@ -38,23 +49,28 @@ fn propose(db: State, saved: Complaint) -> Proposal {
 export mutation accept(staff: Staff, edit db: State, edit tx: Tx, seen: Seen<Case>, note: Note) {
   id = seen.value.details.id
   var (rider_id, saved) = access.complaint_to_handle(db, staff, tx, id)
-  current = case_for(db, id, saved)
+  current = case_for(db, staff, id, saved)
   outcome = match current.proposal {
     :check_taps => fail calls.invalid("Check every tap first.")
     :enter_fares => fail calls.invalid("A supervisor has to enter that day's fares first.")
     :close(proposed) => proposed
   }
 
-  seen.check_unchanged(current, message: what_changed(outcome))
+  seen.check_unchanged(current, message: what_changed(seen.value, current))
   if outcome is :refunded(_) { db.refunded_days.insert(saved.card_day(), id) }
   saved.close(tx, outcome, current.details.tariff, note)
   db.complaints.put(id, Private(rider_id, saved))
   answer_mail.queue(edit tx, rider_id, id)
 }
 
-table what_changed(outcome: Outcome) -> Str {
-  :already_refunded => "This card's day has been refunded under another complaint."
-  else              => "The taps or the fares have changed since you looked. Check the replay again."
+fn what_changed(seen: Case, current: Case) -> Literal {
+  if current.proposal is :close(:already_refunded) {
+    "This card's day has been refunded under another complaint."
+  } else if current.details != seen.details {
+    "The taps or the fares have changed since you looked. Check the replay again."
+  } else {
+    "The other open complaints about this card's day have changed since you looked."
+  }
 }
 
 export mutation decline(
@@ -68,7 +84,7 @@ export mutation decline(
 
   id = seen.value.details.id
   var (rider_id, saved) = access.complaint_to_handle(db, staff, tx, id)
-  seen.check_unchanged(case_for(db, id, saved))
+  seen.check_unchanged(case_for(db, staff, id, saved))
   saved.close(tx, :declined, db.tariff_on(saved.day), reason)
   db.complaints.put(id, Private(rider_id, saved))
   answer_mail.queue(edit tx, rider_id, id)

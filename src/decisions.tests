@@ -113,7 +113,7 @@ test "a clerk can't choose the amount, or grant one that has changed since they 
   play(() => {
     (clerk, id) = (set_usual_fares(), complain(joined("ana"), charged_twice()))
     grant = ready_to_accept(clerk, id)
-    forged = Case { details: details_of(clerk, id), proposal: :close(:refunded(90_000)) }
+    forged = Case { ..seen_case(clerk, id).value, proposal: :close(:refunded(90_000)) }
     expect clerk.send(Server.decisions.accept(Seen.of(forged), "")) fails e
       and e.code == "changed_elsewhere"
     make_trunk_transfers_free(clerk)

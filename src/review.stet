@@ -28,7 +28,7 @@ pub data Review {
 export query one(staff: Staff, db: State, now: Now, id: Text) -> Review {
   (rider_id, saved) = access.any_complaint(db, staff, id)
   Review {
-    case: case_for(db, id, saved),
+    case: case_for(db, staff, id, saved),
     rider: name_of(db, rider_id),
     is_own: rider_id == staff.id,
     next_id: next_in_queue(db, staff, id),

@@ -47,7 +47,7 @@ view Cautions(review: Review) {
       "This day isn't over. If you refund it now, a later wrong charge can't be refunded."
     </p>
   }
-  if review.related.any(it => it.status is :waiting | :checking) {
+  if review.case.is_contested {
     <p class="alert warning">
       "Another open complaint is about this card's day. Only one can be refunded, so see whether it lists more taps."
     </p>
