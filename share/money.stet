@@ -22,5 +22,6 @@ pub Pesos is Shown, FromText {
 pub fn pesos_text(amount: Int) -> Text { "${amount.with_commas()}" }
 
 expect Pesos.read(each("3200", "3.200", "3,200", " $ 3.200 ")) == some(3200)
+expect Pesos.read(each("$\u{a0}3.200", "\u{202f}3200\u{a0}")) == some(3200)
 expect Pesos.read(each("", "$", "3.2", "32,00", ".200", "-3200", "100001", "1.000.000")) is none
 expect pesos_text(3200) == "$3,200"

@@ -61,7 +61,17 @@ test "a complaint is found by its card, its rider or its id" with scenarios, tes
     _ = complain(joined("ana"), charged_twice())
     wanted = complain(joined("beto"), charged_twice(), card: other_card)
     tab = signed_in("admin").open_tab("/desk")
-    tab.type(css("[type=search]"), each("1010 0001 5555 0042", "Béto", wanted.lower_ascii()))
+    tab.type(
+      css("[type=search]"),
+      each(
+        "1010 0001 5555 0042",
+        "1010-0001-5555-0042",
+        "1010\u{a0}0001\u{a0}55550042",
+        "0042",
+        "Béto",
+        wanted.lower_ascii(),
+      ),
+    )
     wait(2s)
     expect column_texts(tab, 1) == [wanted]
   })
