@@ -51,8 +51,13 @@ export query list(staff: Staff, db: State, tray: Tray, query: Query) -> ServerPa
   }
 
   var found = rows.map(row => summarize(db, staff, row.key(), row.value()))
-  words = query.search_words()
-  found.retain(summary => words.all(word => summary.mentions(word)))
+  if CardNumber.read(query.search) is some(card) {
+    found.retain(summary => summary.card == card)
+  } else {
+    words = query.search_words()
+    found.retain(summary => words.all(word => summary.mentions(word)))
+  }
+
   order = query.order(if tray is :open { "filed_at" } else { "-closed_at" })
   match order.field {
     "card" => found.sort_by(it => it.card)
