@@ -19,7 +19,7 @@ Who may do what:
 - Staff ride the buses too, but nobody checks or decides their own complaint.
 - A clerk never changes what a rider reported: the card, the day, the story or the taps. A correction is kept beside the rider's tap.
 - Once checking has begun, a rider can only withdraw a complaint, which keeps its findings and its history.
-- Every finding and decision is recorded in the name of the clerk who made it. A complaint's history only grows, and its time of filing never changes.
+- Every finding, removed tap and decision is recorded with the clerk who did it and the true time. A complaint's history only grows, and its time of filing never changes.
 
 The replay:
 - Taps are replayed in time order, under the fares in force on the day of the trip.

@@ -27,7 +27,7 @@ These proofs trust Stet's store and its sign-in, and don't rule out a panic.
 - "Not in the records" means that each of the rider's taps was marked not found, and "Already refunded" that another complaint was refunded for that card's day. A declined complaint has a reason.
 - Until one of the rider's own taps is confirmed or corrected, a complaint can only end as not in the records, declined or withdrawn. So a card's number alone never gets "Already refunded".
 - Only staff confirm taps and decide complaints, and never those filed from their own account. They never change the card, day, story or taps that a rider reported.
-- Each new finding and each decision is recorded in the name of the clerk who made it, and a complaint's history only grows.
+- Each new finding, each tap that's taken off and each decision is recorded with the clerk who did it and the true time. A complaint's history only grows.
 - Once checking has begun, a rider can only withdraw a complaint, which keeps its findings and its history.
 - A complaint keeps its rider and its time of filing, is never deleted, and never changes once it's closed.
 - Only a supervisor changes the fares.

@@ -51,7 +51,7 @@ export mutation confirm_unchecked(staff: Staff, edit db: State, edit tx: Tx, see
   for at in 0..saved.entries.size {
     invariant saved.closing is none
     invariant is_clerks_change(was, saved)
-    invariant is_signed(was, saved, tx.user_id)
+    invariant is_signed(was, saved, tx.user_id, tx.now)
 
     if saved.entries[at].finding is :unchecked { record(edit saved, tx, at, :confirmed) }
   }

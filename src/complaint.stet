@@ -132,16 +132,20 @@ fn reported_taps(entries: [Entry]) -> List<(SafeInt, Tap)> {
   entries.filter(entry => not entry.is_added).map(entry => (entry.id, entry.tap))
 }
 
-// Whether a change says who made it. The history only grows, and it has every new finding.
-pub fn is_signed(before: Complaint, after: Complaint, clerk_id: Str) -> Bool {
+// Whether a change says who made it, and when. The history only grows, and it has every new finding
+// and every tap that's taken off. A closing's time decides which month's ledger pays its refund.
+pub fn is_signed(before: Complaint, after: Complaint, clerk_id: Str, now: Moment) -> Bool {
   kept = before.history.size
   if after.history.size < kept or after.history[..kept] != before.history { return false }
   new_checks = after.history[kept..]
-  new_checks.all(check => check.checked_by == clerk_id)
+  new_checks.all(check => check.checked_by == clerk_id and check.checked_at == now)
     and after.entries.all(
       entry => before.entries.has(entry) or new_checks.any(check => check.entry == entry)
     )
-    and (after.closing is none or after.closing?.closed_by == clerk_id)
+    and before.entries.all(
+      entry => after.entries.has(entry) or new_checks.any(check => check.entry.id == entry.id)
+    )
+    and (after.closing is none or (after.closing?.closed_by == clerk_id and after.closing?.closed_at == now))
 }
 
 // ## How a complaint may end

@@ -111,7 +111,7 @@ pub State is saved_state.Stored {
 
     is_on_record = complaints.all_changes(before.complaints, (_, old_row, new_row) => {
       (some(was), some(row)) = (old_row, new_row) else return true
-      row.owner == tx.user_id or is_signed(contents(was), contents(row), tx.user_id)
+      row.owner == tx.user_id or is_signed(contents(was), contents(row), tx.user_id, tx.now)
     })
 
     kept_history = tx.keeps_rule("a clerk's work is recorded in their name", is_on_record)

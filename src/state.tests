@@ -186,6 +186,32 @@ test "a clerk's work is recorded in their name" {
   expect refusal_to_change("cata", was, signed(with_findings(:not_found))) == rule
 }
 
+test "a clerk can't take a tap off with no record, or give their work another time" {
+  rule = "a clerk's work is recorded in their name"
+  checked = with_findings(:confirmed)
+  added = Entry { id: 3, tap: tap_at("18:00", :trunk, 0), finding: :confirmed, is_added: true }
+  was = Complaint { ..checked, entries: checked.entries + [added] }
+  removal = Check {
+    entry: Entry { ..added, finding: :unchecked },
+    checked_by: "cata",
+    checked_at: Moment.epoch(),
+  }
+
+  expect refusal_to_change("cata", was, Complaint { ..checked, history: [removal] }) == ""
+  expect refusal_to_change("cata", was, checked) == rule
+
+  earlier = Moment.epoch() - 1h
+  backdated = each(
+    Complaint { ..checked, history: [Check { ..removal, checked_at: earlier }] },
+    Complaint {
+      ..was,
+      closing: closed_as(:declined, note: "No.").closing
+        .map(it => Closing { ..it, closed_at: earlier }),
+    },
+  )
+  expect refusal_to_change("cata", was, backdated) == rule
+}
+
 test "a rider can't move confirmed taps to another card or day" {
   checked = with_findings(:confirmed)
   moved =
