@@ -8,6 +8,7 @@ The brief leaves these open. Each has the answer that the desk uses today.
 - **Is there a limit on transfers?** No. Every boarding in the window is a transfer, even a second tap on the same bus. A clerk who finds that it paid for a companion can decline the complaint.
 - **Does a window run past midnight?** No. Each calendar day in Bogotá is replayed by itself.
 - **May past fares be corrected?** Yes, since a new desk has to enter them and a typing slip has to be mended. A day that was refunded under the wrong fares isn't refunded again.
+- **Should a pasted number with a no-break space or a tab be accepted?** It's refused, and the rider has to type it. Card numbers and amounts are saved through the same code that reads them, so a release that changes it can't be rolled back without a backup.
 - **Should it be in Spanish?** It's in English, as the brief is.
 
 ## Rules that always hold
@@ -43,7 +44,7 @@ Refunds:
 - A transfer never costs more than the same service's full fare.
 - Fares are in force from their first day until the next fares begin. A day before the earliest fares can't be refunded until a supervisor enters fares for it.
 - A complaint can't list a tap that hasn't happened yet, by Bogotá's clock.
-- The services are trunk bus, zonal bus, feeder bus and cable car. A card number has 16 digits, however it's spaced. An amount is whole pesos up to 100,000, typed as 3200, 3.200 or 3,200.
+- The services are trunk bus, zonal bus, feeder bus and cable car. A card number has 16 digits, with any plain spaces or dashes, in a complaint or in the desk's search. An amount is whole pesos up to 100,000, typed as 3200, 3.200 or 3,200.
 - A rider lists up to 30 taps, and a clerk can bring that to 50.
 - A rider has at most one open complaint about a card's day and 20 in all, and files at most 30 in 24 hours.
 - A rider can change a complaint until a clerk first checks a tap, and withdraw it until it's decided.

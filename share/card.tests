@@ -7,9 +7,4 @@ test "a card's number is the same however it's spaced" {
   expect "{usual_card}" == "1010 0001 2345 6789" and usual_card.last_four() == "6789"
 }
 
-test "a card's number can be pasted with any kind of space" {
-  space = each("\t", "\r\n", "\u{a0}", "\u{2009}", "\u{202f}", "\u{3000}")
-  expect CardNumber.read(" 1010 0001 2345 6789 ".replace(" ", space)) == usual_card
-}
-
 expect CardNumber.read(each("", "101000012345678", "10100001234567890", "1010O00123456789")) is none
