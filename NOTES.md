@@ -2,11 +2,14 @@
 
 ## Open questions
 The brief leaves these open. Each has the answer that the desk uses today.
-- **Whose card is it?** The desk has no register of cards, so any rider can name any card. A refund is therefore owed to the card, and not to the person who complained. Once one of their taps is confirmed or corrected, whoever complained sees the taps that a clerk corrects or adds, and is told if the day was already refunded, so a clerk who doubts them should decline.
-- **How is a refund paid?** The desk only records it. Staff download each month's refunds for the operator to credit.
+- **Should a large refund need a second person?** It doesn't. The desk knows accounts and not people, so a clerk who joins again under another address can confirm and grant their own made-up complaint, for nearly $3,000,000 a time. The ledger names who granted each refund.
+- **Should the clerk have to say that the list is the whole day?** They don't, and the app never sees the operator's records. If a rider leaves a tap out and the clerk doesn't add it, a day that was charged rightly can be refunded, even after a fuller complaint got "Nothing owed". One real tap that's confirmed or added twice is refunded as a double charge.
+- **Whose card is it?** The desk has no register of cards, so any rider can name any card. A refund is therefore owed to the card, and not to the person who complained. Once one of their taps is confirmed or corrected, whoever complained sees the taps that a clerk corrects or adds, and is told if the day was already refunded, so a clerk who doubts them should decline. A stranger's near guess is enough if the clerk corrects it. The alternative is to have riders prove that they hold the card.
+- **How is a refund paid?** The desk only records it. Staff download each month's refunds for the operator to credit. Nothing is marked as paid, so a second download of a month repeats the first one's lines.
 - **Does a charge that was too low count against one that was too high?** Yes, within the day. A rider who paid too little is never billed.
 - **Is there a limit on transfers?** No. Every boarding in the window is a transfer, even a second tap on the same bus. A clerk who finds that it paid for a companion can decline the complaint.
-- **Does a window run past midnight?** No. Each calendar day in Bogotá is replayed by itself.
+- **Does a window run past midnight?** No. Each calendar day in Bogotá is replayed by itself. So a transfer just after midnight counts as a full fare that was charged too little, which can cancel the refund for a real overcharge later that day.
+- **Should taps have seconds?** They don't. Of two in one minute, the one that was charged more is replayed first. If they were on different services and it really came second, the refund can be a little off.
 - **May past fares be corrected?** Yes, since a new desk has to enter them and a typing slip has to be mended. A day that was refunded under the wrong fares isn't refunded again.
 - **Should a pasted number with a no-break space or a tab be accepted?** It's refused, and the rider has to type it. Card numbers and amounts are saved through the same code that reads them, so a release that changes it can't be rolled back without a backup.
 - **Should it be in Spanish?** It's in English, as the brief is.
@@ -17,7 +20,7 @@ Who may do what:
 - A **rider** files complaints, and sees only their own. Nobody files, changes or withdraws a complaint in someone else's name.
 - A **clerk** sees every complaint and refund. Only clerks and supervisors check taps and decide complaints.
 - A **supervisor** can do a clerk's work too. Only a supervisor changes the fares and the transfer window, sees people's email addresses, and gives out roles.
-- Staff ride the buses too, but nobody checks or decides their own complaint.
+- Staff ride the buses too, but nobody checks or decides a complaint from their own account.
 - A clerk never changes what a rider reported: the card, the day, the story or the taps. A correction is kept beside the rider's tap.
 - Once checking has begun, a rider can only withdraw a complaint, which keeps its findings and its history.
 - Every finding, removed tap and decision is recorded with the clerk who did it and the true time. A complaint's history only grows, and its time of filing never changes.
@@ -40,7 +43,6 @@ Refunds:
 
 ## Other rules that a user would notice
 - A boarding in the window's very last minute is still a transfer.
-- Of two taps in the same minute, the one that was charged more is replayed first.
 - A transfer never costs more than the same service's full fare.
 - Fares are in force from their first day until the next fares begin. A day before the earliest fares can't be refunded until a supervisor enters fares for it.
 - A complaint can't list a tap that hasn't happened yet, by Bogotá's clock.

@@ -19,7 +19,7 @@ These proofs trust Stet's store and its sign-in, and don't rule out a panic.
 - Each tap is replayed once, in time order, and within a minute the higher charge comes first. It gets its service's transfer fare just when it's inside the open window, and a transfer never restarts that window.
 - Nobody owes two full fares within one window.
 - The refund leaves the rider having paid just what was due, or is zero if they paid less. It's never more than they were charged.
-- The taps that count are those that were confirmed or corrected, as the records have them, each just once.
+- The taps that count are those that a clerk confirmed, corrected or added, each just once. That they match the operator's records, and are the whole day, rests on the clerk.
 
 **For every change that the server can make** (src/state.stet, src/complaint.stet):
 - No two complaints are refunded for the same card's day, and only a refund uses up that day.
@@ -50,6 +50,7 @@ These say what's never saved, so it's only tested that a valid request is accept
 - No request gets a 500. Stet's request search tries every route, but can't get most writes about a complaint saved, since each has to repeat what its sender saw. It lists those as "Not tested", and the random workdays make them instead.
 - No other route gives away a rider's complaint or email address. That's tested by comparing replies with and without it.
 - Reading a typed card number or amount, Bogotá's dates, ties between equal charges in one minute, and the limits in NOTES.md.
+- A clerk is told if the rider changes what they're checking, or if another complaint comes in for a day that they're about to refund.
 - People acting at once, lost replies, crashes and restarts.
 - Everything that the page shows, mail, and accounts.
 
