@@ -145,7 +145,8 @@ pub fn is_signed(before: Complaint, after: Complaint, clerk_id: Str, now: Moment
     and before.entries.all(
       entry => after.entries.has(entry) or new_checks.any(check => check.entry.id == entry.id)
     )
-    and (after.closing is none or (after.closing?.closed_by == clerk_id and after.closing?.closed_at == now))
+    and (after.closing is none
+      or (after.closing?.closed_by == clerk_id and after.closing?.closed_at == now))
 }
 
 // ## How a complaint may end

@@ -35,7 +35,9 @@ pub view Checklist(complaint: Details, may_check: Bool) {
       <p class="alert warning" role="alert">
         "The rider has changed the card, the day or the taps since you opened this. Look them up again."
       </p>
-      <div><button on.click={@looked_up = reported(complaint)}>"Check it as it is now"</button></div>
+      <div>
+        <button on.click={@looked_up = reported(complaint)}>"Check it as it is now"</button>
+      </div>
     }
     <ul class="list">
       for entry in complaint.entries {
