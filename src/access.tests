@@ -79,6 +79,9 @@ fn set_up_users(name: Str) -> Customer {
   first_day = day(if name == access_test.names[0] { "2027-01-01" } else { "2026-01-01" })
   admin.send(Server.fares.add(first_day, usual_tariff))
   _ = admin.send(Server.fares.correct(first_day, Edit.of(usual_tariff, usual_tariff)))
+
+  // This one is left ready to grant. The access test only finds it if it's filed first.
+  confirm_all(clerk, complain(user, charged_twice(), "2027-02-19"))
   id = complain(user, charged_twice())
   _ = user.send(Server.complaints.amend(id, change_of_day()))
   _ = complain(user, Service.all.map(service => tap_at("06:00", service, 3200)))
