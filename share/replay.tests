@@ -1,5 +1,5 @@
 import ./taps { tap_at }
-import ./tariff { usual_tariff }
+import ./tariff { flat_tariff, usual_tariff }
 
 fn dues(taps: [Tap]) -> List<Int> { replay(taps, usual_tariff).map(step => Int(step.due)) }
 fn refund_for(taps: [Tap]) -> Int { refund(replay(taps, usual_tariff)) }
@@ -43,4 +43,39 @@ test "the order in which taps were typed makes no difference" (
 ) {
   taps = drawn.map(((slot, service, charged)) => tap_at("0{slot % 6}:00", service, charged))
   expect replay(taps, usual_tariff) == replay(taps.reversed(), usual_tariff)
+}
+
+// ## Transfers from the day before
+
+// Under the flat fares, the 07:30 tap was charged $3,000 too much.
+pub fn charged_twice_after(clock: Str = "00:10", charged: Pesos = 200) -> List<Tap> {
+  [tap_at(clock, :zonal, charged), tap_at("07:00", :trunk, 3200), tap_at("07:30", :zonal, 3200)]
+}
+
+// Gives each tap's right charge under the flat fares, and the refund.
+fn flat_replay(taps: [Tap]) -> (List<Int>, Int) {
+  steps = replay(taps, flat_tariff)
+  (steps.map(step => Int(step.due)), refund(steps))
+}
+
+test "a transfer after midnight doesn't cancel a later refund" {
+  expect flat_replay(charged_twice_after(each("00:00", "00:10", "01:49")))
+    == ([200, 3200, 200], 3000)
+}
+
+test "a tap that's too late or wrongly priced for last night's trip is a full fare" {
+  taps = each(charged_twice_after("01:50"), charged_twice_after(charged: each(0, 199)))
+  expect flat_replay(taps) == ([3200, 3200, 200], 0)
+}
+
+test "the first tap that isn't a transfer from the day before begins a trip" {
+  taps = [
+    tap_at("00:10", :zonal, 200),
+    tap_at("00:40", :trunk, 200),
+    tap_at("01:00", :trunk, 3200),
+    tap_at("02:30", :zonal, 3200),
+  ]
+  expect flat_replay(taps) == ([200, 200, 3200, 200], 3000)
+  expect flat_replay([tap_at("00:05", :trunk, 3200), tap_at("00:30", :zonal, 200)])
+    == ([3200, 200], 0)
 }
