@@ -1,7 +1,7 @@
 // Replays a day's taps under the transfer rules, and works out what the rider is owed.
 import ./money { Pesos }
 import ./taps { Minute, Tap }
-import ./tariff { Tariff }
+import ./tariff { Price, Tariff }
 
 // A tap with its right charge, which is `due`. Its trip's window opened at `trip_began`.
 pub data Step { tap: Tap, trip_began: Minute, is_transfer: Bool, due: Pesos }
@@ -25,6 +25,11 @@ pub fn replay(taps: [Tap], tariff: Tariff) -> List<Step> {
   // window as it was, and any other tap opens its own.
   claim every i in 0..result.size { follows_window(result, i, tariff) }
   claim every step in result { has_listed_price(step, tariff) }
+
+  // A transfer from the day before is due just what it was charged.
+  claim every i in 0..result.size {
+    if continues_last_night(result, i, tariff) { result[i].due == result[i].tap.charged }
+  }
 
   // Nobody owes two full fares within one window.
   claim every later in 0..result.size {
@@ -71,6 +76,17 @@ pub fn refund(steps: [Step]) -> Int {
 
 // ## What the claims mean
 
+// Whether this tap and all before it were charged as transfers of a trip begun at 23:59, which is
+// minute -1.
+spec fn continues_last_night(steps: [Step], i: Int, tariff: Tariff) -> Bool {
+  every j in 0..=i {
+    steps.get(j) is some(step)
+      and step.tap.minute() <= -1 + tariff.window_minutes
+      and step.tap.charged == listed_price(step.tap, tariff).transfer
+      and step.tap.charged < listed_price(step.tap, tariff).full
+  }
+}
+
 spec fn follows_window(steps: [Step], i: Int, tariff: Tariff) -> Bool {
   step = steps.get(i) else return false
   if steps.get(i - 1) is some(previous)
@@ -81,14 +97,17 @@ spec fn follows_window(steps: [Step], i: Int, tariff: Tariff) -> Bool {
   }
 }
 
-spec fn has_listed_price(step: Step, tariff: Tariff) -> Bool {
-  price = match step.tap.service {
+spec fn listed_price(tap: Tap, tariff: Tariff) -> Price {
+  match tap.service {
     :trunk => tariff.trunk
     :zonal => tariff.zonal
     :feeder => tariff.feeder
     :cable => tariff.cable
   }
+}
 
+spec fn has_listed_price(step: Step, tariff: Tariff) -> Bool {
+  price = listed_price(step.tap, tariff)
   step.due == if step.is_transfer { price.transfer } else { price.full }
 }
 

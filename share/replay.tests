@@ -1,4 +1,4 @@
-import ./taps { tap_at }
+import ./taps { clock_text, tap_at }
 import ./tariff { flat_tariff, usual_tariff }
 
 fn dues(taps: [Tap]) -> List<Int> { replay(taps, usual_tariff).map(step => Int(step.due)) }
@@ -78,4 +78,26 @@ test "the first tap that isn't a transfer from the day before begins a trip" {
   expect flat_replay(taps) == ([200, 200, 3200, 200], 3000)
   expect flat_replay([tap_at("00:05", :trunk, 3200), tap_at("00:30", :zonal, 200)])
     == ([3200, 200], 0)
+}
+
+// A turnstile knows when last night's trip began. Whatever it rightly charged for the rest of that
+// trip, the rider gets the refund that their later taps would have got alone.
+test "finishing last night's trip changes nothing about the rest of the day" (
+  minutes_before_midnight: u8,
+  night: List<(u8, tariff.Service)>,
+  later: List<(u8, tariff.Service, Pesos)>,
+) {
+  last_minute = usual_tariff.window_minutes - 1 - Int(minutes_before_midnight) % 100
+  transfers = night.map(((minute, service)) => {
+    clock = clock_text(Int(minute) % (last_minute + 1))
+    tap_at(clock, service, usual_tariff.price(service).transfer)
+  })
+
+  rest = later.map(((minute, service, charged)) => {
+    tap_at(clock_text(last_minute + 1 + Int(minute)), service, charged)
+  })
+
+  whole_day = transfers + rest
+  expect dues(whole_day)[transfers.size..] == dues(rest)
+  expect refund_for(whole_day) == refund_for(rest)
 }

@@ -84,15 +84,22 @@ pub fn PlainDesk.close(edit self, at: Int, outcome: Outcome, name: Str) {
 // Lives through the day a minute at a time, counting the window down as a turnstile would.
 fn overpaid(taps: [Tap], fares: Tariff) -> Int {
   var excess = 0, minutes_left = -1
+
+  // At 00:00, a trip that began at 23:59 has used a minute of its window.
+  var last_nights_minutes_left = fares.window_minutes - 1
   for minute in 0..1_440 {
     boardings = taps.filter(tap => tap.time.ms_since_midnight() == minute * 60_000)
     for tap in boardings.sorted_by(it => (-Int(it.charged), Int(it.service))) {
       price = [fares.trunk, fares.zonal, fares.feeder, fares.cable][Int(tap.service)]
+      is_discounted = tap.charged == price.transfer and price.transfer < price.full
+      if last_nights_minutes_left >= 0 and is_discounted { continue }
+      last_nights_minutes_left = -1
       excess += Int(tap.charged) - Int(if minutes_left < 0 { price.full } else { price.transfer })
       if minutes_left < 0 { minutes_left = fares.window_minutes }
     }
 
     minutes_left -= 1
+    last_nights_minutes_left -= 1
   }
 
   excess

@@ -96,10 +96,10 @@ fn Office.rarely(edit self) -> Bool { @rng.below(8) == 0 }
 fn Office.any_date(edit self) -> Text { "2027-02-2{4 + @rng.below(3)}" }
 
 fn Office.any_tap(edit self) -> Tap {
-  clocks: List<Text> = ["06:00", "06:40", "07:50", "07:51"]
-  amounts: List<Pesos> = [200, 2900, 3200]
-  (clock, service, charged) = (@pick(clocks), @pick(Service.all), @pick(amounts))
-  tap_at(clock, service, charged)
+  clocks: List<Text> = ["00:39", "01:49", "06:00", "06:40", "07:50", "07:51"]
+  (clock, service) = (@pick(clocks), @pick(Service.all))
+  amounts: List<Pesos> = [usual_tariff.price(service).transfer, 200, 2900, 3200]
+  tap_at(clock, service, @pick(amounts))
 }
 
 fn Office.any_report(edit self) -> Report {
