@@ -1,0 +1,67 @@
+// Starts the server on a store that the first release wrote, which knew of no transfers from the
+// day before. It has the flat fares, and Ana's complaints with every tap confirmed by Admin.
+import test_tabs { BrowserTab, css }
+import server/scenarios { TestClient, anonymous, checkpoint }
+import ../share/bogota { day }
+import ./account { mailed_code, signed_in }
+import ./main { play_on }
+import ./refunds
+import ./reset
+
+const saved = embed "../test/support/first_release/"
+
+// These have the taps of `charged_twice_after`.
+const nothing_owed = "TGGC-92FM"  // about 2026-12-01
+const declined = "M38N-QPX9"
+
+// This has 00:10 zonal $200, 00:40 trunk $3,200 and 01:00 cable $3,200.
+const refunded = "4T7J-4537"
+
+// This has one trunk bus at $32,000, which Admin refunded alone.
+const refunded_alone = "5XFT-2729"
+
+fn play_after_upgrade(scene: fn()) {
+  paths: List<Text> = saved.map(((name, _)) => "data/{name}")
+  play_on(List.filled_by(saved.size, i => (paths[i][..], saved[i].1)), scene)
+}
+
+// No password matches a hash that was made outside a test.
+fn returning(name: Str) -> TestClient {
+  since = checkpoint()
+  anonymous().send(Server.reset.send_link("{name}@example.com"))
+  anonymous().send(Server.reset.set_password(mailed_code(name, since), "a-password"))
+  signed_in(name)
+}
+
+fn charges(tab: BrowserTab) -> List<Text> {
+  tab.texts(css(".charges tbody td")).chunks(5).map(cells => cells.join(" | "))
+}
+
+test "a complaint that it closed shows the same replay and outcome" with scenarios, test_tabs {
+  (name, screen, id, status) = each(
+    ("ana", "complaints", nothing_owed, "Nothing owed"),
+    ("admin", "desk", nothing_owed, "Nothing owed"),
+    ("admin", "desk", declined, "Declined"),
+  )
+  play_after_upgrade(() => {
+    tab = returning(name).open_tab("/{screen}/{id}")
+    expect tab.texts(css(".verdict h2")) == [status]
+    expect charges(tab) == [
+      "00:10 Zonal bus | Full fare | $200 | $3,200 | $3,000 under",
+      "07:00 Trunk bus | Full fare | $3,200 | $3,200 | None",
+      "07:30 Zonal bus | Transfer | $3,200 | $200 | $3,000 over",
+    ]
+    expect tab.texts(css(".totals dd")) == ["$6,600", "$6,600", "$0"]
+    expect tab.texts(css(".window"))
+      == ["Transfer window 00:10 to 02:00", "Transfer window 07:00 to 08:50"]
+  })
+}
+
+test "the ledger has its refunds, and their overcharges as they were found" with scenarios {
+  play_after_upgrade(() => {
+    ledger = returning("admin").send(Server.refunds.in_month(day("2027-01-08").year_month()))
+    expect ledger.refunds.map(it => (it.complaint_id, it.amount, it.granted_by))
+      == [(refunded_alone, 28_800, "Admin"), (refunded, 3000, "Admin")]
+    expect ledger.by_service.map(it => it.amount) == [31_800, 0, 0, 3000]
+  })
+}

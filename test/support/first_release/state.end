@@ -1,0 +1,2 @@
+
+2684957267 15571 32 2 5103
