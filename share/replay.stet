@@ -3,13 +3,20 @@ import ./money { Pesos }
 import ./taps { Minute, Tap }
 import ./tariff { Price, Tariff }
 
-// A tap with its right charge, which is `due`. Its trip's window opened at `trip_began`.
-pub data Step { tap: Tap, trip_began: Minute, is_transfer: Bool, due: Pesos }
+// Whether a day can begin with transfers from the day before. A closed complaint is replayed under
+// the rule that it was closed under, so a case must never change its meaning.
+pub type MidnightRule = ends_trips | carries_transfers
+
+pub const current_midnight_rule = MidnightRule.carries_transfers
+
+// A tap with its right charge, which is `due`. Its trip's window opened at `trip_began`, which is
+// none for a transfer from the day before.
+pub data Step { tap: Tap, trip_began: Minute?, is_transfer: Bool, due: Pesos }
 
 // This is negative if the tap was charged too little.
 pub fn Step.overcharge(self) -> Int { Int(@tap.charged) - Int(@due) }
 
-pub fn replay(taps: [Tap], tariff: Tariff) -> List<Step> {
+pub fn replay(taps: [Tap], tariff: Tariff, midnight_rule: MidnightRule) -> List<Step> {
   // Each tap is replayed once, in time order.
   claim is_permutation(result.map(step => step.tap), taps)
   claim every i in 1..result.size { result[i - 1].tap.minute() <= result[i].tap.minute() }
@@ -21,15 +28,18 @@ pub fn replay(taps: [Tap], tariff: Tariff) -> List<Step> {
     }
   }
 
-  // A tap is a transfer just when it's inside the window that's open. A transfer leaves that
-  // window as it was, and any other tap opens its own.
-  claim every i in 0..result.size { follows_window(result, i, tariff) }
-  claim every step in result { has_listed_price(step, tariff) }
-
-  // A transfer from the day before is due just what it was charged.
+  // A transfer from the day before is due just what it was charged, and opens no window. Any other
+  // tap is a transfer just when it's inside the window that's open. It then leaves that window as
+  // it was, and otherwise opens its own.
   claim every i in 0..result.size {
-    if continues_last_night(result, i, tariff) { result[i].due == result[i].tap.charged }
+    if midnight_rule is :carries_transfers and continues_last_night(result, i, tariff) {
+      result[i].is_transfer and result[i].trip_began is none and result[i].overcharge() == 0
+    } else {
+      follows_window(result, i, tariff)
+    }
   }
+
+  claim every step in result { has_listed_price(step, tariff) }
 
   // Nobody owes two full fares within one window.
   claim every later in 0..result.size {
@@ -42,21 +52,31 @@ pub fn replay(taps: [Tap], tariff: Tariff) -> List<Step> {
   in_order = taps.sorted_by(tap => tap.place_in_day())
   for done, tap in in_order {
     invariant steps.map(step => step.tap) == in_order[..done]
-    invariant every i in 0..done { steps[i].trip_began <= steps[done - 1].trip_began }
+    invariant every i in 0..done {
+      (steps[i].trip_began else -1) <= (steps[done - 1].trip_began else -1)
+    }
 
-    steps.push(next_step(steps.last()?.trip_began, tap, tariff))
+    steps.push(next_step(steps.last()?.trip_began, tap, tariff, midnight_rule))
   }
 
   steps
 }
 
-fn next_step(trip_began: Minute?, tap: Tap, tariff: Tariff) -> Step {
+// `trip_began` is none until a trip has begun on this day.
+fn next_step(trip_began: Minute?, tap: Tap, tariff: Tariff, midnight_rule: MidnightRule) -> Step {
   price = tariff.price(tap.service)
-  if trip_began is some(began) and tap.minute() - began <= tariff.window_minutes {
-    Step { tap, trip_began: began, is_transfer: true, due: price.transfer }
+  is_in_window = minutes_into_trip(tap, trip_began) <= tariff.window_minutes
+  is_carried = midnight_rule is :carries_transfers and tap.charged == price.transfer < price.full
+  if is_in_window and (trip_began is not none or is_carried) {
+    Step { tap, trip_began, is_transfer: true, due: price.transfer }
   } else {
     Step { tap, trip_began: tap.minute(), is_transfer: false, due: price.full }
   }
+}
+
+// One day's taps can't say when last night's trip began, so it's taken to have begun at 23:59.
+pub fn minutes_into_trip(tap: Tap, trip_began: Minute?) -> Int {
+  if trip_began is some(began) { tap.minute() - began } else { tap.minute() + 1 }
 }
 
 pub fn total_charged(steps: [Step]) -> Int { steps.sum(step => Int(step.tap.charged)) }
@@ -89,9 +109,9 @@ spec fn continues_last_night(steps: [Step], i: Int, tariff: Tariff) -> Bool {
 
 spec fn follows_window(steps: [Step], i: Int, tariff: Tariff) -> Bool {
   step = steps.get(i) else return false
-  if steps.get(i - 1) is some(previous)
-      and step.tap.minute() <= previous.trip_began + tariff.window_minutes {
-    step.is_transfer and step.trip_began == previous.trip_began
+  if steps.get(i - 1)?.trip_began is some(began)
+      and step.tap.minute() <= began + tariff.window_minutes {
+    step.is_transfer and step.trip_began == began
   } else {
     not step.is_transfer and step.trip_began == step.tap.minute()
   }

@@ -1,8 +1,12 @@
 import ./taps { clock_text, tap_at }
 import ./tariff { flat_tariff, usual_tariff }
 
-fn dues(taps: [Tap]) -> List<Int> { replay(taps, usual_tariff).map(step => Int(step.due)) }
-fn refund_for(taps: [Tap]) -> Int { refund(replay(taps, usual_tariff)) }
+fn steps_for(taps: [Tap], fares: Tariff = usual_tariff) -> List<Step> {
+  replay(taps, fares, current_midnight_rule)
+}
+
+fn dues(taps: [Tap]) -> List<Int> { steps_for(taps).map(step => Int(step.due)) }
+fn refund_for(taps: [Tap]) -> Int { refund(steps_for(taps)) }
 
 test "a transfer that was charged in full is refunded down to its transfer fare" {
   taps = [tap_at("06:00", :zonal, 2900), tap_at("06:40", :trunk, 3200)]
@@ -42,7 +46,7 @@ test "the order in which taps were typed makes no difference" (
   drawn: List<(u8, tariff.Service, Pesos)>,
 ) {
   taps = drawn.map(((slot, service, charged)) => tap_at("0{slot % 6}:00", service, charged))
-  expect replay(taps, usual_tariff) == replay(taps.reversed(), usual_tariff)
+  expect steps_for(taps) == steps_for(taps.reversed())
 }
 
 // ## Transfers from the day before
@@ -54,7 +58,7 @@ pub fn charged_twice_after(clock: Str = "00:10", charged: Pesos = 200) -> List<T
 
 // Gives each tap's right charge under the flat fares, and the refund.
 fn flat_replay(taps: [Tap]) -> (List<Int>, Int) {
-  steps = replay(taps, flat_tariff)
+  steps = steps_for(taps, flat_tariff)
   (steps.map(step => Int(step.due)), refund(steps))
 }
 
@@ -78,6 +82,12 @@ test "the first tap that isn't a transfer from the day before begins a trip" {
   expect flat_replay(taps) == ([200, 200, 3200, 200], 3000)
   expect flat_replay([tap_at("00:05", :trunk, 3200), tap_at("00:30", :zonal, 200)])
     == ([3200, 200], 0)
+}
+
+test "a transfer fare that's no less than the full fare says nothing of last night" {
+  fares = Tariff { ..flat_tariff, zonal: Price { full: 200, transfer: 200 } }
+  steps = steps_for([tap_at("00:10", :zonal, 200), tap_at("00:40", :trunk, 3200)], fares)
+  expect steps.map(step => step.is_transfer) == [false, true] and refund(steps) == 3000
 }
 
 // A turnstile knows when last night's trip began. Whatever it rightly charged for the rest of that

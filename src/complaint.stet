@@ -6,7 +6,7 @@ import server/store
 import ../share/card { CardNumber }
 import ../share/entries { Entry, confirmed_taps, count_unchecked }
 import ../share/outcome { Outcome, Status }
-import ../share/replay
+import ../share/replay { MidnightRule, current_midnight_rule }
 import ../share/taps { Tap }
 import ../share/tariff { Tariff }
 
@@ -16,13 +16,15 @@ pub const max_entries = 50
 
 pub type Note = Text where it.char_count() <= 1_000, "Keep this to 1,000 characters."
 
-// A closing keeps the fares that it was decided under, so a later correction can't rewrite it.
+// A closing keeps the fares and the midnight rule that it was decided under, so a later change
+// can't rewrite it.
 pub data Closing {
   outcome: Outcome,
   tariff: Tariff?,
   note: Note,
   closed_by: Text,
   closed_at: Moment,
+  midnight_rule: MidnightRule = :ends_trips,  // The default is for the first release's rows.
 }
 
 // An entry as a clerk left it.
@@ -82,7 +84,14 @@ pub fn Complaint.current_entries(self) -> List<Entry> {
 }
 
 pub fn Complaint.close(edit self, tx: Tx, outcome: Outcome, tariff: Tariff?, note: Note) {
-  @closing = Closing { outcome, tariff, note, closed_by: tx.user_id, closed_at: tx.now }
+  @closing = Closing {
+    outcome,
+    tariff,
+    note,
+    closed_by: tx.user_id,
+    closed_at: tx.now,
+    midnight_rule: current_midnight_rule,
+  }
 }
 
 pub data ComplaintIndexes {
@@ -155,7 +164,7 @@ pub fn is_signed(before: Complaint, after: Complaint, clerk_id: Str, now: Moment
 // `was_refunded` says that its card's day had been refunded. This is true of an open complaint.
 pub fn Complaint.has_true_outcome(self, in_force: Tariff?, was_refunded: Bool) -> Bool {
   closing = @closing else return true
-  if closing.tariff != in_force { return false }
+  if closing.tariff != in_force or closing.midnight_rule != current_midnight_rule { return false }
   match closing.outcome {
     :refunded(amount) => amount > 0 and @amount_owed(in_force) == amount
     :nothing_owed => @amount_owed(in_force) == 0
@@ -174,5 +183,5 @@ pub fn Complaint.tells_about_card(self) -> Bool {
 // Returns none while there's no telling. This checks decisions.propose, so that mustn't call it.
 fn Complaint.amount_owed(self, in_force: Tariff?) -> Int? {
   if count_unchecked(@entries) > 0 or not @is_borne_out() { return none }
-  replay.refund(replay.replay(confirmed_taps(@entries), try in_force))
+  replay.refund(replay.replay(confirmed_taps(@entries), try in_force, current_midnight_rule))
 }

@@ -4,7 +4,7 @@ import server/backend { Staff, Tx }
 import server/private_rows { Private }
 import ../share/entries { confirmed_taps, count_unchecked }
 import ../share/outcome { Outcome }
-import ../share/replay
+import ../share/replay { current_midnight_rule }
 import ./access
 import ./answer_mail
 import ./complaint { Complaint, Note }
@@ -42,7 +42,8 @@ fn propose(db: State, saved: Complaint) -> Proposal {
   if count_unchecked(saved.entries) > 0 { return :check_taps }
   if not saved.is_borne_out() { return :close(:not_in_records) }
   tariff = db.tariff_on(saved.day) else return :enter_fares
-  amount = replay.refund(replay.replay(confirmed_taps(saved.entries), tariff))
+  amount =
+    replay.refund(replay.replay(confirmed_taps(saved.entries), tariff, current_midnight_rule))
   :close(if amount > 0 { :refunded(amount) } else { :nothing_owed })
 }
 

@@ -3,13 +3,14 @@ import time
 import ../share/card { CardNumber }
 import ../share/entries { Entry }
 import ../share/outcome { Outcome, Status }
+import ../share/replay { MidnightRule, current_midnight_rule }
 import ../share/tariff { Tariff }
 import ./complaint { Complaint }
 import ./state { State }
 
 pub data Answer { outcome: Outcome, note: Text, closed_at: Moment }
 
-// `tariff` is the one in force on the day, or the one that the complaint was closed under.
+// `tariff` and `midnight_rule` are those that apply now, or that the complaint was closed under.
 pub data Details {
   key id: Text,
   card: CardNumber,
@@ -19,6 +20,7 @@ pub data Details {
   status: Status,
   entries: List<Entry>,
   tariff: Tariff?,
+  midnight_rule: MidnightRule,
   answer: Answer?,
 }
 
@@ -30,6 +32,13 @@ pub fn describe(db: State, id: Str, saved: Complaint) -> Details {
     }
   }
 
+  // A closed complaint is shown with the outcome, the fares and the rule that it was closed with.
+  claim if saved.closing is some(closing) {
+    result.answer?.outcome == closing.outcome
+      and result.tariff == closing.tariff
+      and result.midnight_rule == closing.midnight_rule
+  }
+
   Details {
     id,
     card: saved.card,
@@ -39,6 +48,7 @@ pub fn describe(db: State, id: Str, saved: Complaint) -> Details {
     status: saved.status(),
     entries: saved.current_entries().sorted_by(entry => (entry.tap.place_in_day(), entry.id)),
     tariff: if saved.closing is some(closing) { closing.tariff } else { db.tariff_on(saved.day) },
+    midnight_rule: saved.closing?.midnight_rule else current_midnight_rule,
     answer: saved.closing.map(it => Answer {
       outcome: it.outcome,
       note: it.note,

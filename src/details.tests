@@ -1,17 +1,24 @@
 // These read a replay back from the page, and compare it with one that was worked out by hand.
 import test_tabs { BrowserTab, css }
 import server/scenarios
+import ../share/replay { charged_twice_after }
 import ../share/taps { Tap, tap_at }
+import ../share/tariff { flat_tariff }
 import ./account { joined }
+import ./checks { confirm_all }
 import ./complaints { charged_twice, complain }
 import ./decisions { settle }
-import ./fares { set_usual_fares }
+import ./fares { set_fares, set_usual_fares }
 import ./main { play }
 
 fn page_for(taps: [Tap], date: Str = "2027-02-26") -> BrowserTab {
   _ = set_usual_fares()
   ana = joined("ana")
   ana.open_tab("/complaints/{complain(ana, taps, date)}")
+}
+
+pub fn charges(tab: BrowserTab) -> List<Text> {
+  tab.texts(css(".charges tbody td")).chunks(5).map(cells => cells.join(" | "))
 }
 
 test "the replay points to each wrong charge, and adds up the day" with scenarios, test_tabs {
@@ -22,7 +29,7 @@ test "the replay points to each wrong charge, and adds up the day" with scenario
       tap_at("08:30", :feeder, 0),
       tap_at("06:55", :trunk, 3200),
     ])
-    expect tab.texts(css(".charges tbody td")).chunks(5).map(cells => cells.join(" | ")) == [
+    expect charges(tab) == [
       "06:00 Zonal bus | Full fare | $2,900 | $2,900 | None",
       "06:55 Trunk bus | Transfer | $3,200 | $200 | $3,000 over",
       "08:00 Cable car | Full fare | $3,600 | $3,500 | $100 over",
@@ -50,6 +57,28 @@ test "each trip is drawn as its window, with its taps where they fell" with scen
     expect tab.texts(css(".wrong .excess")) == ["+$3,000"]
     style = tab.attribute(css(".stop.wrong"), "style") else ""
     expect style.contains("margin-left: 50%") and style.contains("grid-row: 2")
+  })
+}
+
+test "a transfer from the day before is named, and the day's first trip comes after it"
+    with scenarios, test_tabs {
+  is_closed = each(false, true)
+  play(() => {
+    (clerk, ana) = (set_fares(flat_tariff), joined("ana"))
+    id = complain(ana, charged_twice_after("00:10"))
+    if is_closed { expect settle(clerk, id) == :refunded(3000) } else { confirm_all(clerk, id) }
+    for tab in [ana.open_tab("/complaints/{id}"), clerk.open_tab("/desk/{id}")] {
+      expect charges(tab) == [
+        "00:10 Zonal bus | Transfer from the day before | $200 | $200 | None",
+        "07:00 Trunk bus | Full fare | $3,200 | $3,200 | None",
+        "07:30 Zonal bus | Transfer | $3,200 | $200 | $3,000 over",
+      ]
+      expect tab.texts(css(".totals dd")) == ["$6,600", "$3,600", "$3,000"]
+      expect tab.texts(css(".trip strong")) == ["Transfer from the day before", "Trip 1"]
+      expect tab.texts(css(".window"))
+        == ["The trip began before midnight", "Transfer window 07:00 to 08:50"]
+      expect tab.texts(css(".trip:first-child .clock")) == ["00:10"]
+    }
   })
 }
 

@@ -7,9 +7,11 @@ import ./main { play }
 import ./people { invited }
 
 // Puts the usual fares in force from New Year's Day, and returns the supervisor.
-pub fn set_usual_fares() -> TestClient {
+pub fn set_usual_fares() -> TestClient { set_fares(usual_tariff) }
+
+pub fn set_fares(tariff: Tariff) -> TestClient {
   supervisor = signed_in("admin")
-  supervisor.send(Server.fares.add(day("2027-01-01"), usual_tariff))
+  supervisor.send(Server.fares.add(day("2027-01-01"), tariff))
   supervisor
 }
 

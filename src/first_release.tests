@@ -1,9 +1,13 @@
 // Starts the server on a store that the first release wrote, which knew of no transfers from the
 // day before. It has the flat fares, and Ana's complaints with every tap confirmed by Admin.
-import test_tabs { BrowserTab, css }
+import test_tabs { css }
 import server/scenarios { TestClient, anonymous, checkpoint }
 import ../share/bogota { day }
+import ../share/replay { charged_twice_after }
 import ./account { mailed_code, signed_in }
+import ./complaints { complain }
+import ./decisions { settle }
+import ./details { charges }
 import ./main { play_on }
 import ./refunds
 import ./reset
@@ -13,6 +17,7 @@ const saved = embed "../test/support/first_release/"
 // These have the taps of `charged_twice_after`.
 const nothing_owed = "TGGC-92FM"  // about 2026-12-01
 const declined = "M38N-QPX9"
+const still_open = "5GMF-V39M"
 
 // This has 00:10 zonal $200, 00:40 trunk $3,200 and 01:00 cable $3,200.
 const refunded = "4T7J-4537"
@@ -33,10 +38,6 @@ fn returning(name: Str) -> TestClient {
   signed_in(name)
 }
 
-fn charges(tab: BrowserTab) -> List<Text> {
-  tab.texts(css(".charges tbody td")).chunks(5).map(cells => cells.join(" | "))
-}
-
 test "a complaint that it closed shows the same replay and outcome" with scenarios, test_tabs {
   (name, screen, id, status) = each(
     ("ana", "complaints", nothing_owed, "Nothing owed"),
@@ -54,6 +55,16 @@ test "a complaint that it closed shows the same replay and outcome" with scenari
     expect tab.texts(css(".totals dd")) == ["$6,600", "$6,600", "$0"]
     expect tab.texts(css(".window"))
       == ["Transfer window 00:10 to 02:00", "Transfer window 07:00 to 08:50"]
+  })
+}
+
+test "a complaint that it left open, or that's sent again, gets today's replay" with scenarios {
+  play_after_upgrade(() => {
+    (clerk, ana) = (returning("admin"), returning("ana"))
+    expect settle(clerk, still_open) == :refunded(3000)
+    expect settle(clerk, complain(ana, charged_twice_after("00:10"), "2026-12-01"))
+      == :refunded(3000)
+    expect ana.send(Server.complaints.one(nothing_owed)).status is :nothing_owed
   })
 }
 

@@ -47,7 +47,7 @@ fn ledger(db: State, staff: Staff, month: time.YearMonth) -> Ledger {
     amount = saved.refund() else continue
     closing = saved.closing else panic("a refunded complaint is closed")
     tariff = closing.tariff else panic("the rules give every refund its fares")
-    steps.append(replay.replay(confirmed_taps(saved.entries), tariff))
+    steps.append(replay.replay(confirmed_taps(saved.entries), tariff, closing.midnight_rule))
     refunds.push(Refund {
       complaint_id: row.key(),
       card: saved.card,

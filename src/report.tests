@@ -80,6 +80,8 @@ test "the form replays the taps as they're typed" with scenarios, test_tabs {
     expect tab.texts(css(".totals dd")) == ["$6,100", "$3,100", "$3,000"]
     tab.type("Tap 1 time", "07:51")
     expect tab.texts(css(".totals dd")) == ["$6,100", "$6,100", "$0"]
+    type_tap(tab, "Tap 2", "00:10", "zonal", "0")
+    expect tab.texts(css(".totals dd")) == ["$3,200", "$3,200", "$0"]
     tab.type("Day of travel", "2026-12-31")
     expect tab.is_visible("The desk hasn't entered that day's fares yet.")
   })

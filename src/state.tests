@@ -60,6 +60,7 @@ fn closed_as(outcome: Outcome, note: Note = "") -> Complaint {
     note,
     closed_by: "cata",
     closed_at: Moment.epoch(),
+    midnight_rule: :carries_transfers,
   }
 
   Complaint { ..with_findings(:confirmed), closing }
@@ -295,6 +296,13 @@ test "a complaint is closed under the fares of its day" {
   closed = closed_as(each(:refunded(3000), :declined), note: "No.")
   expect refusal_to_close(two_complaints(:confirmed), closed) == ""
   expect refusal_to_close(State {}, closed) == outcome_rule
+}
+
+test "a complaint is closed under today's midnight rule" {
+  closed = closed_as(each(:refunded(3000), :declined), note: "No.")
+  closing = closed.closing.map(it => Closing { ..it, midnight_rule: :ends_trips })
+  expect refusal_to_close(two_complaints(:confirmed), Complaint { ..closed, closing })
+    == outcome_rule
 }
 
 test "only a refund uses up a card's day" {

@@ -38,6 +38,7 @@ view ComplaintScreen(id: Text) at "/complaints/{id}" in Shell {
           title="How we worked it out"
           taps={confirmed_taps(@complaint.entries)}
           tariff={@complaint.tariff}
+          midnight_rule={@complaint.midnight_rule}
         >
           "Your confirmed taps, in time order, under that day's fares."
         </ReplayCard>
@@ -85,7 +86,12 @@ view Estimate(complaint: Details) {
     it.confirmed_tap()
   })
 
-  <ReplayCard title="If the records agree with you" taps={@taps} tariff={complaint.tariff}>
+  <ReplayCard
+    title="If the records agree with you"
+    taps={@taps}
+    tariff={complaint.tariff}
+    midnight_rule={complaint.midnight_rule}
+  >
     "This is an estimate until a clerk has checked each tap."
   </ReplayCard>
 }

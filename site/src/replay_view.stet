@@ -2,28 +2,34 @@
 import fields
 import extra/data_table { column }
 import ../../share/money { pesos_text }
-import ../../share/replay { Step }
+import ../../share/replay { MidnightRule, Step, minutes_into_trip }
 import ../../share/taps { Tap, clock_text }
 import ../../share/tariff { Tariff }
 import ./service_tag { TapTag }
 import ./trip_lines { TripLines }
 
 // The children say which taps these are.
-pub view ReplayCard(title: Str, taps: List<Tap>, tariff: Tariff?, children: view()) {
+pub view ReplayCard(
+  title: Str,
+  taps: List<Tap>,
+  tariff: Tariff?,
+  midnight_rule: MidnightRule,
+  children: view(),
+) {
   <div class="card stack replay">
     <hgroup><h2>{title}</h2><p>children()</p></hgroup>
     if taps.is_empty() {
       <p class="empty">"There are no taps to replay."</p>
     } else if tariff is some(in_force) {
-      <Replay taps={taps} tariff={in_force}/>
+      <Replay taps={taps} tariff={in_force} midnight_rule={midnight_rule}/>
     } else {
       <p class="empty">"The desk hasn't entered that day's fares yet."</p>
     }
   </div>
 }
 
-view Replay(taps: List<Tap>, tariff: Tariff) {
-  live steps = replay.replay(taps, tariff)
+view Replay(taps: List<Tap>, tariff: Tariff, midnight_rule: MidnightRule) {
+  live steps = replay.replay(taps, tariff, midnight_rule)
 
   for i, step in @steps key i {
     if step.overcharge() > 0 { <p class="alert danger reason">{explain(step, tariff)}</p> }
@@ -45,7 +51,7 @@ fn explain(step: Step, tariff: Tariff) -> Text {
     return "{which} was charged more than the full fare. {amounts}"
   }
 
-  gap = (step.tap.minute() - step.trip_began).with_noun("minute", "minutes")
+  gap = minutes_into_trip(step.tap, step.trip_began).with_noun("minute", "minutes")
   "{which} was a transfer, {gap} into the {tariff.window_minutes}-minute window. {amounts}"
 }
 
@@ -70,13 +76,18 @@ view ChargesTable(steps: List<Step>) {
       step = row.step
       match field {
         "tap" => <TapTag tap={step.tap}/>
-        "kind" => if step.is_transfer { "Transfer" } else { "Full fare" }
+        "kind" => "{counts_as(step)}"
         "charged" => "{pesos_text(Int(step.tap.charged))}"
         "due" => "{pesos_text(Int(step.due))}"
         else => <Difference overcharge={step.overcharge()}/>
       }
     }
   </data_table.Table>
+}
+
+fn counts_as(step: Step) -> Literal {
+  if step.trip_began is none { return "Transfer from the day before" }
+  if step.is_transfer { "Transfer" } else { "Full fare" }
 }
 
 view Difference(overcharge: Int) {

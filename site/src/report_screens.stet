@@ -3,6 +3,7 @@ import drafts
 import editing { Draft }
 import router
 import widgets/toasts
+import ../../share/replay { current_midnight_rule }
 import ../../src/complaints
 import ../../src/fares
 import ../../src/report { Report }
@@ -83,7 +84,12 @@ view Preview(report: Draft<Report>) {
   live reply = Server.fares.on_day(@day)
 
   if @day is not none and not @taps.is_empty() and @reply is some(tariff) {
-    <ReplayCard title="If the records agree with you" taps={@taps} tariff={tariff}>
+    <ReplayCard
+      title="If the records agree with you"
+      taps={@taps}
+      tariff={tariff}
+      midnight_rule={current_midnight_rule}
+    >
       "This is an estimate from what you've typed so far."
     </ReplayCard>
   } else {

@@ -45,7 +45,12 @@ view ReviewScreen(id: Text) at "/desk/{id}" in Shell {
 }
 
 view ConfirmedReplay(complaint: Details) {
-  <ReplayCard title="Replay" taps={confirmed_taps(complaint.entries)} tariff={complaint.tariff}>
+  <ReplayCard
+    title="Replay"
+    taps={confirmed_taps(complaint.entries)}
+    tariff={complaint.tariff}
+    midnight_rule={complaint.midnight_rule}
+  >
     if count_unchecked(complaint.entries) > 0 {
       "Only confirmed taps are replayed, so this isn't the whole day."
     } else {

@@ -1,24 +1,30 @@
 // Draws each trip as a bus line. The line is its transfer window, and the stops are its taps.
 import ../../share/money { pesos_text }
-import ../../share/replay { Step }
+import ../../share/replay { Step, minutes_into_trip }
 import ../../share/taps { Minute, clock_text }
 import ./service_tag { ServiceIcon }
 
 // A stop that would cover another's label goes in a lower lane.
 data Stop { step: Step, percent: Int, lane: Int }
-data Trip { key began: Minute, stops: List<Stop> = [] }
+
+// `began` is none for the trip from the day before, which isn't numbered among this day's.
+data Trip { began: Minute?, number: Int, stops: List<Stop> = [] }
 
 // This is how much of the line a stop's label takes up on a phone.
 const label_percent = 22
 
 pub view TripLines(steps: List<Step>, window_minutes: Int) {
   <ol class="trips">
-    for i, trip in trips_of(steps, window_minutes) {
+    for trip in trips_of(steps, window_minutes) key trip.number {
       <li class="trip">
         <p>
-          <strong>"Trip {i + 1}"</strong> <span class="muted window">
-            {window_text(trip.began, window_minutes)}
-          </span>
+          if trip.began is some(began) {
+            <strong>"Trip {trip.number}"</strong>
+            <span class="muted window">{window_text(began, window_minutes)}</span>
+          } else {
+            <strong>"Transfer from the day before"</strong>
+            <span class="muted window">"The trip began before midnight"</span>
+          }
         </p>
         <div class="line">
           for j, stop in trip.stops key j { <StopMark stop={stop}/> }
@@ -44,10 +50,11 @@ view StopMark(stop: Stop) {
 }
 
 fn trips_of(steps: [Step], window_minutes: Int) -> List<Trip> {
-  var trips = Map<Minute, Trip>()
+  var trips = Map<Int, Trip>(), number = 0
   for step in steps {
-    edit trip = trips.get_or_insert(step.trip_began, Trip { began: step.trip_began })
-    percent = (step.tap.minute() - step.trip_began) * 100 / window_minutes
+    if not step.is_transfer { number += 1 }
+    edit trip = trips.get_or_insert(number, Trip { began: step.trip_began, number })
+    percent = minutes_into_trip(step.tap, step.trip_began) * 100 / window_minutes
     lane = free_lane(trip.stops, percent)
     trip.stops.push(Stop { step, percent, lane })
   }

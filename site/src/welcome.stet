@@ -1,7 +1,7 @@
 // What a visitor sees: what the desk is for, the form to sign in, and today's fares.
 import icons { Icon }
 import time
-import ../../share/replay
+import ../../share/replay { current_midnight_rule }
 import ../../share/taps { Tap }
 import ../../share/tariff { Service, Tariff }
 import ../../src/fares
@@ -54,7 +54,10 @@ view TodaysFares(tariff: Tariff) {
     <h2>"Today's fares"</h2>
     <Prices tariff={tariff}/>
     <p class="muted">"For example, this rider's transfer was charged as a second full fare."</p>
-    <TripLines steps={replay.replay(@example, tariff)} window_minutes={tariff.window_minutes}/>
+    <TripLines
+      steps={replay.replay(@example, tariff, current_midnight_rule)}
+      window_minutes={tariff.window_minutes}
+    />
   </div>
 }
 
