@@ -187,6 +187,15 @@ test "a closed complaint stays as it was decided" with scenarios {
   })
 }
 
+test "one clerk can't confirm taps worth millions and grant them too" with scenarios {
+  play(() => {
+    (supervisor, clerk) = (set_usual_fares(), invited("cata", each(:clerk, :supervisor)).0)
+    id = complain(joined("ana"), List.filled(30, tap_at("06:00", :trunk, 100_000)))
+    expect settle(clerk, id) fails e and e.kind is :forbidden
+    expect settle(supervisor, id) == :refunded(2_991_000)
+  })
+}
+
 test "nobody decides their own complaint, whatever their role" with scenarios {
   play(() => {
     (other, ana) = (set_usual_fares(), invited("ana", each(:rider, :clerk, :supervisor)).0)
