@@ -83,6 +83,27 @@ pub fn Complaint.current_entries(self) -> List<Entry> {
   if @is_borne_out() { @entries } else { @entries.filter(entry => not entry.is_added) }
 }
 
+// True if they made one of the findings that now stand.
+pub fn Complaint.has_finding_by(self, clerk_id: Str) -> Bool {
+  claim result == any at in 0..@history.size {
+    @history[at].checked_by == clerk_id and @still_stands(at)
+  }
+
+  @entries.any(entry => {
+    entry.finding is not :unchecked
+      and @history.last_where(check => check.entry == entry)?.checked_by == clerk_id
+  })
+}
+
+// Whether this check in the history is a finding that the complaint still has, and that nobody has
+// made afresh since.
+spec fn Complaint.still_stands(self, at: Int) -> Bool {
+  check = @history.get(at) else return false
+  check.entry.finding is not :unchecked
+    and @entries.has(check.entry)
+    and every later in at + 1..@history.size { @history[later].entry != check.entry }
+}
+
 pub fn Complaint.close(edit self, tx: Tx, outcome: Outcome, tariff: Tariff?, note: Note) {
   @closing = Closing {
     outcome,

@@ -15,6 +15,8 @@ pub data PlainComplaint {
   day: time.Date,
   entries: List<Entry>,
   checked_by: List<Text> = [],
+  // Who made the finding that stands on each tap, by the tap's id.
+  found_by: Map<Int, Text> = Map(),
   outcome: Outcome? = none,
   closed_by: Text? = none,
   closed_under: Tariff? = none,
@@ -33,6 +35,10 @@ pub fn PlainComplaint.mark(edit self, entry: Entry, finding: Finding, clerk: Str
   @entries = @entries.filter(it => it != entry) + [Entry { ..entry, finding }]
   @entries.retain(it => not it.is_added or it.finding is :confirmed | :corrected(_))
   @checked_by.push(clerk)
+  _ = @found_by.swap_remove(entry.id)
+  if finding is not :unchecked and @entries.any(it => it.id == entry.id) {
+    @found_by[entry.id] = Text(clerk)
+  }
 }
 
 // An added tap gets the lowest id that's free.
@@ -73,6 +79,14 @@ pub fn PlainDesk.proposal(self, complaint: PlainComplaint) -> Proposal {
   if recorded.is_empty() { return :close(:not_in_records) }
   excess = overpaid(recorded, @fares_for(complaint) else return :enter_fares)
   :close(if excess > 0 { :refunded(excess) } else { :nothing_owed })
+}
+
+pub fn PlainDesk.proposes_large_refund(self, complaint: PlainComplaint) -> Bool {
+  complaint.outcome is none and @proposal(complaint) is :close(:refunded(amount)) and amount > 20_000
+}
+
+pub fn PlainDesk.is_barred(self, complaint: PlainComplaint, clerk: Str) -> Bool {
+  @proposes_large_refund(complaint) and complaint.found_by.any((_, finder) => finder == clerk)
 }
 
 pub fn PlainDesk.close(edit self, at: Int, outcome: Outcome, name: Str) {

@@ -134,6 +134,15 @@ pub State is saved_state.Stored {
     kept_quiet = tx.keeps_rule("an outcome tells a stranger nothing about a card", is_discreet)
     proved require kept_quiet
 
+    has_second_person = complaints.all_changes(before.complaints, (_, _, new_row) => {
+      saved = contents(new_row else return true)
+      amount = saved.refund() else return true
+      amount <= 20_000 or not saved.has_finding_by(tx.user_id)
+    })
+
+    kept_apart = tx.keeps_rule("a large refund takes a second person", has_second_person)
+    proved require kept_apart
+
     stays_refunded = refunded_days.all_old_rows(before.refunded_days, _ => false)
     kept_refunded = tx.keeps_rule("a refunded day stays refunded", stays_refunded)
     proved require kept_refunded

@@ -3,6 +3,7 @@
 import ../share/bogota { day }
 import ../share/card { other_card, usual_card }
 import ../share/entries { Entry, Finding }
+import ../share/money { Pesos }
 import ../share/outcome { Outcome }
 import ../share/taps { tap_at }
 import ./complaint { Check, Closing, Note }
@@ -303,6 +304,31 @@ test "a complaint is closed under today's midnight rule" {
   closing = closed.closing.map(it => Closing { ..it, midnight_rule: :ends_trips })
   expect refusal_to_close(two_complaints(:confirmed), Complaint { ..closed, closing })
     == outcome_rule
+}
+
+test "a large refund takes a second person" {
+  rule = "a large refund takes a second person"
+  (charged, amount) = each((Pesos(23_200), 20_000), (Pesos(23_201), 20_001))
+  large = Entry { id: 1, tap: tap_at("07:00", :trunk, charged), finding: :confirmed }
+  fair = Entry { id: 2, tap: tap_at("18:00", :trunk, 3200), finding: :confirmed }
+  catas = each(
+    fair,
+    Entry { ..fair, finding: :corrected(tap_at("18:05", :trunk, 3200)) },
+    Entry { ..fair, finding: :not_found },
+    Entry { ..fair, is_added: true },
+  )
+
+  by_sara = signed(Complaint { ..closed_as(:refunded(amount)), entries: [large] }, "sara")
+  history =
+    by_sara.history + [Check { entry: catas, checked_by: "cata", checked_at: Moment.epoch() }]
+  by_both = Complaint { ..by_sara, entries: [large, catas], history }
+  before = two_complaints(:confirmed)
+  expect refusal_to_close(before, by_both) == if amount == 20_000 { "" } else { rule }
+
+  // Her finding was never made, was taken off, or was made afresh by Sara.
+  for closed in [by_sara, Complaint { ..by_sara, history }, signed(by_both, "sara")] {
+    expect refusal_to_close(before, closed) == ""
+  }
 }
 
 test "only a refund uses up a card's day" {

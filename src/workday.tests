@@ -36,6 +36,8 @@ test "a long workday makes every write, and ends complaints in every way" with s
     expect Action.all.filter(action => not office.accepted.has(action)) == []
     outcomes = office.desk.complaints.filter_map(it => it.outcome)
     expect Set.of(outcomes.map(it => it.status())).size == 6
+    expect office.barred_grants > 0
+    expect outcomes.any(it => it is :refunded(amount) and amount > 20_000)
   })
 }
 
@@ -62,6 +64,8 @@ type Office {
   // What a clerk's screen has shown of each complaint, by its id. The last is how it looks now.
   screens: Map<Text, List<Case>> = Map(),
   accepted: Set<Action> = Set(),
+  // How many grants were refused just for want of a second person.
+  barred_grants: Int = 0,
 }
 
 fn work(seed: u16, steps: Int) -> Office {
@@ -98,7 +102,7 @@ fn Office.any_date(edit self) -> Text { "2027-02-2{4 + @rng.below(3)}" }
 fn Office.any_tap(edit self) -> Tap {
   clocks: List<Text> = ["00:39", "01:49", "06:00", "06:40", "07:50", "07:51"]
   (clock, service) = (@pick(clocks), @pick(Service.all))
-  amounts: List<Pesos> = [usual_tariff.price(service).transfer, 200, 2900, 3200]
+  amounts: List<Pesos> = [usual_tariff.price(service).transfer, 200, 2900, 3200, 23_200]
   tap_at(clock, service, @pick(amounts))
 }
 
@@ -246,7 +250,9 @@ fn Office.act_as_clerk(edit self, action: Action, at: Int) -> Bool {
     :accept => {
       call = Server.decisions.accept(Seen.of(seen), "")
       :close(outcome) = @desk.proposal(was) else return person.attempt(call, false)
-      if not person.attempt(call, may_act and seen == current) { return false }
+      is_barred = @desk.is_barred(was, person.name)
+      if may_act and seen == current and is_barred { @barred_grants += 1 }
+      if not person.attempt(call, may_act and seen == current and not is_barred) { return false }
       @desk.close(at, outcome, person.name)
     }
     :decline => {
