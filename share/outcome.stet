@@ -1,3 +1,5 @@
+import ./money { pesos_text }
+
 // How a complaint ends.
 pub type Outcome =
   | refunded(Int)
@@ -6,6 +8,14 @@ pub type Outcome =
   | already_refunded
   | declined
   | withdrawn
+
+const max_refund_alone = 20_000
+
+pub const second_person_notice = "A refund over {pesos_text(max_refund_alone)} needs a second person"
+
+pub fn Outcome.needs_second_person(self) -> Bool {
+  self is :refunded(amount) and amount > max_refund_alone
+}
 
 // Where a complaint has got to, as lists show it.
 pub table Status   | label: Str {

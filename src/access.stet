@@ -4,6 +4,7 @@ import calls
 import server/backend { Staff, Tx, User }
 import server/private_rows { Private }
 import ./complaint { Complaint }
+import ./decisions { Proposal }
 import ./state { State }
 
 // A stranger is told the same as someone who mistyped, so they can't tell what exists.
@@ -72,6 +73,11 @@ pub fn complaint_to_handle(db: State, staff: Staff, tx: Tx, id: Str) -> (Text, C
 
   check_is_open(saved)
   (rider_id, saved)
+}
+
+// Nobody grants a large refund that rests on a finding of their own.
+pub fn must_leave_to_colleague(saved: Complaint, proposal: Proposal, clerk_id: Str) -> Bool {
+  proposal.needs_second_person() and saved.has_finding_by(clerk_id)
 }
 
 fn check_is_open(saved: Complaint) {

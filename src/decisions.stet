@@ -3,7 +3,7 @@ import calls { Seen }
 import server/backend { Staff, Tx }
 import server/private_rows { Private }
 import ../share/entries { confirmed_taps, count_unchecked }
-import ../share/outcome { Outcome }
+import ../share/outcome { Outcome, second_person_notice }
 import ../share/replay { current_midnight_rule }
 import ./access
 import ./answer_mail
@@ -12,6 +12,10 @@ import ./details { Details, describe }
 import ./state { State }
 
 pub type Proposal = check_taps | enter_fares | close(Outcome)
+
+pub fn Proposal.needs_second_person(self) -> Bool {
+  self is :close(outcome) and outcome.needs_second_person()
+}
 
 // Everything that a clerk's decision depends on. `is_contested` says that the proposed refund would
 // shut out another open complaint about the card's day.
@@ -33,7 +37,7 @@ fn is_another_open(db: State, staff: Staff, id: Str, saved: Complaint) -> Bool {
   false
 }
 
-fn propose(db: State, saved: Complaint) -> Proposal {
+pub fn propose(db: State, saved: Complaint) -> Proposal {
   // Someone who only knows a card's number mustn't learn that its owner has complained.
   if saved.is_borne_out() and db.refunded_days.has(saved.card_day()) {
     return :close(:already_refunded)
@@ -58,6 +62,10 @@ export mutation accept(staff: Staff, edit db: State, edit tx: Tx, seen: Seen<Cas
   }
 
   seen.check_unchanged(current, message: what_changed(seen.value, current))
+  if access.must_leave_to_colleague(saved, current.proposal, tx.user_id) {
+    fail calls.forbidden(second_person_notice)
+  }
+
   if outcome is :refunded(_) { db.refunded_days.insert(saved.card_day(), id) }
   saved.close(tx, outcome, current.details.tariff, note)
   db.complaints.put(id, Private(rider_id, saved))

@@ -3,12 +3,13 @@ import tasks
 import server/scenarios { TestClient, kill, start }
 import ../share/bogota { day }
 import ../share/card { other_card }
+import ../share/entries { Finding }
 import ../share/taps { tap_at }
-import ../share/tariff { Price, Tariff, usual_tariff }
+import ../share/tariff { Price, Tariff, flat_tariff, usual_tariff }
 import ./account { joined, signed_in }
 import ./checks { confirm_all, details_of, look_up }
 import ./complaints { change_of_day, charged_twice, complain }
-import ./fares { set_usual_fares }
+import ./fares { set_fares, set_usual_fares }
 import ./main { play }
 import ./people { invited }
 import ./review
@@ -193,6 +194,68 @@ test "one clerk can't confirm taps worth millions and grant them too" with scena
     id = complain(joined("ana"), List.filled(30, tap_at("06:00", :trunk, 100_000)))
     expect settle(clerk, id) fails e and e.kind is :forbidden
     expect settle(supervisor, id) == :refunded(2_991_000)
+  })
+}
+
+fn try_to_grant(clerk: TestClient, id: Str) -> Int {
+  clerk.post_call(Server.decisions.accept(seen_case(clerk, id), "")).status()
+}
+
+test "two clerks who each made a finding can't grant, until one has made them all" with scenarios {
+  play(() => {
+    (_, cata, dario) =
+      (set_fares(flat_tariff), invited("cata", :clerk).0, invited("dario", :clerk).0)
+    id = complain(joined("ana"), [tap_at("07:00", :trunk, 32_000), tap_at("07:30", :zonal, 3200)])
+    cata.send(Server.checks.mark(look_up(cata, id, 0), :confirmed))
+    dario.send(Server.checks.mark(look_up(dario, id, 1), :confirmed))
+    expect try_to_grant(cata, id) == 403 and try_to_grant(dario, id) == 403
+
+    dario.send(Server.checks.mark(look_up(dario, id, 0), :unchecked))
+    dario.send(Server.checks.mark(look_up(dario, id, 0), :confirmed))
+    expect try_to_grant(dario, id) == 403 and try_to_grant(cata, id) == 200
+    expect outcome_of(cata, id) == some(:refunded(31_800))
+  })
+}
+
+test "any kind of finding bars a large grant, unless it has been undone" with scenarios {
+  evening = tap_at("18:00", :trunk, 3200)
+  finding: Finding? =
+    each(some(:confirmed), some(:corrected(tap_at("18:05", :trunk, 3200))), some(:not_found), none)
+  is_undone = each(false, true)
+  play(() => {
+    (sara, cata) = (set_usual_fares(), invited("cata", :clerk).0)
+    id = complain(joined("ana"), [tap_at("07:00", :trunk, 32_000), evening])
+    sara.send(Server.checks.mark(look_up(sara, id, 0), :confirmed))
+    if finding is some(found) {
+      cata.send(Server.checks.mark(look_up(cata, id, 1), found))
+    } else {
+      cata.send(Server.checks.add_tap(Seen.of(details_of(cata, id)), tap_at("12:00", :trunk, 3200)))
+    }
+
+    if is_undone {
+      cata.send(Server.checks.mark(look_up(cata, id, 1), :unchecked))
+    }
+
+    confirm_all(sara, id)
+    expect try_to_grant(cata, id) == if is_undone { 200 } else { 403 }
+  })
+}
+
+test "a large grant races a finding by the same clerk, and just one of them is saved"
+    with scenarios {
+  play(() => {
+    (sara, cata) = (set_usual_fares(), invited("cata", :clerk).0)
+    id = complain(joined("ana"), [tap_at("07:00", :trunk, 32_000)])
+    confirm_all(sara, id)
+
+    // Confirming it afresh leaves the complaint looking just as it did.
+    racing = [
+      Server.decisions.accept(seen_case(cata, id), ""),
+      Server.checks.mark(look_up(cata, id, 0), :confirmed),
+    ]
+    statuses = simulate(only: [], () => tasks.map_index(2, i => cata.post_call(racing[i]).status()))
+    expect statuses == [200, 400] or statuses == [403, 200]
+    expect (outcome_of(sara, id) is not none) == (statuses[0] == 200)
   })
 }
 

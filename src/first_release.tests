@@ -9,6 +9,7 @@ import ./complaints { complain }
 import ./decisions { settle }
 import ./details { charges }
 import ./main { play_on }
+import ./people { invited }
 import ./refunds
 import ./reset
 
@@ -22,8 +23,9 @@ const still_open = "5GMF-V39M"
 // This has 00:10 zonal $200, 00:40 trunk $3,200 and 01:00 cable $3,200.
 const refunded = "4T7J-4537"
 
-// This has one trunk bus at $32,000, which Admin refunded alone.
+// These have one trunk bus at $32,000.
 const refunded_alone = "5XFT-2729"
+const large_and_open = "J3R8-P82F"
 
 fn play_after_upgrade(scene: fn()) {
   paths: List<Text> = saved.map(((name, _)) => "data/{name}")
@@ -65,6 +67,13 @@ test "a complaint that it left open, or that's sent again, gets today's replay" 
     expect settle(clerk, complain(ana, charged_twice_after("00:10"), "2026-12-01"))
       == :refunded(3000)
     expect ana.send(Server.complaints.one(nothing_owed)).status is :nothing_owed
+  })
+}
+
+test "a finding that it saved counts toward the need for a second person" with scenarios {
+  play_after_upgrade(() => {
+    expect settle(returning("admin"), large_and_open) fails e and e.kind is :forbidden
+    expect settle(invited("cata", :clerk).0, large_and_open) == :refunded(28_800)
   })
 }
 

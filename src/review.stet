@@ -18,6 +18,7 @@ pub data Review {
   case: Case,
   rider: Text,
   is_own: Bool,
+  must_leave_to_colleague: Bool,
   is_today: Bool,
   related: List<Related>,
   history: List<PastCheck>,
@@ -27,10 +28,12 @@ pub data Review {
 
 export query one(staff: Staff, db: State, now: Now, id: Text) -> Review {
   (rider_id, saved) = access.any_complaint(db, staff, id)
+  case = case_for(db, staff, id, saved)
   Review {
-    case: case_for(db, staff, id, saved),
+    case,
     rider: name_of(db, rider_id),
     is_own: rider_id == staff.id,
+    must_leave_to_colleague: access.must_leave_to_colleague(saved, case.proposal, staff.id),
     next_id: next_in_queue(db, staff, id),
     is_today: saved.day == bogota.date(now),
     related: complaints_about(db, staff, saved.card_day()).filter(other => other.id != id),

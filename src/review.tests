@@ -6,11 +6,12 @@ import ../share/card { other_card }
 import ../share/taps { tap_at }
 import ./account { joined }
 import ./checks { confirm_all, details_of }
-import ./decisions { settle }
+import ./decisions { seen_case, settle }
 import ./complaints { charged_twice, complain, report_of }
 import ./fares { set_usual_fares }
 import ./main { play }
 import ./people { invited }
+import ./refunds
 import ./report { Report, type_tap }
 
 test "the replay follows the records, and not the rider's account" with scenarios, test_tabs {
@@ -222,6 +223,42 @@ test "a clerk is warned before refunding a day that isn't over" with scenarios, 
     tab.click("Not found: the 04:00 trunk bus")
     tab.click("Close with no refund")
     expect tab.texts(css(".badge")) == ["Not in the records"]
+  })
+}
+
+test "a clerk grants $20,000 alone, and a colleague grants a peso more" with scenarios, test_tabs {
+  play(() => {
+    (_, ana) = (set_usual_fares(), joined("ana"))
+    (cata, dario) = (invited("cata", :clerk).0, invited("dario", :clerk).0)
+    notice = "A refund over $20,000 needs a second person"
+    tab = cata.open_tab("/desk/{complain(ana, [tap_at("07:00", :trunk, 23_200)], "2027-02-25")}")
+    tab.click("Confirm the 07:00 trunk bus")
+    expect not tab.is_visible(notice)
+    tab.click("Grant $20,000")
+
+    id = complain(ana, [tap_at("07:00", :trunk, 23_201)])
+    tab.visit("/desk/{id}")
+    tab.click("Confirm the 07:00 trunk bus")
+    expect tab.is_visible(notice) and tab.texts(css(".verdict button")) == ["Decline…"]
+    expect cata.send(Server.decisions.accept(seen_case(cata, id), "")) fails e
+      and e.message == notice
+    expect not ana.open_tab("/complaints/{id}").screen().contains("second person")
+
+    dario.open_tab("/desk/{id}").click("Grant $20,001")
+    expect cata.send(Server.refunds.in_month(none)).refunds.map(it => (it.amount, it.granted_by))
+      == [(20_001, "dario"), (20_000, "cata")]
+  })
+}
+
+test "a clerk who can't grant a large refund can still decline it" with scenarios, test_tabs {
+  play(() => {
+    id = complain(joined("ana"), [tap_at("07:00", :trunk, 32_000)])
+    tab = set_usual_fares().open_tab("/desk/{id}")
+    tab.click("Confirm the 07:00 trunk bus")
+    tab.click("Decline…")
+    tab.type("Reason", "That card was reported stolen.")
+    tab.click("Decline complaint")
+    expect tab.texts(css(".badge")) == ["Declined"]
   })
 }
 

@@ -74,6 +74,7 @@ fn work(seed: u16, steps: Int) -> Office {
     Person { name: "ana", client: joined("ana") },
     Person { name: "beto", client: joined("beto") },
     Person { name: "cata", client: invited("cata", :clerk).0, is_staff: true },
+    Person { name: "dario", client: invited("dario", :clerk).0, is_staff: true },
     Person { name: "Admin", client: supervisor, is_staff: true },
   ]
 
@@ -277,7 +278,11 @@ fn Office.compare(edit self, at: Int) {
   expect details.tariff == @desk.fares_for(plain)
   expect details.answer?.outcome == plain.outcome and real.closed_by == plain.closed_by
   expect real.history.map(it => it.clerk) == plain.checked_by
-  if plain.outcome is none { expect real.case.proposal == @desk.proposal(plain) }
+  if plain.outcome is none {
+    expect real.case.proposal == @desk.proposal(plain)
+    expect real.must_leave_to_colleague == @desk.is_barred(plain, "Admin")
+  }
+
   @screens.get_or_insert(plain.id, []).push(real.case)
 }
 

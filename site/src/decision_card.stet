@@ -3,7 +3,7 @@ import calls
 import widgets/dialog
 import ../../share/entries { count_unchecked }
 import ../../share/money { pesos_text }
-import ../../share/outcome { Outcome }
+import ../../share/outcome { Outcome, second_person_notice }
 import ../../src/decisions { Case }
 import ../../src/review { Review }
 
@@ -14,7 +14,7 @@ pub view DecisionCard(review: Review) {
       <p class="alert warning">"This complaint is your own, so a colleague has to handle it."</p>
     } else {
       if review.case.proposal is :close(:refunded(_)) { <Cautions review={review}/> }
-      <DecisionForms case={review.case}/>
+      <DecisionForms case={review.case} must_leave_to_colleague={review.must_leave_to_colleague}/>
     }
   </div>
 }
@@ -54,11 +54,13 @@ view Cautions(review: Review) {
   }
 }
 
-view DecisionForms(case: Case) {
+view DecisionForms(case: Case, must_leave_to_colleague: Bool) {
   live decision = calls.deciding_on(case)
   var is_declining = false
 
-  if case.proposal is :close(outcome) {
+  if must_leave_to_colleague {
+    <p class="alert warning">{second_person_notice}</p>
+  } else if case.proposal is :close(outcome) {
     <form on.submit={await Server.decisions.accept(@decision.seen, form)}>
       <div>
         <label>"Note to the rider (optional)" <textarea name="note" rows="2"></textarea></label>

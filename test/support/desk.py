@@ -51,9 +51,16 @@ def join(rider, log):
     rider.call("account/join", **details, code=code)
 
 
+def invite_clerk(supervisor, clerk, log):
+    supervisor.call("people/invite", name="Cata", email="cata@example.com", role="clerk")
+    code = wait_for(lambda: re.search(r"/reset#(\S+)", log.read_text()))[1]
+    clerk.call("reset/set_password", code=code, password=PASSWORD)
+    clerk.call("account/sign_in", email="cata@example.com", password=PASSWORD)
+
+
 @contextlib.contextmanager
 def running(program):
-    """Gives a supervisor and a rider, both signed in."""
+    """Gives a supervisor, a clerk and a rider, all signed in."""
     port = free_port()
     with tempfile.TemporaryDirectory() as folder:
         log = pathlib.Path(folder, "log")
@@ -62,11 +69,12 @@ def running(program):
         server = subprocess.Popen(
             [program], env=settings, stdout=log.open("w"), stderr=subprocess.STDOUT)
         try:
-            supervisor, rider = (Client(f"http://127.0.0.1:{port}") for _ in range(2))
+            supervisor, clerk, rider = (Client(f"http://127.0.0.1:{port}") for _ in range(3))
             wait_for(lambda: supervisor.get("/healthz"))
             supervisor.call("account/sign_in", email="admin@example.com", password=PASSWORD)
             join(rider, log)
-            yield supervisor, rider
+            invite_clerk(supervisor, clerk, log)
+            yield supervisor, clerk, rider
         except Exception:
             print(log.read_text()[-3000:])
             raise
