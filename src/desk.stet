@@ -12,6 +12,7 @@ import ../share/outcome { Status }
 import ./access
 import ./account { name_of }
 import ./complaint { Complaint }
+import ./decisions { propose }
 import ./state { State }
 
 pub type Tray = open | closed
@@ -27,6 +28,7 @@ pub data Summary {
   taps: Int,
   checked: Int,
   refund: Int?,
+  needs_second_person: Bool,
 }
 
 pub Summary is fields.Fields
@@ -89,5 +91,6 @@ fn summarize(db: State, staff: Staff, id: Str, stored: Private<Complaint>) -> Su
     taps: listed.size,
     checked: listed.size - count_unchecked(listed),
     refund: saved.refund(),
+    needs_second_person: saved.closing is none and propose(db, saved).needs_second_person(),
   }
 }

@@ -3,9 +3,9 @@ import server/scenarios { wait }
 import ../share/card { other_card }
 import ../share/taps { tap_at }
 import ./account { joined, signed_in }
-import ./checks { look_up }
+import ./checks { confirm_all, look_up }
 import ./complaints { charged_twice, complain }
-import ./decisions { settle }
+import ./decisions { seen_case, settle }
 import ./fares { set_usual_fares }
 import ./main { play }
 
@@ -53,6 +53,24 @@ test "the queue has the longest wait first, and the closed tray the latest answe
     _ = settle(clerk, complain(ana, [tap_at("06:00", :trunk, 9000)], "2027-02-03"))
     tab.click("Refund")
     expect column_texts(tab, 6) == ["–", "$3,000", "$5,800"]
+  })
+}
+
+test "the open list marks just the proposed refunds of over $20,000" with scenarios, test_tabs {
+  play(() => {
+    (clerk, ana) = (set_usual_fares(), joined("ana"))
+    large = [tap_at("07:00", :trunk, 23_201)]
+    marked = complain(ana, large, "2027-02-01")
+    confirm_all(clerk, marked)
+    confirm_all(clerk, complain(ana, [tap_at("07:00", :trunk, 23_200)], "2027-02-02"))
+    _ = complain(ana, large, "2027-02-03")
+
+    tab = clerk.open_tab("/desk")
+    expect tab.texts(css("tbody .badge"))
+      == ["Being checked", "Needs a second person", "Being checked", "Waiting"]
+    clerk.send(Server.decisions.decline(seen_case(clerk, marked), "No."))
+    tab.click("Closed")
+    expect tab.texts(css("tbody .badge")) == ["Declined"]
   })
 }
 

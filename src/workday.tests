@@ -3,6 +3,7 @@
 // first. It also expects every valid request to be accepted, which `State.rules` can't say.
 import calls { Edit, ExportCall, Seen }
 import random
+import extra/data_table { Query }
 import server/scenarios { TestClient, kill, start }
 import ../share/bogota { day }
 import ../share/card { other_card, usual_card }
@@ -14,6 +15,7 @@ import ./account { joined, signed_in }
 import ./checks { Lookup }
 import ./complaints { report_of }
 import ./decisions { Case }
+import ./desk
 import ./details { Details }
 import ./fares
 import ./main { play }
@@ -283,6 +285,9 @@ fn Office.compare(edit self, at: Int) {
     expect real.must_leave_to_colleague == @desk.is_barred(plain, "Admin")
   }
 
+  tray = if plain.outcome is none { desk.Tray.open } else { :closed }
+  listed = @supervisor.send(Server.desk.list(tray, Query { search: plain.id })).rows
+  expect listed.map(it => it.needs_second_person) == [@desk.proposes_large_refund(plain)]
   @screens.get_or_insert(plain.id, []).push(real.case)
 }
 

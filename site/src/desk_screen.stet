@@ -105,7 +105,10 @@ view Cell(summary: Summary, field: Text) {
     "rider" => "{summary.rider}"
     "card" => <span class="card-number">"{summary.card}"</span>
     "day" => "{locale.date(summary.day)}"
-    "status" => <StatusBadge status={summary.status}/>
+    "status" => <span class="badges">
+      <StatusBadge status={summary.status}/>
+      if summary.needs_second_person { <span class="badge warning">"Needs a second person"</span> }
+    </span>
     "checked" => "{summary.checked} of {summary.taps}"
     "refund" => if summary.refund is some(amount) { "{pesos_text(amount)}" } else { "–" }
     else => <RelativeTime at={summary.closed_at else summary.filed_at} is_past={true}/>

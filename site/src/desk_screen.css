@@ -1,0 +1,1 @@
+.badges { display: inline-grid; justify-items: start; gap: 0.25rem }
