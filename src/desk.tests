@@ -85,6 +85,9 @@ test "a complaint is found by its card, its rider or its id" with scenarios, tes
         "1010 0001 5555 0042",
         "1010-0001-5555-0042",
         "1010\u{a0}0001\u{a0}55550042",
+        "1010\u{202f}0001\u{202f}5555\u{202f}0042",
+        "1010\t0001\t5555\t0042",
+        "1010-0001\u{a0}5555-0042",
         "0042",
         "Béto",
         wanted.lower_ascii(),

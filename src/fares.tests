@@ -52,6 +52,17 @@ test "a supervisor enters fares, and a rider reads each price" with scenarios, t
   })
 }
 
+test "a supervisor pastes a fare with a no-break space" with scenarios, test_tabs {
+  play(() => {
+    supervisor = set_usual_fares()
+    tab = supervisor.open_tab("/fares")
+    tab.click("Correct the fares from Jan 1, 2027")
+    tab.type("Zonal bus full fare", "$\u{a0}3.200")
+    tab.click("Save fares")
+    expect supervisor.send(Server.fares.periods())[0].tariff.zonal.full == 3200
+  })
+}
+
 test "new fares come into force at midnight in Bogotá" with scenarios, test_tabs {
   play(() => {
     supervisor = set_usual_fares()

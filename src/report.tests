@@ -4,6 +4,7 @@ import server/scenarios { wait }
 import ../share/card { other_card }
 import ./account { joined }
 import ./complaints { charged_twice, complain }
+import ./decisions { settle }
 import ./fares { set_usual_fares }
 import ./main { play }
 
@@ -39,13 +40,31 @@ test "a complaint is saved once, as it was typed, whatever the network does"
   })
 }
 
+test "a card that's pasted with other spaces is the same card" with scenarios, test_tabs {
+  pasted: Text = "1010 0001 2345 6789".replace(" ", each("\u{a0}", "\u{202f}", "\t"))
+  play(() => {
+    (clerk, ana) = (set_usual_fares(), joined("ana"))
+    _ = settle(clerk, complain(ana, charged_twice()))
+    tab = ana.open_tab("/complaints/new")
+    fill_in(tab)
+    tab.type("Card number", pasted)
+    tab.type("Tap 1 amount", "$\u{a0}3.200")
+    tab.click("Send complaint")
+    expect tab.texts(css(".charged-tap")) == ["06:00 Zonal bus $2,900", "06:40 Trunk bus $3,200"]
+    expect settle(clerk, ana.send(Server.complaints.mine())[0].id) == :already_refunded
+  })
+}
+
 test "each mistake is explained, and what was typed stays" with scenarios, test_tabs {
   play(() => {
     tab = joined("ana").open_tab("/complaints/new")
     fill_in(tab)
     (field, typed, message) = each(
       ("Card number", "1010 0001", "the 16 digits on the card"),
+      ("Card number", "1010\u{a0}0001\u{a0}2345\u{a0}678", "the 16 digits on the card"),
       ("Tap 1 amount", "3.2", "whole pesos"),
+      ("Tap 1 amount", "3 200", "whole pesos"),
+      ("Tap 1 amount", "3\u{a0}200", "whole pesos"),
       ("Day of travel", "2027-03-02", "That day hasn't come yet."),
       ("Day of travel", "2027-03-01", "That time hasn't come yet."),
     )

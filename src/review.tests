@@ -42,6 +42,17 @@ test "the replay follows the records, and not the rider's account" with scenario
   })
 }
 
+test "a clerk pastes a correction with a no-break space" with scenarios, test_tabs {
+  play(() => {
+    id = complain(joined("ana"), [tap_at("06:40", :trunk, 9000)])
+    tab = set_usual_fares().open_tab("/desk/{id}")
+    tab.click("Correct the 06:40 trunk bus")
+    tab.type("Recorded amount", "$\u{a0}3.200")
+    tab.click("Save tap")
+    expect tab.texts(css(".charged-tap:not(.struck)")) == ["06:40 Trunk bus $3,200"]
+  })
+}
+
 test "an earlier tap that the rider left out moves the window" with scenarios, test_tabs {
   play(() => {
     id = complain(joined("ana"), charged_twice())
