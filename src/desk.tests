@@ -1,6 +1,7 @@
 import test_tabs { BrowserTab, css }
 import server/scenarios { wait }
 import ../share/card { other_card }
+import ../share/spaces { other_spaces }
 import ../share/taps { tap_at }
 import ./account { joined, signed_in }
 import ./checks { confirm_all, look_up }
@@ -95,5 +96,19 @@ test "a complaint is found by its card, its rider or its id" with scenarios, tes
     )
     wait(2s)
     expect column_texts(tab, 1) == [wanted]
+  })
+}
+
+test "a search takes any kind of space as a plain one, even in part of a card" with scenarios {
+  play(() => {
+    _ = complain(joined("ana"), charged_twice())
+    (wanted, clerk) =
+      (complain(joined("beto"), charged_twice(), card: other_card), signed_in("admin"))
+    for space in other_spaces {
+      for plain in [" 1010 0001 5555 0042 ", "1010-0001 5555-0042", "5555 0042", "beto 0042"] {
+        found = clerk.send(Server.desk.list(:open, Query { search: plain.replace(" ", space) }))
+        expect found.rows.map(it => it.id) == [wanted]
+      }
+    }
   })
 }
