@@ -11,7 +11,8 @@ pub type Outcome =
 
 const max_refund_alone = 20_000
 
-pub const second_person_notice = "A refund over {pesos_text(max_refund_alone)} needs a second person"
+pub const second_person_notice =
+  "A refund over {pesos_text(max_refund_alone)} needs a second person"
 
 pub fn Outcome.needs_second_person(self) -> Bool {
   self is :refunded(amount) and amount > max_refund_alone

@@ -85,9 +85,8 @@ pub fn Complaint.current_entries(self) -> List<Entry> {
 
 // True if they made one of the findings that now stand.
 pub fn Complaint.has_finding_by(self, clerk_id: Str) -> Bool {
-  claim result == any at in 0..@history.size {
-    @history[at].checked_by == clerk_id and @still_stands(at)
-  }
+  claim result
+    == any at in 0..@history.size { @history[at].checked_by == clerk_id and @still_stands(at) }
 
   @entries.any(entry => {
     entry.finding is not :unchecked

@@ -82,7 +82,9 @@ pub fn PlainDesk.proposal(self, complaint: PlainComplaint) -> Proposal {
 }
 
 pub fn PlainDesk.proposes_large_refund(self, complaint: PlainComplaint) -> Bool {
-  complaint.outcome is none and @proposal(complaint) is :close(:refunded(amount)) and amount > 20_000
+  complaint.outcome is none
+    and @proposal(complaint) is :close(:refunded(amount))
+    and amount > 20_000
 }
 
 pub fn PlainDesk.is_barred(self, complaint: PlainComplaint, clerk: Str) -> Bool {
