@@ -1,3 +1,5 @@
+import ./spaces { with_plain_spaces }
+
 // The number on a fare card. It's kept as bare digits, so that another way of spacing it can't
 // pass for another card and earn a second refund.
 pub type CardNumber = distinct Text
@@ -10,7 +12,9 @@ pub CardNumber is Shown, FromText {
     Str(self).bytes.chunks(4).map(group => group.utf8_lossy()).join(" ")
   }
 
-  fn read(text: Str) -> CardNumber? { CardNumber.of(text.replace(" ", "").replace("-", "")) }
+  fn read(text: Str) -> CardNumber? {
+    CardNumber.of(with_plain_spaces(text).replace(" ", "").replace("-", ""))
+  }
 }
 
 pub fn CardNumber.last_four(self) -> Text { Str(self).bytes[12..].utf8_lossy() }

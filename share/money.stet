@@ -1,4 +1,5 @@
 // Colombian pesos, which have no cents in a fare.
+import ./spaces { with_plain_spaces }
 
 // One fare or one charge. The limit is far above any bus fare, and catches a slip of the finger.
 pub type Pesos = distinct Int where 0 <= it <= 100_000
@@ -10,7 +11,8 @@ pub Pesos is Shown, FromText {
 
   // Colombians write 3.200 for what this app shows as $3,200, so both are read.
   fn read(text: Str) -> Pesos? {
-    number = text.trim().strip_prefix("$") else text
+    plain = with_plain_spaces(text)
+    number = plain.trim().strip_prefix("$") else plain
     with_commas = number.trim().replace(".", ",")
     (first, rest) = with_commas.cut(',')
     if rest is some(last) and (first.is_empty() or last.size != 3) { return none }

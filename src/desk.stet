@@ -9,6 +9,7 @@ import ../share/bogota
 import ../share/card { CardNumber }
 import ../share/entries { count_unchecked }
 import ../share/outcome { Status }
+import ../share/spaces { with_plain_spaces }
 import ./access
 import ./account { name_of }
 import ./complaint { Complaint }
@@ -56,7 +57,7 @@ export query list(staff: Staff, db: State, tray: Tray, query: Query) -> ServerPa
   if CardNumber.read(query.search) is some(card) {
     found.retain(summary => summary.card == card)
   } else {
-    words = query.search_words()
+    words = query.with_search(with_plain_spaces(query.search)).search_words()
     found.retain(summary => words.all(word => summary.mentions(word)))
   }
 
