@@ -27,3 +27,37 @@ test "a name of 100 W's stays inside a complaint's boxes" with scenarios, test_t
     expect not tab.overflows_horizontally(css("html"))
   })
 }
+
+// Nothing around the name is too narrow for it, or reaches past the window's edge. The bar at the
+// top may cut it short.
+fn expect_fit(tab: BrowserTab, name: Str, width: Int) {
+  expect not tab.overflows_horizontally(css("html, .shell > header"))
+  holders = css("main *", showing: name)
+  expect not tab.overflows_horizontally(holders)
+  expect tab.bounding_boxes(holders).all(box => box.x >= 0.0 and box.x + box.width <= F64(width))
+}
+
+test "any name stays inside its box on every screen that shows one" with scenarios, test_tabs {
+  set_time_limit(3m)
+  name: Text = each("W".repeat(100), "Wilma Wong ".repeat(9) + "W", "🚌".repeat(100))
+  width = each(1280, 800, 390)
+  play(() => {
+    (clerk, rider, id) = desk_with(name)
+    phone = rider.open_tab("/complaints/{id}")
+    phone.resize(width, 800)
+    expect_fit(phone, name, width)
+
+    tab = clerk.open_tab("/desk/{id}")
+    tab.resize(width, 800)
+    for address in ["/desk/{id}", "/desk", "/desk?tray=closed", "/people", "/refunds"] {
+      tab.visit(address)
+      expect_fit(tab, name, width)
+    }
+
+    // The ledger's filter lists the clerks, and then shows the one that's chosen.
+    tab.click(css("button:not(th *)", text: "Granted by"))
+    expect_fit(tab, name, width)
+    tab.click(css(".floating-panel input[type=checkbox]"))
+    expect_fit(tab, name, width)
+  })
+}
