@@ -8,7 +8,9 @@
 /* The frame */
 .shell > header { border-top: 4px solid var(--bus-red) }
 .brand svg { box-sizing: content-box; padding: 0.3rem; border-radius: 0.45rem; background: var(--bus-red); color: white }
-.account-link { display: flex; align-items: center; gap: 0.5rem; color: inherit; line-height: 1.15; text-decoration: none }
+.account-link { display: flex; min-width: 0; align-items: center; gap: 0.5rem; color: inherit; line-height: 1.15; text-decoration: none }
+.shell > header > .row { flex: 0 1 auto; flex-wrap: nowrap; min-width: 0; max-width: 22rem }
+.account-link > .wide-only { overflow: hidden; text-overflow: ellipsis; white-space: nowrap }
 .account-link small { display: block; color: var(--muted-foreground); text-transform: capitalize }
 .small-form { max-width: 28rem }
 .figure { font-size: 1.4rem; font-weight: 650; font-variant-numeric: tabular-nums }
@@ -18,6 +20,11 @@
   .with-aside { grid-template-columns: minmax(0, 1fr) 20rem }
   .aside-first > aside { order: 1 }
 }
+
+/* A name may be 100 letters with no space. `person-filter` goes around a table that filters by one. */
+.person, .person-filter [popover] label { overflow-wrap: anywhere; white-space: normal }
+.person-filter [popover] { max-width: 19rem }
+@media (width >= 40rem) { td.person { min-width: 9rem } }
 
 /* Signing in */
 .sign-in { width: 100%; max-width: 24rem; margin-inline: auto }

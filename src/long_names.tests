@@ -1,5 +1,5 @@
 // Lays the screens out in Chromium, with the longest names that are allowed.
-import test_tabs { BrowserTab, css }
+import test_tabs { BrowserTab, css, role }
 import server/scenarios { TestClient }
 import ./complaints { charged_twice, complain }
 import ./decisions { settle }
@@ -32,7 +32,9 @@ test "a name of 100 W's stays inside a complaint's boxes" with scenarios, test_t
 // top may cut it short.
 fn expect_fit(tab: BrowserTab, name: Str, width: Int) {
   expect not tab.overflows_horizontally(css("html, .shell > header"))
-  holders = css("main *", showing: name)
+
+  // A table has a box of its own, which reaches into the margins and may scroll whatever the names.
+  holders = css("main :not(:has(table), table, tbody, tr)", showing: name)
   expect not tab.overflows_horizontally(holders)
   expect tab.bounding_boxes(holders).all(box => box.x >= 0.0 and box.x + box.width <= F64(width))
 }
@@ -57,7 +59,7 @@ test "any name stays inside its box on every screen that shows one" with scenari
     // The ledger's filter lists the clerks, and then shows the one that's chosen.
     tab.click(css("button:not(th *)", text: "Granted by"))
     expect_fit(tab, name, width)
-    tab.click(css(".floating-panel input[type=checkbox]"))
+    tab.click(role(:checkbox))
     expect_fit(tab, name, width)
   })
 }

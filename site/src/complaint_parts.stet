@@ -32,7 +32,7 @@ pub view AnswerCard(answer: Answer, closed_by: Text? = none) {
     if answer.outcome is :refunded(amount) { <p class="amount">{pesos_text(amount)}</p> }
     <p>{answer.outcome.explanation()}</p>
     if not answer.note.is_blank() { <blockquote class="written">{answer.note}</blockquote> }
-    <small class="muted">
+    <small class="muted person">
       "Closed on {locale.date(bogota.date(answer.closed_at))}"
       if closed_by is some(name) { " by {name}" }
     </small>
@@ -44,7 +44,7 @@ pub view Story(complaint: Details, rider: Text) {
     <div class="row">
       <Avatar name={rider}/>
       <div>
-        <strong>{rider}</strong>
+        <strong class="person">{rider}</strong>
         <div class="muted">"Sent " <RelativeTime at={complaint.filed_at} is_past={true}/></div>
       </div>
     </div>

@@ -86,7 +86,7 @@ view Figures(overview: Overview) {
 fn columns_for(tray: Tray) -> List<Column> {
   shared: List<Column> = [
     column("id", "Complaint", sortable: false),
-    column("rider", "Rider", sortable: false, cell_class: "wrap"),
+    column("rider", "Rider", sortable: false, cell_class: "person"),
     column("card", "Card"),
     column("day", "Day of travel"),
     column("status", "Status", cell_class: "card-top"),

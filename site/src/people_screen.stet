@@ -11,7 +11,7 @@ import ./layout { Field, Shell }
 view PeopleScreen() at "/people" in Shell {
   live everyone = await Server.people.list()
   live columns = [
-    column("name", "Name"),
+    column("name", "Name", cell_class: "person"),
     column("email", "Email"),
     column("role", "Role", filter: true),
     column("account", "Account", has_data: false),

@@ -39,7 +39,7 @@ view RefundsScreen(month: time.YearMonth? = none) at "/refunds" in Shell {
       </div>
       <ServiceBars by_service={@ledger.by_service}/>
     </div>
-    <RefundTable refunds={@ledger.refunds}/>
+    <div class="person-filter"><RefundTable refunds={@ledger.refunds}/></div>
   }
 }
 
@@ -68,7 +68,7 @@ view RefundTable(refunds: List<Refund>) {
     column("card", "Card"),
     column("day", "Day of travel"),
     column("granted_on", "Granted on"),
-    column("granted_by", "Granted by", filter: true),
+    column("granted_by", "Granted by", filter: true, cell_class: "person"),
     column("amount", "Refund", cell_class: "card-top"),
   ]
   live table = data_table.table(refunds, it => it.complaint_id, @columns)
