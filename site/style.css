@@ -46,6 +46,7 @@ tr:has(.overcharged) { --row-background: color-mix(in oklab, var(--destructive) 
 .verdict .amount { color: var(--success); font-size: 2.5rem; font-weight: 700; line-height: 1 }
 .verdict > button, .verdict > form > button { width: 100% }
 .alert { max-width: none }
+.charges td:nth-child(2) { white-space: normal }
 .totals { grid-template-columns: repeat(3, 1fr) }
 
 /* On a phone, each charge still has to fit beside the right one. */

@@ -82,6 +82,17 @@ test "a transfer from the day before is named, and the day's first trip comes af
   })
 }
 
+test "a transfer from the day before leaves room for every amount beside the form"
+    with scenarios, test_tabs {
+  play(() => {
+    tab = page_for([tap_at("00:10", :feeder, 50), tap_at("07:00", :trunk, 32_000)])
+    tab.resize(1200, 900)
+    tab.click("Change")
+    expect tab.has_text(css(".charges"), "Transfer from the day before")
+    expect not tab.overflows_horizontally(css(".charges"))
+  })
+}
+
 test "the longest complaint shows every tap" with scenarios, test_tabs {
   play(() => {
     expect page_for(List.filled(30, tap_at("06:00", :zonal, 2900))).count(css(".overcharged")) == 29

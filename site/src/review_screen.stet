@@ -65,7 +65,9 @@ view RelatedComplaints(related: List<Related>) {
     <ul class="list related">
       for other in related {
         <li>
-          <div><a href="/desk/{other.id}">{other.id}</a> <small class="person">{other.rider}</small></div>
+          <div>
+            <a href="/desk/{other.id}">{other.id}</a> <small class="person">{other.rider}</small>
+          </div>
           <StatusBadge status={other.status}/>
         </li>
       }
@@ -79,7 +81,9 @@ view History(review: Review) {
     <ol class="history">
       for i, check in review.history key i {
         <li>
-          <p class="person">"{check.clerk} {past_tense(check.entry)} {tap_name(check.entry.tap)}"</p>
+          <p class="person">
+            "{check.clerk} {past_tense(check.entry)} {tap_name(check.entry.tap)}"
+          </p>
           <small class="muted"><RelativeTime at={check.checked_at} is_past={true}/></small>
         </li>
       }
