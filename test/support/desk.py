@@ -53,7 +53,7 @@ def join(rider, log):
 
 def invite_clerk(supervisor, clerk, log):
     supervisor.call("people/invite", name="Cata", email="cata@example.com", role="clerk")
-    code = wait_for(lambda: re.search(r"/reset#(\S+)", log.read_text()))[1]
+    code = wait_for(lambda: re.search(r"/reset#(\w+)", log.read_text()))[1]
     clerk.call("reset/set_password", code=code, password=PASSWORD)
     clerk.call("account/sign_in", email="cata@example.com", password=PASSWORD)
 
