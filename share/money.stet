@@ -11,6 +11,8 @@ pub Pesos is Shown, FromText {
 
   // Colombians write 3.200 for what this app shows as $3,200, so both are read.
   fn read(text: Str) -> Pesos? {
+    // Every saved amount is read this way as the server starts, so bare digits take a short cut.
+    if text.parse_digits(10) is some(bare) { return Pesos.of(bare) }
     plain = with_plain_spaces(text)
     number = plain.trim().strip_prefix("$") else plain
     with_commas = number.trim().replace(".", ",")
