@@ -3,6 +3,8 @@
 ## Open questions
 Each has the answer that the desk uses today.
 - **Is taking off an added tap a finding?** No, it's an undo, and the tap is gone. So a clerk who takes off a tap that a colleague added, and made no other finding, can grant the refund, even if that made it larger. The history shows it.
+- **What if one person has two staff accounts?** The desk takes them for two people. A supervisor can invite a second address of their own as a clerk, and so grant a large refund on their own findings. The history and the ledger name both accounts.
+- **Should small refunds be added up?** They aren't. One clerk can grant any number of refunds of up to $20,000 alone, each for a different card or day.
 
 ## Rules that always hold
 Who may do what:
@@ -19,7 +21,7 @@ The replay:
 - Taps are replayed in time order, under the fares in force on the day of the trip.
 - A transfer never restarts the window.
 - A transfer from the day before is neither refunded nor counted against a refund, and never starts a window.
-- Nobody owes two full fares within one window.
+- Nobody owes two full fares within one window on the same day.
 - Only confirmed taps count toward a refund.
 
 Refunds:
@@ -51,7 +53,7 @@ Refunds:
 - Declining a complaint takes a reason, which the rider reads. Riders aren't shown which clerk handled their complaint.
 - A rider is mailed a link when their complaint is decided. The mail names no card, trip or amount.
 - The ledger lists a refund under the month in which it was granted. Its totals by service count only overcharges, so they can add up to more than was refunded.
-- Any name that's allowed stays inside its box on every screen, on a phone too.
+- Any name that's allowed stays inside its box on every screen, on a phone too. It wraps, except in the top bar, which cuts it short.
 
 The owner has decided these, knowing what each costs:
 - **The clerk isn't asked to tick that a list is the whole day,** since that would be ticked from habit. The app never sees the operator's records. If a rider leaves a tap out and the clerk doesn't add it, a day that was charged rightly can be refunded, even after a fuller complaint got "Nothing owed". One real tap that's confirmed or added twice is refunded as a double charge.
