@@ -2,16 +2,17 @@
 
 ## Open questions
 Each has the answer that the desk uses today.
-- **Is taking off an added tap a finding?** No, it's an undo, and the tap is gone. So a clerk who takes off a tap that a colleague added, and made no other finding, can grant the refund, even if that made it larger. The history shows it.
-- **What if one person has two staff accounts?** The desk takes them for two people. A supervisor can invite a second address of their own as a clerk, and so grant a large refund on their own findings. The history and the ledger name both accounts.
-- **Should small refunds be added up?** They aren't. One clerk can grant any number of refunds of up to $20,000 alone, each for a different card or day.
+- **Do staff see the records on a complaint of their own?** Not the taps, since they're its rider, and could otherwise read any card's day by complaining about it. They can still tell that it has records, from the open list, the download and the proposal.
+- **What if the operator has no taps for a card's day?** A file can't say so, since each line is a tap. That day stays in the download, and its complaint is checked by hand.
+- **What if a card's day has more taps than a complaint can hold?** They load, but no complaint with those records can be refunded or get "Nothing owed". It can be declined.
+- **Can a wrong load be taken back?** Only by loading the same cards' days again. A supervisor who does that for a day that they've complained about leaves their complaint without records, so a colleague checks it by hand.
 
 ## Rules that always hold
 Who may do what:
 - A **visitor** can read the fares, join as a rider and sign in.
 - A **rider** files complaints, and sees only their own. Nobody files, changes or withdraws a complaint in someone else's name.
-- A **clerk** sees every complaint and refund. Only clerks and supervisors check taps and decide complaints.
-- A **supervisor** can do a clerk's work too. Only a supervisor changes the fares and the transfer window, sees people's email addresses, and gives out roles.
+- A **clerk** sees every complaint and refund. Only clerks and supervisors check taps, match them with the records and decide complaints.
+- A **supervisor** can do a clerk's work too. Only a supervisor changes the fares and the transfer window, loads the operator's records, sees people's email addresses, and gives out roles.
 - Staff ride the buses too, but nobody checks or decides a complaint from their own account.
 - A clerk never changes what a rider reported: the card, the day, the story or the taps. A correction is kept beside the rider's tap.
 - Once checking has begun, a rider can only withdraw a complaint, which keeps its findings and its history.
@@ -24,11 +25,17 @@ The replay:
 - Nobody owes two full fares within one window on the same day.
 - Only confirmed taps count toward a refund.
 
+The operator's records:
+- A complaint *has records* when its card's day was last loaded by someone other than its rider.
+- When a complaint has records, its refund or "Nothing owed" rests on every recorded tap, each once, and on no other. "Not in the records" then needs none of the rider's taps to equal a recorded one.
+- A rider learns nothing of the records, not even that they're loaded, except from the findings and outcome of their own complaint.
+- A file is loaded whole or not at all, and changes no finding and no closed complaint.
+
 Refunds:
 - A card's day is refunded only once, however many complaints mention it.
 - A refund is exactly what the replay proposes, and is granted only when every tap has been checked.
 - A refund is never more than the card was charged.
-- Nobody grants a refund of more than $20,000 that rests on a finding of their own, not even a supervisor.
+- Nobody grants a refund of more than $20,000 that rests on a finding of their own, or on records that they loaded, not even a supervisor.
 - Only a refund uses up a card's day. After any other outcome, a new complaint about it can still be refunded.
 - What a rider is told is true. "Nothing owed" means that every tap was checked and the replay owes nothing, "Not in the records" that none of their taps was found, and "Already refunded" that another complaint was refunded for that card's day. A declined complaint has a reason.
 - A tap that a clerk added is only sent to the rider, or counted, while one of the rider's own is confirmed or corrected.
@@ -49,18 +56,33 @@ Refunds:
 - A clerk confirms a tap, corrects it to what the records say, or marks it not found, and can undo that while the complaint is open. They can add a tap that was left out only once one of the rider's own is confirmed or corrected.
 - While none of the rider's own taps is confirmed or corrected, the added ones are set aside: they aren't listed or sent to the rider, and nothing is proposed from them. They come back once one is.
 - Each complaint is replayed from its own taps. Before granting a refund, the clerk is warned if another open complaint is about the same card's day, or if the day isn't over. If such a complaint has come in since they looked, the grant is stopped, and they can press again.
-- A refund of more than $20,000 is granted only by someone who made none of the findings that now stand on its taps, whether confirmed, corrected, not found or added. One that was undone or replaced doesn't count. Anyone who made one reads "A refund over $20,000 needs a second person" in place of the Grant button, and can still decline. The desk's open list marks each such proposal "Needs a second person". The rider sees none of this.
+- A refund of more than $20,000 is granted only by someone who made none of the findings that now stand on its taps, whether confirmed, corrected, not found or added. One that was undone or replaced doesn't count. Whoever loaded the complaint's records counts as having made one. Anyone who made one reads "A refund over $20,000 needs a second person" in place of the Grant button, and can still decline. The desk's open list marks each such proposal "Needs a second person". The rider sees none of this.
+- On the Records screen, staff download a CSV with the columns Card and Day. It lists, once each, the cards' days that are over in Bogotá and have an open complaint without records. The screen lists each load, newest first: who, when, and how many cards' days and taps.
+- The operator's file is a CSV of up to 2 MB (2,000,000 bytes), headed exactly `Card,Day,Time,Service,Charged`. Cards and amounts are read as typed ones are, a day is written 2026-03-04, a time 07:30, and a service trunk, zonal, feeder or cable. Quotes, blank lines, Windows line ends and a byte order mark are accepted, and so is a heading with no taps.
+- A file has every tap of each card's day that it mentions, in any order, and replaces that card's day's earlier records. Two equal lines are two taps.
+- A wrong heading, a bad line, or a day that isn't over in Bogotá refuses the whole file, naming the first such line and why. Blank lines count in the numbering.
+- The open list marks each complaint that has records, and staff see them beside the rider's taps. A closed complaint shows no records, since a later file may replace them.
+- "Match with the records" replaces every finding, and they all then belong to whoever pressed. Each step takes the rider's remaining taps in replay order, as they were reported, and no recorded tap is used twice:
+  1. A tap already corrected to a recorded one keeps that correction.
+  2. A tap that equals a recorded one is confirmed.
+  3. Any other is corrected to the nearest recorded tap of its service within 10 minutes, or else is not found. A tie goes to the first in replay order.
+  4. The recorded taps left over become the only added ones.
+- Matching changes nothing, and says why, if steps 1 and 2 find fewer than half of the rider's taps, if the complaint would exceed 50 taps, or if it or its records changed since the clerk looked. Loading the same taps again counts as a change. Checking by hand remains.
+- If the records rule out a refund, "Nothing owed" or "Not in the records", staff read "These findings differ from the records" in place of that proposal, and can still decline. The rider sees none of this.
 - Declining a complaint takes a reason, which the rider reads. Riders aren't shown which clerk handled their complaint.
 - A rider is mailed a link when their complaint is decided. The mail names no card, trip or amount.
 - The ledger lists a refund under the month in which it was granted. Its totals by service count only overcharges, so they can add up to more than was refunded.
 - Any name that's allowed stays inside its box on every screen, on a phone too. It wraps, except in the top bar, which cuts it short.
 
 The owner has decided these, knowing what each costs:
-- **The clerk isn't asked to tick that a list is the whole day,** since that would be ticked from habit. The app never sees the operator's records. If a rider leaves a tap out and the clerk doesn't add it, a day that was charged rightly can be refunded, even after a fuller complaint got "Nothing owed". One real tap that's confirmed or added twice is refunded as a double charge.
+- **The clerk isn't asked to tick that a list is the whole day,** since that would be ticked from habit. That matters for a complaint without records. If its rider leaves a tap out and the clerk doesn't add it, a day that was charged rightly can be refunded, even after a fuller complaint got "Nothing owed". One real tap that's confirmed or added twice on it is refunded as a double charge.
 - **Any rider can name any card,** since the desk has no register of cards. A refund is therefore owed to the card, and not to the person who complained. Once one of their taps is confirmed or corrected, whoever complained sees the taps that a clerk corrects or adds, and is told if the day was already refunded, so a clerk who doubts them should decline. A stranger's near guess is enough if the clerk corrects it.
 - **The desk only records a refund.** Staff download each month's refunds for the operator to credit. Nothing is marked as paid, so a second download of a month repeats the first one's lines.
 - **A charge that was too low counts against one that was too high,** within the day. A rider who paid too little is never billed.
 - **There's no limit on transfers.** Every boarding in the window is a transfer, even a second tap on the same bus. A clerk who finds that it paid for a companion can decline the complaint.
 - **Taps have no seconds.** Of two in one minute, the one that was charged more is replayed first. If they were on different services and it really came second, the refund can be a little off.
 - **Past fares may be corrected,** since a new desk has to enter them and a typing slip has to be mended. A day that was refunded under the wrong fares isn't refunded again.
+- **Taking off an added tap is an undo, and not a finding.** So a clerk who takes off a tap that a colleague added, and made no other finding, can grant the refund, even if that made it larger. The history shows it.
+- **Two staff accounts are taken for two people.** A supervisor can invite a second address of their own as a clerk, and so grant a large refund on their own findings. The history and the ledger name both accounts.
+- **Small refunds aren't added up.** One clerk can grant any number of refunds of up to $20,000 alone, each for a different card or day.
 - **The desk is in English.**
