@@ -49,9 +49,10 @@ tr:has(.overcharged) { --row-background: color-mix(in oklab, var(--destructive) 
 .charges td:nth-child(2) { white-space: normal }
 .totals { grid-template-columns: repeat(3, 1fr) }
 
-/* On a phone, each charge still has to fit beside the right one. */
+/* On a phone, each charge still has to fit beside the right one, so a service is named under its time. */
 @media (width < 40rem) {
-  .charges :is(th, td):nth-child(2), .charges .service-label { display: none }
+  .charges :is(th, td):nth-child(2), .charges .service-icon { display: none }
+  .charges .tap-name { display: grid; gap: 0 }
   .charges :is(th, td) { padding-inline: 0.3rem; font-size: 0.8rem }
   .totals dd { font-size: 1.2rem }
 }

@@ -5,7 +5,7 @@ import ../share/replay { charged_twice_after }
 import ../share/taps { Tap, tap_at }
 import ../share/tariff { flat_tariff }
 import ./account { joined }
-import ./checks { confirm_all }
+import ./checks { confirm_all, look_up }
 import ./complaints { charged_twice, complain }
 import ./decisions { settle }
 import ./fares { set_fares, set_usual_fares }
@@ -117,5 +117,33 @@ test "a rider is shown why nothing is owed, but no sum for a day that was alread
     })
 
     expect totals == ["$2,900 $2,900 $0", "$6,100 $3,100 $3,000", ""]
+  })
+}
+
+test "a replay is called an estimate only until the last tap is checked" with scenarios, test_tabs {
+  play(() => {
+    (clerk, ana) = (set_usual_fares(), joined("ana"))
+    id = complain(ana, charged_twice())
+    headings = [0, 1].map(position => {
+      clerk.send(Server.checks.mark(look_up(clerk, id, position), :confirmed))
+      ana.open_tab("/complaints/{id}").texts(css(".replay hgroup > *")).join(": ")
+    })
+
+    expect headings == [
+      "If the records agree with you: This is an estimate until a clerk has checked each tap.",
+      "Your taps as checked: Every tap has been checked. The desk has yet to decide.",
+    ]
+  })
+}
+
+test "on a phone, the table names each service, and Withdraw looks like a button"
+    with scenarios, test_tabs {
+  play(() => {
+    tab = page_for(charged_twice() + [tap_at("07:00", :feeder, 32_000)])
+    tab.resize(each(390, 360), 800)
+    expect tab.texts(css(".charges tbody td:first-child"))
+      == ["06:00 Zonal bus", "06:40 Trunk bus", "07:00 Feeder bus"]
+    expect not tab.overflows_horizontally(css(".charges"))
+    expect tab.texts(css("main > header button:not(.ghost)")) == ["Withdraw…"]
   })
 }

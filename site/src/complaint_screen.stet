@@ -17,7 +17,7 @@ view ComplaintScreen(id: Text) at "/complaints/{id}" in Shell {
       <a class="button" href="/complaints/{id}/change">"Change"</a>
     }
     if @complaint.answer is none {
-      <button class="ghost" on.click={await withdraw(id)}>"Withdraw…"</button>
+      <button on.click={await withdraw(id)}>"Withdraw…"</button>
     }
   </ComplaintHeader>
   <div class="with-aside aside-first">
@@ -86,12 +86,18 @@ view Estimate(complaint: Details) {
     it.confirmed_tap()
   })
 
+  live is_checked = count_unchecked(complaint.entries) == 0
+
   <ReplayCard
-    title="If the records agree with you"
+    title={if @is_checked { "Your taps as checked" } else { "If the records agree with you" }}
     taps={@taps}
     tariff={complaint.tariff}
     midnight_rule={complaint.midnight_rule}
   >
-    "This is an estimate until a clerk has checked each tap."
+    if @is_checked {
+      "Every tap has been checked. The desk has yet to decide."
+    } else {
+      "This is an estimate until a clerk has checked each tap."
+    }
   </ReplayCard>
 }
