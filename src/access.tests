@@ -14,6 +14,7 @@ import ./decisions { seen_case, settle }
 import ./fares { set_usual_fares }
 import ./main { play }
 import ./people { invited }
+import ./records { load_day }
 import ./report { Report }
 
 // This finds each export by itself, and fails if a rider can see or change what's another's, or use
@@ -67,7 +68,7 @@ test "no request breaks a rule or crashes" with scenarios {
 
 // List what a lower role may use after `except`, so that a route that's added later is refused too.
 const only_for_supervisors =
-  "/_calls/fares/* /_calls/people/* except /_calls/fares/periods /_calls/fares/on_day"
+  "/_calls/fares/* /_calls/people/* /_calls/records/load except /_calls/fares/periods /_calls/fares/on_day"
 
 // This is called for each of two users, on one server. If the test can't make an export work, it
 // prints a line to add here, and a release waits for that.
@@ -90,13 +91,14 @@ fn set_up_users(name: Str) -> Customer {
   clerk.send(Server.decisions.decline(seen_case(clerk, declined), "No, {name}."))
   amend_and_undo(user, name)
   check_and_undo(user, clerk)
+  load_day(admin, charged_twice(), "2027-02-18")
   Customer {
     people: [user],
     staff: [copy admin, copy clerk],  // They may see every user's data.
     staff_only: [
       "/_calls/checks/*", "/_calls/decisions/*", "/_calls/desk/*", "/_calls/refunds/*",
       "/downloads/*", "/_calls/review/*", "/_calls/people/*", "/_calls/fares/add",
-      "/_calls/fares/correct", "/_calls/fares/remove",
+      "/_calls/fares/correct", "/_calls/fares/remove", "/_calls/records/*",
     ],
     refused: [(signed_out, "/_calls/account/me"), (clerk, only_for_supervisors)],
     leavers: [(leaver, admin.new_call(Server.people.set_disabled(leaver_id, true)))],

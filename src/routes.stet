@@ -10,6 +10,7 @@ import ./decisions
 import ./desk
 import ./fares
 import ./people
+import ./records
 import ./refunds
 import ./reset
 import ./review
@@ -30,6 +31,7 @@ pub fn add(edit router: backend.Router) {
   desk.add_routes(edit router)
   fares.add_routes(edit router)
   people.add_routes(edit router)
+  records.add_routes(edit router)
   refunds.add_routes(edit router)
   refunds.add_download(edit router)
   reset.add_routes(edit router)

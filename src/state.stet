@@ -5,6 +5,7 @@ import server/members
 import server/private_rows { Private }
 import server/saved_state
 import server/store
+import ../share/taps { Tap }
 import ../share/tariff { Tariff }
 import ./complaint {
   CardDay, Complaint, ComplaintIndexes, is_clerks_change, is_riders_change, is_signed,
@@ -17,6 +18,12 @@ pub type UserName = Text
 
 pub data SavedTariff { tariff: Tariff, set_by: Text, set_at: Moment }
 
+// A file of the operator's records, and how many cards' days and taps it had.
+pub data Load { loaded_by: Text, loaded_at: Moment, days: Int, taps: Int }
+
+// Every tap that the operator has for a card's day, in replay order.
+pub data Records { load_id: Text, loaded_by: Text, taps: List<Tap> }
+
 pub type State {
   // By user id. Show these to others, and not email addresses.
   pub names: store.Table<Text, UserName> = store.Table(),
@@ -27,6 +34,10 @@ pub type State {
     store.Table(),
   // The id of the one complaint under which a card's day was refunded.
   pub refunded_days: store.Table<CardDay, Text> = store.Table(),
+  // By id, which puts them in the order they were loaded.
+  pub loads: store.Table<Text, Load> = store.Table(),
+  // From the last file that mentioned each card's day. Riders mustn't learn what's here.
+  pub records: store.Table<CardDay, Records> = store.Table(),
 }
 
 pub State is store.Tables
@@ -77,7 +88,7 @@ pub State is saved_state.Stored {
 
   // This runs after every change. If a rule is broken, nothing is saved.
   fn rules(before: State, after: State, edit tx: saved_state.Tx) {
-    State { names, tariffs, complaints, refunded_days } = after
+    State { names, tariffs, complaints, refunded_days, loads, records } = after
     is_staff = tx.role >= Role.clerk.rank()
     is_supervisor = tx.role >= Role.supervisor.rank()
 
@@ -87,6 +98,26 @@ pub State is saved_state.Stored {
     fares_are_kept = tariffs.all_changes(before.tariffs, (_, _, _) => is_supervisor)
     kept_fares = tx.keeps_rule("only a supervisor changes the fares", fares_are_kept)
     proved require kept_fares
+
+    is_own_load = records.all_changes(before.records, (_, _, new_row) => {
+      is_supervisor and new_row?.loaded_by == tx.user_id
+    })
+
+    kept_records = tx.keeps_rule("only a supervisor loads records, in their own name", is_own_load)
+    proved require kept_records
+
+    is_new_load = loads.all_changes(before.loads, (_, old_row, new_row) => {
+      (none, some(load)) = (old_row, new_row) else return false
+      is_supervisor and load.loaded_by == tx.user_id and load.loaded_at == tx.now
+    })
+
+    kept_loads = tx.keeps_rule("a load stays listed, with who made it and when", is_new_load)
+    proved require kept_loads
+
+    stands_alone = records.all_changes(before.records, (_, _, _) => false)
+      or complaints.all_changes(before.complaints, (_, _, _) => false)
+    kept_findings = tx.keeps_rule("loading changes no complaint", stands_alone)
+    proved require kept_findings
 
     has_its_rider = complaints.all_changes(before.complaints, (_, old_row, new_row) => {
       new_row is some(row) and row.owner == (old_row?.owner else tx.user_id)

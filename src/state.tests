@@ -358,3 +358,42 @@ test "a card's day is refunded only once" {
   expect refusal(before, "cata", :clerk, db => db.refunded_days.remove(refunded.card_day()))
     == "a refunded day stays refunded"
 }
+
+// ## The operator's records
+
+fn load_anas_day(edit db: State, loaded_by: Str, taps: [Tap] = []) {
+  db.records.put(with_findings(:confirmed).card_day(), Records { load_id: "1", loaded_by, taps })
+}
+
+test "only a supervisor loads records, in their own name" {
+  rule = "only a supervisor loads records, in their own name"
+  var before = State {}
+  expect refusal(before, "sara", :supervisor, db => load_anas_day(edit db, "sara")) == ""
+  expect refusal(before, "sara", :supervisor, db => load_anas_day(edit db, "cata")) == rule
+  expect refusal(before, "cata", :clerk, db => load_anas_day(edit db, "cata")) == rule
+  load_anas_day(edit before, "sara")
+  card_day = with_findings(:confirmed).card_day()
+  expect refusal(before, "sara", :supervisor, db => db.records.remove(card_day)) == rule
+}
+
+test "a load stays listed, with who made it and when" {
+  rule = "a load stays listed, with who made it and when"
+  load = Load { loaded_by: "sara", loaded_at: Moment.epoch(), days: 1, taps: 2 }
+  var before = State {}
+  expect refusal(before, "sara", :supervisor, db => db.loads.put("1", load)) == ""
+  expect refusal(before, "sara", :clerk, db => db.loads.put("1", load)) == rule
+  forged = each(Load { ..load, loaded_by: "cata" }, Load { ..load, loaded_at: Moment.epoch() - 1h })
+  expect refusal(before, "sara", :supervisor, db => db.loads.put("1", forged)) == rule
+  before.loads.put("1", forged)
+  expect refusal(before, "sara", :supervisor, db => db.loads.put("1", load)) == rule
+  expect refusal(before, "sara", :supervisor, db => db.loads.remove("1")) == rule
+}
+
+test "loading changes no complaint" {
+  broken = refusal(two_complaints(:unchecked), "sara", :supervisor, db => {
+    load_anas_day(edit db, "sara")
+    force(edit db, "ana", signed(with_findings(:confirmed), "sara"))
+  })
+
+  expect broken == "loading changes no complaint"
+}
