@@ -14,6 +14,8 @@ const max_refund_alone = 20_000
 pub const second_person_notice =
   "A refund over {pesos_text(max_refund_alone)} needs a second person"
 
+pub const differing_notice = "These findings differ from the records"
+
 pub fn Outcome.needs_second_person(self) -> Bool {
   self is :refunded(amount) and amount > max_refund_alone
 }

@@ -21,6 +21,14 @@ pub fn Tap.minute(self) -> Minute {
 // go by the taps alone, so the order that they were typed in can't change a refund.
 pub fn Tap.place_in_day(self) -> (Int, Int, Int) { (@minute(), -Int(@charged), Int(@service)) }
 
+// Whether each tap is in both lists the same number of times.
+pub fn are_same_taps(these: [Tap], those: [Tap]) -> Bool {
+  claim result == is_permutation(these, those)
+
+  these.size == those.size
+    and (these + those).all(tap => these.count(it => it == tap) == those.count(it => it == tap))
+}
+
 pub fn clock_text(minute: Minute) -> Text {
   "{(minute / 60).zero_pad(2)}:{(minute % 60).zero_pad(2)}"
 }

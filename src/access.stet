@@ -5,7 +5,7 @@ import server/backend { Staff, Tx, User }
 import server/private_rows { Private }
 import ./complaint { Complaint }
 import ./decisions { Proposal }
-import ./state { State }
+import ./state { Records, State }
 
 // A stranger is told the same as someone who mistyped, so they can't tell what exists.
 const no_such_complaint = "There's no such complaint."
@@ -73,6 +73,11 @@ pub fn complaint_to_handle(db: State, staff: Staff, tx: Tx, id: Str) -> (Text, C
 
   check_is_open(saved)
   (rider_id, saved)
+}
+
+// A closed complaint is given none, since a later file mustn't change what it shows.
+pub fn records_of(db: State, _: Staff, rider_id: Str, saved: Complaint) -> Records? {
+  if saved.closing is none { db.records_for(rider_id, saved.card_day()) } else { none }
 }
 
 // Nobody grants a large refund that rests on a finding of their own.

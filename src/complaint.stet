@@ -7,7 +7,7 @@ import ../share/card { CardNumber }
 import ../share/entries { Entry, confirmed_taps, count_unchecked }
 import ../share/outcome { Outcome, Status }
 import ../share/replay { MidnightRule, current_midnight_rule }
-import ../share/taps { Tap }
+import ../share/taps { Tap, are_same_taps }
 import ../share/tariff { Tariff }
 
 // A rider may list this many taps, which leaves room for those that a clerk adds.
@@ -192,6 +192,17 @@ pub fn Complaint.has_true_outcome(self, in_force: Tariff?, was_refunded: Bool) -
     :already_refunded => was_refunded
     :declined => not closing.note.is_blank()
     :withdrawn => true
+  }
+}
+
+// Whether the operator's records allow its outcome. This is true of an open complaint. It checks
+// decisions.propose, so that mustn't call it.
+pub fn Complaint.ends_as_recorded(self, recorded: [Tap]) -> Bool {
+  outcome = @outcome() else return true
+  match outcome {
+    :refunded(_) | :nothing_owed => are_same_taps(confirmed_taps(@entries), recorded)
+    :not_in_records => @entries.all(entry => entry.is_added or not recorded.has(entry.tap))
+    :already_refunded | :declined | :withdrawn => true
   }
 }
 

@@ -3,15 +3,16 @@ import calls { Seen }
 import server/backend { Staff, Tx }
 import server/private_rows { Private }
 import ../share/entries { confirmed_taps, count_unchecked }
-import ../share/outcome { Outcome, second_person_notice }
+import ../share/outcome { Outcome, differing_notice, second_person_notice }
 import ../share/replay { current_midnight_rule }
+import ../share/taps { are_same_taps }
 import ./access
 import ./answer_mail
 import ./complaint { Complaint, Note }
 import ./details { Details, describe }
-import ./state { State }
+import ./state { Records, State }
 
-pub type Proposal = check_taps | enter_fares | close(Outcome)
+pub type Proposal = check_taps | enter_fares | differs_from_records | close(Outcome)
 
 pub fn Proposal.needs_second_person(self) -> Bool {
   self is :close(outcome) and outcome.needs_second_person()
@@ -23,8 +24,8 @@ pub data Case { details: Details, proposal: Proposal, is_contested: Bool }
 
 pub type Reason = Note where not it.is_blank(), "Tell the rider why."
 
-pub fn case_for(db: State, staff: Staff, id: Str, saved: Complaint) -> Case {
-  proposal = propose(db, saved)
+pub fn case_for(db: State, staff: Staff, id: Str, saved: Complaint, records: Records?) -> Case {
+  proposal = propose(db, saved, records)
   is_contested = proposal is :close(:refunded(_)) and is_another_open(db, staff, id, saved)
   Case { details: describe(db, id, saved), proposal, is_contested }
 }
@@ -37,27 +38,38 @@ fn is_another_open(db: State, staff: Staff, id: Str, saved: Complaint) -> Bool {
   false
 }
 
-pub fn propose(db: State, saved: Complaint) -> Proposal {
+pub fn propose(db: State, saved: Complaint, records: Records?) -> Proposal {
   // Someone who only knows a card's number mustn't learn that its owner has complained.
   if saved.is_borne_out() and db.refunded_days.has(saved.card_day()) {
     return :close(:already_refunded)
   }
 
   if count_unchecked(saved.entries) > 0 { return :check_taps }
-  if not saved.is_borne_out() { return :close(:not_in_records) }
+  if not saved.is_borne_out() {
+    is_recorded = records is some(recorded)
+      and saved.entries.any(entry => not entry.is_added and recorded.taps.has(entry.tap))
+    return if is_recorded { :differs_from_records } else { :close(:not_in_records) }
+  }
+
   tariff = db.tariff_on(saved.day) else return :enter_fares
-  amount =
-    replay.refund(replay.replay(confirmed_taps(saved.entries), tariff, current_midnight_rule))
+  counted = confirmed_taps(saved.entries)
+  if records is some(recorded) and not are_same_taps(counted, recorded.taps) {
+    return :differs_from_records
+  }
+
+  amount = replay.refund(replay.replay(counted, tariff, current_midnight_rule))
   :close(if amount > 0 { :refunded(amount) } else { :nothing_owed })
 }
 
 export mutation accept(staff: Staff, edit db: State, edit tx: Tx, seen: Seen<Case>, note: Note) {
   id = seen.value.details.id
   var (rider_id, saved) = access.complaint_to_handle(db, staff, tx, id)
-  current = case_for(db, staff, id, saved)
+  records = access.records_of(db, staff, rider_id, saved)
+  current = case_for(db, staff, id, saved, records)
   outcome = match current.proposal {
     :check_taps => fail calls.invalid("Check every tap first.")
     :enter_fares => fail calls.invalid("A supervisor has to enter that day's fares first.")
+    :differs_from_records => fail calls.invalid(differing_notice)
     :close(proposed) => proposed
   }
 
@@ -93,7 +105,8 @@ export mutation decline(
 
   id = seen.value.details.id
   var (rider_id, saved) = access.complaint_to_handle(db, staff, tx, id)
-  seen.check_unchanged(case_for(db, staff, id, saved))
+  records = access.records_of(db, staff, rider_id, saved)
+  seen.check_unchanged(case_for(db, staff, id, saved, records))
   saved.close(tx, :declined, db.tariff_on(saved.day), reason)
   db.complaints.put(id, Private(rider_id, saved))
   answer_mail.queue(edit tx, rider_id, id)

@@ -29,6 +29,7 @@ pub data Summary {
   taps: Int,
   checked: Int,
   refund: Int?,
+  has_records: Bool,
   needs_second_person: Bool,
 }
 
@@ -81,6 +82,7 @@ fn Summary.mentions(self, word: Str) -> Bool {
 fn summarize(db: State, staff: Staff, id: Str, stored: Private<Complaint>) -> Summary {
   saved = access.read_as_staff(staff, stored)
   listed = saved.current_entries()
+  records = access.records_of(db, staff, stored.owner, saved)
   Summary {
     id,
     rider: name_of(db, stored.owner),
@@ -92,6 +94,8 @@ fn summarize(db: State, staff: Staff, id: Str, stored: Private<Complaint>) -> Su
     taps: listed.size,
     checked: listed.size - count_unchecked(listed),
     refund: saved.refund(),
-    needs_second_person: saved.closing is none and propose(db, saved).needs_second_person(),
+    has_records: records is not none,
+    needs_second_person: saved.closing is none
+      and propose(db, saved, records).needs_second_person(),
   }
 }

@@ -1,8 +1,15 @@
 import calls { ExportCall }
+import test_tabs { css }
 import server/scenarios { TestClient, kill, start, wait }
+import ../share/bogota { day }
 import ../share/card { CardNumber, other_card, usual_card }
 import ../share/taps { Tap, tap_at }
+import ../share/tariff { flat_tariff }
 import ./account { joined, signed_in }
+import ./checks { look_up }
+import ./complaints { complain }
+import ./decisions { settle }
+import ./fares
 import ./main { play }
 import ./people { invited }
 import ./records_file { lines_of, with_heading }
@@ -70,5 +77,79 @@ test "only a supervisor loads a file" with scenarios {
     }
 
     expect listed_loads(signed_in("admin")) == []
+  })
+}
+
+// ## Deciding
+
+// Puts the flat fares in force, and returns a supervisor, a clerk and a rider.
+pub fn flat_desk() -> (TestClient, TestClient, TestClient) {
+  admin = signed_in("admin")
+  admin.send(Server.fares.add(day("2026-01-01"), flat_tariff))
+  (admin, invited("cata", :clerk).0, joined("ana"))
+}
+
+pub fn complain_of(rider: TestClient, taps: [Tap], card: CardNumber = usual_card) -> Text {
+  complain(rider, taps, "2026-03-04", card)
+}
+
+pub const differing = "These findings differ from the records"
+
+test "the open list marks the complaints whose day someone else last loaded"
+    with scenarios, test_tabs {
+  play(() => {
+    (admin, cata, ana) = flat_desk()
+    _ = (complain_of(ana, morning()), complain_of(admin, morning()))
+    _ = (complain_of(ana, morning(), other_card), complain(ana, morning(), "2026-03-05"))
+    load_day(admin, full_day())
+    tab = cata.open_tab("/desk")
+    marks = css("tbody .badges")
+    expect tab.texts(marks).map(it => it.contains("Has records")) == [true, false, false, false]
+    load_day(invited("sara", :supervisor).0, full_day())
+    tab.reload()
+    expect tab.texts(marks).map(it => it.contains("Has records")) == [true, true, false, false]
+  })
+}
+
+test "a refund or “Nothing owed” needs just the recorded taps" with scenarios, test_tabs {
+  trunk = morning()[0]
+  lists: List<List<Tap>> = [[trunk], [trunk, trunk], morning() + [trunk], full_day()]
+  listed = each(lists)
+  play(() => {
+    (admin, cata, ana) = flat_desk()
+    id = complain_of(ana, listed)
+    load_day(admin, morning())
+    expect settle(cata, id) fails e and e.message == differing
+    tab = cata.open_tab("/desk/{id}")
+    expect tab.texts(css(".verdict h2")) == [differing]
+    expect tab.texts(css(".verdict button")) == ["Decline…"]
+    expect not ana.open_tab("/complaints/{id}").screen().contains("differ from")
+
+    load_day(admin, listed.reversed())
+    expect settle(cata, id) is :refunded(_) | :nothing_owed
+  })
+}
+
+test "“Not in the records” needs none of the rider's taps to equal a recorded one" with scenarios {
+  play(() => {
+    (admin, cata, ana) = flat_desk()
+    id = complain_of(ana, morning())
+    for position in [0, 1] {
+      cata.send(Server.checks.mark(look_up(cata, id, position), :not_found))
+    }
+
+    load_day(admin, morning()[1..])
+    expect settle(cata, id) fails e and e.message == differing
+    load_day(admin, [tap_at("07:00", :trunk, 200), tap_at("07:31", :zonal, 3200)])
+    expect settle(cata, id) == :not_in_records
+  })
+}
+
+test "“Already refunded” needs no more than it does without records" with scenarios {
+  play(() => {
+    (admin, cata, ana) = flat_desk()
+    expect settle(cata, complain_of(ana, morning())) == :refunded(3000)
+    load_day(admin, full_day())
+    expect settle(cata, complain_of(ana, evening())) == :already_refunded
   })
 }

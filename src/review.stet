@@ -28,7 +28,8 @@ pub data Review {
 
 export query one(staff: Staff, db: State, now: Now, id: Text) -> Review {
   (rider_id, saved) = access.any_complaint(db, staff, id)
-  case = case_for(db, staff, id, saved)
+  records = access.records_of(db, staff, rider_id, saved)
+  case = case_for(db, staff, id, saved, records)
   Review {
     case,
     rider: name_of(db, rider_id),

@@ -69,6 +69,16 @@ fn State.start_of_fares_on(self, day: time.Date) -> time.Date? {
   @tariffs.all().keys().filter(start => start <= day).max()
 }
 
+// A complaint has records when its card's day was last loaded by someone other than its rider.
+pub fn State.records_for(self, rider_id: Str, card_day: CardDay) -> Records? {
+  spec loaded = @records.row(card_day)
+  claim (result is none) == (loaded is none or loaded?.loaded_by == rider_id)
+  claim result is none or result == loaded
+
+  found = try @records.get(card_day)
+  if found.loaded_by == rider_id { none } else { found }
+}
+
 pub const database = saved_state.Database<State>.new()
 
 // Users sign in with an email address that they've shown is theirs. Their session is in a cookie.
@@ -156,6 +166,16 @@ pub State is saved_state.Stored {
 
     kept_outcome = tx.keeps_rule("a complaint's outcome is true", is_true)
     proved require kept_outcome
+
+    follows_records = complaints.all_changes(before.complaints, (_, _, new_row) => {
+      row = new_row else return true
+      saved = contents(row)
+      recorded = before.records_for(row.owner, saved.card_day()) else return true
+      saved.ends_as_recorded(recorded.taps)
+    })
+
+    kept_to_records = tx.keeps_rule("an outcome agrees with the records", follows_records)
+    proved require kept_to_records
 
     is_discreet = complaints.all_changes(before.complaints, (_, _, new_row) => {
       saved = contents(new_row else return true)

@@ -397,3 +397,25 @@ test "loading changes no complaint" {
 
   expect broken == "loading changes no complaint"
 }
+
+test "an outcome agrees with the records" {
+  var before = two_complaints(:confirmed)
+  (confirmed, missing) = (with_findings(:confirmed).entries, with_findings(:not_found).entries)
+  (first, second, evening) = (confirmed[0].tap, confirmed[1].tap, tap_at("18:00", :trunk, 3200))
+  load_anas_day(edit before, "sara", [first, second])
+  expect allowed_outcomes(before, confirmed) == [:refunded(3000)]
+  expect allowed_outcomes(before, each([confirmed[0], missing[1]], missing)).is_empty()
+
+  others: List<List<Tap>> = [[first], [first, first], [first, second, second], [first, evening]]
+  load_anas_day(edit before, "sara", each(others))
+  expect refusal_to_close(before, closed_as(:refunded(3000)))
+    == "an outcome agrees with the records"
+  expect refusal_to_close(before, closed_as(:declined, note: "No.")) == ""
+
+  load_anas_day(edit before, "sara", [evening])
+  expect allowed_outcomes(before, missing) == [:not_in_records]
+
+  // Its own rider's load isn't records.
+  load_anas_day(edit before, "ana", [evening])
+  expect allowed_outcomes(before, confirmed) == [:refunded(3000)]
+}

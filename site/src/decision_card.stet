@@ -3,7 +3,7 @@ import calls
 import widgets/dialog
 import ../../share/entries { count_unchecked }
 import ../../share/money { pesos_text }
-import ../../share/outcome { Outcome, second_person_notice }
+import ../../share/outcome { Outcome, differing_notice, second_person_notice }
 import ../../src/decisions { Case }
 import ../../src/review { Review }
 
@@ -28,6 +28,10 @@ view ProposalText(case: Case) {
     :enter_fares => {
       <h2>"No fares for this day"</h2>
       <p class="muted">"A supervisor has to enter them under " <a href="/fares">"Fares"</a> "."</p>
+    }
+    :differs_from_records => {
+      <h2>{differing_notice}</h2>
+      <p class="muted">"They have to agree before anything is proposed."</p>
     }
     :close(:refunded(amount)) => {
       <h2>"Proposed refund"</h2>

@@ -107,6 +107,7 @@ view Cell(summary: Summary, field: Text) {
     "day" => "{locale.date(summary.day)}"
     "status" => <span class="badges">
       <StatusBadge status={summary.status}/>
+      if summary.has_records { <span class="badge">"Has records"</span> }
       if summary.needs_second_person { <span class="badge warning">"Needs a second person"</span> }
     </span>
     "checked" => "{summary.checked} of {summary.taps}"
