@@ -6,7 +6,7 @@ import ../share/card { CardNumber, other_card, usual_card }
 import ../share/taps { Tap, tap_at }
 import ../share/tariff { flat_tariff }
 import ./account { joined, signed_in }
-import ./checks { look_up }
+import ./checks { confirm_all, look_up }
 import ./complaints { complain }
 import ./decisions { settle }
 import ./fares
@@ -151,5 +151,22 @@ test "“Already refunded” needs no more than it does without records" with sc
     expect settle(cata, complain_of(ana, morning())) == :refunded(3000)
     load_day(admin, full_day())
     expect settle(cata, complain_of(ana, evening())) == :already_refunded
+  })
+}
+
+test "whoever loaded the records grants $20,000, and not a peso more" with scenarios, test_tabs {
+  play(() => {
+    (admin, cata, ana) = flat_desk()
+    (small, large) = ([tap_at("07:00", :trunk, 23_200)], [tap_at("07:00", :trunk, 23_201)])
+    ids = [complain_of(ana, small), complain_of(ana, large, other_card)]
+    admin.send(loading(lines_of(small) + lines_of(large, card: other_card)))
+    for id in ids { confirm_all(cata, id) }
+    expect settle(admin, ids[0]) == :refunded(20_000)
+
+    notice = "A refund over $20,000 needs a second person"
+    expect admin.open_tab("/desk/{ids[1]}").is_visible(notice)
+    expect settle(admin, ids[1]) fails e and e.message == notice
+    load_day(invited("sara", :supervisor).0, large, card: other_card)
+    expect settle(admin, ids[1]) == :refunded(20_001)
   })
 }

@@ -34,7 +34,7 @@ export query one(staff: Staff, db: State, now: Now, id: Text) -> Review {
     case,
     rider: name_of(db, rider_id),
     is_own: rider_id == staff.id,
-    must_leave_to_colleague: access.must_leave_to_colleague(saved, case.proposal, staff.id),
+    must_leave_to_colleague: access.must_leave_to_colleague(saved, records, case.proposal, staff.id),
     next_id: next_in_queue(db, staff, id),
     is_today: saved.day == bogota.date(now),
     related: complaints_about(db, staff, saved.card_day()).filter(other => other.id != id),

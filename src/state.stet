@@ -186,9 +186,11 @@ pub State is saved_state.Stored {
     proved require kept_quiet
 
     has_second_person = complaints.all_changes(before.complaints, (_, _, new_row) => {
-      saved = contents(new_row else return true)
+      row = new_row else return true
+      saved = contents(row)
       amount = saved.refund() else return true
-      amount <= 20_000 or not saved.has_finding_by(tx.user_id)
+      loader = before.records_for(row.owner, saved.card_day())?.loaded_by
+      amount <= 20_000 or not (saved.has_finding_by(tx.user_id) or loader == tx.user_id)
     })
 
     kept_apart = tx.keeps_rule("a large refund takes a second person", has_second_person)

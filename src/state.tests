@@ -419,3 +419,15 @@ test "an outcome agrees with the records" {
   load_anas_day(edit before, "ana", [evening])
   expect allowed_outcomes(before, confirmed) == [:refunded(3000)]
 }
+
+test "whoever loaded a complaint's records doesn't grant its large refund" {
+  (charged, amount) = each((Pesos(23_200), 20_000), (Pesos(23_201), 20_001))
+  large = Entry { id: 1, tap: tap_at("07:00", :trunk, charged), finding: :confirmed }
+  closed = signed(Complaint { ..closed_as(:refunded(amount)), entries: [large] }, "dario")
+  var before = two_complaints(:confirmed)
+  load_anas_day(edit before, "cata", [large.tap])
+  expect refusal_to_close(before, closed)
+    == if amount == 20_000 { "" } else { "a large refund takes a second person" }
+  load_anas_day(edit before, "sara", [large.tap])
+  expect refusal_to_close(before, closed) == ""
+}
