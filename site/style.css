@@ -12,6 +12,8 @@
 .shell > header > .row { flex: 0 1 auto; flex-wrap: nowrap; min-width: 0; max-width: 22rem }
 .account-link > .wide-only { overflow: hidden; text-overflow: ellipsis; white-space: nowrap }
 .account-link small { display: block; color: var(--muted-foreground); text-transform: capitalize }
+/* A supervisor's six links only fit in a narrow top bar without their icons. */
+@media (48rem <= width < 62rem) { .shell > header > nav:has(> :nth-child(6)) svg { display: none } }
 .small-form { max-width: 28rem }
 .figure { font-size: 1.4rem; font-weight: 650; font-variant-numeric: tabular-nums }
 .with-aside { display: grid; grid-template-columns: minmax(0, 1fr); gap: 1rem; align-items: start }

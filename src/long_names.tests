@@ -6,6 +6,7 @@ import ./decisions { settle }
 import ./fares { set_usual_fares }
 import ./main { play }
 import ./people { invited }
+import ./records { load_day }
 
 // A rider and a clerk both have this name. Returns the clerk, the rider and a refunded complaint.
 fn desk_with(name: Str) -> (TestClient, TestClient, Text) {
@@ -14,6 +15,7 @@ fn desk_with(name: Str) -> (TestClient, TestClient, Text) {
   id = complain(ana, charged_twice())
   _ = settle(cata, id)
   _ = complain(ana, charged_twice())
+  load_day(cata, charged_twice(), "2027-02-26")
   (cata, ana, id)
 }
 
@@ -51,7 +53,7 @@ test "any name stays inside its box on every screen that shows one" with scenari
 
     tab = clerk.open_tab("/desk/{id}")
     tab.resize(width, 800)
-    for address in ["/desk/{id}", "/desk", "/desk?tray=closed", "/people", "/refunds"] {
+    for address in ["/desk/{id}", "/desk", "/desk?tray=closed", "/people", "/records", "/refunds"] {
       tab.visit(address)
       expect_fit(tab, name, width)
     }

@@ -1,12 +1,52 @@
-// A supervisor loads the operator's records.
+// Staff ask the operator for its records, and a supervisor loads the file that comes back.
 import calls
+import csv
 import fields
-import server/backend { Staff, Tx }
+import time
+import server/backend { Now, Staff, Tx }
+import server/http { Request }
+import server/sheets
+import server/verbs { Verbs }
 import ../share/bogota
+import ../share/card { CardNumber }
+import ./access
 import ./account { name_of }
 import ./records_file { read_days }
 import ./roles
-import ./state { Load, Records, State }
+import ./state { database, Load, Records, State }
+
+// ## Asking
+
+pub fn add_download(edit router: backend.Router) { router.read("GET /downloads/records", download) }
+
+fn download(staff: Staff, request: Request, now: Now) -> http.Response {
+  today = bogota.date(now)
+  database.read(request, db => {
+    var sheet = csv.Writer.for_people(',')
+    sheet.write_row(["Card", "Day"])
+    for (card, day) in wanted_days(db, staff, today) {
+      cells: List<Text> = ["{card}", "{day}"]
+      sheet.write_row(cells)
+    }
+
+    sheets.download("records-wanted-{today}.csv", sheet)
+  })
+}
+
+// The cards' days that are over and have an open complaint without records, longest wait first.
+fn wanted_days(db: State, staff: Staff, today: time.Date) -> Set<(CardNumber, time.Date)> {
+  var wanted = Set<(CardNumber, time.Date)>()
+  for stored in db.complaints.all_by(it => it.open_since).values() {
+    saved = access.read_as_staff(staff, stored)
+    if saved.day < today and access.records_of(db, staff, stored.owner, saved) is none {
+      wanted.add((saved.card, saved.day))
+    }
+  }
+
+  wanted
+}
+
+// ## Loading
 
 pub data PastLoad { id: Text, loaded_by: Text, loaded_at: Moment, days: Int, taps: Int }
 

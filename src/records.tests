@@ -1,6 +1,6 @@
 import calls { ExportCall }
 import test_tabs { css }
-import server/scenarios { TestClient, kill, start, wait }
+import server/scenarios { TestClient, anonymous, kill, start, wait }
 import ../share/bogota { day }
 import ../share/card { CardNumber, other_card, usual_card }
 import ../share/taps { Tap, tap_at }
@@ -168,5 +168,70 @@ test "whoever loaded the records grants $20,000, and not a peso more" with scena
     expect settle(admin, ids[1]) fails e and e.message == notice
     load_day(invited("sara", :supervisor).0, large, card: other_card)
     expect settle(admin, ids[1]) == :refunded(20_001)
+  })
+}
+
+// ## The Records screen
+
+pub fn wanted(staff: TestClient) -> List<Text> {
+  staff.get("/downloads/records").body.lines().map(line => Text(line))
+}
+
+test "the download has each past day with an open complaint that lacks records, once"
+    with scenarios {
+  play(() => {
+    (admin, cata, ana) = flat_desk()
+    expect wanted(cata) == ["Card,Day"]
+    _ = (complain_of(ana, morning()), complain_of(admin, evening()))
+    _ = complain(ana, [tap_at("03:00", :trunk, 3200)], "2027-03-01")
+    _ = settle(cata, complain(ana, morning(), "2026-03-05"))
+    _ = complain_of(ana, morning(), other_card)
+    (usual, other) = ("1010 0001 2345 6789,2026-03-04", "1010 0001 5555 0042,2026-03-04")
+    expect wanted(cata) == ["Card,Day", usual, other]
+
+    // The supervisor's own complaint still has none.
+    admin.send(loading(lines_of(full_day()) + lines_of(morning(), card: other_card)))
+    wait(19h + 55m)
+    expect wanted(cata) == ["Card,Day", usual]
+    wait(5m)
+    expect wanted(cata) == ["Card,Day", usual, "1010 0001 2345 6789,2027-03-01"]
+  })
+}
+
+test "a supervisor loads a file on the page, and reads why another is refused"
+    with scenarios, test_tabs {
+  play(() => {
+    tab = signed_in("admin").open_tab("/desk")
+    tab.click("Records")
+    expect tab.is_visible("No file has been loaded yet.")
+    expect tab.attribute("Download", "href") == "/downloads/records"
+
+    good = with_heading(lines_of(full_day()) + lines_of(morning(), card: other_card))
+    tab.add_file("bad.csv", "text/csv", good.replace("zonal", "metro"))
+    tab.type(css("[type=file]"), "bad.csv")
+    expect tab.has_text(
+      css(".uploads"),
+      "Line 3: the service must be trunk, zonal, feeder or cable.",
+    )
+
+    tab.add_file("good.csv", "text/csv", good)
+    tab.set_network(each(:ok, :lost_reply(1)))
+    tab.type(css("[type=file]"), "good.csv")
+    wait(45s)
+    expect tab.texts(css("tbody td")) == ["Admin", "Mar 1, 2027, 4:00 AM", "2", "6"]
+  })
+}
+
+test "a clerk gets no button to load, and a rider gets no Records screen"
+    with scenarios, test_tabs {
+  play(() => {
+    (_, cata, ana) = flat_desk()
+    desk = cata.open_tab("/records")
+    expect desk.is_visible("Download") and not desk.is_visible("Load a file…")
+    expect not ana.open_tab("/complaints").is_visible("Records")
+    expect not ana.open_tab("/records").is_visible("Download")
+    expect ana.send(Server.records.loads()) fails e and e.kind is :forbidden
+    expect ana.get("/downloads/records").status() == 403
+    expect anonymous().get("/downloads/records").status() == 401
   })
 }

@@ -32,6 +32,7 @@ pub fn add(edit router: backend.Router) {
   fares.add_routes(edit router)
   people.add_routes(edit router)
   records.add_routes(edit router)
+  records.add_download(edit router)
   refunds.add_routes(edit router)
   refunds.add_download(edit router)
   reset.add_routes(edit router)

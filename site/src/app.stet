@@ -11,6 +11,7 @@ import ./desk_screen
 import ./fares_screen
 import ./my_complaints_screen
 import ./people_screen
+import ./records_screen
 import ./refunds_screen
 import ./report_screens
 import ./reset_screens

@@ -35,6 +35,7 @@ pub view Shell(children: view()) in Layout {
       <nav>
         if @me.role is not :rider {
           <NavLink section="desk"><Icon name={icons.inbox}/> "Desk"</NavLink>
+          <NavLink section="records"><Icon name={icons.file_spreadsheet}/> "Records"</NavLink>
           <NavLink section="refunds"><Icon name={icons.hand_coins}/> "Refunds"</NavLink>
         }
         <NavLink section="complaints"><Icon name={icons.receipt_text}/> "My complaints"</NavLink>
