@@ -39,3 +39,9 @@ pub fn count_unchecked(entries: [Entry]) -> Int {
 
   entries.count(entry => entry.finding is :unchecked)
 }
+
+pub fn unused_id(entries: [Entry]) -> SafeInt {
+  var id = 0
+  while entries.any(it => it.id == id) { id += 1 }
+  id
+}

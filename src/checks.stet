@@ -4,7 +4,7 @@ import time
 import server/backend { Staff, Tx }
 import server/private_rows { Private }
 import ../share/card { CardNumber }
-import ../share/entries { Entry, Finding }
+import ../share/entries { Entry, Finding, unused_id }
 import ../share/taps { Tap }
 import ./access
 import ./complaint { Check, Complaint, is_clerks_change, is_signed, max_entries }
@@ -83,10 +83,4 @@ export mutation add_tap(staff: Staff, edit db: State, edit tx: Tx, seen: Seen<De
 fn record(edit saved: Complaint, tx: Tx, at: Int, finding: Finding) {
   saved.entries[at].finding = finding
   saved.history.push(Check { entry: saved.entries[at], checked_by: tx.user_id, checked_at: tx.now })
-}
-
-fn unused_id(entries: [Entry]) -> SafeInt {
-  var id = 0
-  while entries.any(it => it.id == id) { id += 1 }
-  id
 }

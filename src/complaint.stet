@@ -157,7 +157,7 @@ pub fn is_clerks_change(before: Complaint, after: Complaint) -> Bool {
 }
 
 // Gives each tap as its rider reported it, after its id.
-fn reported_taps(entries: [Entry]) -> List<(SafeInt, Tap)> {
+pub fn reported_taps(entries: [Entry]) -> List<(SafeInt, Tap)> {
   entries.filter(entry => not entry.is_added).map(entry => (entry.id, entry.tap))
 }
 

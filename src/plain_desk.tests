@@ -41,14 +41,65 @@ pub fn PlainComplaint.mark(edit self, entry: Entry, finding: Finding, clerk: Str
   }
 }
 
-// An added tap gets the lowest id that's free.
 pub fn PlainComplaint.add(edit self, tap: Tap, clerk: Str) {
+  @mark(Entry { id: lowest_free_id(@entries), tap, is_added: true }, :confirmed, clerk)
+}
+
+fn lowest_free_id(entries: [Entry]) -> SafeInt {
   var id = 0
-  for taken in @entries.map(it => it.id).sorted() {
+  for taken in entries.map(it => it.id).sorted() {
     if taken == id { id += 1 }
   }
 
-  @mark(Entry { id, tap, is_added: true }, :confirmed, clerk)
+  id
+}
+
+// Follows the four steps, crossing each recorded tap off as it's used. Returns none if there's no
+// matching them.
+pub fn plain_match(entries: [Entry], recorded: [Tap]) -> List<Entry>? {
+  own = entries.filter(it => not it.is_added).sorted_by(it => (turn(it.tap), it.id))
+  var left = recorded.sorted_by(turn), findings = Map<Int, Finding>()
+  for entry in own {
+    if entry.finding is :corrected(tap) and cross_off(edit left, tap) {
+      findings[entry.id] = entry.finding
+    }
+  }
+
+  for entry in own {
+    if not findings.has(entry.id) and cross_off(edit left, entry.tap) {
+      findings[entry.id] = :confirmed
+    }
+  }
+
+  if findings.size < own.size - findings.size { return none }
+  var result = List<Entry>()
+  for entry in own {
+    for gap in 0..=10 {
+      for tap in copy left {
+        is_near = tap.service == entry.tap.service and (turn(tap).0 - turn(entry.tap).0).abs() == gap
+        if is_near and not findings.has(entry.id) and cross_off(edit left, tap) {
+          findings[entry.id] = :corrected(tap)
+        }
+      }
+    }
+
+    result.push(Entry { ..entry, finding: findings.get(entry.id) else :not_found })
+  }
+
+  for tap in left {
+    result.push(Entry { id: lowest_free_id(result), tap, finding: :confirmed, is_added: true })
+  }
+
+  if result.size > 50 { none } else { result.sorted_by(it => it.id) }
+}
+
+fn turn(tap: Tap) -> (Int, Int, Int) {
+  (tap.time.ms_since_midnight() / 60_000, -Int(tap.charged), Int(tap.service))
+}
+
+fn cross_off(edit taps: List<Tap>, tap: Tap) -> Bool {
+  _ = taps.remove(taps.find(tap) else return false)
+  true
 }
 
 pub data PlainDesk { complaints: List<PlainComplaint> = [], fares: Map<time.Date, Tariff> = Map() }
