@@ -9,6 +9,7 @@ import ../share/taps { Tap }
 import ./access
 import ./complaint { Check, Complaint, is_clerks_change, is_signed, max_entries }
 import ./details { Details, describe }
+import ./matching { matched }
 import ./report { check_has_happened }
 import ./state { State }
 
@@ -76,6 +77,35 @@ export mutation add_tap(staff: Staff, edit db: State, edit tx: Tx, seen: Seen<De
 
   saved.entries.push(Entry { id: unused_id(saved.entries), tap, is_added: true })
   record(edit saved, tx, saved.entries.size - 1, :confirmed)
+  db.complaints.put(id, Private(rider_id, saved))
+}
+
+// What a clerk saw before matching: the complaint, and which load its records came from.
+pub data Comparison { details: Details, load_id: Text }
+
+export mutation match_records(staff: Staff, edit db: State, edit tx: Tx, seen: Seen<Comparison>) {
+  id = seen.value.details.id
+  var (rider_id, saved) = access.complaint_to_handle(db, staff, tx, id)
+  records = access.records_of(db, staff, rider_id, saved)
+    else fail calls.invalid("This complaint has no records, so check it by hand.")
+  seen.check_unchanged(
+    Comparison { details: describe(db, id, saved), load_id: records.load_id },
+    message: "This complaint or its records have changed since you looked. Compare them again.",
+  )
+
+  found = matched(saved.entries, records.taps) catch mismatch {
+    fail calls.invalid(match mismatch {
+      :too_few_found(sure, listed) => "Too few taps match the records ({sure} of {listed}), so this may be a stranger guessing. Check it by hand."
+      :too_many_taps(total) =>
+        "Matching would make {total} taps, and a complaint holds at most {max_entries}."
+    })
+  }
+
+  // Even a finding that hasn't changed is recorded afresh, which makes it this clerk's.
+  taken_off = saved.entries.filter(it => it.is_added and not found.has(it))
+  checked = taken_off.map(it => Entry { ..it, finding: :unchecked }) + found
+  saved.history += checked.map(entry => Check { entry, checked_by: tx.user_id, checked_at: tx.now })
+  saved.entries = found
   db.complaints.put(id, Private(rider_id, saved))
 }
 

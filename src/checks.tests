@@ -24,6 +24,15 @@ pub fn confirm_all(clerk: TestClient, id: Str) {
   clerk.send(Server.checks.confirm_unchecked(Seen.of(details_of(clerk, id))))
 }
 
+pub fn comparison(clerk: TestClient, id: Str) -> Seen<Comparison> {
+  shown = clerk.send(Server.review.one(id))
+  Seen.of(Comparison { details: shown.case.details, load_id: shown.records?.load_id else "" })
+}
+
+pub fn press_match(clerk: TestClient, id: Str) {
+  clerk.send(Server.checks.match_records(comparison(clerk, id)))
+}
+
 test "confirming the rest leaves earlier findings as they were" with scenarios {
   play(() => {
     (clerk, id) = (invited("cata", :clerk).0, complain(joined("ana"), charged_twice()))

@@ -3,6 +3,7 @@ import server/backend { Now, Staff }
 import ../share/bogota
 import ../share/entries { Entry }
 import ../share/outcome { Status }
+import ../share/taps { Tap }
 import ./access
 import ./account { name_of }
 import ./complaint { CardDay }
@@ -14,8 +15,11 @@ pub data PastCheck { entry: Entry, clerk: Text, checked_at: Moment }
 // Another complaint about the same card's day.
 pub data Related { key id: Text, rider: Text, status: Status }
 
+pub data RecordedDay { load_id: Text, taps: List<Tap> }
+
 pub data Review {
   case: Case,
+  records: RecordedDay?,
   rider: Text,
   is_own: Bool,
   must_leave_to_colleague: Bool,
@@ -30,11 +34,20 @@ export query one(staff: Staff, db: State, now: Now, id: Text) -> Review {
   (rider_id, saved) = access.any_complaint(db, staff, id)
   records = access.records_of(db, staff, rider_id, saved)
   case = case_for(db, staff, id, saved, records)
+  is_own = rider_id == staff.id
   Review {
     case,
+    // Otherwise staff could read any card's day by complaining about it.
+    records: if is_own {
+      none
+    } else {
+      records.map(it => RecordedDay { load_id: it.load_id, taps: it.taps })
+    },
     rider: name_of(db, rider_id),
-    is_own: rider_id == staff.id,
-    must_leave_to_colleague: access.must_leave_to_colleague(saved, records, case.proposal, staff.id),
+    is_own,
+    must_leave_to_colleague: access.must_leave_to_colleague(
+      saved, records, case.proposal, staff.id,
+    ),
     next_id: next_in_queue(db, staff, id),
     is_today: saved.day == bogota.date(now),
     related: complaints_about(db, staff, saved.card_day()).filter(other => other.id != id),

@@ -9,7 +9,9 @@ import ../../share/entries { Entry, Finding, count_unchecked }
 import ../../share/taps { Tap }
 import ../../src/checks { Lookup }
 import ../../src/details { Details }
+import ../../src/review { RecordedDay }
 import ./complaint_parts { EntryLine, tap_name }
+import ./recorded_taps { MatchButton, RecordedTaps }
 import ./report_fields { TapFields }
 
 // The part of a complaint that a clerk looks up in the records, and that only its rider changes.
@@ -18,7 +20,7 @@ fn reported(complaint: Details) -> (CardNumber, time.Date, List<Tap>) {
   (complaint.card, complaint.day, taps)
 }
 
-pub view Checklist(complaint: Details, may_check: Bool) {
+pub view Checklist(complaint: Details, records: RecordedDay?, may_check: Bool) {
   // A row's own decision isn't enough, since a tap that's typed in again is a new row.
   var looked_up = reported(complaint)
   live is_changed = reported(complaint) != @looked_up
@@ -39,22 +41,30 @@ pub view Checklist(complaint: Details, may_check: Bool) {
         <button on.click={@looked_up = reported(complaint)}>"Check it as it is now"</button>
       </div>
     }
-    <ul class="list">
-      for entry in complaint.entries {
-        <EntryLine entry={entry}>
-          if @has_buttons {
-            <FindingButtons
-              lookup={Lookup {
-                complaint_id: complaint.id,
-                card: complaint.card,
-                day: complaint.day,
-                entry,
-              }}
-            />
-          }
-        </EntryLine>
+    <div class="compared">
+      <ul class="list">
+        for entry in complaint.entries {
+          <EntryLine entry={entry}>
+            if @has_buttons {
+              <FindingButtons
+                lookup={Lookup {
+                  complaint_id: complaint.id,
+                  card: complaint.card,
+                  day: complaint.day,
+                  entry,
+                }}
+              />
+            }
+          </EntryLine>
+        }
+      </ul>
+      if records is some(recorded) {
+        <div class="stack recorded">
+          <RecordedTaps taps={recorded.taps}/>
+          if @has_buttons { <MatchButton complaint={complaint} load_id={recorded.load_id}/> }
+        </div>
       }
-    </ul>
+    </div>
     if @has_buttons { <ListButtons complaint={complaint}/> }
   </div>
 }

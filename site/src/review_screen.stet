@@ -27,6 +27,7 @@ view ReviewScreen(id: Text) at "/desk/{id}" in Shell {
       <Checklist
         key={id}
         complaint={@complaint}
+        records={@review.records}
         may_check={@complaint.answer is none and not @review.is_own}
       />
       <ConfirmedReplay complaint={@complaint}/>

@@ -1,0 +1,133 @@
+// A clerk presses "Match with the records".
+import calls { Edit }
+import tasks
+import test_tabs { css }
+import server/scenarios { wait }
+import ../share/card { other_card, usual_card }
+import ../share/taps { tap_at }
+import ./checks { comparison, confirm_all, details_of, look_up, press_match }
+import ./complaints { report_of }
+import ./decisions { settle }
+import ./main { play }
+import ./people { invited }
+import ./records { complain_of, evening, flat_desk, full_day, load_day, morning }
+import ./review
+
+const button = "Match with the records"
+
+test "the records stand beside the rider's taps, and matching is in the history"
+    with scenarios, test_tabs {
+  play(() => {
+    (admin, cata, ana) = flat_desk()
+    id = complain_of(ana, morning())
+    load_day(admin, evening() + [tap_at("07:32", :zonal, 200)] + morning()[..1])
+    press_match(admin, id)
+    load_day(admin, evening()[..1] + morning())
+    tab = cata.open_tab("/desk/{id}")
+    expect tab.texts(css(".recorded tbody td")).chunks(2).map(it => it.join(" "))
+      == ["07:00 Trunk bus $3,200", "07:30 Zonal bus $3,200", "17:00 Trunk bus $3,200"]
+
+    tab.set_network(each(:ok, :lost_reply(1)))
+    tab.click(button)
+    wait(45s)
+    expect tab.texts(css(".history p")) == [
+      "Admin confirmed the 07:00 trunk bus",
+      "Admin corrected the 07:30 zonal bus",
+      "Admin added the 17:00 trunk bus",
+      "Admin added the 17:40 zonal bus",
+      "cata removed the 17:40 zonal bus",
+      "cata confirmed the 07:00 trunk bus",
+      "cata confirmed the 07:30 zonal bus",
+      "cata added the 17:00 trunk bus",
+    ]
+  })
+}
+
+test "every finding belongs to whoever matched last, even one that didn't change" with scenarios {
+  play(() => {
+    (admin, cata, ana) = flat_desk()
+    (dario, large) = (invited("dario", :clerk).0, [tap_at("07:00", :trunk, 32_000)])
+    id = complain_of(ana, large)
+    load_day(admin, large)
+    confirm_all(cata, id)
+    press_match(dario, id)
+    expect settle(dario, id) fails e and e.kind is :forbidden
+    expect settle(cata, id) == :refunded(28_800)
+  })
+}
+
+test "nothing is matched if the complaint or its records changed since the clerk looked"
+    with scenarios {
+  change = each("card", "finding", "records")
+  play(() => {
+    (admin, cata, ana) = flat_desk()
+    id = complain_of(ana, morning())
+    for card in [usual_card, other_card] { load_day(admin, morning(), card: card) }
+    seen = comparison(cata, id)
+    if change == "card" {
+      (was, moved) =
+        (report_of(morning(), "2026-03-04"), report_of(morning(), "2026-03-04", other_card))
+      _ = ana.send(Server.complaints.amend(id, Edit.of(was, moved)))
+    }
+
+    if change == "finding" {
+      admin.send(Server.checks.mark(look_up(admin, id, 0), :not_found))
+    }
+
+    if change == "records" { load_day(admin, full_day()) }
+    before = cata.send(Server.review.one(id))
+    expect cata.send(Server.checks.match_records(seen)) fails e and e.code == "changed_elsewhere"
+    expect cata.send(Server.review.one(id)) == before
+  })
+}
+
+test "a clerk's first press is stopped if new records came while the page was open"
+    with scenarios, test_tabs {
+  play(() => {
+    (admin, cata, ana) = flat_desk()
+    id = complain_of(ana, morning())
+    load_day(admin, morning())
+    tab = cata.open_tab("/desk/{id}")
+    load_day(admin, full_day())
+    wait(15s)
+    tab.click(button)
+    expect details_of(cata, id).status is :waiting and tab.has_text(css("body"), "changed")
+    tab.click(button)
+    expect tab.texts(css(".amount")) == ["$6,000"]
+  })
+}
+
+test "two clerks who match at once add each tap once" with scenarios {
+  play(() => {
+    (admin, cata, ana) = flat_desk()
+    (id, clerks) = (complain_of(ana, morning()), [copy admin, copy cata])
+    load_day(admin, full_day())
+    call = Server.checks.match_records(comparison(cata, id))
+    expect tasks.map_index(2, i => clerks[i].post_call(call).status()).sorted() == [200, 400]
+    expect details_of(cata, id).entries.map(it => it.tap) == full_day()
+  })
+}
+
+test "staff neither see nor match the records of their own complaint" with scenarios, test_tabs {
+  play(() => {
+    (admin, cata, _) = flat_desk()
+    id = complain_of(cata, morning())
+    load_day(admin, full_day())
+    expect cata.send(Server.review.one(id)).records is none
+    expect not cata.open_tab("/desk/{id}").is_visible(button)
+    expect cata.send(Server.checks.match_records(comparison(admin, id))) fails e
+      and e.kind is :forbidden
+  })
+}
+
+test "a day with more taps than a complaint holds is shown a page at a time"
+    with scenarios, test_tabs {
+  play(() => {
+    (admin, cata, ana) = flat_desk()
+    load_day(admin, List.filled(50, morning()[0]) + evening())
+    tab = cata.open_tab("/desk/{complain_of(ana, morning())}")
+    expect tab.count(css(".recorded tbody tr")) == 50
+    tab.click("Next page")
+    expect tab.texts(css(".recorded .tap-name")) == ["17:00 Trunk bus", "17:40 Zonal bus"]
+  })
+}
