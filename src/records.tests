@@ -25,11 +25,13 @@ pub fn evening() -> List<Tap> {
 
 pub fn full_day() -> List<Tap> { morning() + evening() }
 
-pub fn loading(lines: Str) -> ExportCall<()> {
+pub fn loading(lines: Str) -> ExportCall<()> { loading_file(with_heading(lines)) }
+
+pub fn loading_file(text: Str) -> ExportCall<()> {
   Server.records.load(calls.Upload {
     client_file_name: "taps.csv",
     client_content_type: "text/csv",
-    bytes: with_heading(lines).into_bytes(),
+    bytes: text.bytes,
   })
 }
 
