@@ -80,9 +80,16 @@ pub fn records_of(db: State, _: Staff, rider_id: Str, saved: Complaint) -> Recor
   if saved.closing is none { db.records_for(rider_id, saved.card_day()) } else { none }
 }
 
-// Nobody grants a large refund that rests on a finding of their own, or on records that they loaded.
-pub fn must_leave_to_colleague(saved: Complaint, records: Records?, proposal: Proposal, clerk_id: Str) -> Bool {
-  proposal.needs_second_person() and (saved.has_finding_by(clerk_id) or records?.loaded_by == clerk_id)
+// Nobody grants a large refund that rests on a finding of their own, or on records that they
+// loaded.
+pub fn must_leave_to_colleague(
+  saved: Complaint,
+  records: Records?,
+  proposal: Proposal,
+  clerk_id: Str,
+) -> Bool {
+  proposal.needs_second_person()
+    and (saved.has_finding_by(clerk_id) or records?.loaded_by == clerk_id)
 }
 
 fn check_is_open(saved: Complaint) {

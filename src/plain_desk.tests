@@ -45,6 +45,16 @@ pub fn PlainComplaint.add(edit self, tap: Tap, clerk: Str) {
   @mark(Entry { id: lowest_free_id(@entries), tap, is_added: true }, :confirmed, clerk)
 }
 
+// The history gets a line for each tap that's taken off, and one for each finding.
+pub fn PlainComplaint.replace_findings(edit self, found: [Entry], clerk: Str) {
+  for entry in @entries.filter(it => it.is_added and not found.has(it)) {
+    @mark(entry, :unchecked, clerk)
+  }
+
+  @entries = []
+  for entry in found { @mark(entry, entry.finding, clerk) }
+}
+
 fn lowest_free_id(entries: [Entry]) -> SafeInt {
   var id = 0
   for taken in entries.map(it => it.id).sorted() {
@@ -102,7 +112,19 @@ fn cross_off(edit taps: List<Tap>, tap: Tap) -> Bool {
   true
 }
 
-pub data PlainDesk { complaints: List<PlainComplaint> = [], fares: Map<time.Date, Tariff> = Map() }
+pub data PlainLoad { card: CardNumber, day: time.Date, loaded_by: Text, taps: List<Tap> }
+
+pub data PlainDesk {
+  complaints: List<PlainComplaint> = [],
+  fares: Map<time.Date, Tariff> = Map(),
+  loads: List<PlainLoad> = [],
+}
+
+pub fn PlainDesk.records_for(self, complaint: PlainComplaint) -> PlainLoad? {
+  latest = try @loads.last_where(it => it.card == complaint.card and it.day == complaint.day)
+  if latest.loaded_by == complaint.rider or complaint.outcome is not none { return none }
+  PlainLoad { ..latest, taps: latest.taps.sorted_by(turn) }
+}
 
 pub fn PlainDesk.fares_for(self, complaint: PlainComplaint) -> Tariff? {
   if complaint.outcome is not none { return complaint.closed_under }
@@ -127,8 +149,17 @@ pub fn PlainDesk.proposal(self, complaint: PlainComplaint) -> Proposal {
     }
   }
 
-  if recorded.is_empty() { return :close(:not_in_records) }
+  loaded = @records_for(complaint)?.taps
+  if recorded.is_empty() {
+    for tap in loaded else [] {
+      if complaint.shown_entries().any(it => it.tap == tap) { return :differs_from_records }
+    }
+
+    return :close(:not_in_records)
+  }
+
   excess = overpaid(recorded, @fares_for(complaint) else return :enter_fares)
+  if loaded is some(taps) and taps != recorded.sorted_by(turn) { return :differs_from_records }
   :close(if excess > 0 { :refunded(excess) } else { :nothing_owed })
 }
 
@@ -139,7 +170,8 @@ pub fn PlainDesk.proposes_large_refund(self, complaint: PlainComplaint) -> Bool 
 }
 
 pub fn PlainDesk.is_barred(self, complaint: PlainComplaint, clerk: Str) -> Bool {
-  @proposes_large_refund(complaint) and complaint.found_by.any((_, finder) => finder == clerk)
+  finders = complaint.found_by.values() + [@records_for(complaint)?.loaded_by else ""]
+  @proposes_large_refund(complaint) and finders.has(Text(clerk))
 }
 
 pub fn PlainDesk.close(edit self, at: Int, outcome: Outcome, name: Str) {

@@ -12,18 +12,20 @@ import ../share/money { Pesos }
 import ../share/taps { Tap, tap_at }
 import ../share/tariff { Service, Tariff, WindowMinutes, usual_tariff }
 import ./account { joined, signed_in }
-import ./checks { Lookup }
+import ./checks { Comparison, Lookup }
 import ./complaints { report_of }
-import ./decisions { Case }
 import ./desk
 import ./details { Details }
 import ./fares
 import ./main { play }
 import ./people { invited }
-import ./plain_desk { PlainComplaint, PlainDesk }
+import ./plain_desk { PlainComplaint, PlainDesk, PlainLoad, plain_match }
+import ./records { loading, wanted }
+import ./records_file { lines_of }
 import ./refunds
 import ./report { Report, ReportedTap }
-import ./review
+import ./review { Review }
+import ./decisions
 
 test "the server agrees with a plain desk" (seed: u16) with scenarios {
   set_time_limit(5m)
@@ -34,11 +36,11 @@ test "the server agrees with a plain desk" (seed: u16) with scenarios {
 test "a long workday makes every write, and ends complaints in every way" with scenarios {
   set_time_limit(5m)
   play(() => {
-    office = work(1, 600)
+    office = work(1, 1_200)
     expect Action.all.filter(action => not office.accepted.has(action)) == []
     outcomes = office.desk.complaints.filter_map(it => it.outcome)
     expect Set.of(outcomes.map(it => it.status())).size == 6
-    expect office.barred_grants > 0
+    expect office.barred_grants > 0 and office.differing_grants > 0 and office.grants_on_records > 0
     expect outcomes.any(it => it is :refunded(amount) and amount > 20_000)
   })
 }
@@ -50,6 +52,8 @@ table Action  | weight: Int {
   mark        | 12
   confirm_all | 3
   add_tap     | 5
+  load        | 2
+  match_all   | 4
   accept      | 5
   decline     | 1
   add_fares   | 2
@@ -64,10 +68,13 @@ type Office {
   supervisor: TestClient,
   desk: PlainDesk = PlainDesk {},
   // What a clerk's screen has shown of each complaint, by its id. The last is how it looks now.
-  screens: Map<Text, List<Case>> = Map(),
+  screens: Map<Text, List<Review>> = Map(),
   accepted: Set<Action> = Set(),
   // How many grants were refused just for want of a second person.
   barred_grants: Int = 0,
+  // And how many because the findings differed from the records.
+  differing_grants: Int = 0,
+  grants_on_records: Int = 0,
 }
 
 fn work(seed: u16, steps: Int) -> Office {
@@ -146,6 +153,8 @@ fn Office.perform(edit self, action: Action) -> Bool {
   @compare(at)
   is_accepted = if action is :amend | :withdraw {
     @act_as_rider(action, at)
+  } else if action is :load {
+    @load(at)
   } else {
     @act_as_clerk(action, at)
   }
@@ -173,6 +182,18 @@ fn Office.change_fares(edit self, action: Action) -> Bool {
     @desk.fares[first_day] = new_fares
   }
 
+  true
+}
+
+// Loads a day that's much like this complaint's. The other card is left to be checked by hand.
+fn Office.load(edit self, at: Int) -> Bool {
+  (about, person) = (copy @desk.complaints[at], @usually(it => it.name == "Admin"))
+  var taps = about.entries.filter(_ => not @rarely()).map(it => it.tap)
+  if taps.is_empty() or @rng.below(2) == 0 { taps.push(@any_tap()) }
+  is_spoiled = @rarely()
+  lines = lines_of(taps, "{about.day}") + if is_spoiled { "metro" } else { "" }
+  if not person.attempt(loading(lines), person.name == "Admin" and not is_spoiled) { return false }
+  @desk.loads.push(PlainLoad { card: usual_card, day: about.day, loaded_by: person.name, taps })
   true
 }
 
@@ -220,8 +241,9 @@ fn Office.act_as_clerk(edit self, action: Action, at: Int) -> Bool {
   person = @usually(it => it.is_staff and it.name != was.rider)
   may_act = person.is_staff and person.name != was.rider and was.outcome is none
   shown = copy @screens.get(was.id) else panic("it has just been compared")
-  current = shown[shown.size - 1]
-  seen = if @rarely() { @pick(shown) } else { copy current }
+  latest = shown[shown.size - 1]
+  screen = if @rarely() { @pick(shown) } else { copy latest }
+  (seen, current) = (screen.case, latest.case)
   may_check = may_act and seen.details == current.details
   match action {
     :mark => {
@@ -250,12 +272,22 @@ fn Office.act_as_clerk(edit self, action: Action, at: Int) -> Bool {
       if not person.attempt(call, may_check and was.has_own_tap_found()) { return false }
       @desk.complaints[at].add(tap, person.name)
     }
+    :match_all => {
+      looked_at = Comparison { details: seen.details, load_id: screen.records?.load_id else "" }
+      call = Server.checks.match_records(Seen.of(looked_at))
+      recorded = @desk.records_for(was) else return person.attempt(call, false)
+      found = plain_match(was.entries, recorded.taps) else return person.attempt(call, false)
+      if not person.attempt(call, may_check and screen.records == latest.records) { return false }
+      @desk.complaints[at].replace_findings(found, person.name)
+    }
     :accept => {
       call = Server.decisions.accept(Seen.of(seen), "")
+      if may_act and @desk.proposal(was) is :differs_from_records { @differing_grants += 1 }
       :close(outcome) = @desk.proposal(was) else return person.attempt(call, false)
       is_barred = @desk.is_barred(was, person.name)
       if may_act and seen == current and is_barred { @barred_grants += 1 }
       if not person.attempt(call, may_act and seen == current and not is_barred) { return false }
+      if outcome is :refunded(_) and @desk.records_for(was) is not none { @grants_on_records += 1 }
       @desk.close(at, outcome, person.name)
     }
     :decline => {
@@ -280,6 +312,8 @@ fn Office.compare(edit self, at: Int) {
   expect details.tariff == @desk.fares_for(plain)
   expect details.answer?.outcome == plain.outcome and real.closed_by == plain.closed_by
   expect real.history.map(it => it.clerk) == plain.checked_by
+  recorded = @desk.records_for(plain)
+  expect real.records?.taps == recorded?.taps
   if plain.outcome is none {
     expect real.case.proposal == @desk.proposal(plain)
     expect real.must_leave_to_colleague == @desk.is_barred(plain, "Admin")
@@ -288,7 +322,8 @@ fn Office.compare(edit self, at: Int) {
   tray = if plain.outcome is none { desk.Tray.open } else { :closed }
   listed = @supervisor.send(Server.desk.list(tray, Query { search: plain.id })).rows
   expect listed.map(it => it.needs_second_person) == [@desk.proposes_large_refund(plain)]
-  @screens.get_or_insert(plain.id, []).push(real.case)
+  expect listed[0].has_records == (recorded is not none)
+  @screens.get_or_insert(plain.id, []).push(real)
 }
 
 fn Office.compare_everything(edit self) {
@@ -297,8 +332,12 @@ fn Office.compare_everything(edit self) {
     own = @desk.complaints.filter(it => it.rider == person.name)
     listed = person.client.send(Server.complaints.mine())
     expect listed.map(it => it.id) == own.map(it => it.id).reversed()
-    expect listed.all(it => @screens.get(it.id)?.last()?.details == it)
+    expect listed.all(it => @screens.get(it.id)?.last()?.case.details == it)
   }
+
+  lacking = @desk.complaints.filter(it => it.outcome is none and @desk.records_for(it) is none)
+  expect wanted(@supervisor)[1..].sorted()
+    == Set.of(lacking.map(it => Text("{it.card},{it.day}"))).keys().sorted()
 
   paid = @supervisor.send(Server.refunds.in_month(none)).refunds
   expect paid.size == @desk.complaints.count(it => it.outcome is some(:refunded(_)))
