@@ -28,6 +28,15 @@ class Client:
             {"content-type": "application/json", "origin": self.address})
         return json.load(self.opener.open(request, timeout=60))
 
+    def load_records(self, contents):
+        body = (b'--part\r\ncontent-disposition: form-data; name="arguments"\r\n\r\n{"file": 1}\r\n'
+                b'--part\r\ncontent-disposition: form-data; name="file"; filename="taps.csv"\r\n'
+                b'content-type: text/csv\r\n\r\n' + contents + b'\r\n--part--\r\n')
+        request = urllib.request.Request(
+            f"{self.address}/_calls/records/load", body,
+            {"content-type": "multipart/form-data; boundary=part", "origin": self.address})
+        self.opener.open(request, timeout=60).read()
+
 
 def wait_for(attempt):
     for _ in range(600):
@@ -60,21 +69,32 @@ def invite_clerk(supervisor, clerk, log):
 
 @contextlib.contextmanager
 def running(program):
-    """Gives a supervisor, a clerk and a rider, all signed in."""
+    """Gives a supervisor, a clerk and a rider, all signed in, and a way to restart the server."""
     port = free_port()
+    supervisor, clerk, rider = (Client(f"http://127.0.0.1:{port}") for _ in range(3))
     with tempfile.TemporaryDirectory() as folder:
         log = pathlib.Path(folder, "log")
         settings = {"PORT": str(port), "DATA": f"{folder}/data", "SMTP": "log",
                     "ADMIN_EMAIL": "admin@example.com", "ADMIN_PASSWORD": PASSWORD}
-        server = subprocess.Popen(
-            [program], env=settings, stdout=log.open("w"), stderr=subprocess.STDOUT)
+
+        def start():
+            return subprocess.Popen(
+                [program], env=settings, stdout=log.open("a"), stderr=subprocess.STDOUT)
+
+        def restart():
+            nonlocal server
+            server.kill()
+            server.wait()
+            server = start()
+            wait_for(lambda: supervisor.get("/healthz"))
+
+        server = start()
         try:
-            supervisor, clerk, rider = (Client(f"http://127.0.0.1:{port}") for _ in range(3))
             wait_for(lambda: supervisor.get("/healthz"))
             supervisor.call("account/sign_in", email="admin@example.com", password=PASSWORD)
             join(rider, log)
             invite_clerk(supervisor, clerk, log)
-            yield supervisor, clerk, rider
+            yield supervisor, clerk, rider, restart
         except Exception:
             print(log.read_text()[-3000:])
             raise

@@ -12,7 +12,7 @@ taps = [{"id": n, "tap": {"time": time, "service": "trunk", "charged": "100.000"
 report = {"card": "1010 0001 2345 6789", "day": "2024-06-03", "taps": taps, "story": "🚌" * 1000}
 owed = 30 * 100_000 - 8 * 3200 - 22 * 200
 
-with desk.running(sys.argv[1]) as (supervisor, clerk, rider):
+with desk.running(sys.argv[1]) as (supervisor, clerk, rider, _):
     supervisor.call("fares/add", first_day="2024-01-01", tariff=tariff)
     complaint_id = rider.call("complaints/file", report=report)
     case = supervisor.call("review/one", id=complaint_id)["case"]
