@@ -8,13 +8,14 @@ import ../share/tariff { Service, usual_tariff }
 import ../share/entries { Finding }
 import ./account { joined, signed_in }
 import ../share/taps { tap_at }
-import ./checks { confirm_all, details_of, look_up }
+import ./checks { confirm_all, details_of, look_up, press_match }
 import ./complaints { change_of_day, charged_twice, complain, report_of }
 import ./decisions { seen_case, settle }
 import ./fares { set_usual_fares }
 import ./main { play }
 import ./people { invited }
-import ./records { load_day }
+import ./records { load_day, loading }
+import ./records_file { lines_of }
 import ./report { Report }
 
 // This finds each export by itself, and fails if a rider can see or change what's another's, or use
@@ -60,6 +61,24 @@ test "a rider can't tell that someone else has complained about a card" with sce
   })
 }
 
+test "a rider can't tell that the records of their card's day are loaded" with scenarios {
+  set_time_limit(5m)
+  recorded = lines_of(charged_twice()[..each(1, 2)], "2027-02-26")
+  two_worlds.run(play, worlds => {
+    (admin, ana) = (set_usual_fares(), joined("ana"))
+    (checked, waiting) =
+      (complain(ana, charged_twice()), complain(ana, charged_twice(), "2027-02-24"))
+    confirm_all(admin, checked)
+    _ = worlds.secretly(
+      owner: admin,
+      outsiders: [ana, anonymous()],
+      () => admin.post_call(loading(recorded)),
+    )
+    _ = ana.send(Server.complaints.one(checked))
+    ana.send(Server.complaints.withdraw(waiting))
+  })
+}
+
 // A seed takes about a minute, so this tries two and not all 128.
 test "no request breaks a rule or crashes" with scenarios {
   set_time_limit(10m)
@@ -67,8 +86,7 @@ test "no request breaks a rule or crashes" with scenarios {
 }
 
 // List what a lower role may use after `except`, so that a route that's added later is refused too.
-const only_for_supervisors =
-  "/_calls/fares/* /_calls/people/* /_calls/records/load except /_calls/fares/periods /_calls/fares/on_day"
+const only_for_supervisors = "/_calls/fares/* /_calls/people/* /_calls/records/load except /_calls/fares/periods /_calls/fares/on_day"
 
 // This is called for each of two users, on one server. If the test can't make an export work, it
 // prints a line to add here, and a release waits for that.
@@ -92,6 +110,10 @@ fn set_up_users(name: Str) -> Customer {
   amend_and_undo(user, name)
   check_and_undo(user, clerk)
   load_day(admin, charged_twice(), "2027-02-18")
+
+  // Matching this one again leaves it looking the same, so the search can replay that.
+  matched = complain(user, charged_twice(), "2027-02-18")
+  for _ in 0..2 { press_match(clerk, matched) }
   Customer {
     people: [user],
     staff: [copy admin, copy clerk],  // They may see every user's data.
