@@ -101,12 +101,33 @@ export mutation match_records(staff: Staff, edit db: State, edit tx: Tx, seen: S
     })
   }
 
-  // Even a finding that hasn't changed is recorded afresh, which makes it this clerk's.
+  replace_findings(edit saved, tx, found)
+  db.complaints.put(id, Private(rider_id, saved))
+}
+
+// Even a finding that hasn't changed is recorded afresh, which makes it this clerk's.
+fn replace_findings(edit saved: Complaint, tx: Tx, found: [Entry]) {
+  proved require saved.closing is none
+  proved require every entry in saved.entries {
+    entry.is_added or any it in found { it.id == entry.id }
+  }
+
+  claim is_signed(old saved, saved, tx.user_id, tx.now)
+  claim identical(saved, Complaint { ..old saved, entries: found, history: saved.history })
+
   taken_off = saved.entries.filter(it => it.is_added and not found.has(it))
   checked = taken_off.map(it => Entry { ..it, finding: :unchecked }) + found
-  saved.history += checked.map(entry => Check { entry, checked_by: tx.user_id, checked_at: tx.now })
+  checks = checked.map(entry => Check { entry, checked_by: tx.user_id, checked_at: tx.now })
+  prove every entry in found {
+    any check in checks { check.entry == entry }
+  }
+
+  prove every entry in taken_off {
+    any check in checks { check.entry.id == entry.id }
+  }
+
+  saved.history += checks
   saved.entries = found
-  db.complaints.put(id, Private(rider_id, saved))
 }
 
 // Saves what was found for the entry at this position, and who checked it.

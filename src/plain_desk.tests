@@ -86,7 +86,8 @@ pub fn plain_match(entries: [Entry], recorded: [Tap]) -> List<Entry>? {
   for entry in own {
     for gap in 0..=10 {
       for tap in copy left {
-        is_near = tap.service == entry.tap.service and (turn(tap).0 - turn(entry.tap).0).abs() == gap
+        is_near =
+          tap.service == entry.tap.service and (turn(tap).0 - turn(entry.tap).0).abs() == gap
         if is_near and not findings.has(entry.id) and cross_off(edit left, tap) {
           findings[entry.id] = :corrected(tap)
         }

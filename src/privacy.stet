@@ -14,7 +14,8 @@ import ./report { Report }
 import ./state { State }
 
 // The desks agree on the fares, and on this rider's name and complaints. Anything else may differ:
-// whether others have complained, what they said, and which days have been refunded.
+// whether others have complained, what they said, which days have been refunded, and which of the
+// operator's records are loaded.
 spec fn look_alike(user: User, here: State, there: State) -> Bool {
   identical(here.tariffs, there.tariffs)
     and here.names.row(user.id) == there.names.row(user.id)

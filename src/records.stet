@@ -6,11 +6,14 @@ import time
 import server/backend { Now, Staff, Tx }
 import server/http { Request }
 import server/sheets
+import server/store
 import server/verbs { Verbs }
 import ../share/bogota
 import ../share/card { CardNumber }
+import ../share/taps { Tap }
 import ./access
 import ./account { name_of }
+import ./complaint { CardDay }
 import ./records_file { read_days }
 import ./roles
 import ./state { database, Load, Records, State }
@@ -64,21 +67,53 @@ export query loads(_: Staff, db: State) -> List<PastLoad> {
 }
 
 export mutation load(_: Staff, edit db: State, edit tx: Tx, file: calls.Upload<2_000_000>) {
+  // A file that's refused changes nothing.
+  claim if fails { identical(db, old db) }
+
   roles.check_at_least(tx.role, :supervisor)
   days = read_days(file.bytes, bogota.date(tx.now)) catch bad {
     fail calls.invalid("Nothing was loaded. Line {bad.number}: {bad.reason}.")
   }
 
   load_id = tx.new_id()
-  for card_day, taps in days {
-    in_order = taps.sorted_by(tap => tap.place_in_day())
-    db.records.put(card_day, Records { load_id, loaded_by: tx.user_id, taps: in_order })
-  }
-
+  replace_days(edit db.records, days, load_id, tx.user_id)
   db.loads.insert(load_id, Load {
     loaded_by: tx.user_id,
     loaded_at: tx.now,
     days: days.size,
     taps: days.values().sum(taps => taps.size),
   })
+}
+
+fn replace_days(
+  edit records: store.Table<CardDay, Records>,
+  days: Map<CardDay, List<Tap>>,
+  load_id: Str,
+  loaded_by: Str,
+) {
+  // Each of these days then has just the file's taps, and every other is as it was.
+  claim every card_day: CardDay {
+    if days.get(card_day) is some(taps) {
+      has_just(records.row(card_day), taps, loaded_by)
+    } else {
+      identical(records.row(card_day), (old records).row(card_day))
+    }
+  }
+
+  for card_day, taps in days {
+    invariant every key: CardDay {
+      if days.get(key) is some(done) and not _rest.has(key) {
+        has_just(records.row(key), done, loaded_by)
+      } else {
+        identical(records.row(key), (old records).row(key))
+      }
+    }
+
+    in_order = taps.sorted_by(tap => tap.place_in_day())
+    records.put(card_day, Records { load_id, loaded_by, taps: in_order })
+  }
+}
+
+spec fn has_just(row: Records?, taps: [Tap], loaded_by: Str) -> Bool {
+  row is some(saved) and is_permutation(saved.taps, taps) and saved.loaded_by == loaded_by
 }

@@ -61,7 +61,9 @@ pub view Checklist(complaint: Details, records: RecordedDay?, may_check: Bool) {
       if records is some(recorded) {
         <div class="stack recorded">
           <RecordedTaps taps={recorded.taps}/>
-          if @has_buttons { <MatchButton complaint={complaint} load_id={recorded.load_id}/> }
+          if @has_buttons {
+            <MatchButton complaint={complaint} load_id={recorded.load_id}/>
+          }
         </div>
       }
     </div>

@@ -20,7 +20,8 @@ pub view RecordedTaps(taps: List<Tap>) {
   ]
   live rows = List.filled_by(taps.size, position => RecordedRow { position, tap: taps[position] })
   var query = data_table.Query { page_size: 50 }
-  live table = data_table.table(@rows, row => "{row.position}", @columns, @query, on.query: @query = value)
+  live table =
+    data_table.table(@rows, row => "{row.position}", @columns, @query, on.query: @query = value)
 
   <data_table.Table table={@table} label="The operator's records" cards={false}>
     view cell(row, field) {
