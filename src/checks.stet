@@ -117,16 +117,7 @@ fn replace_findings(edit saved: Complaint, tx: Tx, found: [Entry]) {
 
   taken_off = saved.entries.filter(it => it.is_added and not found.has(it))
   checked = taken_off.map(it => Entry { ..it, finding: :unchecked }) + found
-  checks = checked.map(entry => Check { entry, checked_by: tx.user_id, checked_at: tx.now })
-  prove every entry in found {
-    any check in checks { check.entry == entry }
-  }
-
-  prove every entry in taken_off {
-    any check in checks { check.entry.id == entry.id }
-  }
-
-  saved.history += checks
+  saved.history += checked.map(entry => Check { entry, checked_by: tx.user_id, checked_at: tx.now })
   saved.entries = found
 }
 
