@@ -2,9 +2,11 @@
 
 A complaints desk for Bogotá's bus fares. A rider lists a day's card taps, and a clerk checks each against the operator's records. The app replays the confirmed taps under that day's fares, draws each trip's transfer window, points to the charge that was wrong, and proposes a refund for the clerk to grant. Staff download each month's refunds for the operator to pay.
 
+On the Records screen, staff download the cards' days to ask the operator about, and a supervisor loads the CSV that comes back. One button then matches a complaint with its records, and its refund has to rest on just those taps. A complaint without records is checked by hand.
+
 Each day is replayed by itself. Its first taps count as transfers from the day before if they were charged as such, soon enough after midnight. So a double charge that straddles midnight isn't found.
 
-A refund of over $20,000 takes a second person, who made none of the findings on its taps. The desk knows accounts and not people, so that doesn't stop someone who has two staff accounts.
+A refund of over $20,000 takes a second person, who made none of the findings on its taps and didn't load its records. The desk knows accounts and not people, so that doesn't stop someone who has two staff accounts.
 
 ## Starting it
 
@@ -25,24 +27,32 @@ These proofs trust Stet's store and its sign-in, and don't rule out a panic.
 - Any other tap gets its service's transfer fare just when it's inside the open window, and a transfer never restarts that window.
 - Nobody owes two full fares within one window on the same day.
 - The refund leaves the rider having paid just what was due, or is zero if they paid less. It's never more than they were charged.
-- The taps that count are those that a clerk confirmed, corrected or added, each just once. That they match the operator's records, and are the whole day, rests on the clerk.
+- The taps that count are those that a clerk confirmed, corrected or added, each just once. For a complaint without records, that they're the operator's and are the whole day rests on the clerk.
+
+**For any complaint and any records** (src/matching.stet):
+- After matching, the taps that count are just the recorded ones, each once. The rider's taps are as they reported them, none is left to check, and there are at most 50 in all.
+- Matching is refused unless the records have at least half of the rider's taps, as reported or as corrected by hand.
+
+Which tap is paired with which, and that matching isn't refused when it should work, are only tested.
 
 **For every change that the server can make** (src/state.stet, src/complaint.stet):
 - No two complaints are refunded for the same card's day, and only a refund uses up that day.
 - A refund, or "Nothing owed", is what the replay of the confirmed taps gives, under today's rules and the latest fares that began on or before that day. No tap is left unchecked, and the records have one of the rider's own.
+- When a complaint has records, a refund or "Nothing owed" rests on every recorded tap, each once, and on no other. "Not in the records" then needs none of the rider's taps to equal one.
 - "Not in the records" means that each of the rider's taps was marked not found, and "Already refunded" that another complaint was refunded for that card's day. A declined complaint has a reason.
 - Until one of the rider's own taps is confirmed or corrected, a complaint can only end as not in the records, declined or withdrawn. So a card's number alone never gets "Already refunded".
 - Only staff confirm taps and decide complaints, and never those filed from their own account. They never change the card, day, story or taps that a rider reported.
-- Nobody grants a refund of over $20,000 while a finding of theirs stands on one of its taps, whatever their role.
+- Nobody grants a refund of over $20,000 while a finding of theirs stands on one of its taps, or if they loaded its records, whatever their role.
 - Each new finding, each tap that's taken off and each decision is recorded with the clerk who did it and the true time. A complaint's history only grows.
 - Once checking has begun, a rider can only withdraw a complaint, which keeps its findings and its history.
 - A complaint keeps its rider and its time of filing, is never deleted, and never changes once it's closed.
-- Only a supervisor changes the fares.
+- Only a supervisor changes the fares or loads records. Records are saved in the name of whoever loaded them, and a load stays listed with who made it and when.
+- Loading changes no complaint, open or closed, and a file that's refused changes nothing (src/records.stet).
 
 These say what's never saved, so it's only tested that a valid request is accepted. They're about this release's changes. Of rows that an earlier one saved, only the first rule is checked, when the server starts.
 
 **For replies** (src/privacy.stet, and claims beside the code):
-- Riders see only their own complaints. Listing, opening, filing, changing or withdrawing one, or reading their profile or the fares, gives the same reply or refusal whatever anyone else has complained of or been refunded. That leaves out timing, a clash between two random ids, and any export that isn't in src/privacy.stet. It also leaves out what a clerk sends: "Already refunded" does tell a rider that another complaint exists, and a note can say anything.
+- Riders see only their own complaints. Listing, opening, filing, changing or withdrawing one, or reading their profile or the fares, gives the same reply or refusal whatever anyone else has complained of or been refunded, and whatever records are loaded. That leaves out timing, a clash between two random ids, and any export that isn't in src/privacy.stet. It also leaves out what a clerk sends: "Already refunded" does tell a rider that another complaint exists, a finding or an outcome can come from the records, and a note can say anything. Staff can tell that a complaint of their own has records. That they aren't sent its recorded taps is only tested.
 - A complaint's details are the same whichever clerks handled it. They have no added tap unless one of the rider's own is confirmed or corrected. That no other reply to a rider has either is only tested.
 - A closed complaint's details have the outcome, the fares and the midnight rule that it was closed with. That the page and the ledger's totals replay it under those is only tested.
 - Each line of the ledger is a refund that was granted, with its card, day and amount. That each is listed once, in the right month, is only tested, as is the download.
@@ -54,23 +64,24 @@ These say what's never saved, so it's only tested that a valid request is accept
 - Stet refuses a rider at each export that takes `Staff`. That the desk's exports all do is tested.
 
 ## What's only tested
-- Valid requests are accepted, and do what was asked. src/workday.tests has riders and staff work at random, from fresh and stale screens, and compares each complaint, each proposal and the ledger with a plain model.
+- Valid requests are accepted, and do what was asked. src/workday.tests has riders and staff work at random, from fresh and stale screens, and compares each complaint, its records, each match, each proposal and both lists for the operator with a plain model.
 - No request gets a 500. Stet's request search tries every route, but can't get most writes about a complaint saved, since each has to repeat what its sender saw. It lists those as "Not tested", and the random workdays make them instead.
 - No other route gives away a rider's complaint or email address. That's tested by comparing replies with and without it.
-- Who is shown the Grant button, and which complaints are marked "Needs a second person".
+- Who is shown the Grant button, which complaints are marked "Needs a second person" or "Has records", and that a match's findings all become the presser's.
+- Reading the operator's file, naming its first bad line, and that a load saves all that was read. The step that saves it is proved to replace just the cards' days that it's given, with just their taps. test/largest_file.sh loads 2 MB through the built server, and restarts it.
 - A store that the first release wrote still opens, and its closed complaints show what they did. src/first_release.tests starts on one.
 - Reading a typed card number or amount with any kind of space, Bogotá's dates, ties between equal charges in one minute, and the limits in NOTES.md.
-- A clerk is told if the rider changes what they're checking, or if another complaint comes in for a day that they're about to refund.
+- A clerk is told if the rider changes what they're checking, if new records come before they match, or if another complaint comes in for a day that they're about to refund.
 - People acting at once, lost replies, crashes and restarts.
 - Everything that the page shows, mail, and accounts. src/long_names.tests measures the screens in Chromium, with the longest names.
 
 ## Parts
-The tables are extra/data_table, and the dialogs, menus, tabs and toasts are Stet's widgets. The clerk's checklist is a plain list, since its rows are controls that wrap on a phone. The services are a plain select, as there are only four. The trip drawing is written by hand, because Stet has no part for charts.
+The tables are extra/data_table, the file button and its progress are uploads, and the dialogs, menus, tabs and toasts are Stet's widgets. The clerk's checklist is a plain list, since its rows are controls that wrap on a phone. The services are a plain select, as there are only four. The trip drawing is written by hand, because Stet has no part for charts.
 
 ## Putting it online
 Stet's pages are experimental, and `stet doc KNOWN.pages` lists their known bugs.
 
-**Back up before you upgrade from the first release,** with `out/backup` as below. This release opens everything that one saved, but that one can't open what this one saves, so going back means restoring the backup.
+**Back up before you upgrade from an earlier release,** with `out/backup` as below. This release opens everything that they saved, but they can't open what this one saves, so going back means restoring the backup.
 
 For a hosting service, run `stet release --verify --target x86_64-linux-gnu` and then `stet deploy docker`, which adds a Dockerfile and out/backup. Ship everything in out/, and give it these settings. `stet doc DEPLOY BACKUPS` has the rest.
 - HOST=0.0.0.0 serves other machines, and PORT is 8080 by default. HOSTS lists the names that people call it by, separated by commas, such as notes.example.com or a router's nas.lan or nas.fritz.box. The server refuses any other, apart from an address or a local name such as localhost.
