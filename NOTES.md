@@ -2,17 +2,15 @@
 
 ## Open questions
 Each has the answer that the desk uses today.
-- **Do staff see the records on a complaint of their own?** Not the taps, since they're its rider, and could otherwise read any card's day by complaining about it. They can still tell that it has records, from the open list, the download and the proposal.
-- **What if the operator has no taps for a card's day?** A file can't say so, since each line is a tap. That day stays in the download, and its complaint is checked by hand.
-- **What if a card's day has more taps than a complaint can hold?** They load, but no complaint with those records can be refunded or get "Nothing owed". It can be declined.
-- **Can a wrong load be taken back?** Only by loading the same cards' days again. A supervisor who does that for a day that they've complained about leaves their complaint without records, so a colleague checks it by hand.
+- **May whoever loaded a file grant a large refund once it's taken back?** Not while a finding stands that was made when it was the complaint's records, by matching or by hand. Otherwise a supervisor could load made-up taps, have a clerk match them, take the load back and grant the refund. They may once a colleague has undone those findings and checked the taps again, or has loaded the day.
+- **May a supervisor take back the records of their own complaint?** Yes, since any supervisor may take back any load. A colleague then checks it by hand, and the list of loads names who took it back.
 
 ## Rules that always hold
 Who may do what:
 - A **visitor** can read the fares, join as a rider and sign in.
 - A **rider** files complaints, and sees only their own. Nobody files, changes or withdraws a complaint in someone else's name.
 - A **clerk** sees every complaint and refund. Only clerks and supervisors check taps, match them with the records and decide complaints.
-- A **supervisor** can do a clerk's work too. Only a supervisor changes the fares and the transfer window, loads the operator's records, sees people's email addresses, and gives out roles.
+- A **supervisor** can do a clerk's work too. Only a supervisor changes the fares and the transfer window, loads the operator's records, takes a load back, sees people's email addresses, and gives out roles.
 - Staff ride the buses too, but nobody checks or decides a complaint from their own account.
 - A clerk never changes what a rider reported: the card, the day, the story or the taps. A correction is kept beside the rider's tap.
 - Once checking has begun, a rider can only withdraw a complaint, which keeps its findings and its history.
@@ -26,10 +24,12 @@ The replay:
 - Only confirmed taps count toward a refund.
 
 The operator's records:
-- A complaint *has records* when its card's day was last loaded by someone other than its rider.
+- A complaint *has records* when its card's day was last loaded by someone other than its rider, and that load hasn't been taken back.
 - When a complaint has records, its refund or "Nothing owed" rests on every recorded tap, each once, and on no other. "Not in the records" then needs none of the rider's taps to equal a recorded one.
 - A rider learns nothing of the records, not even that they're loaded, except from the findings and outcome of their own complaint.
 - A file is loaded whole or not at all, and changes no finding and no closed complaint.
+- Taking back a load removes all the records that came from it, and no others. It changes no finding, no closed complaint and no line of the ledger.
+- A load is never erased from the list.
 
 Refunds:
 - A card's day is refunded only once, however many complaints mention it.
@@ -56,13 +56,15 @@ Refunds:
 - A clerk confirms a tap, corrects it to what the records say, or marks it not found, and can undo that while the complaint is open. They can add a tap that was left out only once one of the rider's own is confirmed or corrected.
 - While none of the rider's own taps is confirmed or corrected, the added ones are set aside: they aren't listed or sent to the rider, and nothing is proposed from them. They come back once one is.
 - Each complaint is replayed from its own taps. Before granting a refund, the clerk is warned if another open complaint is about the same card's day, or if the day isn't over. If such a complaint has come in since they looked, the grant is stopped, and they can press again.
-- A refund of more than $20,000 is granted only by someone who made none of the findings that now stand on its taps, whether confirmed, corrected, not found or added. One that was undone or replaced doesn't count. Whoever loaded the complaint's records counts as having made one. Anyone who made one reads "A refund over $20,000 needs a second person" in place of the Grant button, and can still decline. The desk's open list marks each such proposal "Needs a second person". The rider sees none of this.
+- A refund of more than $20,000 is granted only by someone who made none of the findings that now stand on its taps, whether confirmed, corrected, not found or added. One that was undone or replaced doesn't count. Whoever loaded the complaint's records counts as having made one. If it has none now, so does whoever loaded those that it had when one of the findings was made. Anyone who made one reads "A refund over $20,000 needs a second person" in place of the Grant button, and can still decline. The desk's open list marks each such proposal "Needs a second person". The rider sees none of this.
 - On the Records screen, staff download a CSV with the columns Card and Day. It lists, once each, the cards' days that are over in Bogotá and have an open complaint without records. The screen lists each load, newest first: who, when, and how many cards' days and taps.
 - The operator's file is a CSV of up to 2 MB (2,000,000 bytes), headed exactly `Card,Day,Time,Service,Charged`. Cards and amounts are read as typed ones are, a day is written 2026-03-04, a time 07:30, and a service trunk, zonal, feeder or cable. Quotes, blank lines, Windows line ends and a byte order mark are accepted, and so is a heading with no taps.
 - A file has every tap of each card's day that it mentions, in any order, and replaces that card's day's earlier records. Two equal lines are two taps.
 - A wrong heading, a bad line, or a day that isn't over in Bogotá refuses the whole file, naming the first such line and why. Blank lines count in the numbering.
+- "Take back…" asks first, and works once for each load. Records that the load had replaced don't come back, and a day that a later file replaced keeps the later ones, even if that leaves nothing to remove. The load stays listed as it was, marked "Taken back" with who did that and when. Its file can be loaded afresh.
+- Until a day whose records were taken back is loaded again, the desk shows "The records of this day were taken back" above the taps of each open complaint about it, even one that's filed later or is the reader's own. That stops nothing, and a rider's screens don't have it.
 - The open list marks each complaint that has records, and staff see them beside the rider's taps. A closed complaint shows no records, since a later file may replace them.
-- "Match with the records" replaces every finding, and they all then belong to whoever pressed. Each step takes the rider's remaining taps in replay order, as they were reported, and no recorded tap is used twice:
+- "Match with the records" is the main button while a tap is unchecked. It replaces every finding, and they all then belong to whoever pressed. Each step takes the rider's remaining taps in replay order, as they were reported, and no recorded tap is used twice:
   1. A tap already corrected to a recorded one keeps that correction.
   2. A tap that equals a recorded one is confirmed.
   3. Any other is corrected to the nearest recorded tap of its service within 10 minutes, or else is not found. A tie goes to the first in replay order.
@@ -85,4 +87,7 @@ The owner has decided these, knowing what each costs:
 - **Taking off an added tap is an undo, and not a finding.** So a clerk who takes off a tap that a colleague added, and made no other finding, can grant the refund, even if that made it larger. The history shows it.
 - **Two staff accounts are taken for two people.** A supervisor can invite a second address of their own as a clerk, and so grant a large refund on their own findings. The history and the ledger name both accounts.
 - **Small refunds aren't added up.** One clerk can grant any number of refunds of up to $20,000 alone, each for a different card or day.
+- **Staff aren't shown the recorded taps of a complaint of their own,** since they're its rider, and could otherwise read any card's day by complaining about it. They can still tell that it has records, from the open list, the download and the proposal.
+- **A file can't say that a card's day had no taps,** since each line is a tap. That day stays in the download, and its complaint is checked by hand.
+- **A card's day with more taps than a complaint can hold still loads,** but no complaint with those records can be refunded or get "Nothing owed". It can be declined.
 - **The desk is in English.**
