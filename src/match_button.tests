@@ -43,6 +43,22 @@ test "the records stand beside the rider's taps, and matching is in the history"
   })
 }
 
+test "it's the main button just while a tap is unchecked" with scenarios, test_tabs {
+  play(() => {
+    (admin, cata, ana) = flat_desk()
+    load_day(admin, morning())
+    (tab, main_button) =
+      (cata.open_tab("/desk/{complain_of(ana, morning())}"), css("main .primary"))
+    expect tab.texts(main_button) == [button]
+    tab.click("Confirm the 07:00 trunk bus")
+    expect tab.texts(main_button) == [button]
+    tab.click(button)
+    expect tab.texts(main_button) == ["Grant $3,000"] and tab.is_visible(button)
+    tab.click("Undo the 07:30 zonal bus")
+    expect tab.texts(main_button) == [button]
+  })
+}
+
 test "every finding belongs to whoever matched last, even one that didn't change" with scenarios {
   play(() => {
     (admin, cata, ana) = flat_desk()

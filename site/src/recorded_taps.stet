@@ -3,6 +3,7 @@ import calls
 import fields
 import icons { Icon }
 import extra/data_table { column }
+import ../../share/entries { count_unchecked }
 import ../../share/money { pesos_text }
 import ../../share/taps { Tap }
 import ../../src/checks { Comparison }
@@ -37,7 +38,7 @@ pub view RecordedTaps(taps: List<Tap>) {
 pub view MatchButton(complaint: Details, load_id: Text) {
   live decision = calls.deciding_on(Comparison { details: complaint, load_id })
 
-  <button on.click={await Server.checks.match_records(@decision.seen)}>
+  <button class.primary={count_unchecked(complaint.entries) > 0} on.click={await Server.checks.match_records(@decision.seen)}>
     <Icon name={icons.list_checks}/> "Match with the records"
   </button>
 }
