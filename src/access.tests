@@ -17,6 +17,7 @@ import ./people { invited }
 import ./records { load_day, loading }
 import ./records_file { lines_of }
 import ./report { Report }
+import ./take_back { taking_back }
 
 // This finds each export by itself, and fails if a rider can see or change what's another's, or use
 // what's only for staff.
@@ -86,7 +87,7 @@ test "no request breaks a rule or crashes" with scenarios {
 }
 
 // List what a lower role may use after `except`, so that a route that's added later is refused too.
-const only_for_supervisors = "/_calls/fares/* /_calls/people/* /_calls/records/load except /_calls/fares/periods /_calls/fares/on_day"
+const only_for_supervisors = "/_calls/fares/* /_calls/people/* /_calls/records/load /_calls/records/take_back except /_calls/fares/periods /_calls/fares/on_day"
 
 // This is called for each of two users, on one server. If the test can't make an export work, it
 // prints a line to add here, and a release waits for that.
@@ -109,6 +110,8 @@ fn set_up_users(name: Str) -> Customer {
   clerk.send(Server.decisions.decline(seen_case(clerk, declined), "No, {name}."))
   amend_and_undo(user, name)
   check_and_undo(user, clerk)
+  load_day(admin, charged_twice(), "2027-02-21")
+  admin.send(taking_back(admin))
   load_day(admin, charged_twice(), "2027-02-18")
 
   // Matching this one again leaves it looking the same, so the search can replay that.

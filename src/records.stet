@@ -1,4 +1,5 @@
-// Staff ask the operator for its records, and a supervisor loads the file that comes back.
+// Staff ask the operator for its records, and a supervisor loads the file that comes back, or takes
+// a wrong one back.
 import calls
 import csv
 import fields
@@ -16,7 +17,7 @@ import ./account { name_of }
 import ./complaint { CardDay }
 import ./records_file { read_days }
 import ./roles
-import ./state { database, Load, Records, State }
+import ./state { database, Load, Records, RecordsIndexes, State, TakenBack }
 
 // ## Asking
 
@@ -51,7 +52,15 @@ fn wanted_days(db: State, staff: Staff, today: time.Date) -> Set<(CardNumber, ti
 
 // ## Loading
 
-pub data PastLoad { id: Text, loaded_by: Text, loaded_at: Moment, days: Int, taps: Int }
+pub data PastLoad {
+  id: Text,
+  loaded_by: Text,
+  loaded_at: Moment,
+  days: Int,
+  taps: Int,
+  taken_back_by: Text?,
+  taken_back_at: Moment?,
+}
 
 pub PastLoad is fields.Fields
 
@@ -63,6 +72,8 @@ export query loads(_: Staff, db: State) -> List<PastLoad> {
     loaded_at: it.loaded_at,
     days: it.days,
     taps: it.taps,
+    taken_back_by: it.taken_back.map(mark => name_of(db, mark.by)),
+    taken_back_at: it.taken_back?.at,
   })
 }
 
@@ -86,7 +97,7 @@ export mutation load(_: Staff, edit db: State, edit tx: Tx, file: calls.Upload<2
 }
 
 fn replace_days(
-  edit records: store.Table<CardDay, Records>,
+  edit records: store.Table<CardDay, Records, store.InMemory, RecordsIndexes>,
   days: Map<CardDay, List<Tap>>,
   load_id: Str,
   loaded_by: Str,
@@ -116,4 +127,19 @@ fn replace_days(
 
 spec fn has_just(row: Records?, taps: [Tap], loaded_by: Str) -> Bool {
   row is some(saved) and is_permutation(saved.taps, taps) and saved.loaded_by == loaded_by
+}
+
+// ## Taking back
+
+export mutation take_back(_: Staff, edit db: State, edit tx: Tx, id: Text) {
+  roles.check_at_least(tx.role, :supervisor)
+  var loaded = db.loads.get(id) else fail calls.not_found("There's no such load.")
+  if loaded.taken_back is not none { fail calls.invalid("That load has already been taken back.") }
+
+  for card_day in db.records.all_with_key(it => it.load_id, id).keys() {
+    db.records.remove(card_day)
+  }
+
+  loaded.taken_back = TakenBack { by: tx.user_id, at: tx.now }
+  db.loads.put(id, loaded)
 }

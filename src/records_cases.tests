@@ -37,19 +37,19 @@ fn in_words(entry: Entry) -> Text {
   }
 }
 
-fn findings(clerk: TestClient, id: Str) -> Text {
+pub fn findings(clerk: TestClient, id: Str) -> Text {
   details_of(clerk, id).entries.map(in_words).join(", ")
 }
 
-fn recorded(clerk: TestClient, id: Str) -> List<Tap> {
+pub fn recorded(clerk: TestClient, id: Str) -> List<Tap> {
   clerk.send(Server.review.one(id)).records?.taps else []
 }
 
-fn marks(clerk: TestClient) -> List<Bool> {
+pub fn marks(clerk: TestClient) -> List<Bool> {
   clerk.send(Server.desk.list(:open, Query {})).rows.map(it => it.has_records)
 }
 
-fn after_matching(clerk: TestClient, id: Str) -> BrowserTab {
+pub fn after_matching(clerk: TestClient, id: Str) -> BrowserTab {
   tab = clerk.open_tab("/desk/{id}")
   tab.click(button)
   tab

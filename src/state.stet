@@ -18,11 +18,25 @@ pub type UserName = Text
 
 pub data SavedTariff { tariff: Tariff, set_by: Text, set_at: Moment }
 
+pub data TakenBack { by: Text, at: Moment }
+
 // A file of the operator's records, and how many cards' days and taps it had.
-pub data Load { loaded_by: Text, loaded_at: Moment, days: Int, taps: Int }
+pub data Load {
+  loaded_by: Text,
+  loaded_at: Moment,
+  days: Int,
+  taps: Int,
+  taken_back: TakenBack? = none,
+}
 
 // Every tap that the operator has for a card's day, in replay order.
 pub data Records { load_id: Text, loaded_by: Text, taps: List<Tap> }
+
+pub data RecordsIndexes { load_id: store.Index<Text> }
+
+pub RecordsIndexes is store.Indexes<CardDay, Records> {
+  fn add_keys(edit self, _card_day: CardDay, records: Records) { @load_id.add(records.load_id) }
+}
 
 pub type State {
   // By user id. Show these to others, and not email addresses.
@@ -36,8 +50,9 @@ pub type State {
   pub refunded_days: store.Table<CardDay, Text> = store.Table(),
   // By id, which puts them in the order they were loaded.
   pub loads: store.Table<Text, Load> = store.Table(),
-  // From the last file that mentioned each card's day. Riders mustn't learn what's here.
-  pub records: store.Table<CardDay, Records> = store.Table(),
+  // From the last file that mentioned each card's day, unless that was taken back. Riders mustn't
+  // learn what's here.
+  pub records: store.Table<CardDay, Records, store.InMemory, RecordsIndexes> = store.Table(),
 }
 
 pub State is store.Tables
@@ -110,23 +125,49 @@ pub State is saved_state.Stored {
     proved require kept_fares
 
     is_own_load = records.all_changes(before.records, (_, _, new_row) => {
-      is_supervisor and new_row?.loaded_by == tx.user_id
+      is_supervisor and (new_row is none or new_row?.loaded_by == tx.user_id)
     })
 
     kept_records = tx.keeps_rule("only a supervisor loads records, in their own name", is_own_load)
     proved require kept_records
 
-    is_new_load = loads.all_changes(before.loads, (_, old_row, new_row) => {
-      (none, some(load)) = (old_row, new_row) else return false
+    stays_listed = loads.all_changes(before.loads, (_, old_row, new_row) => {
+      load = new_row else return false
+      if old_row is some(was) { return load == Load { ..was, taken_back: load.taken_back } }
       is_supervisor and load.loaded_by == tx.user_id and load.loaded_at == tx.now
     })
 
-    kept_loads = tx.keeps_rule("a load stays listed, with who made it and when", is_new_load)
+    kept_loads = tx.keeps_rule("a load stays listed, with who made it and when", stays_listed)
     proved require kept_loads
+
+    is_own_mark = loads.all_changes(before.loads, (_, old_row, new_row) => {
+      if new_row?.taken_back == old_row?.taken_back { return true }
+      is_supervisor
+        and old_row?.taken_back is none
+        and new_row?.taken_back == TakenBack { by: tx.user_id, at: tx.now }
+    })
+
+    kept_mark = tx.keeps_rule("a supervisor takes a load back once, in their own name", is_own_mark)
+    proved require kept_mark
+
+    leaves_none = loads.all_changes(before.loads, (id, _, new_row) => {
+      new_row?.taken_back is none or records.count_by(it => it.load_id, id) == 0
+    })
+
+    kept_none = tx.keeps_rule("a load that's taken back leaves no records", leaves_none)
+    proved require kept_none
+
+    goes_with_load = records.all_changes(before.records, (_, old_row, new_row) => {
+      (some(removed), none) = (old_row, new_row) else return true
+      loads.get(removed.load_id)?.taken_back is not none
+    })
+
+    kept_others = tx.keeps_rule("records go only when their load is taken back", goes_with_load)
+    proved require kept_others
 
     stands_alone = records.all_changes(before.records, (_, _, _) => false)
       or complaints.all_changes(before.complaints, (_, _, _) => false)
-    kept_findings = tx.keeps_rule("loading changes no complaint", stands_alone)
+    kept_findings = tx.keeps_rule("loading or taking back changes no complaint", stands_alone)
     proved require kept_findings
 
     has_its_rider = complaints.all_changes(before.complaints, (_, old_row, new_row) => {

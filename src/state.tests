@@ -373,7 +373,9 @@ test "only a supervisor loads records, in their own name" {
   expect refusal(before, "cata", :clerk, db => load_anas_day(edit db, "cata")) == rule
   load_anas_day(edit before, "sara")
   card_day = with_findings(:confirmed).card_day()
-  expect refusal(before, "sara", :supervisor, db => db.records.remove(card_day)) == rule
+  expect refusal(before, "cata", :clerk, db => db.records.remove(card_day)) == rule
+  expect refusal(before, "sara", :supervisor, db => db.records.remove(card_day))
+    == "records go only when their load is taken back"
 }
 
 test "a load stays listed, with who made it and when" {
@@ -389,13 +391,73 @@ test "a load stays listed, with who made it and when" {
   expect refusal(before, "sara", :supervisor, db => db.loads.remove("1")) == rule
 }
 
+const saras_load = Load { loaded_by: "sara", loaded_at: Moment.epoch(), days: 1, taps: 0 }
+const by_sara_now = TakenBack { by: "sara", at: Moment.epoch() }
+
+// Load 1 has the day of Ana's and Beto's complaints, and load 2 has nothing left.
+fn two_loads() -> State {
+  var db = two_complaints(:unchecked)
+  for id in ["1", "2"] { db.loads.put(id, saras_load) }
+  load_anas_day(edit db, "sara")
+  db
+}
+
+fn mark_load(edit db: State, id: Str, taken_back: TakenBack? = by_sara_now) {
+  db.loads.put(id, Load { ..saras_load, taken_back })
+}
+
+fn remove_anas_day(edit db: State) { db.records.remove(with_findings(:confirmed).card_day()) }
+
+test "a supervisor takes a load back once, in their own name" {
+  rule = "a supervisor takes a load back once, in their own name"
+  var before = two_loads()
+  expect refusal(before, "sara", :supervisor, db => mark_load(edit db, "2")) == ""
+  expect refusal(before, "sara", :clerk, db => mark_load(edit db, "2")) == rule
+  forged = each(
+    TakenBack { ..by_sara_now, by: "cata" },
+    TakenBack { ..by_sara_now, at: Moment.epoch() - 1h },
+  )
+  expect refusal(before, "sara", :supervisor, db => mark_load(edit db, "2", forged)) == rule
+  mark_load(edit before, "2", forged)
+  expect refusal(before, "sara", :supervisor, db => mark_load(edit db, "2")) == rule
+  expect refusal(before, "sara", :supervisor, db => mark_load(edit db, "2", none)) == rule
+}
+
+test "a load that's taken back keeps its counts" {
+  emptied = Load { ..saras_load, days: 0, taken_back: by_sara_now }
+  expect refusal(two_loads(), "sara", :supervisor, db => db.loads.put("2", emptied))
+    == "a load stays listed, with who made it and when"
+}
+
+test "taking back a load removes all of its records, and no others" {
+  expect refusal(two_loads(), "sara", :supervisor, db => mark_load(edit db, "1"))
+    == "a load that's taken back leaves no records"
+  (id, rule) = each(("1", ""), ("2", "records go only when their load is taken back"))
+  broken = refusal(two_loads(), "sara", :supervisor, db => {
+    mark_load(edit db, id)
+    remove_anas_day(edit db)
+  })
+
+  expect broken == rule
+}
+
+test "taking back changes no complaint" {
+  broken = refusal(two_loads(), "sara", :supervisor, db => {
+    mark_load(edit db, "1")
+    remove_anas_day(edit db)
+    force(edit db, "ana", signed(with_findings(:confirmed), "sara"))
+  })
+
+  expect broken == "loading or taking back changes no complaint"
+}
+
 test "loading changes no complaint" {
   broken = refusal(two_complaints(:unchecked), "sara", :supervisor, db => {
     load_anas_day(edit db, "sara")
     force(edit db, "ana", signed(with_findings(:confirmed), "sara"))
   })
 
-  expect broken == "loading changes no complaint"
+  expect broken == "loading or taking back changes no complaint"
 }
 
 test "an outcome agrees with the records" {
