@@ -80,6 +80,22 @@ test "a rider can't tell that the records of their card's day are loaded" with s
   })
 }
 
+test "a rider can't tell that the records of their card's day were taken back" with scenarios {
+  set_time_limit(5m)
+  two_worlds.run(play, worlds => {
+    (admin, ana) = (set_usual_fares(), joined("ana"))
+    id = complain(ana, charged_twice())
+    load_day(admin, charged_twice(), "2027-02-26")
+    press_match(admin, id)
+    _ = worlds.secretly(
+      owner: admin,
+      outsiders: [ana, anonymous()],
+      () => admin.post_call(taking_back(admin)),
+    )
+    _ = ana.send(Server.complaints.one(id))
+  })
+}
+
 // A seed takes about a minute, so this tries two and not all 128.
 test "no request breaks a rule or crashes" with scenarios {
   set_time_limit(10m)

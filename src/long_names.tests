@@ -7,6 +7,7 @@ import ./fares { set_usual_fares }
 import ./main { play }
 import ./people { invited }
 import ./records { load_day }
+import ./take_back { taking_back }
 
 // A rider and a clerk both have this name. Returns the clerk, the rider and a refunded complaint.
 fn desk_with(name: Str) -> (TestClient, TestClient, Text) {
@@ -15,6 +16,8 @@ fn desk_with(name: Str) -> (TestClient, TestClient, Text) {
   id = complain(ana, charged_twice())
   _ = settle(cata, id)
   _ = complain(ana, charged_twice())
+  load_day(cata, charged_twice(), "2027-02-26")
+  cata.send(taking_back(cata))
   load_day(cata, charged_twice(), "2027-02-26")
   (cata, ana, id)
 }

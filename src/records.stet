@@ -138,6 +138,7 @@ export mutation take_back(_: Staff, edit db: State, edit tx: Tx, id: Text) {
 
   for card_day in db.records.all_with_key(it => it.load_id, id).keys() {
     db.records.remove(card_day)
+    db.former_records.insert((card_day.0, card_day.1, id), tx.now)
   }
 
   loaded.taken_back = TakenBack { by: tx.user_id, at: tx.now }

@@ -220,7 +220,7 @@ test "a supervisor loads a file on the page, and reads why another is refused"
     tab.set_network(each(:ok, :lost_reply(1)))
     tab.type(css("[type=file]"), "good.csv")
     wait(45s)
-    expect tab.texts(css("tbody td")) == ["Admin", "Mar 1, 2027, 4:00 AM", "2", "6"]
+    expect tab.texts(css("tbody td")) == ["Admin", "Mar 1, 2027, 4:00 AM", "2", "6", "Take back…"]
   })
 }
 

@@ -20,6 +20,7 @@ pub data RecordedDay { load_id: Text, taps: List<Tap> }
 pub data Review {
   case: Case,
   records: RecordedDay?,
+  was_taken_back: Bool,
   rider: Text,
   is_own: Bool,
   must_leave_to_colleague: Bool,
@@ -43,6 +44,7 @@ export query one(staff: Staff, db: State, now: Now, id: Text) -> Review {
     } else {
       records.map(it => RecordedDay { load_id: it.load_id, taps: it.taps })
     },
+    was_taken_back: saved.closing is none and db.was_taken_back(saved.card_day()),
     rider: name_of(db, rider_id),
     is_own,
     must_leave_to_colleague: access.must_leave_to_colleague(

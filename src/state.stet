@@ -53,6 +53,8 @@ pub type State {
   // From the last file that mentioned each card's day, unless that was taken back. Riders mustn't
   // learn what's here.
   pub records: store.Table<CardDay, Records, store.InMemory, RecordsIndexes> = store.Table(),
+  // When a load stopped being a card's day's records, by the card, the day and the load's id.
+  pub former_records: store.Table<(Text, time.Date, Text), Moment> = store.Table(),
 }
 
 pub State is store.Tables
@@ -94,6 +96,11 @@ pub fn State.records_for(self, rider_id: Str, card_day: CardDay) -> Records? {
   if found.loaded_by == rider_id { none } else { found }
 }
 
+// Whether a card's day has lost its records, and hasn't been loaded since.
+pub fn State.was_taken_back(self, card_day: CardDay) -> Bool {
+  not @records.has(card_day) and @former_records.count_under(card_day) > 0
+}
+
 pub const database = saved_state.Database<State>.new()
 
 // Users sign in with an email address that they've shown is theirs. Their session is in a cookie.
@@ -113,7 +120,7 @@ pub State is saved_state.Stored {
 
   // This runs after every change. If a rule is broken, nothing is saved.
   fn rules(before: State, after: State, edit tx: saved_state.Tx) {
-    State { names, tariffs, complaints, refunded_days, loads, records } = after
+    State { names, tariffs, complaints, refunded_days, loads, records, former_records } = after
     is_staff = tx.role >= Role.clerk.rank()
     is_supervisor = tx.role >= Role.supervisor.rank()
 
@@ -164,6 +171,15 @@ pub State is saved_state.Stored {
 
     kept_others = tx.keeps_rule("records go only when their load is taken back", goes_with_load)
     proved require kept_others
+
+    is_remembered = former_records.all_old_rows(before.former_records, _ => false)
+      and records.all_changes(before.records, (card_day, old_row, new_row) => {
+        (some(was), none) = (old_row, new_row) else return true
+        former_records.get((card_day.0, card_day.1, was.load_id)) == tx.now
+      })
+
+    kept_trace = tx.keeps_rule("a day remembers the records that it had", is_remembered)
+    proved require kept_trace
 
     stands_alone = records.all_changes(before.records, (_, _, _) => false)
       or complaints.all_changes(before.complaints, (_, _, _) => false)

@@ -406,7 +406,12 @@ fn mark_load(edit db: State, id: Str, taken_back: TakenBack? = by_sara_now) {
   db.loads.put(id, Load { ..saras_load, taken_back })
 }
 
-fn remove_anas_day(edit db: State) { db.records.remove(with_findings(:confirmed).card_day()) }
+const anas_former_records = (Text(usual_card), day("2027-02-26"), Text("1"))
+
+fn remove_anas_day(edit db: State, ended_at: Moment? = Moment.epoch()) {
+  db.records.remove(with_findings(:confirmed).card_day())
+  if ended_at is some(moment) { db.former_records.put(anas_former_records, moment) }
+}
 
 test "a supervisor takes a load back once, in their own name" {
   rule = "a supervisor takes a load back once, in their own name"
@@ -439,6 +444,20 @@ test "taking back a load removes all of its records, and no others" {
   })
 
   expect broken == rule
+}
+
+test "a day remembers the records that it had" {
+  rule = "a day remembers the records that it had"
+  var before = two_loads()
+  broken = refusal(before, "sara", :supervisor, db => {
+    mark_load(edit db, "1")
+    remove_anas_day(edit db, ended_at: each(none, some(Moment.epoch() - 1h)))
+  })
+
+  expect broken == rule
+  remove_anas_day(edit before)
+  expect refusal(before, "sara", :supervisor, db => db.former_records.remove(anas_former_records))
+    == rule
 }
 
 test "taking back changes no complaint" {

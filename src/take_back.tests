@@ -1,15 +1,18 @@
 // A supervisor takes a load back. The numbered tests are the owner's cases.
 import calls { ExportCall }
 import tasks
-import server/scenarios { TestClient }
+import test_tabs { BrowserTab, css, role }
+import server/scenarios { TestClient, wait }
 import ../share/card { other_card }
+import ../share/taps { tap_at }
 import ./account { joined }
 import ./checks { comparison, details_of, look_up, press_match }
+import ./complaints { complain }
 import ./decisions { seen_case, settle }
 import ./main { play }
 import ./people { invited }
-import ./records { complain_of, flat_desk, full_day, load_day, loading, morning }
-import ./records_cases { marks, recorded }
+import ./records { complain_of, differing, flat_desk, full_day, load_day, loading, morning, wanted }
+import ./records_cases { findings, marks, recorded }
 import ./records_file { lines_of }
 import ./refunds
 import ./review
@@ -23,6 +26,35 @@ fn takers(staff: TestClient) -> List<Text?> {
   staff.send(Server.records.loads()).map(it => it.taken_back_by)
 }
 
+const notice = "The records of this day were taken back"
+
+pub fn has_notice(staff: TestClient, id: Str) -> Bool {
+  staff.send(Server.review.one(id)).was_taken_back
+}
+
+test "1. a complaint whose wrong records are taken back is finished by hand"
+    with scenarios, test_tabs {
+  play(() => {
+    (admin, cata, ana) = flat_desk()
+    id = complain_of(ana, morning())
+    load_day(admin, [tap_at("11:00", :cable, 3200)])
+    tab = cata.open_tab("/desk/{id}")
+    tab.click("Confirm all 2")
+    expect tab.is_visible(differing) and not tab.is_visible(notice)
+    expect wanted(cata) == ["Card,Day"]
+
+    invited("sara", :supervisor).0.send(taking_back(admin))
+    tab.reload()
+    expect marks(cata) == [false] and not tab.is_visible("Match with the records")
+    expect tab.is_visible(notice)
+    expect not ana.open_tab("/complaints/{id}").screen().contains("taken back")
+    expect wanted(cata) == ["Card,Day", "1010 0001 2345 6789,2026-03-04"]
+    expect findings(cata, id) == "07:00 confirmed, 07:30 confirmed"
+    tab.click("Grant $3,000")
+    expect details_of(cata, id).answer?.outcome == :refunded(3000) and not tab.is_visible(notice)
+  })
+}
+
 // The first file has the full day for cards A and B, and the second has the morning for B. Returns
 // a complaint about each card.
 fn overlapping_files(supervisor: TestClient, rider: TestClient) -> (Text, Text) {
@@ -34,10 +66,11 @@ fn overlapping_files(supervisor: TestClient, rider: TestClient) -> (Text, Text) 
 test "2. a day that a later file replaced keeps the later records" with scenarios {
   play(() => {
     (admin, cata, ana) = flat_desk()
-    (_, b) = overlapping_files(admin, ana)
+    (a, b) = overlapping_files(admin, ana)
     was = copy cata.send(Server.records.loads())[1]
     invited("sara", :supervisor).0.send(taking_back(cata, 1))
     expect marks(cata) == [false, true] and recorded(cata, b) == morning()
+    expect has_notice(cata, a) and not has_notice(cata, b)
     press_match(cata, b)
     expect settle(cata, b) == :refunded(3000)
 
@@ -51,9 +84,10 @@ test "2. a day that a later file replaced keeps the later records" with scenario
 test "2. the records that a load had replaced don't come back" with scenarios {
   play(() => {
     (admin, cata, ana) = flat_desk()
-    (a, _) = overlapping_files(admin, ana)
+    (a, b) = overlapping_files(admin, ana)
     admin.send(taking_back(admin))
     expect marks(cata) == [true, false] and recorded(cata, a) == full_day()
+    expect has_notice(cata, b) and not has_notice(cata, a)
     press_match(cata, a)
     expect settle(cata, a) == :refunded(6000)
   })
@@ -86,6 +120,57 @@ test "3. a refund stands when its records are taken back" with scenarios {
     second = complain_of(joined("beto"), morning())
     cata.send(Server.checks.mark(look_up(cata, second, 0), :confirmed))
     expect seen_case(cata, second).value.proposal == :close(:already_refunded)
+  })
+}
+
+test "4. a match that comes after the take-back is refused, and the file loads afresh"
+    with scenarios {
+  play(() => {
+    (admin, cata, ana) = flat_desk()
+    id = complain_of(ana, morning())
+    replies = (ana.send(Server.complaints.mine()), ana.send(Server.complaints.one(id)))
+    load_day(admin, full_day())
+    late_match = Server.checks.match_records(comparison(cata, id))
+    admin.send(taking_back(admin))
+    expect cata.send(late_match) fails e and e.message.contains("no records")
+    expect findings(cata, id) == "07:00 unchecked, 07:30 unchecked" and has_notice(cata, id)
+    expect (ana.send(Server.complaints.mine()), ana.send(Server.complaints.one(id))) == replies
+
+    load_day(admin, full_day())
+    expect takers(cata) == [none, "Admin"] and not has_notice(cata, id)
+    press_match(cata, id)
+    expect settle(cata, id) == :refunded(6000)
+  })
+}
+
+test "each open complaint about the day has the notice, until anyone loads that day"
+    with scenarios {
+  play(() => {
+    (admin, cata, ana) = flat_desk()
+    load_day(admin, full_day())
+    admin.send(taking_back(admin))
+    ids = [
+      complain_of(ana, morning()),
+      complain_of(admin, morning()),
+      complain_of(ana, morning(), other_card),
+      complain(ana, morning(), "2026-03-05"),
+    ]
+    expect ids.map(id => has_notice(admin, id)) == [true, true, false, false]
+    load_day(admin, full_day())
+    expect ids.all(id => not has_notice(cata, id))
+  })
+}
+
+test "a take-back doesn't stop a grant that was already on the screen" with scenarios {
+  play(() => {
+    (admin, cata, ana) = flat_desk()
+    id = complain_of(ana, morning())
+    load_day(admin, full_day())
+    press_match(cata, id)
+    grant = Server.decisions.accept(seen_case(cata, id), "")
+    admin.send(taking_back(admin))
+    cata.send(grant)
+    expect details_of(cata, id).answer?.outcome == :refunded(6000)
   })
 }
 
@@ -125,5 +210,70 @@ test "a match that races a take-back is made whole or refused" with scenarios {
     expect statuses == [200, 200] and taps == full_day()
       or statuses == [200, 400] and taps == morning()
     expect marks(cata) == [false]
+  })
+}
+
+// ## The Records screen
+
+const first_button = "Take back the load of Mar 1, 2027, 4:00 AM"
+
+fn rows(tab: BrowserTab) -> List<Text> {
+  tab.texts(css("tbody td")).chunks(5).map(it => it.join(" | "))
+}
+
+test "5. a supervisor is asked first, and the list then says who took it back and when"
+    with scenarios, test_tabs {
+  play(() => {
+    ((admin, cata, ana), sara) = (flat_desk(), invited("sara", :supervisor).0)
+    _ = overlapping_files(admin, ana)
+    wait(1h)
+    load_day(admin, morning(), "2026-03-05")
+    admin.send(taking_back(admin, 1))
+    wait(1h)
+    tab = sara.open_tab("/records")
+    tab.click(first_button)
+    expect tab.has_text(css("dialog"), "It had 2 cards' days and 8 taps.")
+    tab.click("Cancel")
+    expect takers(cata) == [none, "Admin", none] and marks(cata) == [true, false]
+
+    tab.click(first_button)
+    tab.set_network(each(:ok, :lost_reply(1)))
+    tab.click("Take back")
+    wait(45s)
+    expect marks(cata) == [false, false] and not tab.has_text(css("body"), "already")
+    taken_back: List<Text> = [
+      "Admin | Mar 1, 2027, 4:00 AM | 1 | 2 | Taken back by Admin, Mar 1, 2027, 5:00 AM",
+      "Admin | Mar 1, 2027, 4:00 AM | 2 | 8 | Taken back by sara, Mar 1, 2027, 6:00 AM",
+    ]
+    expect rows(tab) == ["Admin | Mar 1, 2027, 5:00 AM | 1 | 2 | Take back…"] + taken_back
+    expect rows(cata.open_tab("/records"))
+      == ["Admin | Mar 1, 2027, 5:00 AM | 1 | 2 | –"] + taken_back
+  })
+}
+
+test "5. a supervisor whose colleague got there first is told so" with scenarios, test_tabs {
+  play(() => {
+    ((admin, cata, _), sara) = (flat_desk(), invited("sara", :supervisor).0)
+    load_day(admin, morning())
+    tab = sara.open_tab("/records")
+    tab.click(first_button)
+    admin.send(taking_back(admin))
+    tab.click("Take back")
+    expect tab.has_text(css("body"), "That load has already been taken back.")
+    expect takers(cata) == ["Admin"]
+  })
+}
+
+test "the question goes once the screen shows that a colleague has taken the load back"
+    with scenarios, test_tabs {
+  play(() => {
+    ((admin, _, _), sara) = (flat_desk(), invited("sara", :supervisor).0)
+    load_day(admin, morning())
+    tab = sara.open_tab("/records")
+    tab.click(first_button)
+    admin.send(taking_back(admin))
+    wait(15s)
+    expect not tab.is_visible(role(:button, "Take back"))
+      and rows(tab)[0].contains("Taken back by Admin")
   })
 }

@@ -20,7 +20,12 @@ fn reported(complaint: Details) -> (CardNumber, time.Date, List<Tap>) {
   (complaint.card, complaint.day, taps)
 }
 
-pub view Checklist(complaint: Details, records: RecordedDay?, may_check: Bool) {
+pub view Checklist(
+  complaint: Details,
+  records: RecordedDay?,
+  was_taken_back: Bool,
+  may_check: Bool,
+) {
   // A row's own decision isn't enough, since a tap that's typed in again is a new row.
   var looked_up = reported(complaint)
   live is_changed = reported(complaint) != @looked_up
@@ -33,6 +38,9 @@ pub view Checklist(complaint: Details, records: RecordedDay?, may_check: Bool) {
         "{complaint.entries.size - count_unchecked(complaint.entries)} of {complaint.entries.size} checked"
       </p>
     </hgroup>
+    if was_taken_back {
+      <p class="alert">"The records of this day were taken back"</p>
+    }
     if may_check and @is_changed {
       <p class="alert warning" role="alert">
         "The rider has changed the card, the day or the taps since you opened this. Look them up again."

@@ -38,7 +38,10 @@ pub view RecordedTaps(taps: List<Tap>) {
 pub view MatchButton(complaint: Details, load_id: Text) {
   live decision = calls.deciding_on(Comparison { details: complaint, load_id })
 
-  <button class.primary={count_unchecked(complaint.entries) > 0} on.click={await Server.checks.match_records(@decision.seen)}>
+  <button
+    class.primary={count_unchecked(complaint.entries) > 0}
+    on.click={await Server.checks.match_records(@decision.seen)}
+  >
     <Icon name={icons.list_checks}/> "Match with the records"
   </button>
 }

@@ -28,6 +28,7 @@ view ReviewScreen(id: Text) at "/desk/{id}" in Shell {
         key={id}
         complaint={@complaint}
         records={@review.records}
+        was_taken_back={@review.was_taken_back}
         may_check={@complaint.answer is none and not @review.is_own}
       />
       <ConfirmedReplay complaint={@complaint}/>
