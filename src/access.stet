@@ -81,15 +81,19 @@ pub fn records_of(db: State, _: Staff, rider_id: Str, saved: Complaint) -> Recor
 }
 
 // Nobody grants a large refund that rests on a finding of their own, or on records that they
-// loaded.
+// loaded. Findings outlast a take-back, so the records that they were made against still count.
 pub fn must_leave_to_colleague(
+  db: State,
   saved: Complaint,
   records: Records?,
   proposal: Proposal,
   clerk_id: Str,
 ) -> Bool {
-  proposal.needs_second_person()
-    and (saved.has_finding_by(clerk_id) or records?.loaded_by == clerk_id)
+  if not proposal.needs_second_person() { return false }
+  saved.has_finding_by(clerk_id) or match records {
+    some(recorded) => recorded.loaded_by == clerk_id
+    none => db.was_checked_against(saved, clerk_id)
+  }
 }
 
 fn check_is_open(saved: Complaint) {

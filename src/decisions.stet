@@ -74,7 +74,7 @@ export mutation accept(staff: Staff, edit db: State, edit tx: Tx, seen: Seen<Cas
   }
 
   seen.check_unchanged(current, message: what_changed(seen.value, current))
-  if access.must_leave_to_colleague(saved, records, current.proposal, tx.user_id) {
+  if access.must_leave_to_colleague(db, saved, records, current.proposal, tx.user_id) {
     fail calls.forbidden(second_person_notice)
   }
 

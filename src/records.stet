@@ -86,6 +86,11 @@ export mutation load(_: Staff, edit db: State, edit tx: Tx, file: calls.Upload<2
     fail calls.invalid("Nothing was loaded. Line {bad.number}: {bad.reason}.")
   }
 
+  for card_day, _ in days {
+    replaced = db.records.get(card_day) else continue
+    db.former_records.insert((card_day.0, card_day.1, replaced.load_id), tx.now)
+  }
+
   load_id = tx.new_id()
   replace_days(edit db.records, days, load_id, tx.user_id)
   db.loads.insert(load_id, Load {

@@ -48,7 +48,7 @@ export query one(staff: Staff, db: State, now: Now, id: Text) -> Review {
     rider: name_of(db, rider_id),
     is_own,
     must_leave_to_colleague: access.must_leave_to_colleague(
-      saved, records, case.proposal, staff.id,
+      db, saved, records, case.proposal, staff.id,
     ),
     next_id: next_in_queue(db, staff, id),
     is_today: saved.day == bogota.date(now),

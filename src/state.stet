@@ -101,6 +101,17 @@ pub fn State.was_taken_back(self, card_day: CardDay) -> Bool {
   not @records.has(card_day) and @former_records.count_under(card_day) > 0
 }
 
+// Whether one of a complaint's findings was made against records that this person loaded, and that
+// have since been replaced or taken back.
+pub fn State.was_checked_against(self, saved: Complaint, loader_id: Str) -> Bool {
+  former = @former_records.all().under(saved.card_day()).to_list()
+  former.any(((key, ended_at)) => {
+    @loads.get(key.2) is some(load)
+      and load.loaded_by == loader_id
+      and saved.has_finding_between(load.loaded_at, ended_at)
+  })
+}
+
 pub const database = saved_state.Database<State>.new()
 
 // Users sign in with an email address that they've shown is theirs. Their session is in a cookie.
@@ -173,8 +184,8 @@ pub State is saved_state.Stored {
     proved require kept_others
 
     is_remembered = former_records.all_old_rows(before.former_records, _ => false)
-      and records.all_changes(before.records, (card_day, old_row, new_row) => {
-        (some(was), none) = (old_row, new_row) else return true
+      and records.all_changes(before.records, (card_day, old_row, _) => {
+        was = old_row else return true
         former_records.get((card_day.0, card_day.1, was.load_id)) == tx.now
       })
 
@@ -246,8 +257,12 @@ pub State is saved_state.Stored {
       row = new_row else return true
       saved = contents(row)
       amount = saved.refund() else return true
-      loader = before.records_for(row.owner, saved.card_day())?.loaded_by
-      amount <= 20_000 or not (saved.has_finding_by(tx.user_id) or loader == tx.user_id)
+      is_loader = match before.records_for(row.owner, saved.card_day()) {
+        some(recorded) => recorded.loaded_by == tx.user_id
+        none => before.was_checked_against(saved, tx.user_id)
+      }
+
+      amount <= 20_000 or not (saved.has_finding_by(tx.user_id) or is_loader)
     })
 
     kept_apart = tx.keeps_rule("a large refund takes a second person", has_second_person)

@@ -455,6 +455,8 @@ test "a day remembers the records that it had" {
   })
 
   expect broken == rule
+  evening = [tap_at("18:00", :trunk, 3200)]
+  expect refusal(before, "sara", :supervisor, db => load_anas_day(edit db, "sara", evening)) == rule
   remove_anas_day(edit before)
   expect refusal(before, "sara", :supervisor, db => db.former_records.remove(anas_former_records))
     == rule
@@ -511,4 +513,21 @@ test "whoever loaded a complaint's records doesn't grant its large refund" {
     == if amount == 20_000 { "" } else { "a large refund takes a second person" }
   load_anas_day(edit before, "sara", [large.tap])
   expect refusal_to_close(before, closed) == ""
+}
+
+test "nor do they once those are taken back, if a finding was made against them" {
+  large = Entry { id: 1, tap: tap_at("07:00", :trunk, 23_201), finding: :confirmed }
+  closed = signed(Complaint { ..closed_as(:refunded(20_001)), entries: [large] }, "dario")
+  found_at = Moment.epoch()
+  (loaded_by, loaded_at, ended_at, is_barred) = each(
+    ("cata", found_at, found_at, true),
+    ("sara", found_at, found_at, false),
+    ("cata", found_at + 1ms, found_at + 1h, false),
+    ("cata", found_at - 1h, found_at - 1ms, false),
+  )
+  var before = two_complaints(:confirmed)
+  before.loads.put("1", Load { ..saras_load, loaded_by, loaded_at })
+  before.former_records.put(anas_former_records, ended_at)
+  expect refusal_to_close(before, closed)
+    == if is_barred { "a large refund takes a second person" } else { "" }
 }

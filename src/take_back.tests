@@ -4,9 +4,9 @@ import tasks
 import test_tabs { BrowserTab, css, role }
 import server/scenarios { TestClient, wait }
 import ../share/card { other_card }
-import ../share/taps { tap_at }
+import ../share/taps { Tap, tap_at }
 import ./account { joined }
-import ./checks { comparison, details_of, look_up, press_match }
+import ./checks { comparison, confirm_all, details_of, look_up, press_match }
 import ./complaints { complain }
 import ./decisions { seen_case, settle }
 import ./main { play }
@@ -210,6 +210,58 @@ test "a match that races a take-back is made whole or refused" with scenarios {
     expect statuses == [200, 200] and taps == full_day()
       or statuses == [200, 400] and taps == morning()
     expect marks(cata) == [false]
+  })
+}
+
+// ## Large refunds
+
+const second_person = "A refund over $20,000 needs a second person"
+
+fn large() -> List<Tap> { [tap_at("07:00", :trunk, 32_000)] }
+
+test "taking back their load doesn't let a supervisor grant a large refund that rests on it"
+    with scenarios, test_tabs {
+  (is_matched, way_out) = (each(true, false), each("colleague", "checked again", "loaded again"))
+  play(() => {
+    ((admin, cata, ana), sara) = (flat_desk(), invited("sara", :supervisor).0)
+    id = complain_of(ana, large())
+    load_day(admin, large())
+    if is_matched { press_match(cata, id) } else { confirm_all(cata, id) }
+    admin.send(taking_back(admin))
+    expect admin.open_tab("/desk/{id}").is_visible(second_person)
+    expect settle(admin, id) fails e and e.message == second_person
+
+    if way_out == "checked again" {
+      cata.send(Server.checks.mark(look_up(cata, id, 0), :unchecked))
+      confirm_all(cata, id)
+    }
+
+    if way_out == "loaded again" { load_day(sara, large()) }
+    expect settle(if way_out == "colleague" { sara } else { admin }, id) == :refunded(28_800)
+  })
+}
+
+test "nor does taking back a file that replaced it" with scenarios {
+  is_own = each(true, false)
+  play(() => {
+    (admin, cata, ana) = flat_desk()
+    id = complain_of(ana, large())
+    load_day(admin, large())
+    press_match(cata, id)
+    load_day(if is_own { copy admin } else { invited("sara", :supervisor).0 }, morning())
+    admin.send(taking_back(admin))
+    expect settle(admin, id) fails e and e.message == second_person
+  })
+}
+
+test "a wrong load doesn't count against a finding that was made before it" with scenarios {
+  play(() => {
+    (admin, cata, ana) = flat_desk()
+    id = complain_of(ana, large())
+    confirm_all(cata, id)
+    load_day(admin, morning())
+    admin.send(taking_back(admin))
+    expect settle(admin, id) == :refunded(28_800)
   })
 }
 
