@@ -8,6 +8,9 @@ import ../share/taps { Tap }
 import ../share/tariff { Tariff }
 import ./decisions { Proposal }
 
+// Who is checking a tap, and who loaded the records that its complaint has at that moment.
+pub data Finder { name: Text, loader: Text? }
+
 pub data PlainComplaint {
   id: Text,
   rider: Text,
@@ -16,7 +19,7 @@ pub data PlainComplaint {
   entries: List<Entry>,
   checked_by: List<Text> = [],
   // Who made the finding that stands on each tap, by the tap's id.
-  found_by: Map<Int, Text> = Map(),
+  found_by: Map<Int, Finder> = Map(),
   outcome: Outcome? = none,
   closed_by: Text? = none,
   closed_under: Tariff? = none,
@@ -31,22 +34,22 @@ pub fn PlainComplaint.shown_entries(self) -> List<Entry> {
   @entries.filter(it => not it.is_added or @has_own_tap_found()).sorted_by(it => it.id)
 }
 
-pub fn PlainComplaint.mark(edit self, entry: Entry, finding: Finding, clerk: Str) {
+pub fn PlainComplaint.mark(edit self, entry: Entry, finding: Finding, clerk: Finder) {
   @entries = @entries.filter(it => it != entry) + [Entry { ..entry, finding }]
   @entries.retain(it => not it.is_added or it.finding is :confirmed | :corrected(_))
-  @checked_by.push(clerk)
+  @checked_by.push(clerk.name)
   _ = @found_by.swap_remove(entry.id)
   if finding is not :unchecked and @entries.any(it => it.id == entry.id) {
-    @found_by[entry.id] = Text(clerk)
+    @found_by[entry.id] = clerk
   }
 }
 
-pub fn PlainComplaint.add(edit self, tap: Tap, clerk: Str) {
+pub fn PlainComplaint.add(edit self, tap: Tap, clerk: Finder) {
   @mark(Entry { id: lowest_free_id(@entries), tap, is_added: true }, :confirmed, clerk)
 }
 
 // The history gets a line for each tap that's taken off, and one for each finding.
-pub fn PlainComplaint.replace_findings(edit self, found: [Entry], clerk: Str) {
+pub fn PlainComplaint.replace_findings(edit self, found: [Entry], clerk: Finder) {
   for entry in @entries.filter(it => it.is_added and not found.has(it)) {
     @mark(entry, :unchecked, clerk)
   }
@@ -113,7 +116,13 @@ fn cross_off(edit taps: List<Tap>, tap: Tap) -> Bool {
   true
 }
 
-pub data PlainLoad { card: CardNumber, day: time.Date, loaded_by: Text, taps: List<Tap> }
+pub data PlainLoad {
+  card: CardNumber,
+  day: time.Date,
+  loaded_by: Text,
+  taps: List<Tap>,
+  taken_back_by: Text? = none,
+}
 
 pub data PlainDesk {
   complaints: List<PlainComplaint> = [],
@@ -121,8 +130,21 @@ pub data PlainDesk {
   loads: List<PlainLoad> = [],
 }
 
+fn PlainDesk.latest_load(self, complaint: PlainComplaint) -> PlainLoad? {
+  @loads.last_where(it => it.card == complaint.card and it.day == complaint.day)
+}
+
+pub fn PlainDesk.finder(self, complaint: PlainComplaint, name: Str) -> Finder {
+  Finder { name, loader: @records_for(complaint)?.loaded_by }
+}
+
+pub fn PlainDesk.has_notice(self, complaint: PlainComplaint) -> Bool {
+  complaint.outcome is none and @latest_load(complaint)?.taken_back_by is not none
+}
+
 pub fn PlainDesk.records_for(self, complaint: PlainComplaint) -> PlainLoad? {
-  latest = try @loads.last_where(it => it.card == complaint.card and it.day == complaint.day)
+  latest = try @latest_load(complaint)
+  if latest.taken_back_by is not none { return none }
   if latest.loaded_by == complaint.rider or complaint.outcome is not none { return none }
   PlainLoad { ..latest, taps: latest.taps.sorted_by(turn) }
 }
@@ -171,8 +193,14 @@ pub fn PlainDesk.proposes_large_refund(self, complaint: PlainComplaint) -> Bool 
 }
 
 pub fn PlainDesk.is_barred(self, complaint: PlainComplaint, clerk: Str) -> Bool {
-  finders = complaint.found_by.values() + [@records_for(complaint)?.loaded_by else ""]
-  @proposes_large_refund(complaint) and finders.has(Text(clerk))
+  finders = complaint.found_by.values()
+  is_loader = if @records_for(complaint) is some(records) {
+    records.loaded_by == clerk
+  } else {
+    finders.any(it => it.loader == clerk)
+  }
+
+  @proposes_large_refund(complaint) and (is_loader or finders.any(it => it.name == clerk))
 }
 
 pub fn PlainDesk.close(edit self, at: Int, outcome: Outcome, name: Str) {

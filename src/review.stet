@@ -47,9 +47,8 @@ export query one(staff: Staff, db: State, now: Now, id: Text) -> Review {
     was_taken_back: saved.closing is none and db.was_taken_back(saved.card_day()),
     rider: name_of(db, rider_id),
     is_own,
-    must_leave_to_colleague: access.must_leave_to_colleague(
-      db, saved, records, case.proposal, staff.id,
-    ),
+    must_leave_to_colleague: not is_own
+      and access.must_leave_to_colleague(db, saved, records, case.proposal, staff.id),
     next_id: next_in_queue(db, staff, id),
     is_today: saved.day == bogota.date(now),
     related: complaints_about(db, staff, saved.card_day()).filter(other => other.id != id),

@@ -28,7 +28,7 @@ fn takers(staff: TestClient) -> List<Text?> {
 
 const notice = "The records of this day were taken back"
 
-pub fn has_notice(staff: TestClient, id: Str) -> Bool {
+fn has_notice(staff: TestClient, id: Str) -> Bool {
   staff.send(Server.review.one(id)).was_taken_back
 }
 

@@ -25,6 +25,7 @@ import ./records_file { lines_of }
 import ./refunds
 import ./report { Report, ReportedTap }
 import ./review { Review }
+import ./take_back { taking_back }
 import ./decisions
 
 test "the server agrees with a plain desk" (seed: u16) with scenarios {
@@ -42,6 +43,7 @@ test "a long workday makes every write, and ends complaints in every way" with s
     expect Set.of(outcomes.map(it => it.status())).size == 6
     expect office.barred_grants > 0 and office.differing_grants > 0 and office.grants_on_records > 0
     expect outcomes.any(it => it is :refunded(amount) and amount > 20_000)
+    expect office.screens.any((_, shown) => shown.any(it => it.was_taken_back))
   })
 }
 
@@ -52,7 +54,8 @@ table Action  | weight: Int {
   mark        | 12
   confirm_all | 3
   add_tap     | 5
-  load        | 2
+  load        | 3
+  take_back   | 1
   match_all   | 4
   accept      | 5
   decline     | 1
@@ -140,6 +143,7 @@ fn Person.attempt<T: Owned>(self, call: ExportCall<T>, is_valid: Bool) -> Bool {
 fn Office.perform(edit self, action: Action) -> Bool {
   if action is :add_fares | :end_fares { return @change_fares(action) }
   if action is :file { return @file() }
+  if action is :take_back { return @take_back() }
   may_be_closed = @rarely()
   positions = List
     .filled_by(@desk.complaints.size, at => at)
@@ -197,6 +201,18 @@ fn Office.load(edit self, at: Int) -> Bool {
   true
 }
 
+// This is usually one of the latest loads, whose complaint may still be open.
+fn Office.take_back(edit self) -> Bool {
+  count = @desk.loads.size
+  if count == 0 { return false }
+  position = @rng.below(if @rarely() { count } else { min(count, 3) })
+  (at, person) = (count - 1 - position, @usually(it => it.name == "Admin"))
+  is_valid = person.name == "Admin" and @desk.loads[at].taken_back_by is none
+  if not person.attempt(taking_back(@supervisor, position), is_valid) { return false }
+  @desk.loads[at].taken_back_by = person.name
+  true
+}
+
 fn Office.is_repeat(self, person: Person, report: Report, own_id: Str = "") -> Bool {
   others = @desk.complaints.filter(
     it => it.id != own_id and it.rider == person.name and it.outcome is none
@@ -245,6 +261,7 @@ fn Office.act_as_clerk(edit self, action: Action, at: Int) -> Bool {
   screen = if @rarely() { @pick(shown) } else { copy latest }
   (seen, current) = (screen.case, latest.case)
   may_check = may_act and seen.details == current.details
+  finder = @desk.finder(was, person.name)
   match action {
     :mark => {
       Details { card, day: seen_day, entries: seen_entries, .. } = seen.details
@@ -255,7 +272,7 @@ fn Office.act_as_clerk(edit self, action: Action, at: Int) -> Bool {
       is_fresh = card == was.card and seen_day == was.day and was.entries.has(entry)
       is_valid = may_act and is_fresh and finding != :corrected(entry.tap)
       if not person.attempt(Server.checks.mark(Seen.of(lookup), finding), is_valid) { return false }
-      @desk.complaints[at].mark(entry, finding, person.name)
+      @desk.complaints[at].mark(entry, finding, finder)
     }
     :confirm_all => {
       if not person.attempt(Server.checks.confirm_unchecked(Seen.of(seen.details)), may_check) {
@@ -263,14 +280,14 @@ fn Office.act_as_clerk(edit self, action: Action, at: Int) -> Bool {
       }
 
       for entry in was.entries.filter(it => it.finding is :unchecked) {
-        @desk.complaints[at].mark(entry, :confirmed, person.name)
+        @desk.complaints[at].mark(entry, :confirmed, finder)
       }
     }
     :add_tap => {
       tap = @any_tap()
       call = Server.checks.add_tap(Seen.of(seen.details), tap)
       if not person.attempt(call, may_check and was.has_own_tap_found()) { return false }
-      @desk.complaints[at].add(tap, person.name)
+      @desk.complaints[at].add(tap, finder)
     }
     :match_all => {
       looked_at = Comparison { details: seen.details, load_id: screen.records?.load_id else "" }
@@ -278,7 +295,7 @@ fn Office.act_as_clerk(edit self, action: Action, at: Int) -> Bool {
       recorded = @desk.records_for(was) else return person.attempt(call, false)
       found = plain_match(was.entries, recorded.taps) else return person.attempt(call, false)
       if not person.attempt(call, may_check and screen.records == latest.records) { return false }
-      @desk.complaints[at].replace_findings(found, person.name)
+      @desk.complaints[at].replace_findings(found, finder)
     }
     :accept => {
       call = Server.decisions.accept(Seen.of(seen), "")
@@ -313,7 +330,7 @@ fn Office.compare(edit self, at: Int) {
   expect details.answer?.outcome == plain.outcome and real.closed_by == plain.closed_by
   expect real.history.map(it => it.clerk) == plain.checked_by
   recorded = @desk.records_for(plain)
-  expect real.records?.taps == recorded?.taps
+  expect real.records?.taps == recorded?.taps and real.was_taken_back == @desk.has_notice(plain)
   if plain.outcome is none {
     expect real.case.proposal == @desk.proposal(plain)
     expect real.must_leave_to_colleague == @desk.is_barred(plain, "Admin")
@@ -334,6 +351,9 @@ fn Office.compare_everything(edit self) {
     expect listed.map(it => it.id) == own.map(it => it.id).reversed()
     expect listed.all(it => @screens.get(it.id)?.last()?.case.details == it)
   }
+
+  expect @supervisor.send(Server.records.loads()).map(it => (it.taps, it.taken_back_by))
+    == @desk.loads.reversed().map(it => (it.taps.size, it.taken_back_by))
 
   lacking = @desk.complaints.filter(it => it.outcome is none and @desk.records_for(it) is none)
   expect wanted(@supervisor)[1..].sorted()
