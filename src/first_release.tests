@@ -27,13 +27,15 @@ const refunded = "4T7J-4537"
 const refunded_alone = "5XFT-2729"
 const large_and_open = "J3R8-P82F"
 
-fn play_after_upgrade(scene: fn()) {
-  paths: List<Text> = saved.map(((name, _)) => "data/{name}")
-  play_on(List.filled_by(saved.size, i => (paths[i][..], saved[i].1)), scene)
+fn play_after_upgrade(scene: fn()) { play_on_store(saved, scene) }
+
+pub fn play_on_store(files: [(Str, [u8])], scene: fn()) {
+  paths: List<Text> = files.map(((name, _)) => "data/{name}")
+  play_on(List.filled_by(files.size, i => (paths[i][..], files[i].1)), scene)
 }
 
 // No password matches a hash that was made outside a test.
-fn returning(name: Str) -> TestClient {
+pub fn returning(name: Str) -> TestClient {
   since = checkpoint()
   anonymous().send(Server.reset.send_link("{name}@example.com"))
   anonymous().send(Server.reset.set_password(mailed_code(name, since), "a-password"))

@@ -58,9 +58,26 @@ with desk.running(sys.argv[1]) as (supervisor, clerk, rider, restart):
     restart()
     loads = [(load["days"], load["taps"]) for load in clerk.call("records/loads")]
     assert loads == [(1, 43_000), (10_000, 40_000)], loads
-    for card in cards[0], cards[-1]:
-        proposal = match(clerk, complain(rider, card))
+    first, last, crowded = (complain(rider, card) for card in (cards[0], cards[-1], cards[1]))
+    for complaint_id in first, last:
+        proposal = match(clerk, complaint_id)
         assert proposal == {"close": {"refunded": 6000}}, proposal
 
-    reason = refusal(lambda: match(clerk, complain(rider, cards[1])))
+    reason = refusal(lambda: match(clerk, crowded))
     assert "43000 taps" in reason, reason
+
+    # Loading it again gives all 10,000 cards' days to the one load that's then taken back.
+    load_in_time(supervisor, file_of(many_cards, 2_000_000))
+    newest = clerk.call("records/loads")[0]
+    began = time.monotonic()
+    supervisor.call("records/take_back", id=newest["id"])
+    took = time.monotonic() - began
+    print(f"{newest['taps']:,} taps taken back in {took:.2f} s")
+    assert took < 10
+
+    restart()
+    loads = [(load["taps"], load.get("taken_back_by")) for load in clerk.call("records/loads")]
+    assert loads == [(40_000, "Admin"), (43_000, None), (40_000, None)], loads
+    for complaint_id in first, last, crowded:
+        review = clerk.call("review/one", id=complaint_id)
+        assert review.get("records") is None and review["was_taken_back"], review

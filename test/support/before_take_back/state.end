@@ -1,0 +1,2 @@
+
+2717697904 11571 22 2 5604
