@@ -17,7 +17,7 @@ import ./account { name_of }
 import ./complaint { CardDay }
 import ./records_file { read_days }
 import ./roles
-import ./state { database, Load, Records, RecordsIndexes, State, TakenBack }
+import ./state { database, Load, LoadedDay, Records, RecordsTable, State, TakenBack }
 
 // ## Asking
 
@@ -86,12 +86,8 @@ export mutation load(_: Staff, edit db: State, edit tx: Tx, file: calls.Upload<2
     fail calls.invalid("Nothing was loaded. Line {bad.number}: {bad.reason}.")
   }
 
-  for card_day, _ in days {
-    replaced = db.records.get(card_day) else continue
-    db.former_records.insert((card_day.0, card_day.1, replaced.load_id), tx.now)
-  }
-
   load_id = tx.new_id()
+  remember_days(edit db.former_records, db.records, days.keys(), tx.now)
   replace_days(edit db.records, days, load_id, tx.user_id)
   db.loads.insert(load_id, Load {
     loaded_by: tx.user_id,
@@ -102,7 +98,7 @@ export mutation load(_: Staff, edit db: State, edit tx: Tx, file: calls.Upload<2
 }
 
 fn replace_days(
-  edit records: store.Table<CardDay, Records, store.InMemory, RecordsIndexes>,
+  edit records: RecordsTable,
   days: Map<CardDay, List<Tap>>,
   load_id: Str,
   loaded_by: Str,
@@ -134,18 +130,91 @@ spec fn has_just(row: Records?, taps: [Tap], loaded_by: Str) -> Bool {
   row is some(saved) and is_permutation(saved.taps, taps) and saved.loaded_by == loaded_by
 }
 
+// Notes when these days lost the records that they have now, and changes no earlier note.
+fn remember_days(
+  edit former: store.Table<LoadedDay, Moment>,
+  records: RecordsTable,
+  card_days: [CardDay],
+  now: Moment,
+) {
+  claim every key: LoadedDay {
+    if (old former).has(key) { former.row(key) == (old former).row(key) }
+  }
+
+  claim every (card, day) in card_days {
+    if records.row((card, day)) is some(had) { former.row((card, day, had.load_id)) == now }
+  }
+
+  for done, card_day in card_days {
+    invariant every key: LoadedDay {
+      if (old former).has(key) { former.row(key) == (old former).row(key) }
+    }
+
+    invariant every (card, day) in card_days[..done] {
+      if records.row((card, day)) is some(had) { former.row((card, day, had.load_id)) == now }
+    }
+
+    current = records.get(card_day) else continue
+    former.insert((card_day.0, card_day.1, current.load_id), now)
+  }
+}
+
 // ## Taking back
 
 export mutation take_back(_: Staff, edit db: State, edit tx: Tx, id: Text) {
+  // A supervisor can take back any load, once, and a refusal changes nothing.
+  claim succeeds
+    == (tx.role >= roles.Role.supervisor.rank()
+      and (old db).loads.row(id) is some(was)
+      and was.taken_back is none)
+  claim if fails { identical(db, old db) } else { db.loads.row(id)?.taken_back is not none }
+  claim db.loads.differs_only_at((old db).loads, id)
+
+  // All of its records go, and every other day keeps what it had.
+  claim if succeeds {
+    every card_day: CardDay {
+      had = (old db).records.row(card_day)
+      if had?.load_id == id {
+        db.records.row(card_day) is none
+      } else {
+        identical(db.records.row(card_day), had)
+      }
+    }
+  }
+
+  // The findings, the outcomes and the ledger all come from these.
+  claim identical(db.complaints, (old db).complaints)
+    and identical(db.refunded_days, (old db).refunded_days)
+
   roles.check_at_least(tx.role, :supervisor)
   var loaded = db.loads.get(id) else fail calls.not_found("There's no such load.")
   if loaded.taken_back is not none { fail calls.invalid("That load has already been taken back.") }
 
-  for card_day in db.records.all_with_key(it => it.load_id, id).keys() {
-    db.records.remove(card_day)
-    db.former_records.insert((card_day.0, card_day.1, id), tx.now)
-  }
-
+  card_days = db.records.all_with_key(it => it.load_id, id).keys()
+  remember_days(edit db.former_records, db.records, card_days, tx.now)
+  remove_days(edit db.records, card_days)
   loaded.taken_back = TakenBack { by: tx.user_id, at: tx.now }
   db.loads.put(id, loaded)
+}
+
+fn remove_days(edit records: RecordsTable, card_days: [CardDay]) {
+  claim every key: CardDay {
+    if card_days.has(key) {
+      records.row(key) is none
+    } else {
+      identical(records.row(key), (old records).row(key))
+    }
+  }
+
+  for done, card_day in card_days {
+    invariant every key: CardDay {
+      if card_days[..done].has(key) {
+        records.row(key) is none
+      } else {
+        identical(records.row(key), (old records).row(key))
+      }
+    }
+
+    records.remove(card_day)
+  }
 }

@@ -38,6 +38,11 @@ pub RecordsIndexes is store.Indexes<CardDay, Records> {
   fn add_keys(edit self, _card_day: CardDay, records: Records) { @load_id.add(records.load_id) }
 }
 
+pub type RecordsTable = store.Table<CardDay, Records, store.InMemory, RecordsIndexes>
+
+// A card's digits, a day, and the id of a load that had that card's day.
+pub type LoadedDay = (Text, time.Date, Text)
+
 pub type State {
   // By user id. Show these to others, and not email addresses.
   pub names: store.Table<Text, UserName> = store.Table(),
@@ -52,9 +57,9 @@ pub type State {
   pub loads: store.Table<Text, Load> = store.Table(),
   // From the last file that mentioned each card's day, unless that was taken back. Riders mustn't
   // learn what's here.
-  pub records: store.Table<CardDay, Records, store.InMemory, RecordsIndexes> = store.Table(),
-  // When a load stopped being a card's day's records, by the card, the day and the load's id.
-  pub former_records: store.Table<(Text, time.Date, Text), Moment> = store.Table(),
+  pub records: RecordsTable = store.Table(),
+  // When each load stopped being a card's day's records, since it was replaced or taken back.
+  pub former_records: store.Table<LoadedDay, Moment> = store.Table(),
 }
 
 pub State is store.Tables
@@ -104,12 +109,25 @@ pub fn State.was_taken_back(self, card_day: CardDay) -> Bool {
 // Whether one of a complaint's findings was made against records that this person loaded, and that
 // have since been replaced or taken back.
 pub fn State.was_checked_against(self, saved: Complaint, loader_id: Str) -> Bool {
-  former = @former_records.all().under(saved.card_day()).to_list()
-  former.any(((key, ended_at)) => {
-    @loads.get(key.2) is some(load)
-      and load.loaded_by == loader_id
-      and saved.has_finding_between(load.loaded_at, ended_at)
-  })
+  claim result == any key: LoadedDay {
+    (key.0, key.1) == saved.card_day() and @stood_behind(key, saved, loader_id)
+  }
+
+  former = @former_records.all().under(saved.card_day()).keys()
+  prove every key in former { (key.0, key.1) == saved.card_day() }
+  prove every key: LoadedDay {
+    if (key.0, key.1) == saved.card_day() and @former_records.has(key) { former.has(key) }
+  }
+
+  former.any(key => @stood_behind(key, saved, loader_id))
+}
+
+// Whether this person made that load, and a finding dates from when it had the day's records.
+fn State.stood_behind(self, key: LoadedDay, saved: Complaint, loader_id: Str) -> Bool {
+  @former_records.get(key) is some(ended_at)
+    and @loads.get(key.2) is some(load)
+    and load.loaded_by == loader_id
+    and saved.has_finding_between(load.loaded_at, ended_at)
 }
 
 pub const database = saved_state.Database<State>.new()
