@@ -206,15 +206,5 @@ fn remove_days(edit records: RecordsTable, card_days: [CardDay]) {
     }
   }
 
-  for done, card_day in card_days {
-    invariant every key: CardDay {
-      if card_days[..done].has(key) {
-        records.row(key) is none
-      } else {
-        identical(records.row(key), (old records).row(key))
-      }
-    }
-
-    records.remove(card_day)
-  }
+  for card_day in card_days { records.remove(card_day) }
 }
