@@ -2,7 +2,7 @@
 
 ## Open questions
 Each has the answer that the desk uses today.
-- **May whoever loaded a file grant a large refund once it's taken back?** Not while a finding stands that was made when it was the complaint's records, by matching or by hand. Otherwise a supervisor could load made-up taps, have a clerk match them, take the load back and grant the refund. They may once a colleague has undone those findings and checked the taps again, or has loaded the day.
+- **May whoever loaded a file grant a large refund once it's taken back?** Not while a finding stands that was made when it was the complaint's records, by matching or by hand. Otherwise a supervisor could load made-up taps, have a clerk match them, take the load back and grant the refund. They may once a colleague has undone those findings and checked the taps again, or has loaded the day. Earlier releases kept no trace of the records that a file replaced, so those don't count.
 - **May a supervisor take back the records of their own complaint?** Yes, since any supervisor may take back any load. A colleague then checks it by hand, and the list of loads names who took it back.
 
 ## Rules that always hold

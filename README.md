@@ -2,11 +2,11 @@
 
 A complaints desk for Bogotá's bus fares. A rider lists a day's card taps, and a clerk checks each against the operator's records. The app replays the confirmed taps under that day's fares, draws each trip's transfer window, points to the charge that was wrong, and proposes a refund for the clerk to grant. Staff download each month's refunds for the operator to pay.
 
-On the Records screen, staff download the cards' days to ask the operator about, and a supervisor loads the CSV that comes back. One button then matches a complaint with its records, and its refund has to rest on just those taps. A complaint without records is checked by hand.
+On the Records screen, staff download the cards' days to ask the operator about, and a supervisor loads the CSV that comes back. One button then matches a complaint with its records, and its refund has to rest on just those taps. A complaint without records is checked by hand. A supervisor can take a wrong load back, which leaves its days without records.
 
 Each day is replayed by itself. Its first taps count as transfers from the day before if they were charged as such, soon enough after midnight. So a double charge that straddles midnight isn't found.
 
-A refund of over $20,000 takes a second person, who made none of the findings on its taps and didn't load its records. The desk knows accounts and not people, so that doesn't stop someone who has two staff accounts.
+A refund of over $20,000 takes a second person, who made none of the findings on its taps and didn't load its records, even ones that were taken back after the findings were made. The desk knows accounts and not people, so that doesn't stop someone who has two staff accounts.
 
 ## Starting it
 
@@ -42,17 +42,18 @@ Which tap is paired with which, and that matching isn't refused when it should w
 - "Not in the records" means that each of the rider's taps was marked not found, and "Already refunded" that another complaint was refunded for that card's day. A declined complaint has a reason.
 - Until one of the rider's own taps is confirmed or corrected, a complaint can only end as not in the records, declined or withdrawn. So a card's number alone never gets "Already refunded".
 - Only staff confirm taps and decide complaints, and never those filed from their own account. They never change the card, day, story or taps that a rider reported.
-- Nobody grants a refund of over $20,000 while a finding of theirs stands on one of its taps, or if they loaded its records, whatever their role.
+- Nobody grants a refund of over $20,000 while a finding of theirs stands on one of its taps, or if they loaded its records, whatever their role. If it has none, nor does anyone whose load had that day when one of those findings was made, going by the saved times. That leaves out a load that was replaced under an earlier release.
 - Each new finding, each tap that's taken off and each decision is recorded with the clerk who did it and the true time. A complaint's history only grows.
 - Once checking has begun, a rider can only withdraw a complaint, which keeps its findings and its history.
 - A complaint keeps its rider and its time of filing, is never deleted, and never changes once it's closed.
-- Only a supervisor changes the fares or loads records. Records are saved in the name of whoever loaded them, and a load stays listed with who made it and when.
+- Only a supervisor changes the fares, loads records or takes a load back. Records are saved in the name of whoever loaded them. A load is never erased, and keeps who made it, when, and its counts. It's taken back at most once, in the name of whoever did that and with the true time.
 - Loading changes no complaint, open or closed, and a file that's refused changes nothing (src/records.stet).
+- Taking back a load removes all the records that came from it, and no others. It changes no complaint, open or closed, and no refund, and one that's refused changes nothing (src/records.stet).
 
 These say what's never saved, so it's only tested that a valid request is accepted. They're about this release's changes. Of rows that an earlier one saved, only the first rule is checked, when the server starts.
 
 **For replies** (src/privacy.stet, and claims beside the code):
-- Riders see only their own complaints. Listing, opening, filing, changing or withdrawing one, or reading their profile or the fares, gives the same reply or refusal whatever anyone else has complained of or been refunded, and whatever records are loaded. That leaves out timing, a clash between two random ids, and any export that isn't in src/privacy.stet. It also leaves out what a clerk sends: "Already refunded" does tell a rider that another complaint exists, a finding or an outcome can come from the records, and a note can say anything. Staff can tell that a complaint of their own has records. That they aren't sent its recorded taps is only tested.
+- Riders see only their own complaints. Listing, opening, filing, changing or withdrawing one, or reading their profile or the fares, gives the same reply or refusal whatever anyone else has complained of or been refunded, and whatever records are loaded or taken back. That leaves out timing, a clash between two random ids, and any export that isn't in src/privacy.stet. It also leaves out what a clerk sends: "Already refunded" does tell a rider that another complaint exists, a finding or an outcome can come from the records, and a note can say anything. Staff can tell that a complaint of their own has records, or that they were taken back. That they aren't sent its recorded taps is only tested.
 - A complaint's details are the same whichever clerks handled it. They have no added tap unless one of the rider's own is confirmed or corrected. That no other reply to a rider has either is only tested.
 - A closed complaint's details have the outcome, the fares and the midnight rule that it was closed with. That the page and the ledger's totals replay it under those is only tested.
 - Each line of the ledger is a refund that was granted, with its card, day and amount. That each is listed once, in the right month, is only tested, as is the download.
@@ -64,12 +65,12 @@ These say what's never saved, so it's only tested that a valid request is accept
 - Stet refuses a rider at each export that takes `Staff`. That the desk's exports all do is tested.
 
 ## What's only tested
-- Valid requests are accepted, and do what was asked. src/workday.tests has riders and staff work at random, from fresh and stale screens, and compares each complaint, its records, each match, each proposal and both lists for the operator with a plain model.
+- Valid requests are accepted, and do what was asked. src/workday.tests has riders and staff work at random, from fresh and stale screens, and compares each complaint, its records, its notice, each match, each proposal and both lists for the operator with a plain model.
 - No request gets a 500. Stet's request search tries every route, but can't get most writes about a complaint saved, since each has to repeat what its sender saw. It lists those as "Not tested", and the random workdays make them instead.
 - No other route gives away a rider's complaint or email address. That's tested by comparing replies with and without it.
-- Who is shown the Grant button, which complaints are marked "Needs a second person" or "Has records", and that a match's findings all become the presser's.
-- Reading the operator's file, naming its first bad line, and that a load saves all that was read. The step that saves it is proved to replace just the cards' days that it's given, with just their taps. test/largest_file.sh loads 2 MB through the built server, and restarts it.
-- A store that the first release wrote still opens, and its closed complaints show what they did. src/first_release.tests starts on one.
+- Who is shown the Grant button, which complaints are marked "Needs a second person" or "Has records", which have the notice that their records were taken back, and that a match's findings all become the presser's.
+- Reading the operator's file, naming its first bad line, and that a load saves all that was read, under its own id. The step that saves it is proved to replace just the cards' days that it's given, with just their taps. test/largest_file.sh loads 2 MB through the built server, takes it back, and restarts it.
+- A store that the first release wrote still opens, and its closed complaints show what they did. src/first_release.tests starts on one, and src/before_take_back.tests takes back a load that an earlier release saved.
 - Reading a typed card number or amount with any kind of space, Bogotá's dates, ties between equal charges in one minute, and the limits in NOTES.md.
 - A clerk is told if the rider changes what they're checking, if new records come before they match, or if another complaint comes in for a day that they're about to refund.
 - People acting at once, lost replies, crashes and restarts.
