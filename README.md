@@ -42,7 +42,7 @@ Which tap is paired with which, and that matching isn't refused when it should w
 - "Not in the records" means that each of the rider's taps was marked not found, and "Already refunded" that another complaint was refunded for that card's day. A declined complaint has a reason.
 - Until one of the rider's own taps is confirmed or corrected, a complaint can only end as not in the records, declined or withdrawn. So a card's number alone never gets "Already refunded".
 - Only staff confirm taps and decide complaints, and never those filed from their own account. They never change the card, day, story or taps that a rider reported.
-- Nobody grants a refund of over $20,000 while a finding of theirs stands on one of its taps, or if they loaded its records, whatever their role. If it has none, nor does anyone whose load had that day when one of those findings was made, going by the saved times. That leaves out a load that was replaced under an earlier release.
+- Nobody grants a refund of over $20,000 while a finding of theirs stands on one of its taps, or if they loaded its records, whatever their role. If it has none, nor does anyone whose load had that day when one of those findings was made. Telling that from the saved times is only tested, and it leaves out a load that was replaced under an earlier release.
 - Each new finding, each tap that's taken off and each decision is recorded with the clerk who did it and the true time. A complaint's history only grows.
 - Once checking has begun, a rider can only withdraw a complaint, which keeps its findings and its history.
 - A complaint keeps its rider and its time of filing, is never deleted, and never changes once it's closed.
