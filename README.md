@@ -19,45 +19,55 @@ To check a change, run `stet prove --thorough` and `stet test --thorough --scrip
 [NOTES.md](NOTES.md) has the rules and the open questions. Start reading the code at share/replay.stet, which both the server and the page use, then src/state.stet for the saved data and its rules, and src/access.stet for who sees what. The screens are in site/src/.
 
 ## What's proved
-These proofs trust Stet's store and its sign-in, and don't rule out a panic.
+These proofs trust Stet's store and its sign-in, and don't rule out a panic. They also take the staff's word: nothing proves that a loaded file, the fares or a finding made by hand is true. [REVIEWS.md](REVIEWS.md) has the known bugs and gaps.
 
 **For any taps and any fares** (share/replay.stet, share/entries.stet):
 - Each tap is replayed once, in time order, and within a minute the higher charge comes first.
-- A tap is a transfer from the day before just when the rule in NOTES.md says so. It's then due just what it was charged, so it's neither refunded nor counted against a refund, and it opens no window. Under the first release's rule, which the complaints that it closed keep, no tap is one.
+- A tap is a transfer from the day before just when the rule in NOTES.md says so. It's then due just what it was charged, so it's neither refunded nor counted against a refund, and it opens no window. Complaints that the first release closed have no such taps.
 - Any other tap gets its service's transfer fare just when it's inside the open window, and a transfer never restarts that window.
 - Nobody owes two full fares within one window on the same day.
 - The refund leaves the rider having paid just what was due, or is zero if they paid less. It's never more than they were charged.
-- The taps that count are those that a clerk confirmed, corrected or added, each just once. For a complaint without records, that they're the operator's and are the whole day rests on the clerk.
+- The taps that count are those that a clerk confirmed, corrected or added, each just once. Without records, only the clerk can tell that they're the whole day.
 
 **For any complaint and any records** (src/matching.stet):
 - After matching, the taps that count are just the recorded ones, each once. The rider's taps are as they reported them, none is left to check, and there are at most 50 in all.
-- Matching is refused unless the records have at least half of the rider's taps, as reported or as corrected by hand.
+- Matching is refused unless the records have at least half of the rider's taps, as reported or as already corrected.
 
-Which tap is paired with which, and that matching isn't refused when it should work, are only tested.
+It's only tested which tap is paired with which, that the Match button uses that complaint's records, and that matching isn't refused when it should work.
 
-**For every change that the server can make** (src/state.stet, src/complaint.stet):
+**For every change that the server can make** (src/state.stet, src/complaint.stet, src/records.stet). These rules say what's never saved, so it's only tested that a valid request is accepted. In data that an earlier release saved, only the first rule is checked, when the server starts.
+
+Outcomes:
 - No two complaints are refunded for the same card's day, and only a refund uses up that day.
-- A refund, or "Nothing owed", is what the replay of the confirmed taps gives, under today's rules and the latest fares that began on or before that day. No tap is left unchecked, and the records have one of the rider's own.
-- When a complaint has records, a refund or "Nothing owed" rests on every recorded tap, each once, and on no other. "Not in the records" then needs none of the rider's taps to equal one.
+- A refund, or "Nothing owed", is what the replay of the confirmed taps gives, under the fares that the desk has for that day when it decides. No tap is left unchecked.
 - "Not in the records" means that each of the rider's taps was marked not found, and "Already refunded" that another complaint was refunded for that card's day. A declined complaint has a reason.
-- Until one of the rider's own taps is confirmed or corrected, a complaint can only end as not in the records, declined or withdrawn. So a card's number alone never gets "Already refunded".
+- Until a clerk confirms or corrects one of the rider's own taps, a complaint can only end as not in the records, declined or withdrawn. "Already refunded" needs no more than that, even if the records don't have that tap.
+- If a complaint has records when it's decided, a refund or "Nothing owed" rests on every recorded tap, each once, and on no other. "Not in the records" then needs none of the rider's taps to equal one. It has no records if their load was taken back, or if its own rider was the last to load that day, so a supervisor can set this rule aside.
+
+Who does what:
 - Only staff confirm taps and decide complaints, and never those filed from their own account. They never change the card, day, story or taps that a rider reported.
-- Nobody grants a refund of over $20,000 while a finding of theirs stands on one of its taps, or if they loaded its records, whatever their role. If it has none, nor does anyone whose load had that day when one of those findings was made. Telling that from the saved times is only tested, and it leaves out a load that was replaced under an earlier release.
+- Nobody grants a refund of over $20,000 if one of its findings is theirs, or if they loaded its records. That doesn't cover whoever set the fares.
+- If a complaint has lost its records, the same goes for anyone whose load was its records when one of its findings was saved. Working out whose load that was is only tested, and misses loads that were replaced under an earlier release. A finding that a clerk copies from a load, but saves after it's taken back, doesn't count.
 - Each new finding, each tap that's taken off and each decision is recorded with the clerk who did it and the true time. A complaint's history only grows.
 - Once checking has begun, a rider can only withdraw a complaint, which keeps its findings and its history.
 - A complaint keeps its rider and its time of filing, is never deleted, and never changes once it's closed.
-- Only a supervisor changes the fares, loads records or takes a load back. Records are saved in the name of whoever loaded them. A load is never erased, and keeps who made it, when, and its counts. It's taken back at most once, in the name of whoever did that and with the true time.
-- Loading changes no complaint, open or closed, and a file that's refused changes nothing (src/records.stet).
-- Taking back a load removes all the records that came from it, and no others. It changes no complaint, open or closed, and no refund, and one that's refused changes nothing (src/records.stet).
+- Only a supervisor changes the fares, loads records or takes a load back.
 
-These say what's never saved, so it's only tested that a valid request is accepted. They're about this release's changes. Of rows that an earlier one saved, only the first rule is checked, when the server starts.
+Loads:
+- Records are saved in the name of whoever loaded them. A load is never erased, and keeps who made it, when, and its counts.
+- A load is taken back at most once, in the name of whoever did that and with the true time.
+- Taking back a load removes all the records that are marked as coming from it, and no others. That loading marks them rightly is only tested.
+- Loading or taking back changes no complaint, open or closed, and no refund. If either is refused, nothing changes.
 
 **For replies** (src/privacy.stet, and claims beside the code):
-- Riders see only their own complaints. Listing, opening, filing, changing or withdrawing one, or reading their profile or the fares, gives the same reply or refusal whatever anyone else has complained of or been refunded, and whatever records are loaded or taken back. That leaves out timing, a clash between two random ids, and any export that isn't in src/privacy.stet. It also leaves out what a clerk sends: "Already refunded" does tell a rider that another complaint exists, a finding or an outcome can come from the records, and a note can say anything. Staff can tell that a complaint of their own has records, or that they were taken back. That they aren't sent its recorded taps is only tested.
-- A complaint's details are the same whichever clerks handled it. They have no added tap unless one of the rider's own is confirmed or corrected. That no other reply to a rider has either is only tested.
+- Riders see only their own complaints. Other people's complaints and refunds, and the records, make no difference to the reply when a rider lists, opens, files, changes or withdraws one, or reads their profile or the fares. That leaves out other requests, how long a reply takes, and a clash between two random ids.
+- What a clerk puts on a rider's complaint can still tell them more. "Already refunded" says that another complaint exists, a finding or an outcome can come from the records, and a note can say anything.
+- A complaint's details don't say which clerks handled it, unless a note does. They have no added tap unless one of the rider's own is confirmed or corrected. That no other reply to a rider gives away either is only tested.
 - A closed complaint's details have the outcome, the fares and the midnight rule that it was closed with. That the page and the ledger's totals replay it under those is only tested.
-- Each line of the ledger is a refund that was granted, with its card, day and amount. That each is listed once, in the right month, is only tested, as is the download.
-- The exports that list, invite, promote, disable and remove people refuse anyone but a supervisor.
+- Each line of the ledger is a refund that was granted, with its card, day and amount. That every refund is listed, once and in the right month, is only tested, as is the download.
+- Only a supervisor can list, invite or disable people, change their roles, or withdraw an invitation.
+
+Staff see every complaint at the desk, so they can tell that one of their own has records, or that those were taken back. That they aren't sent its recorded taps is only tested.
 
 ## What's checked at run time
 - Only a supervisor names someone else. That's checked at every change.
@@ -72,7 +82,7 @@ These say what's never saved, so it's only tested that a valid request is accept
 - Reading the operator's file, naming its first bad line, and that a load saves all that was read, under its own id. The step that saves it is proved to replace just the cards' days that it's given, with just their taps. test/largest_file.sh loads 2 MB through the built server, takes it back, and restarts it.
 - A store that the first release wrote still opens, and its closed complaints show what they did. src/first_release.tests starts on one, and src/before_take_back.tests takes back a load that an earlier release saved.
 - Reading a typed card number or amount with any kind of space, Bogotá's dates, ties between equal charges in one minute, and the limits in NOTES.md.
-- A clerk is told if the rider changes what they're checking, if new records come before they match, or if another complaint comes in for a day that they're about to refund.
+- A clerk is told if the rider changes what they're checking, if new records come before they match, or if another complaint comes in for a day that they're about to refund. The last two each miss a case, which REVIEWS.md gives.
 - People acting at once, lost replies, crashes and restarts.
 - Everything that the page shows, mail, and accounts. src/long_names.tests measures the screens in Chromium, with the longest names.
 
