@@ -37,3 +37,43 @@ NOTES.md records these as decided, and they cost what it says:
 - A stranger with one right tap out of two was shown the card's whole day by a match. A wrong guess that a clerk confirmed got "Already refunded", even with records.
 - A supervisor granted $28,800 on their own finding from a second account. Another raised a refund from $17,600 to $20,800 by taking off an added tap, and granted it.
 - A second tap in the same minute, as for a companion, is refunded. An undercharge in the evening cancels the morning's double charge. A day with 51 recorded taps can't be refunded. A second download of a month repeats its refunds.
+
+## 2027-01-08, of 408868b
+The code is as the review above found it, so its bugs stand and aren't repeated here. I looked where it didn't, on the built server and in Chromium, and these held up:
+- **Mail,** through an SMTP relay on the loopback address that refused one rider, hung, or was down across a restart.
+- **Upgrades** of one store through builds of all three earlier releases, with pages left open. Going back a release, and a store that's cut short, are both refused.
+- **Accounts:** odd addresses and names, repeated and withdrawn invitations, two supervisors demoting each other at once, and a clerk who is demoted with a complaint open.
+- **Pages:** a rider's drafts, a shared device, changing a complaint from two tabs, double clicks, Back and Forward, odd years and addresses, and long text on a phone.
+- **Size:** 1,500 riders, 30,000 complaints and 20,000 refunds in a month. The desk's lists, the ledger and the downloads each took about 0.1 seconds or less, and the ledger added up.
+
+I didn't try a relay that needs TLS or a login, or restoring a backup. The fares, "the morning" and "the full day" are as above.
+
+### Bugs, worst first
+**1. A rider's second change gets past the clerk's warning, so the wrong card can be refunded.**
+- Input: a rider lists the morning for card A, and a clerk opens the complaint. The rider changes the card to B, and the clerk reads "The rider has changed the card, the day or the taps since you opened this. Look them up again." While the clerk looks B up, the rider changes it back to A. The clerk presses "Confirm all 2", and then "Grant $3,000".
+- Right: the clerk is told of that change too. NOTES.md says that after a change they "can mark nothing until they choose to check it as it is now", and this clerk never chose.
+- Seen: the warning goes away by itself and the buttons come back. Both first presses go through, and A is refunded $3,000. Only the number in the heading shows that it isn't B. Confirming tap by tap does the same.
+- If the second change is to a third card, the first warning stays word for word. A clerk who has looked B up then presses "Check it as it is now", confirms and grants, and the third card is refunded.
+
+**2. After "Sign in again", neither Grant nor Match is stopped by what changed meanwhile.**
+- Input: Ana lists the morning, and a clerk confirms it and has "Grant $3,000" on the screen. The clerk's session ends, here because they changed their password on another device. Beto lists the full day for that card. The clerk signs in through the dialog, which brings back the same page, and presses Grant.
+- Right: the press is stopped. NOTES.md says "If such a complaint has come in since they looked, the grant is stopped". It is stopped if the session doesn't end, or if Beto files before it does.
+- Seen: the warning about another complaint is drawn, but the first press grants $3,000. Beto's complaint, which is worth $6,000, can then only get "Already refunded". Unlike in the first bug of the review above, no other complaint was open before.
+- In the same way, Match's first press took records that were replaced meanwhile and added two taps, and Grant's first press paid $6,000 after a colleague had added a tap.
+
+**3. The records beside a complaint can leave taps out, with no sign of it.**
+- Input: a card's day is loaded with 56 taps, which are its 14 real ones four times over. A clerk opens the complaint and sets "Rows per page" to 10. A supervisor loads the right file, with 14 taps.
+- Right: the clerk sees all 14, or a way to the rest. NOTES.md says that staff see the records beside the rider's taps.
+- Seen: the table has the first 10, with no count and no next page, until the page is reloaded. Match still uses all 14, so it adds four taps that the clerk wasn't shown.
+
+**4. The summary of a rider's unsent complaint lists a tap twice.**
+- Input: a rider types three taps, 07:00, 07:30 and 08:00, and removes the first. They file a complaint about another card from elsewhere, and then reload the form.
+- Right: "You typed this earlier" lists 07:30 and 08:00.
+- Seen: it lists 07:30, 08:00 and 08:00. "Continue here" brings back the right two, so nothing wrong is sent.
+
+### For the owner to decide
+I saw each of these. None breaks a written rule, but each could hurt someone.
+- **A supervisor's invitations outlast their account.** One invited another address as a supervisor, and was then disabled. The link still worked, and gave a supervisor's account. So disabling someone who leaves doesn't keep them out, unless their invitations are withdrawn too, and People doesn't say who sent each.
+- **Two accounts can have the same name, and the history and the ledger show nothing else.** A second clerk was invited as "cata". Both then said that cata checked and granted $28,800. So a supervisor's second account can pass for a colleague. Each ADMIN_EMAIL is also named "Admin".
+- **A change of fares can cancel a refund on its first day.** Transfers rose from $200 to $300. A 00:10 transfer from the night before, charged the old $200, counted as an underpaid full fare. With the morning's double charge, that day's proposal was "Nothing owed" in place of $2,900.
+- **Records that contradict a granted refund raise no flag.** A clerk confirmed the morning by hand and granted $3,000. A load then showed that the second tap had cost $200. The complaint didn't show that, and the refund stayed in the month's download for the operator to pay.
