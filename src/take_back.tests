@@ -2,8 +2,9 @@
 import calls { ExportCall }
 import tasks
 import test_tabs { BrowserTab, css, role }
-import server/scenarios { TestClient, wait }
+import server/scenarios { TestClient, kill, start, wait }
 import ../share/card { other_card }
+import ../share/entries { Finding }
 import ../share/taps { Tap, tap_at }
 import ./account { joined }
 import ./checks { comparison, confirm_all, details_of, look_up, press_match }
@@ -251,6 +252,44 @@ test "nor does taking back a file that replaced it" with scenarios {
     load_day(if is_own { copy admin } else { invited("sara", :supervisor).0 }, morning())
     admin.send(taking_back(admin))
     expect settle(admin, id) fails e and e.message == second_person
+  })
+}
+
+test "nor does taking it back while a clerk is copying from it" with scenarios, test_tabs {
+  play(() => {
+    ((admin, cata, ana), sofia) = (flat_desk(), invited("sofia", :supervisor).0)
+    id = complain_of(ana, morning()[..1])
+    load_day(admin, large(), card: other_card)
+    load_day(sofia, large())
+    tab = cata.open_tab("/desk/{id}")
+    tab.click("Correct the 07:00 trunk bus")
+    tab.type("Recorded amount", "32000")
+    sofia.send(taking_back(sofia))
+    wait(15s)
+    tab.click("Save tap")
+    expect tab.texts(css(".amount")) == ["$28,800"]
+    expect sofia.open_tab("/desk/{id}").is_visible(second_person)
+    expect settle(sofia, id) fails e and e.message == second_person
+
+    for finding in [Finding.unchecked, :corrected(large()[0])] {
+      cata.send(Server.checks.mark(look_up(cata, id, 0), finding))
+    }
+
+    kill()
+    start([])
+    expect settle(sofia, id) fails e and e.message == second_person
+    expect settle(admin, id) == :refunded(28_800)
+  })
+}
+
+test "whoever loaded a day can still grant $20,000 for it" with scenarios {
+  play(() => {
+    (admin, cata, ana) = flat_desk()
+    id = complain_of(ana, morning()[..1])
+    load_day(admin, large())
+    admin.send(taking_back(admin))
+    cata.send(Server.checks.mark(look_up(cata, id, 0), :corrected(tap_at("07:00", :trunk, 23_200))))
+    expect settle(admin, id) == :refunded(20_000)
   })
 }
 
