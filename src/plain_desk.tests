@@ -8,9 +8,6 @@ import ../share/taps { Tap }
 import ../share/tariff { Tariff }
 import ./decisions { Proposal }
 
-// Who is checking a tap, and who loaded the records that its complaint has at that moment.
-pub data Finder { name: Text, loader: Text? }
-
 pub data PlainComplaint {
   id: Text,
   rider: Text,
@@ -19,7 +16,7 @@ pub data PlainComplaint {
   entries: List<Entry>,
   checked_by: List<Text> = [],
   // Who made the finding that stands on each tap, by the tap's id.
-  found_by: Map<Int, Finder> = Map(),
+  found_by: Map<Int, Text> = Map(),
   outcome: Outcome? = none,
   closed_by: Text? = none,
   closed_under: Tariff? = none,
@@ -34,22 +31,22 @@ pub fn PlainComplaint.shown_entries(self) -> List<Entry> {
   @entries.filter(it => not it.is_added or @has_own_tap_found()).sorted_by(it => it.id)
 }
 
-pub fn PlainComplaint.mark(edit self, entry: Entry, finding: Finding, clerk: Finder) {
+pub fn PlainComplaint.mark(edit self, entry: Entry, finding: Finding, clerk: Str) {
   @entries = @entries.filter(it => it != entry) + [Entry { ..entry, finding }]
   @entries.retain(it => not it.is_added or it.finding is :confirmed | :corrected(_))
-  @checked_by.push(clerk.name)
+  @checked_by.push(clerk)
   _ = @found_by.swap_remove(entry.id)
   if finding is not :unchecked and @entries.any(it => it.id == entry.id) {
     @found_by[entry.id] = clerk
   }
 }
 
-pub fn PlainComplaint.add(edit self, tap: Tap, clerk: Finder) {
+pub fn PlainComplaint.add(edit self, tap: Tap, clerk: Str) {
   @mark(Entry { id: lowest_free_id(@entries), tap, is_added: true }, :confirmed, clerk)
 }
 
 // The history gets a line for each tap that's taken off, and one for each finding.
-pub fn PlainComplaint.replace_findings(edit self, found: [Entry], clerk: Finder) {
+pub fn PlainComplaint.replace_findings(edit self, found: [Entry], clerk: Str) {
   for entry in @entries.filter(it => it.is_added and not found.has(it)) {
     @mark(entry, :unchecked, clerk)
   }
@@ -134,10 +131,6 @@ fn PlainDesk.latest_load(self, complaint: PlainComplaint) -> PlainLoad? {
   @loads.last_where(it => it.card == complaint.card and it.day == complaint.day)
 }
 
-pub fn PlainDesk.finder(self, complaint: PlainComplaint, name: Str) -> Finder {
-  Finder { name, loader: @records_for(complaint)?.loaded_by }
-}
-
 pub fn PlainDesk.has_notice(self, complaint: PlainComplaint) -> Bool {
   complaint.outcome is none and @latest_load(complaint)?.taken_back_by is not none
 }
@@ -193,14 +186,13 @@ pub fn PlainDesk.proposes_large_refund(self, complaint: PlainComplaint) -> Bool 
 }
 
 pub fn PlainDesk.is_barred(self, complaint: PlainComplaint, clerk: Str) -> Bool {
-  finders = complaint.found_by.values()
   is_loader = if @records_for(complaint) is some(records) {
     records.loaded_by == clerk
   } else {
-    finders.any(it => it.loader == clerk)
+    @loads.any(it => it.card == complaint.card and it.day == complaint.day and it.loaded_by == clerk)
   }
 
-  @proposes_large_refund(complaint) and (is_loader or finders.any(it => it.name == clerk))
+  @proposes_large_refund(complaint) and (is_loader or complaint.found_by.any((_, name) => name == clerk))
 }
 
 pub fn PlainDesk.close(edit self, at: Int, outcome: Outcome, name: Str) {

@@ -106,6 +106,25 @@ pub fn State.was_taken_back(self, card_day: CardDay) -> Bool {
   not @records.has(card_day) and @former_records.count_under(card_day) > 0
 }
 
+// Whether this person has ever loaded a card's day, even if that was replaced or taken back.
+pub fn State.was_ever_loaded_by(self, card_day: CardDay, loader_id: Str) -> Bool {
+  claim result
+    == (@records.row(card_day)?.loaded_by == loader_id or any key: LoadedDay {
+      (key.0, key.1) == card_day
+        and @former_records.has(key)
+        and @loads.row(key.2)?.loaded_by == loader_id
+    })
+
+  former = @former_records.all().under(card_day).keys()
+  prove every key in former { (key.0, key.1) == card_day }
+  prove every key: LoadedDay {
+    if (key.0, key.1) == card_day and @former_records.has(key) { former.has(key) }
+  }
+
+  @records.get(card_day)?.loaded_by == loader_id
+    or former.any(key => @loads.get(key.2)?.loaded_by == loader_id)
+}
+
 // Whether one of a complaint's findings was made against records that this person loaded, and that
 // have since been replaced or taken back.
 pub fn State.was_checked_against(self, saved: Complaint, loader_id: Str) -> Bool {
@@ -277,7 +296,7 @@ pub State is saved_state.Stored {
       amount = saved.refund() else return true
       is_loader = match before.records_for(row.owner, saved.card_day()) {
         some(recorded) => recorded.loaded_by == tx.user_id
-        none => before.was_checked_against(saved, tx.user_id)
+        none => before.was_ever_loaded_by(saved.card_day(), tx.user_id)
       }
 
       amount <= 20_000 or not (saved.has_finding_by(tx.user_id) or is_loader)

@@ -515,19 +515,19 @@ test "whoever loaded a complaint's records doesn't grant its large refund" {
   expect refusal_to_close(before, closed) == ""
 }
 
-test "nor do they once those are taken back, if a finding was made against them" {
+test "nor does anyone who ever loaded its day, while it has no records" {
   large = Entry { id: 1, tap: tap_at("07:00", :trunk, 23_201), finding: :confirmed }
   closed = signed(Complaint { ..closed_as(:refunded(20_001)), entries: [large] }, "dario")
   found_at = Moment.epoch()
-  (loaded_by, loaded_at, ended_at, is_barred) = each(
-    ("cata", found_at, found_at, true),
-    ("sara", found_at, found_at, false),
-    ("cata", found_at + 1ms, found_at + 1h, false),
-    ("cata", found_at - 1h, found_at - 1ms, false),
-  )
+  (loaded_by, loaded_at) = (each("cata", "sara"), each(found_at - 2h, found_at, found_at + 1h))
+  (card, latest_loader) = (each(usual_card, other_card), each("", "ana", "sara"))
   var before = two_complaints(:confirmed)
-  before.loads.put("1", Load { ..saras_load, loaded_by, loaded_at })
-  before.former_records.put(anas_former_records, ended_at)
+  before.loads.put("0", Load { ..saras_load, loaded_by, loaded_at })
+  before.former_records.put((Text(card), closed.day, "0"), loaded_at + 1h)
+
+  // Ana is its rider, so only Sara's load gives it records.
+  if latest_loader != "" { load_anas_day(edit before, latest_loader, [large.tap]) }
+  is_barred = loaded_by == "cata" and card == usual_card and latest_loader != "sara"
   expect refusal_to_close(before, closed)
     == if is_barred { "a large refund takes a second person" } else { "" }
 }

@@ -261,7 +261,6 @@ fn Office.act_as_clerk(edit self, action: Action, at: Int) -> Bool {
   screen = if @rarely() { @pick(shown) } else { copy latest }
   (seen, current) = (screen.case, latest.case)
   may_check = may_act and seen.details == current.details
-  finder = @desk.finder(was, person.name)
   match action {
     :mark => {
       Details { card, day: seen_day, entries: seen_entries, .. } = seen.details
@@ -272,7 +271,7 @@ fn Office.act_as_clerk(edit self, action: Action, at: Int) -> Bool {
       is_fresh = card == was.card and seen_day == was.day and was.entries.has(entry)
       is_valid = may_act and is_fresh and finding != :corrected(entry.tap)
       if not person.attempt(Server.checks.mark(Seen.of(lookup), finding), is_valid) { return false }
-      @desk.complaints[at].mark(entry, finding, finder)
+      @desk.complaints[at].mark(entry, finding, person.name)
     }
     :confirm_all => {
       if not person.attempt(Server.checks.confirm_unchecked(Seen.of(seen.details)), may_check) {
@@ -280,14 +279,14 @@ fn Office.act_as_clerk(edit self, action: Action, at: Int) -> Bool {
       }
 
       for entry in was.entries.filter(it => it.finding is :unchecked) {
-        @desk.complaints[at].mark(entry, :confirmed, finder)
+        @desk.complaints[at].mark(entry, :confirmed, person.name)
       }
     }
     :add_tap => {
       tap = @any_tap()
       call = Server.checks.add_tap(Seen.of(seen.details), tap)
       if not person.attempt(call, may_check and was.has_own_tap_found()) { return false }
-      @desk.complaints[at].add(tap, finder)
+      @desk.complaints[at].add(tap, person.name)
     }
     :match_all => {
       looked_at = Comparison { details: seen.details, load_id: screen.records?.load_id else "" }
@@ -295,7 +294,7 @@ fn Office.act_as_clerk(edit self, action: Action, at: Int) -> Bool {
       recorded = @desk.records_for(was) else return person.attempt(call, false)
       found = plain_match(was.entries, recorded.taps) else return person.attempt(call, false)
       if not person.attempt(call, may_check and screen.records == latest.records) { return false }
-      @desk.complaints[at].replace_findings(found, finder)
+      @desk.complaints[at].replace_findings(found, person.name)
     }
     :accept => {
       call = Server.decisions.accept(Seen.of(seen), "")
