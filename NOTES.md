@@ -1,9 +1,7 @@
 # Notes
 
 ## Open questions
-Each has the answer that the desk uses today.
-- **May whoever loaded a file grant a large refund once it's taken back?** Not while a finding stands that was made when it was the complaint's records, by matching or by hand. Otherwise a supervisor could load made-up taps, have a clerk match them, take the load back and grant the refund. They may once a colleague has undone those findings and checked the taps again, or has loaded the day. Earlier releases kept no trace of the records that a file replaced, so those don't count.
-- **May a supervisor take back the records of their own complaint?** Yes, since any supervisor may take back any load. A colleague then checks it by hand, and the list of loads names who took it back.
+There are none.
 
 ## Rules that always hold
 Who may do what:
@@ -35,7 +33,8 @@ Refunds:
 - A card's day is refunded only once, however many complaints mention it.
 - A refund is exactly what the replay proposes, and is granted only when every tap has been checked.
 - A refund is never more than the card was charged.
-- Nobody grants a refund of more than $20,000 that rests on a finding of their own, or on records that they loaded, not even a supervisor.
+- Nobody grants a refund of more than $20,000 that rests on a finding of their own, not even a supervisor.
+- Nobody grants more than $20,000 for a card's day that they loaded, unless the complaint now has records that a colleague loaded.
 - Only a refund uses up a card's day. After any other outcome, a new complaint about it can still be refunded.
 - What a rider is told is true. "Nothing owed" means that every tap was checked and the replay owes nothing, "Not in the records" that none of their taps was found, and "Already refunded" that another complaint was refunded for that card's day. A declined complaint has a reason.
 - A tap that a clerk added is only sent to the rider, or counted, while one of the rider's own is confirmed or corrected.
@@ -56,7 +55,7 @@ Refunds:
 - A clerk confirms a tap, corrects it to what the records say, or marks it not found, and can undo that while the complaint is open. They can add a tap that was left out only once one of the rider's own is confirmed or corrected.
 - While none of the rider's own taps is confirmed or corrected, the added ones are set aside: they aren't listed or sent to the rider, and nothing is proposed from them. They come back once one is.
 - Each complaint is replayed from its own taps. Before granting a refund, the clerk is warned if another open complaint is about the same card's day, or if the day isn't over. If such a complaint has come in since they looked, the grant is stopped, and they can press again.
-- A refund of more than $20,000 is granted only by someone who made none of the findings that now stand on its taps, whether confirmed, corrected, not found or added. One that was undone or replaced doesn't count. Whoever loaded the complaint's records counts as having made one. If it has none now, so does whoever loaded those that it had when one of the findings was made. Anyone who made one reads "A refund over $20,000 needs a second person" in place of the Grant button, and can still decline. The desk's open list marks each such proposal "Needs a second person". The rider sees none of this.
+- A refund of more than $20,000 is granted only by someone who made none of the findings that now stand on its taps, whether confirmed, corrected, not found or added. One that was undone or replaced doesn't count. Whoever loaded the complaint's records counts as having made one. While it has none, so does everyone who has ever loaded its card's day, whenever the taps were checked. Anyone who made one reads "A refund over $20,000 needs a second person" in place of the Grant button, and can still decline. The desk's open list marks each such proposal "Needs a second person". The rider sees none of this.
 - On the Records screen, staff download a CSV with the columns Card and Day. It lists, once each, the cards' days that are over in Bogotá and have an open complaint without records. The screen lists each load, newest first: who, when, and how many cards' days and taps.
 - The operator's file is a CSV of up to 2 MB (2,000,000 bytes), headed exactly `Card,Day,Time,Service,Charged`. Cards and amounts are read as typed ones are, a day is written 2026-03-04, a time 07:30, and a service trunk, zonal, feeder or cable. Quotes, blank lines, Windows line ends and a byte order mark are accepted, and so is a heading with no taps.
 - A file has every tap of each card's day that it mentions, in any order, and replaces that card's day's earlier records. Two equal lines are two taps.
@@ -87,6 +86,7 @@ The owner has decided these, knowing what each costs:
 - **Taking off an added tap is an undo, and not a finding.** So a clerk who takes off a tap that a colleague added, and made no other finding, can grant the refund, even if that made it larger. The history shows it.
 - **Two staff accounts are taken for two people.** A supervisor can invite a second address of their own as a clerk, and so grant a large refund on their own findings. The history and the ledger name both accounts.
 - **Small refunds aren't added up.** One clerk can grant any number of refunds of up to $20,000 alone, each for a different card or day.
+- **A supervisor may take back the records of their own complaint,** since any supervisor may take back any load. A colleague then checks it by hand, and the list of loads names who took it back.
 - **Staff aren't shown the recorded taps of a complaint of their own,** since they're its rider, and could otherwise read any card's day by complaining about it. They can still tell that it has records, from the open list, the download and the proposal.
 - **A file can't say that a card's day had no taps,** since each line is a tap. That day stays in the download, and its complaint is checked by hand.
 - **A card's day with more taps than a complaint can hold still loads,** but no complaint with those records can be refunded or get "Nothing owed". It can be declined.

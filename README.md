@@ -6,7 +6,7 @@ On the Records screen, staff download the cards' days to ask the operator about,
 
 Each day is replayed by itself. Its first taps count as transfers from the day before if they were charged as such, soon enough after midnight. So a double charge that straddles midnight isn't found.
 
-A refund of over $20,000 takes a second person, who made none of the findings on its taps and didn't load its records, even ones that were taken back after the findings were made. The desk knows accounts and not people, so that doesn't stop someone who has two staff accounts.
+A refund of over $20,000 takes a second person, who made none of the findings on its taps and didn't load its records. While a complaint has no records, nobody who has ever loaded its card's day can be that person. Releases from before "Take back…" kept no trace of a load's day once another file had replaced it, so those loads can't count. The desk knows accounts and not people, so that doesn't stop someone who has two staff accounts.
 
 ## Starting it
 
@@ -47,7 +47,7 @@ Outcomes:
 Who does what:
 - Only staff confirm taps and decide complaints, and never those filed from their own account. They never change the card, day, story or taps that a rider reported.
 - Nobody grants a refund of over $20,000 if one of its findings is theirs, or if they loaded its records. That doesn't cover whoever set the fares.
-- If a complaint has lost its records, the same goes for anyone whose load was its records when one of its findings was saved. Working out whose load that was is only tested, and misses loads that were replaced under an earlier release. A finding that a clerk copies from a load, but saves after it's taken back, doesn't count.
+- While a complaint has no records, the same goes for everyone who has ever loaded its card's day, since a day never forgets a load. That leaves out the loads of which earlier releases kept no trace.
 - Each new finding, each tap that's taken off and each decision is recorded with the clerk who did it and the true time. A complaint's history only grows.
 - Once checking has begun, a rider can only withdraw a complaint, which keeps its findings and its history.
 - A complaint keeps its rider and its time of filing, is never deleted, and never changes once it's closed.

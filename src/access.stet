@@ -81,7 +81,7 @@ pub fn records_of(db: State, _: Staff, rider_id: Str, saved: Complaint) -> Recor
 }
 
 // Nobody grants a large refund that rests on a finding of their own, or on records that they
-// loaded. Findings outlast a take-back, so the records that they were made against still count.
+// loaded. Without records there's no telling what was copied, so any load of the day counts.
 pub fn must_leave_to_colleague(
   db: State,
   saved: Complaint,
@@ -92,7 +92,7 @@ pub fn must_leave_to_colleague(
   if not proposal.needs_second_person() { return false }
   saved.has_finding_by(clerk_id) or match records {
     some(recorded) => recorded.loaded_by == clerk_id
-    none => db.was_checked_against(saved, clerk_id)
+    none => db.was_ever_loaded_by(saved.card_day(), clerk_id)
   }
 }
 

@@ -94,19 +94,6 @@ pub fn Complaint.has_finding_by(self, clerk_id: Str) -> Bool {
   })
 }
 
-// True if one of the findings that now stand was made in this time, or at either end of it.
-pub fn Complaint.has_finding_between(self, first: Moment, last: Moment) -> Bool {
-  claim result == any at in 0..@history.size {
-    first <= @history[at].checked_at <= last and @still_stands(at)
-  }
-
-  @entries.any(entry => {
-    entry.finding is not :unchecked
-      and @history.last_where(check => check.entry == entry) is some(made)
-      and first <= made.checked_at <= last
-  })
-}
-
 // Whether this check in the history is a finding that the complaint still has, and that nobody has
 // made afresh since.
 spec fn Complaint.still_stands(self, at: Int) -> Bool {

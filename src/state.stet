@@ -125,30 +125,6 @@ pub fn State.was_ever_loaded_by(self, card_day: CardDay, loader_id: Str) -> Bool
     or former.any(key => @loads.get(key.2)?.loaded_by == loader_id)
 }
 
-// Whether one of a complaint's findings was made against records that this person loaded, and that
-// have since been replaced or taken back.
-pub fn State.was_checked_against(self, saved: Complaint, loader_id: Str) -> Bool {
-  claim result == any key: LoadedDay {
-    (key.0, key.1) == saved.card_day() and @stood_behind(key, saved, loader_id)
-  }
-
-  former = @former_records.all().under(saved.card_day()).keys()
-  prove every key in former { (key.0, key.1) == saved.card_day() }
-  prove every key: LoadedDay {
-    if (key.0, key.1) == saved.card_day() and @former_records.has(key) { former.has(key) }
-  }
-
-  former.any(key => @stood_behind(key, saved, loader_id))
-}
-
-// Whether this person made that load, and a finding dates from when it had the day's records.
-fn State.stood_behind(self, key: LoadedDay, saved: Complaint, loader_id: Str) -> Bool {
-  @former_records.get(key) is some(ended_at)
-    and @loads.get(key.2) is some(load)
-    and load.loaded_by == loader_id
-    and saved.has_finding_between(load.loaded_at, ended_at)
-}
-
 pub const database = saved_state.Database<State>.new()
 
 // Users sign in with an email address that they've shown is theirs. Their session is in a cookie.

@@ -222,7 +222,7 @@ fn large() -> List<Tap> { [tap_at("07:00", :trunk, 32_000)] }
 
 test "taking back their load doesn't let a supervisor grant a large refund that rests on it"
     with scenarios, test_tabs {
-  (is_matched, way_out) = (each(true, false), each("colleague", "checked again", "loaded again"))
+  (is_matched, way_out) = (each(true, false), each("colleague", "loaded again"))
   play(() => {
     ((admin, cata, ana), sara) = (flat_desk(), invited("sara", :supervisor).0)
     id = complain_of(ana, large())
@@ -232,10 +232,9 @@ test "taking back their load doesn't let a supervisor grant a large refund that 
     expect admin.open_tab("/desk/{id}").is_visible(second_person)
     expect settle(admin, id) fails e and e.message == second_person
 
-    if way_out == "checked again" {
-      cata.send(Server.checks.mark(look_up(cata, id, 0), :unchecked))
-      confirm_all(cata, id)
-    }
+    cata.send(Server.checks.mark(look_up(cata, id, 0), :unchecked))
+    confirm_all(cata, id)
+    expect settle(admin, id) fails e and e.message == second_person
 
     if way_out == "loaded again" { load_day(sara, large()) }
     expect settle(if way_out == "colleague" { sara } else { admin }, id) == :refunded(28_800)
@@ -293,14 +292,26 @@ test "whoever loaded a day can still grant $20,000 for it" with scenarios {
   })
 }
 
-test "a wrong load doesn't count against a finding that was made before it" with scenarios {
+test "a load counts against a finding that was made before it, until a colleague loads the day"
+    with scenarios {
+  is_taken_back_too = each(false, true)
   play(() => {
-    (admin, cata, ana) = flat_desk()
+    ((admin, cata, ana), sofia) = (flat_desk(), invited("sofia", :supervisor).0)
     id = complain_of(ana, large())
     confirm_all(cata, id)
-    load_day(admin, morning())
-    admin.send(taking_back(admin))
-    expect settle(admin, id) == :refunded(28_800)
+    load_day(sofia, morning())
+    sofia.send(taking_back(sofia))
+    expect settle(sofia, id) fails e and e.message == second_person
+
+    load_day(admin, large())
+    if is_taken_back_too {
+      admin.send(taking_back(admin))
+      expect settle(sofia, id) fails e and e.message == second_person
+    }
+
+    expect settle(admin, id) fails e and e.message == second_person
+    granter = if is_taken_back_too { invited("dario", :clerk).0 } else { sofia }
+    expect settle(granter, id) == :refunded(28_800)
   })
 }
 
