@@ -9,6 +9,7 @@ Who may do what:
 - A **rider** files complaints, and sees only their own. Nobody files, changes or withdraws a complaint in someone else's name.
 - A **clerk** sees every complaint and refund. Only clerks and supervisors check taps, match them with the records and decide complaints.
 - A **supervisor** can do a clerk's work too. Only a supervisor changes the fares and the transfer window, loads the operator's records, takes a load back, sees people's email addresses, and gives out roles.
+- No invitation is accepted once the supervisor who last sent it has been disabled or demoted, unless a release that didn't save senders sent it.
 - Staff ride the buses too, but nobody checks or decides a complaint from their own account.
 - A clerk never changes what a rider reported: the card, the day, the story or the taps. A correction is kept beside the rider's tap.
 - Once checking has begun, a rider can only withdraw a complaint, which keeps its findings and its history.
@@ -73,6 +74,7 @@ Refunds:
 - Declining a complaint takes a reason, which the rider reads. Riders aren't shown which clerk handled their complaint.
 - A rider is mailed a link when their complaint is decided. The mail names no card, trip or amount.
 - The ledger lists a refund under the month in which it was granted. Its totals by service count only overcharges, so they can add up to more than was refunded.
+- Disabling or demoting a supervisor withdraws each invitation that they were the last to send, unless it has been accepted. Restoring them doesn't bring it back, but its address can be invited afresh.
 - Any name that's allowed stays inside its box on every screen, on a phone too. It wraps, except in the top bar, which cuts it short.
 
 The owner has decided these, knowing what each costs:

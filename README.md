@@ -8,6 +8,8 @@ Each day is replayed by itself. Its first taps count as transfers from the day b
 
 A refund of over $20,000 takes a second person, who made none of the findings on its taps and didn't load its records. While a complaint has no records, nobody who has ever loaded its card's day can be that person. Releases from before "Take back…" kept no trace of a load's day once another file had replaced it, so those loads can't count. The desk knows accounts and not people, so that doesn't stop someone who has two staff accounts.
 
+Disabling or demoting a supervisor withdraws the invitations that they were the last to send. There are two limits: an invitation that has been accepted stays, and so does one that an earlier release sent, since those didn't save its sender. So look through People when you remove someone.
+
 ## Starting it
 
     ADMIN_EMAIL=you@example.com ADMIN_PASSWORD=a-long-password stet run --watch
@@ -71,6 +73,7 @@ Staff see every complaint at the desk, so they can tell that one of their own ha
 
 ## What's checked at run time
 - Only a supervisor names someone else. That's checked at every change.
+- No invitation is left waiting whose saved sender is disabled or no longer a supervisor. That's checked at every change that a supervisor makes, and only they can disable or demote anyone.
 - Card numbers, amounts, fares and notes are checked against their types as a request is read.
 - Stet refuses a rider at each export that takes `Staff`. That the desk's exports all do is tested.
 
@@ -83,6 +86,7 @@ Staff see every complaint at the desk, so they can tell that one of their own ha
 - A store that the first release wrote still opens, and its closed complaints show what they did. src/first_release.tests starts on one, and src/before_take_back.tests takes back a load that an earlier release saved.
 - Reading a typed card number or amount with any kind of space, Bogotá's dates, ties between equal charges in one minute, and the limits in NOTES.md.
 - A clerk is told if the rider changes what they're checking, if new records come before they match, or if another complaint comes in for a day that they're about to refund. The last two each miss a case, which REVIEWS.md gives.
+- Each invitation is saved with its last sender, and its link works just while they've been a supervisor ever since. src/invitations.tests tries that with random steps.
 - People acting at once, lost replies, crashes and restarts.
 - Everything that the page shows, mail, and accounts. src/long_names.tests measures the screens in Chromium, with the longest names.
 

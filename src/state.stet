@@ -46,6 +46,9 @@ pub type LoadedDay = (Text, time.Date, Text)
 pub type State {
   // By user id. Show these to others, and not email addresses.
   pub names: store.Table<Text, UserName> = store.Table(),
+  // The id of whoever last sent each invitation that's still waiting, by the invited account's id.
+  // Earlier releases didn't save that, so theirs aren't here.
+  pub inviters: store.Table<Text, Text> = store.Table(),
   // By the first day that each is in force.
   pub tariffs: store.Table<time.Date, SavedTariff> = store.Table(),
   // By id. Each is owned by the rider who filed it, and access.stet says who else may read it.
@@ -144,12 +147,29 @@ pub State is saved_state.Stored {
 
   // This runs after every change. If a rule is broken, nothing is saved.
   fn rules(before: State, after: State, edit tx: saved_state.Tx) {
-    State { names, tariffs, complaints, refunded_days, loads, records, former_records } = after
+    State { names, inviters, tariffs, complaints, refunded_days, loads, records, former_records } =
+      after
     is_staff = tx.role >= Role.clerk.rank()
     is_supervisor = tx.role >= Role.supervisor.rank()
 
     only_own_name = names.all_changes(before.names, (member_id, _, _) => member_id == tx.user_id)
     tx.guard_rule("only a supervisor names someone else", only_own_name or is_supervisor)
+
+    // Only a supervisor can invite, disable or demote anyone, so other changes skip the walk.
+    senders_remain = if is_supervisor {
+      inviters.all().values().all(id => {
+        tx.members.get(id) is some(sender)
+          and sender.role >= Role.supervisor.rank()
+          and not sender.disabled
+      })
+    } else {
+      inviters.all_changes(
+        before.inviters,
+        (id, _, new_row) => new_row is none and id == tx.user_id,
+      )
+    }
+
+    tx.guard_rule("an invitation only waits while its sender is a supervisor", senders_remain)
 
     fares_are_kept = tariffs.all_changes(before.tariffs, (_, _, _) => is_supervisor)
     kept_fares = tx.keeps_rule("only a supervisor changes the fares", fares_are_kept)

@@ -26,6 +26,18 @@ test "only a supervisor names someone else" {
     == "only a supervisor names someone else"
 }
 
+// These changes have no accounts, so Sofia isn't a supervisor.
+test "an invitation only waits while its sender is a supervisor" {
+  rule = "an invitation only waits while its sender is a supervisor"
+  var before = State {}
+  expect refusal(before, "sofia", each(Role.all), db => db.inviters.put("nora", "sofia")) == rule
+  before.inviters.put("nora", "sofia")
+  expect refusal(before, "sara", :supervisor, _ => {}) == rule
+  expect refusal(before, "sara", :supervisor, db => db.inviters.remove("nora")) == ""
+  expect refusal(before, "nora", :rider, db => db.inviters.remove("nora")) == ""
+  expect refusal(before, "cata", :clerk, db => db.inviters.remove("nora")) == rule
+}
+
 test "only a supervisor changes the fares" {
   (rule, role, first_day) =
     ("only a supervisor changes the fares", each(Role.rider, Role.clerk), day("2027-01-01"))
