@@ -1,14 +1,15 @@
 // A rider changes a complaint while a clerk has it open.
 import calls { Edit }
+import random
 import test_tabs { BrowserTab, css }
 import server/scenarios { TestClient, wait }
 import ../share/bogota { day }
-import ../share/card { other_card }
+import ../share/card { other_card, usual_card }
 import ./checks { details_of }
 import ./complaints { report_of }
 import ./main { play }
-import ./records { complain_of, flat_desk, load_day, morning }
-import ./report { Report }
+import ./records { complain_of, flat_desk, full_day, load_day, morning }
+import ./report { Report, ReportedTap }
 
 pub const check_button = "Check it as it is now"
 pub const changed_again = "The rider has changed it again. Look it up once more."
@@ -55,5 +56,48 @@ test "after a rider's second change, the clerk has to look it up once more"
     tab.click("Confirm all 2")
     tab.click("Grant $3,000")
     expect details_of(cata, id).answer?.outcome == :refunded(3000)
+  })
+}
+
+type Step = card | day | taps | story | retype | press
+
+// With two of each, a change is often a change back.
+test "a clerk only checks a complaint once they've been told of its rider's last change" (seed: u16)
+    with scenarios, test_tabs {
+  set_time_limit(2m)
+  play(() => {
+    (_, cata, ana) = flat_desk()
+    var rng = random.new(seed), report = morning_report()
+    id = ana.send(Server.complaints.file(report))
+    tab = cata.open_tab("/desk/{id}")
+    var has_warning = false, is_changed_again = false
+    for _ in 0..20 {
+      step = if rng.below(3) == 0 { Step.press } else { Step.all[rng.below(Step.all.size)] }
+      match step {
+        :card => report.card = if report.card == usual_card { other_card } else { usual_card }
+        :day => report.day =
+          day(if report.day == day("2026-03-04") { "2026-03-05" } else { "2026-03-04" })
+        :taps =>
+          report.taps = report_of(if report.taps.size == 2 { full_day() } else { morning() }).taps
+        :story => report.story = if report.story == "" { "It was raining." } else { "" }
+        :retype =>
+          report.taps = report.taps.reversed().map(it => ReportedTap { ..it, id: it.id + 10 })
+        :press => if has_warning {
+          tab.click(check_button)
+          expect tab.is_visible(changed_again) == is_changed_again
+          (has_warning, is_changed_again) = (is_changed_again, false)
+        }
+      }
+
+      if step is not :press { amend_to(ana, id, report) }
+      if step is :card | :day | :taps {
+        (has_warning, is_changed_again) = (true, has_warning)
+
+        // Otherwise the next press would seem to do nothing.
+        expect not tab.is_visible(changed_again)
+      }
+
+      expect is_warned(tab) == has_warning
+    }
   })
 }
