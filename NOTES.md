@@ -52,7 +52,7 @@ Refunds:
 - A rider lists up to 30 taps, and a clerk can bring that to 50.
 - A rider has at most one open complaint about a card's day and 20 in all, and files at most 30 in 24 hours.
 - A rider can change a complaint until a clerk first checks a tap, and withdraw it until it's decided.
-- If a rider changes the card, the day or the taps while a clerk has the complaint open, the clerk is told, and can mark nothing until they choose to check it as it is now.
+- If a rider changes the card, the day or the taps while a clerk has the complaint open, the clerk is warned, and can't mark or match until they choose "Check it as it is now", even if the rider changes it back. If the rider changes one of those again before that, the next press only says "The rider has changed it again. Look it up once more." Typing the same taps afresh, or in another order, isn't a change.
 - A clerk confirms a tap, corrects it to what the records say, or marks it not found, and can undo that while the complaint is open. They can add a tap that was left out only once one of the rider's own is confirmed or corrected.
 - While none of the rider's own taps is confirmed or corrected, the added ones are set aside: they aren't listed or sent to the rider, and nothing is proposed from them. They come back once one is.
 - Each complaint is replayed from its own taps. Before granting a refund, the clerk is warned if another open complaint is about the same card's day, or if the day isn't over. If such a complaint has come in since they looked, the grant is stopped, and they can press again.

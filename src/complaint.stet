@@ -38,6 +38,8 @@ pub data Complaint {
   entries: List<Entry>,
   history: List<Check> = [],
   closing: Closing? = none,
+  // How often its rider has changed the card, the day or the taps. A change back counts too.
+  revision: Int = 0,
 }
 
 // A card's digits, and a day on which it was used.

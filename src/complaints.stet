@@ -68,7 +68,7 @@ export mutation amend(
   amended = change.over(Report.from_complaint(saved))
   amended.check(tx.now)
   check_against_others(db, user, id, amended)
-  db.complaints.put(id, Private(user.id, amended.to_complaint(saved.filed_at)))
+  db.complaints.put(id, Private(user.id, amended.amending(saved)))
   amended
 }
 

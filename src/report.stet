@@ -4,7 +4,7 @@ import time
 import ../share/bogota
 import ../share/card { CardNumber }
 import ../share/entries { Entry }
-import ../share/taps { Tap }
+import ../share/taps { Tap, are_same_taps }
 import ./complaint { Complaint, Note, max_taps }
 
 pub data ReportedTap { key id: SafeInt, tap: Tap }
@@ -36,6 +36,15 @@ pub fn check_has_happened(day: time.Date, tap: Tap, now: Moment, field: Str? = n
 pub fn Report.to_complaint(self, filed_at: Moment) -> Complaint {
   entries = @taps.map(it => Entry { id: it.id, tap: it.tap })
   Complaint { card: @card, day: @day, story: @story, filed_at, entries }
+}
+
+// Gives what an untouched complaint becomes when its rider changes it to this.
+pub fn Report.amending(self, saved: Complaint) -> Complaint {
+  is_same = @card == saved.card
+    and @day == saved.day
+    and are_same_taps(@taps.map(it => it.tap), saved.entries.map(it => it.tap))
+  revision = if is_same { saved.revision } else { saved.revision + 1 }
+  Complaint { ..@to_complaint(saved.filed_at), revision }
 }
 
 pub fn Report.from_complaint(saved: Complaint) -> Report {

@@ -19,6 +19,7 @@ pub data RecordedDay { load_id: Text, taps: List<Tap> }
 
 pub data Review {
   case: Case,
+  revision: Int,
   records: RecordedDay?,
   was_taken_back: Bool,
   rider: Text,
@@ -38,6 +39,7 @@ export query one(staff: Staff, db: State, now: Now, id: Text) -> Review {
   is_own = rider_id == staff.id
   Review {
     case,
+    revision: saved.revision,
     // Otherwise staff could read any card's day by complaining about it.
     records: if is_own {
       none

@@ -59,6 +59,18 @@ test "after a rider's second change, the clerk has to look it up once more"
   })
 }
 
+test "a double click doesn't get past the second warning" with scenarios, test_tabs {
+  play(() => {
+    (_, cata, ana) = flat_desk()
+    id = complain_of(ana, morning())
+    tab = cata.open_tab("/desk/{id}")
+    amend_to(ana, id, Report { ..morning_report(), card: other_card })
+    amend_to(ana, id, morning_report())
+    tab.double_click(check_button)
+    expect is_warned(tab) and tab.is_visible(changed_again)
+  })
+}
+
 type Step = card | day | taps | story | retype | press
 
 // With two of each, a change is often a change back.

@@ -2,9 +2,7 @@
 import calls
 import editing { Draft }
 import icons { Icon }
-import time
 import widgets/dialog
-import ../../share/card { CardNumber }
 import ../../share/entries { Entry, Finding, count_unchecked }
 import ../../share/taps { Tap }
 import ../../src/checks { Lookup }
@@ -14,21 +12,16 @@ import ./complaint_parts { EntryLine, tap_name }
 import ./recorded_taps { MatchButton, RecordedTaps }
 import ./report_fields { TapFields }
 
-// The part of a complaint that a clerk looks up in the records, and that only its rider changes.
-fn reported(complaint: Details) -> (CardNumber, time.Date, List<Tap>) {
-  taps = complaint.entries.filter(entry => not entry.is_added).map(entry => entry.tap)
-  (complaint.card, complaint.day, taps)
-}
-
 pub view Checklist(
   complaint: Details,
+  revision: Int,
   records: RecordedDay?,
   was_taken_back: Bool,
   may_check: Bool,
 ) {
   // A row's own decision isn't enough, since a tap that's typed in again is a new row.
-  var looked_up = reported(complaint)
-  live is_changed = reported(complaint) != @looked_up
+  var looked_up = revision
+  live is_changed = revision != @looked_up
   live has_buttons = may_check and not @is_changed
 
   <div class="card stack">
@@ -42,12 +35,7 @@ pub view Checklist(
       <p class="alert">"The records of this day were taken back"</p>
     }
     if may_check and @is_changed {
-      <p class="alert warning" role="alert">
-        "The rider has changed the card, the day or the taps since you opened this. Look them up again."
-      </p>
-      <div>
-        <button on.click={@looked_up = reported(complaint)}>"Check it as it is now"</button>
-      </div>
+      <RiderWarning changes={revision - @looked_up} on.check={@looked_up = revision}/>
     }
     <div class="compared">
       <ul class="list">
@@ -77,6 +65,26 @@ pub view Checklist(
     </div>
     if @has_buttons { <ListButtons complaint={complaint}/> }
   </div>
+}
+
+// `changes` counts the rider's changes since the clerk last looked the complaint up.
+view RiderWarning(changes: Int, on.check) {
+  var told_of = 1
+
+  fn check() {
+    if @told_of < changes { @told_of = changes } else { on.check() }
+  }
+
+  <p class="alert warning" role="alert">
+    "The rider has changed the card, the day or the taps since you opened this. Look them up again."
+  </p>
+  <div>
+    // The second half of a double click would come before they had read the answer to the first.
+    <button on.click={if event.click_count < 2 { check() }}>"Check it as it is now"</button>
+  </div>
+  if changes > 1 and @told_of == changes {
+    <p class="alert danger" role="alert">"The rider has changed it again. Look it up once more."</p>
+  }
 }
 
 view FindingButtons(lookup: Lookup) {

@@ -27,6 +27,7 @@ view ReviewScreen(id: Text) at "/desk/{id}" in Shell {
       <Checklist
         key={id}
         complaint={@complaint}
+        revision={@review.revision}
         records={@review.records}
         was_taken_back={@review.was_taken_back}
         may_check={@complaint.answer is none and not @review.is_own}
