@@ -14,6 +14,8 @@ pub data PlainComplaint {
   card: CardNumber,
   day: time.Date,
   entries: List<Entry>,
+  // How often its rider has changed the card, the day or the taps.
+  changes: Int = 0,
   checked_by: List<Text> = [],
   // Who made the finding that stands on each tap, by the tap's id.
   found_by: Map<Int, Text> = Map(),
@@ -29,6 +31,11 @@ pub fn PlainComplaint.has_own_tap_found(self) -> Bool {
 // Gives them in the order of their ids.
 pub fn PlainComplaint.shown_entries(self) -> List<Entry> {
   @entries.filter(it => not it.is_added or @has_own_tap_found()).sorted_by(it => it.id)
+}
+
+// Gives each in replay order, as it was corrected if it has been.
+pub fn PlainComplaint.listed_taps(self) -> List<Tap> {
+  @shown_entries().map(it => if it.finding is :corrected(tap) { tap } else { it.tap }).sorted_by(turn)
 }
 
 pub fn PlainComplaint.mark(edit self, entry: Entry, finding: Finding, clerk: Str) {
@@ -177,6 +184,19 @@ pub fn PlainDesk.proposal(self, complaint: PlainComplaint) -> Proposal {
   excess = overpaid(recorded, @fares_for(complaint) else return :enter_fares)
   if loaded is some(taps) and taps != recorded.sorted_by(turn) { return :differs_from_records }
   :close(if excess > 0 { :refunded(excess) } else { :nothing_owed })
+}
+
+// Whether its refund would shut out a complaint that wasn't among the earlier ones as it is now.
+pub fn PlainDesk.has_newcomer(self, complaint: PlainComplaint, earlier: [PlainComplaint]) -> Bool {
+  if @proposal(complaint) is not :close(:refunded(_)) { return false }
+  for other in @complaints {
+    if other.id == complaint.id or other.outcome is not none { continue }
+    if other.card != complaint.card or other.day != complaint.day { continue }
+    was = earlier.first_where(it => it.id == other.id) else return true
+    if was.changes != other.changes or was.listed_taps() != other.listed_taps() { return true }
+  }
+
+  false
 }
 
 pub fn PlainDesk.proposes_large_refund(self, complaint: PlainComplaint) -> Bool {

@@ -43,7 +43,7 @@ test "a long workday makes every write, and ends complaints in every way" with s
     expect Set.of(outcomes.map(it => it.status())).size == 6
     expect office.barred_grants > 0 and office.differing_grants > 0 and office.grants_on_records > 0
     expect outcomes.any(it => it is :refunded(amount) and amount > 20_000)
-    expect office.screens.any((_, shown) => shown.any(it => it.was_taken_back))
+    expect office.screens.any((_, shown) => shown.any(it => it.review.was_taken_back))
   })
 }
 
@@ -65,13 +65,16 @@ table Action  | weight: Int {
 
 data Person { name: Text, client: TestClient, is_staff: Bool = false }
 
+// A clerk's screen, and the complaints that were open when it was drawn.
+data Screen { review: Review, open: List<PlainComplaint> }
+
 type Office {
   rng: random.Rng,
   people: List<Person>,
   supervisor: TestClient,
   desk: PlainDesk = PlainDesk {},
   // What a clerk's screen has shown of each complaint, by its id. The last is how it looks now.
-  screens: Map<Text, List<Review>> = Map(),
+  screens: Map<Text, List<Screen>> = Map(),
   accepted: Set<Action> = Set(),
   // How many grants were refused just for want of a second person.
   barred_grants: Int = 0,
@@ -246,7 +249,10 @@ fn Office.act_as_rider(edit self, action: Action, at: Int) -> Bool {
     change = Edit.of(Report { card: was.card, day: was.day, taps: listed }, report)
     is_valid = may_act and was.checked_by.is_empty() and not @is_repeat(person, report, was.id)
     if not person.attempt(Server.complaints.amend(was.id, change), is_valid) { return false }
-    @desk.complaints[at] = as_filed(was.id, person, report)
+    amended = as_filed(was.id, person, report)
+    is_same =
+      (amended.card, amended.day, amended.listed_taps()) == (was.card, was.day, was.listed_taps())
+    @desk.complaints[at] = PlainComplaint { ..amended, changes: was.changes + Int(not is_same) }
   }
 
   true
@@ -258,9 +264,10 @@ fn Office.act_as_clerk(edit self, action: Action, at: Int) -> Bool {
   may_act = person.is_staff and person.name != was.rider and was.outcome is none
   shown = copy @screens.get(was.id) else panic("it has just been compared")
   latest = shown[shown.size - 1]
-  screen = if @rarely() { @pick(shown) } else { copy latest }
-  (seen, current) = (screen.case, latest.case)
+  Screen { review: screen, open } = if @rarely() { @pick(shown) } else { copy latest }
+  (seen, current) = (screen.case, latest.review.case)
   may_check = may_act and seen.details == current.details
+  may_decide = may_check and seen.proposal == current.proposal and not @desk.has_newcomer(was, open)
   match action {
     :mark => {
       Details { card, day: seen_day, entries: seen_entries, .. } = seen.details
@@ -293,7 +300,10 @@ fn Office.act_as_clerk(edit self, action: Action, at: Int) -> Bool {
       call = Server.checks.match_records(Seen.of(looked_at))
       recorded = @desk.records_for(was) else return person.attempt(call, false)
       found = plain_match(was.entries, recorded.taps) else return person.attempt(call, false)
-      if not person.attempt(call, may_check and screen.records == latest.records) { return false }
+      if not person.attempt(call, may_check and screen.records == latest.review.records) {
+        return false
+      }
+
       @desk.complaints[at].replace_findings(found, person.name)
     }
     :accept => {
@@ -301,14 +311,14 @@ fn Office.act_as_clerk(edit self, action: Action, at: Int) -> Bool {
       if may_act and @desk.proposal(was) is :differs_from_records { @differing_grants += 1 }
       :close(outcome) = @desk.proposal(was) else return person.attempt(call, false)
       is_barred = @desk.is_barred(was, person.name)
-      if may_act and seen == current and is_barred { @barred_grants += 1 }
-      if not person.attempt(call, may_act and seen == current and not is_barred) { return false }
+      if may_decide and is_barred { @barred_grants += 1 }
+      if not person.attempt(call, may_decide and not is_barred) { return false }
       if outcome is :refunded(_) and @desk.records_for(was) is not none { @grants_on_records += 1 }
       @desk.close(at, outcome, person.name)
     }
     :decline => {
       call = Server.decisions.decline(Seen.of(seen), "No.")
-      if not person.attempt(call, may_act and seen == current) { return false }
+      if not person.attempt(call, may_decide) { return false }
       @desk.close(at, :declined, person.name)
     }
     else => panic("that isn't a clerk's work")
@@ -325,6 +335,7 @@ fn Office.compare(edit self, at: Int) {
   details = real.case.details
   expect real.rider == plain.rider and details.card == plain.card and details.day == plain.day
   expect details.entries.sorted_by(it => it.id) == plain.shown_entries()
+  expect real.revision == plain.changes
   expect details.tariff == @desk.fares_for(plain)
   expect details.answer?.outcome == plain.outcome and real.closed_by == plain.closed_by
   expect real.history.map(it => it.clerk) == plain.checked_by
@@ -339,7 +350,8 @@ fn Office.compare(edit self, at: Int) {
   listed = @supervisor.send(Server.desk.list(tray, Query { search: plain.id })).rows
   expect listed.map(it => it.needs_second_person) == [@desk.proposes_large_refund(plain)]
   expect listed[0].has_records == (recorded is not none)
-  @screens.get_or_insert(plain.id, []).push(real)
+  open = @desk.complaints.filter(it => it.outcome is none)
+  @screens.get_or_insert(plain.id, []).push(Screen { review: real, open })
 }
 
 fn Office.compare_everything(edit self) {
@@ -348,7 +360,7 @@ fn Office.compare_everything(edit self) {
     own = @desk.complaints.filter(it => it.rider == person.name)
     listed = person.client.send(Server.complaints.mine())
     expect listed.map(it => it.id) == own.map(it => it.id).reversed()
-    expect listed.all(it => @screens.get(it.id)?.last()?.case.details == it)
+    expect listed.all(it => @screens.get(it.id)?.last()?.review.case.details == it)
   }
 
   expect @supervisor.send(Server.records.loads()).map(it => (it.taps, it.taken_back_by))
