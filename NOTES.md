@@ -55,7 +55,8 @@ Refunds:
 - If a rider changes the card, the day or the taps while a clerk has the complaint open, the clerk is warned, and can't mark or match until they choose "Check it as it is now", even if the rider changes it back. If the rider changes one of those again before that, the next press only says "The rider has changed it again. Look it up once more." Typing the same taps afresh, or in another order, isn't a change.
 - A clerk confirms a tap, corrects it to what the records say, or marks it not found, and can undo that while the complaint is open. They can add a tap that was left out only once one of the rider's own is confirmed or corrected.
 - While none of the rider's own taps is confirmed or corrected, the added ones are set aside: they aren't listed or sent to the rider, and nothing is proposed from them. They come back once one is.
-- Each complaint is replayed from its own taps. Before granting a refund, the clerk is warned if another open complaint is about the same card's day, or if the day isn't over. If such a complaint has come in since they looked, the grant is stopped, and they can press again.
+- Each complaint is replayed from its own taps. Before granting a refund, the clerk is warned if another open complaint is about the same card's day, or if the day isn't over.
+- If another open complaint about the card's day is new to that day, or lists different taps, since the clerk looked, their first press to decide a proposed refund is stopped and says why. They can press again. A tap that a clerk corrects or adds makes it list different taps, and so does a change that its rider has since undone. A new story, a confirmed tap or a complaint that has closed stops nothing.
 - A refund of more than $20,000 is granted only by someone who made none of the findings that now stand on its taps, whether confirmed, corrected, not found or added. One that was undone or replaced doesn't count. Whoever loaded the complaint's records counts as having made one. While it has none, so does everyone who has ever loaded its card's day, whenever the taps were checked. Anyone who made one reads "A refund over $20,000 needs a second person" in place of the Grant button, and can still decline. The desk's open list marks each such proposal "Needs a second person". The rider sees none of this.
 - On the Records screen, staff download a CSV with the columns Card and Day. It lists, once each, the cards' days that are over in Bogotá and have an open complaint without records. The screen lists each load, newest first: who, when, and how many cards' days and taps.
 - The operator's file is a CSV of up to 2 MB (2,000,000 bytes), headed exactly `Card,Day,Time,Service,Charged`. Cards and amounts are read as typed ones are, a day is written 2026-03-04, a time 07:30, and a service trunk, zonal, feeder or cable. Quotes, blank lines, Windows line ends and a byte order mark are accepted, and so is a heading with no taps.

@@ -85,6 +85,12 @@ pub fn Complaint.current_entries(self) -> List<Entry> {
   if @is_borne_out() { @entries } else { @entries.filter(entry => not entry.is_added) }
 }
 
+// The taps that it lists because a clerk corrected or added them, in replay order.
+pub fn Complaint.desk_taps(self) -> List<Tap> {
+  changed = @current_entries().filter(entry => entry.is_added or entry.finding is :corrected(_))
+  confirmed_taps(changed).sorted_by(tap => tap.place_in_day())
+}
+
 // True if they made one of the findings that now stand.
 pub fn Complaint.has_finding_by(self, clerk_id: Str) -> Bool {
   claim result

@@ -1,10 +1,13 @@
 // The app proposes how a complaint should end, and a clerk accepts that or declines the complaint.
 import calls { Seen }
+import time
 import server/backend { Staff, Tx }
 import server/private_rows { Private }
+import ../share/card { CardNumber }
 import ../share/entries { confirmed_taps, count_unchecked }
 import ../share/outcome { Outcome, differing_notice, second_person_notice }
 import ../share/replay { current_midnight_rule }
+import ../share/rivals { Rival, has_newcomer, newcomer_notice }
 import ../share/taps { are_same_taps }
 import ./access
 import ./answer_mail
@@ -18,24 +21,54 @@ pub fn Proposal.needs_second_person(self) -> Bool {
   self is :close(outcome) and outcome.needs_second_person()
 }
 
-// Everything that a clerk's decision depends on. `is_contested` says that the proposed refund would
-// shut out another open complaint about the card's day.
-pub data Case { details: Details, proposal: Proposal, is_contested: Bool }
+// Everything that a clerk's decision depends on.
+pub data Case { details: Details, proposal: Proposal, rivals: List<Rival> }
 
 pub type Reason = Note where not it.is_blank(), "Tell the rider why."
 
 pub fn case_for(db: State, staff: Staff, id: Str, saved: Complaint, records: Records?) -> Case {
-  proposal = propose(db, saved, records)
-  is_contested = proposal is :close(:refunded(_)) and is_another_open(db, staff, id, saved)
-  Case { details: describe(db, id, saved), proposal, is_contested }
+  Case {
+    details: describe(db, id, saved),
+    proposal: propose(db, saved, records),
+    rivals: rivals_of(db, staff, id, saved),
+  }
 }
 
-fn is_another_open(db: State, staff: Staff, id: Str, saved: Complaint) -> Bool {
-  for row in db.complaints.all_with_key(it => it.card_day, saved.card_day()) {
-    if row.key() != id and access.read_as_staff(staff, row.value()).closing is none { return true }
+fn rivals_of(db: State, staff: Staff, id: Str, saved: Complaint) -> List<Rival> {
+  claim has_all_others(result, db, staff, id, saved.card, saved.day)
+
+  rows = db.complaints.all_with_key(it => it.card_day, saved.card_day()).to_list()
+  prove every other_id: Text {
+    if db.complaints.row(other_id) is some(stored)
+        and access.read_as_staff(staff, stored).card_day() == saved.card_day() {
+      any row in rows { row.0 == other_id and identical(row.1, stored) }
+    }
   }
 
-  false
+  rows.filter_map(((other_id, stored)) => {
+    other = access.read_as_staff(staff, stored)
+    if other_id == id or other.closing is not none { return none }
+    some(Rival { id: other_id, revision: other.revision, desk_taps: other.desk_taps() })
+  })
+}
+
+// Whether these have every other open complaint about a card's day, as its rider last left it.
+spec fn has_all_others(
+  rivals: [Rival],
+  db: State,
+  staff: Staff,
+  id: Str,
+  card: CardNumber,
+  day: time.Date,
+) -> Bool {
+  every other_id: Text {
+    if other_id != id and db.complaints.row(other_id) is some(stored) {
+      other = access.read_as_staff(staff, stored)
+      if other.closing is none and other.card == card and other.day == day {
+        any rival in rivals { rival.id == other_id and rival.revision == other.revision }
+      }
+    }
+  }
 }
 
 pub fn propose(db: State, saved: Complaint, records: Records?) -> Proposal {
@@ -62,6 +95,12 @@ pub fn propose(db: State, saved: Complaint, records: Records?) -> Proposal {
 }
 
 export mutation accept(staff: Staff, edit db: State, edit tx: Tx, seen: Seen<Case>, note: Note) {
+  // A refund shuts out no complaint that came, or that its rider changed, after the clerk looked.
+  spec case = seen.value
+  claim if succeeds and case.proposal is :close(:refunded(_)) {
+    has_all_others(case.rivals, old db, staff, case.details.id, case.details.card, case.details.day)
+  }
+
   id = seen.value.details.id
   var (rider_id, saved) = access.complaint_to_handle(db, staff, tx, id)
   records = access.records_of(db, staff, rider_id, saved)
@@ -73,7 +112,7 @@ export mutation accept(staff: Staff, edit db: State, edit tx: Tx, seen: Seen<Cas
     :close(proposed) => proposed
   }
 
-  seen.check_unchanged(current, message: what_changed(seen.value, current))
+  check_as_seen(seen, current)
   if access.must_leave_to_colleague(db, saved, records, current.proposal, tx.user_id) {
     fail calls.forbidden(second_person_notice)
   }
@@ -84,13 +123,16 @@ export mutation accept(staff: Staff, edit db: State, edit tx: Tx, seen: Seen<Cas
   answer_mail.queue(edit tx, rider_id, id)
 }
 
-fn what_changed(seen: Case, current: Case) -> Literal {
-  if current.proposal is :close(:already_refunded) {
+fn check_as_seen(seen: Seen<Case>, current: Case) {
+  message = if current.proposal is :close(:already_refunded) {
     "This card's day has been refunded under another complaint."
-  } else if current.details != seen.details {
-    "The taps or the fares have changed since you looked. Check the replay again."
   } else {
-    "The other open complaints about this card's day have changed since you looked."
+    "The taps or the fares have changed since you looked. Check the replay again."
+  }
+
+  seen.check_unchanged(Case { ..current, rivals: seen.value.rivals }, message: message)
+  if current.proposal is :close(:refunded(_)) and has_newcomer(current.rivals, seen.value.rivals) {
+    fail calls.invalid(newcomer_notice).with_code("changed_elsewhere")
   }
 }
 
@@ -106,7 +148,7 @@ export mutation decline(
   id = seen.value.details.id
   var (rider_id, saved) = access.complaint_to_handle(db, staff, tx, id)
   records = access.records_of(db, staff, rider_id, saved)
-  seen.check_unchanged(case_for(db, staff, id, saved, records))
+  check_as_seen(seen, case_for(db, staff, id, saved, records))
   saved.close(tx, :declined, db.tariff_on(saved.day), reason)
   db.complaints.put(id, Private(rider_id, saved))
   answer_mail.queue(edit tx, rider_id, id)

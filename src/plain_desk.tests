@@ -35,7 +35,9 @@ pub fn PlainComplaint.shown_entries(self) -> List<Entry> {
 
 // Gives each in replay order, as it was corrected if it has been.
 pub fn PlainComplaint.listed_taps(self) -> List<Tap> {
-  @shown_entries().map(it => if it.finding is :corrected(tap) { tap } else { it.tap }).sorted_by(turn)
+  @shown_entries()
+    .map(it => if it.finding is :corrected(tap) { tap } else { it.tap })
+    .sorted_by(turn)
 }
 
 pub fn PlainComplaint.mark(edit self, entry: Entry, finding: Finding, clerk: Str) {
@@ -209,10 +211,13 @@ pub fn PlainDesk.is_barred(self, complaint: PlainComplaint, clerk: Str) -> Bool 
   is_loader = if @records_for(complaint) is some(records) {
     records.loaded_by == clerk
   } else {
-    @loads.any(it => it.card == complaint.card and it.day == complaint.day and it.loaded_by == clerk)
+    @loads.any(
+      it => it.card == complaint.card and it.day == complaint.day and it.loaded_by == clerk
+    )
   }
 
-  @proposes_large_refund(complaint) and (is_loader or complaint.found_by.any((_, name) => name == clerk))
+  @proposes_large_refund(complaint)
+    and (is_loader or complaint.found_by.any((_, name) => name == clerk))
 }
 
 pub fn PlainDesk.close(edit self, at: Int, outcome: Outcome, name: Str) {

@@ -80,7 +80,9 @@ view RiderWarning(changes: Int, on.check) {
   </p>
   <div>
     // The second half of a double click would come before they had read the answer to the first.
-    <button on.click={if event.click_count < 2 { check() }}>"Check it as it is now"</button>
+    <button on.click={if event.click_count < 2 { check() }}>
+      "Check it as it is now"
+    </button>
   </div>
   if changes > 1 and @told_of == changes {
     <p class="alert danger" role="alert">"The rider has changed it again. Look it up once more."</p>

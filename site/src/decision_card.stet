@@ -51,7 +51,7 @@ view Cautions(review: Review) {
       "This day isn't over. If you refund it now, a later wrong charge can't be refunded."
     </p>
   }
-  if review.case.is_contested {
+  if not review.case.rivals.is_empty() {
     <p class="alert warning">
       "Another open complaint is about this card's day. Only one can be refunded, so see whether it lists more taps."
     </p>
