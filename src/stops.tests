@@ -1,18 +1,22 @@
 // What has changed since a clerk looked stops their press, whatever else happens to their page.
 import calls { Edit, Seen }
 import test_tabs { BrowserTab, css }
-import server/scenarios { wait }
+import server/scenarios { TestClient, wait }
 import ../share/bogota { day }
+import ../share/entries { Finding }
 import ../share/taps { tap_at }
 import ../share/tariff { Tariff, flat_tariff }
 import ./account { joined, sign_in_by_form, signed_in }
-import ./checks { details_of }
+import ./checks { confirm_all, details_of, look_up }
 import ./fares
 import ./main { play }
 import ./other_complaints { press_grant }
 import ./people { invited }
 import ./records { complain_of, flat_desk, full_day, load_day, morning }
 import ./records_cases { findings }
+import ./report { type_tap }
+import ./review
+import ./take_back { taking_back }
 
 const match_button = "Match with the records"
 
@@ -70,17 +74,16 @@ test "nor a match past records that were replaced" with scenarios, test_tabs {
   })
 }
 
+fn shorten_window(supervisor: TestClient) {
+  shorter = Tariff { ..flat_tariff, window_minutes: 90 }
+  _ = supervisor.send(Server.fares.correct(day("2026-01-01"), Edit.of(flat_tariff, shorter)))
+}
+
 test "nor the removal of fares past a colleague's correction" with scenarios, test_tabs {
-  is_hidden = each(false, true)
   play(() => {
     ((admin, _, _), sofia) = (flat_desk(), invited("sofia", :supervisor).0)
     tab = sofia.open_tab("/fares")
-    while_signed_out(tab, "sofia", () => {
-      if is_hidden { tab.hide() }
-      shorter = Tariff { ..flat_tariff, window_minutes: 90 }
-      _ = admin.send(Server.fares.correct(day("2026-01-01"), Edit.of(flat_tariff, shorter)))
-      if is_hidden { tab.show() }
-    })
+    while_signed_out(tab, "sofia", () => shorten_window(admin))
 
     for periods_left in [1, 0] {
       tab.click("Remove the fares from Jan 1, 2026")
@@ -88,5 +91,127 @@ test "nor the removal of fares past a colleague's correction" with scenarios, te
       wait(1s)
       expect admin.send(Server.fares.periods()).size == periods_left
     }
+  })
+}
+
+// ## Every press, after every change, whatever else has happened
+
+type Button = grant | decline | match_records | confirm_all | add_tap | not_found | undo
+
+// `tap` is the one that :not_found and :undo are for. A colleague changes a tap and changes it
+// back.
+type Change = nothing | tap | other_tap | fares | reloaded | taken_back_and_loaded | newcomer
+
+table is_stopped(button: Button, change: Change) -> Bool {
+  _                   | :tap                                => true
+  :not_found or :undo | _                                   => false
+  _                   | :other_tap or :fares                => true
+  :match_records      | :reloaded or :taken_back_and_loaded => true
+  :grant or :decline  | :newcomer                           => true
+  _                   | _                                   => false
+}
+
+type Meanwhile = watching | signed_out | hidden | own_save_brings_it | own_save_later
+
+// Ana and Beto have listed the full day, which is loaded, and Cata has Ana's complaint open.
+data Scene { admin: TestClient, id: Text, tab: BrowserTab }
+
+fn set_up(button: Button) -> Scene {
+  (admin, cata, ana) = flat_desk()
+  (id, _) = (complain_of(ana, full_day()), complain_of(joined("beto"), full_day()))
+  load_day(admin, full_day())
+  if button is :grant | :decline | :add_tap | :undo { confirm_all(cata, id) }
+  Scene { admin, id, tab: cata.open_tab("/desk/{id}") }
+}
+
+fn Scene.make(self, change: Change) {
+  match change {
+    :nothing => {}
+    :tap | :other_tap => for _ in 0..2 {
+      seen = look_up(@admin, @id, if change is :tap { 0 } else { 1 })
+      finding = if seen.value.entry.finding is :unchecked { Finding.confirmed } else { :unchecked }
+      @admin.send(Server.checks.mark(seen, finding))
+      wait(3s)
+    }
+    :fares => shorten_window(@admin)
+    :reloaded | :taken_back_and_loaded => {
+      if change is :taken_back_and_loaded { @admin.send(taking_back(@admin)) }
+      wait(3s)
+      load_day(@admin, full_day())
+    }
+    :newcomer => _ = complain_of(joined("caro"), full_day())
+  }
+
+  wait(3s)
+}
+
+// Cata confirms it, or undoes that.
+fn Scene.toggle_last_tap(self) {
+  @tab.click(css(".entry:last-child button:first-child"))
+  wait(1s)
+}
+
+// Returns whether it saved anything.
+fn Scene.press(self, button: Button) -> Bool {
+  before = @admin.send(Server.review.one(@id))
+  if button is :decline and @tab.count(css("dialog")) == 0 {
+    @tab.click("Decline…")
+    @tab.type("Reason", "No.")
+  }
+
+  if button is :add_tap and @tab.count(css("dialog")) == 0 {
+    @tab.click("Add a tap that was left out")
+    type_tap(@tab, "Recorded", "12:00", "cable", "3200")
+  }
+
+  @tab.click(match button {
+    :grant => "Grant $6,000"
+    :decline => "Decline complaint"
+    :match_records => match_button
+    :confirm_all => "Confirm all 4"
+    :add_tap => "Save tap"
+    :not_found => "Not found: the 07:00 trunk bus"
+    :undo => "Undo the 07:00 trunk bus"
+  })
+
+  wait(1s)
+  @admin.send(Server.review.one(@id)) != before
+}
+
+test "a first press is stopped just by the changes that it rests on, and the second works"
+    with scenarios, test_tabs {
+  set_time_limit(15m)
+  (button, change, meanwhile) = (each(Button.all), each(Change.all), each(Meanwhile.all))
+  play(() => {
+    scene = set_up(button)
+    match meanwhile {
+      :watching => scene.make(change)
+      :signed_out => while_signed_out(scene.tab, "cata", () => scene.make(change))
+      :hidden => {
+        scene.tab.hide()
+        scene.make(change)
+        scene.tab.show()
+        wait(15s)
+      }
+      :own_save_brings_it => {
+        scene.tab.set_network(:lost_request(100))
+        scene.toggle_last_tap()
+        scene.make(change)
+        scene.tab.set_network(:ok)
+        wait(30s)
+        scene.toggle_last_tap()
+      }
+      :own_save_later => {
+        scene.make(change)
+        wait(11m)
+        for _ in 0..2 { scene.toggle_last_tap() }
+      }
+    }
+
+    if is_stopped(button, change) {
+      expect not scene.press(button) and scene.tab.has_text(css("body"), "changed since you")
+    }
+
+    expect scene.press(button)
   })
 }
