@@ -1,7 +1,8 @@
 # Notes
 
 ## Open questions
-There are none.
+Each has the answer that the desk uses today.
+- **When has a clerk "looked" at the other complaints about a card's day?** When they open the complaint, and again when a press is stopped for those. So one that comes in while they're still checking taps stops their first Grant too. That may cost a needless press, where a missed stop costs a refund for good.
 
 ## Rules that always hold
 Who may do what:
@@ -13,6 +14,7 @@ Who may do what:
 - Staff ride the buses too, but nobody checks or decides a complaint from their own account.
 - A clerk never changes what a rider reported: the card, the day, the story or the taps. A correction is kept beside the rider's tap.
 - Once checking has begun, a rider can only withdraw a complaint, which keeps its findings and its history.
+- A change that should stop a clerk's press does, whatever else has happened while their page stayed open, such as signing in again or making saves of their own.
 - Every finding, removed tap and decision is recorded with the clerk who did it and the true time. A complaint's history only grows, and its time of filing never changes.
 
 The replay:
@@ -57,6 +59,8 @@ Refunds:
 - While none of the rider's own taps is confirmed or corrected, the added ones are set aside: they aren't listed or sent to the rider, and nothing is proposed from them. They come back once one is.
 - Each complaint is replayed from its own taps. Before granting a refund, the clerk is warned if another open complaint is about the same card's day, or if the day isn't over.
 - If another open complaint about the card's day is new to that day, or lists different taps, since the clerk looked, their first press to decide a proposed refund is stopped and says why. They can press again. A tap that a clerk corrects or adds makes it list different taps, and so does a change that its rider has since undone. A new story, a confirmed tap or a complaint that has closed stops nothing.
+- A finding made on another page stops the next press of that tap's buttons, even if it has been undone. It also stops the next Confirm all, added tap, Match, Grant, Close or Decline, and so does a change to the fares or by the rider. Grant, Close and Decline are stopped if the day has been refunded, and Decline if new records change whether the findings differ from them.
+- A stop names everything that changed, and the next press works. A button isn't stopped by the change that first brought it. "Check it as it is now" counts as looking at the taps, and opening the complaint afresh as looking at everything.
 - A refund of more than $20,000 is granted only by someone who made none of the findings that now stand on its taps, whether confirmed, corrected, not found or added. One that was undone or replaced doesn't count. Whoever loaded the complaint's records counts as having made one. While it has none, so does everyone who has ever loaded its card's day, whenever the taps were checked. Anyone who made one reads "A refund over $20,000 needs a second person" in place of the Grant button, and can still decline. The desk's open list marks each such proposal "Needs a second person". The rider sees none of this.
 - On the Records screen, staff download a CSV with the columns Card and Day. It lists, once each, the cards' days that are over in Bogotá and have an open complaint without records. The screen lists each load, newest first: who, when, and how many cards' days and taps.
 - The operator's file is a CSV of up to 2 MB (2,000,000 bytes), headed exactly `Card,Day,Time,Service,Charged`. Cards and amounts are read as typed ones are, a day is written 2026-03-04, a time 07:30, and a service trunk, zonal, feeder or cable. Quotes, blank lines, Windows line ends and a byte order mark are accepted, and so is a heading with no taps.

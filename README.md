@@ -86,13 +86,13 @@ Staff see every complaint at the desk, so they can tell that one of their own ha
 - Reading the operator's file, naming its first bad line, and that a load saves all that was read, under its own id. The step that saves it is proved to replace just the cards' days that it's given, with just their taps. test/largest_file.sh loads 2 MB through the built server, takes it back, and restarts it.
 - A store that the first release wrote still opens, and its closed complaints show what they did. src/first_release.tests starts on one, and src/before_take_back.tests takes back a load that an earlier release saved.
 - Reading a typed card number or amount with any kind of space, Bogotá's dates, ties between equal charges in one minute, and the limits in NOTES.md.
-- A clerk is told if the rider changes what they're checking, if new records come before they match, or if another complaint comes in for a day that they're about to refund. The last two each miss a case, which REVIEWS.md gives.
+- A clerk is warned of each change by the rider, and their press is stopped by what has changed since they looked. src/stops.tests tries every button with each kind of change, while the clerk watches, is signed out, has the tab hidden or makes saves of their own. A change to the fares or the story stops nothing if it's undone before the page has had it.
 - Each invitation is saved with its last sender, and its link works just while they've been a supervisor ever since. src/invitations.tests tries that with random steps.
 - People acting at once, lost replies, crashes and restarts.
 - Everything that the page shows, mail, and accounts. src/long_names.tests measures the screens in Chromium, with the longest names.
 
 ## Parts
-The tables are extra/data_table, the file button and its progress are uploads, and the dialogs, menus, tabs and toasts are Stet's widgets. The clerk's checklist is a plain list, since its rows are controls that wrap on a phone. The services are a plain select, as there are only four. The trip drawing is written by hand, because Stet has no part for charts.
+The tables are extra/data_table, the file button and its progress are uploads, and the dialogs, menus, tabs and toasts are Stet's widgets. The clerk's checklist is a plain list, since its rows are controls that wrap on a phone. The services are a plain select, as there are only four. A clerk's presses are stopped by site/src/stops.stet, since `calls.deciding_on` misses a change that comes with a sign-in or a save. The trip drawing is written by hand, because Stet has no part for charts.
 
 ## Putting it online
 Stet's pages are experimental, and `stet doc KNOWN.pages` lists their known bugs.

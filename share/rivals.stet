@@ -12,5 +12,3 @@ pub fn has_newcomer(current: [Rival], seen: [Rival]) -> Bool {
   known = Set.of(seen)
   current.any(rival => not known.has(rival))
 }
-
-pub const newcomer_notice = "The other open complaints about this card's day have changed since you looked. One is new, or lists different taps."

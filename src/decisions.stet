@@ -4,10 +4,11 @@ import time
 import server/backend { Staff, Tx }
 import server/private_rows { Private }
 import ../share/card { CardNumber }
+import ../share/changes { Change }
 import ../share/entries { confirmed_taps, count_unchecked }
 import ../share/outcome { Outcome, differing_notice, second_person_notice }
 import ../share/replay { current_midnight_rule }
-import ../share/rivals { Rival, has_newcomer, newcomer_notice }
+import ../share/rivals { Rival, has_newcomer }
 import ../share/taps { are_same_taps }
 import ./access
 import ./answer_mail
@@ -124,15 +125,10 @@ export mutation accept(staff: Staff, edit db: State, edit tx: Tx, seen: Seen<Cas
 }
 
 fn check_as_seen(seen: Seen<Case>, current: Case) {
-  message = if current.proposal is :close(:already_refunded) {
-    "This card's day has been refunded under another complaint."
-  } else {
-    "The taps or the fares have changed since you looked. Check the replay again."
-  }
-
-  seen.check_unchanged(Case { ..current, rivals: seen.value.rivals }, message: message)
+  change = if current.proposal is :close(:already_refunded) { Change.refunded } else { :replay }
+  seen.check_unchanged(Case { ..current, rivals: seen.value.rivals }, message: change.notice)
   if current.proposal is :close(:refunded(_)) and has_newcomer(current.rivals, seen.value.rivals) {
-    fail calls.invalid(newcomer_notice).with_code("changed_elsewhere")
+    fail calls.invalid(Change.rivals.notice).with_code("changed_elsewhere")
   }
 }
 

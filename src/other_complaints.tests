@@ -52,7 +52,7 @@ test "a first press doesn't shut out a complaint that has come or changed, if ot
 
     wait(15s)
     if is_stopped {
-      expect press_grant(tab) is some(why) and why.contains("changed since you")
+      expect press_grant(tab) is some(why) and why.contains("other open complaints")
       expect details_of(cata, id).answer is none
     }
 

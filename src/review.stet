@@ -10,7 +10,8 @@ import ./complaint { CardDay }
 import ./decisions { Case, case_for }
 import ./state { State }
 
-pub data PastCheck { entry: Entry, clerk: Text, checked_at: Moment }
+// `is_readers` says that whoever is reading the review made it.
+pub data PastCheck { entry: Entry, clerk: Text, is_readers: Bool, checked_at: Moment }
 
 // Another complaint about the same card's day.
 pub data Related { key id: Text, rider: Text, status: Status }
@@ -58,6 +59,7 @@ export query one(staff: Staff, db: State, now: Now, id: Text) -> Review {
     history: saved.history.map(it => PastCheck {
       entry: it.entry,
       clerk: name_of(db, it.checked_by),
+      is_readers: it.checked_by == staff.id,
       checked_at: it.checked_at,
     }),
   }

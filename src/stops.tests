@@ -1,8 +1,9 @@
 // What has changed since a clerk looked stops their press, whatever else happens to their page.
 import calls { Edit, Seen }
 import test_tabs { BrowserTab, css }
-import server/scenarios { TestClient, wait }
+import server/scenarios { TestClient, kill, start, wait }
 import ../share/bogota { day }
+import ../share/card { other_card }
 import ../share/entries { Finding }
 import ../share/taps { tap_at }
 import ../share/tariff { Tariff, flat_tariff }
@@ -11,12 +12,14 @@ import ./checks { confirm_all, details_of, look_up }
 import ./fares
 import ./main { play }
 import ./other_complaints { press_grant }
-import ./people { invited }
+import ./people { id_of, invited }
 import ./records { complain_of, flat_desk, full_day, load_day, morning }
 import ./records_cases { findings }
-import ./report { type_tap }
+import ./report { Report, type_tap }
 import ./review
+import ./rider_changes { amend_to, changed_again, check_button, is_warned, morning_report }
 import ./take_back { taking_back }
+import ./complaints
 
 const match_button = "Match with the records"
 
@@ -203,7 +206,9 @@ test "a first press is stopped just by the changes that it rests on, and the sec
       }
       :own_save_later => {
         scene.make(change)
+        scene.tab.hide()  // This only makes the wait cheaper.
         wait(11m)
+        scene.tab.show()
         for _ in 0..2 { scene.toggle_last_tap() }
       }
     }
@@ -213,5 +218,157 @@ test "a first press is stopped just by the changes that it rests on, and the sec
     }
 
     expect scene.press(button)
+  })
+}
+
+// ## Other things that could happen to a stop
+
+test "a stop names everything that has changed" with scenarios, test_tabs {
+  play(() => {
+    scene = set_up(:grant)
+    for change in [Change.fares, :newcomer] { scene.make(change) }
+    why = press_grant(scene.tab, "$6,000") else ""
+    expect why.contains("the fares have changed") and why.contains("other open complaints")
+    expect press_grant(scene.tab, "$6,000") is none
+  })
+}
+
+test "a stop outlasts any break in the clerk's access" with scenarios, test_tabs {
+  set_time_limit(3m)
+  trouble = each("offline", "server down", "signed out unawares", "disabled", "demoted")
+  change = each(Change.nothing, :newcomer)
+  play(() => {
+    Scene { admin, tab, .. } = set_up(:grant)
+    cata_id = id_of(admin, "cata")
+    match trouble {
+      "offline" => tab.set_network(:offline)
+      "server down" => {
+        kill()
+        wait(2m)
+        start([])
+      }
+      "signed out unawares" => {
+        tab.hide()
+        signed_in("cata").send(Server.account.change_password("a-password", "a-password"))
+        tab.show()
+      }
+      "disabled" => admin.send(Server.people.set_disabled(cata_id, true))
+      else => admin.send(Server.people.set_role(cata_id, :rider))
+    }
+
+    wait(15s)
+    if change is :newcomer { _ = complain_of(joined("caro"), full_day()) }
+    wait(2m)
+    tab.set_network(:ok)
+    admin.send(Server.people.set_disabled(cata_id, false))
+    admin.send(Server.people.set_role(cata_id, :clerk))
+    if trouble is "signed out unawares" | "disabled" {
+      for password in ["a-wrong-one", "a-password"] {
+        sign_in_by_form(tab, "cata", password)
+        wait(1s)
+      }
+    }
+
+    wait(1m)
+    if change is :newcomer { expect press_grant(tab, "$6,000") is not none }
+    expect press_grant(tab, "$6,000") is none
+  })
+}
+
+test "a double press doesn't get past a stop" with scenarios, test_tabs {
+  is_mouse = each(true, false)
+  play(() => {
+    scene = set_up(:grant)
+    scene.make(:newcomer)
+    if is_mouse {
+      scene.tab.double_click("Grant $6,000")
+    } else {
+      for _ in 0..2 { scene.tab.press_in("Grant $6,000", "enter") }
+    }
+
+    expect scene.tab.has_text(css("[role=alert]"), "other open complaints")
+    wait(1s)
+    scene.tab.press_in("Grant $6,000", "enter")
+    expect details_of(scene.admin, scene.id).status is :refunded
+  })
+}
+
+test "a complaint that came before the Grant button stops it, unless it has gone again"
+    with scenarios, test_tabs {
+  is_withdrawn = each(false, true)
+  play(() => {
+    (scene, caro) = (set_up(:confirm_all), joined("caro"))
+    caros = complain_of(caro, full_day())
+    wait(3s)
+    expect scene.press(:confirm_all)
+    if is_withdrawn { caro.send(Server.complaints.withdraw(caros)) }
+    wait(3s)
+    expect scene.press(:grant) == is_withdrawn
+  })
+}
+
+test "a button that a colleague's work has brought isn't stopped by that"
+    with scenarios, test_tabs {
+  button = each(Button.grant, :undo)
+  play(() => {
+    scene = set_up(:confirm_all)
+    confirm_all(scene.admin, scene.id)
+    wait(3s)
+    expect scene.press(button)
+  })
+}
+
+test "a finding from the clerk's other tab stops a press in this one" with scenarios, test_tabs {
+  play(() => {
+    (scene, cata) = (set_up(:match_records), signed_in("cata"))
+    cata.send(Server.checks.mark(look_up(cata, scene.id, 0), :not_found))
+    wait(3s)
+    expect not scene.press(:match_records) and scene.press(:match_records)
+  })
+}
+
+test "records that now bear a complaint out stop it from being declined" with scenarios, test_tabs {
+  play(() => {
+    scene = set_up(:decline)
+    load_day(scene.admin, morning())
+    scene.tab.reload()
+    scene.make(:reloaded)
+    expect not scene.press(:decline) and scene.tab.has_text(css("dialog"), "records have changed")
+    expect scene.press(:decline)
+  })
+}
+
+test "a rider's changes count while the clerk is signed out, and don't hide new records"
+    with scenarios, test_tabs {
+  play(() => {
+    (admin, cata, ana) = flat_desk()
+    id = complain_of(ana, morning())
+    load_day(admin, morning())
+    tab = cata.open_tab("/desk/{id}")
+    while_signed_out(tab, "cata", () => {
+      amend_to(ana, id, Report { ..morning_report(), card: other_card })
+      load_day(admin, full_day())
+      amend_to(ana, id, morning_report())
+    })
+
+    tab.click(check_button)
+    expect is_warned(tab) and tab.is_visible(changed_again)
+    tab.click(check_button)
+    tab.click(match_button)
+    expect tab.texts(css("[role=alert]")).any(it => it.starts_with("This complaint's records have"))
+    tab.click(match_button)
+    expect press_grant(tab, "$6,000") is none
+  })
+}
+
+test "opening a complaint afresh is a fresh look" with scenarios, test_tabs {
+  play(() => {
+    scene = set_up(:grant)
+    scene.make(:newcomer)
+    scene.tab.click("Desk")
+    scene.tab.click(css("a[href='/desk/{scene.id}']"))
+    scene.make(:fares)
+    why = press_grant(scene.tab, "$6,000") else ""
+    expect why.contains("the fares have changed") and not why.contains("other open complaints")
   })
 }

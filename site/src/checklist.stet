@@ -1,5 +1,4 @@
 // The list on which a clerk marks each tap against the operator's records.
-import calls
 import editing { Draft }
 import icons { Icon }
 import widgets/dialog
@@ -11,18 +10,16 @@ import ../../src/review { RecordedDay }
 import ./complaint_parts { EntryLine, tap_name }
 import ./recorded_taps { MatchButton, RecordedTaps }
 import ./report_fields { TapFields }
+import ./stops { Press, stopping }
 
 pub view Checklist(
   complaint: Details,
-  revision: Int,
   records: RecordedDay?,
   was_taken_back: Bool,
   may_check: Bool,
+  stops: stopping,
 ) {
-  // A row's own decision isn't enough, since a tap that's typed in again is a new row.
-  var looked_up = revision
-  live is_changed = revision != @looked_up
-  live has_buttons = may_check and not @is_changed
+  live has_buttons = may_check and stops.warning is :absent
 
   <div class="card stack">
     <hgroup>
@@ -34,9 +31,7 @@ pub view Checklist(
     if was_taken_back {
       <p class="alert">"The records of this day were taken back"</p>
     }
-    if may_check and @is_changed {
-      <RiderWarning changes={revision - @looked_up} on.check={@looked_up = revision}/>
-    }
+    if may_check and stops.warning is not :absent { <RiderWarning stops={stops}/> }
     <div class="compared">
       <ul class="list">
         for entry in complaint.entries {
@@ -49,6 +44,7 @@ pub view Checklist(
                   day: complaint.day,
                   entry,
                 }}
+                stops={stops}
               />
             }
           </EntryLine>
@@ -58,43 +54,43 @@ pub view Checklist(
         <div class="stack recorded">
           <RecordedTaps taps={recorded.taps}/>
           if @has_buttons {
-            <MatchButton complaint={complaint} load_id={recorded.load_id}/>
+            <MatchButton complaint={complaint} load_id={recorded.load_id} stops={stops}/>
           }
         </div>
       }
     </div>
-    if @has_buttons { <ListButtons complaint={complaint}/> }
+    if @has_buttons { <ListButtons complaint={complaint} stops={stops}/> }
   </div>
 }
 
-// `changes` counts the rider's changes since the clerk last looked the complaint up.
-view RiderWarning(changes: Int, on.check) {
-  var told_of = 1
-
-  fn check() {
-    if @told_of < changes { @told_of = changes } else { on.check() }
-  }
-
+view RiderWarning(stops: stopping) {
   <p class="alert warning" role="alert">
     "The rider has changed the card, the day or the taps since you opened this. Look them up again."
   </p>
   <div>
     // The second half of a double click would come before they had read the answer to the first.
-    <button on.click={if event.click_count < 2 { check() }}>
+    <button on.click={if event.click_count < 2 { stops.check_as_it_is_now() }}>
       "Check it as it is now"
     </button>
   </div>
-  if changes > 1 and @told_of == changes {
+  if stops.warning is :changed_again {
     <p class="alert danger" role="alert">"The rider has changed it again. Look it up once more."</p>
   }
 }
 
-view FindingButtons(lookup: Lookup) {
-  live decision = calls.deciding_on(lookup)
+view FindingButtons(lookup: Lookup, stops: stopping) {
   live name = tap_name(lookup.entry.tap)
   var is_correcting = false
 
-  fn mark(finding: Finding) { await Server.checks.mark(@decision.seen, finding) }
+  fn mark(finding: Finding) {
+    button = if finding is :unchecked {
+      Press.undo(lookup.entry.id)
+    } else {
+      :mark(lookup.entry.id)
+    }
+
+    await stops.press(button, lookup, seen => await Server.checks.mark(seen, finding))
+  }
 
   <div class="row">
     if lookup.entry.finding is :unchecked {
@@ -123,14 +119,25 @@ view FindingButtons(lookup: Lookup) {
   }
 }
 
-view ListButtons(complaint: Details) {
-  live decision = calls.deciding_on(complaint)
+view ListButtons(complaint: Details, stops: stopping) {
   live unchecked = count_unchecked(complaint.entries)
   var is_adding = false
 
+  fn confirm_all() {
+    await stops.press(
+      :confirm_or_add,
+      complaint,
+      seen => await Server.checks.confirm_unchecked(seen),
+    )
+  }
+
+  fn add(tap: Tap) {
+    await stops.press(:confirm_or_add, complaint, seen => await Server.checks.add_tap(seen, tap))
+  }
+
   <div class="row">
     if @unchecked > 1 {
-      <button on.click={await Server.checks.confirm_unchecked(@decision.seen)}>
+      <button on.click={await confirm_all()}>
         <Icon name={icons.check_check}/> "Confirm all {@unchecked}"
       </button>
     }
@@ -142,7 +149,7 @@ view ListButtons(complaint: Details) {
     <TapDialog
       title="Add a tap from the records"
       start={none}
-      on.save={await Server.checks.add_tap(@decision.seen, value)}
+      on.save={await add(value)}
       on.close={@is_adding = false}
     />
   }

@@ -1,20 +1,25 @@
 // What the app proposes for an open complaint, and the clerk's buttons to decide it.
-import calls
 import widgets/dialog
 import ../../share/entries { count_unchecked }
 import ../../share/money { pesos_text }
 import ../../share/outcome { Outcome, differing_notice, second_person_notice }
-import ../../src/decisions { Case }
+import ../../src/complaint { Note }
+import ../../src/decisions { Case, Reason }
 import ../../src/review { Review }
+import ./stops { stopping }
 
-pub view DecisionCard(review: Review) {
+pub view DecisionCard(review: Review, stops: stopping) {
   <div class="card stack verdict" class.refund={review.case.proposal is :close(:refunded(_))}>
     <ProposalText case={review.case}/>
     if review.is_own {
       <p class="alert warning">"This complaint is your own, so a colleague has to handle it."</p>
     } else {
       if review.case.proposal is :close(:refunded(_)) { <Cautions review={review}/> }
-      <DecisionForms case={review.case} must_leave_to_colleague={review.must_leave_to_colleague}/>
+      <DecisionForms
+        case={review.case}
+        must_leave_to_colleague={review.must_leave_to_colleague}
+        stops={stops}
+      />
     }
   </div>
 }
@@ -58,14 +63,21 @@ view Cautions(review: Review) {
   }
 }
 
-view DecisionForms(case: Case, must_leave_to_colleague: Bool) {
-  live decision = calls.deciding_on(case)
+view DecisionForms(case: Case, must_leave_to_colleague: Bool, stops: stopping) {
   var is_declining = false
+
+  fn accept(note: Note) {
+    await stops.press(:accept, case, seen => await Server.decisions.accept(seen, note))
+  }
+
+  fn decline(reason: Reason) {
+    await stops.press(:decline, case, seen => await Server.decisions.decline(seen, reason))
+  }
 
   if must_leave_to_colleague {
     <p class="alert warning">{second_person_notice}</p>
   } else if case.proposal is :close(outcome) {
-    <form on.submit={await Server.decisions.accept(@decision.seen, form)}>
+    <form on.submit={await accept(form)}>
       <div>
         <label>"Note to the rider (optional)" <textarea name="note" rows="2"></textarea></label>
       </div>
@@ -75,7 +87,7 @@ view DecisionForms(case: Case, must_leave_to_colleague: Bool) {
   <button class="ghost" on.click={@is_declining = true}>"Decline…"</button>
   if @is_declining {
     <dialog.Dialog aria-label="Decline this complaint" on.close={@is_declining = false}>
-      <form on.submit={await Server.decisions.decline(@decision.seen, form)}>
+      <form on.submit={await decline(form)}>
         <h2>"Decline this complaint?"</h2>
         <p class="muted">
           "This closes it for good, with no refund. The rider will read your reason."

@@ -1,5 +1,4 @@
 // A complaint's records, and the button that matches it with them.
-import calls
 import fields
 import icons { Icon }
 import extra/data_table { column }
@@ -9,6 +8,7 @@ import ../../share/taps { Tap }
 import ../../src/checks { Comparison }
 import ../../src/details { Details }
 import ./service_tag { TapTag }
+import ./stops { stopping }
 
 data RecordedRow { position: Int, tap: Tap }
 
@@ -35,12 +35,14 @@ pub view RecordedTaps(taps: List<Tap>) {
   if taps.size > 50 { <data_table.Footer table={@table}/> }
 }
 
-pub view MatchButton(complaint: Details, load_id: Text) {
-  live decision = calls.deciding_on(Comparison { details: complaint, load_id })
+pub view MatchButton(complaint: Details, load_id: Text, stops: stopping) {
+  live compared = Comparison { details: complaint, load_id }
 
   <button
     class.primary={count_unchecked(complaint.entries) > 0}
-    on.click={await Server.checks.match_records(@decision.seen)}
+    on.click={
+      await stops.press(:match_records, @compared, seen => await Server.checks.match_records(seen))
+    }
   >
     <Icon name={icons.list_checks}/> "Match with the records"
   </button>

@@ -10,10 +10,12 @@ import ./decision_card { DecisionCard }
 import ./layout { Shell }
 import ./replay_view { ReplayCard }
 import ./status_badge { StatusBadge }
+import ./stops { stopping }
 
 view ReviewScreen(id: Text) at "/desk/{id}" in Shell {
   live review = await Server.review.one(id)
   live complaint = @review.case.details
+  live stops = stopping(() => @review)
 
   <ComplaintHeader complaint={@complaint}>
     if @complaint.answer is not none and @review.next_id is some(next_id) {
@@ -22,15 +24,19 @@ view ReviewScreen(id: Text) at "/desk/{id}" in Shell {
       </a>
     }
   </ComplaintHeader>
-  <div class="with-aside">
+  <div
+    class="with-aside"
+    on.mousedown={@stops.note_input(event.click_count == 1)}
+    on.keydown={@stops.note_input(false)}
+  >
     <div class="stack">
       <Checklist
         key={id}
         complaint={@complaint}
-        revision={@review.revision}
         records={@review.records}
         was_taken_back={@review.was_taken_back}
         may_check={@complaint.answer is none and not @review.is_own}
+        stops={@stops}
       />
       <ConfirmedReplay complaint={@complaint}/>
     </div>
@@ -38,7 +44,7 @@ view ReviewScreen(id: Text) at "/desk/{id}" in Shell {
       if @complaint.answer is some(answer) {
         <AnswerCard answer={answer} closed_by={@review.closed_by}/>
       } else {
-        <DecisionCard review={@review}/>
+        <DecisionCard review={@review} stops={@stops}/>
       }
       if not @review.related.is_empty() { <RelatedComplaints related={@review.related}/> }
       <Story complaint={@complaint} rider={@review.rider}/>
