@@ -80,7 +80,7 @@ Refunds:
 - A rider is mailed a link when their complaint is decided. The mail names no card, trip or amount.
 - The ledger lists a refund under the month in which it was granted. Its totals by service count only overcharges, so they can add up to more than was refunded.
 - Disabling or demoting a supervisor withdraws each invitation that they were the last to send, unless it has been accepted. Restoring them doesn't bring it back, but its address can be invited afresh.
-- Any name that's allowed stays inside its box on every screen, on a phone too. It wraps, except in the top bar, which cuts it short.
+- Any name that's allowed stays inside its box on every screen, on a phone too. It wraps, except in the top bar, which cuts it short. At no width does the top bar wrap the app's name or clip the role.
 
 The owner has decided these, knowing what each costs:
 - **The clerk isn't asked to tick that a list is the whole day,** since that would be ticked from habit. That matters for a complaint without records. If its rider leaves a tap out and the clerk doesn't add it, a day that was charged rightly can be refunded, even after a fuller complaint got "Nothing owed". One real tap that's confirmed or added twice on it is refunded as a double charge.

@@ -89,7 +89,7 @@ Staff see every complaint at the desk, so they can tell that one of their own ha
 - A clerk is warned of each change by the rider, and their press is stopped by what has changed since they looked. src/stops.tests tries every button with each kind of change, while the clerk watches, is signed out, has the tab hidden or makes saves of their own. A change to the fares or the story stops nothing if it's undone before the page has had it.
 - Each invitation is saved with its last sender, and its link works just while they've been a supervisor ever since. src/invitations.tests tries that with random steps.
 - People acting at once, lost replies, crashes and restarts.
-- Everything that the page shows, mail, and accounts. src/long_names.tests measures the screens in Chromium, with the longest names.
+- Everything that the page shows, mail, and accounts. src/long_names.tests and src/top_bar.tests measure the screens in Chromium, with the longest names.
 
 ## Parts
 The tables are extra/data_table, the file button and its progress are uploads, and the dialogs, menus, tabs and toasts are Stet's widgets. The clerk's checklist is a plain list, since its rows are controls that wrap on a phone. The services are a plain select, as there are only four. A clerk's presses are stopped by site/src/stops.stet, since `calls.deciding_on` misses a change that comes with a sign-in or a save. The trip drawing is written by hand, because Stet has no part for charts.

@@ -7,13 +7,18 @@
 
 /* The frame */
 .shell > header { border-top: 4px solid var(--bus-red) }
+.shell > header > :is(.brand, nav) { flex: none; white-space: nowrap }
 .brand svg { box-sizing: content-box; padding: 0.3rem; border-radius: 0.45rem; background: var(--bus-red); color: white }
 .account-link { display: flex; min-width: 0; align-items: center; gap: 0.5rem; color: inherit; line-height: 1.15; text-decoration: none }
 .shell > header > .row { flex: 0 1 auto; flex-wrap: nowrap; min-width: 0; max-width: 22rem }
 .account-link > .wide-only { overflow: hidden; text-overflow: ellipsis; white-space: nowrap }
 .account-link small { display: block; color: var(--muted-foreground); text-transform: capitalize }
-/* A supervisor's six links only fit in a narrow top bar without their icons. */
-@media (48rem <= width < 62rem) { .shell > header > nav:has(> :nth-child(6)) svg { display: none } }
+/* In a narrow top bar the staff's links lose their icons, and in a narrower one they get a row of their own. */
+@media (60rem <= width < 72rem) { .shell > header > nav:has(> :nth-child(5)) svg { display: none } }
+@media (48rem < width < 60rem) {
+  .shell > header:has(> nav > :nth-child(5)) { flex-wrap: wrap; height: auto; padding-block: 0.5rem; row-gap: 0.25rem }
+  .shell > header > nav:has(> :nth-child(5)) { order: 1; width: 100% }
+}
 .small-form { max-width: 28rem }
 .figure { font-size: 1.4rem; font-weight: 650; font-variant-numeric: tabular-nums }
 .with-aside { display: grid; grid-template-columns: minmax(0, 1fr); gap: 1rem; align-items: start }
