@@ -1,9 +1,7 @@
 // The app proposes how a complaint should end, and a clerk accepts that or declines the complaint.
 import calls { Seen }
-import time
 import server/backend { Staff, Tx }
 import server/private_rows { Private }
-import ../share/card { CardNumber }
 import ../share/changes { Change }
 import ../share/entries { confirmed_taps, count_unchecked }
 import ../share/outcome { Outcome, differing_notice, second_person_notice }
@@ -12,7 +10,7 @@ import ../share/rivals { Rival, has_newcomer }
 import ../share/taps { are_same_taps }
 import ./access
 import ./answer_mail
-import ./complaint { Complaint, Note }
+import ./complaint { CardDay, Complaint, Note }
 import ./details { Details, describe }
 import ./state { Records, State }
 
@@ -36,40 +34,42 @@ pub fn case_for(db: State, staff: Staff, id: Str, saved: Complaint, records: Rec
 }
 
 fn rivals_of(db: State, staff: Staff, id: Str, saved: Complaint) -> List<Rival> {
-  claim has_all_others(result, db, staff, id, saved.card, saved.day)
-
-  rows = db.complaints.all_with_key(it => it.card_day, saved.card_day()).to_list()
-  prove every other_id: Text {
-    if db.complaints.row(other_id) is some(stored)
-        and access.read_as_staff(staff, stored).card_day() == saved.card_day() {
-      any row in rows { row.0 == other_id and identical(row.1, stored) }
-    }
+  claim every other_id: Text {
+    has_if_open(result, db, staff, other_id, id, saved.card_day())
   }
 
-  rows.filter_map(((other_id, stored)) => {
-    other = access.read_as_staff(staff, stored)
-    if other_id == id or other.closing is not none { return none }
-    some(Rival { id: other_id, revision: other.revision, desk_taps: other.desk_taps() })
-  })
+  var rivals = List<Rival>()
+  for row in db.complaints.all_with_key(it => it.card_day, saved.card_day()) {
+    invariant every other_id: Text {
+      _rest.rows_left().has(other_id)
+        or has_if_open(rivals, db, staff, other_id, id, saved.card_day())
+    }
+
+    other = access.read_as_staff(staff, row.value())
+    if row.key() == id or other.closing is not none { continue }
+    rivals.push(Rival { id: row.key(), revision: other.revision, desk_taps: other.desk_taps() })
+  }
+
+  rivals
 }
 
-// Whether these have every other open complaint about a card's day, as its rider last left it.
-spec fn has_all_others(
+// Whether these have the other complaint at its latest revision, if it's open and about this day.
+spec fn has_if_open(
   rivals: [Rival],
   db: State,
   staff: Staff,
+  other_id: Text,
   id: Str,
-  card: CardNumber,
-  day: time.Date,
+  card_day: CardDay,
 ) -> Bool {
-  every other_id: Text {
-    if other_id != id and db.complaints.row(other_id) is some(stored) {
-      other = access.read_as_staff(staff, stored)
-      if other.closing is none and other.card == card and other.day == day {
-        any rival in rivals { rival.id == other_id and rival.revision == other.revision }
-      }
-    }
-  }
+  opaque  // The proofs of `State.invariants` don't need this, and get lost in it.
+
+  stored = db.complaints.row(other_id) else return true
+  other = access.read_as_staff(staff, stored)
+  other_id == id
+    or other.closing is not none
+    or other.card_day() != card_day
+    or any rival in rivals { rival.id == other_id and rival.revision == other.revision }
 }
 
 pub fn propose(db: State, saved: Complaint, records: Records?) -> Proposal {
@@ -98,8 +98,11 @@ pub fn propose(db: State, saved: Complaint, records: Records?) -> Proposal {
 export mutation accept(staff: Staff, edit db: State, edit tx: Tx, seen: Seen<Case>, note: Note) {
   // A refund shuts out no complaint that came, or that its rider changed, after the clerk looked.
   spec case = seen.value
+  spec about = case.details
   claim if succeeds and case.proposal is :close(:refunded(_)) {
-    has_all_others(case.rivals, old db, staff, case.details.id, case.details.card, case.details.day)
+    every other_id: Text {
+      has_if_open(case.rivals, old db, staff, other_id, about.id, (Text(about.card), about.day))
+    }
   }
 
   id = seen.value.details.id
@@ -114,6 +117,11 @@ export mutation accept(staff: Staff, edit db: State, edit tx: Tx, seen: Seen<Cas
   }
 
   check_as_seen(seen, current)
+  prove id == about.id and identical(saved.card_day(), (Text(about.card), about.day))
+  prove if case.proposal is :close(:refunded(_)) {
+    every rival in current.rivals { case.rivals.has(rival) }
+  }
+
   if access.must_leave_to_colleague(db, saved, records, current.proposal, tx.user_id) {
     fail calls.forbidden(second_person_notice)
   }
