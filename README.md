@@ -49,7 +49,7 @@ Outcomes:
 Who does what:
 - Only staff confirm taps and decide complaints, and never those filed from their own account. They never change the card, day, story or taps that a rider reported.
 - Nobody grants a refund of over $20,000 if one of its findings is theirs, or if they loaded its records. That doesn't cover whoever set the fares.
-- While a complaint has no records, the same goes for everyone who has ever loaded its card's day, since a day never forgets a load. That leaves out the loads of which earlier releases kept no trace.
+- While a complaint has no records, the same goes for everyone who has ever loaded its card's day, since a day never forgets a load. That leaves out the loads of which earlier releases kept no trace, and rests on each load marking its records as its own, which is only tested.
 - Each new finding, each tap that's taken off and each decision is recorded with the clerk who did it and the true time. A complaint's history only grows.
 - Once checking has begun, a rider can only withdraw a complaint, which keeps its findings and its history.
 - A complaint keeps its rider and its time of filing, is never deleted, and never changes once it's closed.

@@ -1,4 +1,5 @@
 # Reviews
+Each review says what it found at the time. These have been fixed since: the first review's three bugs, the second's bugs 1 and 2, and invitations that outlast their sender. The rest stand.
 
 ## 2027-01-08, of 0fb5aef
 I called the built server, and ran the page in Chromium. I tried about 50 odd files (line ends, quotes, dates, amounts, cut short, doubled), a visitor and a rider on the desk's routes, nine grants of one day at once, lost replies, restarts, stale screens, two people editing the same fares or complaint, and 20 loads of 47,000 cards (under a second for each load or take-back). I didn't try a real mail relay, or a store from an earlier release.
