@@ -67,7 +67,7 @@ Loads:
 - A complaint's details don't say which clerks handled it, unless a note does. They have no added tap unless one of the rider's own is confirmed or corrected. That no other reply to a rider gives away either is only tested.
 - A closed complaint's details have the outcome, the fares and the midnight rule that it was closed with. That the page and the ledger's totals replay it under those is only tested.
 - Each line of the ledger is a refund that was granted, with its card, day and amount. That every refund is listed, once and in the right month, is only tested, as is the download.
-- A refund is refused unless the request lists every other open complaint about that card's day, as its rider last changed it. That the page sends what the clerk saw, that a tap which a colleague added or corrected counts too, and that nothing else about those complaints stops a grant, is only tested.
+- A refund is refused unless the request lists every other open complaint about that card's day, with the number of times that its rider has changed it. That those changes are counted rightly, that the page sends what the clerk saw, that a tap which a colleague added or corrected counts too, and that nothing else about those complaints stops a grant, is only tested.
 - Only a supervisor can list, invite or disable people, change their roles, or withdraw an invitation.
 
 Staff see every complaint at the desk, so they can tell that one of their own has records, or that those were taken back. That they aren't sent its recorded taps is only tested.

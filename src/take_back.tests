@@ -281,6 +281,19 @@ test "nor does taking it back while a clerk is copying from it" with scenarios, 
   })
 }
 
+test "a supervisor who loaded the day of their own complaint is only told that it's their own"
+    with scenarios, test_tabs {
+  play(() => {
+    (admin, cata, _) = flat_desk()
+    id = complain_of(admin, large())
+    load_day(admin, large())
+    confirm_all(cata, id)
+    expect admin.open_tab("/desk/{id}").texts(css(".verdict .alert"))
+      == ["This complaint is your own, so a colleague has to handle it."]
+    expect settle(admin, id) fails e and e.kind is :forbidden
+  })
+}
+
 test "whoever loaded a day can still grant $20,000 for it" with scenarios {
   play(() => {
     (admin, cata, ana) = flat_desk()

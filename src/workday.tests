@@ -343,7 +343,10 @@ fn Office.compare(edit self, at: Int) {
   expect real.records?.taps == recorded?.taps and real.was_taken_back == @desk.has_notice(plain)
   if plain.outcome is none {
     expect real.case.proposal == @desk.proposal(plain)
-    expect real.must_leave_to_colleague == @desk.is_barred(plain, "Admin")
+
+    // On their own complaint they read that it's their own, and not that it needs a second person.
+    expect real.is_own == (plain.rider == "Admin")
+    expect real.must_leave_to_colleague == (not real.is_own and @desk.is_barred(plain, "Admin"))
   }
 
   tray = if plain.outcome is none { desk.Tray.open } else { :closed }
