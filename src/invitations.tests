@@ -84,7 +84,6 @@ test "a link works just while its last sender has been a supervisor ever since" 
     var accepted = List<Text>()
     steps = Step.all.flat_map(step => List.filled(step.weight, step))
     for _ in 0..40 {
-      wait(10m)  // This keeps under the limits on signing in and on trying links.
       edit sender = senders[rng.below(senders.size)]
       (guest, role) = (Text("guest{accepted.size + rng.below(3)}"), Role.all[rng.below(3)])
       match steps[rng.below(steps.size)] {
