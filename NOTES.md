@@ -1,88 +1,95 @@
 # Notes
-
-## Open questions
-Each has the answer that the desk uses today.
-- **When has a clerk "looked" at the other complaints about a card's day?** When they open the complaint, and again when a press is stopped for those. So one that comes in while they're still checking taps stops their first Grant too. That may cost a needless press, where a missed stop costs a refund for good.
+There are no open questions about the spec.
 
 ## Rules that always hold
 Who may do what:
 - A **visitor** can read the fares, join as a rider and sign in.
 - A **rider** files complaints, and sees only their own. Nobody files, changes or withdraws a complaint in someone else's name.
-- A **clerk** sees every complaint and refund. Only clerks and supervisors check taps, match them with the records and decide complaints.
+- A **clerk** sees every complaint and refund. Only clerks and supervisors check taps, match them with the records and decide complaints, and nobody does so for a complaint from their own account.
 - A **supervisor** can do a clerk's work too. Only a supervisor changes the fares and the transfer window, loads the operator's records, takes a load back, sees people's email addresses, and gives out roles.
-- No invitation is accepted once the supervisor who last sent it has been disabled or demoted, unless a release that didn't save senders sent it.
-- Staff ride the buses too, but nobody checks or decides a complaint from their own account.
+- Disabling or demoting a supervisor withdraws, for good, each waiting invitation that's saved as last sent by them. Its address can be invited afresh.
+
+Complaints:
+- A rider can change a complaint until a clerk first checks a tap. After that they can only withdraw it, until it's decided, which keeps its findings and its history.
 - A clerk never changes what a rider reported: the card, the day, the story or the taps. A correction is kept beside the rider's tap.
-- Once checking has begun, a rider can only withdraw a complaint, which keeps its findings and its history.
-- A change that should stop a clerk's press does, whatever else has happened while their page stayed open, such as signing in again or making saves of their own.
 - Every finding, removed tap and decision is recorded with the clerk who did it and the true time. A complaint's history only grows, and its time of filing never changes.
+- Until one of the rider's own taps is confirmed or corrected, no tap can be added, and nobody is told that the card's day was already refunded. While none is, the taps that were added earlier are set aside: they aren't listed, sent to the rider or counted. They come back once one is.
+- What a rider is told is true. "Nothing owed" means that every tap was checked and the replay owes nothing, "Not in the records" that none of their taps was found, and "Already refunded" that another complaint was refunded for that card's day. A declined complaint has a reason, which the rider reads.
+- A closed complaint never changes, and shows the same replay and outcome as when it was closed, even if the fares or the replay's rules change. No complaint is ever deleted.
 
 The replay:
-- Taps are replayed in time order, under the fares in force on the day of the trip.
-- A transfer never restarts the window.
-- A transfer from the day before is neither refunded nor counted against a refund, and never starts a window.
-- Nobody owes two full fares within one window on the same day.
-- Only confirmed taps count toward a refund.
+- A complaint's confirmed taps, and no others, are replayed in time order, under the fares in force on the day of the trip.
+- A transfer never restarts the window, and nobody owes two full fares within one window on the same day.
+- A *transfer from the day before* is due what it was charged, so it's neither refunded nor counted against a refund, and it never starts a window. A tap is one if every earlier tap of the day is one too, it's inside the window of a trip begun at 23:59 by its own day's fares, and it was charged exactly its service's transfer fare, which is less than its full fare. The first other tap begins a trip.
 
 The operator's records:
 - A complaint *has records* when its card's day was last loaded by someone other than its rider, and that load hasn't been taken back.
-- When a complaint has records, its refund or "Nothing owed" rests on every recorded tap, each once, and on no other. "Not in the records" then needs none of the rider's taps to equal a recorded one.
-- A rider learns nothing of the records, not even that they're loaded, except from the findings and outcome of their own complaint.
-- A file is loaded whole or not at all, and changes no finding and no closed complaint.
-- Taking back a load removes all the records that came from it, and no others. It changes no finding, no closed complaint and no line of the ledger.
-- A load is never erased from the list.
+- When a complaint has records, its refund or "Nothing owed" rests on every recorded tap, each once, and on no other. "Not in the records" then needs none of the rider's taps to equal a recorded one. Otherwise staff read "These findings differ from the records" in place of that proposal, and can still decline.
+- A rider learns nothing of the records, not even that they're loaded, taken back or at odds with the findings, except from the findings and outcome of their own complaint.
+- A file is loaded whole or not at all. Taking back a load removes all the records that came from it, and no others. Neither changes a finding, a closed complaint or a line of the ledger, and a load is never erased from the list.
 
 Refunds:
-- A card's day is refunded only once, however many complaints mention it.
-- A refund is exactly what the replay proposes, and is granted only when every tap has been checked.
-- A refund is never more than the card was charged.
-- Nobody grants a refund of more than $20,000 that rests on a finding of their own, not even a supervisor.
-- Nobody grants more than $20,000 for a card's day that they loaded, unless the complaint now has records that a colleague loaded.
-- Only a refund uses up a card's day. After any other outcome, a new complaint about it can still be refunded.
-- What a rider is told is true. "Nothing owed" means that every tap was checked and the replay owes nothing, "Not in the records" that none of their taps was found, and "Already refunded" that another complaint was refunded for that card's day. A declined complaint has a reason.
-- A tap that a clerk added is only sent to the rider, or counted, while one of the rider's own is confirmed or corrected.
-- Nobody is told that a card's day was already refunded unless one of their own taps is confirmed or corrected.
-- A closed complaint never changes, and shows the same replay and outcome as when it was closed, even if the fares or the replay's rules change. No complaint is ever deleted.
+- A card's day is refunded only once, however many complaints mention it. Only a refund uses it up, so after any other outcome a new complaint about it can still be refunded.
+- A refund is exactly what the replay proposes, is granted only when every tap has been checked, and is never more than the card was charged.
+
+**The second person.** Nobody, not even a supervisor, grants a refund of more than $20,000 if any of these is so:
+- They made a finding that now stands on one of its taps, whether confirmed, corrected, not found or added. One that was undone or replaced doesn't count.
+- They loaded the complaint's records.
+- The complaint has no records, and they have ever loaded its card's day, whenever the taps were checked.
+
+They read "A refund over $20,000 needs a second person" in place of the Grant button, and can still decline. The open list marks each such proposal "Needs a second person". The rider sees none of this.
+
+**The stops.** A clerk's first press is stopped by these changes since they looked, whatever else has happened while their page stayed open, such as signing in again or making saves of their own. The stop names everything that changed, and the next press works.
+
+| This press | Is stopped by |
+|-|-|
+| One tap's buttons | A finding on that tap from another page, even if it has been undone |
+| Confirm all, or adding a tap | Any finding from another page, or a change to the fares or by the rider |
+| Match | The same as Confirm all, or new records, even with the same taps |
+| Grant or Close | The same as Confirm all, or a refund of the day. A proposed refund is also stopped by another open complaint that's new to the card's day or lists different taps |
+| Decline | The same as Grant, or new records that change whether the findings differ from them |
+
+- Another complaint lists different taps if a clerk has corrected or added one, or if its rider has changed its card, its day or its taps, even back again. Its story, a confirmed tap or its closing stops nothing.
+- A button isn't stopped by the change that first brought it, and opening the complaint afresh counts as looking at everything.
+- If the rider changes the card, the day or the taps, even back again, the clerk is warned, and can't mark or match until they choose "Check it as it is now", which counts as looking at the taps. If the rider has changed one of those again before that, the press only says "The rider has changed it again. Look it up once more." Typing the same taps afresh, or in another order, isn't a change.
 
 ## Other rules that a user would notice
+Fares:
 - A boarding in the window's very last minute is still a transfer.
-- In replay order, a tap is a "Transfer from the day before" if every earlier tap of the day is one too, it's inside the window of a trip begun at 23:59 by its own day's fares, and it was charged exactly its service's transfer fare, which is less than its full fare. It's due what it was charged. The first other tap begins a trip.
 - A transfer never costs more than the same service's full fare.
 - Fares are in force from their first day until the next fares begin. A day before the earliest fares can't be refunded until a supervisor enters fares for it.
+
+Complaints:
 - A complaint can't list a tap that hasn't happened yet, by Bogotá's clock.
 - The services are trunk bus, zonal bus, feeder bus and cable car. A card number has 16 digits, with any spaces or dashes, in a complaint or in the desk's search. An amount is whole pesos up to 100,000, typed as 3200, 3.200 or 3,200. In both, any kind of space counts as a plain one.
-- A rider lists up to 30 taps, and a clerk can bring that to 50.
+- A rider lists up to 30 taps, and a clerk can bring that to 50. A story, a note or a reason has up to 1,000 characters.
 - A rider has at most one open complaint about a card's day and 20 in all, and files at most 30 in 24 hours.
-- A rider can change a complaint until a clerk first checks a tap, and withdraw it until it's decided.
-- If a rider changes the card, the day or the taps while a clerk has the complaint open, the clerk is warned, and can't mark or match until they choose "Check it as it is now", even if the rider changes it back. If the rider changes one of those again before that, the next press only says "The rider has changed it again. Look it up once more." Typing the same taps afresh, or in another order, isn't a change.
-- A clerk confirms a tap, corrects it to what the records say, or marks it not found, and can undo that while the complaint is open. They can add a tap that was left out only once one of the rider's own is confirmed or corrected.
-- While none of the rider's own taps is confirmed or corrected, the added ones are set aside: they aren't listed or sent to the rider, and nothing is proposed from them. They come back once one is.
-- Each complaint is replayed from its own taps. Before granting a refund, the clerk is warned if another open complaint is about the same card's day, or if the day isn't over.
-- If another open complaint about the card's day is new to that day, or lists different taps, since the clerk looked, their first press to decide a proposed refund is stopped and says why. They can press again. A tap that a clerk corrects or adds makes it list different taps, and so does a change that its rider has since undone. A new story, a confirmed tap or a complaint that has closed stops nothing.
-- A finding made on another page stops the next press of that tap's buttons, even if it has been undone. It also stops the next Confirm all, added tap, Match, Grant, Close or Decline, and so does a change to the fares or by the rider. Grant, Close and Decline are stopped if the day has been refunded, and Decline if new records change whether the findings differ from them.
-- A stop names everything that changed, and the next press works. A button isn't stopped by the change that first brought it. "Check it as it is now" counts as looking at the taps, and opening the complaint afresh as looking at everything.
-- A refund of more than $20,000 is granted only by someone who made none of the findings that now stand on its taps, whether confirmed, corrected, not found or added. One that was undone or replaced doesn't count. Whoever loaded the complaint's records counts as having made one. While it has none, so does everyone who has ever loaded its card's day, whenever the taps were checked. Anyone who made one reads "A refund over $20,000 needs a second person" in place of the Grant button, and can still decline. The desk's open list marks each such proposal "Needs a second person". The rider sees none of this.
+- A clerk confirms a tap, corrects it to what the records say, marks it not found or adds one that was left out, and can undo that while the complaint is open.
+- Before granting a refund, the clerk is warned if another open complaint is about the same card's day, or if the day isn't over.
+- When a complaint is decided, its rider is mailed a link, unless their account is disabled. The mail names no card, trip or amount, and riders aren't shown which clerk handled their complaint.
+- The ledger lists a refund under the month in which it was granted. Its totals by service count only overcharges, so they can add up to more than was refunded.
+
+Records:
 - On the Records screen, staff download a CSV with the columns Card and Day. It lists, once each, the cards' days that are over in Bogotá and have an open complaint without records. The screen lists each load, newest first: who, when, and how many cards' days and taps.
-- The operator's file is a CSV of up to 2 MB (2,000,000 bytes), headed exactly `Card,Day,Time,Service,Charged`. Cards and amounts are read as typed ones are, a day is written 2026-03-04, a time 07:30, and a service trunk, zonal, feeder or cable. Quotes, blank lines, Windows line ends and a byte order mark are accepted, and so is a heading with no taps.
+- The operator's file is a CSV of up to 2 MB (2,000,000 bytes), with exactly the heading in README.md's example, and days and times written as they are there. Cards and amounts are read as typed ones are, and a service is trunk, zonal, feeder or cable. Quotes, blank lines, Windows line ends and a byte order mark are accepted, and so is a heading with no taps.
 - A file has every tap of each card's day that it mentions, in any order, and replaces that card's day's earlier records. Two equal lines are two taps.
-- A wrong heading, a bad line, or a day that isn't over in Bogotá refuses the whole file, naming the first such line and why. Blank lines count in the numbering.
-- "Take back…" asks first, and works once for each load. Records that the load had replaced don't come back, and a day that a later file replaced keeps the later ones, even if that leaves nothing to remove. The load stays listed as it was, marked "Taken back" with who did that and when. Its file can be loaded afresh.
-- Until a day whose records were taken back is loaded again, the desk shows "The records of this day were taken back" above the taps of each open complaint about it, even one that's filed later or is the reader's own. That stops nothing, and a rider's screens don't have it.
+- A wrong heading, a bad line, or a day that isn't over in Bogotá refuses the file, naming the first such line and why. Blank lines count in the numbering.
+- "Take back…" asks first, and works once for each load. Records that the load had replaced don't come back, and a day that a later file replaced keeps the later ones, even if that leaves nothing to remove. The load is marked "Taken back" with who did that and when, and its file can be loaded afresh.
+- Until a day whose records were taken back is loaded again, the desk shows "The records of this day were taken back" above the taps of each open complaint about it, even one that's filed later or is the reader's own. That stops nothing.
 - The open list marks each complaint that has records, and staff see them beside the rider's taps. A closed complaint shows no records, since a later file may replace them.
 - "Match with the records" is the main button while a tap is unchecked. It replaces every finding, and they all then belong to whoever pressed. Each step takes the rider's remaining taps in replay order, as they were reported, and no recorded tap is used twice:
   1. A tap already corrected to a recorded one keeps that correction.
   2. A tap that equals a recorded one is confirmed.
   3. Any other is corrected to the nearest recorded tap of its service within 10 minutes, or else is not found. A tie goes to the first in replay order.
   4. The recorded taps left over become the only added ones.
-- Matching changes nothing, and says why, if steps 1 and 2 find fewer than half of the rider's taps, if the complaint would exceed 50 taps, or if it or its records changed since the clerk looked. Loading the same taps again counts as a change. Checking by hand remains.
-- If the records rule out a refund, "Nothing owed" or "Not in the records", staff read "These findings differ from the records" in place of that proposal, and can still decline. The rider sees none of this.
-- Declining a complaint takes a reason, which the rider reads. Riders aren't shown which clerk handled their complaint.
-- A rider is mailed a link when their complaint is decided. The mail names no card, trip or amount.
-- The ledger lists a refund under the month in which it was granted. Its totals by service count only overcharges, so they can add up to more than was refunded.
-- Disabling or demoting a supervisor withdraws each invitation that they were the last to send, unless it has been accepted. Restoring them doesn't bring it back, but its address can be invited afresh.
+- Matching changes nothing, and says why, if steps 1 and 2 find fewer than half of the rider's taps, or if the complaint would exceed 50 taps.
+
+People:
+- Someone whose invitation is waiting can't create an account with that address. Withdrawing the invitation ends its link and frees the address.
 - Any name that's allowed stays inside its box on every screen, on a phone too. It wraps, except in the top bar, which cuts it short. At no width does the top bar wrap the app's name or clip the role.
 
 The owner has decided these, knowing what each costs:
+- **A clerk has "looked" at the other complaints about a card's day when they open the complaint,** and again when a press is stopped for those. So one that comes in while they're still checking taps stops their first Grant too. That may cost a needless press, where a missed stop costs a refund for good.
 - **The clerk isn't asked to tick that a list is the whole day,** since that would be ticked from habit. That matters for a complaint without records. If its rider leaves a tap out and the clerk doesn't add it, a day that was charged rightly can be refunded, even after a fuller complaint got "Nothing owed". One real tap that's confirmed or added twice on it is refunded as a double charge.
 - **Any rider can name any card,** since the desk has no register of cards. A refund is therefore owed to the card, and not to the person who complained. Once one of their taps is confirmed or corrected, whoever complained sees the taps that a clerk corrects or adds, and is told if the day was already refunded, so a clerk who doubts them should decline. A stranger's near guess is enough if the clerk corrects it.
 - **The desk only records a refund.** Staff download each month's refunds for the operator to credit. Nothing is marked as paid, so a second download of a month repeats the first one's lines.
