@@ -1,5 +1,4 @@
-pub const usual_card: CardNumber = "1010000123456789"
-pub const other_card: CardNumber = "1010000155550042"
+import ./samples { usual_card }
 
 test "a card's number is the same however it's spaced" {
   typed = each("1010000123456789", " 1010 0001 2345 6789 ", "1010-0001-23456789")

@@ -1,5 +1,5 @@
-import ./taps { clock_text, tap_at }
-import ./tariff { flat_tariff, usual_tariff }
+import ./samples { charged_twice_after, flat_tariff, tap_at, usual_tariff }
+import ./taps { clock_text }
 
 fn steps_for(taps: [Tap], fares: Tariff = usual_tariff) -> List<Step> {
   replay(taps, fares, current_midnight_rule)
@@ -50,11 +50,6 @@ test "the order in which taps were typed makes no difference" (
 }
 
 // ## Transfers from the day before
-
-// Under the flat fares, the 07:30 tap was charged $3,000 too much.
-pub fn charged_twice_after(clock: Str = "00:10", charged: Pesos = 200) -> List<Tap> {
-  [tap_at(clock, :zonal, charged), tap_at("07:00", :trunk, 3200), tap_at("07:30", :zonal, 3200)]
-}
 
 // Gives each tap's right charge under the flat fares, and the refund.
 fn flat_replay(taps: [Tap]) -> (List<Int>, Int) {

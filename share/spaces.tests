@@ -1,12 +1,6 @@
 import ./card { CardNumber }
 import ./money { Pesos }
-
-// Unicode's white space, and its two spaces that have no width.
-pub const other_spaces: List<Text> = [
-  "\t", "\n", "\u{b}", "\u{c}", "\r", "\u{85}", "\u{a0}", "\u{1680}", "\u{2000}", "\u{2001}",
-  "\u{2002}", "\u{2003}", "\u{2004}", "\u{2005}", "\u{2006}", "\u{2007}", "\u{2008}", "\u{2009}",
-  "\u{200a}", "\u{2028}", "\u{2029}", "\u{202f}", "\u{205f}", "\u{3000}", "\u{200b}", "\u{feff}",
-]
+import ./samples { other_spaces }
 
 test "any kind of space, anywhere in a card's number or an amount, is read as a plain one" {
   typed: Text = each(

@@ -3,21 +3,19 @@ import server/access_test { Customer }
 import server/request_search
 import server/scenarios { TestClient, anonymous }
 import server/two_worlds
-import ../share/bogota { day }
-import ../share/tariff { Service, usual_tariff }
 import ../share/entries { Finding }
-import ./account { joined, signed_in }
-import ../share/taps { tap_at }
-import ./checks { confirm_all, details_of, look_up, press_match }
-import ./complaints { change_of_day, charged_twice, complain, report_of }
-import ./decisions { seen_case, settle }
-import ./fares { set_usual_fares }
+import ../share/samples { charged_twice, day, tap_at, usual_tariff }
+import ../share/tariff { Service }
+import ./checks
+import ./complaints
+import ./fares
+import ./helpers {
+  change_of_day, complain, confirm_all, details_of, invited, joined, lines_of, load_day, loading,
+  look_up, press_match, report_of, seen_case, set_usual_fares, settle, signed_in, taking_back,
+}
 import ./main { play }
-import ./people { invited }
-import ./records { load_day, loading }
-import ./records_file { lines_of }
+import ./people
 import ./report { Report }
-import ./take_back { taking_back }
 
 // This finds each export by itself, and fails if a rider can see or change what's another's, or use
 // what's only for staff.

@@ -1,9 +1,8 @@
 import calls { Seen }
 import server/scenarios { checkpoint, last_as_reply, wait }
-import ./account { joined }
-import ./complaints { charged_twice, complain }
-import ./decisions { settle }
-import ./fares { set_usual_fares }
+import ../share/samples { charged_twice }
+import ./decisions
+import ./helpers { complain, joined, set_usual_fares, settle }
 import ./main { play }
 import ./review
 

@@ -2,14 +2,12 @@
 // fares, and Ana's complaints of one trunk bus at $32,000 on each of two cards. Admin loaded that
 // tap for both cards, and then a $3,200 one for the second. Cata matched the first complaint.
 import server/scenarios
-import ../share/taps { tap_at }
-import ./decisions { settle }
-import ./first_release { play_on_store, returning }
-import ./people { invited }
+import ../share/samples { tap_at }
+import ./first_release { returning }
+import ./helpers { findings, invited, marks, recorded, settle, taking_back }
+import ./main { play_on_store }
 import ./records
-import ./records_cases { findings, marks, recorded }
 import ./review
-import ./take_back { taking_back }
 
 const saved = embed "../test/support/before_take_back/"
 

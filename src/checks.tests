@@ -1,37 +1,14 @@
 import tasks
 import extra/data_table { Query }
 import server/scenarios { TestClient }
-import ../share/taps { tap_at }
-import ./account { joined, signed_in }
-import ./complaints { charged_twice, complain }
+import ../share/samples { charged_twice, tap_at }
+import ./complaints
 import ./desk
-import ./fares { set_usual_fares }
+import ./helpers {
+  complain, confirm_all, details_of, invited, joined, look_up, set_usual_fares, signed_in,
+}
 import ./main { play }
-import ./people { invited }
 import ./review
-
-pub fn details_of(clerk: TestClient, id: Str) -> Details {
-  clerk.send(Server.review.one(id)).case.details
-}
-
-// `position` counts the complaint's taps in time order, from 0.
-pub fn look_up(clerk: TestClient, id: Str, position: Int) -> Seen<Lookup> {
-  Details { card, day, entries, .. } = details_of(clerk, id)
-  Seen.of(Lookup { complaint_id: id, card, day, entry: entries[position] })
-}
-
-pub fn confirm_all(clerk: TestClient, id: Str) {
-  clerk.send(Server.checks.confirm_unchecked(Seen.of(details_of(clerk, id))))
-}
-
-pub fn comparison(clerk: TestClient, id: Str) -> Seen<Comparison> {
-  shown = clerk.send(Server.review.one(id))
-  Seen.of(Comparison { details: shown.case.details, load_id: shown.records?.load_id else "" })
-}
-
-pub fn press_match(clerk: TestClient, id: Str) {
-  clerk.send(Server.checks.match_records(comparison(clerk, id)))
-}
 
 test "confirming the rest leaves earlier findings as they were" with scenarios {
   play(() => {

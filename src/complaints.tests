@@ -1,37 +1,11 @@
-import server/scenarios { TestClient, anonymous, kill, start, wait }
-import ../share/bogota { day }
-import ../share/card { CardNumber, usual_card }
-import ../share/taps { Tap, tap_at }
-import ../share/tariff { Tariff, usual_tariff }
-import ./account { joined }
-import ./checks { look_up }
-import ./decisions { settle }
-import ./fares { set_usual_fares }
+import server/scenarios { anonymous, kill, start, wait }
+import ../share/samples { charged_twice, day, tap_at, usual_tariff }
+import ../share/tariff { Tariff }
+import ./checks
+import ./fares
+import ./helpers { change_of_day, complain, joined, look_up, report_of, set_usual_fares, settle }
 import ./main { play }
 import ./report { ReportedTap }
-
-// Under the usual fares, the second tap should have cost $200, so $3,000 is owed.
-pub fn charged_twice() -> List<Tap> {
-  [tap_at("06:00", :zonal, 2900), tap_at("06:40", :trunk, 3200)]
-}
-
-pub fn report_of(taps: [Tap], date: Str = "2027-02-26", card: CardNumber = usual_card) -> Report {
-  Report {
-    card,
-    day: day(date),
-    taps: List.filled_by(taps.size, id => ReportedTap { id, tap: taps[id] }),
-  }
-}
-
-// Files a complaint, and returns its id.
-pub fn complain(
-  rider: TestClient,
-  taps: [Tap],
-  date: Str = "2027-02-26",
-  card: CardNumber = usual_card,
-) -> Text {
-  rider.send(Server.complaints.file(report_of(taps, date, card)))
-}
 
 test "a rider sees only their own complaints, even about the same card" with scenarios {
   play(() => {
@@ -100,11 +74,6 @@ test "a complaint is filed once, even if it's sent again after a restart" with s
     expect complain(same_call, charged_twice()) == id
     expect ana.send(Server.complaints.mine()).size == 1
   })
-}
-
-// Moves the usual complaint to the day before.
-pub fn change_of_day() -> Edit<Report> {
-  Edit.of(report_of(charged_twice()), report_of(charged_twice(), "2027-02-25"))
 }
 
 test "changing a complaint doesn't give a rider two open ones about a card's day" with scenarios {

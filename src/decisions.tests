@@ -1,36 +1,17 @@
-import calls { Edit, ExportCall }
+import calls { Edit }
 import tasks
 import server/scenarios { TestClient, kill, start }
-import ../share/bogota { day }
-import ../share/card { other_card }
 import ../share/entries { Finding }
-import ../share/taps { tap_at }
-import ../share/tariff { Price, Tariff, flat_tariff, usual_tariff }
-import ./account { joined, signed_in }
-import ./checks { confirm_all, details_of, look_up }
-import ./complaints { change_of_day, charged_twice, complain }
-import ./fares { set_fares, set_usual_fares }
+import ../share/samples { charged_twice, day, flat_tariff, other_card, tap_at, usual_tariff }
+import ../share/tariff { Price, Tariff }
+import ./checks
+import ./complaints
+import ./fares
+import ./helpers {
+  change_of_day, complain, confirm_all, details_of, invited, joined, look_up, outcome_of,
+  ready_to_accept, seen_case, set_fares, set_usual_fares, settle, signed_in,
+}
 import ./main { play }
-import ./people { invited }
-import ./review
-
-pub fn seen_case(clerk: TestClient, id: Str) -> Seen<Case> {
-  Seen.of(clerk.send(Server.review.one(id)).case)
-}
-
-// Confirms every tap, and gives the call that would accept what's then proposed.
-fn ready_to_accept(clerk: TestClient, id: Str) -> ExportCall<()> {
-  confirm_all(clerk, id)
-  Server.decisions.accept(seen_case(clerk, id), "")
-}
-
-fn outcome_of(clerk: TestClient, id: Str) -> Outcome? { details_of(clerk, id).answer?.outcome }
-
-// Confirms every tap, and accepts what's proposed.
-pub fn settle(clerk: TestClient, id: Str) -> Outcome {
-  clerk.send(ready_to_accept(clerk, id))
-  outcome_of(clerk, id) else panic("it has just been closed")
-}
 
 fn make_trunk_transfers_free(supervisor: TestClient) {
   corrected = Tariff { ..usual_tariff, trunk: Price { full: 3200, transfer: 0 } }

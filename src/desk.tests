@@ -1,19 +1,12 @@
-import test_tabs { BrowserTab, css }
+import test_tabs { css }
 import server/scenarios { wait }
-import ../share/card { other_card }
-import ../share/spaces { other_spaces }
-import ../share/taps { tap_at }
-import ./account { joined, signed_in }
-import ./checks { confirm_all, look_up }
-import ./complaints { charged_twice, complain }
-import ./decisions { seen_case, settle }
-import ./fares { set_usual_fares }
-import ./main { play }
-
-// Columns count from 1.
-pub fn column_texts(tab: BrowserTab, number: Int) -> List<Text> {
-  tab.texts(css("tbody td:nth-child({number})"))
+import ../share/samples { charged_twice, other_card, other_spaces, tap_at }
+import ./checks
+import ./helpers {
+  column_texts, complain, confirm_all, joined, look_up, seen_case, set_usual_fares, settle,
+  signed_in,
 }
+import ./main { play }
 
 test "staff start at the desk, which says what a new one lacks" with scenarios, test_tabs {
   play(() => {

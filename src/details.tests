@@ -1,24 +1,18 @@
 // These read a replay back from the page, and compare it with one that was worked out by hand.
 import test_tabs { BrowserTab, css }
 import server/scenarios
-import ../share/replay { charged_twice_after }
-import ../share/taps { Tap, tap_at }
-import ../share/tariff { flat_tariff }
-import ./account { joined }
-import ./checks { confirm_all, look_up }
-import ./complaints { charged_twice, complain }
-import ./decisions { settle }
-import ./fares { set_fares, set_usual_fares }
+import ../share/samples { charged_twice, charged_twice_after, flat_tariff, tap_at }
+import ../share/taps { Tap }
+import ./checks
+import ./helpers {
+  charges, complain, confirm_all, joined, look_up, set_fares, set_usual_fares, settle,
+}
 import ./main { play }
 
 fn page_for(taps: [Tap], date: Str = "2027-02-26") -> BrowserTab {
   _ = set_usual_fares()
   ana = joined("ana")
   ana.open_tab("/complaints/{complain(ana, taps, date)}")
-}
-
-pub fn charges(tab: BrowserTab) -> List<Text> {
-  tab.texts(css(".charges tbody td")).chunks(5).map(cells => cells.join(" | "))
 }
 
 test "the replay points to each wrong charge, and adds up the day" with scenarios, test_tabs {

@@ -1,19 +1,8 @@
 import test_tabs { BrowserTab, css, open_tab }
-import server/scenarios { TestClient, anonymous, wait }
-import ../share/bogota { day }
-import ../share/tariff { usual_tariff }
-import ./account { joined, signed_in }
+import server/scenarios { anonymous, wait }
+import ../share/samples { day, usual_tariff }
+import ./helpers { invited, joined, set_usual_fares, signed_in }
 import ./main { play }
-import ./people { invited }
-
-// Puts the usual fares in force from New Year's Day, and returns the supervisor.
-pub fn set_usual_fares() -> TestClient { set_fares(usual_tariff) }
-
-pub fn set_fares(tariff: Tariff) -> TestClient {
-  supervisor = signed_in("admin")
-  supervisor.send(Server.fares.add(day("2027-01-01"), tariff))
-  supervisor
-}
 
 const short_window = Tariff { ..usual_tariff, window_minutes: 20 }
 

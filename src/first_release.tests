@@ -2,14 +2,10 @@
 // day before. It has the flat fares, and Ana's complaints with every tap confirmed by Admin.
 import test_tabs { css }
 import server/scenarios { TestClient, anonymous, checkpoint }
-import ../share/bogota { day }
-import ../share/replay { charged_twice_after }
-import ./account { mailed_code, signed_in }
-import ./complaints { complain }
-import ./decisions { settle }
-import ./details { charges }
-import ./main { play_on }
-import ./people { invited }
+import ../share/samples { charged_twice_after, day }
+import ./complaints
+import ./helpers { charges, complain, invited, mailed_code, settle, signed_in }
+import ./main { play_on_store }
 import ./refunds
 import ./reset
 
@@ -27,13 +23,6 @@ const refunded = "4T7J-4537"
 const refunded_alone = "5XFT-2729"
 const large_and_open = "J3R8-P82F"
 
-fn play_after_upgrade(scene: fn()) { play_on_store(saved, scene) }
-
-pub fn play_on_store(files: [(Str, [u8])], scene: fn()) {
-  paths: List<Text> = files.map(((name, _)) => "data/{name}")
-  play_on(List.filled_by(files.size, i => (paths[i][..], files[i].1)), scene)
-}
-
 // No password matches a hash that was made outside a test.
 pub fn returning(name: Str) -> TestClient {
   since = checkpoint()
@@ -48,7 +37,7 @@ test "a complaint that it closed shows the same replay and outcome" with scenari
     ("admin", "desk", nothing_owed, "Nothing owed"),
     ("admin", "desk", declined, "Declined"),
   )
-  play_after_upgrade(() => {
+  play_on_store(saved, () => {
     tab = returning(name).open_tab("/{screen}/{id}")
     expect tab.texts(css(".verdict h2")) == [status]
     expect charges(tab) == [
@@ -63,7 +52,7 @@ test "a complaint that it closed shows the same replay and outcome" with scenari
 }
 
 test "a complaint that it left open, or that's sent again, gets today's replay" with scenarios {
-  play_after_upgrade(() => {
+  play_on_store(saved, () => {
     (clerk, ana) = (returning("admin"), returning("ana"))
     expect settle(clerk, still_open) == :refunded(3000)
     expect settle(clerk, complain(ana, charged_twice_after("00:10"), "2026-12-01"))
@@ -73,14 +62,14 @@ test "a complaint that it left open, or that's sent again, gets today's replay" 
 }
 
 test "a finding that it saved counts toward the need for a second person" with scenarios {
-  play_after_upgrade(() => {
+  play_on_store(saved, () => {
     expect settle(returning("admin"), large_and_open) fails e and e.kind is :forbidden
     expect settle(invited("cata", :clerk).0, large_and_open) == :refunded(28_800)
   })
 }
 
 test "the ledger has its refunds, and their overcharges as they were found" with scenarios {
-  play_after_upgrade(() => {
+  play_on_store(saved, () => {
     ledger = returning("admin").send(Server.refunds.in_month(day("2027-01-08").year_month()))
     expect ledger.refunds.map(it => (it.complaint_id, it.amount, it.granted_by))
       == [(refunded_alone, 28_800, "Admin"), (refunded, 3000, "Admin")]

@@ -1,13 +1,9 @@
 // Lays the screens out in Chromium, with the longest names that are allowed.
 import test_tabs { BrowserTab, css, role }
 import server/scenarios { TestClient }
-import ./complaints { charged_twice, complain }
-import ./decisions { settle }
-import ./fares { set_usual_fares }
+import ../share/samples { charged_twice }
+import ./helpers { complain, invited, load_day, set_usual_fares, settle, taking_back }
 import ./main { play }
-import ./people { invited }
-import ./records { load_day }
-import ./take_back { taking_back }
 
 // A rider and a clerk both have this name. Returns the clerk, the rider and a refunded complaint.
 fn desk_with(name: Str) -> (TestClient, TestClient, Text) {

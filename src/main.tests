@@ -1,12 +1,14 @@
 // Scenes run the real main on a simulated network, disk and clock.
 import server/scenarios
-import ./account { joined }  // so that stet eval has it
+import ./helpers { joined }  // so that stet eval has it
 
 // Starts the server and runs a scene. It's Monday 2027-03-01, just after 04:00 in Bogotá.
-pub fn play(scene: fn()) { play_on([], scene) }
+pub fn play(scene: fn()) { play_on_store([], scene) }
 
-// The same, on a disk that has these files.
-pub fn play_on(files: [(Str, [u8])], scene: fn()) {
+// The same, with these files in its data folder.
+pub fn play_on_store(saved: [(Str, [u8])], scene: fn()) {
+  paths: List<Text> = saved.map(((name, _)) => "data/{name}")
+  files = List.filled_by(saved.size, i => (paths[i][..], saved[i].1))
   settings: [Str] = [
     "ADMIN_EMAIL=admin@example.com",
     "ADMIN_PASSWORD=a-password",

@@ -3,17 +3,15 @@ import calls { Edit }
 import tasks
 import test_tabs { css }
 import server/scenarios { wait }
-import ../share/card { other_card, usual_card }
-import ../share/taps { tap_at }
-import ./checks { comparison, confirm_all, details_of, look_up, press_match }
-import ./complaints { report_of }
-import ./decisions { settle }
+import ../share/samples { evening, full_day, morning, other_card, tap_at, usual_card }
+import ./checks
+import ./complaints
+import ./helpers {
+  comparison, complain_of, confirm_all, details_of, flat_desk, invited, load_day, look_up,
+  match_button, press_match, report_of, settle,
+}
 import ./main { play }
-import ./people { invited }
-import ./records { complain_of, evening, flat_desk, full_day, load_day, morning }
 import ./review
-
-const button = "Match with the records"
 
 test "the records stand beside the rider's taps, and matching is in the history"
     with scenarios, test_tabs {
@@ -28,7 +26,7 @@ test "the records stand beside the rider's taps, and matching is in the history"
       == ["07:00 Trunk bus $3,200", "07:30 Zonal bus $3,200", "17:00 Trunk bus $3,200"]
 
     tab.set_network(each(:ok, :lost_reply(1)))
-    tab.click(button)
+    tab.click(match_button)
     wait(45s)
     expect tab.texts(css(".history p")) == [
       "Admin confirmed the 07:00 trunk bus",
@@ -49,13 +47,13 @@ test "it's the main button just while a tap is unchecked" with scenarios, test_t
     load_day(admin, morning())
     (tab, main_button) =
       (cata.open_tab("/desk/{complain_of(ana, morning())}"), css("main .primary"))
-    expect tab.texts(main_button) == [button]
+    expect tab.texts(main_button) == [match_button]
     tab.click("Confirm the 07:00 trunk bus")
-    expect tab.texts(main_button) == [button]
-    tab.click(button)
-    expect tab.texts(main_button) == ["Grant $3,000"] and tab.is_visible(button)
+    expect tab.texts(main_button) == [match_button]
+    tab.click(match_button)
+    expect tab.texts(main_button) == ["Grant $3,000"] and tab.is_visible(match_button)
     tab.click("Undo the 07:30 zonal bus")
-    expect tab.texts(main_button) == [button]
+    expect tab.texts(main_button) == [match_button]
   })
 }
 
@@ -106,9 +104,9 @@ test "a clerk's first press is stopped if new records came while the page was op
     tab = cata.open_tab("/desk/{id}")
     load_day(admin, full_day())
     wait(15s)
-    tab.click(button)
+    tab.click(match_button)
     expect details_of(cata, id).status is :waiting and tab.has_text(css("body"), "changed")
-    tab.click(button)
+    tab.click(match_button)
     expect tab.texts(css(".amount")) == ["$6,000"]
   })
 }
@@ -130,7 +128,7 @@ test "staff neither see nor match the records of their own complaint" with scena
     id = complain_of(cata, morning())
     load_day(admin, full_day())
     expect cata.send(Server.review.one(id)).records is none
-    expect not cata.open_tab("/desk/{id}").is_visible(button)
+    expect not cata.open_tab("/desk/{id}").is_visible(match_button)
     expect cata.send(Server.checks.match_records(comparison(admin, id))) fails e
       and e.kind is :forbidden
   })

@@ -1,6 +1,7 @@
 import random
 import ../share/entries { Finding }
-import ../share/taps { clock_text, tap_at }
+import ../share/samples { tap_at }
+import ../share/taps { clock_text }
 import ./plain_desk { plain_match }
 
 fn trunk(clock: Str) -> Tap { tap_at(clock, :trunk, 3200) }

@@ -1,26 +1,19 @@
 // Other complaints about a card's day come and change while a clerk has "Grant" on the screen.
 import calls { Edit, Seen }
 import random
-import test_tabs { BrowserTab, css }
+import test_tabs
 import server/scenarios { TestClient, wait }
-import ../share/card { other_card, usual_card }
 import ../share/money { Pesos }
-import ../share/taps { tap_at }
-import ./account { joined }
-import ./checks { confirm_all, details_of, look_up }
-import ./complaints { complain, report_of }
-import ./decisions { seen_case, settle }
-import ./main { play }
-import ./records { complain_of, flat_desk, full_day, morning }
-import ./report { Report }
-import ./rider_changes { amend_to, morning_report }
-
-// Presses it, and returns what the clerk is told if that stops them.
-pub fn press_grant(tab: BrowserTab, amount: Str = "$3,000") -> Text? {
-  tab.click("Grant {amount}")
-  if tab.texts(css("header .badge")) == ["Refunded"] { return none }
-  tab.texts(css("[role=alert]")).join(" ")
+import ../share/samples { full_day, morning, other_card, tap_at, usual_card }
+import ./checks
+import ./complaints
+import ./decisions
+import ./helpers {
+  amend_to, complain, complain_of, confirm_all, details_of, flat_desk, joined, look_up,
+  morning_report, press_grant, report_of, seen_case, settle,
 }
+import ./main { play }
+import ./report { Report }
 
 test "a first press doesn't shut out a complaint that has come or changed, if others were open too"
     with scenarios, test_tabs {

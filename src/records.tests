@@ -1,48 +1,12 @@
-import calls { ExportCall }
 import test_tabs { css }
 import server/scenarios { TestClient, anonymous, kill, start, wait }
-import ../share/bogota { day }
-import ../share/card { CardNumber, other_card, usual_card }
-import ../share/taps { Tap, tap_at }
-import ../share/tariff { flat_tariff }
-import ./account { joined, signed_in }
-import ./checks { confirm_all, look_up }
-import ./complaints { complain }
-import ./decisions { settle }
-import ./fares
+import ../share/samples { evening, full_day, morning, other_card, tap_at }
+import ./checks
+import ./helpers {
+  complain, complain_of, confirm_all, differing, flat_desk, invited, joined, lines_of, load_day,
+  loading, look_up, second_person_notice, settle, signed_in, wanted, with_heading,
+}
 import ./main { play }
-import ./people { invited }
-import ./records_file { lines_of, with_heading }
-
-// Under the flat fares, each half was charged $3,000 too much.
-pub fn morning() -> List<Tap> {
-  [tap_at("07:00", :trunk, 3200), tap_at("07:30", :zonal, 3200)]
-}
-
-pub fn evening() -> List<Tap> {
-  [tap_at("17:00", :trunk, 3200), tap_at("17:40", :zonal, 3200)]
-}
-
-pub fn full_day() -> List<Tap> { morning() + evening() }
-
-pub fn loading(lines: Str) -> ExportCall<()> { loading_file(with_heading(lines)) }
-
-pub fn loading_file(text: Str) -> ExportCall<()> {
-  Server.records.load(calls.Upload {
-    client_file_name: "taps.csv",
-    client_content_type: "text/csv",
-    bytes: text.bytes,
-  })
-}
-
-pub fn load_day(
-  supervisor: TestClient,
-  taps: [Tap],
-  date: Str = "2026-03-04",
-  card: CardNumber = usual_card,
-) {
-  supervisor.send(loading(lines_of(taps, date, card)))
-}
 
 fn listed_loads(staff: TestClient) -> List<(Text, Int, Int)> {
   staff.send(Server.records.loads()).map(it => (it.loaded_by, it.days, it.taps))
@@ -83,19 +47,6 @@ test "only a supervisor loads a file" with scenarios {
 }
 
 // ## Deciding
-
-// Puts the flat fares in force, and returns a supervisor, a clerk and a rider.
-pub fn flat_desk() -> (TestClient, TestClient, TestClient) {
-  admin = signed_in("admin")
-  admin.send(Server.fares.add(day("2026-01-01"), flat_tariff))
-  (admin, invited("cata", :clerk).0, joined("ana"))
-}
-
-pub fn complain_of(rider: TestClient, taps: [Tap], card: CardNumber = usual_card) -> Text {
-  complain(rider, taps, "2026-03-04", card)
-}
-
-pub const differing = "These findings differ from the records"
 
 test "the open list marks the complaints whose day someone else last loaded"
     with scenarios, test_tabs {
@@ -165,19 +116,14 @@ test "whoever loaded the records grants $20,000, and not a peso more" with scena
     for id in ids { confirm_all(cata, id) }
     expect settle(admin, ids[0]) == :refunded(20_000)
 
-    notice = "A refund over $20,000 needs a second person"
-    expect admin.open_tab("/desk/{ids[1]}").is_visible(notice)
-    expect settle(admin, ids[1]) fails e and e.message == notice
+    expect admin.open_tab("/desk/{ids[1]}").is_visible(second_person_notice)
+    expect settle(admin, ids[1]) fails e and e.message == second_person_notice
     load_day(invited("sara", :supervisor).0, large, card: other_card)
     expect settle(admin, ids[1]) == :refunded(20_001)
   })
 }
 
 // ## The Records screen
-
-pub fn wanted(staff: TestClient) -> List<Text> {
-  staff.get("/downloads/records").body.lines().map(line => Text(line))
-}
 
 test "the download has each past day with an open complaint that lacks records, once"
     with scenarios {

@@ -1,59 +1,24 @@
 // The owner's eight cases for loading and matching. test/largest_file.sh has the end of the last.
-import test_tabs { BrowserTab, css }
-import extra/data_table { Query }
-import server/scenarios { TestClient }
-import ../share/card { other_card }
-import ../share/entries { Entry }
-import ../share/taps { Tap, clock_text, tap_at }
+import test_tabs { css }
+import server/scenarios
+import ../share/samples { evening, full_day, morning, other_card, tap_at }
+import ../share/taps { Tap, clock_text }
 import ../share/tariff { Service }
-import ./account { joined }
-import ./checks { comparison, confirm_all, details_of, look_up, press_match }
-import ./complaints { complain }
-import ./decisions { seen_case, settle }
-import ./desk
-import ./main { play }
-import ./people { invited }
-import ./records {
-  complain_of, differing, evening, flat_desk, full_day, load_day, loading, loading_file, morning,
-  wanted,
+import ./checks
+import ./complaints
+import ./decisions
+import ./helpers {
+  after_matching, comparison, complain, complain_of, confirm_all, details_of, differing, findings,
+  flat_desk, in_words, invited, joined, lines_of, load_day, loading, loading_file, look_up, marks,
+  match_button, press_match, recorded, seen_case, settle, wanted,
 }
-import ./records_file { lines_of }
+import ./main { play }
+import ./records
 import ./refunds
 import ./review
 
-const button = "Match with the records"
-
 fn trunk(clock: Str) -> Tap { tap_at(clock, :trunk, 3200) }
 fn zonal(clock: Str) -> Tap { tap_at(clock, :zonal, 3200) }
-
-fn in_words(entry: Entry) -> Text {
-  clock = clock_text(entry.tap.minute())
-  match entry.finding {
-    :confirmed if entry.is_added => "{clock} added"
-    :confirmed => "{clock} confirmed"
-    :corrected(tap) => "{clock} to {clock_text(tap.minute())}"
-    :not_found => "{clock} not found"
-    :unchecked => "{clock} unchecked"
-  }
-}
-
-pub fn findings(clerk: TestClient, id: Str) -> Text {
-  details_of(clerk, id).entries.map(in_words).join(", ")
-}
-
-pub fn recorded(clerk: TestClient, id: Str) -> List<Tap> {
-  clerk.send(Server.review.one(id)).records?.taps else []
-}
-
-pub fn marks(clerk: TestClient) -> List<Bool> {
-  clerk.send(Server.desk.list(:open, Query {})).rows.map(it => it.has_records)
-}
-
-pub fn after_matching(clerk: TestClient, id: Str) -> BrowserTab {
-  tab = clerk.open_tab("/desk/{id}")
-  tab.click(button)
-  tab
-}
 
 test "1. a rider who lists only the morning is refunded for the evening too"
     with scenarios, test_tabs {
@@ -90,7 +55,7 @@ test "2. matching confirms, corrects, adds and marks not found" with scenarios, 
     expect findings(cata, id) == "{expected}, 18:00 confirmed"
     expect tab.texts(css(".totals dd")) == ["$13,000", "$10,000", "$3,000"]
     once = details_of(cata, id)
-    tab.click(button)
+    tab.click(match_button)
     expect details_of(cata, id) == once and tab.is_visible("Grant $3,000")
   })
 }
@@ -212,7 +177,7 @@ test "7. a supervisor's own load isn't records for their own complaint" with sce
     load_day(admin, large)
     tab = cata.open_tab("/desk/{id}")
     expect marks(cata) == [false]
-      and not tab.is_visible(button)
+      and not tab.is_visible(match_button)
       and tab.count(css(".recorded")) == 0
     expect press_match(cata, id) fails e and e.message.contains("no records")
     tab.click("Confirm the 07:00 trunk bus")

@@ -1,18 +1,9 @@
-import ../share/bogota { day }
-import ../share/card { other_card, usual_card }
-import ../share/taps { Minute, clock_text, tap_at }
+import ../share/samples { day, other_card, tap_at, usual_card }
+import ../share/taps { Minute, clock_text }
+import ./helpers { lines_of, with_heading }
 
 const top = "Card,Day,Time,Service,Charged"
 const good = "1010000123456789,2026-03-04,07:00,trunk,3200"
-
-// Writes these taps as the operator would.
-pub fn lines_of(taps: [Tap], date: Str = "2026-03-04", card: CardNumber = usual_card) -> Text {
-  taps
-    .map(it => "{Str(card)},{date},{clock_text(it.minute())},{it.service.name},{it.charged}\n")
-    .join("")
-}
-
-pub fn with_heading(lines: Str) -> Text { "{top}\n{lines}" }
 
 fn read_on_march_5(bytes: [u8]) -> Map<CardDay, List<Tap>> { read_days(bytes, day("2026-03-05")) }
 

@@ -1,12 +1,7 @@
 import test_tabs { css }
 import server/scenarios { anonymous, wait }
-import ../share/card { other_card }
-import ../share/taps { tap_at }
-import ./account { joined, signed_in }
-import ./complaints { charged_twice, complain }
-import ./decisions { settle }
-import ./desk { column_texts }
-import ./fares { set_usual_fares }
+import ../share/samples { charged_twice, other_card, tap_at }
+import ./helpers { column_texts, complain, joined, set_usual_fares, settle }
 import ./main { play }
 
 test "the ledger adds up what was granted, and nothing else" with scenarios, test_tabs {

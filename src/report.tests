@@ -1,18 +1,10 @@
 // A rider fills in the complaint form.
 import test_tabs { BrowserTab, css }
 import server/scenarios { wait }
-import ../share/card { other_card }
-import ./account { joined }
-import ./complaints { charged_twice, complain }
-import ./decisions { settle }
-import ./fares { set_usual_fares }
+import ../share/samples { charged_twice, other_card }
+import ./complaints
+import ./helpers { complain, joined, set_usual_fares, settle, type_tap }
 import ./main { play }
-
-pub fn type_tap(tab: BrowserTab, name: Str, clock: Str, service: Str, amount: Str) {
-  tab.type("{name} time", clock)
-  tab.type("{name} service", service)
-  tab.type("{name} amount", amount)
-}
 
 // These are the taps of `charged_twice`, with the later one first.
 fn fill_in(tab: BrowserTab) {

@@ -2,17 +2,15 @@
 import calls { Edit }
 import test_tabs { css }
 import server/scenarios { becomes_true, wait }
-import ../share/card { other_card }
-import ../share/taps { tap_at }
-import ./account { joined }
-import ./checks { confirm_all, details_of }
-import ./decisions { seen_case, settle }
-import ./complaints { charged_twice, complain, report_of }
-import ./fares { set_usual_fares }
+import ../share/samples { charged_twice, other_card, tap_at }
+import ./complaints
+import ./helpers {
+  check_button, complain, confirm_all, details_of, invited, joined, report_of, second_person_notice,
+  seen_case, set_usual_fares, settle, type_tap,
+}
 import ./main { play }
-import ./people { invited }
 import ./refunds
-import ./report { Report, type_tap }
+import ./report { Report }
 
 test "the replay follows the records, and not the rider's account" with scenarios, test_tabs {
   play(() => {
@@ -122,7 +120,7 @@ test "whatever a rider changes, the clerk is told before any finding is saved"
     expect details_of(clerk, id).status is :waiting
     expect desk.has_text(css("[role=alert]"), "changed")
 
-    desk.click("Check it as it is now")
+    desk.click(check_button)
     desk.click(button)
     expect details_of(clerk, id).status is :checking
   })
@@ -241,18 +239,18 @@ test "a clerk grants $20,000 alone, and a colleague grants a peso more" with sce
   play(() => {
     (_, ana) = (set_usual_fares(), joined("ana"))
     (cata, dario) = (invited("cata", :clerk).0, invited("dario", :clerk).0)
-    notice = "A refund over $20,000 needs a second person"
     tab = cata.open_tab("/desk/{complain(ana, [tap_at("07:00", :trunk, 23_200)], "2027-02-25")}")
     tab.click("Confirm the 07:00 trunk bus")
-    expect not tab.is_visible(notice)
+    expect not tab.is_visible(second_person_notice)
     tab.click("Grant $20,000")
 
     id = complain(ana, [tap_at("07:00", :trunk, 23_201)])
     tab.visit("/desk/{id}")
     tab.click("Confirm the 07:00 trunk bus")
-    expect tab.is_visible(notice) and tab.texts(css(".verdict button")) == ["Decline…"]
+    expect tab.is_visible(second_person_notice)
+      and tab.texts(css(".verdict button")) == ["Decline…"]
     expect cata.send(Server.decisions.accept(seen_case(cata, id), "")) fails e
-      and e.message == notice
+      and e.message == second_person_notice
     expect not ana.open_tab("/complaints/{id}").screen().contains("second person")
 
     dario.open_tab("/desk/{id}").click("Grant $20,001")

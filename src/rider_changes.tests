@@ -1,34 +1,15 @@
 // A rider changes a complaint while a clerk has it open.
-import calls { Edit }
 import random
-import test_tabs { BrowserTab, css }
-import server/scenarios { TestClient, wait }
-import ../share/bogota { day }
-import ../share/card { other_card, usual_card }
-import ./checks { details_of }
-import ./complaints { report_of }
+import test_tabs
+import server/scenarios
+import ../share/samples { day, full_day, morning, other_card, usual_card }
+import ./complaints
+import ./helpers {
+  amend_to, changed_again, check_button, complain_of, details_of, flat_desk, is_warned, load_day,
+  morning_report, report_of,
+}
 import ./main { play }
-import ./records { complain_of, flat_desk, full_day, load_day, morning }
 import ./report { Report, ReportedTap }
-
-pub const check_button = "Check it as it is now"
-pub const changed_again = "The rider has changed it again. Look it up once more."
-
-pub fn morning_report() -> Report { report_of(morning(), "2026-03-04") }
-
-// Gives an open page time to show the change.
-pub fn amend_to(rider: TestClient, id: Str, report: Report) {
-  was = rider.send(Server.complaints.report_to_amend(id))
-  _ = rider.send(Server.complaints.amend(id, Edit.of(was, report)))
-  wait(15s)
-}
-
-// Whether the warning stands in place of every button that would mark or match a tap.
-pub fn is_warned(tab: BrowserTab) -> Bool {
-  has_warning = tab.screen().contains("The rider has changed the card, the day or the taps")
-  expect has_warning == (tab.texts(css(".with-aside > div button")) == [check_button])
-  has_warning
-}
 
 test "after a rider's second change, the clerk has to look it up once more"
     with scenarios, test_tabs {

@@ -1,13 +1,10 @@
 // These tests break each rule in `State.rules` on purpose. The mutations never do, so nothing else
 // would notice if a rule were weakened or removed.
-import ../share/bogota { day }
-import ../share/card { other_card, usual_card }
 import ../share/entries { Entry, Finding }
 import ../share/money { Pesos }
 import ../share/outcome { Outcome }
-import ../share/taps { tap_at }
+import ../share/samples { day, other_card, tap_at, usual_card, usual_tariff }
 import ./complaint { Check, Closing, Note }
-import ../share/tariff { usual_tariff }
 
 const usual_fares = SavedTariff { tariff: usual_tariff, set_by: "sara", set_at: Moment.epoch() }
 

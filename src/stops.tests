@@ -2,37 +2,22 @@
 import calls { Edit, Seen }
 import test_tabs { BrowserTab, css }
 import server/scenarios { TestClient, kill, start, wait }
-import ../share/bogota { day }
-import ../share/card { other_card }
 import ../share/entries { Finding }
-import ../share/taps { tap_at }
-import ../share/tariff { Tariff, flat_tariff }
-import ./account { joined, sign_in_by_form, signed_in }
-import ./checks { confirm_all, details_of, look_up }
-import ./fares
-import ./main { play }
-import ./other_complaints { press_grant }
-import ./people { id_of, invited }
-import ./records { complain_of, flat_desk, full_day, load_day, morning }
-import ./records_cases { findings }
-import ./report { Report, type_tap }
-import ./review
-import ./rider_changes { amend_to, changed_again, check_button, is_warned, morning_report }
-import ./take_back { taking_back }
+import ../share/samples { day, flat_tariff, full_day, morning, other_card, tap_at }
+import ../share/tariff { Tariff }
+import ./account
+import ./checks
 import ./complaints
-
-const match_button = "Match with the records"
-
-// They change their password on another device, and the changes come before they sign in again.
-fn while_signed_out(tab: BrowserTab, name: Str, make_changes: fn()) {
-  signed_in(name).send(Server.account.change_password("a-password", "a-password"))
-  wait(15s)
-  expect tab.is_visible("Your session has ended.")
-  make_changes()
-  wait(15s)
-  sign_in_by_form(tab, name, "a-password")
-  wait(15s)
+import ./fares
+import ./helpers {
+  amend_to, changed_again, check_button, complain_of, confirm_all, details_of, findings, flat_desk,
+  id_of, invited, is_warned, joined, load_day, look_up, match_button, morning_report, press_grant,
+  sign_in_by_form, signed_in, taking_back, type_tap, while_signed_out,
 }
+import ./main { play }
+import ./people
+import ./report { Report }
+import ./review
 
 test "signing in again doesn't get a grant past what changed meanwhile" with scenarios, test_tabs {
   (change, amount, reason) = each(

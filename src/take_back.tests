@@ -1,27 +1,22 @@
 // A supervisor takes a load back. The numbered tests are the owner's cases.
-import calls { ExportCall }
 import tasks
 import test_tabs { BrowserTab, css, role }
 import server/scenarios { TestClient, kill, start, wait }
-import ../share/card { other_card }
 import ../share/entries { Finding }
-import ../share/taps { Tap, tap_at }
-import ./account { joined }
-import ./checks { comparison, confirm_all, details_of, look_up, press_match }
-import ./complaints { complain }
-import ./decisions { seen_case, settle }
+import ../share/samples { full_day, morning, other_card, tap_at }
+import ../share/taps { Tap }
+import ./checks
+import ./complaints
+import ./decisions
+import ./helpers {
+  comparison, complain, complain_of, confirm_all, details_of, differing, findings, flat_desk,
+  invited, joined, lines_of, load_day, loading, look_up, marks, match_button, press_match, recorded,
+  second_person_notice, seen_case, settle, taking_back, wanted,
+}
 import ./main { play }
-import ./people { invited }
-import ./records { complain_of, differing, flat_desk, full_day, load_day, loading, morning, wanted }
-import ./records_cases { findings, marks, recorded }
-import ./records_file { lines_of }
+import ./records
 import ./refunds
 import ./review
-
-// `position` counts down the list, from the newest load at 0.
-pub fn taking_back(staff: TestClient, position: Int = 0) -> ExportCall<()> {
-  Server.records.take_back(staff.send(Server.records.loads())[position].id)
-}
 
 fn takers(staff: TestClient) -> List<Text?> {
   staff.send(Server.records.loads()).map(it => it.taken_back_by)
@@ -46,7 +41,7 @@ test "1. a complaint whose wrong records are taken back is finished by hand"
 
     invited("sara", :supervisor).0.send(taking_back(admin))
     tab.reload()
-    expect marks(cata) == [false] and not tab.is_visible("Match with the records")
+    expect marks(cata) == [false] and not tab.is_visible(match_button)
     expect tab.is_visible(notice)
     expect not ana.open_tab("/complaints/{id}").screen().contains("taken back")
     expect wanted(cata) == ["Card,Day", "1010 0001 2345 6789,2026-03-04"]
@@ -216,8 +211,6 @@ test "a match that races a take-back is made whole or refused" with scenarios {
 
 // ## Large refunds
 
-const second_person = "A refund over $20,000 needs a second person"
-
 fn large() -> List<Tap> { [tap_at("07:00", :trunk, 32_000)] }
 
 test "taking back their load doesn't let a supervisor grant a large refund that rests on it"
@@ -229,12 +222,12 @@ test "taking back their load doesn't let a supervisor grant a large refund that 
     load_day(admin, large())
     if is_matched { press_match(cata, id) } else { confirm_all(cata, id) }
     admin.send(taking_back(admin))
-    expect admin.open_tab("/desk/{id}").is_visible(second_person)
-    expect settle(admin, id) fails e and e.message == second_person
+    expect admin.open_tab("/desk/{id}").is_visible(second_person_notice)
+    expect settle(admin, id) fails e and e.message == second_person_notice
 
     cata.send(Server.checks.mark(look_up(cata, id, 0), :unchecked))
     confirm_all(cata, id)
-    expect settle(admin, id) fails e and e.message == second_person
+    expect settle(admin, id) fails e and e.message == second_person_notice
 
     if way_out == "loaded again" { load_day(sara, large()) }
     expect settle(if way_out == "colleague" { sara } else { admin }, id) == :refunded(28_800)
@@ -250,7 +243,7 @@ test "nor does taking back a file that replaced it" with scenarios {
     press_match(cata, id)
     load_day(if is_own { copy admin } else { invited("sara", :supervisor).0 }, morning())
     admin.send(taking_back(admin))
-    expect settle(admin, id) fails e and e.message == second_person
+    expect settle(admin, id) fails e and e.message == second_person_notice
   })
 }
 
@@ -267,8 +260,8 @@ test "nor does taking it back while a clerk is copying from it" with scenarios, 
     wait(15s)
     tab.click("Save tap")
     expect tab.texts(css(".amount")) == ["$28,800"]
-    expect sofia.open_tab("/desk/{id}").is_visible(second_person)
-    expect settle(sofia, id) fails e and e.message == second_person
+    expect sofia.open_tab("/desk/{id}").is_visible(second_person_notice)
+    expect settle(sofia, id) fails e and e.message == second_person_notice
 
     for finding in [Finding.unchecked, :corrected(large()[0])] {
       cata.send(Server.checks.mark(look_up(cata, id, 0), finding))
@@ -276,7 +269,7 @@ test "nor does taking it back while a clerk is copying from it" with scenarios, 
 
     kill()
     start([])
-    expect settle(sofia, id) fails e and e.message == second_person
+    expect settle(sofia, id) fails e and e.message == second_person_notice
     expect settle(admin, id) == :refunded(28_800)
   })
 }
@@ -314,15 +307,15 @@ test "a load counts against a finding that was made before it, until a colleague
     confirm_all(cata, id)
     load_day(sofia, morning())
     sofia.send(taking_back(sofia))
-    expect settle(sofia, id) fails e and e.message == second_person
+    expect settle(sofia, id) fails e and e.message == second_person_notice
 
     load_day(admin, large())
     if is_taken_back_too {
       admin.send(taking_back(admin))
-      expect settle(sofia, id) fails e and e.message == second_person
+      expect settle(sofia, id) fails e and e.message == second_person_notice
     }
 
-    expect settle(admin, id) fails e and e.message == second_person
+    expect settle(admin, id) fails e and e.message == second_person_notice
     granter = if is_taken_back_too { invited("dario", :clerk).0 } else { sofia }
     expect settle(granter, id) == :refunded(28_800)
   })

@@ -1,8 +1,8 @@
 // Lays the top bar out in Chromium.
 import test_tabs { css }
 import server/scenarios
+import ./helpers { invited }
 import ./main { play }
-import ./people { invited }
 import ./roles { Role }
 
 // Among these are both sides of each width at which the bar changes.

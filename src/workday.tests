@@ -5,28 +5,24 @@ import calls { Edit, ExportCall, Seen }
 import random
 import extra/data_table { Query }
 import server/scenarios { TestClient, kill, start }
-import ../share/bogota { day }
-import ../share/card { other_card, usual_card }
 import ../share/entries { Entry, Finding }
 import ../share/money { Pesos }
-import ../share/taps { Tap, tap_at }
-import ../share/tariff { Service, Tariff, WindowMinutes, usual_tariff }
-import ./account { joined, signed_in }
+import ../share/samples { day, other_card, tap_at, usual_card, usual_tariff }
+import ../share/taps { Tap }
+import ../share/tariff { Service, Tariff, WindowMinutes }
 import ./checks { Comparison, Lookup }
-import ./complaints { report_of }
+import ./complaints
+import ./decisions
 import ./desk
 import ./details { Details }
 import ./fares
+import ./helpers { invited, joined, lines_of, loading, report_of, signed_in, taking_back, wanted }
 import ./main { play }
-import ./people { invited }
 import ./plain_desk { PlainComplaint, PlainDesk, PlainLoad, plain_match }
-import ./records { loading, wanted }
-import ./records_file { lines_of }
+import ./records
 import ./refunds
 import ./report { Report, ReportedTap }
 import ./review { Review }
-import ./take_back { taking_back }
-import ./decisions
 
 test "the server agrees with a plain desk" (seed: u16) with scenarios {
   set_time_limit(5m)
