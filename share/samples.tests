@@ -10,6 +10,10 @@ import ./tariff { Price, Service, Tariff }
 pub const usual_card: CardNumber = "1010000123456789"
 pub const other_card: CardNumber = "1010000155550042"
 
+// Every helper that takes a day uses this one unless it's given another.
+pub const usual_day = "2026-03-04"
+pub const first_day_of_fares = "2026-01-01"
+
 pub fn day(text: Str) -> time.Date { time.Date.parse(text) else panic("that isn't a date") }
 
 // Unicode's white space, and its two spaces that have no width.

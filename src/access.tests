@@ -11,7 +11,7 @@ import ./complaints
 import ./fares
 import ./helpers {
   change_of_day, complain, confirm_all, details_of, invited, joined, lines_of, load_day, loading,
-  look_up, press_match, report_of, seen_case, set_usual_fares, settle, signed_in, taking_back,
+  look_up, press_match, report_of, seen_case, set_fares, settle, signed_in, taking_back,
 }
 import ./main { play }
 import ./people
@@ -48,7 +48,7 @@ test "a rider can't tell that someone else has complained about a card" with sce
   set_time_limit(5m)
   is_refunded = each(false, true)
   two_worlds.run(play, worlds => {
-    (clerk, ana, beto) = (set_usual_fares(), joined("ana"), joined("beto"))
+    (clerk, ana, beto) = (set_fares(), joined("ana"), joined("beto"))
     _ = worlds.secretly(owner: ana, outsiders: [beto, anonymous()], () => {
       id = complain(ana, charged_twice())
       if is_refunded { _ = settle(clerk, id) }
@@ -62,11 +62,11 @@ test "a rider can't tell that someone else has complained about a card" with sce
 
 test "a rider can't tell that the records of their card's day are loaded" with scenarios {
   set_time_limit(5m)
-  recorded = lines_of(charged_twice()[..each(1, 2)], "2027-02-26")
+  recorded = lines_of(charged_twice()[..each(1, 2)])
   two_worlds.run(play, worlds => {
-    (admin, ana) = (set_usual_fares(), joined("ana"))
+    (admin, ana) = (set_fares(), joined("ana"))
     (checked, waiting) =
-      (complain(ana, charged_twice()), complain(ana, charged_twice(), "2027-02-24"))
+      (complain(ana, charged_twice()), complain(ana, charged_twice(), "2026-02-24"))
     confirm_all(admin, checked)
     _ = worlds.secretly(
       owner: admin,
@@ -81,9 +81,9 @@ test "a rider can't tell that the records of their card's day are loaded" with s
 test "a rider can't tell that the records of their card's day were taken back" with scenarios {
   set_time_limit(5m)
   two_worlds.run(play, worlds => {
-    (admin, ana) = (set_usual_fares(), joined("ana"))
+    (admin, ana) = (set_fares(), joined("ana"))
     id = complain(ana, charged_twice())
-    load_day(admin, charged_twice(), "2027-02-26")
+    load_day(admin, charged_twice())
     press_match(admin, id)
     _ = worlds.secretly(
       owner: admin,
@@ -110,26 +110,26 @@ fn set_up_users(name: Str) -> Customer {
   expect signed_out.post("/_calls/sign_out", "").status() == 204
   ((clerk, _), (leaver, leaver_id)) =
     (invited("clerk-{name}", :clerk), invited("left-{name}", :clerk))
-  first_day = day(if name == access_test.names[0] { "2027-01-01" } else { "2026-01-01" })
+  first_day = day(if name == access_test.names[0] { "2026-01-01" } else { "2025-01-01" })
   admin.send(Server.fares.add(first_day, usual_tariff))
   _ = admin.send(Server.fares.correct(first_day, Edit.of(usual_tariff, usual_tariff)))
 
   // This one is left ready to grant. The access test only finds it if it's filed first.
-  confirm_all(clerk, complain(user, charged_twice(), "2027-02-19"))
+  confirm_all(clerk, complain(user, charged_twice(), "2026-02-19"))
   id = complain(user, charged_twice())
   _ = user.send(Server.complaints.amend(id, change_of_day()))
   _ = complain(user, Service.all.map(service => tap_at("06:00", service, 3200)))
   _ = settle(clerk, id)
-  declined = complain(user, charged_twice(), "2027-02-20")
+  declined = complain(user, charged_twice(), "2026-02-20")
   clerk.send(Server.decisions.decline(seen_case(clerk, declined), "No, {name}."))
   amend_and_undo(user, name)
   check_and_undo(user, clerk)
-  load_day(admin, charged_twice(), "2027-02-21")
+  load_day(admin, charged_twice(), "2026-02-21")
   admin.send(taking_back(admin))
-  load_day(admin, charged_twice(), "2027-02-18")
+  load_day(admin, charged_twice(), "2026-02-18")
 
   // Matching this one again leaves it looking the same, so the search can replay that.
-  matched = complain(user, charged_twice(), "2027-02-18")
+  matched = complain(user, charged_twice(), "2026-02-18")
   for _ in 0..2 { press_match(clerk, matched) }
   Customer {
     people: [user],
@@ -147,15 +147,15 @@ fn set_up_users(name: Str) -> Customer {
 // A write says what its sender saw, so the search can only replay one on a complaint that still
 // looks like that. These two leave theirs open, and as they found it.
 fn amend_and_undo(rider: TestClient, name: Str) {
-  report = Report { ..report_of(charged_twice(), "2027-02-21"), story: "I'm {name}." }
-  moved = Report { ..report, day: day("2027-02-22") }
+  report = Report { ..report_of(charged_twice(), "2026-02-21"), story: "I'm {name}." }
+  moved = Report { ..report, day: day("2026-02-22") }
   id = rider.send(Server.complaints.file(report))
   _ = rider.send(Server.complaints.amend(id, Edit.of(report, moved)))
   _ = rider.send(Server.complaints.amend(id, Edit.of(moved, report)))
 }
 
 fn check_and_undo(rider: TestClient, clerk: TestClient) {
-  id = complain(rider, charged_twice(), "2027-02-23")
+  id = complain(rider, charged_twice(), "2026-02-23")
   clerk.send(Server.checks.mark(look_up(clerk, id, 0), :confirmed))
   findings: List<Finding> = [:not_found, :corrected(tap_at("06:45", :zonal, 2900)), :confirmed]
   for finding in findings {

@@ -2,13 +2,13 @@ import calls { Seen }
 import server/scenarios { checkpoint, last_as_reply, wait }
 import ../share/samples { charged_twice }
 import ./decisions
-import ./helpers { complain, joined, set_usual_fares, settle }
+import ./helpers { complain, joined, set_fares, settle }
 import ./main { play }
 import ./review
 
 test "a rider is mailed one link when their complaint is granted or declined" with scenarios {
   play(() => {
-    (clerk, id) = (set_usual_fares(), complain(joined("ana"), charged_twice()))
+    (clerk, id) = (set_fares(), complain(joined("ana"), charged_twice()))
     since = checkpoint()
     if each(true, false) {
       _ = settle(clerk, id)

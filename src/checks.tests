@@ -5,7 +5,7 @@ import ../share/samples { charged_twice, tap_at }
 import ./complaints
 import ./desk
 import ./helpers {
-  complain, confirm_all, details_of, invited, joined, look_up, set_usual_fares, signed_in,
+  complain, confirm_all, details_of, invited, joined, look_up, set_fares, signed_in,
 }
 import ./main { play }
 import ./review
@@ -87,7 +87,7 @@ fn with_added_taps(rider: TestClient, clerk: TestClient) -> Text {
 
 test "added taps aren't sent or counted while none of the rider's own is confirmed" with scenarios {
   play(() => {
-    (clerk, ana) = (set_usual_fares(), joined("ana"))
+    (clerk, ana) = (set_fares(), joined("ana"))
     id = with_added_taps(ana, clerk)
     finding = each(Finding.not_found, Finding.unchecked)
     clerk.send(Server.checks.mark(look_up(clerk, id, 0), finding))
@@ -104,7 +104,7 @@ test "added taps aren't sent or counted while none of the rider's own is confirm
 
 test "a clerk who undoes a tap to correct it doesn't lose those that were added" with scenarios {
   play(() => {
-    (clerk, ana) = (set_usual_fares(), joined("ana"))
+    (clerk, ana) = (set_fares(), joined("ana"))
     id = with_added_taps(ana, clerk)
     clerk.send(Server.checks.mark(look_up(clerk, id, 0), :unchecked))
     clerk.send(Server.checks.mark(look_up(clerk, id, 0), :corrected(tap_at("03:05", :trunk, 3200))))

@@ -3,7 +3,7 @@ import ../share/samples { charged_twice, day, tap_at, usual_tariff }
 import ../share/tariff { Tariff }
 import ./checks
 import ./fares
-import ./helpers { change_of_day, complain, joined, look_up, report_of, set_usual_fares, settle }
+import ./helpers { change_of_day, complain, joined, look_up, report_of, set_fares, settle }
 import ./main { play }
 import ./report { ReportedTap }
 
@@ -20,9 +20,9 @@ test "a rider sees only their own complaints, even about the same card" with sce
 test "a complaint goes by the fares of its own day" with scenarios {
   play(() => {
     february = Tariff { ..usual_tariff, window_minutes: 20 }
-    set_usual_fares().send(Server.fares.add(day("2027-02-01"), february))
+    set_fares().send(Server.fares.add(day("2026-02-01"), february))
     ana = joined("ana")
-    windows = ["2026-12-31", "2027-01-01", "2027-01-31", "2027-02-01"].map(date => {
+    windows = ["2025-12-31", "2026-01-01", "2026-01-31", "2026-02-01"].map(date => {
       ana.send(Server.complaints.one(complain(ana, charged_twice(), date))).tariff?.window_minutes
         else 0
     })
@@ -57,8 +57,8 @@ test "a complaint lists from 1 to 30 taps, each with its own id" with scenarios 
 test "a rider has one open complaint for a card's day, and 20 in all" with scenarios {
   play(() => {
     ana = joined("ana")
-    for number in 10..30 { _ = complain(ana, charged_twice(), "2027-01-{number}") }
-    expect complain(ana, charged_twice(), "2027-01-10") fails e
+    for number in 10..30 { _ = complain(ana, charged_twice(), "2026-01-{number}") }
+    expect complain(ana, charged_twice(), "2026-01-10") fails e
       and e.message.contains("already have")
     expect complain(ana, charged_twice()) fails e and e.message.contains("20 open complaints")
   })
@@ -79,18 +79,18 @@ test "a complaint is filed once, even if it's sent again after a restart" with s
 test "changing a complaint doesn't give a rider two open ones about a card's day" with scenarios {
   play(() => {
     ana = joined("ana")
-    (id, other_id) = (complain(ana, charged_twice()), complain(ana, charged_twice(), "2027-02-25"))
+    (id, other_id) = (complain(ana, charged_twice()), complain(ana, charged_twice(), "2026-03-03"))
     expect ana.send(Server.complaints.amend(id, change_of_day())) fails e
       and e.message.contains("already have")
     ana.send(Server.complaints.withdraw(other_id))
-    expect ana.send(Server.complaints.amend(id, change_of_day())).day == day("2027-02-25")
+    expect ana.send(Server.complaints.amend(id, change_of_day())).day == day("2026-03-03")
   })
 }
 
 test "nobody else can change or withdraw a rider's complaint" with scenarios {
   play(() => {
     id = complain(joined("ana"), charged_twice())
-    for other in [joined("beto"), set_usual_fares()] {
+    for other in [joined("beto"), set_fares()] {
       expect other.send(Server.complaints.amend(id, change_of_day())) fails e
         and e.kind is :not_found
       expect other.send(Server.complaints.report_to_amend(id)) fails e and e.kind is :not_found
@@ -102,7 +102,7 @@ test "nobody else can change or withdraw a rider's complaint" with scenarios {
 test "a complaint can't be changed once checking begins, or withdrawn once it's decided"
     with scenarios {
   play(() => {
-    (clerk, ana) = (set_usual_fares(), joined("ana"))
+    (clerk, ana) = (set_fares(), joined("ana"))
     id = complain(ana, charged_twice())
     clerk.send(Server.checks.mark(look_up(clerk, id, 0), :confirmed))
     expect ana.send(Server.complaints.amend(id, change_of_day())) fails e
@@ -114,7 +114,7 @@ test "a complaint can't be changed once checking begins, or withdrawn once it's 
 
 test "a tap isn't confirmed if the rider has swapped the day under the clerk" with scenarios {
   play(() => {
-    (clerk, ana) = (set_usual_fares(), joined("ana"))
+    (clerk, ana) = (set_fares(), joined("ana"))
     id = complain(ana, charged_twice())
     seen = look_up(clerk, id, 0)
     _ = ana.send(Server.complaints.amend(id, change_of_day()))

@@ -2,38 +2,42 @@ import calls { Edit }
 import tasks
 import server/scenarios { TestClient, kill, start }
 import ../share/entries { Finding }
-import ../share/samples { charged_twice, day, flat_tariff, other_card, tap_at, usual_tariff }
+import ../share/samples {
+  charged_twice, day, first_day_of_fares, flat_tariff, other_card, tap_at, usual_tariff,
+}
 import ../share/tariff { Price, Tariff }
 import ./checks
 import ./complaints
 import ./fares
 import ./helpers {
-  change_of_day, complain, confirm_all, details_of, invited, joined, look_up, outcome_of,
-  ready_to_accept, seen_case, set_fares, set_usual_fares, settle, signed_in,
+  change_of_day, complain, confirm_all, details_of, invited, joined, look_up, open_desk, outcome_of,
+  ready_to_accept, seen_case, set_fares, settle, signed_in,
 }
 import ./main { play }
 
 fn make_trunk_transfers_free(supervisor: TestClient) {
   corrected = Tariff { ..usual_tariff, trunk: Price { full: 3200, transfer: 0 } }
-  _ = supervisor.send(Server.fares.correct(day("2027-01-01"), Edit.of(usual_tariff, corrected)))
+  _ = supervisor.send(
+    Server.fares.correct(day(first_day_of_fares), Edit.of(usual_tariff, corrected))
+  )
 }
 
 test "a card's day is refunded once, whoever asks, and even after a restart" with scenarios {
   play(() => {
-    (clerk, ana, beto) = (set_usual_fares(), joined("ana"), joined("beto"))
+    (clerk, ana, beto) = (set_fares(), joined("ana"), joined("beto"))
     expect settle(clerk, complain(ana, charged_twice())) == :refunded(3000)
     kill()
     start([])
     expect settle(clerk, complain(ana, charged_twice())) == :already_refunded
     expect settle(clerk, complain(beto, [tap_at("18:00", :trunk, 9000)])) == :already_refunded
-    expect settle(clerk, complain(ana, charged_twice(), "2027-02-25")) == :refunded(3000)
+    expect settle(clerk, complain(ana, charged_twice(), "2026-03-03")) == :refunded(3000)
     expect settle(clerk, complain(ana, charged_twice(), card: other_card)) == :refunded(3000)
   })
 }
 
 test "someone who only knows a card's number isn't told that its day was refunded" with scenarios {
   play(() => {
-    (clerk, eva) = (set_usual_fares(), joined("eva"))
+    (clerk, eva) = (set_fares(), joined("eva"))
     _ = settle(clerk, complain(joined("ana"), charged_twice()))
     id = complain(eva, [tap_at("12:34", :cable, 1)])
     expect clerk.send(Server.decisions.accept(seen_case(clerk, id), "")) fails e
@@ -46,7 +50,7 @@ test "someone who only knows a card's number isn't told that its day was refunde
 
 test "a complaint that's owed nothing doesn't use up the day's refund" with scenarios {
   play(() => {
-    (clerk, ana) = (set_usual_fares(), joined("ana"))
+    (clerk, ana) = (set_fares(), joined("ana"))
     expect settle(clerk, complain(ana, charged_twice()[..1])) == :nothing_owed
     expect settle(clerk, complain(ana, charged_twice())) == :refunded(3000)
   })
@@ -55,8 +59,9 @@ test "a complaint that's owed nothing doesn't use up the day's refund" with scen
 test "two clerks race to grant two complaints about one day, and one grant succeeds"
     with scenarios {
   play(() => {
-    clerks = [set_usual_fares(), invited("cata", :clerk).0]
-    ids = ["ana", "beto"].map(name => complain(joined(name), charged_twice()))
+    (admin, cata, ana) = open_desk()
+    clerks = [admin, cata]
+    ids = [ana, joined("beto")].map(rider => complain(rider, charged_twice()))
     grants = ids.map(id => ready_to_accept(clerks[0], id))
     simulate(only: [], () => {
       replies = tasks.map_index(4, i => clerks[i / 2].post_call(grants[i % 2]))
@@ -70,7 +75,7 @@ test "two clerks race to grant two complaints about one day, and one grant succe
 
 test "a refund is granted once, even if the server crashes or its disk fails" with scenarios {
   play(() => {
-    (clerk, ana) = (set_usual_fares(), joined("ana"))
+    (clerk, ana) = (set_fares(), joined("ana"))
     id = complain(ana, charged_twice())
     (grant, same_call) = (ready_to_accept(clerk, id), clerk.with_header("idempotency-key", "grant"))
     _ = simulate(() => same_call.post_call(grant))
@@ -93,7 +98,7 @@ test "nothing is granted until every tap is checked and the day has fares" with 
 test "a clerk can't choose the amount, or grant one that has changed since they looked"
     with scenarios {
   play(() => {
-    (clerk, id) = (set_usual_fares(), complain(joined("ana"), charged_twice()))
+    (clerk, id) = (set_fares(), complain(joined("ana"), charged_twice()))
     grant = ready_to_accept(clerk, id)
     forged = Case { ..seen_case(clerk, id).value, proposal: :close(:refunded(90_000)) }
     expect clerk.send(Server.decisions.accept(Seen.of(forged), "")) fails e
@@ -107,7 +112,7 @@ test "a clerk can't choose the amount, or grant one that has changed since they 
 test "a refund isn't granted by a clerk who hasn't been warned of another open complaint"
     with scenarios {
   play(() => {
-    (clerk, id) = (set_usual_fares(), complain(joined("ana"), charged_twice()))
+    (clerk, id) = (set_fares(), complain(joined("ana"), charged_twice()))
     grant = ready_to_accept(clerk, id)
     fuller = complain(joined("beto"), charged_twice() + [tap_at("07:00", :cable, 3500)])
     expect clerk.send(grant) fails e and e.message.contains("other open complaints")
@@ -117,7 +122,7 @@ test "a refund isn't granted by a clerk who hasn't been warned of another open c
 
 test "a complaint isn't declined if it has changed since the clerk looked" with scenarios {
   play(() => {
-    (clerk, ana) = (set_usual_fares(), joined("ana"))
+    (clerk, ana) = (set_fares(), joined("ana"))
     id = complain(ana, charged_twice())
     seen = seen_case(clerk, id)
     _ = ana.send(Server.complaints.amend(id, change_of_day()))
@@ -128,7 +133,7 @@ test "a complaint isn't declined if it has changed since the clerk looked" with 
 
 test "a grant races a withdrawal or an undone tap, and just one of them is saved" with scenarios {
   play(() => {
-    (sara, cata, ana) = (set_usual_fares(), invited("cata", :clerk).0, joined("ana"))
+    (sara, cata, ana) = open_desk()
     id = complain(ana, charged_twice())
     grant = ready_to_accept(sara, id)
     (rival, rival_call) = if each(true, false) {
@@ -152,7 +157,7 @@ test "a grant races a withdrawal or an undone tap, and just one of them is saved
 
 test "a closed complaint stays as it was decided" with scenarios {
   play(() => {
-    (clerk, id) = (set_usual_fares(), complain(joined("ana"), charged_twice()))
+    (clerk, id) = (set_fares(), complain(joined("ana"), charged_twice()))
     _ = settle(clerk, id)
     decided = details_of(clerk, id)
     make_trunk_transfers_free(clerk)
@@ -171,7 +176,7 @@ test "a closed complaint stays as it was decided" with scenarios {
 
 test "one clerk can't confirm taps worth millions and grant them too" with scenarios {
   play(() => {
-    (supervisor, clerk) = (set_usual_fares(), invited("cata", each(:clerk, :supervisor)).0)
+    (supervisor, clerk) = (set_fares(), invited("cata", each(:clerk, :supervisor)).0)
     id = complain(joined("ana"), List.filled(30, tap_at("06:00", :trunk, 100_000)))
     expect settle(clerk, id) fails e and e.kind is :forbidden
     expect settle(supervisor, id) == :refunded(2_991_000)
@@ -184,9 +189,8 @@ fn try_to_grant(clerk: TestClient, id: Str) -> Int {
 
 test "two clerks who each made a finding can't grant, until one has made them all" with scenarios {
   play(() => {
-    (_, cata, dario) =
-      (set_fares(flat_tariff), invited("cata", :clerk).0, invited("dario", :clerk).0)
-    id = complain(joined("ana"), [tap_at("07:00", :trunk, 32_000), tap_at("07:30", :zonal, 3200)])
+    ((_, cata, ana), dario) = (open_desk(flat_tariff), invited("dario", :clerk).0)
+    id = complain(ana, [tap_at("07:00", :trunk, 32_000), tap_at("07:30", :zonal, 3200)])
     cata.send(Server.checks.mark(look_up(cata, id, 0), :confirmed))
     dario.send(Server.checks.mark(look_up(dario, id, 1), :confirmed))
     expect try_to_grant(cata, id) == 403 and try_to_grant(dario, id) == 403
@@ -204,8 +208,8 @@ test "any kind of finding bars a large grant, unless it has been undone" with sc
     each(some(:confirmed), some(:corrected(tap_at("18:05", :trunk, 3200))), some(:not_found), none)
   is_undone = each(false, true)
   play(() => {
-    (sara, cata) = (set_usual_fares(), invited("cata", :clerk).0)
-    id = complain(joined("ana"), [tap_at("07:00", :trunk, 32_000), evening])
+    (sara, cata, ana) = open_desk()
+    id = complain(ana, [tap_at("07:00", :trunk, 32_000), evening])
     sara.send(Server.checks.mark(look_up(sara, id, 0), :confirmed))
     if finding is some(found) {
       cata.send(Server.checks.mark(look_up(cata, id, 1), found))
@@ -225,8 +229,8 @@ test "any kind of finding bars a large grant, unless it has been undone" with sc
 test "a large grant races a finding by the same clerk, and just one of them is saved"
     with scenarios {
   play(() => {
-    (sara, cata) = (set_usual_fares(), invited("cata", :clerk).0)
-    id = complain(joined("ana"), [tap_at("07:00", :trunk, 32_000)])
+    (sara, cata, ana) = open_desk()
+    id = complain(ana, [tap_at("07:00", :trunk, 32_000)])
     confirm_all(sara, id)
 
     // Confirming it afresh leaves the complaint looking just as it did.
@@ -242,7 +246,7 @@ test "a large grant races a finding by the same clerk, and just one of them is s
 
 test "nobody decides their own complaint, whatever their role" with scenarios {
   play(() => {
-    (other, ana) = (set_usual_fares(), invited("ana", each(:rider, :clerk, :supervisor)).0)
+    (other, ana) = (set_fares(), invited("ana", each(:rider, :clerk, :supervisor)).0)
     id = complain(ana, charged_twice())
     expect ana.send(ready_to_accept(other, id)) fails e and e.kind is :forbidden
     expect ana.send(Server.decisions.decline(seen_case(other, id), "No.")) fails e

@@ -3,8 +3,7 @@ import server/scenarios { wait }
 import ../share/samples { charged_twice, other_card, other_spaces, tap_at }
 import ./checks
 import ./helpers {
-  column_texts, complain, confirm_all, joined, look_up, seen_case, set_usual_fares, settle,
-  signed_in,
+  column_texts, complain, confirm_all, joined, look_up, seen_case, set_fares, settle, signed_in,
 }
 import ./main { play }
 
@@ -20,13 +19,13 @@ test "staff start at the desk, which says what a new one lacks" with scenarios, 
 test "the queue has the longest wait first, and the closed tray the latest answer"
     with scenarios, test_tabs {
   play(() => {
-    (clerk, ana, beto) = (set_usual_fares(), joined("ana"), joined("beto"))
-    _ = settle(clerk, complain(ana, charged_twice(), "2027-02-01"))
+    (clerk, ana, beto) = (set_fares(), joined("ana"), joined("beto"))
+    _ = settle(clerk, complain(ana, charged_twice(), "2026-02-01"))
     oldest = complain(beto, charged_twice(), card: other_card)
     clerk.send(Server.checks.mark(look_up(clerk, oldest, 0), :confirmed))
     wait(21h)
-    newest = complain(ana, charged_twice(), "2027-02-20")
-    _ = settle(clerk, complain(ana, charged_twice()[..1], "2027-02-02"))
+    newest = complain(ana, charged_twice(), "2026-02-20")
+    _ = settle(clerk, complain(ana, charged_twice()[..1], "2026-02-02"))
 
     tab = clerk.open_tab("/desk")
     expect tab.texts(css(".stats dd")) == ["2", "21 hours ago", "1"]
@@ -34,7 +33,7 @@ test "the queue has the longest wait first, and the closed tray the latest answe
       oldest,
       "beto",
       "1010 0001 5555 0042",
-      "Feb 26, 2027",
+      "Mar 4, 2026",
       "Being checked",
       "1 of 2",
       "21 hours ago",
@@ -44,7 +43,7 @@ test "the queue has the longest wait first, and the closed tray the latest answe
     tab.click("Closed")
     expect column_texts(tab, 5) == ["Nothing owed", "Refunded"]
       and column_texts(tab, 6) == ["–", "$3,000"]
-    _ = settle(clerk, complain(ana, [tap_at("06:00", :trunk, 9000)], "2027-02-03"))
+    _ = settle(clerk, complain(ana, [tap_at("06:00", :trunk, 9000)], "2026-02-03"))
     tab.click("Refund")
     expect column_texts(tab, 6) == ["–", "$3,000", "$5,800"]
   })
@@ -52,12 +51,12 @@ test "the queue has the longest wait first, and the closed tray the latest answe
 
 test "the open list marks just the proposed refunds of over $20,000" with scenarios, test_tabs {
   play(() => {
-    (clerk, ana) = (set_usual_fares(), joined("ana"))
+    (clerk, ana) = (set_fares(), joined("ana"))
     large = [tap_at("07:00", :trunk, 23_201)]
-    marked = complain(ana, large, "2027-02-01")
+    marked = complain(ana, large, "2026-02-01")
     confirm_all(clerk, marked)
-    confirm_all(clerk, complain(ana, [tap_at("07:00", :trunk, 23_200)], "2027-02-02"))
-    _ = complain(ana, large, "2027-02-03")
+    confirm_all(clerk, complain(ana, [tap_at("07:00", :trunk, 23_200)], "2026-02-02"))
+    _ = complain(ana, large, "2026-02-03")
 
     tab = clerk.open_tab("/desk")
     expect tab.texts(css("tbody .badge"))

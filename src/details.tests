@@ -1,16 +1,14 @@
 // These read a replay back from the page, and compare it with one that was worked out by hand.
 import test_tabs { BrowserTab, css }
 import server/scenarios
-import ../share/samples { charged_twice, charged_twice_after, flat_tariff, tap_at }
+import ../share/samples { charged_twice, charged_twice_after, flat_tariff, tap_at, usual_day }
 import ../share/taps { Tap }
 import ./checks
-import ./helpers {
-  charges, complain, confirm_all, joined, look_up, set_fares, set_usual_fares, settle,
-}
+import ./helpers { charges, complain, confirm_all, joined, look_up, set_fares, settle }
 import ./main { play }
 
-fn page_for(taps: [Tap], date: Str = "2027-02-26") -> BrowserTab {
-  _ = set_usual_fares()
+fn page_for(taps: [Tap], date: Str = usual_day) -> BrowserTab {
+  _ = set_fares()
   ana = joined("ana")
   ana.open_tab("/complaints/{complain(ana, taps, date)}")
 }
@@ -95,7 +93,7 @@ test "the longest complaint shows every tap" with scenarios, test_tabs {
 
 test "a day before the earliest fares isn't replayed" with scenarios, test_tabs {
   play(() => {
-    expect page_for(charged_twice(), "2026-12-31")
+    expect page_for(charged_twice(), "2025-12-31")
       .is_visible("The desk hasn't entered that day's fares yet.")
   })
 }
@@ -103,7 +101,7 @@ test "a day before the earliest fares isn't replayed" with scenarios, test_tabs 
 test "a rider is shown why nothing is owed, but no sum for a day that was already refunded"
     with scenarios, test_tabs {
   play(() => {
-    (clerk, ana) = (set_usual_fares(), joined("ana"))
+    (clerk, ana) = (set_fares(), joined("ana"))
     totals = [1, 2, 2].map(tap_count => {
       id = complain(ana, charged_twice()[..tap_count])
       _ = settle(clerk, id)
@@ -116,7 +114,7 @@ test "a rider is shown why nothing is owed, but no sum for a day that was alread
 
 test "a replay is called an estimate only until the last tap is checked" with scenarios, test_tabs {
   play(() => {
-    (clerk, ana) = (set_usual_fares(), joined("ana"))
+    (clerk, ana) = (set_fares(), joined("ana"))
     id = complain(ana, charged_twice())
     headings = [0, 1].map(position => {
       clerk.send(Server.checks.mark(look_up(clerk, id, position), :confirmed))

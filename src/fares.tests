@@ -1,7 +1,7 @@
 import test_tabs { BrowserTab, css, open_tab }
 import server/scenarios { anonymous, wait }
-import ../share/samples { day, usual_tariff }
-import ./helpers { invited, joined, set_usual_fares, signed_in }
+import ../share/samples { day, first_day_of_fares, usual_tariff }
+import ./helpers { invited, joined, set_fares, signed_in }
 import ./main { play }
 
 const short_window = Tariff { ..usual_tariff, window_minutes: 20 }
@@ -43,9 +43,9 @@ test "a supervisor enters fares, and a rider reads each price" with scenarios, t
 
 test "a supervisor pastes a fare with a no-break space" with scenarios, test_tabs {
   play(() => {
-    supervisor = set_usual_fares()
+    supervisor = set_fares()
     tab = supervisor.open_tab("/fares")
-    tab.click("Correct the fares from Jan 1, 2027")
+    tab.click("Correct the fares from Jan 1, 2026")
     tab.type("Zonal bus full fare", "$\u{a0}3.200")
     tab.click("Save fares")
     expect supervisor.send(Server.fares.periods())[0].tariff.zonal.full == 3200
@@ -54,11 +54,11 @@ test "a supervisor pastes a fare with a no-break space" with scenarios, test_tab
 
 test "new fares come into force at midnight in Bogotá" with scenarios, test_tabs {
   play(() => {
-    supervisor = set_usual_fares()
+    supervisor = set_fares()
     supervisor.send(Server.fares.add(day("2027-03-02"), short_window))
     wait(19h)
     tab = supervisor.open_tab("/fares")
-    expect tab.texts(css("h2")) == ["From Mar 2, 2027", "Jan 1, 2027 to Mar 1, 2027"]
+    expect tab.texts(css("h2")) == ["From Mar 2, 2027", "Jan 1, 2026 to Mar 1, 2027"]
     expect tab.texts(css(".badge")) == ["Upcoming", "In force"]
     tab.close()
     wait(1h)
@@ -68,10 +68,10 @@ test "new fares come into force at midnight in Bogotá" with scenarios, test_tab
 
 test "a supervisor copies fares, corrects them and removes them" with scenarios, test_tabs {
   play(() => {
-    supervisor = set_usual_fares()
+    supervisor = set_fares()
     tab = supervisor.open_tab("/fares")
     tab.click("New fares")
-    tab.type("First day", "2027-01-01")
+    tab.type("First day", first_day_of_fares)
     tab.click("Save fares")
     expect tab.is_visible("Other fares already begin on that day. Correct those instead.")
     tab.type("First day", "2027-02-01")
@@ -85,13 +85,13 @@ test "a supervisor copies fares, corrects them and removes them" with scenarios,
 
     tab.click("Remove the fares from Feb 1, 2027")
     tab.click(css("dialog .danger"))
-    expect tab.texts(css("h2")) == ["From Jan 1, 2027"]
+    expect tab.texts(css("h2")) == ["From Jan 1, 2026"]
   })
 }
 
 test "fares aren't corrected or removed from a screen that's out of date" with scenarios {
   play(() => {
-    supervisor = set_usual_fares()
+    supervisor = set_fares()
     seen = supervisor.send(Server.fares.periods())[0]
     _ = supervisor.send(Server.fares.correct(seen.first_day, Edit.of(usual_tariff, short_window)))
     late = Edit.of(usual_tariff, Tariff { ..usual_tariff, window_minutes: 90 })
@@ -104,7 +104,7 @@ test "fares aren't corrected or removed from a screen that's out of date" with s
 
 test "neither a rider nor a clerk can change the fares" with scenarios {
   play(() => {
-    _ = set_usual_fares()
+    _ = set_fares()
     seen = anonymous().send(Server.fares.periods())[0]
     correction = Server.fares.correct(seen.first_day, Edit.of(usual_tariff, short_window))
     for caller in [joined("ana"), invited("cata", :clerk).0] {
@@ -118,7 +118,7 @@ test "neither a rider nor a clerk can change the fares" with scenarios {
 
 test "a visitor is shown today's fares, and not next month's" with scenarios, test_tabs {
   play(() => {
-    set_usual_fares().send(Server.fares.add(day("2027-04-01"), short_window))
+    set_fares().send(Server.fares.add(day("2027-04-01"), short_window))
     tab = open_tab("/")
     expect tab.is_visible("110 min") and tab.texts(css(".excess")) == ["+$3,000"]
   })

@@ -13,7 +13,9 @@ import ../share/card { CardNumber }
 import ../share/entries { Entry }
 import ../share/joining { anyone_may_join }
 import ../share/outcome { Outcome }
-import ../share/samples { charged_twice, day, flat_tariff, morning, usual_card, usual_tariff }
+import ../share/samples {
+  charged_twice, day, first_day_of_fares, usual_card, usual_day, usual_tariff,
+}
 import ../share/taps { Tap, clock_text }
 import ../share/tariff { Tariff }
 import ./account
@@ -90,25 +92,21 @@ pub fn while_signed_out(tab: BrowserTab, name: Str, make_changes: fn()) {
 
 // ## Setting up a desk
 
-// Puts the usual fares in force from New Year's Day, and returns the supervisor.
-pub fn set_usual_fares() -> TestClient { set_fares(usual_tariff) }
-
-pub fn set_fares(tariff: Tariff) -> TestClient {
+// Puts these fares in force, and returns the supervisor.
+pub fn set_fares(tariff: Tariff = usual_tariff) -> TestClient {
   supervisor = signed_in("admin")
-  supervisor.send(Server.fares.add(day("2027-01-01"), tariff))
+  supervisor.send(Server.fares.add(day(first_day_of_fares), tariff))
   supervisor
 }
 
-// Puts the flat fares in force, and returns a supervisor, a clerk and a rider.
-pub fn flat_desk() -> (TestClient, TestClient, TestClient) {
-  admin = signed_in("admin")
-  admin.send(Server.fares.add(day("2026-01-01"), flat_tariff))
-  (admin, invited("cata", :clerk).0, joined("ana"))
+// The same, and returns a clerk and a rider too: Admin, Cata and Ana.
+pub fn open_desk(tariff: Tariff = usual_tariff) -> (TestClient, TestClient, TestClient) {
+  (set_fares(tariff), invited("cata", :clerk).0, joined("ana"))
 }
 
 // ## Complaining
 
-pub fn report_of(taps: [Tap], date: Str = "2027-02-26", card: CardNumber = usual_card) -> Report {
+pub fn report_of(taps: [Tap], date: Str = usual_day, card: CardNumber = usual_card) -> Report {
   Report {
     card,
     day: day(date),
@@ -120,7 +118,7 @@ pub fn report_of(taps: [Tap], date: Str = "2027-02-26", card: CardNumber = usual
 pub fn complain(
   rider: TestClient,
   taps: [Tap],
-  date: Str = "2027-02-26",
+  date: Str = usual_day,
   card: CardNumber = usual_card,
 ) -> Text {
   rider.send(Server.complaints.file(report_of(taps, date, card)))
@@ -128,14 +126,8 @@ pub fn complain(
 
 // Moves the usual complaint to the day before.
 pub fn change_of_day() -> Edit<Report> {
-  Edit.of(report_of(charged_twice()), report_of(charged_twice(), "2027-02-25"))
+  Edit.of(report_of(charged_twice()), report_of(charged_twice(), "2026-03-03"))
 }
-
-pub fn complain_of(rider: TestClient, taps: [Tap], card: CardNumber = usual_card) -> Text {
-  complain(rider, taps, "2026-03-04", card)
-}
-
-pub fn morning_report() -> Report { report_of(morning(), "2026-03-04") }
 
 // Gives an open page time to show the change.
 pub fn amend_to(rider: TestClient, id: Str, report: Report) {
@@ -207,7 +199,7 @@ pub fn settle(clerk: TestClient, id: Str) -> Outcome {
 // ## The operator's records
 
 // Writes these taps as the operator would.
-pub fn lines_of(taps: [Tap], date: Str = "2026-03-04", card: CardNumber = usual_card) -> Text {
+pub fn lines_of(taps: [Tap], date: Str = usual_day, card: CardNumber = usual_card) -> Text {
   taps
     .map(it => "{Str(card)},{date},{clock_text(it.minute())},{it.service.name},{it.charged}\n")
     .join("")
@@ -228,7 +220,7 @@ pub fn loading_file(text: Str) -> ExportCall<()> {
 pub fn load_day(
   supervisor: TestClient,
   taps: [Tap],
-  date: Str = "2026-03-04",
+  date: Str = usual_day,
   card: CardNumber = usual_card,
 ) {
   supervisor.send(loading(lines_of(taps, date, card)))

@@ -2,19 +2,19 @@
 import test_tabs { BrowserTab, css, role }
 import server/scenarios { TestClient }
 import ../share/samples { charged_twice }
-import ./helpers { complain, invited, load_day, set_usual_fares, settle, taking_back }
+import ./helpers { complain, invited, load_day, set_fares, settle, taking_back }
 import ./main { play }
 
 // A rider and a clerk both have this name. Returns the clerk, the rider and a refunded complaint.
 fn desk_with(name: Str) -> (TestClient, TestClient, Text) {
-  _ = set_usual_fares()
+  _ = set_fares()
   (cata, ana) = (invited("cata", :supervisor, shown_as: name).0, invited("ana", shown_as: name).0)
   id = complain(ana, charged_twice())
   _ = settle(cata, id)
   _ = complain(ana, charged_twice())
-  load_day(cata, charged_twice(), "2027-02-26")
+  load_day(cata, charged_twice())
   cata.send(taking_back(cata))
-  load_day(cata, charged_twice(), "2027-02-26")
+  load_day(cata, charged_twice())
   (cata, ana, id)
 }
 

@@ -3,12 +3,12 @@ import calls { Edit }
 import tasks
 import test_tabs { css }
 import server/scenarios { wait }
-import ../share/samples { evening, full_day, morning, other_card, tap_at, usual_card }
+import ../share/samples { evening, flat_tariff, full_day, morning, other_card, tap_at, usual_card }
 import ./checks
 import ./complaints
 import ./helpers {
-  comparison, complain_of, confirm_all, details_of, flat_desk, invited, load_day, look_up,
-  match_button, press_match, report_of, settle,
+  comparison, complain, confirm_all, details_of, invited, load_day, look_up, match_button,
+  open_desk, press_match, report_of, settle,
 }
 import ./main { play }
 import ./review
@@ -16,8 +16,8 @@ import ./review
 test "the records stand beside the rider's taps, and matching is in the history"
     with scenarios, test_tabs {
   play(() => {
-    (admin, cata, ana) = flat_desk()
-    id = complain_of(ana, morning())
+    (admin, cata, ana) = open_desk(flat_tariff)
+    id = complain(ana, morning())
     load_day(admin, evening() + [tap_at("07:32", :zonal, 200)] + morning()[..1])
     press_match(admin, id)
     load_day(admin, evening()[..1] + morning())
@@ -43,10 +43,9 @@ test "the records stand beside the rider's taps, and matching is in the history"
 
 test "it's the main button just while a tap is unchecked" with scenarios, test_tabs {
   play(() => {
-    (admin, cata, ana) = flat_desk()
+    (admin, cata, ana) = open_desk(flat_tariff)
     load_day(admin, morning())
-    (tab, main_button) =
-      (cata.open_tab("/desk/{complain_of(ana, morning())}"), css("main .primary"))
+    (tab, main_button) = (cata.open_tab("/desk/{complain(ana, morning())}"), css("main .primary"))
     expect tab.texts(main_button) == [match_button]
     tab.click("Confirm the 07:00 trunk bus")
     expect tab.texts(main_button) == [match_button]
@@ -59,9 +58,9 @@ test "it's the main button just while a tap is unchecked" with scenarios, test_t
 
 test "every finding belongs to whoever matched last, even one that didn't change" with scenarios {
   play(() => {
-    (admin, cata, ana) = flat_desk()
+    (admin, cata, ana) = open_desk(flat_tariff)
     (dario, large) = (invited("dario", :clerk).0, [tap_at("07:00", :trunk, 32_000)])
-    id = complain_of(ana, large)
+    id = complain(ana, large)
     load_day(admin, large)
     confirm_all(cata, id)
     press_match(dario, id)
@@ -74,13 +73,12 @@ test "nothing is matched if the complaint or its records changed since the clerk
     with scenarios {
   change = each("card", "finding", "records")
   play(() => {
-    (admin, cata, ana) = flat_desk()
-    id = complain_of(ana, morning())
+    (admin, cata, ana) = open_desk(flat_tariff)
+    id = complain(ana, morning())
     for card in [usual_card, other_card] { load_day(admin, morning(), card: card) }
     seen = comparison(cata, id)
     if change == "card" {
-      (was, moved) =
-        (report_of(morning(), "2026-03-04"), report_of(morning(), "2026-03-04", other_card))
+      (was, moved) = (report_of(morning()), report_of(morning(), card: other_card))
       _ = ana.send(Server.complaints.amend(id, Edit.of(was, moved)))
     }
 
@@ -98,8 +96,8 @@ test "nothing is matched if the complaint or its records changed since the clerk
 test "a clerk's first press is stopped if new records came while the page was open"
     with scenarios, test_tabs {
   play(() => {
-    (admin, cata, ana) = flat_desk()
-    id = complain_of(ana, morning())
+    (admin, cata, ana) = open_desk(flat_tariff)
+    id = complain(ana, morning())
     load_day(admin, morning())
     tab = cata.open_tab("/desk/{id}")
     load_day(admin, full_day())
@@ -113,8 +111,8 @@ test "a clerk's first press is stopped if new records came while the page was op
 
 test "two clerks who match at once add each tap once" with scenarios {
   play(() => {
-    (admin, cata, ana) = flat_desk()
-    (id, clerks) = (complain_of(ana, morning()), [copy admin, copy cata])
+    (admin, cata, ana) = open_desk(flat_tariff)
+    (id, clerks) = (complain(ana, morning()), [copy admin, copy cata])
     load_day(admin, full_day())
     call = Server.checks.match_records(comparison(cata, id))
     expect tasks.map_index(2, i => clerks[i].post_call(call).status()).sorted() == [200, 400]
@@ -124,8 +122,8 @@ test "two clerks who match at once add each tap once" with scenarios {
 
 test "staff neither see nor match the records of their own complaint" with scenarios, test_tabs {
   play(() => {
-    (admin, cata, _) = flat_desk()
-    id = complain_of(cata, morning())
+    (admin, cata, _) = open_desk(flat_tariff)
+    id = complain(cata, morning())
     load_day(admin, full_day())
     expect cata.send(Server.review.one(id)).records is none
     expect not cata.open_tab("/desk/{id}").is_visible(match_button)
@@ -137,9 +135,9 @@ test "staff neither see nor match the records of their own complaint" with scena
 test "a day with more taps than a complaint holds is shown a page at a time"
     with scenarios, test_tabs {
   play(() => {
-    (admin, cata, ana) = flat_desk()
+    (admin, cata, ana) = open_desk(flat_tariff)
     load_day(admin, List.filled(50, morning()[0]) + evening())
-    tab = cata.open_tab("/desk/{complain_of(ana, morning())}")
+    tab = cata.open_tab("/desk/{complain(ana, morning())}")
     expect tab.count(css(".recorded tbody tr")) == 50
     tab.click("Next page")
     expect tab.texts(css(".recorded .tap-name")) == ["17:00 Trunk bus", "17:40 Zonal bus"]

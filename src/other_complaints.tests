@@ -4,13 +4,13 @@ import random
 import test_tabs
 import server/scenarios { TestClient, wait }
 import ../share/money { Pesos }
-import ../share/samples { full_day, morning, other_card, tap_at, usual_card }
+import ../share/samples { flat_tariff, full_day, morning, other_card, tap_at, usual_card }
 import ./checks
 import ./complaints
 import ./decisions
 import ./helpers {
-  amend_to, complain, complain_of, confirm_all, details_of, flat_desk, joined, look_up,
-  morning_report, press_grant, report_of, seen_case, settle,
+  amend_to, complain, confirm_all, details_of, joined, look_up, open_desk, press_grant, report_of,
+  seen_case, settle,
 }
 import ./main { play }
 import ./report { Report }
@@ -27,20 +27,21 @@ test "a first press doesn't shut out a complaint that has come or changed, if ot
     ("Caro files about another card", false),
   )
   play(() => {
-    ((_, cata, ana), beto, caro) = (flat_desk(), joined("beto"), joined("caro"))
-    (id, betos) = (complain_of(ana, morning()), complain_of(beto, morning()))
+    ((_, cata, ana), beto, caro) = (open_desk(flat_tariff), joined("beto"), joined("caro"))
+    (id, betos) = (complain(ana, morning()), complain(beto, morning()))
     tab = cata.open_tab("/desk/{id}")
     tab.click("Confirm all 2")
-    fuller = report_of(full_day(), "2026-03-04")
+    fuller = report_of(full_day())
     if change.starts_with("Beto withdraws") { beto.send(Server.complaints.withdraw(betos)) }
     wait(15s)
     match change {
       "Beto lists the full day" => amend_to(beto, betos, fuller)
-      "Beto changes his story" => amend_to(beto, betos, Report { ..morning_report(), story: "Oh." })
+      "Beto changes his story" =>
+        amend_to(beto, betos, Report { ..report_of(morning()), story: "Oh." })
       "Caro changes to this card" =>
-        amend_to(caro, complain_of(caro, full_day(), other_card), fuller)
-      "Caro files about another card" => _ = complain_of(caro, full_day(), other_card)
-      else => _ = complain_of(caro, full_day())
+        amend_to(caro, complain(caro, full_day(), card: other_card), fuller)
+      "Caro files about another card" => _ = complain(caro, full_day(), card: other_card)
+      else => _ = complain(caro, full_day())
     }
 
     wait(15s)
@@ -125,7 +126,7 @@ test "a grant is refused just when an open complaint about its day has come or c
 ) with scenarios {
   set_time_limit(2m)
   play(() => {
-    (admin, cata, ana) = flat_desk()
+    (admin, cata, ana) = open_desk(flat_tariff)
     riders = ["beto", "caro", "dario"].map(name => joined(name))
     var crowd = Crowd { rng: random.new(seed), date: "", riders, colleague: admin }
     for round in 10..16 {

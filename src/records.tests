@@ -1,10 +1,10 @@
 import test_tabs { css }
 import server/scenarios { TestClient, anonymous, kill, start, wait }
-import ../share/samples { evening, full_day, morning, other_card, tap_at }
+import ../share/samples { evening, flat_tariff, full_day, morning, other_card, tap_at }
 import ./checks
 import ./helpers {
-  complain, complain_of, confirm_all, differing, flat_desk, invited, joined, lines_of, load_day,
-  loading, look_up, second_person_notice, settle, signed_in, wanted, with_heading,
+  complain, confirm_all, differing, invited, joined, lines_of, load_day, loading, look_up,
+  open_desk, second_person_notice, settle, signed_in, wanted, with_heading,
 }
 import ./main { play }
 
@@ -51,9 +51,9 @@ test "only a supervisor loads a file" with scenarios {
 test "the open list marks the complaints whose day someone else last loaded"
     with scenarios, test_tabs {
   play(() => {
-    (admin, cata, ana) = flat_desk()
-    _ = (complain_of(ana, morning()), complain_of(admin, morning()))
-    _ = (complain_of(ana, morning(), other_card), complain(ana, morning(), "2026-03-05"))
+    (admin, cata, ana) = open_desk(flat_tariff)
+    _ = (complain(ana, morning()), complain(admin, morning()))
+    _ = (complain(ana, morning(), card: other_card), complain(ana, morning(), "2026-03-05"))
     load_day(admin, full_day())
     tab = cata.open_tab("/desk")
     marks = css("tbody .badges")
@@ -69,8 +69,8 @@ test "a refund or “Nothing owed” needs just the recorded taps" with scenario
   lists: List<List<Tap>> = [[trunk], [trunk, trunk], morning() + [trunk], full_day()]
   listed = each(lists)
   play(() => {
-    (admin, cata, ana) = flat_desk()
-    id = complain_of(ana, listed)
+    (admin, cata, ana) = open_desk(flat_tariff)
+    id = complain(ana, listed)
     load_day(admin, morning())
     expect settle(cata, id) fails e and e.message == differing
     tab = cata.open_tab("/desk/{id}")
@@ -85,8 +85,8 @@ test "a refund or “Nothing owed” needs just the recorded taps" with scenario
 
 test "“Not in the records” needs none of the rider's taps to equal a recorded one" with scenarios {
   play(() => {
-    (admin, cata, ana) = flat_desk()
-    id = complain_of(ana, morning())
+    (admin, cata, ana) = open_desk(flat_tariff)
+    id = complain(ana, morning())
     for position in [0, 1] {
       cata.send(Server.checks.mark(look_up(cata, id, position), :not_found))
     }
@@ -100,18 +100,18 @@ test "“Not in the records” needs none of the rider's taps to equal a recorde
 
 test "“Already refunded” needs no more than it does without records" with scenarios {
   play(() => {
-    (admin, cata, ana) = flat_desk()
-    expect settle(cata, complain_of(ana, morning())) == :refunded(3000)
+    (admin, cata, ana) = open_desk(flat_tariff)
+    expect settle(cata, complain(ana, morning())) == :refunded(3000)
     load_day(admin, full_day())
-    expect settle(cata, complain_of(ana, evening())) == :already_refunded
+    expect settle(cata, complain(ana, evening())) == :already_refunded
   })
 }
 
 test "whoever loaded the records grants $20,000, and not a peso more" with scenarios, test_tabs {
   play(() => {
-    (admin, cata, ana) = flat_desk()
+    (admin, cata, ana) = open_desk(flat_tariff)
     (small, large) = ([tap_at("07:00", :trunk, 23_200)], [tap_at("07:00", :trunk, 23_201)])
-    ids = [complain_of(ana, small), complain_of(ana, large, other_card)]
+    ids = [complain(ana, small), complain(ana, large, card: other_card)]
     admin.send(loading(lines_of(small) + lines_of(large, card: other_card)))
     for id in ids { confirm_all(cata, id) }
     expect settle(admin, ids[0]) == :refunded(20_000)
@@ -128,12 +128,12 @@ test "whoever loaded the records grants $20,000, and not a peso more" with scena
 test "the download has each past day with an open complaint that lacks records, once"
     with scenarios {
   play(() => {
-    (admin, cata, ana) = flat_desk()
+    (admin, cata, ana) = open_desk(flat_tariff)
     expect wanted(cata) == ["Card,Day"]
-    _ = (complain_of(ana, morning()), complain_of(admin, evening()))
+    _ = (complain(ana, morning()), complain(admin, evening()))
     _ = complain(ana, [tap_at("03:00", :trunk, 3200)], "2027-03-01")
     _ = settle(cata, complain(ana, morning(), "2026-03-05"))
-    _ = complain_of(ana, morning(), other_card)
+    _ = complain(ana, morning(), card: other_card)
     (usual, other) = ("1010 0001 2345 6789,2026-03-04", "1010 0001 5555 0042,2026-03-04")
     expect wanted(cata) == ["Card,Day", usual, other]
 
@@ -173,7 +173,7 @@ test "a supervisor loads a file on the page, and reads why another is refused"
 test "a clerk gets no button to load, and a rider gets no Records screen"
     with scenarios, test_tabs {
   play(() => {
-    (_, cata, ana) = flat_desk()
+    (_, cata, ana) = open_desk(flat_tariff)
     desk = cata.open_tab("/records")
     expect desk.is_visible("Download") and not desk.is_visible("Load a file…")
     expect not ana.open_tab("/complaints").is_visible("Records")

@@ -1,16 +1,16 @@
 // The owner's eight cases for loading and matching. test/largest_file.sh has the end of the last.
 import test_tabs { css }
 import server/scenarios
-import ../share/samples { evening, full_day, morning, other_card, tap_at }
+import ../share/samples { evening, flat_tariff, full_day, morning, other_card, tap_at }
 import ../share/taps { Tap, clock_text }
 import ../share/tariff { Service }
 import ./checks
 import ./complaints
 import ./decisions
 import ./helpers {
-  after_matching, comparison, complain, complain_of, confirm_all, details_of, differing, findings,
-  flat_desk, in_words, invited, joined, lines_of, load_day, loading, loading_file, look_up, marks,
-  match_button, press_match, recorded, seen_case, settle, wanted,
+  after_matching, comparison, complain, confirm_all, details_of, differing, findings, in_words,
+  invited, joined, lines_of, load_day, loading, loading_file, look_up, marks, match_button,
+  open_desk, press_match, recorded, seen_case, settle, wanted,
 }
 import ./main { play }
 import ./records
@@ -23,8 +23,8 @@ fn zonal(clock: Str) -> Tap { tap_at(clock, :zonal, 3200) }
 test "1. a rider who lists only the morning is refunded for the evening too"
     with scenarios, test_tabs {
   play(() => {
-    ((admin, cata, ana), beto) = (flat_desk(), joined("beto"))
-    (first, second) = (complain_of(ana, morning()), complain_of(beto, evening()))
+    ((admin, cata, ana), beto) = (open_desk(flat_tariff), joined("beto"))
+    (first, second) = (complain(ana, morning()), complain(beto, evening()))
     _ = complain(ana, [trunk("03:00")], "2027-03-01")
     expect wanted(cata) == ["Card,Day", "1010 0001 2345 6789,2026-03-04"]
     replies = [ana.send(Server.complaints.mine()), beto.send(Server.complaints.mine())]
@@ -47,8 +47,8 @@ test "2. matching confirms, corrects, adds and marks not found" with scenarios, 
     ("12:10", "07:00 confirmed, 07:30 to 07:26, 07:34 added, 12:00 to 12:10"),
   )
   play(() => {
-    ((admin, cata, ana), cable) = (flat_desk(), tap_at("18:00", :cable, 3200))
-    id = complain_of(ana, morning() + [trunk("12:00"), cable])
+    ((admin, cata, ana), cable) = (open_desk(flat_tariff), tap_at("18:00", :cable, 3200))
+    id = complain(ana, morning() + [trunk("12:00"), cable])
     transfer = tap_at("07:34", :zonal, 200)
     load_day(admin, [trunk("07:00"), zonal("07:26"), transfer, trunk(noon), cable])
     tab = after_matching(cata, id)
@@ -62,8 +62,8 @@ test "2. matching confirms, corrects, adds and marks not found" with scenarios, 
 
 test "3. one tap confirmed twice isn't paid as a double charge" with scenarios, test_tabs {
   play(() => {
-    ((admin, cata, ana), twice) = (flat_desk(), List.filled(2, trunk("07:00")))
-    id = complain_of(ana, twice)
+    ((admin, cata, ana), twice) = (open_desk(flat_tariff), List.filled(2, trunk("07:00")))
+    id = complain(ana, twice)
     confirm_all(cata, id)
     grant = Server.decisions.accept(seen_case(cata, id), "")
     load_day(admin, twice[..1])
@@ -73,7 +73,7 @@ test "3. one tap confirmed twice isn't paid as a double charge" with scenarios, 
     expect after_matching(cata, id).texts(css(".verdict h2")) == ["Nothing owed"]
     expect findings(cata, id) == "07:00 confirmed, 07:00 not found"
 
-    other = complain_of(ana, twice, other_card)
+    other = complain(ana, twice, card: other_card)
     for _ in 0..2 {
       load_day(admin, twice, card: other_card)
       expect after_matching(cata, other).is_visible("Grant $3,000")
@@ -85,8 +85,8 @@ test "3. one tap confirmed twice isn't paid as a double charge" with scenarios, 
 
 test "4. near guesses aren't matched until a clerk has corrected half" with scenarios, test_tabs {
   play(() => {
-    (admin, cata, ana) = flat_desk()
-    id = complain_of(ana, [trunk("07:01"), zonal("07:31")])
+    (admin, cata, ana) = open_desk(flat_tariff)
+    id = complain(ana, [trunk("07:01"), zonal("07:31")])
     load_day(admin, full_day())
     expect after_matching(cata, id).has_text(css("body"), "Too few taps match the records (0 of 2)")
     expect details_of(cata, id).status is :waiting
@@ -100,8 +100,8 @@ test "4. near guesses aren't matched until a clerk has corrected half" with scen
 test "4. one tap in three is too few to match, and too many for “Not in the records”"
     with scenarios {
   play(() => {
-    (admin, cata, ana) = flat_desk()
-    id = complain_of(ana, [trunk("07:00"), trunk("09:00"), trunk("11:00")])
+    (admin, cata, ana) = open_desk(flat_tariff)
+    id = complain(ana, [trunk("07:00"), trunk("09:00"), trunk("11:00")])
     load_day(admin, full_day())
     expect press_match(cata, id) fails e and e.message.contains("(1 of 3)")
     for at in 0..3 {
@@ -116,8 +116,8 @@ test "4. one tap in three is too few to match, and too many for “Not in the re
 
 test "5. a file with a bad line loads nothing" with scenarios {
   play(() => {
-    (admin, cata, ana) = flat_desk()
-    id = complain_of(ana, morning())
+    (admin, cata, ana) = open_desk(flat_tariff)
+    id = complain(ana, morning())
     load_day(admin, evening())
     good = lines_of([trunk("07:00")])
     bad = good + good.replace("6789", "678") + good + good.replace("trunk", "metro")
@@ -140,8 +140,8 @@ test "5. a file with a bad line loads nothing" with scenarios {
 test "6. a later file stops a grant, and leaves a closed complaint as it was"
     with scenarios, test_tabs {
   play(() => {
-    (admin, cata, ana) = flat_desk()
-    (id, other) = (complain_of(ana, morning()), complain_of(ana, morning(), other_card))
+    (admin, cata, ana) = open_desk(flat_tariff)
+    (id, other) = (complain(ana, morning()), complain(ana, morning(), card: other_card))
     admin.send(loading(lines_of(morning()) + lines_of(evening(), card: other_card)))
     expect after_matching(cata, id).is_visible("Grant $3,000")
     seen = seen_case(cata, id)
@@ -161,8 +161,8 @@ test "6. a later file stops a grant, and leaves a closed complaint as it was"
 
 test "7. neither the loader nor the matcher grants a large refund" with scenarios {
   play(() => {
-    ((admin, cata, ana), large) = (flat_desk(), [tap_at("07:00", :trunk, 32_000)])
-    id = complain_of(ana, large)
+    ((admin, cata, ana), large) = (open_desk(flat_tariff), [tap_at("07:00", :trunk, 32_000)])
+    id = complain(ana, large)
     load_day(admin, large)
     press_match(cata, id)
     for person in [admin, cata] { expect settle(person, id) fails e and e.kind is :forbidden }
@@ -172,8 +172,8 @@ test "7. neither the loader nor the matcher grants a large refund" with scenario
 
 test "7. a supervisor's own load isn't records for their own complaint" with scenarios, test_tabs {
   play(() => {
-    ((admin, cata, _), large) = (flat_desk(), [tap_at("07:00", :trunk, 32_000)])
-    id = complain_of(admin, large)
+    ((admin, cata, _), large) = (open_desk(flat_tariff), [tap_at("07:00", :trunk, 32_000)])
+    id = complain(admin, large)
     load_day(admin, large)
     tab = cata.open_tab("/desk/{id}")
     expect marks(cata) == [false]
@@ -191,9 +191,9 @@ fn each_minute(hour: Int, count: Int, service: Service) -> List<Tap> {
 
 test "8. matching can make 50 taps, and no more" with scenarios {
   play(() => {
-    (admin, cata, ana) = flat_desk()
+    (admin, cata, ana) = open_desk(flat_tariff)
     listed = each_minute(5, 15, :trunk) + each_minute(15, 15, :cable)
-    (id, other) = (complain_of(ana, listed), complain_of(ana, listed, other_card))
+    (id, other) = (complain(ana, listed), complain(ana, listed, card: other_card))
     load_day(admin, each_minute(5, 35, :trunk))
     press_match(cata, id)
     found = details_of(cata, id).entries.map(in_words)

@@ -1,18 +1,18 @@
 import test_tabs { css }
 import server/scenarios { anonymous, wait }
 import ../share/samples { charged_twice, other_card, tap_at }
-import ./helpers { column_texts, complain, joined, set_usual_fares, settle }
+import ./helpers { column_texts, complain, joined, set_fares, settle }
 import ./main { play }
 
 test "the ledger adds up what was granted, and nothing else" with scenarios, test_tabs {
   play(() => {
-    (clerk, ana) = (set_usual_fares(), joined("ana"))
+    (clerk, ana) = (set_fares(), joined("ana"))
     _ = settle(clerk, complain(ana, charged_twice()))
     expect settle(clerk, complain(ana, charged_twice())) == :already_refunded
-    _ = complain(ana, charged_twice(), "2027-02-01")
+    _ = complain(ana, charged_twice(), "2026-02-01")
     wait(1m)
     mixed = [tap_at("06:00", :trunk, 3000), tap_at("06:30", :cable, 1500)]
-    last = complain(ana, mixed, "2027-02-02", other_card)
+    last = complain(ana, mixed, "2026-02-02", other_card)
     _ = settle(clerk, last)
 
     tab = clerk.open_tab("/refunds")
@@ -22,7 +22,7 @@ test "the ledger adds up what was granted, and nothing else" with scenarios, tes
     bar = css(".bars li:last-child progress")
     expect tab.attribute(bar, "value") == "1000" and tab.attribute(bar, "max") == "3000"
     expect tab.texts(css("tbody tr:first-child td"))
-      == [last, "1010 0001 5555 0042", "Feb 2, 2027", "Mar 1, 2027", "Admin", "$800"]
+      == [last, "1010 0001 5555 0042", "Feb 2, 2026", "Mar 1, 2027", "Admin", "$800"]
     expect column_texts(tab, 6) == ["$800", "$3,000"]
     tab.click("Previous month")
     expect tab.is_visible("Refunds in February 2027") and tab.count(css(".empty")) == 1
@@ -32,7 +32,7 @@ test "the ledger adds up what was granted, and nothing else" with scenarios, tes
 test "staff download a month's refunds, which ends at midnight in Bogotá" with scenarios {
   play(() => {
     wait(30 * 24h + 19h)  // It's now 23:00 on March 31.
-    (clerk, ana) = (set_usual_fares(), joined("ana"))
+    (clerk, ana) = (set_fares(), joined("ana"))
     in_march = complain(ana, charged_twice())
     _ = settle(clerk, in_march)
     wait(1h)
@@ -40,7 +40,7 @@ test "staff download a month's refunds, which ends at midnight in Bogotá" with 
 
     path = "/downloads/refunds/2027-03"
     expect clerk.get(path).body.lines()[1..].map(line => Text(line.trim()))
-      == ["{in_march},1010 0001 2345 6789,2027-02-26,3000,2027-03-31,Admin"]
+      == ["{in_march},1010 0001 2345 6789,2026-03-04,3000,2027-03-31,Admin"]
     expect clerk.send(Server.refunds.in_month(none)).refunds.map(it => "{it.day}") == ["2027-03-30"]
     expect ana.get(path).status() == 403 and anonymous().get(path).status() == 401
   })

@@ -1,15 +1,15 @@
 // A rider fills in the complaint form.
 import test_tabs { BrowserTab, css }
 import server/scenarios { wait }
-import ../share/samples { charged_twice, other_card }
+import ../share/samples { charged_twice, other_card, usual_day }
 import ./complaints
-import ./helpers { complain, joined, set_usual_fares, settle, type_tap }
+import ./helpers { complain, joined, set_fares, settle, type_tap }
 import ./main { play }
 
 // These are the taps of `charged_twice`, with the later one first.
 fn fill_in(tab: BrowserTab) {
   tab.type("Card number", "1010-0001-2345-6789")
-  tab.type("Day of travel", "2027-02-26")
+  tab.type("Day of travel", usual_day)
   type_tap(tab, "Tap 1", "06:40", "trunk", "3.200")
   type_tap(tab, "Tap 2", "06:00", "zonal", "2900")
 }
@@ -35,7 +35,7 @@ test "a complaint is saved once, as it was typed, whatever the network does"
 test "a card that's pasted with other spaces is the same card" with scenarios, test_tabs {
   pasted: Text = "1010 0001 2345 6789".replace(" ", each("\u{a0}", "\u{202f}", "\t"))
   play(() => {
-    (clerk, ana) = (set_usual_fares(), joined("ana"))
+    (clerk, ana) = (set_fares(), joined("ana"))
     _ = settle(clerk, complain(ana, charged_twice()))
     tab = ana.open_tab("/complaints/new")
     fill_in(tab)
@@ -72,10 +72,10 @@ test "a rider's list has their newest complaint first, and the form recalls its 
     ana = joined("ana")
     first = complain(ana, charged_twice())
     wait(1m)
-    second = complain(ana, charged_twice()[..1], "2027-02-20", other_card)
+    second = complain(ana, charged_twice()[..1], "2026-02-20", other_card)
     tab = ana.open_tab("/complaints")
     expect tab.texts(css(".about strong"))
-      == ["Saturday, February 20, 2027", "Friday, February 26, 2027"]
+      == ["Friday, February 20, 2026", "Wednesday, March 4, 2026"]
     expect tab.texts(css(".about small"))
       == ["Card ending 0042 · 1 tap · {second}", "Card ending 6789 · 2 taps · {first}"]
     expect tab.texts(css(".badge")) == ["Waiting", "Waiting"]
@@ -86,14 +86,14 @@ test "a rider's list has their newest complaint first, and the form recalls its 
 
 test "the form replays the taps as they're typed" with scenarios, test_tabs {
   play(() => {
-    (_, tab) = (set_usual_fares(), joined("ana").open_tab("/complaints/new"))
+    (_, tab) = (set_fares(), joined("ana").open_tab("/complaints/new"))
     fill_in(tab)
     expect tab.texts(css(".totals dd")) == ["$6,100", "$3,100", "$3,000"]
     tab.type("Tap 1 time", "07:51")
     expect tab.texts(css(".totals dd")) == ["$6,100", "$6,100", "$0"]
     type_tap(tab, "Tap 2", "00:10", "zonal", "0")
     expect tab.texts(css(".totals dd")) == ["$3,200", "$3,200", "$0"]
-    tab.type("Day of travel", "2026-12-31")
+    tab.type("Day of travel", "2025-12-31")
     expect tab.is_visible("The desk hasn't entered that day's fares yet.")
   })
 }

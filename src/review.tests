@@ -5,8 +5,8 @@ import server/scenarios { becomes_true, wait }
 import ../share/samples { charged_twice, other_card, tap_at }
 import ./complaints
 import ./helpers {
-  check_button, complain, confirm_all, details_of, invited, joined, report_of, second_person_notice,
-  seen_case, set_usual_fares, settle, type_tap,
+  check_button, complain, confirm_all, details_of, invited, joined, open_desk, report_of,
+  second_person_notice, seen_case, set_fares, settle, type_tap,
 }
 import ./main { play }
 import ./refunds
@@ -14,11 +14,11 @@ import ./report { Report }
 
 test "the replay follows the records, and not the rider's account" with scenarios, test_tabs {
   play(() => {
-    _ = set_usual_fares()
-    id = complain(joined("ana"), charged_twice() + [tap_at("07:00", :cable, 3500)])
-    tab = invited("cata", :clerk).0.open_tab("/desk/{id}")
+    (_, cata, ana) = open_desk()
+    id = complain(ana, charged_twice() + [tap_at("07:00", :cable, 3500)])
+    tab = cata.open_tab("/desk/{id}")
     expect tab.is_visible("0 of 3 checked") and tab.is_visible("There are no taps to replay.")
-    expect tab.is_visible("1010 0001 2345 6789") and tab.is_visible("Friday, February 26, 2027")
+    expect tab.is_visible("1010 0001 2345 6789") and tab.is_visible("Wednesday, March 4, 2026")
 
     tab.click("Confirm the 06:00 zonal bus")
     tab.click("Not found: the 07:00 cable car")
@@ -43,7 +43,7 @@ test "the replay follows the records, and not the rider's account" with scenario
 test "a clerk pastes a correction with a no-break space" with scenarios, test_tabs {
   play(() => {
     id = complain(joined("ana"), [tap_at("06:40", :trunk, 9000)])
-    tab = set_usual_fares().open_tab("/desk/{id}")
+    tab = set_fares().open_tab("/desk/{id}")
     tab.click("Correct the 06:40 trunk bus")
     tab.type("Recorded amount", "$\u{a0}3.200")
     tab.click("Save tap")
@@ -54,7 +54,7 @@ test "a clerk pastes a correction with a no-break space" with scenarios, test_ta
 test "an earlier tap that the rider left out moves the window" with scenarios, test_tabs {
   play(() => {
     id = complain(joined("ana"), charged_twice())
-    tab = set_usual_fares().open_tab("/desk/{id}")
+    tab = set_fares().open_tab("/desk/{id}")
     tab.click("Confirm all 2")
     tab.click("Add a tap that was left out")
     type_tap(tab, "Recorded", "04:30", "feeder", "1000")
@@ -72,7 +72,7 @@ test "an earlier tap that the rider left out moves the window" with scenarios, t
 test "a tap isn't confirmed for a card that the rider swapped in while the clerk looked it up"
     with scenarios, test_tabs {
   play(() => {
-    (clerk, ana) = (set_usual_fares(), joined("ana"))
+    (clerk, ana) = (set_fares(), joined("ana"))
     id = complain(ana, charged_twice())
     (desk, phone) = (clerk.open_tab("/desk/{id}"), ana.open_tab("/complaints/{id}/change"))
     phone.type("Card number", "1010 0001 5555 0042")
@@ -93,7 +93,7 @@ test "whatever a rider changes, the clerk is told before any finding is saved"
   set_time_limit(2m)
   var changed = each(
     report_of(charged_twice(), card: other_card),
-    report_of(charged_twice(), "2027-02-25"),
+    report_of(charged_twice(), "2026-03-03"),
     report_of([tap_at("06:00", :zonal, 29_000), tap_at("06:40", :trunk, 3200)]),
     report_of([tap_at("05:59", :zonal, 2900), tap_at("06:40", :trunk, 3200)]),
     report_of([tap_at("05:00", :cable, 3500)] + charged_twice()),
@@ -111,7 +111,7 @@ test "whatever a rider changes, the clerk is told before any finding is saved"
   )
 
   play(() => {
-    (clerk, ana) = (set_usual_fares(), joined("ana"))
+    (clerk, ana) = (set_fares(), joined("ana"))
     id = complain(ana, charged_twice())
     desk = clerk.open_tab("/desk/{id}")
     _ = ana.send(Server.complaints.amend(id, Edit.of(report_of(charged_twice()), changed)))
@@ -139,10 +139,9 @@ test "a clerk gets no buttons on their own complaint, and a rider gets no desk"
 
 test "a clerk grants the proposed refund while the rider watches" with scenarios, test_tabs {
   play(() => {
-    (_, ana) = (set_usual_fares(), joined("ana"))
+    (_, cata, ana) = open_desk()
     id = complain(ana, charged_twice() + [tap_at("07:00", :cable, 3500)])
-    (desk, phone) =
-      (invited("cata", :clerk).0.open_tab("/desk/{id}"), ana.open_tab("/complaints/{id}"))
+    (desk, phone) = (cata.open_tab("/desk/{id}"), ana.open_tab("/complaints/{id}"))
     desk.click("Not found: the 07:00 cable car")
     expect desk.is_visible("2 taps to check")
     expect becomes_true(15s, () => phone.is_visible("1 of 3 taps checked"))
@@ -166,11 +165,10 @@ test "a clerk grants the proposed refund while the rider watches" with scenarios
 test "a clerk whose grant is overtaken is told that the day has been refunded"
     with scenarios, test_tabs {
   play(() => {
-    sara = set_usual_fares()
-    (anas, betos) =
-      (complain(joined("ana"), charged_twice()), complain(joined("beto"), charged_twice()))
+    (sara, cata, ana) = open_desk()
+    (anas, betos) = (complain(ana, charged_twice()), complain(joined("beto"), charged_twice()))
     confirm_all(sara, betos)
-    tab = invited("cata", :clerk).0.open_tab("/desk/{betos}")
+    tab = cata.open_tab("/desk/{betos}")
     expect tab.has_text(css(".verdict"), "Another open complaint")
     expect tab.texts(css(".related a")) == [anas]
 
@@ -192,11 +190,11 @@ test "a first press grants a refund just when no other complaint has come to wai
     with scenarios, test_tabs {
   set_time_limit(2m)
   same = report_of(charged_twice())
-  reports = [same, report_of(charged_twice(), "2027-02-25"), Report { ..same, card: other_card }]
+  reports = [same, report_of(charged_twice(), "2026-03-03"), Report { ..same, card: other_card }]
   (filed, amended, is_withdrawn) = (each(reports), each(reports), each(false, true))
   has_reached_page = each(false, true)
   play(() => {
-    (sara, beto) = (set_usual_fares(), joined("beto"))
+    (sara, beto) = (set_fares(), joined("beto"))
     id = complain(joined("ana"), charged_twice())
     confirm_all(sara, id)
     desk = sara.open_tab("/desk/{id}")
@@ -225,7 +223,7 @@ test "a first press grants a refund just when no other complaint has come to wai
 test "a clerk is warned before refunding a day that isn't over" with scenarios, test_tabs {
   play(() => {
     id = complain(joined("ana"), [tap_at("04:00", :trunk, 6400)], "2027-03-01")
-    tab = set_usual_fares().open_tab("/desk/{id}")
+    tab = set_fares().open_tab("/desk/{id}")
     tab.click("Confirm the 04:00 trunk bus")
     expect tab.has_text(css(".verdict"), "This day isn't over.")
     tab.click("Undo the 04:00 trunk bus")
@@ -237,9 +235,8 @@ test "a clerk is warned before refunding a day that isn't over" with scenarios, 
 
 test "a clerk grants $20,000 alone, and a colleague grants a peso more" with scenarios, test_tabs {
   play(() => {
-    (_, ana) = (set_usual_fares(), joined("ana"))
-    (cata, dario) = (invited("cata", :clerk).0, invited("dario", :clerk).0)
-    tab = cata.open_tab("/desk/{complain(ana, [tap_at("07:00", :trunk, 23_200)], "2027-02-25")}")
+    ((_, cata, ana), dario) = (open_desk(), invited("dario", :clerk).0)
+    tab = cata.open_tab("/desk/{complain(ana, [tap_at("07:00", :trunk, 23_200)], "2026-03-03")}")
     tab.click("Confirm the 07:00 trunk bus")
     expect not tab.is_visible(second_person_notice)
     tab.click("Grant $20,000")
@@ -262,7 +259,7 @@ test "a clerk grants $20,000 alone, and a colleague grants a peso more" with sce
 test "a clerk who can't grant a large refund can still decline it" with scenarios, test_tabs {
   play(() => {
     id = complain(joined("ana"), [tap_at("07:00", :trunk, 32_000)])
-    tab = set_usual_fares().open_tab("/desk/{id}")
+    tab = set_fares().open_tab("/desk/{id}")
     tab.click("Confirm the 07:00 trunk bus")
     tab.click("Decline…")
     tab.type("Reason", "That card was reported stolen.")
@@ -275,7 +272,7 @@ test "declining takes a reason, which the rider reads" with scenarios, test_tabs
   play(() => {
     ana = joined("ana")
     id = complain(ana, charged_twice())
-    desk = set_usual_fares().open_tab("/desk/{id}")
+    desk = set_fares().open_tab("/desk/{id}")
     desk.click("Decline…")
     desk.click("Decline complaint")
     expect desk.is_visible("Tell the rider why.")
@@ -289,7 +286,7 @@ test "declining takes a reason, which the rider reads" with scenarios, test_tabs
 test "after a decision, a clerk goes on to the oldest complaint that isn't theirs"
     with scenarios, test_tabs {
   play(() => {
-    clerk = set_usual_fares()
+    clerk = set_fares()
     _ = complain(clerk, charged_twice())
     ids = ["ana", "beto", "ciro"].map(name => complain(joined(name), charged_twice()))
     _ = settle(clerk, ids[0])

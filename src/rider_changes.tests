@@ -2,28 +2,28 @@
 import random
 import test_tabs
 import server/scenarios
-import ../share/samples { day, full_day, morning, other_card, usual_card }
+import ../share/samples { day, flat_tariff, full_day, morning, other_card, usual_card, usual_day }
 import ./complaints
 import ./helpers {
-  amend_to, changed_again, check_button, complain_of, details_of, flat_desk, is_warned, load_day,
-  morning_report, report_of,
+  amend_to, changed_again, check_button, complain, details_of, is_warned, load_day, open_desk,
+  report_of,
 }
 import ./main { play }
 import ./report { Report, ReportedTap }
 
 test "after a rider's second change, the clerk has to look it up once more"
     with scenarios, test_tabs {
-  moved = Report { ..morning_report(), card: other_card }
+  moved = Report { ..report_of(morning()), card: other_card }
   (second, is_changed_again) = each(
-    (morning_report(), true),
+    (report_of(morning()), true),
     (Report { ..moved, card: "1010000177770003" }, true),
     (Report { ..moved, day: day("2026-03-05") }, true),
     (Report { ..moved, story: "It was raining." }, false),
     (moved, false),
   )
   play(() => {
-    (admin, cata, ana) = flat_desk()
-    id = complain_of(ana, morning())
+    (admin, cata, ana) = open_desk(flat_tariff)
+    id = complain(ana, morning())
     load_day(admin, morning())
     tab = cata.open_tab("/desk/{id}")
     amend_to(ana, id, moved)
@@ -42,11 +42,11 @@ test "after a rider's second change, the clerk has to look it up once more"
 
 test "a double click doesn't get past the second warning" with scenarios, test_tabs {
   play(() => {
-    (_, cata, ana) = flat_desk()
-    id = complain_of(ana, morning())
+    (_, cata, ana) = open_desk(flat_tariff)
+    id = complain(ana, morning())
     tab = cata.open_tab("/desk/{id}")
-    amend_to(ana, id, Report { ..morning_report(), card: other_card })
-    amend_to(ana, id, morning_report())
+    amend_to(ana, id, Report { ..report_of(morning()), card: other_card })
+    amend_to(ana, id, report_of(morning()))
     tab.double_click(check_button)
     expect is_warned(tab) and tab.is_visible(changed_again)
   })
@@ -59,8 +59,8 @@ test "a clerk only checks a complaint once they've been told of its rider's last
     with scenarios, test_tabs {
   set_time_limit(2m)
   play(() => {
-    (_, cata, ana) = flat_desk()
-    var rng = random.new(seed), report = morning_report()
+    (_, cata, ana) = open_desk(flat_tariff)
+    var rng = random.new(seed), report = report_of(morning())
     id = ana.send(Server.complaints.file(report))
     tab = cata.open_tab("/desk/{id}")
     var has_warning = false, is_changed_again = false
@@ -68,8 +68,8 @@ test "a clerk only checks a complaint once they've been told of its rider's last
       step = if rng.below(3) == 0 { Step.press } else { Step.all[rng.below(Step.all.size)] }
       match step {
         :card => report.card = if report.card == usual_card { other_card } else { usual_card }
-        :day => report.day =
-          day(if report.day == day("2026-03-04") { "2026-03-05" } else { "2026-03-04" })
+        :day =>
+          report.day = day(if report.day == day(usual_day) { "2026-03-05" } else { usual_day })
         :taps =>
           report.taps = report_of(if report.taps.size == 2 { full_day() } else { morning() }).taps
         :story => report.story = if report.story == "" { "It was raining." } else { "" }

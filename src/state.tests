@@ -3,7 +3,9 @@
 import ../share/entries { Entry, Finding }
 import ../share/money { Pesos }
 import ../share/outcome { Outcome }
-import ../share/samples { day, other_card, tap_at, usual_card, usual_tariff }
+import ../share/samples {
+  day, first_day_of_fares, other_card, tap_at, usual_card, usual_day, usual_tariff,
+}
 import ./complaint { Check, Closing, Note }
 
 const usual_fares = SavedTariff { tariff: usual_tariff, set_by: "sara", set_at: Moment.epoch() }
@@ -37,7 +39,7 @@ test "an invitation only waits while its sender is a supervisor" {
 
 test "only a supervisor changes the fares" {
   (rule, role, first_day) =
-    ("only a supervisor changes the fares", each(Role.rider, Role.clerk), day("2027-01-01"))
+    ("only a supervisor changes the fares", each(Role.rider, Role.clerk), day(first_day_of_fares))
   var before = State {}
   expect refusal(before, "sara", :supervisor, db => db.tariffs.put(first_day, usual_fares)) == ""
   expect refusal(before, "cata", role, db => db.tariffs.put(first_day, usual_fares)) == rule
@@ -54,13 +56,7 @@ fn with_findings(finding: Finding) -> Complaint {
     Entry { id: 2, tap: tap_at("06:40", :trunk, 3200), finding },
   ]
 
-  Complaint {
-    card: usual_card,
-    day: day("2027-02-26"),
-    story: "",
-    filed_at: Moment.epoch(),
-    entries,
-  }
+  Complaint { card: usual_card, day: day(usual_day), story: "", filed_at: Moment.epoch(), entries }
 }
 
 fn closed_as(outcome: Outcome, note: Note = "") -> Complaint {
@@ -79,7 +75,7 @@ fn closed_as(outcome: Outcome, note: Note = "") -> Complaint {
 // Ana and Beto have each complained about one card's day. Each complaint's id is its rider's.
 fn two_complaints(finding: Finding) -> State {
   var db = State {}
-  db.tariffs.put(day("2027-01-01"), usual_fares)
+  db.tariffs.put(day(first_day_of_fares), usual_fares)
   for rider in ["ana", "beto"] { force(edit db, rider, with_findings(finding)) }
   db
 }
@@ -144,7 +140,7 @@ test "only its rider rewrites or withdraws a complaint" {
   changed = each(
     Complaint { ..was, closing: closed_as(:withdrawn).closing },
     Complaint { ..was, card: other_card },
-    Complaint { ..was, day: day("2027-02-25") },
+    Complaint { ..was, day: day("2026-03-03") },
     Complaint { ..was, story: "It was my own fault." },
     Complaint { ..was, entries: [first] },
     Complaint { ..was, entries: [first, Entry { ..second, tap: first.tap }] },
@@ -226,7 +222,7 @@ test "a clerk can't take a tap off with no record, or give their work another ti
 test "a rider can't move confirmed taps to another card or day" {
   checked = with_findings(:confirmed)
   moved =
-    each(Complaint { ..checked, card: other_card }, Complaint { ..checked, day: day("2027-02-25") })
+    each(Complaint { ..checked, card: other_card }, Complaint { ..checked, day: day("2026-03-03") })
   expect refusal(two_complaints(:confirmed), "ana", :rider, db => force(edit db, "ana", moved))
     == parts_rule
 }
@@ -352,7 +348,7 @@ test "only a refund uses up a card's day" {
   ) == rule
 
   force(edit before, "ana", closed_as(:refunded(3000)))
-  other_day = (card_day.0, day("2027-02-25"))
+  other_day = (card_day.0, day("2026-03-03"))
   expect refusal(before, "cata", :clerk, db => db.refunded_days.put(other_day, "ana")) == rule
 }
 
@@ -415,7 +411,7 @@ fn mark_load(edit db: State, id: Str, taken_back: TakenBack? = by_sara_now) {
   db.loads.put(id, Load { ..saras_load, taken_back })
 }
 
-const anas_former_records = (Text(usual_card), day("2027-02-26"), Text("1"))
+const anas_former_records = (Text(usual_card), day(usual_day), Text("1"))
 
 fn remove_anas_day(edit db: State, ended_at: Moment? = Moment.epoch()) {
   db.records.remove(with_findings(:confirmed).card_day())

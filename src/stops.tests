@@ -3,15 +3,17 @@ import calls { Edit, Seen }
 import test_tabs { BrowserTab, css }
 import server/scenarios { TestClient, kill, start, wait }
 import ../share/entries { Finding }
-import ../share/samples { day, flat_tariff, full_day, morning, other_card, tap_at }
+import ../share/samples {
+  day, first_day_of_fares, flat_tariff, full_day, morning, other_card, tap_at,
+}
 import ../share/tariff { Tariff }
 import ./account
 import ./checks
 import ./complaints
 import ./fares
 import ./helpers {
-  amend_to, changed_again, check_button, complain_of, confirm_all, details_of, findings, flat_desk,
-  id_of, invited, is_warned, joined, load_day, look_up, match_button, morning_report, press_grant,
+  amend_to, changed_again, check_button, complain, confirm_all, details_of, findings, id_of,
+  invited, is_warned, joined, load_day, look_up, match_button, open_desk, press_grant, report_of,
   sign_in_by_form, signed_in, taking_back, type_tap, while_signed_out,
 }
 import ./main { play }
@@ -26,12 +28,12 @@ test "signing in again doesn't get a grant past what changed meanwhile" with sce
     ("nothing", "$3,000", ""),
   )
   play(() => {
-    ((admin, cata, ana), beto) = (flat_desk(), joined("beto"))
-    id = complain_of(ana, morning())
+    ((admin, cata, ana), beto) = (open_desk(flat_tariff), joined("beto"))
+    id = complain(ana, morning())
     tab = cata.open_tab("/desk/{id}")
     tab.click("Confirm all 2")
     while_signed_out(tab, "cata", () => {
-      if change == "Beto files" { _ = complain_of(beto, full_day()) }
+      if change == "Beto files" { _ = complain(beto, full_day()) }
       if change == "a colleague adds a tap" {
         admin.send(
           Server.checks.add_tap(Seen.of(details_of(admin, id)), tap_at("08:00", :trunk, 3200))
@@ -49,8 +51,8 @@ test "signing in again doesn't get a grant past what changed meanwhile" with sce
 
 test "nor a match past records that were replaced" with scenarios, test_tabs {
   play(() => {
-    (admin, cata, ana) = flat_desk()
-    id = complain_of(ana, morning())
+    (admin, cata, ana) = open_desk(flat_tariff)
+    id = complain(ana, morning())
     load_day(admin, morning())
     tab = cata.open_tab("/desk/{id}")
     while_signed_out(tab, "cata", () => load_day(admin, full_day()))
@@ -64,12 +66,12 @@ test "nor a match past records that were replaced" with scenarios, test_tabs {
 
 fn shorten_window(supervisor: TestClient) {
   shorter = Tariff { ..flat_tariff, window_minutes: 90 }
-  _ = supervisor.send(Server.fares.correct(day("2026-01-01"), Edit.of(flat_tariff, shorter)))
+  _ = supervisor.send(Server.fares.correct(day(first_day_of_fares), Edit.of(flat_tariff, shorter)))
 }
 
 test "nor the removal of fares past a colleague's correction" with scenarios, test_tabs {
   play(() => {
-    ((admin, _, _), sofia) = (flat_desk(), invited("sofia", :supervisor).0)
+    ((admin, _, _), sofia) = (open_desk(flat_tariff), invited("sofia", :supervisor).0)
     tab = sofia.open_tab("/fares")
     while_signed_out(tab, "sofia", () => shorten_window(admin))
 
@@ -105,8 +107,8 @@ type Meanwhile = watching | signed_out | hidden | own_save_brings_it | own_save_
 data Scene { admin: TestClient, id: Text, tab: BrowserTab }
 
 fn set_up(button: Button) -> Scene {
-  (admin, cata, ana) = flat_desk()
-  (id, _) = (complain_of(ana, full_day()), complain_of(joined("beto"), full_day()))
+  (admin, cata, ana) = open_desk(flat_tariff)
+  (id, _) = (complain(ana, full_day()), complain(joined("beto"), full_day()))
   load_day(admin, full_day())
   if button is :grant | :decline | :add_tap | :undo { confirm_all(cata, id) }
   Scene { admin, id, tab: cata.open_tab("/desk/{id}") }
@@ -127,7 +129,7 @@ fn Scene.make(self, change: Change) {
       wait(3s)
       load_day(@admin, full_day())
     }
-    :newcomer => _ = complain_of(joined("caro"), full_day())
+    :newcomer => _ = complain(joined("caro"), full_day())
   }
 
   wait(3s)
@@ -242,7 +244,7 @@ test "a stop outlasts any break in the clerk's access" with scenarios, test_tabs
     }
 
     wait(15s)
-    if change is :newcomer { _ = complain_of(joined("caro"), full_day()) }
+    if change is :newcomer { _ = complain(joined("caro"), full_day()) }
     wait(2m)
     tab.set_network(:ok)
     admin.send(Server.people.set_disabled(cata_id, false))
@@ -283,7 +285,7 @@ test "a complaint that came before the Grant button stops it, unless it has gone
   is_withdrawn = each(false, true)
   play(() => {
     (scene, caro) = (set_up(:confirm_all), joined("caro"))
-    caros = complain_of(caro, full_day())
+    caros = complain(caro, full_day())
     wait(3s)
     expect scene.press(:confirm_all)
     if is_withdrawn { caro.send(Server.complaints.withdraw(caros)) }
@@ -326,14 +328,14 @@ test "records that now bear a complaint out stop it from being declined" with sc
 test "a rider's changes count while the clerk is signed out, and don't hide new records"
     with scenarios, test_tabs {
   play(() => {
-    (admin, cata, ana) = flat_desk()
-    id = complain_of(ana, morning())
+    (admin, cata, ana) = open_desk(flat_tariff)
+    id = complain(ana, morning())
     load_day(admin, morning())
     tab = cata.open_tab("/desk/{id}")
     while_signed_out(tab, "cata", () => {
-      amend_to(ana, id, Report { ..morning_report(), card: other_card })
+      amend_to(ana, id, Report { ..report_of(morning()), card: other_card })
       load_day(admin, full_day())
-      amend_to(ana, id, morning_report())
+      amend_to(ana, id, report_of(morning()))
     })
 
     tab.click(check_button)

@@ -3,14 +3,14 @@ import tasks
 import test_tabs { BrowserTab, css, role }
 import server/scenarios { TestClient, kill, start, wait }
 import ../share/entries { Finding }
-import ../share/samples { full_day, morning, other_card, tap_at }
+import ../share/samples { flat_tariff, full_day, morning, other_card, tap_at }
 import ../share/taps { Tap }
 import ./checks
 import ./complaints
 import ./decisions
 import ./helpers {
-  comparison, complain, complain_of, confirm_all, details_of, differing, findings, flat_desk,
-  invited, joined, lines_of, load_day, loading, look_up, marks, match_button, press_match, recorded,
+  comparison, complain, confirm_all, details_of, differing, findings, invited, joined, lines_of,
+  load_day, loading, look_up, marks, match_button, open_desk, press_match, recorded,
   second_person_notice, seen_case, settle, taking_back, wanted,
 }
 import ./main { play }
@@ -31,8 +31,8 @@ fn has_notice(staff: TestClient, id: Str) -> Bool {
 test "1. a complaint whose wrong records are taken back is finished by hand"
     with scenarios, test_tabs {
   play(() => {
-    (admin, cata, ana) = flat_desk()
-    id = complain_of(ana, morning())
+    (admin, cata, ana) = open_desk(flat_tariff)
+    id = complain(ana, morning())
     load_day(admin, [tap_at("11:00", :cable, 3200)])
     tab = cata.open_tab("/desk/{id}")
     tab.click("Confirm all 2")
@@ -56,12 +56,12 @@ test "1. a complaint whose wrong records are taken back is finished by hand"
 fn overlapping_files(supervisor: TestClient, rider: TestClient) -> (Text, Text) {
   supervisor.send(loading(lines_of(full_day()) + lines_of(full_day(), card: other_card)))
   load_day(supervisor, morning(), card: other_card)
-  (complain_of(rider, morning()), complain_of(rider, morning(), other_card))
+  (complain(rider, morning()), complain(rider, morning(), card: other_card))
 }
 
 test "2. a day that a later file replaced keeps the later records" with scenarios {
   play(() => {
-    (admin, cata, ana) = flat_desk()
+    (admin, cata, ana) = open_desk(flat_tariff)
     (a, b) = overlapping_files(admin, ana)
     was = copy cata.send(Server.records.loads())[1]
     invited("sara", :supervisor).0.send(taking_back(cata, 1))
@@ -79,7 +79,7 @@ test "2. a day that a later file replaced keeps the later records" with scenario
 
 test "2. the records that a load had replaced don't come back" with scenarios {
   play(() => {
-    (admin, cata, ana) = flat_desk()
+    (admin, cata, ana) = open_desk(flat_tariff)
     (a, b) = overlapping_files(admin, ana)
     admin.send(taking_back(admin))
     expect marks(cata) == [true, false] and recorded(cata, a) == full_day()
@@ -92,19 +92,19 @@ test "2. the records that a load had replaced don't come back" with scenarios {
 test "a load with nothing left to remove is taken back too" with scenarios {
   lines: Text = each("", lines_of(full_day()))
   play(() => {
-    (admin, cata, ana) = flat_desk()
+    (admin, cata, ana) = open_desk(flat_tariff)
     admin.send(loading(lines))
     load_day(admin, morning())
     admin.send(taking_back(admin, 1))
     expect takers(cata) == [none, "Admin"]
-    expect recorded(cata, complain_of(ana, morning())) == morning()
+    expect recorded(cata, complain(ana, morning())) == morning()
   })
 }
 
 test "3. a refund stands when its records are taken back" with scenarios {
   play(() => {
-    (admin, cata, ana) = flat_desk()
-    id = complain_of(ana, morning())
+    (admin, cata, ana) = open_desk(flat_tariff)
+    id = complain(ana, morning())
     load_day(admin, full_day())
     press_match(cata, id)
     expect settle(cata, id) == :refunded(6000)
@@ -113,7 +113,7 @@ test "3. a refund stands when its records are taken back" with scenarios {
     expect cata.send(Server.review.one(id)) == closed
     expect cata.send(Server.refunds.in_month(none)) == ledger
 
-    second = complain_of(joined("beto"), morning())
+    second = complain(joined("beto"), morning())
     cata.send(Server.checks.mark(look_up(cata, second, 0), :confirmed))
     expect seen_case(cata, second).value.proposal == :close(:already_refunded)
   })
@@ -122,8 +122,8 @@ test "3. a refund stands when its records are taken back" with scenarios {
 test "4. a match that comes after the take-back is refused, and the file loads afresh"
     with scenarios {
   play(() => {
-    (admin, cata, ana) = flat_desk()
-    id = complain_of(ana, morning())
+    (admin, cata, ana) = open_desk(flat_tariff)
+    id = complain(ana, morning())
     replies = (ana.send(Server.complaints.mine()), ana.send(Server.complaints.one(id)))
     load_day(admin, full_day())
     late_match = Server.checks.match_records(comparison(cata, id))
@@ -142,13 +142,13 @@ test "4. a match that comes after the take-back is refused, and the file loads a
 test "each open complaint about the day has the notice, until anyone loads that day"
     with scenarios {
   play(() => {
-    (admin, cata, ana) = flat_desk()
+    (admin, cata, ana) = open_desk(flat_tariff)
     load_day(admin, full_day())
     admin.send(taking_back(admin))
     ids = [
-      complain_of(ana, morning()),
-      complain_of(admin, morning()),
-      complain_of(ana, morning(), other_card),
+      complain(ana, morning()),
+      complain(admin, morning()),
+      complain(ana, morning(), card: other_card),
       complain(ana, morning(), "2026-03-05"),
     ]
     expect ids.map(id => has_notice(admin, id)) == [true, true, false, false]
@@ -159,8 +159,8 @@ test "each open complaint about the day has the notice, until anyone loads that 
 
 test "a take-back doesn't stop a grant that was already on the screen" with scenarios {
   play(() => {
-    (admin, cata, ana) = flat_desk()
-    id = complain_of(ana, morning())
+    (admin, cata, ana) = open_desk(flat_tariff)
+    id = complain(ana, morning())
     load_day(admin, full_day())
     press_match(cata, id)
     grant = Server.decisions.accept(seen_case(cata, id), "")
@@ -172,20 +172,20 @@ test "a take-back doesn't stop a grant that was already on the screen" with scen
 
 test "5. neither a clerk nor a rider takes a load back" with scenarios {
   play(() => {
-    (admin, cata, ana) = flat_desk()
+    (admin, cata, ana) = open_desk(flat_tariff)
     load_day(admin, morning())
     for person in [copy cata, copy ana] {
       expect person.send(taking_back(admin)) fails e and e.kind is :forbidden
     }
 
     expect admin.send(Server.records.take_back("none")) fails e and e.kind is :not_found
-    expect takers(cata) == [none] and recorded(cata, complain_of(ana, morning())) == morning()
+    expect takers(cata) == [none] and recorded(cata, complain(ana, morning())) == morning()
   })
 }
 
 test "5. of two supervisors who take back a load at once, one is refused" with scenarios {
   play(() => {
-    (admin, cata, _) = flat_desk()
+    (admin, cata, _) = open_desk(flat_tariff)
     load_day(admin, morning())
     (call, supervisors) = (taking_back(cata), [copy admin, invited("sara", :supervisor).0])
     statuses = tasks.map_index(2, i => supervisors[i].post_call(call).status())
@@ -196,8 +196,8 @@ test "5. of two supervisors who take back a load at once, one is refused" with s
 
 test "a match that races a take-back is made whole or refused" with scenarios {
   play(() => {
-    (admin, cata, ana) = flat_desk()
-    id = complain_of(ana, morning())
+    (admin, cata, ana) = open_desk(flat_tariff)
+    id = complain(ana, morning())
     load_day(admin, full_day())
     people = [copy admin, copy cata]
     sent = [taking_back(admin), Server.checks.match_records(comparison(cata, id))]
@@ -217,8 +217,8 @@ test "taking back their load doesn't let a supervisor grant a large refund that 
     with scenarios, test_tabs {
   (is_matched, way_out) = (each(true, false), each("colleague", "loaded again"))
   play(() => {
-    ((admin, cata, ana), sara) = (flat_desk(), invited("sara", :supervisor).0)
-    id = complain_of(ana, large())
+    ((admin, cata, ana), sara) = (open_desk(flat_tariff), invited("sara", :supervisor).0)
+    id = complain(ana, large())
     load_day(admin, large())
     if is_matched { press_match(cata, id) } else { confirm_all(cata, id) }
     admin.send(taking_back(admin))
@@ -237,8 +237,8 @@ test "taking back their load doesn't let a supervisor grant a large refund that 
 test "nor does taking back a file that replaced it" with scenarios {
   is_own = each(true, false)
   play(() => {
-    (admin, cata, ana) = flat_desk()
-    id = complain_of(ana, large())
+    (admin, cata, ana) = open_desk(flat_tariff)
+    id = complain(ana, large())
     load_day(admin, large())
     press_match(cata, id)
     load_day(if is_own { copy admin } else { invited("sara", :supervisor).0 }, morning())
@@ -249,8 +249,8 @@ test "nor does taking back a file that replaced it" with scenarios {
 
 test "nor does taking it back while a clerk is copying from it" with scenarios, test_tabs {
   play(() => {
-    ((admin, cata, ana), sofia) = (flat_desk(), invited("sofia", :supervisor).0)
-    id = complain_of(ana, morning()[..1])
+    ((admin, cata, ana), sofia) = (open_desk(flat_tariff), invited("sofia", :supervisor).0)
+    id = complain(ana, morning()[..1])
     load_day(admin, large(), card: other_card)
     load_day(sofia, large())
     tab = cata.open_tab("/desk/{id}")
@@ -277,8 +277,8 @@ test "nor does taking it back while a clerk is copying from it" with scenarios, 
 test "a supervisor who loaded the day of their own complaint is only told that it's their own"
     with scenarios, test_tabs {
   play(() => {
-    (admin, cata, _) = flat_desk()
-    id = complain_of(admin, large())
+    (admin, cata, _) = open_desk(flat_tariff)
+    id = complain(admin, large())
     load_day(admin, large())
     confirm_all(cata, id)
     expect admin.open_tab("/desk/{id}").texts(css(".verdict .alert"))
@@ -289,8 +289,8 @@ test "a supervisor who loaded the day of their own complaint is only told that i
 
 test "whoever loaded a day can still grant $20,000 for it" with scenarios {
   play(() => {
-    (admin, cata, ana) = flat_desk()
-    id = complain_of(ana, morning()[..1])
+    (admin, cata, ana) = open_desk(flat_tariff)
+    id = complain(ana, morning()[..1])
     load_day(admin, large())
     admin.send(taking_back(admin))
     cata.send(Server.checks.mark(look_up(cata, id, 0), :corrected(tap_at("07:00", :trunk, 23_200))))
@@ -302,8 +302,8 @@ test "a load counts against a finding that was made before it, until a colleague
     with scenarios {
   is_taken_back_too = each(false, true)
   play(() => {
-    ((admin, cata, ana), sofia) = (flat_desk(), invited("sofia", :supervisor).0)
-    id = complain_of(ana, large())
+    ((admin, cata, ana), sofia) = (open_desk(flat_tariff), invited("sofia", :supervisor).0)
+    id = complain(ana, large())
     confirm_all(cata, id)
     load_day(sofia, morning())
     sofia.send(taking_back(sofia))
@@ -332,7 +332,7 @@ fn rows(tab: BrowserTab) -> List<Text> {
 test "5. a supervisor is asked first, and the list then says who took it back and when"
     with scenarios, test_tabs {
   play(() => {
-    ((admin, cata, ana), sara) = (flat_desk(), invited("sara", :supervisor).0)
+    ((admin, cata, ana), sara) = (open_desk(flat_tariff), invited("sara", :supervisor).0)
     _ = overlapping_files(admin, ana)
     wait(1h)
     load_day(admin, morning(), "2026-03-05")
@@ -361,7 +361,7 @@ test "5. a supervisor is asked first, and the list then says who took it back an
 
 test "5. a supervisor whose colleague got there first is told so" with scenarios, test_tabs {
   play(() => {
-    ((admin, cata, _), sara) = (flat_desk(), invited("sara", :supervisor).0)
+    ((admin, cata, _), sara) = (open_desk(flat_tariff), invited("sara", :supervisor).0)
     load_day(admin, morning())
     tab = sara.open_tab("/records")
     tab.click(first_button)
@@ -375,7 +375,7 @@ test "5. a supervisor whose colleague got there first is told so" with scenarios
 test "the question goes once the screen shows that a colleague has taken the load back"
     with scenarios, test_tabs {
   play(() => {
-    ((admin, _, _), sara) = (flat_desk(), invited("sara", :supervisor).0)
+    ((admin, _, _), sara) = (open_desk(flat_tariff), invited("sara", :supervisor).0)
     load_day(admin, morning())
     tab = sara.open_tab("/records")
     tab.click(first_button)
