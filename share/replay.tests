@@ -1,4 +1,4 @@
-import ./samples { charged_twice_after, flat_tariff, tap_at, usual_tariff }
+import ./samples { flat_tariff, morning, night_and_morning, tap_at, trunk, usual_tariff, zonal }
 import ./taps { clock_text }
 
 fn steps_for(taps: [Tap], fares: Tariff = usual_tariff) -> List<Step> {
@@ -9,13 +9,12 @@ fn dues(taps: [Tap]) -> List<Int> { steps_for(taps).map(step => Int(step.due)) }
 fn refund_for(taps: [Tap]) -> Int { refund(steps_for(taps)) }
 
 test "a transfer that was charged in full is refunded down to its transfer fare" {
-  taps = [tap_at("06:00", :zonal, 2900), tap_at("06:40", :trunk, 3200)]
-  expect dues(taps) == [2900, 200] and refund_for(taps) == 3000
+  expect dues(morning()) == [3200, 200] and refund_for(morning()) == 3000
 }
 
 test "the window includes its last minute, and no more" {
-  expect dues([tap_at("06:00", :trunk, 0), tap_at("07:50", :cable, 0)]) == [3200, 500]
-  expect dues([tap_at("06:00", :trunk, 0), tap_at("07:51", :cable, 0)]) == [3200, 3500]
+  expect dues([trunk("06:00", 0), tap_at("07:50", :cable, 0)]) == [3200, 500]
+  expect dues([trunk("06:00", 0), tap_at("07:51", :cable, 0)]) == [3200, 3500]
 }
 
 test "a transfer doesn't restart the window, but the next full fare does" {
@@ -24,21 +23,21 @@ test "a transfer doesn't restart the window, but the next full fare does" {
 }
 
 test "a turnstile that charges twice in one minute owes the second fare back" {
-  expect refund_for([tap_at("06:00", :zonal, 2900), tap_at("06:00", :zonal, 2900)]) == 2900
+  expect refund_for([trunk("06:00"), trunk("06:00")]) == 3200
 }
 
 test "of two taps in one minute, the one that was charged more began the trip" {
-  expect dues([tap_at("06:00", :trunk, 200), tap_at("06:00", :zonal, 2900)]) == [2900, 200]
+  expect dues([trunk("06:00", 200), zonal("06:00", 2900)]) == [2900, 0]
 }
 
 test "a charge that was too low counts against the refund, but nobody is billed" {
-  expect refund_for([tap_at("06:00", :trunk, 2000), tap_at("06:30", :zonal, 2900)]) == 1700
-  expect refund_for([tap_at("06:00", :trunk, 2000)]) == 0
+  expect refund_for([trunk("06:00", 2000), zonal("06:30", 2900)]) == 1500
+  expect refund_for([trunk("06:00", 2000)]) == 0
 }
 
 test "a day with no taps, or with taps at both its ends, is replayed" {
   expect refund_for([]) == 0
-  expect dues([tap_at("23:59", :zonal, 0), tap_at("00:00", :trunk, 0)]) == [3200, 2900]
+  expect dues([trunk("23:59", 0), zonal("00:00", 0)]) == [2900, 3200]
 }
 
 // The taps fall on a few minutes, so that many of them tie.
@@ -58,30 +57,28 @@ fn flat_replay(taps: [Tap]) -> (List<Int>, Int) {
 }
 
 test "a transfer after midnight doesn't cancel a later refund" {
-  expect flat_replay(charged_twice_after(each("00:00", "00:10", "01:49")))
-    == ([200, 3200, 200], 3000)
+  expect flat_replay(night_and_morning(each("00:00", "00:10", "01:49"))) == ([200, 3200, 200], 3000)
 }
 
 test "a tap that's too late or wrongly priced for last night's trip is a full fare" {
-  taps = each(charged_twice_after("01:50"), charged_twice_after(charged: each(0, 199)))
+  taps = each(night_and_morning("01:50"), night_and_morning(charged: each(0, 199)))
   expect flat_replay(taps) == ([3200, 3200, 200], 0)
 }
 
 test "the first tap that isn't a transfer from the day before begins a trip" {
   taps = [
-    tap_at("00:10", :zonal, 200),
-    tap_at("00:40", :trunk, 200),
-    tap_at("01:00", :trunk, 3200),
-    tap_at("02:30", :zonal, 3200),
+    zonal("00:10", 200),
+    trunk("00:40", 200),
+    trunk("01:00"),
+    zonal("02:30"),
   ]
   expect flat_replay(taps) == ([200, 200, 3200, 200], 3000)
-  expect flat_replay([tap_at("00:05", :trunk, 3200), tap_at("00:30", :zonal, 200)])
-    == ([3200, 200], 0)
+  expect flat_replay([trunk("00:05"), zonal("00:30", 200)]) == ([3200, 200], 0)
 }
 
 test "a transfer fare that's no less than the full fare says nothing of last night" {
   fares = Tariff { ..flat_tariff, zonal: Price { full: 200, transfer: 200 } }
-  steps = steps_for([tap_at("00:10", :zonal, 200), tap_at("00:40", :trunk, 3200)], fares)
+  steps = steps_for([zonal("00:10", 200), trunk("00:40")], fares)
   expect steps.map(step => step.is_transfer) == [false, true] and refund(steps) == 3000
 }
 

@@ -28,14 +28,15 @@ pub const other_spaces: List<Text> = [
 // Every price differs, so a test notices if the wrong one is used.
 pub const usual_tariff = Tariff {
   window_minutes: 110,
-  trunk: Price { full: 3200, transfer: 200 },
-  zonal: Price { full: 2900, transfer: 0 },
+  trunk: Price { full: 3200, transfer: 0 },
+  zonal: Price { full: 2900, transfer: 200 },
   feeder: Price { full: 1000, transfer: 50 },
   cable: Price { full: 3500, transfer: 500 },
 }
 
 const flat_price = Price { full: 3200, transfer: 200 }
 
+// The owner works cases out under these, and the stores of earlier releases have them.
 pub const flat_tariff = Tariff {
   window_minutes: 110,
   trunk: flat_price,
@@ -51,23 +52,18 @@ pub fn tap_at(clock: Str, service: Service, charged: Pesos) -> Tap {
   Tap { time: of_day, service, charged }
 }
 
-// Under the usual fares, the second tap should have cost $200, so $3,000 is owed.
-pub fn charged_twice() -> List<Tap> {
-  [tap_at("06:00", :zonal, 2900), tap_at("06:40", :trunk, 3200)]
-}
+pub fn trunk(clock: Str, charged: Pesos = 3200) -> Tap { tap_at(clock, :trunk, charged) }
+pub fn zonal(clock: Str, charged: Pesos = 3200) -> Tap { tap_at(clock, :zonal, charged) }
 
-// Under the flat fares, each half was charged $3,000 too much.
-pub fn morning() -> List<Tap> {
-  [tap_at("07:00", :trunk, 3200), tap_at("07:30", :zonal, 3200)]
-}
-
-pub fn evening() -> List<Tap> {
-  [tap_at("17:00", :trunk, 3200), tap_at("17:40", :zonal, 3200)]
-}
-
+// Under either set of fares, each half of the day was charged $3,000 too much for its transfer.
+pub fn morning() -> List<Tap> { [trunk("07:00"), zonal("07:30")] }
+pub fn evening() -> List<Tap> { [trunk("17:00"), zonal("17:40")] }
 pub fn full_day() -> List<Tap> { morning() + evening() }
 
-// Under the flat fares, the 07:30 tap was charged $3,000 too much.
-pub fn charged_twice_after(clock: Str = "00:10", charged: Pesos = 200) -> List<Tap> {
-  [tap_at(clock, :zonal, charged), tap_at("07:00", :trunk, 3200), tap_at("07:30", :zonal, 3200)]
+// By default, the first tap is a transfer from the day before.
+pub fn night_and_morning(clock: Str = "00:10", charged: Pesos = 200) -> List<Tap> {
+  [zonal(clock, charged)] + morning()
 }
+
+// It's owed $28,800, which takes a second person.
+pub fn large_tap() -> Tap { trunk("07:00", 32_000) }

@@ -4,7 +4,7 @@ import server/request_search
 import server/scenarios { TestClient, anonymous }
 import server/two_worlds
 import ../share/entries { Finding }
-import ../share/samples { charged_twice, day, tap_at, usual_tariff }
+import ../share/samples { day, morning, tap_at, usual_tariff, zonal }
 import ../share/tariff { Service }
 import ./checks
 import ./complaints
@@ -50,23 +50,22 @@ test "a rider can't tell that someone else has complained about a card" with sce
   two_worlds.run(play, worlds => {
     (clerk, ana, beto) = (set_fares(), joined("ana"), joined("beto"))
     _ = worlds.secretly(owner: ana, outsiders: [beto, anonymous()], () => {
-      id = complain(ana, charged_twice())
+      id = complain(ana, morning())
       if is_refunded { _ = settle(clerk, id) }
       ana.post_call(Server.complaints.one(id))
     })
 
-    _ = beto.send(Server.complaints.amend(complain(beto, charged_twice()), change_of_day()))
-    _ = complain(beto, charged_twice())
+    _ = beto.send(Server.complaints.amend(complain(beto, morning()), change_of_day()))
+    _ = complain(beto, morning())
   })
 }
 
 test "a rider can't tell that the records of their card's day are loaded" with scenarios {
   set_time_limit(5m)
-  recorded = lines_of(charged_twice()[..each(1, 2)])
+  recorded = lines_of(morning()[..each(1, 2)])
   two_worlds.run(play, worlds => {
     (admin, ana) = (set_fares(), joined("ana"))
-    (checked, waiting) =
-      (complain(ana, charged_twice()), complain(ana, charged_twice(), "2026-02-24"))
+    (checked, waiting) = (complain(ana, morning()), complain(ana, morning(), "2026-02-24"))
     confirm_all(admin, checked)
     _ = worlds.secretly(
       owner: admin,
@@ -82,8 +81,8 @@ test "a rider can't tell that the records of their card's day were taken back" w
   set_time_limit(5m)
   two_worlds.run(play, worlds => {
     (admin, ana) = (set_fares(), joined("ana"))
-    id = complain(ana, charged_twice())
-    load_day(admin, charged_twice())
+    id = complain(ana, morning())
+    load_day(admin, morning())
     press_match(admin, id)
     _ = worlds.secretly(
       owner: admin,
@@ -115,21 +114,21 @@ fn set_up_users(name: Str) -> Customer {
   _ = admin.send(Server.fares.correct(first_day, Edit.of(usual_tariff, usual_tariff)))
 
   // This one is left ready to grant. The access test only finds it if it's filed first.
-  confirm_all(clerk, complain(user, charged_twice(), "2026-02-19"))
-  id = complain(user, charged_twice())
+  confirm_all(clerk, complain(user, morning(), "2026-02-19"))
+  id = complain(user, morning())
   _ = user.send(Server.complaints.amend(id, change_of_day()))
   _ = complain(user, Service.all.map(service => tap_at("06:00", service, 3200)))
   _ = settle(clerk, id)
-  declined = complain(user, charged_twice(), "2026-02-20")
+  declined = complain(user, morning(), "2026-02-20")
   clerk.send(Server.decisions.decline(seen_case(clerk, declined), "No, {name}."))
   amend_and_undo(user, name)
   check_and_undo(user, clerk)
-  load_day(admin, charged_twice(), "2026-02-21")
+  load_day(admin, morning(), "2026-02-21")
   admin.send(taking_back(admin))
-  load_day(admin, charged_twice(), "2026-02-18")
+  load_day(admin, morning(), "2026-02-18")
 
   // Matching this one again leaves it looking the same, so the search can replay that.
-  matched = complain(user, charged_twice(), "2026-02-18")
+  matched = complain(user, morning(), "2026-02-18")
   for _ in 0..2 { press_match(clerk, matched) }
   Customer {
     people: [user],
@@ -147,7 +146,7 @@ fn set_up_users(name: Str) -> Customer {
 // A write says what its sender saw, so the search can only replay one on a complaint that still
 // looks like that. These two leave theirs open, and as they found it.
 fn amend_and_undo(rider: TestClient, name: Str) {
-  report = Report { ..report_of(charged_twice(), "2026-02-21"), story: "I'm {name}." }
+  report = Report { ..report_of(morning(), "2026-02-21"), story: "I'm {name}." }
   moved = Report { ..report, day: day("2026-02-22") }
   id = rider.send(Server.complaints.file(report))
   _ = rider.send(Server.complaints.amend(id, Edit.of(report, moved)))
@@ -155,9 +154,9 @@ fn amend_and_undo(rider: TestClient, name: Str) {
 }
 
 fn check_and_undo(rider: TestClient, clerk: TestClient) {
-  id = complain(rider, charged_twice(), "2026-02-23")
+  id = complain(rider, morning(), "2026-02-23")
   clerk.send(Server.checks.mark(look_up(clerk, id, 0), :confirmed))
-  findings: List<Finding> = [:not_found, :corrected(tap_at("06:45", :zonal, 2900)), :confirmed]
+  findings: List<Finding> = [:not_found, :corrected(zonal("06:45", 2900)), :confirmed]
   for finding in findings {
     clerk.send(Server.checks.mark(look_up(clerk, id, 1), finding))
     clerk.send(Server.checks.mark(look_up(clerk, id, 1), :unchecked))

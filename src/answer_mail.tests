@@ -1,6 +1,6 @@
 import calls { Seen }
 import server/scenarios { checkpoint, last_as_reply, wait }
-import ../share/samples { charged_twice }
+import ../share/samples { morning }
 import ./decisions
 import ./helpers { complain, joined, set_fares, settle }
 import ./main { play }
@@ -8,7 +8,7 @@ import ./review
 
 test "a rider is mailed one link when their complaint is granted or declined" with scenarios {
   play(() => {
-    (clerk, id) = (set_fares(), complain(joined("ana"), charged_twice()))
+    (clerk, id) = (set_fares(), complain(joined("ana"), morning()))
     since = checkpoint()
     if each(true, false) {
       _ = settle(clerk, id)

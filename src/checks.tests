@@ -1,7 +1,7 @@
 import tasks
 import extra/data_table { Query }
 import server/scenarios { TestClient }
-import ../share/samples { charged_twice, tap_at }
+import ../share/samples { morning, trunk, zonal }
 import ./complaints
 import ./desk
 import ./helpers {
@@ -12,7 +12,7 @@ import ./review
 
 test "confirming the rest leaves earlier findings as they were" with scenarios {
   play(() => {
-    (clerk, id) = (invited("cata", :clerk).0, complain(joined("ana"), charged_twice()))
+    (clerk, id) = (invited("cata", :clerk).0, complain(joined("ana"), morning()))
     clerk.send(Server.checks.mark(look_up(clerk, id, 0), :not_found))
     confirm_all(clerk, id)
     expect details_of(clerk, id).entries.map(it => it.finding) == [:not_found, :confirmed]
@@ -22,20 +22,19 @@ test "confirming the rest leaves earlier findings as they were" with scenarios {
 test "nobody checks their own taps, whatever their role" with scenarios {
   play(() => {
     (ana, other) = (invited("ana", each(:rider, :clerk, :supervisor)).0, signed_in("admin"))
-    id = complain(ana, charged_twice())
+    id = complain(ana, morning())
     seen = Seen.of(details_of(other, id))
     expect ana.send(Server.checks.mark(look_up(other, id, 0), :confirmed)) fails e
       and e.kind is :forbidden
     expect ana.send(Server.checks.confirm_unchecked(seen)) fails e and e.kind is :forbidden
-    expect ana.send(Server.checks.add_tap(seen, tap_at("07:00", :trunk, 3200))) fails e
-      and e.kind is :forbidden
+    expect ana.send(Server.checks.add_tap(seen, trunk("07:00"))) fails e and e.kind is :forbidden
   })
 }
 
 test "a clerk whose screen is out of date doesn't undo another's finding" with scenarios {
   play(() => {
     (cata, sara) = (invited("cata", :clerk).0, signed_in("admin"))
-    id = complain(joined("ana"), charged_twice())
+    id = complain(joined("ana"), morning())
     (first_tap, whole) = (look_up(cata, id, 0), Seen.of(details_of(cata, id)))
     sara.send(Server.checks.mark(first_tap, :not_found))
     expect cata.send(Server.checks.mark(first_tap, :confirmed)) fails e
@@ -48,10 +47,9 @@ test "a clerk whose screen is out of date doesn't undo another's finding" with s
 test "two clerks who add the same tap at once add it once" with scenarios {
   play(() => {
     clerks = [invited("cata", :clerk).0, signed_in("admin")]
-    id = complain(joined("ana"), charged_twice())
+    id = complain(joined("ana"), morning())
     confirm_all(clerks[0], id)
-    adding =
-      Server.checks.add_tap(Seen.of(details_of(clerks[0], id)), tap_at("18:00", :trunk, 3200))
+    adding = Server.checks.add_tap(Seen.of(details_of(clerks[0], id)), trunk("18:00"))
     _ = tasks.map_index(2, i => clerks[i].post_call(adding))
     expect details_of(clerks[0], id).entries.size == 3
   })
@@ -60,8 +58,8 @@ test "two clerks who add the same tap at once add it once" with scenarios {
 test "a tap is only added beside a confirmed one, and never in the future" with scenarios {
   play(() => {
     (clerk, id) =
-      (signed_in("admin"), complain(joined("ana"), [tap_at("03:50", :zonal, 2900)], "2027-03-01"))
-    (past, future) = (tap_at("03:55", :trunk, 3200), tap_at("05:00", :trunk, 3200))
+      (signed_in("admin"), complain(joined("ana"), [zonal("03:50", 2900)], "2027-03-01"))
+    (past, future) = (trunk("03:55"), trunk("05:00"))
     expect clerk.send(Server.checks.add_tap(Seen.of(details_of(clerk, id)), past)) fails e
       and e.message == "Confirm one of the rider's own taps first."
     confirm_all(clerk, id)
@@ -76,9 +74,9 @@ test "a tap is only added beside a confirmed one, and never in the future" with 
 
 // Confirms the rider's only tap, and adds two that were overcharged by $3,000.
 fn with_added_taps(rider: TestClient, clerk: TestClient) -> Text {
-  id = complain(rider, [tap_at("03:00", :trunk, 3200)])
+  id = complain(rider, [trunk("03:00")])
   confirm_all(clerk, id)
-  for tap in charged_twice() {
+  for tap in morning() {
     clerk.send(Server.checks.add_tap(Seen.of(details_of(clerk, id)), tap))
   }
 
@@ -107,7 +105,7 @@ test "a clerk who undoes a tap to correct it doesn't lose those that were added"
     (clerk, ana) = (set_fares(), joined("ana"))
     id = with_added_taps(ana, clerk)
     clerk.send(Server.checks.mark(look_up(clerk, id, 0), :unchecked))
-    clerk.send(Server.checks.mark(look_up(clerk, id, 0), :corrected(tap_at("03:05", :trunk, 3200))))
+    clerk.send(Server.checks.mark(look_up(clerk, id, 0), :corrected(trunk("03:05"))))
     expect ana.send(Server.complaints.one(id)).entries.size == 3
     expect clerk.send(Server.review.one(id)).case.proposal == :close(:refunded(3000))
   })
@@ -115,7 +113,7 @@ test "a clerk who undoes a tap to correct it doesn't lose those that were added"
 
 test "a clerk can bring a complaint to 50 taps, and no further" with scenarios {
   play(() => {
-    (clerk, tap) = (signed_in("admin"), tap_at("06:00", :trunk, 3200))
+    (clerk, tap) = (signed_in("admin"), trunk("06:00"))
     id = complain(joined("ana"), List.filled(30, tap))
     confirm_all(clerk, id)
     for _ in 30..50 {

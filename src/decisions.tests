@@ -3,7 +3,7 @@ import tasks
 import server/scenarios { TestClient, kill, start }
 import ../share/entries { Finding }
 import ../share/samples {
-  charged_twice, day, first_day_of_fares, flat_tariff, other_card, tap_at, usual_tariff,
+  day, first_day_of_fares, large_tap, morning, other_card, tap_at, trunk, usual_tariff, zonal,
 }
 import ../share/tariff { Price, Tariff }
 import ./checks
@@ -15,8 +15,8 @@ import ./helpers {
 }
 import ./main { play }
 
-fn make_trunk_transfers_free(supervisor: TestClient) {
-  corrected = Tariff { ..usual_tariff, trunk: Price { full: 3200, transfer: 0 } }
+fn make_zonal_transfers_free(supervisor: TestClient) {
+  corrected = Tariff { ..usual_tariff, zonal: Price { full: 2900, transfer: 0 } }
   _ = supervisor.send(
     Server.fares.correct(day(first_day_of_fares), Edit.of(usual_tariff, corrected))
   )
@@ -25,20 +25,20 @@ fn make_trunk_transfers_free(supervisor: TestClient) {
 test "a card's day is refunded once, whoever asks, and even after a restart" with scenarios {
   play(() => {
     (clerk, ana, beto) = (set_fares(), joined("ana"), joined("beto"))
-    expect settle(clerk, complain(ana, charged_twice())) == :refunded(3000)
+    expect settle(clerk, complain(ana, morning())) == :refunded(3000)
     kill()
     start([])
-    expect settle(clerk, complain(ana, charged_twice())) == :already_refunded
-    expect settle(clerk, complain(beto, [tap_at("18:00", :trunk, 9000)])) == :already_refunded
-    expect settle(clerk, complain(ana, charged_twice(), "2026-03-03")) == :refunded(3000)
-    expect settle(clerk, complain(ana, charged_twice(), card: other_card)) == :refunded(3000)
+    expect settle(clerk, complain(ana, morning())) == :already_refunded
+    expect settle(clerk, complain(beto, [trunk("18:00", 9000)])) == :already_refunded
+    expect settle(clerk, complain(ana, morning(), "2026-03-03")) == :refunded(3000)
+    expect settle(clerk, complain(ana, morning(), card: other_card)) == :refunded(3000)
   })
 }
 
 test "someone who only knows a card's number isn't told that its day was refunded" with scenarios {
   play(() => {
     (clerk, eva) = (set_fares(), joined("eva"))
-    _ = settle(clerk, complain(joined("ana"), charged_twice()))
+    _ = settle(clerk, complain(joined("ana"), morning()))
     id = complain(eva, [tap_at("12:34", :cable, 1)])
     expect clerk.send(Server.decisions.accept(seen_case(clerk, id), "")) fails e
       and e.message == "Check every tap first."
@@ -51,8 +51,8 @@ test "someone who only knows a card's number isn't told that its day was refunde
 test "a complaint that's owed nothing doesn't use up the day's refund" with scenarios {
   play(() => {
     (clerk, ana) = (set_fares(), joined("ana"))
-    expect settle(clerk, complain(ana, charged_twice()[..1])) == :nothing_owed
-    expect settle(clerk, complain(ana, charged_twice())) == :refunded(3000)
+    expect settle(clerk, complain(ana, morning()[..1])) == :nothing_owed
+    expect settle(clerk, complain(ana, morning())) == :refunded(3000)
   })
 }
 
@@ -61,7 +61,7 @@ test "two clerks race to grant two complaints about one day, and one grant succe
   play(() => {
     (admin, cata, ana) = open_desk()
     clerks = [admin, cata]
-    ids = [ana, joined("beto")].map(rider => complain(rider, charged_twice()))
+    ids = [ana, joined("beto")].map(rider => complain(rider, morning()))
     grants = ids.map(id => ready_to_accept(clerks[0], id))
     simulate(only: [], () => {
       replies = tasks.map_index(4, i => clerks[i / 2].post_call(grants[i % 2]))
@@ -76,18 +76,18 @@ test "two clerks race to grant two complaints about one day, and one grant succe
 test "a refund is granted once, even if the server crashes or its disk fails" with scenarios {
   play(() => {
     (clerk, ana) = (set_fares(), joined("ana"))
-    id = complain(ana, charged_twice())
+    id = complain(ana, morning())
     (grant, same_call) = (ready_to_accept(clerk, id), clerk.with_header("idempotency-key", "grant"))
     _ = simulate(() => same_call.post_call(grant))
     same_call.send(grant)
     expect outcome_of(clerk, id) == some(:refunded(3000))
-    expect settle(clerk, complain(ana, charged_twice())) == :already_refunded
+    expect settle(clerk, complain(ana, morning())) == :already_refunded
   })
 }
 
 test "nothing is granted until every tap is checked and the day has fares" with scenarios {
   play(() => {
-    (clerk, id) = (signed_in("admin"), complain(joined("ana"), charged_twice()))
+    (clerk, id) = (signed_in("admin"), complain(joined("ana"), morning()))
     clerk.send(Server.checks.mark(look_up(clerk, id, 0), :confirmed))
     expect clerk.send(Server.decisions.accept(seen_case(clerk, id), "")) fails e
       and e.message == "Check every tap first."
@@ -98,12 +98,12 @@ test "nothing is granted until every tap is checked and the day has fares" with 
 test "a clerk can't choose the amount, or grant one that has changed since they looked"
     with scenarios {
   play(() => {
-    (clerk, id) = (set_fares(), complain(joined("ana"), charged_twice()))
+    (clerk, id) = (set_fares(), complain(joined("ana"), morning()))
     grant = ready_to_accept(clerk, id)
     forged = Case { ..seen_case(clerk, id).value, proposal: :close(:refunded(90_000)) }
     expect clerk.send(Server.decisions.accept(Seen.of(forged), "")) fails e
       and e.code == "changed_elsewhere"
-    make_trunk_transfers_free(clerk)
+    make_zonal_transfers_free(clerk)
     expect clerk.send(grant) fails e and e.message.contains("the fares have changed")
     expect settle(clerk, id) == :refunded(3200)
   })
@@ -112,9 +112,9 @@ test "a clerk can't choose the amount, or grant one that has changed since they 
 test "a refund isn't granted by a clerk who hasn't been warned of another open complaint"
     with scenarios {
   play(() => {
-    (clerk, id) = (set_fares(), complain(joined("ana"), charged_twice()))
+    (clerk, id) = (set_fares(), complain(joined("ana"), morning()))
     grant = ready_to_accept(clerk, id)
-    fuller = complain(joined("beto"), charged_twice() + [tap_at("07:00", :cable, 3500)])
+    fuller = complain(joined("beto"), morning() + [tap_at("08:00", :cable, 3500)])
     expect clerk.send(grant) fails e and e.message.contains("other open complaints")
     expect settle(clerk, fuller) == :refunded(6000)
   })
@@ -123,7 +123,7 @@ test "a refund isn't granted by a clerk who hasn't been warned of another open c
 test "a complaint isn't declined if it has changed since the clerk looked" with scenarios {
   play(() => {
     (clerk, ana) = (set_fares(), joined("ana"))
-    id = complain(ana, charged_twice())
+    id = complain(ana, morning())
     seen = seen_case(clerk, id)
     _ = ana.send(Server.complaints.amend(id, change_of_day()))
     expect clerk.send(Server.decisions.decline(seen, "That's the wrong day.")) fails e
@@ -134,7 +134,7 @@ test "a complaint isn't declined if it has changed since the clerk looked" with 
 test "a grant races a withdrawal or an undone tap, and just one of them is saved" with scenarios {
   play(() => {
     (sara, cata, ana) = open_desk()
-    id = complain(ana, charged_twice())
+    id = complain(ana, morning())
     grant = ready_to_accept(sara, id)
     (rival, rival_call) = if each(true, false) {
       (ana, Server.complaints.withdraw(id))
@@ -150,17 +150,17 @@ test "a grant races a withdrawal or an undone tap, and just one of them is saved
 
     expect is_saved[0] != is_saved[1]
     expect (outcome_of(sara, id) == some(:refunded(3000))) == is_saved[0]
-    expect settle(sara, complain(joined("beto"), charged_twice()))
+    expect settle(sara, complain(joined("beto"), morning()))
       == if is_saved[0] { :already_refunded } else { :refunded(3000) }
   })
 }
 
 test "a closed complaint stays as it was decided" with scenarios {
   play(() => {
-    (clerk, id) = (set_fares(), complain(joined("ana"), charged_twice()))
+    (clerk, id) = (set_fares(), complain(joined("ana"), morning()))
     _ = settle(clerk, id)
     decided = details_of(clerk, id)
-    make_trunk_transfers_free(clerk)
+    make_zonal_transfers_free(clerk)
     for call in [
       Server.checks.mark(look_up(clerk, id, 0), :not_found),
       Server.decisions.decline(seen_case(clerk, id), "No."),
@@ -177,9 +177,9 @@ test "a closed complaint stays as it was decided" with scenarios {
 test "one clerk can't confirm taps worth millions and grant them too" with scenarios {
   play(() => {
     (supervisor, clerk) = (set_fares(), invited("cata", each(:clerk, :supervisor)).0)
-    id = complain(joined("ana"), List.filled(30, tap_at("06:00", :trunk, 100_000)))
+    id = complain(joined("ana"), List.filled(30, trunk("06:00", 100_000)))
     expect settle(clerk, id) fails e and e.kind is :forbidden
-    expect settle(supervisor, id) == :refunded(2_991_000)
+    expect settle(supervisor, id) == :refunded(2_996_800)
   })
 }
 
@@ -189,8 +189,8 @@ fn try_to_grant(clerk: TestClient, id: Str) -> Int {
 
 test "two clerks who each made a finding can't grant, until one has made them all" with scenarios {
   play(() => {
-    ((_, cata, ana), dario) = (open_desk(flat_tariff), invited("dario", :clerk).0)
-    id = complain(ana, [tap_at("07:00", :trunk, 32_000), tap_at("07:30", :zonal, 3200)])
+    ((_, cata, ana), dario) = (open_desk(), invited("dario", :clerk).0)
+    id = complain(ana, [large_tap(), zonal("07:30")])
     cata.send(Server.checks.mark(look_up(cata, id, 0), :confirmed))
     dario.send(Server.checks.mark(look_up(dario, id, 1), :confirmed))
     expect try_to_grant(cata, id) == 403 and try_to_grant(dario, id) == 403
@@ -203,18 +203,18 @@ test "two clerks who each made a finding can't grant, until one has made them al
 }
 
 test "any kind of finding bars a large grant, unless it has been undone" with scenarios {
-  evening = tap_at("18:00", :trunk, 3200)
+  evening = trunk("18:00")
   finding: Finding? =
-    each(some(:confirmed), some(:corrected(tap_at("18:05", :trunk, 3200))), some(:not_found), none)
+    each(some(:confirmed), some(:corrected(trunk("18:05"))), some(:not_found), none)
   is_undone = each(false, true)
   play(() => {
     (sara, cata, ana) = open_desk()
-    id = complain(ana, [tap_at("07:00", :trunk, 32_000), evening])
+    id = complain(ana, [large_tap(), evening])
     sara.send(Server.checks.mark(look_up(sara, id, 0), :confirmed))
     if finding is some(found) {
       cata.send(Server.checks.mark(look_up(cata, id, 1), found))
     } else {
-      cata.send(Server.checks.add_tap(Seen.of(details_of(cata, id)), tap_at("12:00", :trunk, 3200)))
+      cata.send(Server.checks.add_tap(Seen.of(details_of(cata, id)), trunk("12:00")))
     }
 
     if is_undone {
@@ -230,7 +230,7 @@ test "a large grant races a finding by the same clerk, and just one of them is s
     with scenarios {
   play(() => {
     (sara, cata, ana) = open_desk()
-    id = complain(ana, [tap_at("07:00", :trunk, 32_000)])
+    id = complain(ana, [large_tap()])
     confirm_all(sara, id)
 
     // Confirming it afresh leaves the complaint looking just as it did.
@@ -247,7 +247,7 @@ test "a large grant races a finding by the same clerk, and just one of them is s
 test "nobody decides their own complaint, whatever their role" with scenarios {
   play(() => {
     (other, ana) = (set_fares(), invited("ana", each(:rider, :clerk, :supervisor)).0)
-    id = complain(ana, charged_twice())
+    id = complain(ana, morning())
     expect ana.send(ready_to_accept(other, id)) fails e and e.kind is :forbidden
     expect ana.send(Server.decisions.decline(seen_case(other, id), "No.")) fails e
       and e.kind is :forbidden

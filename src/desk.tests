@@ -1,6 +1,6 @@
 import test_tabs { css }
 import server/scenarios { wait }
-import ../share/samples { charged_twice, other_card, other_spaces, tap_at }
+import ../share/samples { morning, other_card, other_spaces, trunk }
 import ./checks
 import ./helpers {
   column_texts, complain, confirm_all, joined, look_up, seen_case, set_fares, settle, signed_in,
@@ -20,12 +20,12 @@ test "the queue has the longest wait first, and the closed tray the latest answe
     with scenarios, test_tabs {
   play(() => {
     (clerk, ana, beto) = (set_fares(), joined("ana"), joined("beto"))
-    _ = settle(clerk, complain(ana, charged_twice(), "2026-02-01"))
-    oldest = complain(beto, charged_twice(), card: other_card)
+    _ = settle(clerk, complain(ana, morning(), "2026-02-01"))
+    oldest = complain(beto, morning(), card: other_card)
     clerk.send(Server.checks.mark(look_up(clerk, oldest, 0), :confirmed))
     wait(21h)
-    newest = complain(ana, charged_twice(), "2026-02-20")
-    _ = settle(clerk, complain(ana, charged_twice()[..1], "2026-02-02"))
+    newest = complain(ana, morning(), "2026-02-20")
+    _ = settle(clerk, complain(ana, morning()[..1], "2026-02-02"))
 
     tab = clerk.open_tab("/desk")
     expect tab.texts(css(".stats dd")) == ["2", "21 hours ago", "1"]
@@ -43,7 +43,7 @@ test "the queue has the longest wait first, and the closed tray the latest answe
     tab.click("Closed")
     expect column_texts(tab, 5) == ["Nothing owed", "Refunded"]
       and column_texts(tab, 6) == ["–", "$3,000"]
-    _ = settle(clerk, complain(ana, [tap_at("06:00", :trunk, 9000)], "2026-02-03"))
+    _ = settle(clerk, complain(ana, [trunk("06:00", 9000)], "2026-02-03"))
     tab.click("Refund")
     expect column_texts(tab, 6) == ["–", "$3,000", "$5,800"]
   })
@@ -52,10 +52,10 @@ test "the queue has the longest wait first, and the closed tray the latest answe
 test "the open list marks just the proposed refunds of over $20,000" with scenarios, test_tabs {
   play(() => {
     (clerk, ana) = (set_fares(), joined("ana"))
-    large = [tap_at("07:00", :trunk, 23_201)]
+    large = [trunk("07:00", 23_201)]
     marked = complain(ana, large, "2026-02-01")
     confirm_all(clerk, marked)
-    confirm_all(clerk, complain(ana, [tap_at("07:00", :trunk, 23_200)], "2026-02-02"))
+    confirm_all(clerk, complain(ana, [trunk("07:00", 23_200)], "2026-02-02"))
     _ = complain(ana, large, "2026-02-03")
 
     tab = clerk.open_tab("/desk")
@@ -69,8 +69,8 @@ test "the open list marks just the proposed refunds of over $20,000" with scenar
 
 test "a complaint is found by its card, its rider or its id" with scenarios, test_tabs {
   play(() => {
-    _ = complain(joined("ana"), charged_twice())
-    wanted = complain(joined("beto"), charged_twice(), card: other_card)
+    _ = complain(joined("ana"), morning())
+    wanted = complain(joined("beto"), morning(), card: other_card)
     tab = signed_in("admin").open_tab("/desk")
     tab.type(
       css("[type=search]"),
@@ -93,9 +93,8 @@ test "a complaint is found by its card, its rider or its id" with scenarios, tes
 
 test "a search takes any kind of space as a plain one, even in part of a card" with scenarios {
   play(() => {
-    _ = complain(joined("ana"), charged_twice())
-    (wanted, clerk) =
-      (complain(joined("beto"), charged_twice(), card: other_card), signed_in("admin"))
+    _ = complain(joined("ana"), morning())
+    (wanted, clerk) = (complain(joined("beto"), morning(), card: other_card), signed_in("admin"))
     for space in other_spaces {
       for plain in [" 1010 0001 5555 0042 ", "1010-0001 5555-0042", "5555 0042", "beto 0042"] {
         found = clerk.send(Server.desk.list(:open, Query { search: plain.replace(" ", space) }))

@@ -120,6 +120,6 @@ test "a visitor is shown today's fares, and not next month's" with scenarios, te
   play(() => {
     set_fares().send(Server.fares.add(day("2027-04-01"), short_window))
     tab = open_tab("/")
-    expect tab.is_visible("110 min") and tab.texts(css(".excess")) == ["+$3,000"]
+    expect tab.is_visible("110 min") and tab.texts(css(".excess")) == ["+$3,200"]
   })
 }

@@ -2,7 +2,7 @@
 // day before. It has the flat fares, and Ana's complaints with every tap confirmed by Admin.
 import test_tabs { css }
 import server/scenarios { TestClient, anonymous, checkpoint }
-import ../share/samples { charged_twice_after, day }
+import ../share/samples { day, night_and_morning }
 import ./complaints
 import ./helpers { charges, complain, invited, mailed_code, settle, signed_in }
 import ./main { play_on_store }
@@ -11,7 +11,7 @@ import ./reset
 
 const saved = embed "../test/support/first_release/"
 
-// These have the taps of `charged_twice_after`.
+// These have the taps of `night_and_morning`.
 const nothing_owed = "TGGC-92FM"  // about 2026-12-01
 const declined = "M38N-QPX9"
 const still_open = "5GMF-V39M"
@@ -55,8 +55,7 @@ test "a complaint that it left open, or that's sent again, gets today's replay" 
   play_on_store(saved, () => {
     (clerk, ana) = (returning("admin"), returning("ana"))
     expect settle(clerk, still_open) == :refunded(3000)
-    expect settle(clerk, complain(ana, charged_twice_after("00:10"), "2026-12-01"))
-      == :refunded(3000)
+    expect settle(clerk, complain(ana, night_and_morning("00:10"), "2026-12-01")) == :refunded(3000)
     expect ana.send(Server.complaints.one(nothing_owed)).status is :nothing_owed
   })
 }

@@ -13,9 +13,7 @@ import ../share/card { CardNumber }
 import ../share/entries { Entry }
 import ../share/joining { anyone_may_join }
 import ../share/outcome { Outcome }
-import ../share/samples {
-  charged_twice, day, first_day_of_fares, usual_card, usual_day, usual_tariff,
-}
+import ../share/samples { day, first_day_of_fares, morning, usual_card, usual_day, usual_tariff }
 import ../share/taps { Tap, clock_text }
 import ../share/tariff { Tariff }
 import ./account
@@ -126,7 +124,7 @@ pub fn complain(
 
 // Moves the usual complaint to the day before.
 pub fn change_of_day() -> Edit<Report> {
-  Edit.of(report_of(charged_twice()), report_of(charged_twice(), "2026-03-03"))
+  Edit.of(report_of(morning()), report_of(morning(), "2026-03-03"))
 }
 
 // Gives an open page time to show the change.

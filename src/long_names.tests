@@ -1,7 +1,7 @@
 // Lays the screens out in Chromium, with the longest names that are allowed.
 import test_tabs { BrowserTab, css, role }
 import server/scenarios { TestClient }
-import ../share/samples { charged_twice }
+import ../share/samples { morning }
 import ./helpers { complain, invited, load_day, set_fares, settle, taking_back }
 import ./main { play }
 
@@ -9,12 +9,12 @@ import ./main { play }
 fn desk_with(name: Str) -> (TestClient, TestClient, Text) {
   _ = set_fares()
   (cata, ana) = (invited("cata", :supervisor, shown_as: name).0, invited("ana", shown_as: name).0)
-  id = complain(ana, charged_twice())
+  id = complain(ana, morning())
   _ = settle(cata, id)
-  _ = complain(ana, charged_twice())
-  load_day(cata, charged_twice())
+  _ = complain(ana, morning())
+  load_day(cata, morning())
   cata.send(taking_back(cata))
-  load_day(cata, charged_twice())
+  load_day(cata, morning())
   (cata, ana, id)
 }
 

@@ -3,7 +3,7 @@ import calls { Edit }
 import tasks
 import test_tabs { css }
 import server/scenarios { wait }
-import ../share/samples { evening, flat_tariff, full_day, morning, other_card, tap_at, usual_card }
+import ../share/samples { evening, full_day, large_tap, morning, other_card, usual_card, zonal }
 import ./checks
 import ./complaints
 import ./helpers {
@@ -16,9 +16,9 @@ import ./review
 test "the records stand beside the rider's taps, and matching is in the history"
     with scenarios, test_tabs {
   play(() => {
-    (admin, cata, ana) = open_desk(flat_tariff)
+    (admin, cata, ana) = open_desk()
     id = complain(ana, morning())
-    load_day(admin, evening() + [tap_at("07:32", :zonal, 200)] + morning()[..1])
+    load_day(admin, evening() + [zonal("07:32", 200)] + morning()[..1])
     press_match(admin, id)
     load_day(admin, evening()[..1] + morning())
     tab = cata.open_tab("/desk/{id}")
@@ -43,7 +43,7 @@ test "the records stand beside the rider's taps, and matching is in the history"
 
 test "it's the main button just while a tap is unchecked" with scenarios, test_tabs {
   play(() => {
-    (admin, cata, ana) = open_desk(flat_tariff)
+    (admin, cata, ana) = open_desk()
     load_day(admin, morning())
     (tab, main_button) = (cata.open_tab("/desk/{complain(ana, morning())}"), css("main .primary"))
     expect tab.texts(main_button) == [match_button]
@@ -58,8 +58,8 @@ test "it's the main button just while a tap is unchecked" with scenarios, test_t
 
 test "every finding belongs to whoever matched last, even one that didn't change" with scenarios {
   play(() => {
-    (admin, cata, ana) = open_desk(flat_tariff)
-    (dario, large) = (invited("dario", :clerk).0, [tap_at("07:00", :trunk, 32_000)])
+    (admin, cata, ana) = open_desk()
+    (dario, large) = (invited("dario", :clerk).0, [large_tap()])
     id = complain(ana, large)
     load_day(admin, large)
     confirm_all(cata, id)
@@ -73,7 +73,7 @@ test "nothing is matched if the complaint or its records changed since the clerk
     with scenarios {
   change = each("card", "finding", "records")
   play(() => {
-    (admin, cata, ana) = open_desk(flat_tariff)
+    (admin, cata, ana) = open_desk()
     id = complain(ana, morning())
     for card in [usual_card, other_card] { load_day(admin, morning(), card: card) }
     seen = comparison(cata, id)
@@ -96,7 +96,7 @@ test "nothing is matched if the complaint or its records changed since the clerk
 test "a clerk's first press is stopped if new records came while the page was open"
     with scenarios, test_tabs {
   play(() => {
-    (admin, cata, ana) = open_desk(flat_tariff)
+    (admin, cata, ana) = open_desk()
     id = complain(ana, morning())
     load_day(admin, morning())
     tab = cata.open_tab("/desk/{id}")
@@ -111,7 +111,7 @@ test "a clerk's first press is stopped if new records came while the page was op
 
 test "two clerks who match at once add each tap once" with scenarios {
   play(() => {
-    (admin, cata, ana) = open_desk(flat_tariff)
+    (admin, cata, ana) = open_desk()
     (id, clerks) = (complain(ana, morning()), [copy admin, copy cata])
     load_day(admin, full_day())
     call = Server.checks.match_records(comparison(cata, id))
@@ -122,7 +122,7 @@ test "two clerks who match at once add each tap once" with scenarios {
 
 test "staff neither see nor match the records of their own complaint" with scenarios, test_tabs {
   play(() => {
-    (admin, cata, _) = open_desk(flat_tariff)
+    (admin, cata, _) = open_desk()
     id = complain(cata, morning())
     load_day(admin, full_day())
     expect cata.send(Server.review.one(id)).records is none
@@ -135,7 +135,7 @@ test "staff neither see nor match the records of their own complaint" with scena
 test "a day with more taps than a complaint holds is shown a page at a time"
     with scenarios, test_tabs {
   play(() => {
-    (admin, cata, ana) = open_desk(flat_tariff)
+    (admin, cata, ana) = open_desk()
     load_day(admin, List.filled(50, morning()[0]) + evening())
     tab = cata.open_tab("/desk/{complain(ana, morning())}")
     expect tab.count(css(".recorded tbody tr")) == 50

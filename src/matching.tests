@@ -1,10 +1,8 @@
 import random
 import ../share/entries { Finding }
-import ../share/samples { tap_at }
+import ../share/samples { tap_at, trunk, zonal }
 import ../share/taps { clock_text }
 import ./plain_desk { plain_match }
-
-fn trunk(clock: Str) -> Tap { tap_at(clock, :trunk, 3200) }
 
 fn listed(taps: [Tap]) -> List<Entry> {
   List.filled_by(taps.size, id => Entry { id, tap: taps[id] })
@@ -19,10 +17,9 @@ fn findings(entries: [Entry], recorded: [Tap]) -> List<Finding> {
 
 test "a tap is corrected within 10 minutes either way, and only on its own service" {
   reported = listed([trunk("07:00")])
-  near = each(trunk("06:50"), trunk("07:10"), tap_at("07:00", :trunk, 200))
+  near = each(trunk("06:50"), trunk("07:10"), trunk("07:00", 200))
   expect findings(reported, [near]) == [:corrected(near)]
-  expect findings(reported, [trunk("06:49"), trunk("07:11"), tap_at("07:00", :zonal, 3200)])
-    == [:not_found]
+  expect findings(reported, [trunk("06:49"), trunk("07:11"), zonal("07:00")]) == [:not_found]
   expect findings(listed([trunk("00:01")]), [trunk("23:59")]) == [:not_found]
 }
 
@@ -30,8 +27,7 @@ test "the nearest wins, and of two as near, the first in replay order" {
   reported = listed([trunk("07:00")])
   expect findings(reported, [trunk("06:55"), trunk("07:04")]) == [:corrected(trunk("07:04"))]
   expect findings(reported, [trunk("07:04"), trunk("06:56")]) == [:corrected(trunk("06:56"))]
-  expect findings(reported, [tap_at("07:04", :trunk, 200), trunk("07:04")])
-    == [:corrected(trunk("07:04"))]
+  expect findings(reported, [trunk("07:04", 200), trunk("07:04")]) == [:corrected(trunk("07:04"))]
 }
 
 test "the rider's earlier tap chooses first, even if a later one is nearer" {

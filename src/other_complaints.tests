@@ -4,7 +4,7 @@ import random
 import test_tabs
 import server/scenarios { TestClient, wait }
 import ../share/money { Pesos }
-import ../share/samples { flat_tariff, full_day, morning, other_card, tap_at, usual_card }
+import ../share/samples { full_day, morning, other_card, tap_at, usual_card }
 import ./checks
 import ./complaints
 import ./decisions
@@ -27,7 +27,7 @@ test "a first press doesn't shut out a complaint that has come or changed, if ot
     ("Caro files about another card", false),
   )
   play(() => {
-    ((_, cata, ana), beto, caro) = (open_desk(flat_tariff), joined("beto"), joined("caro"))
+    ((_, cata, ana), beto, caro) = (open_desk(), joined("beto"), joined("caro"))
     (id, betos) = (complain(ana, morning()), complain(beto, morning()))
     tab = cata.open_tab("/desk/{id}")
     tab.click("Confirm all 2")
@@ -126,7 +126,7 @@ test "a grant is refused just when an open complaint about its day has come or c
 ) with scenarios {
   set_time_limit(2m)
   play(() => {
-    (admin, cata, ana) = open_desk(flat_tariff)
+    (admin, cata, ana) = open_desk()
     riders = ["beto", "caro", "dario"].map(name => joined(name))
     var crowd = Crowd { rng: random.new(seed), date: "", riders, colleague: admin }
     for round in 10..16 {

@@ -1,6 +1,6 @@
 import test_tabs { css }
 import server/scenarios { TestClient, anonymous, kill, start, wait }
-import ../share/samples { evening, flat_tariff, full_day, morning, other_card, tap_at }
+import ../share/samples { evening, full_day, morning, other_card, trunk, zonal }
 import ./checks
 import ./helpers {
   complain, confirm_all, differing, invited, joined, lines_of, load_day, loading, look_up,
@@ -51,7 +51,7 @@ test "only a supervisor loads a file" with scenarios {
 test "the open list marks the complaints whose day someone else last loaded"
     with scenarios, test_tabs {
   play(() => {
-    (admin, cata, ana) = open_desk(flat_tariff)
+    (admin, cata, ana) = open_desk()
     _ = (complain(ana, morning()), complain(admin, morning()))
     _ = (complain(ana, morning(), card: other_card), complain(ana, morning(), "2026-03-05"))
     load_day(admin, full_day())
@@ -65,11 +65,11 @@ test "the open list marks the complaints whose day someone else last loaded"
 }
 
 test "a refund or “Nothing owed” needs just the recorded taps" with scenarios, test_tabs {
-  trunk = morning()[0]
-  lists: List<List<Tap>> = [[trunk], [trunk, trunk], morning() + [trunk], full_day()]
+  first = morning()[0]
+  lists: List<List<Tap>> = [[first], [first, first], morning() + [first], full_day()]
   listed = each(lists)
   play(() => {
-    (admin, cata, ana) = open_desk(flat_tariff)
+    (admin, cata, ana) = open_desk()
     id = complain(ana, listed)
     load_day(admin, morning())
     expect settle(cata, id) fails e and e.message == differing
@@ -85,7 +85,7 @@ test "a refund or “Nothing owed” needs just the recorded taps" with scenario
 
 test "“Not in the records” needs none of the rider's taps to equal a recorded one" with scenarios {
   play(() => {
-    (admin, cata, ana) = open_desk(flat_tariff)
+    (admin, cata, ana) = open_desk()
     id = complain(ana, morning())
     for position in [0, 1] {
       cata.send(Server.checks.mark(look_up(cata, id, position), :not_found))
@@ -93,14 +93,14 @@ test "“Not in the records” needs none of the rider's taps to equal a recorde
 
     load_day(admin, morning()[1..])
     expect settle(cata, id) fails e and e.message == differing
-    load_day(admin, [tap_at("07:00", :trunk, 200), tap_at("07:31", :zonal, 3200)])
+    load_day(admin, [trunk("07:00", 200), zonal("07:31")])
     expect settle(cata, id) == :not_in_records
   })
 }
 
 test "“Already refunded” needs no more than it does without records" with scenarios {
   play(() => {
-    (admin, cata, ana) = open_desk(flat_tariff)
+    (admin, cata, ana) = open_desk()
     expect settle(cata, complain(ana, morning())) == :refunded(3000)
     load_day(admin, full_day())
     expect settle(cata, complain(ana, evening())) == :already_refunded
@@ -109,8 +109,8 @@ test "“Already refunded” needs no more than it does without records" with sc
 
 test "whoever loaded the records grants $20,000, and not a peso more" with scenarios, test_tabs {
   play(() => {
-    (admin, cata, ana) = open_desk(flat_tariff)
-    (small, large) = ([tap_at("07:00", :trunk, 23_200)], [tap_at("07:00", :trunk, 23_201)])
+    (admin, cata, ana) = open_desk()
+    (small, large) = ([trunk("07:00", 23_200)], [trunk("07:00", 23_201)])
     ids = [complain(ana, small), complain(ana, large, card: other_card)]
     admin.send(loading(lines_of(small) + lines_of(large, card: other_card)))
     for id in ids { confirm_all(cata, id) }
@@ -128,10 +128,10 @@ test "whoever loaded the records grants $20,000, and not a peso more" with scena
 test "the download has each past day with an open complaint that lacks records, once"
     with scenarios {
   play(() => {
-    (admin, cata, ana) = open_desk(flat_tariff)
+    (admin, cata, ana) = open_desk()
     expect wanted(cata) == ["Card,Day"]
     _ = (complain(ana, morning()), complain(admin, evening()))
-    _ = complain(ana, [tap_at("03:00", :trunk, 3200)], "2027-03-01")
+    _ = complain(ana, [trunk("03:00")], "2027-03-01")
     _ = settle(cata, complain(ana, morning(), "2026-03-05"))
     _ = complain(ana, morning(), card: other_card)
     (usual, other) = ("1010 0001 2345 6789,2026-03-04", "1010 0001 5555 0042,2026-03-04")
@@ -173,7 +173,7 @@ test "a supervisor loads a file on the page, and reads why another is refused"
 test "a clerk gets no button to load, and a rider gets no Records screen"
     with scenarios, test_tabs {
   play(() => {
-    (_, cata, ana) = open_desk(flat_tariff)
+    (_, cata, ana) = open_desk()
     desk = cata.open_tab("/records")
     expect desk.is_visible("Download") and not desk.is_visible("Load a file…")
     expect not ana.open_tab("/complaints").is_visible("Records")

@@ -1,7 +1,9 @@
 // The owner's eight cases for loading and matching. test/largest_file.sh has the end of the last.
 import test_tabs { css }
 import server/scenarios
-import ../share/samples { evening, flat_tariff, full_day, morning, other_card, tap_at }
+import ../share/samples {
+  evening, flat_tariff, full_day, large_tap, morning, other_card, tap_at, trunk, zonal,
+}
 import ../share/taps { Tap, clock_text }
 import ../share/tariff { Service }
 import ./checks
@@ -17,13 +19,10 @@ import ./records
 import ./refunds
 import ./review
 
-fn trunk(clock: Str) -> Tap { tap_at(clock, :trunk, 3200) }
-fn zonal(clock: Str) -> Tap { tap_at(clock, :zonal, 3200) }
-
 test "1. a rider who lists only the morning is refunded for the evening too"
     with scenarios, test_tabs {
   play(() => {
-    ((admin, cata, ana), beto) = (open_desk(flat_tariff), joined("beto"))
+    ((admin, cata, ana), beto) = (open_desk(), joined("beto"))
     (first, second) = (complain(ana, morning()), complain(beto, evening()))
     _ = complain(ana, [trunk("03:00")], "2027-03-01")
     expect wanted(cata) == ["Card,Day", "1010 0001 2345 6789,2026-03-04"]
@@ -49,7 +48,7 @@ test "2. matching confirms, corrects, adds and marks not found" with scenarios, 
   play(() => {
     ((admin, cata, ana), cable) = (open_desk(flat_tariff), tap_at("18:00", :cable, 3200))
     id = complain(ana, morning() + [trunk("12:00"), cable])
-    transfer = tap_at("07:34", :zonal, 200)
+    transfer = zonal("07:34", 200)
     load_day(admin, [trunk("07:00"), zonal("07:26"), transfer, trunk(noon), cable])
     tab = after_matching(cata, id)
     expect findings(cata, id) == "{expected}, 18:00 confirmed"
@@ -85,7 +84,7 @@ test "3. one tap confirmed twice isn't paid as a double charge" with scenarios, 
 
 test "4. near guesses aren't matched until a clerk has corrected half" with scenarios, test_tabs {
   play(() => {
-    (admin, cata, ana) = open_desk(flat_tariff)
+    (admin, cata, ana) = open_desk()
     id = complain(ana, [trunk("07:01"), zonal("07:31")])
     load_day(admin, full_day())
     expect after_matching(cata, id).has_text(css("body"), "Too few taps match the records (0 of 2)")
@@ -100,7 +99,7 @@ test "4. near guesses aren't matched until a clerk has corrected half" with scen
 test "4. one tap in three is too few to match, and too many for “Not in the records”"
     with scenarios {
   play(() => {
-    (admin, cata, ana) = open_desk(flat_tariff)
+    (admin, cata, ana) = open_desk()
     id = complain(ana, [trunk("07:00"), trunk("09:00"), trunk("11:00")])
     load_day(admin, full_day())
     expect press_match(cata, id) fails e and e.message.contains("(1 of 3)")
@@ -116,7 +115,7 @@ test "4. one tap in three is too few to match, and too many for “Not in the re
 
 test "5. a file with a bad line loads nothing" with scenarios {
   play(() => {
-    (admin, cata, ana) = open_desk(flat_tariff)
+    (admin, cata, ana) = open_desk()
     id = complain(ana, morning())
     load_day(admin, evening())
     good = lines_of([trunk("07:00")])
@@ -140,7 +139,7 @@ test "5. a file with a bad line loads nothing" with scenarios {
 test "6. a later file stops a grant, and leaves a closed complaint as it was"
     with scenarios, test_tabs {
   play(() => {
-    (admin, cata, ana) = open_desk(flat_tariff)
+    (admin, cata, ana) = open_desk()
     (id, other) = (complain(ana, morning()), complain(ana, morning(), card: other_card))
     admin.send(loading(lines_of(morning()) + lines_of(evening(), card: other_card)))
     expect after_matching(cata, id).is_visible("Grant $3,000")
@@ -161,7 +160,7 @@ test "6. a later file stops a grant, and leaves a closed complaint as it was"
 
 test "7. neither the loader nor the matcher grants a large refund" with scenarios {
   play(() => {
-    ((admin, cata, ana), large) = (open_desk(flat_tariff), [tap_at("07:00", :trunk, 32_000)])
+    ((admin, cata, ana), large) = (open_desk(), [large_tap()])
     id = complain(ana, large)
     load_day(admin, large)
     press_match(cata, id)
@@ -172,7 +171,7 @@ test "7. neither the loader nor the matcher grants a large refund" with scenario
 
 test "7. a supervisor's own load isn't records for their own complaint" with scenarios, test_tabs {
   play(() => {
-    ((admin, cata, _), large) = (open_desk(flat_tariff), [tap_at("07:00", :trunk, 32_000)])
+    ((admin, cata, _), large) = (open_desk(), [large_tap()])
     id = complain(admin, large)
     load_day(admin, large)
     tab = cata.open_tab("/desk/{id}")

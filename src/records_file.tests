@@ -1,4 +1,4 @@
-import ../share/samples { day, other_card, tap_at, usual_card }
+import ../share/samples { day, other_card, tap_at, trunk, usual_card }
 import ../share/taps { Minute, clock_text }
 import ./helpers { lines_of, with_heading }
 
@@ -28,8 +28,7 @@ test "each tap is read under its own card's day" (
 }
 
 test "two equal lines are two taps" {
-  expect read_on_march_5("{top}\n{good}\n{good}").values()
-    == [List.filled(2, tap_at("07:00", :trunk, 3200))]
+  expect read_on_march_5("{top}\n{good}\n{good}").values() == [List.filled(2, trunk("07:00"))]
 }
 
 test "quotes, blank lines, Windows line ends and a byte order mark are accepted" {
@@ -42,7 +41,7 @@ test "quotes, blank lines, Windows line ends and a byte order mark are accepted"
 
   days = read_on_march_5(text)
   expect days.keys() == [(Text(usual_card), day("2026-03-04"))]
-  expect days.values() == [[tap_at("07:00", :trunk, 3200)]]
+  expect days.values() == [[trunk("07:00")]]
 }
 
 test "a wrong heading is refused" {

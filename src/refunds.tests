@@ -1,24 +1,24 @@
 import test_tabs { css }
 import server/scenarios { anonymous, wait }
-import ../share/samples { charged_twice, other_card, tap_at }
+import ../share/samples { morning, other_card, tap_at, trunk }
 import ./helpers { column_texts, complain, joined, set_fares, settle }
 import ./main { play }
 
 test "the ledger adds up what was granted, and nothing else" with scenarios, test_tabs {
   play(() => {
     (clerk, ana) = (set_fares(), joined("ana"))
-    _ = settle(clerk, complain(ana, charged_twice()))
-    expect settle(clerk, complain(ana, charged_twice())) == :already_refunded
-    _ = complain(ana, charged_twice(), "2026-02-01")
+    _ = settle(clerk, complain(ana, morning()))
+    expect settle(clerk, complain(ana, morning())) == :already_refunded
+    _ = complain(ana, morning(), "2026-02-01")
     wait(1m)
-    mixed = [tap_at("06:00", :trunk, 3000), tap_at("06:30", :cable, 1500)]
+    mixed = [trunk("06:00", 3000), tap_at("06:30", :cable, 1500)]
     last = complain(ana, mixed, "2026-02-02", other_card)
     _ = settle(clerk, last)
 
     tab = clerk.open_tab("/refunds")
     expect tab.texts(css(".amount")) == ["$3,800"] and tab.is_visible("In 2 refunds")
     expect tab.texts(css(".bars .number"))
-      == ["$3,000 on 1 tap", "$0 on 0 taps", "$0 on 0 taps", "$1,000 on 1 tap"]
+      == ["$0 on 0 taps", "$3,000 on 1 tap", "$0 on 0 taps", "$1,000 on 1 tap"]
     bar = css(".bars li:last-child progress")
     expect tab.attribute(bar, "value") == "1000" and tab.attribute(bar, "max") == "3000"
     expect tab.texts(css("tbody tr:first-child td"))
@@ -33,10 +33,10 @@ test "staff download a month's refunds, which ends at midnight in Bogotá" with 
   play(() => {
     wait(30 * 24h + 19h)  // It's now 23:00 on March 31.
     (clerk, ana) = (set_fares(), joined("ana"))
-    in_march = complain(ana, charged_twice())
+    in_march = complain(ana, morning())
     _ = settle(clerk, in_march)
     wait(1h)
-    _ = settle(clerk, complain(ana, charged_twice(), "2027-03-30"))
+    _ = settle(clerk, complain(ana, morning(), "2027-03-30"))
 
     path = "/downloads/refunds/2027-03"
     expect clerk.get(path).body.lines()[1..].map(line => Text(line.trim()))

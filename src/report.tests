@@ -1,17 +1,17 @@
 // A rider fills in the complaint form.
 import test_tabs { BrowserTab, css }
 import server/scenarios { wait }
-import ../share/samples { charged_twice, other_card, usual_day }
+import ../share/samples { morning, other_card, trunk, usual_day, zonal }
 import ./complaints
 import ./helpers { complain, joined, set_fares, settle, type_tap }
 import ./main { play }
 
-// These are the taps of `charged_twice`, with the later one first.
+// The later tap comes first, and the two differ in every field.
 fn fill_in(tab: BrowserTab) {
   tab.type("Card number", "1010-0001-2345-6789")
   tab.type("Day of travel", usual_day)
-  type_tap(tab, "Tap 1", "06:40", "trunk", "3.200")
-  type_tap(tab, "Tap 2", "06:00", "zonal", "2900")
+  type_tap(tab, "Tap 1", "07:30", "zonal", "2.900")
+  type_tap(tab, "Tap 2", "07:00", "trunk", "3200")
 }
 
 test "a complaint is saved once, as it was typed, whatever the network does"
@@ -28,7 +28,8 @@ test "a complaint is saved once, as it was typed, whatever the network does"
     tab.click("Send complaint")
     wait(45s)
     mine = ana.send(Server.complaints.mine())
-    expect mine.size == 1 and mine[0].entries.map(it => it.tap) == charged_twice()
+    expect mine.size == 1
+      and mine[0].entries.map(it => it.tap) == [trunk("07:00"), zonal("07:30", 2900)]
   })
 }
 
@@ -36,13 +37,13 @@ test "a card that's pasted with other spaces is the same card" with scenarios, t
   pasted: Text = "1010 0001 2345 6789".replace(" ", each("\u{a0}", "\u{202f}", "\t"))
   play(() => {
     (clerk, ana) = (set_fares(), joined("ana"))
-    _ = settle(clerk, complain(ana, charged_twice()))
+    _ = settle(clerk, complain(ana, morning()))
     tab = ana.open_tab("/complaints/new")
     fill_in(tab)
     tab.type("Card number", pasted)
-    tab.type("Tap 1 amount", "$\u{a0}3.200")
+    tab.type("Tap 1 amount", "$\u{a0}2.900")
     tab.click("Send complaint")
-    expect tab.texts(css(".charged-tap")) == ["06:00 Zonal bus $2,900", "06:40 Trunk bus $3,200"]
+    expect tab.texts(css(".charged-tap")) == ["07:00 Trunk bus $3,200", "07:30 Zonal bus $2,900"]
     expect settle(clerk, ana.send(Server.complaints.mine())[0].id) == :already_refunded
   })
 }
@@ -70,9 +71,9 @@ test "a rider's list has their newest complaint first, and the form recalls its 
     with scenarios, test_tabs {
   play(() => {
     ana = joined("ana")
-    first = complain(ana, charged_twice())
+    first = complain(ana, morning())
     wait(1m)
-    second = complain(ana, charged_twice()[..1], "2026-02-20", other_card)
+    second = complain(ana, morning()[..1], "2026-02-20", other_card)
     tab = ana.open_tab("/complaints")
     expect tab.texts(css(".about strong"))
       == ["Friday, February 20, 2026", "Wednesday, March 4, 2026"]
@@ -88,11 +89,11 @@ test "the form replays the taps as they're typed" with scenarios, test_tabs {
   play(() => {
     (_, tab) = (set_fares(), joined("ana").open_tab("/complaints/new"))
     fill_in(tab)
-    expect tab.texts(css(".totals dd")) == ["$6,100", "$3,100", "$3,000"]
-    tab.type("Tap 1 time", "07:51")
+    expect tab.texts(css(".totals dd")) == ["$6,100", "$3,400", "$2,700"]
+    tab.type("Tap 1 time", "08:51")
     expect tab.texts(css(".totals dd")) == ["$6,100", "$6,100", "$0"]
-    type_tap(tab, "Tap 2", "00:10", "zonal", "0")
-    expect tab.texts(css(".totals dd")) == ["$3,200", "$3,200", "$0"]
+    type_tap(tab, "Tap 2", "00:10", "trunk", "0")
+    expect tab.texts(css(".totals dd")) == ["$2,900", "$2,900", "$0"]
     tab.type("Day of travel", "2025-12-31")
     expect tab.is_visible("The desk hasn't entered that day's fares yet.")
   })
@@ -101,17 +102,17 @@ test "the form replays the taps as they're typed" with scenarios, test_tabs {
 test "a rider changes a complaint, and then withdraws it" with scenarios, test_tabs {
   play(() => {
     ana = joined("ana")
-    tab = ana.open_tab("/complaints/{complain(ana, charged_twice())}")
+    tab = ana.open_tab("/complaints/{complain(ana, morning())}")
     tab.click("Change")
     tab.click("Remove tap 1")
     tab.click("Add a tap")
-    type_tap(tab, "Tap 2", "07:10", "cable", "3500")
+    type_tap(tab, "Tap 2", "08:10", "cable", "3500")
     tab.click("Save changes")
-    expect tab.texts(css(".charged-tap")) == ["06:40 Trunk bus $3,200", "07:10 Cable car $3,500"]
+    expect tab.texts(css(".charged-tap")) == ["07:30 Zonal bus $3,200", "08:10 Cable car $3,500"]
     tab.click("Withdraw…")
     tab.click("Withdraw")
     expect tab.texts(css(".badge")) == ["Withdrawn"] and not tab.is_visible("Change")
-    _ = complain(ana, charged_twice())
+    _ = complain(ana, morning())
   })
 }
 
@@ -120,10 +121,10 @@ test "a half-written complaint comes back after a reload" with scenarios, test_t
     tab = joined("ana").open_tab("/complaints/new")
     fill_in(tab)
     tab.click("Add a tap")
-    type_tap(tab, "Tap 3", "07:10", "cable", "3500")
+    type_tap(tab, "Tap 3", "08:10", "cable", "3500")
     tab.reload()
     tab.click("Send complaint")
     expect tab.texts(css(".charged-tap"))
-      == ["06:00 Zonal bus $2,900", "06:40 Trunk bus $3,200", "07:10 Cable car $3,500"]
+      == ["07:00 Trunk bus $3,200", "07:30 Zonal bus $2,900", "08:10 Cable car $3,500"]
   })
 }

@@ -2,7 +2,7 @@
 import calls { Edit }
 import test_tabs { css }
 import server/scenarios { becomes_true, wait }
-import ../share/samples { charged_twice, other_card, tap_at }
+import ../share/samples { large_tap, morning, other_card, tap_at, trunk, zonal }
 import ./complaints
 import ./helpers {
   check_button, complain, confirm_all, details_of, invited, joined, open_desk, report_of,
@@ -15,56 +15,56 @@ import ./report { Report }
 test "the replay follows the records, and not the rider's account" with scenarios, test_tabs {
   play(() => {
     (_, cata, ana) = open_desk()
-    id = complain(ana, charged_twice() + [tap_at("07:00", :cable, 3500)])
+    id = complain(ana, morning() + [tap_at("08:00", :cable, 3500)])
     tab = cata.open_tab("/desk/{id}")
     expect tab.is_visible("0 of 3 checked") and tab.is_visible("There are no taps to replay.")
     expect tab.is_visible("1010 0001 2345 6789") and tab.is_visible("Wednesday, March 4, 2026")
 
-    tab.click("Confirm the 06:00 zonal bus")
-    tab.click("Not found: the 07:00 cable car")
+    tab.click("Confirm the 07:00 trunk bus")
+    tab.click("Not found: the 08:00 cable car")
     expect tab.is_visible("2 of 3 checked")
-    tab.click("Correct the 06:40 trunk bus")
+    tab.click("Correct the 07:30 zonal bus")
     tab.click("Save tap")
     expect tab.has_text(css("dialog"), "confirm it instead")
     tab.type("Recorded amount", "1200")
     tab.click("Save tap")
     expect tab.texts(css(".finding")) == ["Confirmed", "Corrected", "Not in the records"]
     expect tab.texts(css(".charged-tap:not(.struck)"))
-      == ["06:00 Zonal bus $2,900", "06:40 Trunk bus $1,200"]
-    expect tab.texts(css(".totals dd")) == ["$4,100", "$3,100", "$1,000"]
+      == ["07:00 Trunk bus $3,200", "07:30 Zonal bus $1,200"]
+    expect tab.texts(css(".totals dd")) == ["$4,400", "$3,400", "$1,000"]
     expect tab.texts(css(".history p")) == [
-      "cata confirmed the 06:00 zonal bus",
-      "cata couldn't find the 07:00 cable car",
-      "cata corrected the 06:40 trunk bus",
+      "cata confirmed the 07:00 trunk bus",
+      "cata couldn't find the 08:00 cable car",
+      "cata corrected the 07:30 zonal bus",
     ]
   })
 }
 
 test "a clerk pastes a correction with a no-break space" with scenarios, test_tabs {
   play(() => {
-    id = complain(joined("ana"), [tap_at("06:40", :trunk, 9000)])
+    id = complain(joined("ana"), [zonal("07:30", 9000)])
     tab = set_fares().open_tab("/desk/{id}")
-    tab.click("Correct the 06:40 trunk bus")
+    tab.click("Correct the 07:30 zonal bus")
     tab.type("Recorded amount", "$\u{a0}3.200")
     tab.click("Save tap")
-    expect tab.texts(css(".charged-tap:not(.struck)")) == ["06:40 Trunk bus $3,200"]
+    expect tab.texts(css(".charged-tap:not(.struck)")) == ["07:30 Zonal bus $3,200"]
   })
 }
 
 test "an earlier tap that the rider left out moves the window" with scenarios, test_tabs {
   play(() => {
-    id = complain(joined("ana"), charged_twice())
+    id = complain(joined("ana"), [trunk("07:00"), zonal("07:30", 2900)])
     tab = set_fares().open_tab("/desk/{id}")
     tab.click("Confirm all 2")
     tab.click("Add a tap that was left out")
-    type_tap(tab, "Recorded", "04:30", "feeder", "1000")
+    type_tap(tab, "Recorded", "05:30", "feeder", "1000")
     tab.click("Save tap")
-    expect tab.texts(css(".wrong .clock")) == ["06:00"]
+    expect tab.texts(css(".wrong .clock")) == ["07:00"]
     expect tab.texts(css(".finding")) == ["Added from the records", "Confirmed", "Confirmed"]
 
-    tab.click("Undo the 04:30 feeder bus")
-    expect tab.texts(css(".wrong .clock")) == ["06:40"] and tab.is_visible("2 of 2 checked")
-    tab.click("Undo the 06:00 zonal bus")
+    tab.click("Undo the 05:30 feeder bus")
+    expect tab.texts(css(".wrong .clock")) == ["07:30"] and tab.is_visible("2 of 2 checked")
+    tab.click("Undo the 07:00 trunk bus")
     expect tab.texts(css(".finding")) == ["Not checked", "Confirmed"]
   })
 }
@@ -73,16 +73,16 @@ test "a tap isn't confirmed for a card that the rider swapped in while the clerk
     with scenarios, test_tabs {
   play(() => {
     (clerk, ana) = (set_fares(), joined("ana"))
-    id = complain(ana, charged_twice())
+    id = complain(ana, morning())
     (desk, phone) = (clerk.open_tab("/desk/{id}"), ana.open_tab("/complaints/{id}/change"))
     phone.type("Card number", "1010 0001 5555 0042")
     phone.click("Remove tap 1")
     phone.click("Add a tap")
-    type_tap(phone, "Tap 2", "06:00", "zonal", "2900")
+    type_tap(phone, "Tap 2", "07:00", "trunk", "3200")
     phone.click("Save changes")
     expect becomes_true(15s, () => desk.is_visible("1010 0001 5555 0042"))
 
-    button = "Confirm the 06:00 zonal bus"
+    button = "Confirm the 07:00 trunk bus"
     if desk.is_visible(button) { desk.click(button) }
     expect details_of(clerk, id).entries.map(it => it.finding) == [:unchecked, :unchecked]
   })
@@ -92,11 +92,11 @@ test "whatever a rider changes, the clerk is told before any finding is saved"
     with scenarios, test_tabs {
   set_time_limit(2m)
   var changed = each(
-    report_of(charged_twice(), card: other_card),
-    report_of(charged_twice(), "2026-03-03"),
-    report_of([tap_at("06:00", :zonal, 29_000), tap_at("06:40", :trunk, 3200)]),
-    report_of([tap_at("05:59", :zonal, 2900), tap_at("06:40", :trunk, 3200)]),
-    report_of([tap_at("05:00", :cable, 3500)] + charged_twice()),
+    report_of(morning(), card: other_card),
+    report_of(morning(), "2026-03-03"),
+    report_of([trunk("07:00", 2900), zonal("07:30")]),
+    report_of([trunk("06:59"), zonal("07:30")]),
+    report_of([tap_at("05:00", :cable, 3500)] + morning()),
   )
 
   is_retyped = each(false, true)
@@ -112,9 +112,9 @@ test "whatever a rider changes, the clerk is told before any finding is saved"
 
   play(() => {
     (clerk, ana) = (set_fares(), joined("ana"))
-    id = complain(ana, charged_twice())
+    id = complain(ana, morning())
     desk = clerk.open_tab("/desk/{id}")
-    _ = ana.send(Server.complaints.amend(id, Edit.of(report_of(charged_twice()), changed)))
+    _ = ana.send(Server.complaints.amend(id, Edit.of(report_of(morning()), changed)))
     wait(15s)
     if desk.is_visible(button) { desk.click(button) }
     expect details_of(clerk, id).status is :waiting
@@ -130,22 +130,21 @@ test "a clerk gets no buttons on their own complaint, and a rider gets no desk"
     with scenarios, test_tabs {
   play(() => {
     (cata, ana) = (invited("cata", :clerk).0, joined("ana"))
-    tab = cata.open_tab("/desk/{complain(cata, charged_twice())}")
+    tab = cata.open_tab("/desk/{complain(cata, morning())}")
     expect tab.count(css(".entry")) == 2 and tab.count(css("main button")) == 0
-    expect ana.send(Server.review.one(complain(ana, charged_twice()))) fails e
-      and e.kind is :forbidden
+    expect ana.send(Server.review.one(complain(ana, morning()))) fails e and e.kind is :forbidden
   })
 }
 
 test "a clerk grants the proposed refund while the rider watches" with scenarios, test_tabs {
   play(() => {
     (_, cata, ana) = open_desk()
-    id = complain(ana, charged_twice() + [tap_at("07:00", :cable, 3500)])
+    id = complain(ana, morning() + [tap_at("08:00", :cable, 3500)])
     (desk, phone) = (cata.open_tab("/desk/{id}"), ana.open_tab("/complaints/{id}"))
-    desk.click("Not found: the 07:00 cable car")
+    desk.click("Not found: the 08:00 cable car")
     expect desk.is_visible("2 taps to check")
     expect becomes_true(15s, () => phone.is_visible("1 of 3 taps checked"))
-    expect phone.texts(css(".totals dd")) == ["$6,100", "$3,100", "$3,000"]
+    expect phone.texts(css(".totals dd")) == ["$6,400", "$3,400", "$3,000"]
 
     desk.click("Confirm all 2")
     expect desk.texts(css(".amount")) == ["$3,000"] and desk.count(css(".verdict .alert")) == 0
@@ -156,7 +155,7 @@ test "a clerk grants the proposed refund while the rider watches" with scenarios
     expect desk.is_visible("Closed on Mar 1, 2027 by cata")
       and desk.count(css(".entry button")) == 0
     expect phone.texts(css(".amount")) == ["$3,000"] and phone.is_visible("Sorry about that.")
-    expect phone.texts(css(".wrong .clock")) == ["06:40"]
+    expect phone.texts(css(".wrong .clock")) == ["07:30"]
     phone.click("My complaints")
     expect phone.texts(css(".ticket .figure")) == ["$3,000"]
   })
@@ -166,7 +165,7 @@ test "a clerk whose grant is overtaken is told that the day has been refunded"
     with scenarios, test_tabs {
   play(() => {
     (sara, cata, ana) = open_desk()
-    (anas, betos) = (complain(ana, charged_twice()), complain(joined("beto"), charged_twice()))
+    (anas, betos) = (complain(ana, morning()), complain(joined("beto"), morning()))
     confirm_all(sara, betos)
     tab = cata.open_tab("/desk/{betos}")
     expect tab.has_text(css(".verdict"), "Another open complaint")
@@ -189,13 +188,13 @@ test "a clerk whose grant is overtaken is told that the day has been refunded"
 test "a first press grants a refund just when no other complaint has come to wait for that day"
     with scenarios, test_tabs {
   set_time_limit(2m)
-  same = report_of(charged_twice())
-  reports = [same, report_of(charged_twice(), "2026-03-03"), Report { ..same, card: other_card }]
+  same = report_of(morning())
+  reports = [same, report_of(morning(), "2026-03-03"), Report { ..same, card: other_card }]
   (filed, amended, is_withdrawn) = (each(reports), each(reports), each(false, true))
   has_reached_page = each(false, true)
   play(() => {
     (sara, beto) = (set_fares(), joined("beto"))
-    id = complain(joined("ana"), charged_twice())
+    id = complain(joined("ana"), morning())
     confirm_all(sara, id)
     desk = sara.open_tab("/desk/{id}")
     if not has_reached_page {
@@ -222,7 +221,7 @@ test "a first press grants a refund just when no other complaint has come to wai
 
 test "a clerk is warned before refunding a day that isn't over" with scenarios, test_tabs {
   play(() => {
-    id = complain(joined("ana"), [tap_at("04:00", :trunk, 6400)], "2027-03-01")
+    id = complain(joined("ana"), [trunk("04:00", 6400)], "2027-03-01")
     tab = set_fares().open_tab("/desk/{id}")
     tab.click("Confirm the 04:00 trunk bus")
     expect tab.has_text(css(".verdict"), "This day isn't over.")
@@ -236,12 +235,12 @@ test "a clerk is warned before refunding a day that isn't over" with scenarios, 
 test "a clerk grants $20,000 alone, and a colleague grants a peso more" with scenarios, test_tabs {
   play(() => {
     ((_, cata, ana), dario) = (open_desk(), invited("dario", :clerk).0)
-    tab = cata.open_tab("/desk/{complain(ana, [tap_at("07:00", :trunk, 23_200)], "2026-03-03")}")
+    tab = cata.open_tab("/desk/{complain(ana, [trunk("07:00", 23_200)], "2026-03-03")}")
     tab.click("Confirm the 07:00 trunk bus")
     expect not tab.is_visible(second_person_notice)
     tab.click("Grant $20,000")
 
-    id = complain(ana, [tap_at("07:00", :trunk, 23_201)])
+    id = complain(ana, [trunk("07:00", 23_201)])
     tab.visit("/desk/{id}")
     tab.click("Confirm the 07:00 trunk bus")
     expect tab.is_visible(second_person_notice)
@@ -258,7 +257,7 @@ test "a clerk grants $20,000 alone, and a colleague grants a peso more" with sce
 
 test "a clerk who can't grant a large refund can still decline it" with scenarios, test_tabs {
   play(() => {
-    id = complain(joined("ana"), [tap_at("07:00", :trunk, 32_000)])
+    id = complain(joined("ana"), [large_tap()])
     tab = set_fares().open_tab("/desk/{id}")
     tab.click("Confirm the 07:00 trunk bus")
     tab.click("Decline…")
@@ -271,7 +270,7 @@ test "a clerk who can't grant a large refund can still decline it" with scenario
 test "declining takes a reason, which the rider reads" with scenarios, test_tabs {
   play(() => {
     ana = joined("ana")
-    id = complain(ana, charged_twice())
+    id = complain(ana, morning())
     desk = set_fares().open_tab("/desk/{id}")
     desk.click("Decline…")
     desk.click("Decline complaint")
@@ -287,8 +286,8 @@ test "after a decision, a clerk goes on to the oldest complaint that isn't their
     with scenarios, test_tabs {
   play(() => {
     clerk = set_fares()
-    _ = complain(clerk, charged_twice())
-    ids = ["ana", "beto", "ciro"].map(name => complain(joined(name), charged_twice()))
+    _ = complain(clerk, morning())
+    ids = ["ana", "beto", "ciro"].map(name => complain(joined(name), morning()))
     _ = settle(clerk, ids[0])
     tab = clerk.open_tab("/desk/{ids[0]}")
     tab.click("Next complaint")

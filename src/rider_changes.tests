@@ -2,7 +2,7 @@
 import random
 import test_tabs
 import server/scenarios
-import ../share/samples { day, flat_tariff, full_day, morning, other_card, usual_card, usual_day }
+import ../share/samples { day, full_day, morning, other_card, usual_card, usual_day }
 import ./complaints
 import ./helpers {
   amend_to, changed_again, check_button, complain, details_of, is_warned, load_day, open_desk,
@@ -22,7 +22,7 @@ test "after a rider's second change, the clerk has to look it up once more"
     (moved, false),
   )
   play(() => {
-    (admin, cata, ana) = open_desk(flat_tariff)
+    (admin, cata, ana) = open_desk()
     id = complain(ana, morning())
     load_day(admin, morning())
     tab = cata.open_tab("/desk/{id}")
@@ -42,7 +42,7 @@ test "after a rider's second change, the clerk has to look it up once more"
 
 test "a double click doesn't get past the second warning" with scenarios, test_tabs {
   play(() => {
-    (_, cata, ana) = open_desk(flat_tariff)
+    (_, cata, ana) = open_desk()
     id = complain(ana, morning())
     tab = cata.open_tab("/desk/{id}")
     amend_to(ana, id, Report { ..report_of(morning()), card: other_card })
@@ -59,7 +59,7 @@ test "a clerk only checks a complaint once they've been told of its rider's last
     with scenarios, test_tabs {
   set_time_limit(2m)
   play(() => {
-    (_, cata, ana) = open_desk(flat_tariff)
+    (_, cata, ana) = open_desk()
     var rng = random.new(seed), report = report_of(morning())
     id = ana.send(Server.complaints.file(report))
     tab = cata.open_tab("/desk/{id}")

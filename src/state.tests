@@ -4,7 +4,7 @@ import ../share/entries { Entry, Finding }
 import ../share/money { Pesos }
 import ../share/outcome { Outcome }
 import ../share/samples {
-  day, first_day_of_fares, other_card, tap_at, usual_card, usual_day, usual_tariff,
+  day, first_day_of_fares, morning, other_card, trunk, usual_card, usual_day, usual_tariff,
 }
 import ./complaint { Check, Closing, Note }
 
@@ -51,11 +51,7 @@ test "only a supervisor changes the fares" {
 
 // Under the usual fares, the second tap was charged $3,000 too much.
 fn with_findings(finding: Finding) -> Complaint {
-  entries: List<Entry> = [
-    Entry { id: 1, tap: tap_at("06:00", :zonal, 2900), finding },
-    Entry { id: 2, tap: tap_at("06:40", :trunk, 3200), finding },
-  ]
-
+  entries = List.filled_by(2, at => Entry { id: at + 1, tap: morning()[at], finding })
   Complaint { card: usual_card, day: day(usual_day), story: "", filed_at: Moment.epoch(), entries }
 }
 
@@ -196,7 +192,7 @@ test "a clerk's work is recorded in their name" {
 test "a clerk can't take a tap off with no record, or give their work another time" {
   rule = "a clerk's work is recorded in their name"
   checked = with_findings(:confirmed)
-  added = Entry { id: 3, tap: tap_at("18:00", :trunk, 0), finding: :confirmed, is_added: true }
+  added = Entry { id: 3, tap: trunk("18:00", 0), finding: :confirmed, is_added: true }
   was = Complaint { ..checked, entries: checked.entries + [added] }
   removal = Check {
     entry: Entry { ..added, finding: :unchecked },
@@ -240,7 +236,7 @@ test "a refund is what the replay proposes" {
     db => force(edit db, "ana", closed_as(:refunded(each(2999, 3001)))),
   ) == outcome_rule
 
-  unchecked = Entry { id: 3, tap: tap_at("18:00", :trunk, 3200) }
+  unchecked = Entry { id: 3, tap: trunk("18:00") }
   too_soon = Complaint { ..right, entries: right.entries + [unchecked] }
   expect refusal_to_close(before, too_soon) == outcome_rule
 
@@ -314,11 +310,11 @@ test "a complaint is closed under today's midnight rule" {
 test "a large refund takes a second person" {
   rule = "a large refund takes a second person"
   (charged, amount) = each((Pesos(23_200), 20_000), (Pesos(23_201), 20_001))
-  large = Entry { id: 1, tap: tap_at("07:00", :trunk, charged), finding: :confirmed }
-  fair = Entry { id: 2, tap: tap_at("18:00", :trunk, 3200), finding: :confirmed }
+  large = Entry { id: 1, tap: trunk("07:00", charged), finding: :confirmed }
+  fair = Entry { id: 2, tap: trunk("18:00"), finding: :confirmed }
   catas = each(
     fair,
-    Entry { ..fair, finding: :corrected(tap_at("18:05", :trunk, 3200)) },
+    Entry { ..fair, finding: :corrected(trunk("18:05")) },
     Entry { ..fair, finding: :not_found },
     Entry { ..fair, is_added: true },
   )
@@ -460,7 +456,7 @@ test "a day remembers the records that it had" {
   })
 
   expect broken == rule
-  evening = [tap_at("18:00", :trunk, 3200)]
+  evening = [trunk("18:00")]
   expect refusal(before, "sara", :supervisor, db => load_anas_day(edit db, "sara", evening)) == rule
   remove_anas_day(edit before)
   expect refusal(before, "sara", :supervisor, db => db.former_records.remove(anas_former_records))
@@ -489,7 +485,7 @@ test "loading changes no complaint" {
 test "an outcome agrees with the records" {
   var before = two_complaints(:confirmed)
   (confirmed, missing) = (with_findings(:confirmed).entries, with_findings(:not_found).entries)
-  (first, second, evening) = (confirmed[0].tap, confirmed[1].tap, tap_at("18:00", :trunk, 3200))
+  (first, second, evening) = (confirmed[0].tap, confirmed[1].tap, trunk("18:00"))
   load_anas_day(edit before, "sara", [first, second])
   expect allowed_outcomes(before, confirmed) == [:refunded(3000)]
   expect allowed_outcomes(before, each([confirmed[0], missing[1]], missing)).is_empty()
@@ -510,7 +506,7 @@ test "an outcome agrees with the records" {
 
 test "whoever loaded a complaint's records doesn't grant its large refund" {
   (charged, amount) = each((Pesos(23_200), 20_000), (Pesos(23_201), 20_001))
-  large = Entry { id: 1, tap: tap_at("07:00", :trunk, charged), finding: :confirmed }
+  large = Entry { id: 1, tap: trunk("07:00", charged), finding: :confirmed }
   closed = signed(Complaint { ..closed_as(:refunded(amount)), entries: [large] }, "dario")
   var before = two_complaints(:confirmed)
   load_anas_day(edit before, "cata", [large.tap])
@@ -521,7 +517,7 @@ test "whoever loaded a complaint's records doesn't grant its large refund" {
 }
 
 test "nor does anyone who ever loaded its day, while it has no records" {
-  large = Entry { id: 1, tap: tap_at("07:00", :trunk, 23_201), finding: :confirmed }
+  large = Entry { id: 1, tap: trunk("07:00", 23_201), finding: :confirmed }
   closed = signed(Complaint { ..closed_as(:refunded(20_001)), entries: [large] }, "dario")
   found_at = Moment.epoch()
   (loaded_by, loaded_at) = (each("cata", "sara"), each(found_at - 2h, found_at, found_at + 1h))

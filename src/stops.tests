@@ -4,7 +4,7 @@ import test_tabs { BrowserTab, css }
 import server/scenarios { TestClient, kill, start, wait }
 import ../share/entries { Finding }
 import ../share/samples {
-  day, first_day_of_fares, flat_tariff, full_day, morning, other_card, tap_at,
+  day, first_day_of_fares, full_day, morning, other_card, usual_tariff, zonal,
 }
 import ../share/tariff { Tariff }
 import ./account
@@ -28,16 +28,14 @@ test "signing in again doesn't get a grant past what changed meanwhile" with sce
     ("nothing", "$3,000", ""),
   )
   play(() => {
-    ((admin, cata, ana), beto) = (open_desk(flat_tariff), joined("beto"))
+    ((admin, cata, ana), beto) = (open_desk(), joined("beto"))
     id = complain(ana, morning())
     tab = cata.open_tab("/desk/{id}")
     tab.click("Confirm all 2")
     while_signed_out(tab, "cata", () => {
       if change == "Beto files" { _ = complain(beto, full_day()) }
       if change == "a colleague adds a tap" {
-        admin.send(
-          Server.checks.add_tap(Seen.of(details_of(admin, id)), tap_at("08:00", :trunk, 3200))
-        )
+        admin.send(Server.checks.add_tap(Seen.of(details_of(admin, id)), zonal("08:00")))
       }
     })
 
@@ -51,7 +49,7 @@ test "signing in again doesn't get a grant past what changed meanwhile" with sce
 
 test "nor a match past records that were replaced" with scenarios, test_tabs {
   play(() => {
-    (admin, cata, ana) = open_desk(flat_tariff)
+    (admin, cata, ana) = open_desk()
     id = complain(ana, morning())
     load_day(admin, morning())
     tab = cata.open_tab("/desk/{id}")
@@ -65,13 +63,13 @@ test "nor a match past records that were replaced" with scenarios, test_tabs {
 }
 
 fn shorten_window(supervisor: TestClient) {
-  shorter = Tariff { ..flat_tariff, window_minutes: 90 }
-  _ = supervisor.send(Server.fares.correct(day(first_day_of_fares), Edit.of(flat_tariff, shorter)))
+  shorter = Tariff { ..usual_tariff, window_minutes: 90 }
+  _ = supervisor.send(Server.fares.correct(day(first_day_of_fares), Edit.of(usual_tariff, shorter)))
 }
 
 test "nor the removal of fares past a colleague's correction" with scenarios, test_tabs {
   play(() => {
-    ((admin, _, _), sofia) = (open_desk(flat_tariff), invited("sofia", :supervisor).0)
+    ((admin, _, _), sofia) = (open_desk(), invited("sofia", :supervisor).0)
     tab = sofia.open_tab("/fares")
     while_signed_out(tab, "sofia", () => shorten_window(admin))
 
@@ -107,7 +105,7 @@ type Meanwhile = watching | signed_out | hidden | own_save_brings_it | own_save_
 data Scene { admin: TestClient, id: Text, tab: BrowserTab }
 
 fn set_up(button: Button) -> Scene {
-  (admin, cata, ana) = open_desk(flat_tariff)
+  (admin, cata, ana) = open_desk()
   (id, _) = (complain(ana, full_day()), complain(joined("beto"), full_day()))
   load_day(admin, full_day())
   if button is :grant | :decline | :add_tap | :undo { confirm_all(cata, id) }
@@ -328,7 +326,7 @@ test "records that now bear a complaint out stop it from being declined" with sc
 test "a rider's changes count while the clerk is signed out, and don't hide new records"
     with scenarios, test_tabs {
   play(() => {
-    (admin, cata, ana) = open_desk(flat_tariff)
+    (admin, cata, ana) = open_desk()
     id = complain(ana, morning())
     load_day(admin, morning())
     tab = cata.open_tab("/desk/{id}")

@@ -3,8 +3,7 @@ import tasks
 import test_tabs { BrowserTab, css, role }
 import server/scenarios { TestClient, kill, start, wait }
 import ../share/entries { Finding }
-import ../share/samples { flat_tariff, full_day, morning, other_card, tap_at }
-import ../share/taps { Tap }
+import ../share/samples { full_day, large_tap, morning, other_card, tap_at, trunk }
 import ./checks
 import ./complaints
 import ./decisions
@@ -31,7 +30,7 @@ fn has_notice(staff: TestClient, id: Str) -> Bool {
 test "1. a complaint whose wrong records are taken back is finished by hand"
     with scenarios, test_tabs {
   play(() => {
-    (admin, cata, ana) = open_desk(flat_tariff)
+    (admin, cata, ana) = open_desk()
     id = complain(ana, morning())
     load_day(admin, [tap_at("11:00", :cable, 3200)])
     tab = cata.open_tab("/desk/{id}")
@@ -61,7 +60,7 @@ fn overlapping_files(supervisor: TestClient, rider: TestClient) -> (Text, Text) 
 
 test "2. a day that a later file replaced keeps the later records" with scenarios {
   play(() => {
-    (admin, cata, ana) = open_desk(flat_tariff)
+    (admin, cata, ana) = open_desk()
     (a, b) = overlapping_files(admin, ana)
     was = copy cata.send(Server.records.loads())[1]
     invited("sara", :supervisor).0.send(taking_back(cata, 1))
@@ -79,7 +78,7 @@ test "2. a day that a later file replaced keeps the later records" with scenario
 
 test "2. the records that a load had replaced don't come back" with scenarios {
   play(() => {
-    (admin, cata, ana) = open_desk(flat_tariff)
+    (admin, cata, ana) = open_desk()
     (a, b) = overlapping_files(admin, ana)
     admin.send(taking_back(admin))
     expect marks(cata) == [true, false] and recorded(cata, a) == full_day()
@@ -92,7 +91,7 @@ test "2. the records that a load had replaced don't come back" with scenarios {
 test "a load with nothing left to remove is taken back too" with scenarios {
   lines: Text = each("", lines_of(full_day()))
   play(() => {
-    (admin, cata, ana) = open_desk(flat_tariff)
+    (admin, cata, ana) = open_desk()
     admin.send(loading(lines))
     load_day(admin, morning())
     admin.send(taking_back(admin, 1))
@@ -103,7 +102,7 @@ test "a load with nothing left to remove is taken back too" with scenarios {
 
 test "3. a refund stands when its records are taken back" with scenarios {
   play(() => {
-    (admin, cata, ana) = open_desk(flat_tariff)
+    (admin, cata, ana) = open_desk()
     id = complain(ana, morning())
     load_day(admin, full_day())
     press_match(cata, id)
@@ -122,7 +121,7 @@ test "3. a refund stands when its records are taken back" with scenarios {
 test "4. a match that comes after the take-back is refused, and the file loads afresh"
     with scenarios {
   play(() => {
-    (admin, cata, ana) = open_desk(flat_tariff)
+    (admin, cata, ana) = open_desk()
     id = complain(ana, morning())
     replies = (ana.send(Server.complaints.mine()), ana.send(Server.complaints.one(id)))
     load_day(admin, full_day())
@@ -142,7 +141,7 @@ test "4. a match that comes after the take-back is refused, and the file loads a
 test "each open complaint about the day has the notice, until anyone loads that day"
     with scenarios {
   play(() => {
-    (admin, cata, ana) = open_desk(flat_tariff)
+    (admin, cata, ana) = open_desk()
     load_day(admin, full_day())
     admin.send(taking_back(admin))
     ids = [
@@ -159,7 +158,7 @@ test "each open complaint about the day has the notice, until anyone loads that 
 
 test "a take-back doesn't stop a grant that was already on the screen" with scenarios {
   play(() => {
-    (admin, cata, ana) = open_desk(flat_tariff)
+    (admin, cata, ana) = open_desk()
     id = complain(ana, morning())
     load_day(admin, full_day())
     press_match(cata, id)
@@ -172,7 +171,7 @@ test "a take-back doesn't stop a grant that was already on the screen" with scen
 
 test "5. neither a clerk nor a rider takes a load back" with scenarios {
   play(() => {
-    (admin, cata, ana) = open_desk(flat_tariff)
+    (admin, cata, ana) = open_desk()
     load_day(admin, morning())
     for person in [copy cata, copy ana] {
       expect person.send(taking_back(admin)) fails e and e.kind is :forbidden
@@ -185,7 +184,7 @@ test "5. neither a clerk nor a rider takes a load back" with scenarios {
 
 test "5. of two supervisors who take back a load at once, one is refused" with scenarios {
   play(() => {
-    (admin, cata, _) = open_desk(flat_tariff)
+    (admin, cata, _) = open_desk()
     load_day(admin, morning())
     (call, supervisors) = (taking_back(cata), [copy admin, invited("sara", :supervisor).0])
     statuses = tasks.map_index(2, i => supervisors[i].post_call(call).status())
@@ -196,7 +195,7 @@ test "5. of two supervisors who take back a load at once, one is refused" with s
 
 test "a match that races a take-back is made whole or refused" with scenarios {
   play(() => {
-    (admin, cata, ana) = open_desk(flat_tariff)
+    (admin, cata, ana) = open_desk()
     id = complain(ana, morning())
     load_day(admin, full_day())
     people = [copy admin, copy cata]
@@ -211,15 +210,13 @@ test "a match that races a take-back is made whole or refused" with scenarios {
 
 // ## Large refunds
 
-fn large() -> List<Tap> { [tap_at("07:00", :trunk, 32_000)] }
-
 test "taking back their load doesn't let a supervisor grant a large refund that rests on it"
     with scenarios, test_tabs {
   (is_matched, way_out) = (each(true, false), each("colleague", "loaded again"))
   play(() => {
-    ((admin, cata, ana), sara) = (open_desk(flat_tariff), invited("sara", :supervisor).0)
-    id = complain(ana, large())
-    load_day(admin, large())
+    ((admin, cata, ana), sara) = (open_desk(), invited("sara", :supervisor).0)
+    id = complain(ana, [large_tap()])
+    load_day(admin, [large_tap()])
     if is_matched { press_match(cata, id) } else { confirm_all(cata, id) }
     admin.send(taking_back(admin))
     expect admin.open_tab("/desk/{id}").is_visible(second_person_notice)
@@ -229,7 +226,7 @@ test "taking back their load doesn't let a supervisor grant a large refund that 
     confirm_all(cata, id)
     expect settle(admin, id) fails e and e.message == second_person_notice
 
-    if way_out == "loaded again" { load_day(sara, large()) }
+    if way_out == "loaded again" { load_day(sara, [large_tap()]) }
     expect settle(if way_out == "colleague" { sara } else { admin }, id) == :refunded(28_800)
   })
 }
@@ -237,9 +234,9 @@ test "taking back their load doesn't let a supervisor grant a large refund that 
 test "nor does taking back a file that replaced it" with scenarios {
   is_own = each(true, false)
   play(() => {
-    (admin, cata, ana) = open_desk(flat_tariff)
-    id = complain(ana, large())
-    load_day(admin, large())
+    (admin, cata, ana) = open_desk()
+    id = complain(ana, [large_tap()])
+    load_day(admin, [large_tap()])
     press_match(cata, id)
     load_day(if is_own { copy admin } else { invited("sara", :supervisor).0 }, morning())
     admin.send(taking_back(admin))
@@ -249,10 +246,10 @@ test "nor does taking back a file that replaced it" with scenarios {
 
 test "nor does taking it back while a clerk is copying from it" with scenarios, test_tabs {
   play(() => {
-    ((admin, cata, ana), sofia) = (open_desk(flat_tariff), invited("sofia", :supervisor).0)
+    ((admin, cata, ana), sofia) = (open_desk(), invited("sofia", :supervisor).0)
     id = complain(ana, morning()[..1])
-    load_day(admin, large(), card: other_card)
-    load_day(sofia, large())
+    load_day(admin, [large_tap()], card: other_card)
+    load_day(sofia, [large_tap()])
     tab = cata.open_tab("/desk/{id}")
     tab.click("Correct the 07:00 trunk bus")
     tab.type("Recorded amount", "32000")
@@ -263,7 +260,7 @@ test "nor does taking it back while a clerk is copying from it" with scenarios, 
     expect sofia.open_tab("/desk/{id}").is_visible(second_person_notice)
     expect settle(sofia, id) fails e and e.message == second_person_notice
 
-    for finding in [Finding.unchecked, :corrected(large()[0])] {
+    for finding in [Finding.unchecked, :corrected(large_tap())] {
       cata.send(Server.checks.mark(look_up(cata, id, 0), finding))
     }
 
@@ -277,9 +274,9 @@ test "nor does taking it back while a clerk is copying from it" with scenarios, 
 test "a supervisor who loaded the day of their own complaint is only told that it's their own"
     with scenarios, test_tabs {
   play(() => {
-    (admin, cata, _) = open_desk(flat_tariff)
-    id = complain(admin, large())
-    load_day(admin, large())
+    (admin, cata, _) = open_desk()
+    id = complain(admin, [large_tap()])
+    load_day(admin, [large_tap()])
     confirm_all(cata, id)
     expect admin.open_tab("/desk/{id}").texts(css(".verdict .alert"))
       == ["This complaint is your own, so a colleague has to handle it."]
@@ -289,11 +286,11 @@ test "a supervisor who loaded the day of their own complaint is only told that i
 
 test "whoever loaded a day can still grant $20,000 for it" with scenarios {
   play(() => {
-    (admin, cata, ana) = open_desk(flat_tariff)
+    (admin, cata, ana) = open_desk()
     id = complain(ana, morning()[..1])
-    load_day(admin, large())
+    load_day(admin, [large_tap()])
     admin.send(taking_back(admin))
-    cata.send(Server.checks.mark(look_up(cata, id, 0), :corrected(tap_at("07:00", :trunk, 23_200))))
+    cata.send(Server.checks.mark(look_up(cata, id, 0), :corrected(trunk("07:00", 23_200))))
     expect settle(admin, id) == :refunded(20_000)
   })
 }
@@ -302,14 +299,14 @@ test "a load counts against a finding that was made before it, until a colleague
     with scenarios {
   is_taken_back_too = each(false, true)
   play(() => {
-    ((admin, cata, ana), sofia) = (open_desk(flat_tariff), invited("sofia", :supervisor).0)
-    id = complain(ana, large())
+    ((admin, cata, ana), sofia) = (open_desk(), invited("sofia", :supervisor).0)
+    id = complain(ana, [large_tap()])
     confirm_all(cata, id)
     load_day(sofia, morning())
     sofia.send(taking_back(sofia))
     expect settle(sofia, id) fails e and e.message == second_person_notice
 
-    load_day(admin, large())
+    load_day(admin, [large_tap()])
     if is_taken_back_too {
       admin.send(taking_back(admin))
       expect settle(sofia, id) fails e and e.message == second_person_notice
@@ -332,7 +329,7 @@ fn rows(tab: BrowserTab) -> List<Text> {
 test "5. a supervisor is asked first, and the list then says who took it back and when"
     with scenarios, test_tabs {
   play(() => {
-    ((admin, cata, ana), sara) = (open_desk(flat_tariff), invited("sara", :supervisor).0)
+    ((admin, cata, ana), sara) = (open_desk(), invited("sara", :supervisor).0)
     _ = overlapping_files(admin, ana)
     wait(1h)
     load_day(admin, morning(), "2026-03-05")
@@ -361,7 +358,7 @@ test "5. a supervisor is asked first, and the list then says who took it back an
 
 test "5. a supervisor whose colleague got there first is told so" with scenarios, test_tabs {
   play(() => {
-    ((admin, cata, _), sara) = (open_desk(flat_tariff), invited("sara", :supervisor).0)
+    ((admin, cata, _), sara) = (open_desk(), invited("sara", :supervisor).0)
     load_day(admin, morning())
     tab = sara.open_tab("/records")
     tab.click(first_button)
@@ -375,7 +372,7 @@ test "5. a supervisor whose colleague got there first is told so" with scenarios
 test "the question goes once the screen shows that a colleague has taken the load back"
     with scenarios, test_tabs {
   play(() => {
-    ((admin, _, _), sara) = (open_desk(flat_tariff), invited("sara", :supervisor).0)
+    ((admin, _, _), sara) = (open_desk(), invited("sara", :supervisor).0)
     load_day(admin, morning())
     tab = sara.open_tab("/records")
     tab.click(first_button)
