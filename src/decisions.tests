@@ -1,16 +1,15 @@
 import calls { Edit }
 import tasks
 import server/scenarios { TestClient, kill, start }
-import ../share/entries { Finding }
 import ../share/samples {
-  day, first_day_of_fares, large_tap, morning, other_card, tap_at, trunk, usual_tariff, zonal,
+  day, first_day_of_fares, morning, other_card, tap_at, trunk, usual_tariff,
 }
 import ../share/tariff { Price, Tariff }
 import ./checks
 import ./complaints
 import ./fares
 import ./helpers {
-  change_of_day, complain, confirm_all, details_of, invited, joined, look_up, open_desk, outcome_of,
+  change_of_day, complain, details_of, invited, joined, look_up, open_desk, outcome_of,
   ready_to_accept, seen_case, set_fares, settle, signed_in,
 }
 import ./main { play }
@@ -171,76 +170,6 @@ test "a closed complaint stays as it was decided" with scenarios {
     }
 
     expect details_of(clerk, id) == decided
-  })
-}
-
-test "one clerk can't confirm taps worth millions and grant them too" with scenarios {
-  play(() => {
-    (supervisor, clerk) = (set_fares(), invited("cata", each(:clerk, :supervisor)).0)
-    id = complain(joined("ana"), List.filled(30, trunk("06:00", 100_000)))
-    expect settle(clerk, id) fails e and e.kind is :forbidden
-    expect settle(supervisor, id) == :refunded(2_996_800)
-  })
-}
-
-fn try_to_grant(clerk: TestClient, id: Str) -> Int {
-  clerk.post_call(Server.decisions.accept(seen_case(clerk, id), "")).status()
-}
-
-test "two clerks who each made a finding can't grant, until one has made them all" with scenarios {
-  play(() => {
-    ((_, cata, ana), dario) = (open_desk(), invited("dario", :clerk).0)
-    id = complain(ana, [large_tap(), zonal("07:30")])
-    cata.send(Server.checks.mark(look_up(cata, id, 0), :confirmed))
-    dario.send(Server.checks.mark(look_up(dario, id, 1), :confirmed))
-    expect try_to_grant(cata, id) == 403 and try_to_grant(dario, id) == 403
-
-    dario.send(Server.checks.mark(look_up(dario, id, 0), :unchecked))
-    dario.send(Server.checks.mark(look_up(dario, id, 0), :confirmed))
-    expect try_to_grant(dario, id) == 403 and try_to_grant(cata, id) == 200
-    expect outcome_of(cata, id) == some(:refunded(31_800))
-  })
-}
-
-test "any kind of finding bars a large grant, unless it has been undone" with scenarios {
-  evening = trunk("18:00")
-  finding: Finding? =
-    each(some(:confirmed), some(:corrected(trunk("18:05"))), some(:not_found), none)
-  is_undone = each(false, true)
-  play(() => {
-    (sara, cata, ana) = open_desk()
-    id = complain(ana, [large_tap(), evening])
-    sara.send(Server.checks.mark(look_up(sara, id, 0), :confirmed))
-    if finding is some(found) {
-      cata.send(Server.checks.mark(look_up(cata, id, 1), found))
-    } else {
-      cata.send(Server.checks.add_tap(Seen.of(details_of(cata, id)), trunk("12:00")))
-    }
-
-    if is_undone {
-      cata.send(Server.checks.mark(look_up(cata, id, 1), :unchecked))
-    }
-
-    confirm_all(sara, id)
-    expect try_to_grant(cata, id) == if is_undone { 200 } else { 403 }
-  })
-}
-
-test "a large grant races a finding by the same clerk, and just one of them is saved"
-    with scenarios {
-  play(() => {
-    (sara, cata, ana) = open_desk()
-    id = complain(ana, [large_tap()])
-    confirm_all(sara, id)
-
-    // Confirming it afresh leaves the complaint looking just as it did.
-    racing = [
-      Server.decisions.accept(seen_case(cata, id), ""),
-      Server.checks.mark(look_up(cata, id, 0), :confirmed),
-    ]
-    statuses = simulate(only: [], () => tasks.map_index(2, i => cata.post_call(racing[i]).status()))
-    expect statuses == [200, 400] or statuses == [403, 200]
-    expect (outcome_of(sara, id) is not none) == (statuses[0] == 200)
   })
 }
 

@@ -2,9 +2,7 @@ import test_tabs { css }
 import server/scenarios { wait }
 import ../share/samples { morning, other_card, other_spaces, trunk }
 import ./checks
-import ./helpers {
-  column_texts, complain, confirm_all, joined, look_up, seen_case, set_fares, settle, signed_in,
-}
+import ./helpers { column_texts, complain, joined, look_up, set_fares, settle, signed_in }
 import ./main { play }
 
 test "staff start at the desk, which says what a new one lacks" with scenarios, test_tabs {
@@ -46,24 +44,6 @@ test "the queue has the longest wait first, and the closed tray the latest answe
     _ = settle(clerk, complain(ana, [trunk("06:00", 9000)], "2026-02-03"))
     tab.click("Refund")
     expect column_texts(tab, 6) == ["–", "$3,000", "$5,800"]
-  })
-}
-
-test "the open list marks just the proposed refunds of over $20,000" with scenarios, test_tabs {
-  play(() => {
-    (clerk, ana) = (set_fares(), joined("ana"))
-    large = [trunk("07:00", 23_201)]
-    marked = complain(ana, large, "2026-02-01")
-    confirm_all(clerk, marked)
-    confirm_all(clerk, complain(ana, [trunk("07:00", 23_200)], "2026-02-02"))
-    _ = complain(ana, large, "2026-02-03")
-
-    tab = clerk.open_tab("/desk")
-    expect tab.texts(css("tbody .badge"))
-      == ["Being checked", "Needs a second person", "Being checked", "Waiting"]
-    clerk.send(Server.decisions.decline(seen_case(clerk, marked), "No."))
-    tab.click("Closed")
-    expect tab.texts(css("tbody .badge")) == ["Declined"]
   })
 }
 

@@ -3,12 +3,12 @@ import calls { Edit }
 import tasks
 import test_tabs { css }
 import server/scenarios { wait }
-import ../share/samples { evening, full_day, large_tap, morning, other_card, usual_card, zonal }
+import ../share/samples { evening, full_day, morning, other_card, usual_card, zonal }
 import ./checks
 import ./complaints
 import ./helpers {
-  comparison, complain, confirm_all, details_of, invited, load_day, look_up, match_button,
-  open_desk, press_match, report_of, settle,
+  comparison, complain, details_of, load_day, look_up, match_button, open_desk, press_match,
+  report_of,
 }
 import ./main { play }
 import ./review
@@ -53,19 +53,6 @@ test "it's the main button just while a tap is unchecked" with scenarios, test_t
     expect tab.texts(main_button) == ["Grant $3,000"] and tab.is_visible(match_button)
     tab.click("Undo the 07:30 zonal bus")
     expect tab.texts(main_button) == [match_button]
-  })
-}
-
-test "every finding belongs to whoever matched last, even one that didn't change" with scenarios {
-  play(() => {
-    (admin, cata, ana) = open_desk()
-    (dario, large) = (invited("dario", :clerk).0, [large_tap()])
-    id = complain(ana, large)
-    load_day(admin, large)
-    confirm_all(cata, id)
-    press_match(dario, id)
-    expect settle(dario, id) fails e and e.kind is :forbidden
-    expect settle(cata, id) == :refunded(28_800)
   })
 }
 

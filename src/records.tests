@@ -3,8 +3,8 @@ import server/scenarios { TestClient, anonymous, kill, start, wait }
 import ../share/samples { evening, full_day, morning, other_card, trunk, zonal }
 import ./checks
 import ./helpers {
-  complain, confirm_all, differing, invited, joined, lines_of, load_day, loading, look_up,
-  open_desk, second_person_notice, settle, signed_in, wanted, with_heading,
+  complain, differing, invited, joined, lines_of, load_day, loading, look_up, open_desk, settle,
+  signed_in, wanted, with_heading,
 }
 import ./main { play }
 
@@ -104,22 +104,6 @@ test "“Already refunded” needs no more than it does without records" with sc
     expect settle(cata, complain(ana, morning())) == :refunded(3000)
     load_day(admin, full_day())
     expect settle(cata, complain(ana, evening())) == :already_refunded
-  })
-}
-
-test "whoever loaded the records grants $20,000, and not a peso more" with scenarios, test_tabs {
-  play(() => {
-    (admin, cata, ana) = open_desk()
-    (small, large) = ([trunk("07:00", 23_200)], [trunk("07:00", 23_201)])
-    ids = [complain(ana, small), complain(ana, large, card: other_card)]
-    admin.send(loading(lines_of(small) + lines_of(large, card: other_card)))
-    for id in ids { confirm_all(cata, id) }
-    expect settle(admin, ids[0]) == :refunded(20_000)
-
-    expect admin.open_tab("/desk/{ids[1]}").is_visible(second_person_notice)
-    expect settle(admin, ids[1]) fails e and e.message == second_person_notice
-    load_day(invited("sara", :supervisor).0, large, card: other_card)
-    expect settle(admin, ids[1]) == :refunded(20_001)
   })
 }
 

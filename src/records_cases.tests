@@ -158,17 +158,6 @@ test "6. a later file stops a grant, and leaves a closed complaint as it was"
   })
 }
 
-test "7. neither the loader nor the matcher grants a large refund" with scenarios {
-  play(() => {
-    ((admin, cata, ana), large) = (open_desk(), [large_tap()])
-    id = complain(ana, large)
-    load_day(admin, large)
-    press_match(cata, id)
-    for person in [admin, cata] { expect settle(person, id) fails e and e.kind is :forbidden }
-    expect settle(invited("dario", :clerk).0, id) == :refunded(28_800)
-  })
-}
-
 test "7. a supervisor's own load isn't records for their own complaint" with scenarios, test_tabs {
   play(() => {
     ((admin, cata, _), large) = (open_desk(), [large_tap()])

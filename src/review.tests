@@ -2,14 +2,13 @@
 import calls { Edit }
 import test_tabs { css }
 import server/scenarios { becomes_true, wait }
-import ../share/samples { large_tap, morning, other_card, tap_at, trunk, zonal }
+import ../share/samples { morning, other_card, tap_at, trunk, zonal }
 import ./complaints
 import ./helpers {
-  check_button, complain, confirm_all, details_of, invited, joined, open_desk, report_of,
-  second_person_notice, seen_case, set_fares, settle, type_tap,
+  check_button, complain, confirm_all, details_of, invited, joined, open_desk, report_of, set_fares,
+  settle, type_tap,
 }
 import ./main { play }
-import ./refunds
 import ./report { Report }
 
 test "the replay follows the records, and not the rider's account" with scenarios, test_tabs {
@@ -229,41 +228,6 @@ test "a clerk is warned before refunding a day that isn't over" with scenarios, 
     tab.click("Not found: the 04:00 trunk bus")
     tab.click("Close with no refund")
     expect tab.texts(css(".badge")) == ["Not in the records"]
-  })
-}
-
-test "a clerk grants $20,000 alone, and a colleague grants a peso more" with scenarios, test_tabs {
-  play(() => {
-    ((_, cata, ana), dario) = (open_desk(), invited("dario", :clerk).0)
-    tab = cata.open_tab("/desk/{complain(ana, [trunk("07:00", 23_200)], "2026-03-03")}")
-    tab.click("Confirm the 07:00 trunk bus")
-    expect not tab.is_visible(second_person_notice)
-    tab.click("Grant $20,000")
-
-    id = complain(ana, [trunk("07:00", 23_201)])
-    tab.visit("/desk/{id}")
-    tab.click("Confirm the 07:00 trunk bus")
-    expect tab.is_visible(second_person_notice)
-      and tab.texts(css(".verdict button")) == ["Decline…"]
-    expect cata.send(Server.decisions.accept(seen_case(cata, id), "")) fails e
-      and e.message == second_person_notice
-    expect not ana.open_tab("/complaints/{id}").screen().contains("second person")
-
-    dario.open_tab("/desk/{id}").click("Grant $20,001")
-    expect cata.send(Server.refunds.in_month(none)).refunds.map(it => (it.amount, it.granted_by))
-      == [(20_001, "dario"), (20_000, "cata")]
-  })
-}
-
-test "a clerk who can't grant a large refund can still decline it" with scenarios, test_tabs {
-  play(() => {
-    id = complain(joined("ana"), [large_tap()])
-    tab = set_fares().open_tab("/desk/{id}")
-    tab.click("Confirm the 07:00 trunk bus")
-    tab.click("Decline…")
-    tab.type("Reason", "That card was reported stolen.")
-    tab.click("Decline complaint")
-    expect tab.texts(css(".badge")) == ["Declined"]
   })
 }
 

@@ -332,6 +332,35 @@ test "a large refund takes a second person" {
   }
 }
 
+test "whoever loaded a complaint's records doesn't grant its large refund" {
+  (charged, amount) = each((Pesos(23_200), 20_000), (Pesos(23_201), 20_001))
+  large = Entry { id: 1, tap: trunk("07:00", charged), finding: :confirmed }
+  closed = signed(Complaint { ..closed_as(:refunded(amount)), entries: [large] }, "dario")
+  var before = two_complaints(:confirmed)
+  load_anas_day(edit before, "cata", [large.tap])
+  expect refusal_to_close(before, closed)
+    == if amount == 20_000 { "" } else { "a large refund takes a second person" }
+  load_anas_day(edit before, "sara", [large.tap])
+  expect refusal_to_close(before, closed) == ""
+}
+
+test "while a complaint has no records, nobody who ever loaded its day grants its large refund" {
+  large = Entry { id: 1, tap: trunk("07:00", 23_201), finding: :confirmed }
+  closed = signed(Complaint { ..closed_as(:refunded(20_001)), entries: [large] }, "dario")
+  found_at = Moment.epoch()
+  (loaded_by, loaded_at) = (each("cata", "sara"), each(found_at - 2h, found_at, found_at + 1h))
+  (card, latest_loader) = (each(usual_card, other_card), each("", "ana", "sara"))
+  var before = two_complaints(:confirmed)
+  before.loads.put("0", Load { ..saras_load, loaded_by, loaded_at })
+  before.former_records.put((Text(card), closed.day, "0"), loaded_at + 1h)
+
+  // Ana is its rider, so only Sara's load gives it records.
+  if latest_loader != "" { load_anas_day(edit before, latest_loader, [large.tap]) }
+  is_barred = loaded_by == "cata" and card == usual_card and latest_loader != "sara"
+  expect refusal_to_close(before, closed)
+    == if is_barred { "a large refund takes a second person" } else { "" }
+}
+
 test "only a refund uses up a card's day" {
   rule = "only a refund uses up a card's day"
   var before = two_complaints(:confirmed)
@@ -502,33 +531,4 @@ test "an outcome agrees with the records" {
   // Its own rider's load isn't records.
   load_anas_day(edit before, "ana", [evening])
   expect allowed_outcomes(before, confirmed) == [:refunded(3000)]
-}
-
-test "whoever loaded a complaint's records doesn't grant its large refund" {
-  (charged, amount) = each((Pesos(23_200), 20_000), (Pesos(23_201), 20_001))
-  large = Entry { id: 1, tap: trunk("07:00", charged), finding: :confirmed }
-  closed = signed(Complaint { ..closed_as(:refunded(amount)), entries: [large] }, "dario")
-  var before = two_complaints(:confirmed)
-  load_anas_day(edit before, "cata", [large.tap])
-  expect refusal_to_close(before, closed)
-    == if amount == 20_000 { "" } else { "a large refund takes a second person" }
-  load_anas_day(edit before, "sara", [large.tap])
-  expect refusal_to_close(before, closed) == ""
-}
-
-test "nor does anyone who ever loaded its day, while it has no records" {
-  large = Entry { id: 1, tap: trunk("07:00", 23_201), finding: :confirmed }
-  closed = signed(Complaint { ..closed_as(:refunded(20_001)), entries: [large] }, "dario")
-  found_at = Moment.epoch()
-  (loaded_by, loaded_at) = (each("cata", "sara"), each(found_at - 2h, found_at, found_at + 1h))
-  (card, latest_loader) = (each(usual_card, other_card), each("", "ana", "sara"))
-  var before = two_complaints(:confirmed)
-  before.loads.put("0", Load { ..saras_load, loaded_by, loaded_at })
-  before.former_records.put((Text(card), closed.day, "0"), loaded_at + 1h)
-
-  // Ana is its rider, so only Sara's load gives it records.
-  if latest_loader != "" { load_anas_day(edit before, latest_loader, [large.tap]) }
-  is_barred = loaded_by == "cata" and card == usual_card and latest_loader != "sara"
-  expect refusal_to_close(before, closed)
-    == if is_barred { "a large refund takes a second person" } else { "" }
 }

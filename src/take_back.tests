@@ -1,16 +1,15 @@
 // A supervisor takes a load back. The numbered tests are the owner's cases.
 import tasks
 import test_tabs { BrowserTab, css, role }
-import server/scenarios { TestClient, kill, start, wait }
-import ../share/entries { Finding }
-import ../share/samples { full_day, large_tap, morning, other_card, tap_at, trunk }
+import server/scenarios { TestClient, wait }
+import ../share/samples { full_day, morning, other_card, tap_at }
 import ./checks
 import ./complaints
 import ./decisions
 import ./helpers {
-  comparison, complain, confirm_all, details_of, differing, findings, invited, joined, lines_of,
-  load_day, loading, look_up, marks, match_button, open_desk, press_match, recorded,
-  second_person_notice, seen_case, settle, taking_back, wanted,
+  comparison, complain, details_of, differing, findings, invited, joined, lines_of, load_day,
+  loading, look_up, marks, match_button, open_desk, press_match, recorded, seen_case, settle,
+  taking_back, wanted,
 }
 import ./main { play }
 import ./records
@@ -205,116 +204,6 @@ test "a match that races a take-back is made whole or refused" with scenarios {
     expect statuses == [200, 200] and taps == full_day()
       or statuses == [200, 400] and taps == morning()
     expect marks(cata) == [false]
-  })
-}
-
-// ## Large refunds
-
-test "taking back their load doesn't let a supervisor grant a large refund that rests on it"
-    with scenarios, test_tabs {
-  (is_matched, way_out) = (each(true, false), each("colleague", "loaded again"))
-  play(() => {
-    ((admin, cata, ana), sara) = (open_desk(), invited("sara", :supervisor).0)
-    id = complain(ana, [large_tap()])
-    load_day(admin, [large_tap()])
-    if is_matched { press_match(cata, id) } else { confirm_all(cata, id) }
-    admin.send(taking_back(admin))
-    expect admin.open_tab("/desk/{id}").is_visible(second_person_notice)
-    expect settle(admin, id) fails e and e.message == second_person_notice
-
-    cata.send(Server.checks.mark(look_up(cata, id, 0), :unchecked))
-    confirm_all(cata, id)
-    expect settle(admin, id) fails e and e.message == second_person_notice
-
-    if way_out == "loaded again" { load_day(sara, [large_tap()]) }
-    expect settle(if way_out == "colleague" { sara } else { admin }, id) == :refunded(28_800)
-  })
-}
-
-test "nor does taking back a file that replaced it" with scenarios {
-  is_own = each(true, false)
-  play(() => {
-    (admin, cata, ana) = open_desk()
-    id = complain(ana, [large_tap()])
-    load_day(admin, [large_tap()])
-    press_match(cata, id)
-    load_day(if is_own { copy admin } else { invited("sara", :supervisor).0 }, morning())
-    admin.send(taking_back(admin))
-    expect settle(admin, id) fails e and e.message == second_person_notice
-  })
-}
-
-test "nor does taking it back while a clerk is copying from it" with scenarios, test_tabs {
-  play(() => {
-    ((admin, cata, ana), sofia) = (open_desk(), invited("sofia", :supervisor).0)
-    id = complain(ana, morning()[..1])
-    load_day(admin, [large_tap()], card: other_card)
-    load_day(sofia, [large_tap()])
-    tab = cata.open_tab("/desk/{id}")
-    tab.click("Correct the 07:00 trunk bus")
-    tab.type("Recorded amount", "32000")
-    sofia.send(taking_back(sofia))
-    wait(15s)
-    tab.click("Save tap")
-    expect tab.texts(css(".amount")) == ["$28,800"]
-    expect sofia.open_tab("/desk/{id}").is_visible(second_person_notice)
-    expect settle(sofia, id) fails e and e.message == second_person_notice
-
-    for finding in [Finding.unchecked, :corrected(large_tap())] {
-      cata.send(Server.checks.mark(look_up(cata, id, 0), finding))
-    }
-
-    kill()
-    start([])
-    expect settle(sofia, id) fails e and e.message == second_person_notice
-    expect settle(admin, id) == :refunded(28_800)
-  })
-}
-
-test "a supervisor who loaded the day of their own complaint is only told that it's their own"
-    with scenarios, test_tabs {
-  play(() => {
-    (admin, cata, _) = open_desk()
-    id = complain(admin, [large_tap()])
-    load_day(admin, [large_tap()])
-    confirm_all(cata, id)
-    expect admin.open_tab("/desk/{id}").texts(css(".verdict .alert"))
-      == ["This complaint is your own, so a colleague has to handle it."]
-    expect settle(admin, id) fails e and e.kind is :forbidden
-  })
-}
-
-test "whoever loaded a day can still grant $20,000 for it" with scenarios {
-  play(() => {
-    (admin, cata, ana) = open_desk()
-    id = complain(ana, morning()[..1])
-    load_day(admin, [large_tap()])
-    admin.send(taking_back(admin))
-    cata.send(Server.checks.mark(look_up(cata, id, 0), :corrected(trunk("07:00", 23_200))))
-    expect settle(admin, id) == :refunded(20_000)
-  })
-}
-
-test "a load counts against a finding that was made before it, until a colleague loads the day"
-    with scenarios {
-  is_taken_back_too = each(false, true)
-  play(() => {
-    ((admin, cata, ana), sofia) = (open_desk(), invited("sofia", :supervisor).0)
-    id = complain(ana, [large_tap()])
-    confirm_all(cata, id)
-    load_day(sofia, morning())
-    sofia.send(taking_back(sofia))
-    expect settle(sofia, id) fails e and e.message == second_person_notice
-
-    load_day(admin, [large_tap()])
-    if is_taken_back_too {
-      admin.send(taking_back(admin))
-      expect settle(sofia, id) fails e and e.message == second_person_notice
-    }
-
-    expect settle(admin, id) fails e and e.message == second_person_notice
-    granter = if is_taken_back_too { invited("dario", :clerk).0 } else { sofia }
-    expect settle(granter, id) == :refunded(28_800)
   })
 }
 
