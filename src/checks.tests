@@ -31,19 +31,6 @@ test "nobody checks their own taps, whatever their role" with scenarios {
   })
 }
 
-test "a clerk whose screen is out of date doesn't undo another's finding" with scenarios {
-  play(() => {
-    (cata, sara) = (invited("cata", :clerk).0, signed_in("admin"))
-    id = complain(joined("ana"), morning())
-    (first_tap, whole) = (look_up(cata, id, 0), Seen.of(details_of(cata, id)))
-    sara.send(Server.checks.mark(first_tap, :not_found))
-    expect cata.send(Server.checks.mark(first_tap, :confirmed)) fails e
-      and e.code == "changed_elsewhere"
-    expect cata.send(Server.checks.confirm_unchecked(whole)) fails e
-      and e.code == "changed_elsewhere"
-  })
-}
-
 test "two clerks who add the same tap at once add it once" with scenarios {
   play(() => {
     clerks = [invited("cata", :clerk).0, signed_in("admin")]

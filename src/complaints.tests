@@ -110,17 +110,6 @@ test "a complaint can't be changed once checking begins, or withdrawn once it's 
   })
 }
 
-test "a tap isn't confirmed if the rider has swapped the day under the clerk" with scenarios {
-  play(() => {
-    (clerk, ana) = (set_fares(), joined("ana"))
-    id = complain(ana, morning())
-    seen = look_up(clerk, id, 0)
-    _ = ana.send(Server.complaints.amend(id, change_of_day()))
-    expect clerk.send(Server.checks.mark(seen, :confirmed)) fails e
-      and e.code == "changed_elsewhere"
-  })
-}
-
 test "a complaint whose id is taken gets a spare one" {
   var db = State {}
   db.complaints.insert("CCCC-CCCC", Private("ana", report_of([]).to_complaint(Moment.epoch())))

@@ -1,25 +1,13 @@
-import calls { Edit }
 import tasks
-import server/scenarios { TestClient, kill, start }
-import ../share/samples {
-  day, first_day_of_fares, morning, other_card, tap_at, trunk, usual_tariff,
-}
-import ../share/tariff { Price, Tariff }
+import server/scenarios { kill, start }
+import ../share/samples { morning, other_card, tap_at, trunk }
 import ./checks
 import ./complaints
-import ./fares
 import ./helpers {
-  change_of_day, complain, details_of, invited, joined, look_up, open_desk, outcome_of,
+  complain, details_of, invited, joined, look_up, make_zonal_transfers_free, open_desk, outcome_of,
   ready_to_accept, seen_case, set_fares, settle, signed_in,
 }
 import ./main { play }
-
-fn make_zonal_transfers_free(supervisor: TestClient) {
-  corrected = Tariff { ..usual_tariff, zonal: Price { full: 2900, transfer: 0 } }
-  _ = supervisor.send(
-    Server.fares.correct(day(first_day_of_fares), Edit.of(usual_tariff, corrected))
-  )
-}
 
 test "a card's day is refunded once, whoever asks, and even after a restart" with scenarios {
   play(() => {
@@ -91,42 +79,6 @@ test "nothing is granted until every tap is checked and the day has fares" with 
     expect clerk.send(Server.decisions.accept(seen_case(clerk, id), "")) fails e
       and e.message == "Check every tap first."
     expect settle(clerk, id) fails e and e.message.contains("enter that day's fares")
-  })
-}
-
-test "a clerk can't choose the amount, or grant one that has changed since they looked"
-    with scenarios {
-  play(() => {
-    (clerk, id) = (set_fares(), complain(joined("ana"), morning()))
-    grant = ready_to_accept(clerk, id)
-    forged = Case { ..seen_case(clerk, id).value, proposal: :close(:refunded(90_000)) }
-    expect clerk.send(Server.decisions.accept(Seen.of(forged), "")) fails e
-      and e.code == "changed_elsewhere"
-    make_zonal_transfers_free(clerk)
-    expect clerk.send(grant) fails e and e.message.contains("the fares have changed")
-    expect settle(clerk, id) == :refunded(3200)
-  })
-}
-
-test "a refund isn't granted by a clerk who hasn't been warned of another open complaint"
-    with scenarios {
-  play(() => {
-    (clerk, id) = (set_fares(), complain(joined("ana"), morning()))
-    grant = ready_to_accept(clerk, id)
-    fuller = complain(joined("beto"), morning() + [tap_at("08:00", :cable, 3500)])
-    expect clerk.send(grant) fails e and e.message.contains("other open complaints")
-    expect settle(clerk, fuller) == :refunded(6000)
-  })
-}
-
-test "a complaint isn't declined if it has changed since the clerk looked" with scenarios {
-  play(() => {
-    (clerk, ana) = (set_fares(), joined("ana"))
-    id = complain(ana, morning())
-    seen = seen_case(clerk, id)
-    _ = ana.send(Server.complaints.amend(id, change_of_day()))
-    expect clerk.send(Server.decisions.decline(seen, "That's the wrong day.")) fails e
-      and e.code == "changed_elsewhere"
   })
 }
 

@@ -1,7 +1,9 @@
 import test_tabs { BrowserTab, css, open_tab }
 import server/scenarios { anonymous, wait }
 import ../share/samples { day, first_day_of_fares, usual_tariff }
-import ./helpers { invited, joined, set_fares, signed_in }
+import ./helpers {
+  invited, joined, open_desk, set_fares, shorten_window, signed_in, while_signed_out,
+}
 import ./main { play }
 
 const short_window = Tariff { ..usual_tariff, window_minutes: 20 }
@@ -99,6 +101,22 @@ test "fares aren't corrected or removed from a screen that's out of date" with s
       and e.code == "changed_elsewhere"
     expect supervisor.send(Server.fares.remove(Seen.of(seen))) fails e
       and e.code == "changed_elsewhere"
+  })
+}
+
+test "signing in again doesn't get the removal of fares past a colleague's correction"
+    with scenarios, test_tabs {
+  play(() => {
+    ((admin, _, _), sofia) = (open_desk(), invited("sofia", :supervisor).0)
+    tab = sofia.open_tab("/fares")
+    while_signed_out(tab, "sofia", () => shorten_window(admin))
+
+    for periods_left in [1, 0] {
+      tab.click("Remove the fares from Jan 1, 2026")
+      tab.click(css("dialog button", text: "Remove"))
+      wait(1s)
+      expect admin.send(Server.fares.periods()).size == periods_left
+    }
   })
 }
 

@@ -15,7 +15,7 @@ import ../share/joining { anyone_may_join }
 import ../share/outcome { Outcome }
 import ../share/samples { day, first_day_of_fares, morning, usual_card, usual_day, usual_tariff }
 import ../share/taps { Tap, clock_text }
-import ../share/tariff { Tariff }
+import ../share/tariff { Price, Tariff }
 import ./account
 import ./checks { Comparison, Lookup }
 import ./complaints
@@ -100,6 +100,18 @@ pub fn set_fares(tariff: Tariff = usual_tariff) -> TestClient {
 // The same, and returns a clerk and a rider too: Admin, Cata and Ana.
 pub fn open_desk(tariff: Tariff = usual_tariff) -> (TestClient, TestClient, TestClient) {
   (set_fares(tariff), invited("cata", :clerk).0, joined("ana"))
+}
+
+pub fn shorten_window(supervisor: TestClient) {
+  shorter = Tariff { ..usual_tariff, window_minutes: 90 }
+  _ = supervisor.send(Server.fares.correct(day(first_day_of_fares), Edit.of(usual_tariff, shorter)))
+}
+
+pub fn make_zonal_transfers_free(supervisor: TestClient) {
+  corrected = Tariff { ..usual_tariff, zonal: Price { full: 2900, transfer: 0 } }
+  _ = supervisor.send(
+    Server.fares.correct(day(first_day_of_fares), Edit.of(usual_tariff, corrected))
+  )
 }
 
 // ## Complaining
@@ -250,8 +262,6 @@ pub fn wanted(staff: TestClient) -> List<Text> {
 pub const match_button = "Match with the records"
 pub const second_person_notice = "A refund over $20,000 needs a second person"
 pub const differing = "These findings differ from the records"
-pub const check_button = "Check it as it is now"
-pub const changed_again = "The rider has changed it again. Look it up once more."
 
 pub fn type_tap(tab: BrowserTab, name: Str, clock: Str, service: Str, amount: Str) {
   tab.type("{name} time", clock)
@@ -280,11 +290,4 @@ pub fn press_grant(tab: BrowserTab, amount: Str = "$3,000") -> Text? {
   tab.click("Grant {amount}")
   if tab.texts(css("header .badge")) == ["Refunded"] { return none }
   tab.texts(css("[role=alert]")).join(" ")
-}
-
-// Whether the warning stands in place of every button that would mark or match a tap.
-pub fn is_warned(tab: BrowserTab) -> Bool {
-  has_warning = tab.screen().contains("The rider has changed the card, the day or the taps")
-  expect has_warning == (tab.texts(css(".with-aside > div button")) == [check_button])
-  has_warning
 }

@@ -1,14 +1,11 @@
 // A clerk presses "Match with the records".
-import calls { Edit }
 import tasks
 import test_tabs { css }
 import server/scenarios { wait }
-import ../share/samples { evening, full_day, morning, other_card, usual_card, zonal }
+import ../share/samples { evening, full_day, morning, zonal }
 import ./checks
-import ./complaints
 import ./helpers {
-  comparison, complain, details_of, load_day, look_up, match_button, open_desk, press_match,
-  report_of,
+  comparison, complain, details_of, load_day, match_button, open_desk, press_match,
 }
 import ./main { play }
 import ./review
@@ -53,46 +50,6 @@ test "it's the main button just while a tap is unchecked" with scenarios, test_t
     expect tab.texts(main_button) == ["Grant $3,000"] and tab.is_visible(match_button)
     tab.click("Undo the 07:30 zonal bus")
     expect tab.texts(main_button) == [match_button]
-  })
-}
-
-test "nothing is matched if the complaint or its records changed since the clerk looked"
-    with scenarios {
-  change = each("card", "finding", "records")
-  play(() => {
-    (admin, cata, ana) = open_desk()
-    id = complain(ana, morning())
-    for card in [usual_card, other_card] { load_day(admin, morning(), card: card) }
-    seen = comparison(cata, id)
-    if change == "card" {
-      (was, moved) = (report_of(morning()), report_of(morning(), card: other_card))
-      _ = ana.send(Server.complaints.amend(id, Edit.of(was, moved)))
-    }
-
-    if change == "finding" {
-      admin.send(Server.checks.mark(look_up(admin, id, 0), :not_found))
-    }
-
-    if change == "records" { load_day(admin, full_day()) }
-    before = cata.send(Server.review.one(id))
-    expect cata.send(Server.checks.match_records(seen)) fails e and e.code == "changed_elsewhere"
-    expect cata.send(Server.review.one(id)) == before
-  })
-}
-
-test "a clerk's first press is stopped if new records came while the page was open"
-    with scenarios, test_tabs {
-  play(() => {
-    (admin, cata, ana) = open_desk()
-    id = complain(ana, morning())
-    load_day(admin, morning())
-    tab = cata.open_tab("/desk/{id}")
-    load_day(admin, full_day())
-    wait(15s)
-    tab.click(match_button)
-    expect details_of(cata, id).status is :waiting and tab.has_text(css("body"), "changed")
-    tab.click(match_button)
-    expect tab.texts(css(".amount")) == ["$6,000"]
   })
 }
 

@@ -1,15 +1,9 @@
 // A clerk checks and decides a complaint on the page.
-import calls { Edit }
 import test_tabs { css }
 import server/scenarios { becomes_true, wait }
-import ../share/samples { morning, other_card, tap_at, trunk, zonal }
-import ./complaints
-import ./helpers {
-  check_button, complain, confirm_all, details_of, invited, joined, open_desk, report_of, set_fares,
-  settle, type_tap,
-}
+import ../share/samples { morning, tap_at, trunk, zonal }
+import ./helpers { complain, invited, joined, open_desk, set_fares, settle, type_tap }
 import ./main { play }
-import ./report { Report }
 
 test "the replay follows the records, and not the rider's account" with scenarios, test_tabs {
   play(() => {
@@ -68,63 +62,6 @@ test "an earlier tap that the rider left out moves the window" with scenarios, t
   })
 }
 
-test "a tap isn't confirmed for a card that the rider swapped in while the clerk looked it up"
-    with scenarios, test_tabs {
-  play(() => {
-    (clerk, ana) = (set_fares(), joined("ana"))
-    id = complain(ana, morning())
-    (desk, phone) = (clerk.open_tab("/desk/{id}"), ana.open_tab("/complaints/{id}/change"))
-    phone.type("Card number", "1010 0001 5555 0042")
-    phone.click("Remove tap 1")
-    phone.click("Add a tap")
-    type_tap(phone, "Tap 2", "07:00", "trunk", "3200")
-    phone.click("Save changes")
-    expect becomes_true(15s, () => desk.is_visible("1010 0001 5555 0042"))
-
-    button = "Confirm the 07:00 trunk bus"
-    if desk.is_visible(button) { desk.click(button) }
-    expect details_of(clerk, id).entries.map(it => it.finding) == [:unchecked, :unchecked]
-  })
-}
-
-test "whatever a rider changes, the clerk is told before any finding is saved"
-    with scenarios, test_tabs {
-  set_time_limit(2m)
-  var changed = each(
-    report_of(morning(), card: other_card),
-    report_of(morning(), "2026-03-03"),
-    report_of([trunk("07:00", 2900), zonal("07:30")]),
-    report_of([trunk("06:59"), zonal("07:30")]),
-    report_of([tap_at("05:00", :cable, 3500)] + morning()),
-  )
-
-  is_retyped = each(false, true)
-  for edit row in changed.taps {
-    if is_retyped { row.id += 10 }
-  }
-
-  button = each(
-    css(".entry:first-child button", text: "Confirm"),
-    css(".entry:first-child button", text: "Not found"),
-    css("button", text: "Confirm all {changed.taps.size}"),
-  )
-
-  play(() => {
-    (clerk, ana) = (set_fares(), joined("ana"))
-    id = complain(ana, morning())
-    desk = clerk.open_tab("/desk/{id}")
-    _ = ana.send(Server.complaints.amend(id, Edit.of(report_of(morning()), changed)))
-    wait(15s)
-    if desk.is_visible(button) { desk.click(button) }
-    expect details_of(clerk, id).status is :waiting
-    expect desk.has_text(css("[role=alert]"), "changed")
-
-    desk.click(check_button)
-    desk.click(button)
-    expect details_of(clerk, id).status is :checking
-  })
-}
-
 test "a clerk gets no buttons on their own complaint, and a rider gets no desk"
     with scenarios, test_tabs {
   play(() => {
@@ -157,64 +94,6 @@ test "a clerk grants the proposed refund while the rider watches" with scenarios
     expect phone.texts(css(".wrong .clock")) == ["07:30"]
     phone.click("My complaints")
     expect phone.texts(css(".ticket .figure")) == ["$3,000"]
-  })
-}
-
-test "a clerk whose grant is overtaken is told that the day has been refunded"
-    with scenarios, test_tabs {
-  play(() => {
-    (sara, cata, ana) = open_desk()
-    (anas, betos) = (complain(ana, morning()), complain(joined("beto"), morning()))
-    confirm_all(sara, betos)
-    tab = cata.open_tab("/desk/{betos}")
-    expect tab.has_text(css(".verdict"), "Another open complaint")
-    expect tab.texts(css(".related a")) == [anas]
-
-    tab.set_network(:late_request(2s))
-    tab.click("Grant $3,000")
-    _ = settle(sara, anas)
-    expect becomes_true(
-      10s,
-      () => tab.has_text(css("body"), "has been refunded under another complaint"),
-    )
-    tab.set_network(:ok)
-    wait(10s)
-    tab.click("Close with no refund")
-    expect tab.texts(css(".badge")) == ["Already refunded", "Refunded"]
-  })
-}
-
-test "a first press grants a refund just when no other complaint has come to wait for that day"
-    with scenarios, test_tabs {
-  set_time_limit(2m)
-  same = report_of(morning())
-  reports = [same, report_of(morning(), "2026-03-03"), Report { ..same, card: other_card }]
-  (filed, amended, is_withdrawn) = (each(reports), each(reports), each(false, true))
-  has_reached_page = each(false, true)
-  play(() => {
-    (sara, beto) = (set_fares(), joined("beto"))
-    id = complain(joined("ana"), morning())
-    confirm_all(sara, id)
-    desk = sara.open_tab("/desk/{id}")
-    if not has_reached_page {
-      desk.set_network(:late_request(2s))
-      desk.click("Grant $3,000")
-    }
-
-    other_id = beto.send(Server.complaints.file(filed))
-    _ = beto.send(Server.complaints.amend(other_id, Edit.of(filed, amended)))
-    if is_withdrawn { beto.send(Server.complaints.withdraw(other_id)) }
-    wait(15s)
-    if has_reached_page { desk.click("Grant $3,000") }
-
-    is_waiting = amended == same and not is_withdrawn
-    expect (details_of(sara, id).status is :refunded) == not is_waiting
-    if is_waiting {
-      expect desk.has_text(css(".verdict"), "Another open complaint")
-      desk.click("Grant $3,000")
-      wait(15s)
-      expect details_of(sara, id).status is :refunded
-    }
   })
 }
 

@@ -1,86 +1,26 @@
 // What has changed since a clerk looked stops their press, whatever else happens to their page.
+// The warning that takes their buttons away is in rider_warning.tests.
 import calls { Edit, Seen }
+import random
 import test_tabs { BrowserTab, css }
-import server/scenarios { TestClient, kill, start, wait }
+import server/scenarios { TestClient, becomes_true, kill, start, wait }
 import ../share/entries { Finding }
-import ../share/samples {
-  day, first_day_of_fares, full_day, morning, other_card, usual_tariff, zonal,
-}
-import ../share/tariff { Tariff }
+import ../share/money { Pesos }
+import ../share/samples { full_day, morning, other_card, tap_at, usual_card, zonal }
 import ./account
 import ./checks
 import ./complaints
-import ./fares
+import ./decisions { Case }
 import ./helpers {
-  amend_to, changed_again, check_button, complain, confirm_all, details_of, findings, id_of,
-  invited, is_warned, joined, load_day, look_up, match_button, open_desk, press_grant, report_of,
+  amend_to, change_of_day, comparison, complain, confirm_all, details_of, findings, id_of, invited,
+  joined, load_day, look_up, make_zonal_transfers_free, match_button, open_desk, press_grant,
+  press_match, ready_to_accept, report_of, seen_case, set_fares, settle, shorten_window,
   sign_in_by_form, signed_in, taking_back, type_tap, while_signed_out,
 }
 import ./main { play }
 import ./people
 import ./report { Report }
 import ./review
-
-test "signing in again doesn't get a grant past what changed meanwhile" with scenarios, test_tabs {
-  (change, amount, reason) = each(
-    ("Beto files", "$3,000", "other open complaints"),
-    ("a colleague adds a tap", "$6,000", "taps or the fares have changed"),
-    ("nothing", "$3,000", ""),
-  )
-  play(() => {
-    ((admin, cata, ana), beto) = (open_desk(), joined("beto"))
-    id = complain(ana, morning())
-    tab = cata.open_tab("/desk/{id}")
-    tab.click("Confirm all 2")
-    while_signed_out(tab, "cata", () => {
-      if change == "Beto files" { _ = complain(beto, full_day()) }
-      if change == "a colleague adds a tap" {
-        admin.send(Server.checks.add_tap(Seen.of(details_of(admin, id)), zonal("08:00")))
-      }
-    })
-
-    if reason != "" {
-      expect press_grant(tab, amount) is some(why) and why.contains(reason)
-    }
-
-    expect press_grant(tab, amount) is none and tab.texts(css(".amount")) == [amount]
-  })
-}
-
-test "nor a match past records that were replaced" with scenarios, test_tabs {
-  play(() => {
-    (admin, cata, ana) = open_desk()
-    id = complain(ana, morning())
-    load_day(admin, morning())
-    tab = cata.open_tab("/desk/{id}")
-    while_signed_out(tab, "cata", () => load_day(admin, full_day()))
-    tab.click(match_button)
-    expect findings(admin, id) == "07:00 unchecked, 07:30 unchecked"
-    expect tab.has_text(css("[role=alert]"), "records have changed since you looked")
-    tab.click(match_button)
-    expect tab.count(css(".entry")) == 4 and press_grant(tab, "$6,000") is none
-  })
-}
-
-fn shorten_window(supervisor: TestClient) {
-  shorter = Tariff { ..usual_tariff, window_minutes: 90 }
-  _ = supervisor.send(Server.fares.correct(day(first_day_of_fares), Edit.of(usual_tariff, shorter)))
-}
-
-test "nor the removal of fares past a colleague's correction" with scenarios, test_tabs {
-  play(() => {
-    ((admin, _, _), sofia) = (open_desk(), invited("sofia", :supervisor).0)
-    tab = sofia.open_tab("/fares")
-    while_signed_out(tab, "sofia", () => shorten_window(admin))
-
-    for periods_left in [1, 0] {
-      tab.click("Remove the fares from Jan 1, 2026")
-      tab.click(css("dialog button", text: "Remove"))
-      wait(1s)
-      expect admin.send(Server.fares.periods()).size == periods_left
-    }
-  })
-}
 
 // ## Every press, after every change, whatever else has happened
 
@@ -206,7 +146,7 @@ test "a first press is stopped just by the changes that it rests on, and the sec
   })
 }
 
-// ## Other things that could happen to a stop
+// ## What counts as having looked
 
 test "a stop names everything that has changed" with scenarios, test_tabs {
   play(() => {
@@ -215,6 +155,100 @@ test "a stop names everything that has changed" with scenarios, test_tabs {
     why = press_grant(scene.tab, "$6,000") else ""
     expect why.contains("the fares have changed") and why.contains("other open complaints")
     expect press_grant(scene.tab, "$6,000") is none
+  })
+}
+
+test "a button that a colleague's work has brought isn't stopped by that"
+    with scenarios, test_tabs {
+  button = each(Button.grant, :undo)
+  play(() => {
+    scene = set_up(:confirm_all)
+    confirm_all(scene.admin, scene.id)
+    wait(3s)
+    expect scene.press(button)
+  })
+}
+
+test "a finding from the clerk's other tab stops a press in this one" with scenarios, test_tabs {
+  play(() => {
+    (scene, cata) = (set_up(:match_records), signed_in("cata"))
+    cata.send(Server.checks.mark(look_up(cata, scene.id, 0), :not_found))
+    wait(3s)
+    expect not scene.press(:match_records) and scene.press(:match_records)
+  })
+}
+
+test "opening a complaint afresh is a fresh look" with scenarios, test_tabs {
+  play(() => {
+    scene = set_up(:grant)
+    scene.make(:newcomer)
+    scene.tab.click("Desk")
+    scene.tab.click(css("a[href='/desk/{scene.id}']"))
+    scene.make(:fares)
+    why = press_grant(scene.tab, "$6,000") else ""
+    expect why.contains("the fares have changed") and not why.contains("other open complaints")
+  })
+}
+
+test "a double press doesn't get past a stop" with scenarios, test_tabs {
+  is_mouse = each(true, false)
+  play(() => {
+    scene = set_up(:grant)
+    scene.make(:newcomer)
+    if is_mouse {
+      scene.tab.double_click("Grant $6,000")
+    } else {
+      for _ in 0..2 { scene.tab.press_in("Grant $6,000", "enter") }
+    }
+
+    expect scene.tab.has_text(css("[role=alert]"), "other open complaints")
+    wait(1s)
+    scene.tab.press_in("Grant $6,000", "enter")
+    expect details_of(scene.admin, scene.id).status is :refunded
+  })
+}
+
+// ## Breaks in the clerk's access
+
+test "signing in again doesn't get a grant past what changed meanwhile" with scenarios, test_tabs {
+  (change, amount, reason) = each(
+    ("Beto files", "$3,000", "other open complaints"),
+    ("a colleague adds a tap", "$6,000", "taps or the fares have changed"),
+    ("nothing", "$3,000", ""),
+  )
+  play(() => {
+    ((admin, cata, ana), beto) = (open_desk(), joined("beto"))
+    id = complain(ana, morning())
+    tab = cata.open_tab("/desk/{id}")
+    tab.click("Confirm all 2")
+    while_signed_out(tab, "cata", () => {
+      if change == "Beto files" { _ = complain(beto, full_day()) }
+      if change == "a colleague adds a tap" {
+        admin.send(Server.checks.add_tap(Seen.of(details_of(admin, id)), zonal("08:00")))
+      }
+    })
+
+    if reason != "" {
+      expect press_grant(tab, amount) is some(why) and why.contains(reason)
+    }
+
+    expect press_grant(tab, amount) is none and tab.texts(css(".amount")) == [amount]
+  })
+}
+
+test "signing in again doesn't get a match past records that were replaced"
+    with scenarios, test_tabs {
+  play(() => {
+    (admin, cata, ana) = open_desk()
+    id = complain(ana, morning())
+    load_day(admin, morning())
+    tab = cata.open_tab("/desk/{id}")
+    while_signed_out(tab, "cata", () => load_day(admin, full_day()))
+    tab.click(match_button)
+    expect findings(admin, id) == "07:00 unchecked, 07:30 unchecked"
+    expect tab.has_text(css("[role=alert]"), "records have changed since you looked")
+    tab.click(match_button)
+    expect tab.count(css(".entry")) == 4 and press_grant(tab, "$6,000") is none
   })
 }
 
@@ -260,21 +294,144 @@ test "a stop outlasts any break in the clerk's access" with scenarios, test_tabs
   })
 }
 
-test "a double press doesn't get past a stop" with scenarios, test_tabs {
-  is_mouse = each(true, false)
+// ## New records
+
+test "a clerk's first press is stopped if new records came while the page was open"
+    with scenarios, test_tabs {
   play(() => {
-    scene = set_up(:grant)
-    scene.make(:newcomer)
-    if is_mouse {
-      scene.tab.double_click("Grant $6,000")
-    } else {
-      for _ in 0..2 { scene.tab.press_in("Grant $6,000", "enter") }
+    (admin, cata, ana) = open_desk()
+    id = complain(ana, morning())
+    load_day(admin, morning())
+    tab = cata.open_tab("/desk/{id}")
+    load_day(admin, full_day())
+    wait(15s)
+    tab.click(match_button)
+    expect details_of(cata, id).status is :waiting and tab.has_text(css("body"), "changed")
+    tab.click(match_button)
+    expect tab.texts(css(".amount")) == ["$6,000"]
+  })
+}
+
+test "records that now bear a complaint out stop it from being declined" with scenarios, test_tabs {
+  play(() => {
+    scene = set_up(:decline)
+    load_day(scene.admin, morning())
+    scene.tab.reload()
+    scene.make(:reloaded)
+    expect not scene.press(:decline) and scene.tab.has_text(css("dialog"), "records have changed")
+    expect scene.press(:decline)
+  })
+}
+
+test "a take-back doesn't stop a grant that was already on the screen" with scenarios {
+  play(() => {
+    (admin, cata, ana) = open_desk()
+    id = complain(ana, morning())
+    load_day(admin, full_day())
+    press_match(cata, id)
+    grant = Server.decisions.accept(seen_case(cata, id), "")
+    admin.send(taking_back(admin))
+    cata.send(grant)
+    expect details_of(cata, id).answer?.outcome == :refunded(6000)
+  })
+}
+
+// ## Other complaints about the card's day
+
+test "a clerk whose grant is overtaken is told that the day has been refunded"
+    with scenarios, test_tabs {
+  play(() => {
+    (sara, cata, ana) = open_desk()
+    (anas, betos) = (complain(ana, morning()), complain(joined("beto"), morning()))
+    confirm_all(sara, betos)
+    tab = cata.open_tab("/desk/{betos}")
+    expect tab.has_text(css(".verdict"), "Another open complaint")
+    expect tab.texts(css(".related a")) == [anas]
+
+    tab.set_network(:late_request(2s))
+    tab.click("Grant $3,000")
+    _ = settle(sara, anas)
+    expect becomes_true(
+      10s,
+      () => tab.has_text(css("body"), "has been refunded under another complaint"),
+    )
+    tab.set_network(:ok)
+    wait(10s)
+    tab.click("Close with no refund")
+    expect tab.texts(css(".badge")) == ["Already refunded", "Refunded"]
+  })
+}
+
+test "a first press grants a refund just when no other complaint has come to wait for that day"
+    with scenarios, test_tabs {
+  set_time_limit(2m)
+  same = report_of(morning())
+  reports = [same, report_of(morning(), "2026-03-03"), Report { ..same, card: other_card }]
+  (filed, amended, is_withdrawn) = (each(reports), each(reports), each(false, true))
+  has_reached_page = each(false, true)
+  play(() => {
+    (sara, beto) = (set_fares(), joined("beto"))
+    id = complain(joined("ana"), morning())
+    confirm_all(sara, id)
+    desk = sara.open_tab("/desk/{id}")
+    if not has_reached_page {
+      desk.set_network(:late_request(2s))
+      desk.click("Grant $3,000")
     }
 
-    expect scene.tab.has_text(css("[role=alert]"), "other open complaints")
-    wait(1s)
-    scene.tab.press_in("Grant $6,000", "enter")
-    expect details_of(scene.admin, scene.id).status is :refunded
+    other_id = beto.send(Server.complaints.file(filed))
+    _ = beto.send(Server.complaints.amend(other_id, Edit.of(filed, amended)))
+    if is_withdrawn { beto.send(Server.complaints.withdraw(other_id)) }
+    wait(15s)
+    if has_reached_page { desk.click("Grant $3,000") }
+
+    is_waiting = amended == same and not is_withdrawn
+    expect (details_of(sara, id).status is :refunded) == not is_waiting
+    if is_waiting {
+      expect desk.has_text(css(".verdict"), "Another open complaint")
+      desk.click("Grant $3,000")
+      wait(15s)
+      expect details_of(sara, id).status is :refunded
+    }
+  })
+}
+
+test "a first press doesn't shut out a complaint that has come or changed, if others were open too"
+    with scenarios, test_tabs {
+  set_time_limit(2m)
+  (change, is_stopped) = each(
+    ("Caro files", true),
+    ("Beto withdraws and Caro files", true),
+    ("Beto lists the full day", true),
+    ("Caro changes to this card", true),
+    ("Beto changes his story", false),
+    ("Caro files about another card", false),
+  )
+  play(() => {
+    ((_, cata, ana), beto, caro) = (open_desk(), joined("beto"), joined("caro"))
+    (id, betos) = (complain(ana, morning()), complain(beto, morning()))
+    tab = cata.open_tab("/desk/{id}")
+    tab.click("Confirm all 2")
+    fuller = report_of(full_day())
+    if change.starts_with("Beto withdraws") { beto.send(Server.complaints.withdraw(betos)) }
+    wait(15s)
+    match change {
+      "Beto lists the full day" => amend_to(beto, betos, fuller)
+      "Beto changes his story" =>
+        amend_to(beto, betos, Report { ..report_of(morning()), story: "Oh." })
+      "Caro changes to this card" =>
+        amend_to(caro, complain(caro, full_day(), card: other_card), fuller)
+      "Caro files about another card" => _ = complain(caro, full_day(), card: other_card)
+      else => _ = complain(caro, full_day())
+    }
+
+    wait(15s)
+    if is_stopped {
+      expect press_grant(tab) is some(why) and why.contains("other open complaints")
+      expect details_of(cata, id).answer is none
+    }
+
+    expect press_grant(tab) is none and details_of(cata, id).answer?.outcome == :refunded(3000)
   })
 }
 
@@ -292,68 +449,180 @@ test "a complaint that came before the Grant button stops it, unless it has gone
   })
 }
 
-test "a button that a colleague's work has brought isn't stopped by that"
-    with scenarios, test_tabs {
-  button = each(Button.grant, :undo)
+type CrowdStep = move | relist | retell | withdraw | confirm | add_tap | correct | decline
+
+// Another rider's complaint. It's news if it has come or changed since the clerk looked.
+data Other { id: Text, rider: Int, report: Report, is_checked: Bool = false, is_news: Bool = true }
+
+// One day's other complaints, and who changes them.
+type Crowd {
+  rng: random.Rng,
+  date: Text,
+  riders: List<TestClient>,
+  colleague: TestClient,
+  open: List<Other> = [],
+}
+
+fn Crowd.change_something(edit self) {
+  (change, rider) = (CrowdStep.all[@rng.below(CrowdStep.all.size)], @rng.below(@riders.size))
+  at = @open.find_where(it => it.rider == rider) else {
+    report = report_of(morning(), @date, if @rng.below(4) == 0 { other_card } else { usual_card })
+    @open.push(Other { id: @riders[rider].send(Server.complaints.file(report)), rider, report })
+    return
+  }
+
+  Other { id, report, is_checked, .. } = copy @open[at]
+  match change {
+    :move | :relist | :retell if not is_checked => {
+      edit changed = @open[at].report
+      if change is :move {
+        changed.card = if report.card == usual_card { other_card } else { usual_card }
+      }
+
+      if change is :relist {
+        changed.taps = report_of(if report.taps.size == 2 { full_day() } else { morning() }).taps
+      }
+
+      if change is :retell { changed.story = "{report.story}!" }
+      _ = @riders[rider].send(Server.complaints.amend(id, Edit.of(report, changed)))
+      if change is not :retell { @open[at].is_news = true }
+    }
+    :withdraw | :decline => {
+      if change is :withdraw {
+        @riders[rider].send(Server.complaints.withdraw(id))
+      } else {
+        @colleague.send(Server.decisions.decline(seen_case(@colleague, id), "No."))
+      }
+
+      _ = @open.remove(at)
+    }
+    :confirm | :add_tap | :correct => {
+      confirm_all(@colleague, id)
+      tap = tap_at("23:00", :cable, Pesos(1 + @rng.below(100_000)))
+      if change is :add_tap {
+        @colleague.send(Server.checks.add_tap(Seen.of(details_of(@colleague, id)), tap))
+      }
+
+      if change is :correct {
+        @colleague.send(Server.checks.mark(look_up(@colleague, id, 0), :corrected(tap)))
+      }
+
+      @open[at].is_checked = true
+      if change is not :confirm { @open[at].is_news = true }
+    }
+    else => {}
+  }
+}
+
+test "a grant is refused just when an open complaint about its day has come or changed since" (
+  seed: u16,
+) with scenarios {
+  set_time_limit(2m)
   play(() => {
-    scene = set_up(:confirm_all)
-    confirm_all(scene.admin, scene.id)
-    wait(3s)
-    expect scene.press(button)
+    (admin, cata, ana) = open_desk()
+    riders = ["beto", "caro", "dario"].map(name => joined(name))
+    var crowd = Crowd { rng: random.new(seed), date: "", riders, colleague: admin }
+    for round in 10..16 {
+      (crowd.date, crowd.open) = ("2026-03-{round}", [])
+      id = complain(ana, morning(), crowd.date)
+      confirm_all(cata, id)
+      for _ in 0..crowd.rng.below(8) { crowd.change_something() }
+      grant = Server.decisions.accept(seen_case(cata, id), "")
+      for edit other in crowd.open { other.is_news = false }
+      for _ in 0..=crowd.rng.below(3) { crowd.change_something() }
+
+      if crowd.open.any(it => it.is_news and it.report.card == usual_card) {
+        expect cata.send(grant) fails e and e.message.contains("other open complaints")
+        expect settle(cata, id) == :refunded(3000)
+      } else {
+        cata.send(grant)
+      }
+    }
   })
 }
 
-test "a finding from the clerk's other tab stops a press in this one" with scenarios, test_tabs {
+// ## The server refuses what the page hasn't had yet
+
+test "a clerk whose screen is out of date doesn't undo another's finding" with scenarios {
   play(() => {
-    (scene, cata) = (set_up(:match_records), signed_in("cata"))
-    cata.send(Server.checks.mark(look_up(cata, scene.id, 0), :not_found))
-    wait(3s)
-    expect not scene.press(:match_records) and scene.press(:match_records)
+    (cata, sara) = (invited("cata", :clerk).0, signed_in("admin"))
+    id = complain(joined("ana"), morning())
+    (first_tap, whole) = (look_up(cata, id, 0), Seen.of(details_of(cata, id)))
+    sara.send(Server.checks.mark(first_tap, :not_found))
+    expect cata.send(Server.checks.mark(first_tap, :confirmed)) fails e
+      and e.code == "changed_elsewhere"
+    expect cata.send(Server.checks.confirm_unchecked(whole)) fails e
+      and e.code == "changed_elsewhere"
   })
 }
 
-test "records that now bear a complaint out stop it from being declined" with scenarios, test_tabs {
+test "a tap isn't confirmed if the rider has swapped the day under the clerk" with scenarios {
   play(() => {
-    scene = set_up(:decline)
-    load_day(scene.admin, morning())
-    scene.tab.reload()
-    scene.make(:reloaded)
-    expect not scene.press(:decline) and scene.tab.has_text(css("dialog"), "records have changed")
-    expect scene.press(:decline)
+    (clerk, ana) = (set_fares(), joined("ana"))
+    id = complain(ana, morning())
+    seen = look_up(clerk, id, 0)
+    _ = ana.send(Server.complaints.amend(id, change_of_day()))
+    expect clerk.send(Server.checks.mark(seen, :confirmed)) fails e
+      and e.code == "changed_elsewhere"
   })
 }
 
-test "a rider's changes count while the clerk is signed out, and don't hide new records"
-    with scenarios, test_tabs {
+test "nothing is matched if the complaint or its records changed since the clerk looked"
+    with scenarios {
+  change = each("card", "finding", "records")
   play(() => {
     (admin, cata, ana) = open_desk()
     id = complain(ana, morning())
-    load_day(admin, morning())
-    tab = cata.open_tab("/desk/{id}")
-    while_signed_out(tab, "cata", () => {
-      amend_to(ana, id, Report { ..report_of(morning()), card: other_card })
-      load_day(admin, full_day())
-      amend_to(ana, id, report_of(morning()))
-    })
+    for card in [usual_card, other_card] { load_day(admin, morning(), card: card) }
+    seen = comparison(cata, id)
+    if change == "card" {
+      (was, moved) = (report_of(morning()), report_of(morning(), card: other_card))
+      _ = ana.send(Server.complaints.amend(id, Edit.of(was, moved)))
+    }
 
-    tab.click(check_button)
-    expect is_warned(tab) and tab.is_visible(changed_again)
-    tab.click(check_button)
-    tab.click(match_button)
-    expect tab.texts(css("[role=alert]")).any(it => it.starts_with("This complaint's records have"))
-    tab.click(match_button)
-    expect press_grant(tab, "$6,000") is none
+    if change == "finding" {
+      admin.send(Server.checks.mark(look_up(admin, id, 0), :not_found))
+    }
+
+    if change == "records" { load_day(admin, full_day()) }
+    before = cata.send(Server.review.one(id))
+    expect cata.send(Server.checks.match_records(seen)) fails e and e.code == "changed_elsewhere"
+    expect cata.send(Server.review.one(id)) == before
   })
 }
 
-test "opening a complaint afresh is a fresh look" with scenarios, test_tabs {
+test "a clerk can't choose the amount, or grant one that has changed since they looked"
+    with scenarios {
   play(() => {
-    scene = set_up(:grant)
-    scene.make(:newcomer)
-    scene.tab.click("Desk")
-    scene.tab.click(css("a[href='/desk/{scene.id}']"))
-    scene.make(:fares)
-    why = press_grant(scene.tab, "$6,000") else ""
-    expect why.contains("the fares have changed") and not why.contains("other open complaints")
+    (clerk, id) = (set_fares(), complain(joined("ana"), morning()))
+    grant = ready_to_accept(clerk, id)
+    forged = Case { ..seen_case(clerk, id).value, proposal: :close(:refunded(90_000)) }
+    expect clerk.send(Server.decisions.accept(Seen.of(forged), "")) fails e
+      and e.code == "changed_elsewhere"
+    make_zonal_transfers_free(clerk)
+    expect clerk.send(grant) fails e and e.message.contains("the fares have changed")
+    expect settle(clerk, id) == :refunded(3200)
+  })
+}
+
+test "a refund isn't granted by a clerk who hasn't been warned of another open complaint"
+    with scenarios {
+  play(() => {
+    (clerk, id) = (set_fares(), complain(joined("ana"), morning()))
+    grant = ready_to_accept(clerk, id)
+    fuller = complain(joined("beto"), morning() + [tap_at("08:00", :cable, 3500)])
+    expect clerk.send(grant) fails e and e.message.contains("other open complaints")
+    expect settle(clerk, fuller) == :refunded(6000)
+  })
+}
+
+test "a complaint isn't declined if it has changed since the clerk looked" with scenarios {
+  play(() => {
+    (clerk, ana) = (set_fares(), joined("ana"))
+    id = complain(ana, morning())
+    seen = seen_case(clerk, id)
+    _ = ana.send(Server.complaints.amend(id, change_of_day()))
+    expect clerk.send(Server.decisions.decline(seen, "That's the wrong day.")) fails e
+      and e.code == "changed_elsewhere"
   })
 }

@@ -5,7 +5,6 @@ import server/scenarios { TestClient, wait }
 import ../share/samples { full_day, morning, other_card, tap_at }
 import ./checks
 import ./complaints
-import ./decisions
 import ./helpers {
   comparison, complain, details_of, differing, findings, invited, joined, lines_of, load_day,
   loading, look_up, marks, match_button, open_desk, press_match, recorded, seen_case, settle,
@@ -152,19 +151,6 @@ test "each open complaint about the day has the notice, until anyone loads that 
     expect ids.map(id => has_notice(admin, id)) == [true, true, false, false]
     load_day(admin, full_day())
     expect ids.all(id => not has_notice(cata, id))
-  })
-}
-
-test "a take-back doesn't stop a grant that was already on the screen" with scenarios {
-  play(() => {
-    (admin, cata, ana) = open_desk()
-    id = complain(ana, morning())
-    load_day(admin, full_day())
-    press_match(cata, id)
-    grant = Server.decisions.accept(seen_case(cata, id), "")
-    admin.send(taking_back(admin))
-    cata.send(grant)
-    expect details_of(cata, id).answer?.outcome == :refunded(6000)
   })
 }
 
