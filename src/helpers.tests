@@ -103,15 +103,18 @@ pub fn open_desk(tariff: Tariff = usual_tariff) -> (TestClient, TestClient, Test
 }
 
 pub fn shorten_window(supervisor: TestClient) {
-  shorter = Tariff { ..usual_tariff, window_minutes: 90 }
-  _ = supervisor.send(Server.fares.correct(day(first_day_of_fares), Edit.of(usual_tariff, shorter)))
+  correct_usual_fares(supervisor, Tariff { ..usual_tariff, window_minutes: 90 })
 }
 
 pub fn make_zonal_transfers_free(supervisor: TestClient) {
-  corrected = Tariff { ..usual_tariff, zonal: Price { full: 2900, transfer: 0 } }
-  _ = supervisor.send(
-    Server.fares.correct(day(first_day_of_fares), Edit.of(usual_tariff, corrected))
-  )
+  correct_usual_fares(supervisor, Tariff {
+    ..usual_tariff,
+    zonal: Price { full: 2900, transfer: 0 },
+  })
+}
+
+fn correct_usual_fares(supervisor: TestClient, tariff: Tariff) {
+  _ = supervisor.send(Server.fares.correct(day(first_day_of_fares), Edit.of(usual_tariff, tariff)))
 }
 
 // ## Complaining
@@ -260,7 +263,6 @@ pub fn wanted(staff: TestClient) -> List<Text> {
 
 // These are written out, so that a slip in the page's own wording is noticed.
 pub const match_button = "Match with the records"
-pub const second_person_notice = "A refund over $20,000 needs a second person"
 pub const differing = "These findings differ from the records"
 
 pub fn type_tap(tab: BrowserTab, name: Str, clock: Str, service: Str, amount: Str) {

@@ -1,12 +1,22 @@
+// Loading the operator's records, and holding a complaint's outcome to them. test/largest_file.sh
+// loads the largest file.
 import test_tabs { css }
 import server/scenarios { TestClient, anonymous, kill, start, wait }
-import ../share/samples { evening, full_day, morning, other_card, trunk, zonal }
+import ../share/samples {
+  evening, flat_tariff, full_day, large_tap, morning, other_card, trunk, zonal,
+}
 import ./checks
+import ./decisions
 import ./helpers {
-  complain, differing, invited, joined, lines_of, load_day, loading, look_up, open_desk, settle,
-  signed_in, wanted, with_heading,
+  after_matching, comparison, complain, confirm_all, details_of, differing, findings, invited,
+  joined, lines_of, load_day, loading, loading_file, look_up, marks, match_button, open_desk,
+  press_match, recorded, seen_case, settle, signed_in, wanted, with_heading,
 }
 import ./main { play }
+import ./refunds
+import ./review
+
+// ## Loading
 
 fn listed_loads(staff: TestClient) -> List<(Text, Int, Int)> {
   staff.send(Server.records.loads()).map(it => (it.loaded_by, it.days, it.taps))
@@ -33,6 +43,29 @@ test "a day can be loaded from midnight in Bogotá" with scenarios {
     wait(5m)
     load_day(admin, morning(), "2027-03-01")
     expect listed_loads(admin) == [("Admin", 1, 2)]
+  })
+}
+
+test "a file with a bad line loads nothing" with scenarios {
+  play(() => {
+    (admin, cata, ana) = open_desk()
+    id = complain(ana, morning())
+    load_day(admin, evening())
+    good = lines_of([trunk("07:00")])
+    bad = good + good.replace("6789", "678") + good + good.replace("trunk", "metro")
+    expect admin.send(loading(bad)) fails e
+      and e.message == "Nothing was loaded. Line 3: the card must have 16 digits."
+    for line in [good.replace("2026-03-04", "2027-03-01"), good.replace("07:00", "24:00")] {
+      expect admin.send(loading(good + line)) fails e and e.message.contains("Line 3: ")
+    }
+
+    expect recorded(cata, id) == evening() and cata.send(Server.records.loads()).size == 1
+    expect ana.send(Server.checks.match_records(comparison(cata, id))) fails e
+      and e.kind is :forbidden
+
+    text = "\u{feff}Card,Day,Time,Service,Charged\r\n\"1010 0001 2345 6789\",2026-03-04,07:00,trunk,\"3,200\"\r\n"
+    admin.send(loading_file(text))
+    expect recorded(cata, id) == [trunk("07:00")]
   })
 }
 
@@ -64,6 +97,21 @@ test "the open list marks the complaints whose day someone else last loaded"
   })
 }
 
+test "a supervisor's own load isn't records for their own complaint" with scenarios, test_tabs {
+  play(() => {
+    ((admin, cata, _), large) = (open_desk(), [large_tap()])
+    id = complain(admin, large)
+    load_day(admin, large)
+    tab = cata.open_tab("/desk/{id}")
+    expect marks(cata) == [false]
+      and not tab.is_visible(match_button)
+      and tab.count(css(".recorded")) == 0
+    expect press_match(cata, id) fails e and e.message.contains("no records")
+    tab.click("Confirm the 07:00 trunk bus")
+    expect settle(invited("dario", :clerk).0, id) == :refunded(28_800)
+  })
+}
+
 test "a refund or “Nothing owed” needs just the recorded taps" with scenarios, test_tabs {
   first = morning()[0]
   lists: List<List<Tap>> = [[first], [first, first], morning() + [first], full_day()]
@@ -80,6 +128,51 @@ test "a refund or “Nothing owed” needs just the recorded taps" with scenario
 
     load_day(admin, listed.reversed())
     expect settle(cata, id) is :refunded(_) | :nothing_owed
+  })
+}
+
+test "one tap confirmed twice isn't paid as a double charge" with scenarios, test_tabs {
+  play(() => {
+    ((admin, cata, ana), twice) = (open_desk(flat_tariff), List.filled(2, trunk("07:00")))
+    id = complain(ana, twice)
+    confirm_all(cata, id)
+    grant = Server.decisions.accept(seen_case(cata, id), "")
+    load_day(admin, twice[..1])
+    expect cata.open_tab("/desk/{id}").is_visible(differing)
+    expect cata.send(grant) fails e and e.message == differing
+    expect settle(cata, id) fails e and e.message == differing
+    expect after_matching(cata, id).texts(css(".verdict h2")) == ["Nothing owed"]
+    expect findings(cata, id) == "07:00 confirmed, 07:00 not found"
+
+    other = complain(ana, twice, card: other_card)
+    for _ in 0..2 {
+      load_day(admin, twice, card: other_card)
+      expect after_matching(cata, other).is_visible("Grant $3,000")
+      expect findings(cata, other) == "07:00 confirmed, 07:00 confirmed"
+      expect recorded(cata, other) == twice
+    }
+  })
+}
+
+test "a later file stops a grant, and leaves a closed complaint as it was"
+    with scenarios, test_tabs {
+  play(() => {
+    (admin, cata, ana) = open_desk()
+    (id, other) = (complain(ana, morning()), complain(ana, morning(), card: other_card))
+    admin.send(loading(lines_of(morning()) + lines_of(evening(), card: other_card)))
+    expect after_matching(cata, id).is_visible("Grant $3,000")
+    seen = seen_case(cata, id)
+    load_day(admin, full_day())
+    expect details_of(cata, id) == seen.value.details
+    expect cata.send(Server.decisions.accept(seen, "")) fails e and e.message == differing
+    after_matching(cata, id).click("Grant $6,000")
+
+    (closed, ledger) = (cata.send(Server.review.one(id)), cata.send(Server.refunds.in_month(none)))
+    expect ledger.refunds.map(it => it.amount) == [6000]
+    load_day(admin, [trunk("07:00")])
+    expect cata.send(Server.review.one(id)) == closed
+    expect cata.send(Server.refunds.in_month(none)) == ledger
+    expect recorded(cata, other) == evening()
   })
 }
 

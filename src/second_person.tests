@@ -9,11 +9,12 @@ import ./checks
 import ./decisions
 import ./helpers {
   complain, confirm_all, details_of, invited, joined, lines_of, load_day, loading, look_up,
-  open_desk, outcome_of, press_match, second_person_notice, seen_case, set_fares, settle,
-  taking_back,
+  open_desk, outcome_of, press_match, seen_case, set_fares, settle, taking_back,
 }
 import ./main { play }
 import ./refunds
+
+const second_person_notice = "A refund over $20,000 needs a second person"
 
 // ## What staff see
 

@@ -1,4 +1,4 @@
-// A supervisor takes a load back. The numbered tests are the owner's cases.
+// A supervisor takes a load back.
 import tasks
 import test_tabs { BrowserTab, css, role }
 import server/scenarios { TestClient, wait }
@@ -25,7 +25,7 @@ fn has_notice(staff: TestClient, id: Str) -> Bool {
   staff.send(Server.review.one(id)).was_taken_back
 }
 
-test "1. a complaint whose wrong records are taken back is finished by hand"
+test "a complaint whose wrong records are taken back is finished by hand"
     with scenarios, test_tabs {
   play(() => {
     (admin, cata, ana) = open_desk()
@@ -56,7 +56,7 @@ fn overlapping_files(supervisor: TestClient, rider: TestClient) -> (Text, Text) 
   (complain(rider, morning()), complain(rider, morning(), card: other_card))
 }
 
-test "2. a day that a later file replaced keeps the later records" with scenarios {
+test "a day that a later file replaced keeps the later records" with scenarios {
   play(() => {
     (admin, cata, ana) = open_desk()
     (a, b) = overlapping_files(admin, ana)
@@ -74,7 +74,7 @@ test "2. a day that a later file replaced keeps the later records" with scenario
   })
 }
 
-test "2. the records that a load had replaced don't come back" with scenarios {
+test "the records that a load had replaced don't come back" with scenarios {
   play(() => {
     (admin, cata, ana) = open_desk()
     (a, b) = overlapping_files(admin, ana)
@@ -98,7 +98,7 @@ test "a load with nothing left to remove is taken back too" with scenarios {
   })
 }
 
-test "3. a refund stands when its records are taken back" with scenarios {
+test "a refund stands when its records are taken back" with scenarios {
   play(() => {
     (admin, cata, ana) = open_desk()
     id = complain(ana, morning())
@@ -116,8 +116,7 @@ test "3. a refund stands when its records are taken back" with scenarios {
   })
 }
 
-test "4. a match that comes after the take-back is refused, and the file loads afresh"
-    with scenarios {
+test "a match that comes after the take-back is refused, and the file loads afresh" with scenarios {
   play(() => {
     (admin, cata, ana) = open_desk()
     id = complain(ana, morning())
@@ -154,7 +153,7 @@ test "each open complaint about the day has the notice, until anyone loads that 
   })
 }
 
-test "5. neither a clerk nor a rider takes a load back" with scenarios {
+test "neither a clerk nor a rider takes a load back" with scenarios {
   play(() => {
     (admin, cata, ana) = open_desk()
     load_day(admin, morning())
@@ -167,7 +166,7 @@ test "5. neither a clerk nor a rider takes a load back" with scenarios {
   })
 }
 
-test "5. of two supervisors who take back a load at once, one is refused" with scenarios {
+test "of two supervisors who take back a load at once, one is refused" with scenarios {
   play(() => {
     (admin, cata, _) = open_desk()
     load_day(admin, morning())
@@ -201,7 +200,7 @@ fn rows(tab: BrowserTab) -> List<Text> {
   tab.texts(css("tbody td")).chunks(5).map(it => it.join(" | "))
 }
 
-test "5. a supervisor is asked first, and the list then says who took it back and when"
+test "a supervisor is asked first, and the list then says who took it back and when"
     with scenarios, test_tabs {
   play(() => {
     ((admin, cata, ana), sara) = (open_desk(), invited("sara", :supervisor).0)
@@ -231,7 +230,7 @@ test "5. a supervisor is asked first, and the list then says who took it back an
   })
 }
 
-test "5. a supervisor whose colleague got there first is told so" with scenarios, test_tabs {
+test "a supervisor whose colleague got there first is told so" with scenarios, test_tabs {
   play(() => {
     ((admin, cata, _), sara) = (open_desk(), invited("sara", :supervisor).0)
     load_day(admin, morning())
