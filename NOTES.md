@@ -50,7 +50,7 @@ They read "A refund over $20,000 needs a second person" in place of the Grant bu
 | Decline | The same as Grant, or new records that change whether the findings differ from them |
 
 - Another complaint lists different taps if a clerk has corrected or added one, or if its rider has changed its card, its day or its taps, even back again. Its story, a confirmed tap or its closing stops nothing.
-- A button isn't stopped by the change that first brought it, and opening the complaint afresh counts as looking at everything.
+- A button isn't stopped by the change that first brought it, and opening the complaint afresh counts as looking at everything. A Decline that's stopped for new records counts, for Decline alone, as looking at the other complaints too.
 - If the rider changes the card, the day or the taps, even back again, the clerk is warned, and can't mark or match until they choose "Check it as it is now", which counts as looking at the taps. If the rider has changed one of those again before that, the press only says "The rider has changed it again. Look it up once more." Typing the same taps afresh, or in another order, isn't a change.
 
 ## Other rules that a user would notice

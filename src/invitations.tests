@@ -1,9 +1,10 @@
-// An invitation only lasts while the supervisor who sent it does.
+// An invitation lasts until it's accepted or withdrawn, or its sender stops being a supervisor.
 import random
 import tasks
+import test_tabs { BrowserTab, css, open_tab }
 import server/scenarios { TestClient, anonymous, checkpoint, kill, start, wait }
 import ./account
-import ./helpers { id_of, invited, mailed_code, signed_in }
+import ./helpers { column_texts, id_of, invited, mailed_code, signed_in }
 import ./main { play }
 import ./people
 import ./reset
@@ -55,6 +56,37 @@ test "a supervisor who is disabled or demoted loses the invitations that they we
     admin.send(restore)
     expect not accepts(noras)
     expect accepts(invite(admin, "nora", :supervisor)) and role_of("nora") is :supervisor
+  })
+}
+
+// Returns a visitor's tab, once they've filled in the form and entered the code.
+fn create_account(name: Str) -> BrowserTab {
+  (tab, since) = (open_tab("/", browser: name), checkpoint())
+  tab.click("Create an account")
+  tab.type("Email", "{name}@example.com")
+  tab.type("Name", name)
+  tab.type("Password", "a-password")
+  tab.click("Join")
+  tab.type("Code", mailed_code(name, since))
+  tab.click("Join")
+  tab
+}
+
+test "someone who is invited can only join by themselves once that's withdrawn"
+    with scenarios, test_tabs {
+  play(() => {
+    admin = signed_in("admin")
+    code = invite(admin, "nora", :clerk)
+    office = admin.open_tab("/people")
+    expect column_texts(office, 4) == ["Active", "Invited"]
+    refused = create_account("nora")
+    expect refused.has_text(css("form"), "You've already been invited.")
+    refused.close()
+
+    office.click("Change nora@example.com")
+    office.click("Withdraw invitation")
+    expect column_texts(office, 2) == ["admin@example.com"] and not accepts(code)
+    expect create_account("nora").is_visible("Sign out") and role_of("nora") is :rider
   })
 }
 

@@ -67,6 +67,22 @@ test "each mistake is explained, and what was typed stays" with scenarios, test_
   })
 }
 
+test "a story holds 1,000 characters, however many bytes they take" with scenarios, test_tabs {
+  play(() => {
+    ana = joined("ana")
+    tab = ana.open_tab("/complaints/new")
+    fill_in(tab)
+    tab.type("What happened? (optional)", "ñ".repeat(1_001))
+    tab.click("Send complaint")
+    expect tab.texts(css(".field-error")) == ["Keep this to 1,000 characters."]
+    expect ana.send(Server.complaints.mine()).is_empty()
+
+    tab.type("What happened? (optional)", "ñ".repeat(1_000))
+    tab.click("Send complaint")
+    expect ana.send(Server.complaints.mine()).map(it => it.story) == ["ñ".repeat(1_000)]
+  })
+}
+
 test "a rider's list has their newest complaint first, and the form recalls its card"
     with scenarios, test_tabs {
   play(() => {

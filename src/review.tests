@@ -1,7 +1,7 @@
 // A clerk checks and decides a complaint on the page.
 import test_tabs { css }
 import server/scenarios { becomes_true, wait }
-import ../share/samples { morning, tap_at, trunk, zonal }
+import ../share/samples { flat_tariff, morning, tap_at, trunk, zonal }
 import ./helpers { complain, invited, joined, open_desk, set_fares, settle, type_tap }
 import ./main { play }
 
@@ -59,6 +59,24 @@ test "an earlier tap that the rider left out moves the window" with scenarios, t
     expect tab.texts(css(".wrong .clock")) == ["07:30"] and tab.is_visible("2 of 2 checked")
     tab.click("Undo the 07:00 trunk bus")
     expect tab.texts(css(".finding")) == ["Not checked", "Confirmed"]
+  })
+}
+
+test "an undone check stays in the history, and the rider still can't change the complaint"
+    with scenarios, test_tabs {
+  play(() => {
+    (_, cata, ana) = open_desk(flat_tariff)
+    id = complain(ana, morning())
+    desk = cata.open_tab("/desk/{id}")
+    desk.click("Confirm the 07:00 trunk bus")
+    desk.click("Undo the 07:00 trunk bus")
+    expect desk.texts(css(".history p"))
+      == ["cata confirmed the 07:00 trunk bus", "cata undid the check of the 07:00 trunk bus"]
+
+    phone = ana.open_tab("/complaints/{id}")
+    expect phone.texts(css(".badge")) == ["Being checked"]
+    expect phone.is_visible("0 of 2 taps checked")
+    expect phone.is_visible("Withdraw…") and not phone.is_visible("Change")
   })
 }
 

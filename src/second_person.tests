@@ -4,12 +4,13 @@ import tasks
 import test_tabs { css }
 import server/scenarios { TestClient, kill, start, wait }
 import ../share/entries { Finding }
-import ../share/samples { large_tap, morning, other_card, trunk, zonal }
+import ../share/samples { flat_tariff, large_tap, morning, other_card, trunk, zonal }
 import ./checks
 import ./decisions
 import ./helpers {
   complain, confirm_all, details_of, invited, joined, lines_of, load_day, loading, look_up,
-  open_desk, outcome_of, press_match, seen_case, set_fares, settle, taking_back,
+  open_desk, outcome_of, press_grant, press_match, seen_case, set_fares, settle, taking_back,
+  wanted,
 }
 import ./main { play }
 import ./refunds
@@ -260,6 +261,27 @@ test "a loader can't grant a large refund that a clerk was copying as they took 
     start([])
     expect settle(sofia, id) fails e and e.message == second_person_notice
     expect settle(admin, id) == :refunded(28_800)
+  })
+}
+
+test "a loader can't grant a large refund once its own rider's load has replaced theirs"
+    with scenarios, test_tabs {
+  play(() => {
+    ((admin, cata, _), sofia) = (open_desk(flat_tariff), invited("sofia", :supervisor).0)
+    id = complain(sofia, [large_tap()])
+    load_day(admin, [large_tap()])
+    confirm_all(cata, id)
+    desk = cata.open_tab("/desk")
+    expect desk.is_visible("Has records") and wanted(cata) == ["Card,Day"]
+
+    load_day(sofia, [large_tap()])
+    wait(15s)
+    expect not desk.is_visible("Has records")
+    expect wanted(cata) == ["Card,Day", "1010 0001 2345 6789,2026-03-04"]
+    tab = admin.open_tab("/desk/{id}")
+    expect tab.is_visible(second_person_notice) and not tab.screen().contains("taken back")
+    expect press_grant(invited("dario", :clerk).0.open_tab("/desk/{id}"), "$28,800") is none
+    expect outcome_of(cata, id) == :refunded(28_800)
   })
 }
 

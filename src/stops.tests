@@ -6,16 +6,19 @@ import test_tabs { BrowserTab, css }
 import server/scenarios { TestClient, becomes_true, kill, start, wait }
 import ../share/entries { Finding }
 import ../share/money { Pesos }
-import ../share/samples { full_day, morning, other_card, tap_at, usual_card, zonal }
+import ../share/samples {
+  flat_tariff, full_day, morning, other_card, tap_at, trunk, usual_card, zonal,
+}
 import ./account
 import ./checks
 import ./complaints
 import ./decisions { Case }
+import ./fares
 import ./helpers {
   amend_to, change_of_day, comparison, complain, confirm_all, details_of, findings, id_of, invited,
-  joined, load_day, look_up, make_zonal_transfers_free, match_button, open_desk, press_grant,
-  press_match, ready_to_accept, report_of, seen_case, set_fares, settle, shorten_window,
-  sign_in_by_form, signed_in, taking_back, type_tap, while_signed_out,
+  joined, load_day, look_up, make_zonal_transfers_free, match_button, open_desk, outcome_of,
+  press_grant, press_match, ready_to_accept, report_of, seen_case, set_fares, settle,
+  shorten_window, sign_in_by_form, signed_in, taking_back, type_tap, while_signed_out,
 }
 import ./main { play }
 import ./people
@@ -147,6 +150,51 @@ test "a first press is stopped just by the changes that it rests on, and the sec
 }
 
 // ## What counts as having looked
+
+test "a new story stops Confirm all, but not one tap's button or the Grant that comes later"
+    with scenarios, test_tabs {
+  confirms_all = each(true, false)
+  play(() => {
+    (_, cata, ana) = open_desk(flat_tariff)
+    id = complain(ana, morning())
+    tab = cata.open_tab("/desk/{id}")
+    amend_to(ana, id, Report { ..report_of(morning()), story: "It was raining." })
+    expect tab.is_visible("It was raining.") and tab.count(css(".alert")) == 0
+
+    if confirms_all {
+      tab.click("Confirm all 2")
+      expect tab.is_visible("The rider has changed this complaint since you looked. Read it again.")
+      expect findings(cata, id) == "07:00 unchecked, 07:30 unchecked"
+      tab.click("Confirm all 2")
+      expect findings(cata, id) == "07:00 confirmed, 07:30 confirmed"
+      expect press_grant(tab) is none
+    } else {
+      tab.click("Confirm the 07:00 trunk bus")
+      expect findings(cata, id) == "07:00 confirmed, 07:30 unchecked"
+    }
+  })
+}
+
+test "fares that are removed and entered again stop a grant" with scenarios, test_tabs {
+  play(() => {
+    (admin, cata, ana) = open_desk(flat_tariff)
+    id = complain(ana, morning())
+    confirm_all(cata, id)
+    tab = cata.open_tab("/desk/{id}")
+    expect tab.is_visible("Grant $3,000")
+    admin.send(Server.fares.remove(Seen.of(admin.send(Server.fares.periods())[0])))
+    wait(15s)
+    expect tab.texts(css(".verdict h2")) == ["No fares for this day"]
+    expect tab.texts(css(".finding")) == ["Confirmed", "Confirmed"]
+    expect tab.texts(css(".verdict button")) == ["Decline…"]
+
+    _ = set_fares(flat_tariff)
+    wait(15s)
+    expect press_grant(tab)
+      == "The taps or the fares have changed since you looked. Check the replay again."
+    expect press_grant(tab) is none and outcome_of(cata, id) == :refunded(3000)
+  })
+}
 
 test "a stop names everything that has changed" with scenarios, test_tabs {
   play(() => {
@@ -323,6 +371,21 @@ test "records that now bear a complaint out stop it from being declined" with sc
   })
 }
 
+test "a Decline that's stopped for new records counts as a look at the other complaints too"
+    with scenarios, test_tabs {
+  button = each(Button.decline, :grant)
+  play(() => {
+    scene = set_up(:decline)
+    scene.make(:newcomer)
+    load_day(scene.admin, full_day() + [trunk("21:00")])
+    wait(3s)
+    expect not scene.press(:decline) and scene.tab.has_text(css("dialog"), "records have changed")
+    scene.tab.click("Cancel")
+    expect not scene.press(:match_records) and scene.press(:match_records)
+    expect scene.press(button) == (button is :decline)
+  })
+}
+
 test "a take-back doesn't stop a grant that was already on the screen" with scenarios {
   play(() => {
     (admin, cata, ana) = open_desk()
@@ -432,6 +495,25 @@ test "a first press doesn't shut out a complaint that has come or changed, if ot
     }
 
     expect press_grant(tab) is none and details_of(cata, id).answer?.outcome == :refunded(3000)
+  })
+}
+
+test "another complaint that's withdrawn stays listed, and neither cautions nor stops a grant"
+    with scenarios, test_tabs {
+  play(() => {
+    ((_, cata, ana), beto) = (open_desk(flat_tariff), joined("beto"))
+    (id, betos) = (complain(ana, morning()), complain(beto, full_day()))
+    confirm_all(cata, id)
+    tab = cata.open_tab("/desk/{id}")
+    expect tab.has_text(css(".verdict .alert"), "Another open complaint is about this card's day.")
+    expect tab.is_visible("Same card, same day")
+    expect tab.texts(css(".related a, .related .badge")) == [betos, "Waiting"]
+
+    beto.send(Server.complaints.withdraw(betos))
+    wait(15s)
+    expect tab.count(css(".verdict .alert")) == 0
+    expect tab.texts(css(".related a, .related .badge")) == [betos, "Withdrawn"]
+    expect press_grant(tab) is none
   })
 }
 
