@@ -8,6 +8,7 @@ import ../../src/checks { Lookup }
 import ../../src/details { Details }
 import ../../src/review { RecordedDay }
 import ./complaint_parts { EntryLine, tap_name }
+import ./double_press { SingleClickButton }
 import ./recorded_taps { MatchButton, RecordedTaps }
 import ./report_fields { TapFields }
 import ./stops { Press, stopping }
@@ -68,10 +69,9 @@ view RiderWarning(stops: stopping) {
     "The rider has changed the card, the day or the taps since you opened this. Look them up again."
   </p>
   <div>
-    // The second half of a double click would come before they had read the answer to the first.
-    <button on.click={if event.click_count < 2 { stops.check_as_it_is_now() }}>
+    <SingleClickButton on.press={stops.check_as_it_is_now()}>
       "Check it as it is now"
-    </button>
+    </SingleClickButton>
   </div>
   if stops.warning is :changed_again {
     <p class="alert danger" role="alert">"The rider has changed it again. Look it up once more."</p>

@@ -7,6 +7,7 @@ import ../../src/review { Related, Review }
 import ./checklist { Checklist }
 import ./complaint_parts { AnswerCard, ComplaintHeader, Story, tap_name }
 import ./decision_card { DecisionCard }
+import ./double_press { GuardedArea }
 import ./layout { Shell }
 import ./replay_view { ReplayCard }
 import ./status_badge { StatusBadge }
@@ -24,11 +25,7 @@ view ReviewScreen(id: Text) at "/desk/{id}" in Shell {
       </a>
     }
   </ComplaintHeader>
-  <div
-    class="with-aside"
-    on.mousedown={@stops.note_input(event.click_count == 1)}
-    on.keydown={@stops.note_input(false)}
-  >
+  <GuardedArea class="with-aside" guard={@stops.guard}>
     <div class="stack">
       <Checklist
         key={id}
@@ -50,7 +47,7 @@ view ReviewScreen(id: Text) at "/desk/{id}" in Shell {
       <Story complaint={@complaint} rider={@review.rider}/>
       if not @review.history.is_empty() { <History review={@review}/> }
     </aside>
-  </div>
+  </GuardedArea>
 }
 
 view ConfirmedReplay(complaint: Details) {

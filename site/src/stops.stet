@@ -11,6 +11,7 @@ import ../../share/card { CardNumber }
 import ../../share/changes { Change }
 import ../../share/rivals { has_newcomer }
 import ../../src/review { Review }
+import ./double_press { double_press_guard }
 
 // What the clerk is told of the rider's changes to the card, the day or the taps.
 pub type Warning = absent | changed | changed_again
@@ -31,9 +32,8 @@ task start_afresh {
 pub helper stopping(current: fn() -> Review) {
   live id = current().case.details.id
   var running_saves = 0
-  var last_stop: (Moment, CallError)? = none
-  var may_be_double = false
 
+  pub live guard = double_press_guard()
   pub live warning = @watches.get(@id)?.warning() else Warning.absent
 
   task follow {
@@ -49,13 +49,7 @@ pub helper stopping(current: fn() -> Review) {
 
   // Calls `save` with what the button shows, unless it has to stop them.
   pub fn press<T: Copy + Owned>(button: Press, shown: T, save: fn(Seen<T>) fails CallError) {
-    // Stet only drops the second half of a double press if the first half called the server.
-    if @may_be_double
-        and @last_stop is some((stopped_at, stop))
-        and Clock.now() - stopped_at < 500ms {
-      fail stop
-    }
-
+    @guard.stop_second_half()
     stop_if_changed(button)
 
     // allow(unchecked-edit): the line above has stopped them if a refresh changed it
@@ -81,12 +75,9 @@ pub helper stopping(current: fn() -> Review) {
     news = watch.take_news(button)
     if news.is_empty() { return }
     stop = calls.invalid(news.map(change => change.notice).join(" "))
-    @last_stop = (Clock.now(), stop)
+    @guard.note_stop(stop)
     fail stop
   }
-
-  // The screen calls this as each click or key begins.
-  pub fn note_input(is_single_click: Bool) { @may_be_double = not is_single_click }
 
   pub fn check_as_it_is_now() {
     if edit @watches.get(@id) is some(watch) { watch.check_as_it_is_now() }
