@@ -8,10 +8,11 @@ import ../../src/checks { Lookup }
 import ../../src/details { Details }
 import ../../src/review { RecordedDay }
 import ./complaint_parts { EntryLine, tap_name }
-import ./double_press { SingleClickButton }
 import ./recorded_taps { MatchButton, RecordedTaps }
 import ./report_fields { TapFields }
-import ./stops { Press, stopping }
+import ./rider_warning { RiderWarning }
+import ./stop_rules { Press }
+import ./stops { stopping }
 
 pub view Checklist(
   complaint: Details,
@@ -32,7 +33,9 @@ pub view Checklist(
     if was_taken_back {
       <p class="alert">"The records of this day were taken back"</p>
     }
-    if may_check and stops.warning is not :absent { <RiderWarning stops={stops}/> }
+    if may_check and stops.warning is not :absent {
+      <RiderWarning warning={stops.warning} on.check={stops.check_as_it_is_now()}/>
+    }
     <div class="compared">
       <ul class="list">
         for entry in complaint.entries {
@@ -62,20 +65,6 @@ pub view Checklist(
     </div>
     if @has_buttons { <ListButtons complaint={complaint} stops={stops}/> }
   </div>
-}
-
-view RiderWarning(stops: stopping) {
-  <p class="alert warning" role="alert">
-    "The rider has changed the card, the day or the taps since you opened this. Look them up again."
-  </p>
-  <div>
-    <SingleClickButton on.press={stops.check_as_it_is_now()}>
-      "Check it as it is now"
-    </SingleClickButton>
-  </div>
-  if stops.warning is :changed_again {
-    <p class="alert danger" role="alert">"The rider has changed it again. Look it up once more."</p>
-  }
 }
 
 view FindingButtons(lookup: Lookup, stops: stopping) {
