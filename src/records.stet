@@ -130,7 +130,7 @@ spec fn has_just(row: Records?, taps: [Tap], loaded_by: Str) -> Bool {
   row is some(saved) and is_permutation(saved.taps, taps) and saved.loaded_by == loaded_by
 }
 
-// Notes when these days lost the records that they have now, and changes no earlier note.
+// Notes which loads these days are about to lose, and changes no earlier note.
 fn remember_days(
   edit former: store.Table<LoadedDay, Moment>,
   records: RecordsTable,

@@ -61,7 +61,9 @@ pub type State {
   // From the last file that mentioned each card's day, unless that was taken back. Riders mustn't
   // learn what's here.
   pub records: RecordsTable = store.Table(),
-  // When each load stopped being a card's day's records, since it was replaced or taken back.
+  // The loads that each card's day has lost, since they were replaced or taken back. This says who
+  // has ever loaded a day, for the second-person rule, and which days' records were taken back.
+  // The value is when it was lost, which the rules keep true but no decision reads.
   pub former_records: store.Table<LoadedDay, Moment> = store.Table(),
 }
 
@@ -147,163 +149,24 @@ pub State is saved_state.Stored {
 
   // This runs after every change. If a rule is broken, nothing is saved.
   fn rules(before: State, after: State, edit tx: saved_state.Tx) {
-    State { names, inviters, tariffs, complaints, refunded_days, loads, records, former_records } =
-      after
-    is_staff = tx.role >= Role.clerk.rank()
-    is_supervisor = tx.role >= Role.supervisor.rank()
+    // A new table won't compile until it's listed here. Give it its rules in one of the groups.
+    State {
+      names: _,
+      inviters: _,
+      tariffs: _,
+      complaints: _,
+      refunded_days: _,
+      loads: _,
+      records: _,
+      former_records: _,
+    } = after
 
-    only_own_name = names.all_changes(before.names, (member_id, _, _) => member_id == tx.user_id)
-    tx.guard_rule("only a supervisor names someone else", only_own_name or is_supervisor)
-
-    // Only a supervisor can invite, disable or demote anyone, so other changes skip the walk.
-    senders_remain = if is_supervisor {
-      inviters.all().values().all(id => {
-        tx.members.get(id) is some(sender)
-          and sender.role >= Role.supervisor.rank()
-          and not sender.disabled
-      })
-    } else {
-      inviters.all_changes(
-        before.inviters,
-        (id, _, new_row) => new_row is none and id == tx.user_id,
-      )
-    }
-
-    tx.guard_rule("an invitation only waits while its sender is a supervisor", senders_remain)
-
-    fares_are_kept = tariffs.all_changes(before.tariffs, (_, _, _) => is_supervisor)
-    kept_fares = tx.keeps_rule("only a supervisor changes the fares", fares_are_kept)
-    proved require kept_fares
-
-    is_own_load = records.all_changes(before.records, (_, _, new_row) => {
-      is_supervisor and (new_row is none or new_row?.loaded_by == tx.user_id)
-    })
-
-    kept_records = tx.keeps_rule("only a supervisor loads records, in their own name", is_own_load)
-    proved require kept_records
-
-    stays_listed = loads.all_changes(before.loads, (_, old_row, new_row) => {
-      load = new_row else return false
-      if old_row is some(was) { return load == Load { ..was, taken_back: load.taken_back } }
-      is_supervisor and load.loaded_by == tx.user_id and load.loaded_at == tx.now
-    })
-
-    kept_loads = tx.keeps_rule("a load stays listed, with who made it and when", stays_listed)
-    proved require kept_loads
-
-    is_own_mark = loads.all_changes(before.loads, (_, old_row, new_row) => {
-      if new_row?.taken_back == old_row?.taken_back { return true }
-      is_supervisor
-        and old_row?.taken_back is none
-        and new_row?.taken_back == TakenBack { by: tx.user_id, at: tx.now }
-    })
-
-    kept_mark = tx.keeps_rule("a supervisor takes a load back once, in their own name", is_own_mark)
-    proved require kept_mark
-
-    leaves_none = loads.all_changes(before.loads, (id, _, new_row) => {
-      new_row?.taken_back is none or records.count_by(it => it.load_id, id) == 0
-    })
-
-    kept_none = tx.keeps_rule("a load that's taken back leaves no records", leaves_none)
-    proved require kept_none
-
-    goes_with_load = records.all_changes(before.records, (_, old_row, new_row) => {
-      (some(removed), none) = (old_row, new_row) else return true
-      loads.get(removed.load_id)?.taken_back is not none
-    })
-
-    kept_others = tx.keeps_rule("records go only when their load is taken back", goes_with_load)
-    proved require kept_others
-
-    is_remembered = former_records.all_old_rows(before.former_records, _ => false)
-      and records.all_changes(before.records, (card_day, old_row, _) => {
-        was = old_row else return true
-        former_records.get((card_day.0, card_day.1, was.load_id)) == tx.now
-      })
-
-    kept_trace = tx.keeps_rule("a day remembers the records that it had", is_remembered)
-    proved require kept_trace
-
-    stands_alone = records.all_changes(before.records, (_, _, _) => false)
-      or complaints.all_changes(before.complaints, (_, _, _) => false)
-    kept_findings = tx.keeps_rule("loading or taking back changes no complaint", stands_alone)
-    proved require kept_findings
-
-    has_its_rider = complaints.all_changes(before.complaints, (_, old_row, new_row) => {
-      new_row is some(row) and row.owner == (old_row?.owner else tx.user_id)
-    })
-
-    kept_rider = tx.keeps_rule("a complaint stays in the name of whoever filed it", has_its_rider)
-    proved require kept_rider
-
-    was_open = complaints.all_old_rows(before.complaints, row => contents(row).closing is none)
-    kept_closed = tx.keeps_rule("a closed complaint never changes", was_open)
-    proved require kept_closed
-
-    is_allowed = complaints.all_changes(before.complaints, (_, old_row, new_row) => {
-      row = new_row else return true
-      previous = old_row.map(it => contents(it))
-      if row.owner == tx.user_id { return is_riders_change(previous, contents(row), tx.now) }
-      is_staff and previous is some(was) and is_clerks_change(was, contents(row))
-    })
-
-    kept_parts = tx.keeps_rule("riders complain, and other people on the staff decide", is_allowed)
-    proved require kept_parts
-
-    is_on_record = complaints.all_changes(before.complaints, (_, old_row, new_row) => {
-      (some(was), some(row)) = (old_row, new_row) else return true
-      row.owner == tx.user_id or is_signed(contents(was), contents(row), tx.user_id, tx.now)
-    })
-
-    kept_history = tx.keeps_rule("a clerk's work is recorded in their name", is_on_record)
-    proved require kept_history
-
-    is_true = complaints.all_changes(before.complaints, (_, _, new_row) => {
-      saved = contents(new_row else return true)
-      was_refunded = before.refunded_days.has(saved.card_day())
-      saved.has_true_outcome(before.tariff_on(saved.day), was_refunded)
-    })
-
-    kept_outcome = tx.keeps_rule("a complaint's outcome is true", is_true)
-    proved require kept_outcome
-
-    follows_records = complaints.all_changes(before.complaints, (_, _, new_row) => {
-      row = new_row else return true
-      saved = contents(row)
-      recorded = before.records_for(row.owner, saved.card_day()) else return true
-      saved.ends_as_recorded(recorded.taps)
-    })
-
-    kept_to_records = tx.keeps_rule("an outcome agrees with the records", follows_records)
-    proved require kept_to_records
-
-    is_discreet = complaints.all_changes(before.complaints, (_, _, new_row) => {
-      saved = contents(new_row else return true)
-      saved.is_borne_out() or not saved.tells_about_card()
-    })
-
-    kept_quiet = tx.keeps_rule("an outcome tells a stranger nothing about a card", is_discreet)
-    proved require kept_quiet
-
-    has_second_person = complaints.all_changes(before.complaints, (_, _, new_row) => {
-      row = new_row else return true
-      saved = contents(row)
-      amount = saved.refund() else return true
-      is_loader = match before.records_for(row.owner, saved.card_day()) {
-        some(recorded) => recorded.loaded_by == tx.user_id
-        none => before.was_ever_loaded_by(saved.card_day(), tx.user_id)
-      }
-
-      amount <= 20_000 or not (saved.has_finding_by(tx.user_id) or is_loader)
-    })
-
-    kept_apart = tx.keeps_rule("a large refund takes a second person", has_second_person)
-    proved require kept_apart
-
-    stays_refunded = refunded_days.all_old_rows(before.refunded_days, _ => false)
-    kept_refunded = tx.keeps_rule("a refunded day stays refunded", stays_refunded)
-    proved require kept_refunded
+    people_rules(before, after, edit tx)
+    fare_rules(before, after, edit tx)
+    load_rules(before, after, edit tx)
+    complaint_rules(before, after, edit tx)
+    outcome_rules(before, after, edit tx)
+    refund_rules(before, after, edit tx)
 
     if not tx.skips_proof {
       proved require if before.refunds_hold_their_days() { after.refunds_hold_their_days() }
@@ -317,8 +180,9 @@ pub State is saved_state.Stored {
       saved.refund() is none or after.refunded_days.get(saved.card_day()) == id
     })
 
-    kept_once = checks.keeps_rule("a card's day is refunded under one complaint", holds_its_day)
-    proved require kept_once
+    kept_refunded_once =
+      checks.keeps_rule("a card's day is refunded under one complaint", holds_its_day)
+    proved require kept_refunded_once
 
     has_its_refund = after.refunded_days.all_changes(
       before.refunded_days,
@@ -329,9 +193,200 @@ pub State is saved_state.Stored {
       },
     )
 
-    kept_open = checks.keeps_rule("only a refund uses up a card's day", has_its_refund)
-    proved require kept_open
+    kept_held_by_refund = checks.keeps_rule("only a refund uses up a card's day", has_its_refund)
+    proved require kept_held_by_refund
   }
+}
+
+// ## The rules, by subject
+
+// Who may name someone, and how long an invitation waits.
+fn people_rules(before: State, after: State, edit tx: saved_state.Tx) {
+  State { names, inviters, .. } = after
+  is_supervisor = tx.role >= Role.supervisor.rank()
+
+  only_own_name = names.all_changes(before.names, (member_id, _, _) => member_id == tx.user_id)
+  tx.guard_rule("only a supervisor names someone else", only_own_name or is_supervisor)
+
+  // Only a supervisor can invite, disable or demote anyone, so other changes skip the walk.
+  senders_remain = if is_supervisor {
+    inviters.all().values().all(id => {
+      tx.members.get(id) is some(sender)
+        and sender.role >= Role.supervisor.rank()
+        and not sender.disabled
+    })
+  } else {
+    inviters.all_changes(before.inviters, (id, _, new_row) => new_row is none and id == tx.user_id)
+  }
+
+  tx.guard_rule("an invitation only waits while its sender is a supervisor", senders_remain)
+}
+
+// Who keeps the fares.
+fn fare_rules(before: State, after: State, edit tx: saved_state.Tx) {
+  State { tariffs, .. } = after
+  is_supervisor = tx.role >= Role.supervisor.rank()
+
+  is_by_supervisor = tariffs.all_changes(before.tariffs, (_, _, _) => is_supervisor)
+  kept_by_supervisor = tx.keeps_rule("only a supervisor changes the fares", is_by_supervisor)
+  proved require kept_by_supervisor
+}
+
+// How the operator's records are loaded and taken back.
+fn load_rules(before: State, after: State, edit tx: saved_state.Tx) {
+  State { complaints, loads, records, former_records, .. } = after
+  is_supervisor = tx.role >= Role.supervisor.rank()
+
+  is_own_load = records.all_changes(before.records, (_, _, new_row) => {
+    is_supervisor and (new_row is none or new_row?.loaded_by == tx.user_id)
+  })
+
+  kept_own_load = tx.keeps_rule("only a supervisor loads records, in their own name", is_own_load)
+  proved require kept_own_load
+
+  stays_listed = loads.all_changes(before.loads, (_, old_row, new_row) => {
+    load = new_row else return false
+    if old_row is some(was) { return load == Load { ..was, taken_back: load.taken_back } }
+    is_supervisor and load.loaded_by == tx.user_id and load.loaded_at == tx.now
+  })
+
+  kept_listed = tx.keeps_rule("a load stays listed, with who made it and when", stays_listed)
+  proved require kept_listed
+
+  is_own_take_back = loads.all_changes(before.loads, (_, old_row, new_row) => {
+    if new_row?.taken_back == old_row?.taken_back { return true }
+    is_supervisor
+      and old_row?.taken_back is none
+      and new_row?.taken_back == TakenBack { by: tx.user_id, at: tx.now }
+  })
+
+  kept_own_take_back =
+    tx.keeps_rule("a supervisor takes a load back once, in their own name", is_own_take_back)
+  proved require kept_own_take_back
+
+  leaves_no_records = loads.all_changes(before.loads, (id, _, new_row) => {
+    new_row?.taken_back is none or records.count_by(it => it.load_id, id) == 0
+  })
+
+  kept_no_records = tx.keeps_rule("a load that's taken back leaves no records", leaves_no_records)
+  proved require kept_no_records
+
+  go_with_their_load = records.all_changes(before.records, (_, old_row, new_row) => {
+    (some(removed), none) = (old_row, new_row) else return true
+    loads.get(removed.load_id)?.taken_back is not none
+  })
+
+  kept_with_their_load =
+    tx.keeps_rule("records go only when their load is taken back", go_with_their_load)
+  proved require kept_with_their_load
+
+  remembers_loads = former_records.all_old_rows(before.former_records, _ => false)
+    and records.all_changes(before.records, (card_day, old_row, _) => {
+      was = old_row else return true
+      former_records.get((card_day.0, card_day.1, was.load_id)) == tx.now
+    })
+
+  kept_loads_remembered = tx.keeps_rule("a day remembers the records that it had", remembers_loads)
+  proved require kept_loads_remembered
+
+  spares_complaints = records.all_changes(before.records, (_, _, _) => false)
+    or complaints.all_changes(before.complaints, (_, _, _) => false)
+  kept_complaints_spared =
+    tx.keeps_rule("loading or taking back changes no complaint", spares_complaints)
+  proved require kept_complaints_spared
+}
+
+// Who may change a complaint, and how.
+fn complaint_rules(before: State, after: State, edit tx: saved_state.Tx) {
+  State { complaints, .. } = after
+  is_staff = tx.role >= Role.clerk.rank()
+
+  has_its_rider = complaints.all_changes(before.complaints, (_, old_row, new_row) => {
+    new_row is some(row) and row.owner == (old_row?.owner else tx.user_id)
+  })
+
+  kept_its_rider = tx.keeps_rule("a complaint stays in the name of whoever filed it", has_its_rider)
+  proved require kept_its_rider
+
+  changes_only_open =
+    complaints.all_old_rows(before.complaints, row => contents(row).closing is none)
+  kept_only_open = tx.keeps_rule("a closed complaint never changes", changes_only_open)
+  proved require kept_only_open
+
+  is_in_role = complaints.all_changes(before.complaints, (_, old_row, new_row) => {
+    row = new_row else return true
+    previous = old_row.map(it => contents(it))
+    if row.owner == tx.user_id { return is_riders_change(previous, contents(row), tx.now) }
+    is_staff and previous is some(was) and is_clerks_change(was, contents(row))
+  })
+
+  kept_in_role = tx.keeps_rule("riders complain, and other people on the staff decide", is_in_role)
+  proved require kept_in_role
+
+  is_work_signed = complaints.all_changes(before.complaints, (_, old_row, new_row) => {
+    (some(was), some(row)) = (old_row, new_row) else return true
+    row.owner == tx.user_id or is_signed(contents(was), contents(row), tx.user_id, tx.now)
+  })
+
+  kept_work_signed = tx.keeps_rule("a clerk's work is recorded in their name", is_work_signed)
+  proved require kept_work_signed
+}
+
+// What a complaint may be closed as.
+fn outcome_rules(before: State, after: State, edit tx: saved_state.Tx) {
+  State { complaints, .. } = after
+
+  is_outcome_true = complaints.all_changes(before.complaints, (_, _, new_row) => {
+    saved = contents(new_row else return true)
+    was_refunded = before.refunded_days.has(saved.card_day())
+    saved.has_true_outcome(before.tariff_on(saved.day), was_refunded)
+  })
+
+  kept_outcome_true = tx.keeps_rule("a complaint's outcome is true", is_outcome_true)
+  proved require kept_outcome_true
+
+  follows_records = complaints.all_changes(before.complaints, (_, _, new_row) => {
+    row = new_row else return true
+    saved = contents(row)
+    recorded = before.records_for(row.owner, saved.card_day()) else return true
+    saved.ends_as_recorded(recorded.taps)
+  })
+
+  kept_to_records = tx.keeps_rule("an outcome agrees with the records", follows_records)
+  proved require kept_to_records
+
+  hides_card_from_strangers = complaints.all_changes(before.complaints, (_, _, new_row) => {
+    saved = contents(new_row else return true)
+    saved.is_borne_out() or not saved.tells_about_card()
+  })
+
+  kept_card_from_strangers =
+    tx.keeps_rule("an outcome tells a stranger nothing about a card", hides_card_from_strangers)
+  proved require kept_card_from_strangers
+}
+
+// Who grants a refund, and that it's for good. `State.invariants` allows each day just one.
+fn refund_rules(before: State, after: State, edit tx: saved_state.Tx) {
+  State { complaints, refunded_days, .. } = after
+
+  has_second_person = complaints.all_changes(before.complaints, (_, _, new_row) => {
+    row = new_row else return true
+    saved = contents(row)
+    amount = saved.refund() else return true
+    is_loader = match before.records_for(row.owner, saved.card_day()) {
+      some(recorded) => recorded.loaded_by == tx.user_id
+      none => before.was_ever_loaded_by(saved.card_day(), tx.user_id)
+    }
+
+    amount <= 20_000 or not (saved.has_finding_by(tx.user_id) or is_loader)
+  })
+
+  kept_second_person = tx.keeps_rule("a large refund takes a second person", has_second_person)
+  proved require kept_second_person
+
+  stays_refunded = refunded_days.all_old_rows(before.refunded_days, _ => false)
+  kept_refunded = tx.keeps_rule("a refunded day stays refunded", stays_refunded)
+  proved require kept_refunded
 }
 
 // This is only for the rules, which have to look inside everyone's complaints.

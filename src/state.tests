@@ -104,7 +104,7 @@ test "a closed complaint never changes" {
   ) == "a closed complaint never changes"
 }
 
-const parts_rule = "riders complain, and other people on the staff decide"
+const roles_rule = "riders complain, and other people on the staff decide"
 
 // Adds each entry to the history, as a clerk's check of it would.
 fn signed(saved: Complaint, checked_by: Str = "cata") -> Complaint {
@@ -123,11 +123,11 @@ test "only staff check and decide, and never their own complaints" {
   before = two_complaints(:unchecked)
   changed = signed(each(with_findings(:confirmed), closed_as(:declined, note: "No.")))
   expect refusal(before, "cata", :clerk, db => force(edit db, "ana", changed)) == ""
-  expect refusal(before, "beto", :rider, db => force(edit db, "ana", changed)) == parts_rule
-  expect refusal(before, "ana", :supervisor, db => force(edit db, "ana", changed)) == parts_rule
+  expect refusal(before, "beto", :rider, db => force(edit db, "ana", changed)) == roles_rule
+  expect refusal(before, "ana", :supervisor, db => force(edit db, "ana", changed)) == roles_rule
   refunded = closed_as(:refunded(3000))
   expect refusal(two_complaints(:confirmed), "ana", :clerk, db => force(edit db, "ana", refunded))
-    == parts_rule
+    == roles_rule
 }
 
 test "only its rider rewrites or withdraws a complaint" {
@@ -143,7 +143,7 @@ test "only its rider rewrites or withdraws a complaint" {
     Complaint { ..was, entries: [first, second, Entry { ..second, id: 3 }] },
   )
   expect refusal_to_change("ana", was, changed) == ""
-  expect refusal_to_change("cata", was, signed(changed)) == parts_rule
+  expect refusal_to_change("cata", was, signed(changed)) == roles_rule
 }
 
 test "nobody passes off a rider's tap as added, or moves a complaint up the queue" {
@@ -152,9 +152,9 @@ test "nobody passes off a rider's tap as added, or moves a complaint up the queu
     Complaint { ..was, entries: was.entries.map(entry => Entry { ..entry, is_added: true }) },
     Complaint { ..was, filed_at: was.filed_at - 1h },
   )
-  expect refusal_to_change("ana", was, changed) == parts_rule
-  expect refusal_to_change("cata", was, signed(changed)) == parts_rule
-  expect refusal(State {}, "ana", :rider, db => force(edit db, "ana", changed)) == parts_rule
+  expect refusal_to_change("ana", was, changed) == roles_rule
+  expect refusal_to_change("cata", was, signed(changed)) == roles_rule
+  expect refusal(State {}, "ana", :rider, db => force(edit db, "ana", changed)) == roles_rule
 }
 
 test "once checking has begun, a rider can only withdraw their complaint as it stands" {
@@ -166,13 +166,13 @@ test "once checking has begun, a rider can only withdraw their complaint as it s
     Complaint { ..was, history: [] },
     Complaint { ..was, story: "It was another bus." },
   )
-  expect refusal_to_change("ana", was, changed) == parts_rule
-  expect refusal_to_change("ana", was, Complaint { ..changed, closing }) == parts_rule
+  expect refusal_to_change("ana", was, changed) == roles_rule
+  expect refusal_to_change("ana", was, Complaint { ..changed, closing }) == roles_rule
 }
 
 test "a rider can't make up a history" {
   was = with_findings(:unchecked)
-  expect refusal_to_change("ana", was, signed(was)) == parts_rule
+  expect refusal_to_change("ana", was, signed(was)) == roles_rule
 }
 
 test "a clerk's work is recorded in their name" {
@@ -220,7 +220,7 @@ test "a rider can't move confirmed taps to another card or day" {
   moved =
     each(Complaint { ..checked, card: other_card }, Complaint { ..checked, day: day("2026-03-03") })
   expect refusal(two_complaints(:confirmed), "ana", :rider, db => force(edit db, "ana", moved))
-    == parts_rule
+    == roles_rule
 }
 
 const outcome_rule = "a complaint's outcome is true"
