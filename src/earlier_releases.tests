@@ -103,7 +103,7 @@ test "a load that an earlier release saved is taken back" with scenarios {
     admin = returning("admin")
     expect marks(admin) == [true, true]
     admin.send(taking_back(admin, 1))
-    expect admin.send(Server.records.loads()).map(it => (it.days, it.taken_back_by))
+    expect admin.send(Server.records.loads()).map(it => (it.days, it.taken_back?.by))
       == [(1, none), (2, "Admin")]
     expect marks(admin) == [false, true] and admin.send(Server.review.one(matched)).was_taken_back
     expect recorded(admin, replaced) == [trunk("07:00")]

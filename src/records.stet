@@ -28,8 +28,8 @@ fn download(staff: Staff, request: Request, now: Now) -> http.Response {
   database.read(request, db => {
     var sheet = csv.Writer.for_people(',')
     sheet.write_row(["Card", "Day"])
-    for (card, day) in wanted_days(db, staff, today) {
-      cells: List<Text> = ["{card}", "{day}"]
+    for (digits, day) in wanted_days(db, staff, today) {
+      cells: List<Text> = ["{CardNumber(digits)}", "{day}"]
       sheet.write_row(cells)
     }
 
@@ -38,12 +38,12 @@ fn download(staff: Staff, request: Request, now: Now) -> http.Response {
 }
 
 // The cards' days that are over and have an open complaint without records, longest wait first.
-fn wanted_days(db: State, staff: Staff, today: time.Date) -> Set<(CardNumber, time.Date)> {
-  var wanted = Set<(CardNumber, time.Date)>()
+fn wanted_days(db: State, staff: Staff, today: time.Date) -> Set<CardDay> {
+  var wanted = Set<CardDay>()
   for stored in db.complaints.all_by(it => it.open_since).values() {
     saved = access.read_as_staff(staff, stored)
     if saved.day < today and access.records_of(db, staff, stored.owner, saved) is none {
-      wanted.add((saved.card, saved.day))
+      wanted.add(saved.card_day())
     }
   }
 
@@ -52,14 +52,16 @@ fn wanted_days(db: State, staff: Staff, today: time.Date) -> Set<(CardNumber, ti
 
 // ## Loading
 
+pub data PastTakeBack { by: Text, at: Moment }
+
+// A load as the page lists it, with people's names in place of their ids.
 pub data PastLoad {
   id: Text,
   loaded_by: Text,
   loaded_at: Moment,
   days: Int,
   taps: Int,
-  taken_back_by: Text?,
-  taken_back_at: Moment?,
+  taken_back: PastTakeBack?,
 }
 
 pub PastLoad is fields.Fields
@@ -72,8 +74,7 @@ export query loads(_: Staff, db: State) -> List<PastLoad> {
     loaded_at: it.loaded_at,
     days: it.days,
     taps: it.taps,
-    taken_back_by: it.taken_back.map(mark => name_of(db, mark.by)),
-    taken_back_at: it.taken_back?.at,
+    taken_back: it.taken_back.map(mark => PastTakeBack { by: name_of(db, mark.by), at: mark.at }),
   })
 }
 
@@ -145,7 +146,7 @@ fn remember_days(
     if records.row((card, day)) is some(had) { former.row((card, day, had.load_id)) == now }
   }
 
-  for done, card_day in card_days {
+  for done, (digits, date) in card_days {
     invariant every key: LoadedDay {
       if (old former).has(key) { former.row(key) == (old former).row(key) }
     }
@@ -154,8 +155,8 @@ fn remember_days(
       if records.row((card, day)) is some(had) { former.row((card, day, had.load_id)) == now }
     }
 
-    current = records.get(card_day) else continue
-    former.insert((card_day.0, card_day.1, current.load_id), now)
+    current = records.get((digits, date)) else continue
+    former.insert((digits, date, current.load_id), now)
   }
 }
 

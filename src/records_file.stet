@@ -15,7 +15,7 @@ pub data BadLine { number: Int, reason: Text }
 // Gives the taps of each card's day that the file mentions, or fails at its first bad line.
 pub fn read_days(bytes: [u8], today: time.Date) -> Map<CardDay, List<Tap>> {
   claim if succeeds {
-    every card_day, _ in result { card_day.1 < today }
+    every (_, day), _ in result { day < today }
   }
 
   // A byte that isn't text then spoils just the line that it's on.

@@ -43,6 +43,11 @@ pub type RecordsTable = store.Table<CardDay, Records, store.InMemory, RecordsInd
 // A card's digits, a day, and the id of a load that had that card's day.
 pub type LoadedDay = (Text, time.Date, Text)
 
+spec fn loaded_day(card_day: CardDay, load_id: Text) -> LoadedDay {
+  (card, day) = card_day
+  (card, day, load_id)
+}
+
 pub type State {
   // By user id. Show these to others, and not email addresses.
   pub names: store.Table<Text, UserName> = store.Table(),
@@ -114,20 +119,21 @@ pub fn State.was_taken_back(self, card_day: CardDay) -> Bool {
 // Whether this person has ever loaded a card's day, even if that was replaced or taken back.
 pub fn State.was_ever_loaded_by(self, card_day: CardDay, loader_id: Str) -> Bool {
   claim result
-    == (@records.row(card_day)?.loaded_by == loader_id or any key: LoadedDay {
-      (key.0, key.1) == card_day
-        and @former_records.has(key)
-        and @loads.row(key.2)?.loaded_by == loader_id
+    == (@records.row(card_day)?.loaded_by == loader_id or any load_id: Text {
+      @former_records.has(loaded_day(card_day, load_id))
+        and @loads.row(load_id)?.loaded_by == loader_id
     })
 
   former = @former_records.all().under(card_day).keys()
-  prove every key in former { (key.0, key.1) == card_day }
-  prove every key: LoadedDay {
-    if (key.0, key.1) == card_day and @former_records.has(key) { former.has(key) }
+  prove every (card, day, _) in former { (card, day) == card_day }
+  prove every load_id: Text {
+    if @former_records.has(loaded_day(card_day, load_id)) {
+      former.has(loaded_day(card_day, load_id))
+    }
   }
 
   @records.get(card_day)?.loaded_by == loader_id
-    or former.any(key => @loads.get(key.2)?.loaded_by == loader_id)
+    or former.any(((_, _, load_id)) => @loads.get(load_id)?.loaded_by == loader_id)
 }
 
 pub const database = saved_state.Database<State>.new()
@@ -281,9 +287,9 @@ fn load_rules(before: State, after: State, edit tx: saved_state.Tx) {
   proved require kept_with_their_load
 
   remembers_loads = former_records.all_old_rows(before.former_records, _ => false)
-    and records.all_changes(before.records, (card_day, old_row, _) => {
+    and records.all_changes(before.records, ((card, day), old_row, _) => {
       was = old_row else return true
-      former_records.get((card_day.0, card_day.1, was.load_id)) == tx.now
+      former_records.get((card, day, was.load_id)) == tx.now
     })
 
   kept_loads_remembered = tx.keeps_rule("a day remembers the records that it had", remembers_loads)

@@ -373,7 +373,7 @@ test "only a refund uses up a card's day" {
   ) == rule
 
   force(edit before, "ana", closed_as(:refunded(3000)))
-  other_day = (card_day.0, day("2026-03-03"))
+  other_day = (Text(usual_card), day("2026-03-03"))
   expect refusal(before, "cata", :clerk, db => db.refunded_days.put(other_day, "ana")) == rule
 }
 

@@ -16,7 +16,7 @@ import ./refunds
 import ./review
 
 fn takers(staff: TestClient) -> List<Text?> {
-  staff.send(Server.records.loads()).map(it => it.taken_back_by)
+  staff.send(Server.records.loads()).map(it => it.taken_back?.by)
 }
 
 const notice = "The records of this day were taken back"

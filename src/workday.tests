@@ -362,7 +362,7 @@ fn Office.compare_everything(edit self) {
     expect listed.all(it => @screens.get(it.id)?.last()?.review.case.details == it)
   }
 
-  expect @supervisor.send(Server.records.loads()).map(it => (it.taps, it.taken_back_by))
+  expect @supervisor.send(Server.records.loads()).map(it => (it.taps, it.taken_back?.by))
     == @desk.loads.reversed().map(it => (it.taps.size, it.taken_back_by))
 
   lacking = @desk.complaints.filter(it => it.outcome is none and @desk.records_for(it) is none)

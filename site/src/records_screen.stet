@@ -99,11 +99,11 @@ view LoadStatus(past: PastLoad, may_take_back: Bool) {
     }
   }
 
-  if past.taken_back_by is some(taker) and past.taken_back_at is some(moment) {
+  if past.taken_back is some(mark) {
     <div>
       <span class="badge warning">"Taken back"</span>
       " "
-      <small class="muted">"by {taker}, {time_text(moment)}"</small>
+      <small class="muted">"by {mark.by}, {time_text(mark.at)}"</small>
     </div>
   } else if may_take_back {
     <button class="small" aria-label="Take back {@name}" on.click={await take_back()}>

@@ -76,7 +76,8 @@ with desk.running(sys.argv[1]) as (supervisor, clerk, rider, restart):
     assert took < 10
 
     restart()
-    loads = [(load["taps"], load.get("taken_back_by")) for load in clerk.call("records/loads")]
+    loads = [(load["taps"], (load.get("taken_back") or {}).get("by"))
+             for load in clerk.call("records/loads")]
     assert loads == [(40_000, "Admin"), (43_000, None), (40_000, None)], loads
     for complaint_id in first, last, crowded:
         review = clerk.call("review/one", id=complaint_id)
