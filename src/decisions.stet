@@ -6,7 +6,7 @@ import ../share/changes { Change }
 import ../share/entries { confirmed_taps, count_unchecked }
 import ../share/outcome { Outcome, differing_notice, second_person_notice }
 import ../share/replay { current_midnight_rule }
-import ../share/rivals { Rival, has_newcomer }
+import ../share/rivals { OpenRival, has_newcomer }
 import ../share/taps { are_same_taps }
 import ./access
 import ./answer_mail
@@ -21,7 +21,7 @@ pub fn Proposal.needs_second_person(self) -> Bool {
 }
 
 // Everything that a clerk's decision depends on.
-pub data Case { details: Details, proposal: Proposal, rivals: List<Rival> }
+pub data Case { details: Details, proposal: Proposal, rivals: List<OpenRival> }
 
 pub type Reason = Note where not it.is_blank(), "Tell the rider why."
 
@@ -33,12 +33,12 @@ pub fn case_for(db: State, staff: Staff, id: Str, saved: Complaint, records: Rec
   }
 }
 
-fn rivals_of(db: State, staff: Staff, id: Str, saved: Complaint) -> List<Rival> {
+fn rivals_of(db: State, staff: Staff, id: Str, saved: Complaint) -> List<OpenRival> {
   claim every other_id: Text {
     has_if_open(result, db, staff, other_id, id, saved.card_day())
   }
 
-  var rivals = List<Rival>()
+  var rivals = List<OpenRival>()
   for row in db.complaints.all_with_key(it => it.card_day, saved.card_day()) {
     invariant every other_id: Text {
       _rest.rows_left().has(other_id)
@@ -47,7 +47,7 @@ fn rivals_of(db: State, staff: Staff, id: Str, saved: Complaint) -> List<Rival> 
 
     other = access.read_as_staff(staff, row.value())
     if row.key() == id or other.closing is not none { continue }
-    rivals.push(Rival { id: row.key(), revision: other.revision, desk_taps: other.desk_taps() })
+    rivals.push(OpenRival { id: row.key(), revision: other.revision, desk_taps: other.desk_taps() })
   }
 
   rivals
@@ -55,7 +55,7 @@ fn rivals_of(db: State, staff: Staff, id: Str, saved: Complaint) -> List<Rival> 
 
 // Whether these have the other complaint at its latest revision, if it's open and about this day.
 spec fn has_if_open(
-  rivals: [Rival],
+  rivals: [OpenRival],
   db: State,
   staff: Staff,
   other_id: Text,

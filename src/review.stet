@@ -13,8 +13,9 @@ import ./state { State }
 // `is_readers` says that whoever is reading the review made it.
 pub data PastCheck { entry: Entry, clerk: Text, is_readers: Bool, checked_at: Moment }
 
-// Another complaint about the same card's day.
-pub data Related { key id: Text, rider: Text, status: Status }
+// A line of "Same card, same day", which lists the other complaints about the card's day, open or
+// closed. The open ones are also in the Case, each as an OpenRival.
+pub data SameDayListing { key id: Text, rider: Text, status: Status }
 
 pub data RecordedDay { load_id: Text, taps: List<Tap> }
 
@@ -27,7 +28,7 @@ pub data Review {
   is_own: Bool,
   must_leave_to_colleague: Bool,
   is_today: Bool,
-  related: List<Related>,
+  related: List<SameDayListing>,
   history: List<PastCheck>,
   closed_by: Text?,
   next_id: Text?,
@@ -65,9 +66,9 @@ export query one(staff: Staff, db: State, now: Now, id: Text) -> Review {
   }
 }
 
-fn complaints_about(db: State, staff: Staff, card_day: CardDay) -> List<Related> {
+fn complaints_about(db: State, staff: Staff, card_day: CardDay) -> List<SameDayListing> {
   rows = db.complaints.all_with_key(it => it.card_day, card_day).to_list()
-  rows.map(((id, stored)) => Related {
+  rows.map(((id, stored)) => SameDayListing {
     id,
     rider: name_of(db, stored.owner),
     status: access.read_as_staff(staff, stored).status(),

@@ -3,7 +3,7 @@ import icons { Icon }
 import widgets/relative_time { RelativeTime }
 import ../../share/entries { Entry, confirmed_taps, count_unchecked }
 import ../../src/details { Details }
-import ../../src/review { Related, Review }
+import ../../src/review { SameDayListing, Review }
 import ./checklist { Checklist }
 import ./complaint_parts { AnswerCard, ComplaintHeader, Story, tap_name }
 import ./decision_card { DecisionCard }
@@ -43,7 +43,7 @@ view ReviewScreen(id: Text) at "/desk/{id}" in Shell {
       } else {
         <DecisionCard review={@review} stops={@stops}/>
       }
-      if not @review.related.is_empty() { <RelatedComplaints related={@review.related}/> }
+      if not @review.related.is_empty() { <SameDayList related={@review.related}/> }
       <Story complaint={@complaint} rider={@review.rider}/>
       if not @review.history.is_empty() { <History review={@review}/> }
     </aside>
@@ -65,7 +65,7 @@ view ConfirmedReplay(complaint: Details) {
   </ReplayCard>
 }
 
-view RelatedComplaints(related: List<Related>) {
+view SameDayList(related: List<SameDayListing>) {
   <div class="card stack">
     <h2>"Same card, same day"</h2>
     <ul class="list related">

@@ -1,6 +1,6 @@
 // What stops each of a clerk's buttons. stops.stet applies this to their page.
 import ../../share/changes { Change }
-import ../../share/rivals { Rival, has_newcomer }
+import ../../share/rivals { OpenRival, has_newcomer }
 import ../../src/complaint { CardDay }
 import ../../src/review { Review }
 
@@ -38,7 +38,7 @@ table Basis.told_as(self) -> Change {
 // ## What has changed
 
 // How a basis stood when the clerk looked at it.
-data Look { times_changed: Int, load_id: Text?, rivals: List<Rival> }
+data Look { times_changed: Int, load_id: Text?, rivals: List<OpenRival> }
 
 pub type Watch {
   shown: Review,
