@@ -106,7 +106,7 @@ export mutation accept(staff: Staff, edit db: State, edit tx: Tx, seen: Seen<Cas
   }
 
   id = seen.value.details.id
-  var (rider_id, saved) = access.complaint_to_handle(db, staff, tx, id)
+  (rider_id, saved) = access.complaint_to_handle(db, staff, tx, id)
   records = access.records_of(db, staff, rider_id, saved)
   current = case_for(db, staff, id, saved, records)
   outcome = match current.proposal {
@@ -127,17 +127,7 @@ export mutation accept(staff: Staff, edit db: State, edit tx: Tx, seen: Seen<Cas
   }
 
   if outcome is :refunded(_) { db.refunded_days.insert(saved.card_day(), id) }
-  saved.close(tx, outcome, current.details.tariff, note)
-  db.complaints.put(id, Private(rider_id, saved))
-  answer_mail.queue(edit tx, rider_id, id)
-}
-
-fn check_as_seen(seen: Seen<Case>, current: Case) {
-  change = if current.proposal is :close(:already_refunded) { Change.refunded } else { :replay }
-  seen.check_unchanged(Case { ..current, rivals: seen.value.rivals }, message: change.notice)
-  if current.proposal is :close(:refunded(_)) and has_newcomer(current.rivals, seen.value.rivals) {
-    fail calls.invalid(Change.rivals.notice).with_code("changed_elsewhere")
-  }
+  close_and_mail(edit db, edit tx, rider_id, saved, current.details, outcome, note)
 }
 
 export mutation decline(
@@ -150,10 +140,32 @@ export mutation decline(
   require not reason.is_blank()  // Its type says so too, but the rules' proof doesn't see that.
 
   id = seen.value.details.id
-  var (rider_id, saved) = access.complaint_to_handle(db, staff, tx, id)
+  (rider_id, saved) = access.complaint_to_handle(db, staff, tx, id)
   records = access.records_of(db, staff, rider_id, saved)
-  check_as_seen(seen, case_for(db, staff, id, saved, records))
-  saved.close(tx, :declined, db.tariff_on(saved.day), reason)
-  db.complaints.put(id, Private(rider_id, saved))
-  answer_mail.queue(edit tx, rider_id, id)
+  current = case_for(db, staff, id, saved, records)
+  check_as_seen(seen, current)
+  close_and_mail(edit db, edit tx, rider_id, saved, current.details, :declined, reason)
+}
+
+fn check_as_seen(seen: Seen<Case>, current: Case) {
+  change = if current.proposal is :close(:already_refunded) { Change.refunded } else { :replay }
+  seen.check_unchanged(Case { ..current, rivals: seen.value.rivals }, message: change.notice)
+  if current.proposal is :close(:refunded(_)) and has_newcomer(current.rivals, seen.value.rivals) {
+    fail calls.invalid(Change.rivals.notice).with_code("changed_elsewhere")
+  }
+}
+
+// Closes a complaint under the fares that its details show, and tells its rider.
+fn close_and_mail(
+  edit db: State,
+  edit tx: Tx,
+  rider_id: Str,
+  take saved: Complaint,
+  details: Details,
+  outcome: Outcome,
+  note: Note,
+) {
+  saved.close(tx, outcome, details.tariff, note)
+  db.complaints.put(details.id, Private(rider_id, saved))
+  answer_mail.queue(edit tx, rider_id, details.id)
 }
