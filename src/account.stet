@@ -1,7 +1,5 @@
 // Joining, signing in, and a user's own account.
-import calls
 import server/backend { Password, Session, User }
-import ../share/joining { anyone_may_join }
 import ./account_mail
 import ./roles { Role }
 import ./state { database, State }
@@ -16,10 +14,9 @@ export query me(user: User, db: State) -> Profile {
   Profile { name: name_of(db, user.id), role: roles.with_rank(user.role) }
 }
 
-// The page calls this twice: the first call mails a code, and the second brings it. Without that, a
-// stranger could take someone's address, and be given their records by staff who go by it. The
-// function that's passed last runs in the transaction that adds the user. It can refuse them or
-// save rows.
+// Anyone can join, as a rider. The page calls this twice: the first call mails a code, and the
+// second brings it. Without that, a stranger could take someone's address, and be made a clerk by a
+// supervisor who goes by it.
 export mutation join(
   edit session: Session,
   name: UserName,
@@ -29,7 +26,6 @@ export mutation join(
 ) by anyone {
   safe to repeat
 
-  if not anyone_may_join { fail calls.forbidden("You need an invitation to join.") }
   account_mail.check_can_send()
   backend.sign_up_with_code(edit session, email, password, code, database, (draft, user) => {
     draft.state.names.insert(user.id, name)

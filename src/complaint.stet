@@ -69,8 +69,8 @@ pub fn Complaint.is_untouched(self) -> Bool {
     and @entries.all(entry => entry.finding is :unchecked and not entry.is_added)
 }
 
-// True if the records have a tap that the rider reported. That's the only sign that the card is
-// theirs.
+// True if a clerk has confirmed or corrected one of the rider's own taps, with or without loaded
+// records. That's the only sign that the card is theirs.
 pub fn Complaint.is_borne_out(self) -> Bool {
   claim result == any entry in @entries {
     not entry.is_added and entry.finding is :confirmed | :corrected(_)

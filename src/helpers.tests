@@ -11,7 +11,6 @@ import server/scenarios {
 }
 import ../share/card { CardNumber }
 import ../share/entries { Entry }
-import ../share/joining { anyone_may_join }
 import ../share/outcome { Outcome }
 import ../share/samples { day, first_day_of_fares, morning, usual_card, usual_day, usual_tariff }
 import ../share/taps { Tap, clock_text }
@@ -33,7 +32,6 @@ import ./roles { Role }
 // ## People
 
 pub fn joined(name: Str) -> TestClient {
-  if not anyone_may_join { return invited(name).0 }
   since = checkpoint()
   _ = post_join(name, none)
   as_user(name).with_login(post_join(name, mailed_code(name, since)))
