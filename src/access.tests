@@ -4,7 +4,7 @@ import server/request_search
 import server/scenarios { TestClient, anonymous }
 import server/two_worlds
 import ../share/entries { Finding }
-import ../share/samples { day, morning, tap_at, usual_tariff, zonal }
+import ../share/samples { day, morning, tap_at, trunk, usual_tariff, zonal }
 import ../share/tariff { Service }
 import ./checks
 import ./complaints
@@ -154,7 +154,8 @@ fn amend_and_undo(rider: TestClient, name: Str) {
 }
 
 fn check_and_undo(rider: TestClient, clerk: TestClient) {
-  id = complain(rider, morning(), "2026-02-23")
+  // On the morning's taps, the access test can't get every kind of finding to work.
+  id = complain(rider, [zonal("06:00", 2900), trunk("06:40")], "2026-02-23")
   clerk.send(Server.checks.mark(look_up(clerk, id, 0), :confirmed))
   findings: List<Finding> = [:not_found, :corrected(zonal("06:45", 2900)), :confirmed]
   for finding in findings {
