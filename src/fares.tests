@@ -1,17 +1,12 @@
-import test_tabs { BrowserTab, css, open_tab }
+import test_tabs { css, open_tab }
 import server/scenarios { anonymous, wait }
 import ../share/samples { day, first_day_of_fares, usual_tariff }
 import ./helpers {
-  invited, joined, open_desk, set_fares, shorten_window, signed_in, while_signed_out,
+  invited, joined, open_desk, set_fares, shorten_window, signed_in, type_price, while_signed_out,
 }
 import ./main { play }
 
 const short_window = Tariff { ..usual_tariff, window_minutes: 20 }
-
-fn type_price(tab: BrowserTab, service: Str, full: Str, transfer: Str) {
-  tab.type("{service} full fare", full)
-  tab.type("{service} transfer", transfer)
-}
 
 test "a new desk says that it has no fares" with scenarios, test_tabs {
   play(() => {

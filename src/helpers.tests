@@ -4,7 +4,7 @@
 // `Server.FILE.NAME(…)` makes the call that the page would. A client's `send` sends it and returns
 // the result, or fails as it would on the page. `post_call` returns the whole reply.
 import calls { Edit, ExportCall, Seen }
-import test_tabs { BrowserTab, css }
+import test_tabs { BrowserTab, css, open_tab }
 import extra/data_table { Query }
 import server/scenarios {
   Checkpoint, Reply, TestClient, anonymous, as_user, becomes_true, checkpoint, last_as_reply, wait,
@@ -58,6 +58,19 @@ pub fn id_of(staff: TestClient, name: Str) -> Text {
 pub fn signed_in(name: Str) -> TestClient {
   signing_in = Server.account.sign_in("{name}@example.com", "a-password")
   as_user(name).with_login(anonymous().post_call(signing_in))
+}
+
+// Returns a visitor's tab, once they've filled in the form and entered the code.
+pub fn create_account(name: Str) -> BrowserTab {
+  (tab, since) = (open_tab("/", browser: name), checkpoint())
+  tab.click("Create an account")
+  tab.type("Email", "{name}@example.com")
+  tab.type("Name", name)
+  tab.type("Password", "a-password")
+  tab.click("Join")
+  tab.type("Code", mailed_code(name, since))
+  tab.click("Join")
+  tab
 }
 
 pub fn sign_in_by_form(tab: BrowserTab, name: Str, password: Str) {
@@ -262,6 +275,11 @@ pub fn wanted(staff: TestClient) -> List<Text> {
 // These are written out, so that a slip in the page's own wording is noticed.
 pub const match_button = "Match with the records"
 pub const differing = "These findings differ from the records"
+
+pub fn type_price(tab: BrowserTab, service: Str, full: Str, transfer: Str) {
+  tab.type("{service} full fare", full)
+  tab.type("{service} transfer", transfer)
+}
 
 pub fn type_tap(tab: BrowserTab, name: Str, clock: Str, service: Str, amount: Str) {
   tab.type("{name} time", clock)

@@ -1,10 +1,10 @@
 // An invitation lasts until it's accepted or withdrawn, or its sender stops being a supervisor.
 import random
 import tasks
-import test_tabs { BrowserTab, css, open_tab }
+import test_tabs { css }
 import server/scenarios { TestClient, anonymous, checkpoint, kill, start, wait }
 import ./account
-import ./helpers { column_texts, id_of, invited, mailed_code, signed_in }
+import ./helpers { column_texts, create_account, id_of, invited, mailed_code, signed_in }
 import ./main { play }
 import ./people
 import ./reset
@@ -57,19 +57,6 @@ test "a supervisor who is disabled or demoted loses the invitations that they we
     expect not accepts(noras)
     expect accepts(invite(admin, "nora", :supervisor)) and role_of("nora") is :supervisor
   })
-}
-
-// Returns a visitor's tab, once they've filled in the form and entered the code.
-fn create_account(name: Str) -> BrowserTab {
-  (tab, since) = (open_tab("/", browser: name), checkpoint())
-  tab.click("Create an account")
-  tab.type("Email", "{name}@example.com")
-  tab.type("Name", name)
-  tab.type("Password", "a-password")
-  tab.click("Join")
-  tab.type("Code", mailed_code(name, since))
-  tab.click("Join")
-  tab
 }
 
 test "someone who is invited can only join by themselves once that's withdrawn"
