@@ -74,7 +74,7 @@ Records:
 - The operator's file is a CSV of up to 2 MB (2,000,000 bytes), with exactly the heading in README.md's example, and days and times written as they are there. Cards and amounts are read as typed ones are, and a service is trunk, zonal, feeder or cable. Quotes, blank lines, Windows line ends and a byte order mark are accepted, and so is a heading with no taps.
 - A file has every tap of each card's day that it mentions, in any order, and replaces that card's day's earlier records. Two equal lines are two taps.
 - A wrong heading, a bad line, or a day that isn't over in Bogotá refuses the file, naming the first such line and why. Blank lines count in the numbering.
-- "Take back…" asks first, and works once for each load. Records that the load had replaced don't come back, and a day that a later file replaced keeps the later ones, even if that leaves nothing to remove. The load is marked "Taken back" with who did that and when, and its file can be loaded afresh.
+- "Take back…" asks first, and works once for each load. Records that the load had replaced don't come back, and a day that a later file replaced keeps the later ones, even if that leaves nothing to remove. The load stays listed as it was, marked "Taken back" with who did that and when, and its file can be loaded afresh.
 - Until a day whose records were taken back is loaded again, the desk shows "The records of this day were taken back" above the taps of each open complaint about it, even one that's filed later or is the reader's own. That stops nothing.
 - The open list marks each complaint that has records, and staff see them beside the rider's taps. A closed complaint shows no records, since a later file may replace them.
 - "Match with the records" is the main button while a tap is unchecked. It replaces every finding, and they all then belong to whoever pressed. Each step takes the rider's remaining taps in replay order, as they were reported, and no recorded tap is used twice:
